@@ -1,0 +1,35 @@
+// Values for tests to start from. The season begins on Monday 5 April 2027.
+import time { Date, TimeOfDay }
+import ./schedule { Code, Flight, Series }
+
+// The date that's this many days into the season.
+pub fn day(days: Int) -> Date {
+  Date.of(2027, 4, 5)?.plus_days(days) else panic("tests stay near 2027")
+}
+
+pub fn monday(week: Int) -> Date { day(7 * week) }
+
+fn clock(text: Str) -> TimeOfDay { TimeOfDay.parse(text) else panic("tests give real times") }
+
+// BA's takeoffs on Mondays. The series' id is its flight number, such as BA1.
+pub fn weekly(number: Code, at: Str, weeks: Int = 10, route: Code = "JFK") -> Series {
+  Series {
+    id: "BA{number}",
+    airline: "BA",
+    number,
+    movement: :takeoff,
+    route,
+    time: clock(at),
+    first: monday(0),
+    last: monday(weeks - 1),
+  }
+}
+
+// A takeoff by BA, on the Monday of this week.
+pub fn flown(number: Code, at: Str, week: Int = 0, route: Code = "JFK") -> Flight {
+  Flight { airline: "BA", number, movement: :takeoff, route, time: monday(week).at(clock(at)) }
+}
+
+pub fn delayed(flight: Flight, delay: Duration) -> Flight {
+  Flight { ..flight, time: flight.time + delay }
+}

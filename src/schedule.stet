@@ -1,0 +1,81 @@
+// The slots that airlines hold, and the flights that they ran. All dates and times are in UTC.
+import json { Json }
+import time { Date, TimeOfDay }
+
+pub type Id = Text where not it.is_blank(), "can't be blank"
+
+// Only one spelling is allowed, since "ba" would otherwise be a different airline from "BA".
+pub type Code = Text where is_code(it), "must be capital letters and digits"
+
+pub type Movement = takeoff | landing
+
+// The same time on the same day of each week, from `first` to `last`.
+pub data Series {
+  id: Id,
+  airline: Code,
+  number: Code,  // the flight number, without the airline
+  movement: Movement,
+  route: Code,  // the airport at the other end
+  time: TimeOfDay,
+  first: Date,
+  last: Date,
+} where is_whole_weeks(first, last), "`last` must be `first`, or a whole number of weeks after it"
+
+// One date of a series. It's the series' position in its list, and the weeks since its first date.
+pub data Slot { series: Size, week: Size }
+
+// A takeoff or a landing that really happened.
+pub data Flight {
+  airline: Code,
+  number: Code,
+  movement: Movement,
+  route: Code,
+  time: Moment,
+  aircraft: Code? = none,  // its registration
+}
+
+Series is Json
+Flight is Json
+
+fn is_code(text: Str) -> Bool {
+  not text.is_empty() and text.bytes.all(byte => byte is 'A'..='Z' | '0'..='9')
+}
+
+fn is_whole_weeks(first: Date, last: Date) -> Bool {
+  days = last.day_number() - first.day_number()
+  days >= 0 and days % 7 == 0
+}
+
+// The number of dates in the series.
+pub fn Series.weeks(self) -> Size {
+  claim @first.day_number() + 7 * (result - 1) == @last.day_number()
+
+  (@last.day_number() - @first.day_number()) / 7 + 1
+}
+
+pub fn Series.date(self, week: Size) -> Date {
+  require week < @weeks()
+  claim result.day_number() == @first.day_number() + 7 * week
+
+  Date.from_day_number(@first.day_number() + 7 * week)
+}
+
+// The minute at which this week's flight is due, as `minute_of` counts them.
+pub fn Series.due(self, week: Size) -> Int {
+  (@first.day_number() + 7 * week) * 24 * 60 + @time.hour * 60 + @time.minute
+}
+
+// Slots are timed to the minute, so times are compared as whole minutes since 1970.
+pub fn minute_of(moment: Moment) -> Int { moment.seconds().floor_div(60) }
+
+// This is negative for a flight that was early.
+pub fn Flight.minutes_late(self, series: Series, week: Size) -> Int {
+  minute_of(@time) - series.due(week)
+}
+
+// Drops leading zeros, since schedules write 0117 where flight logs write 117.
+pub fn plain_number(number: Str) -> Str { number[number.skip(0, "0")..] }
+
+pub fn Flight.has_number_of(self, series: Series) -> Bool {
+  plain_number(@number) == plain_number(series.number)
+}
