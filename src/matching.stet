@@ -1,0 +1,210 @@
+// Decides which flight used which slot.
+import graph
+import json { Json }
+import ./schedule { Flight, Movement, Series, Slot, minute_of, plain_number }
+
+// A week later, the series' next slot is due.
+const week_minutes = 7 * 24 * 60
+
+pub type Minutes = Int where 0 <= it <= week_minutes
+
+// How far from its slot's time a flight may be.
+pub data Windows {
+  on_time_minutes: Minutes = 30,  // either way, and still be punctual
+  early_minutes: Minutes = 180,
+  late_minutes: Minutes = 1080,
+  renumbered_minutes: Minutes = 120,  // either way, if it has another flight number
+}
+  where on_time_minutes <= min(early_minutes, late_minutes),
+    "`on_time_minutes` can't be more than `early_minutes` or `late_minutes`"
+
+Windows is Json
+
+// A flight is known by its position in the list of flights.
+pub type Matching {
+  pub readonly flight_of: Map<Slot, Size> = Map(),
+  pub readonly slot_of: Map<Size, Slot> = Map(),
+}
+  // One takeoff or landing counts toward at most one slot.
+  claim every slot, flight in @flight_of { @slot_of.get(flight) == slot }
+
+fn Matching.pair(edit self, slot: Slot, flight: Size) {
+  require not @flight_of.has(slot), not @slot_of.has(flight)
+
+  @flight_of[slot] = flight
+  @slot_of[flight] = slot
+}
+
+// Whether a flight could be the one that used this week's slot.
+pub fn can_use(flight: Flight, series: Series, week: Size, windows: Windows) -> Bool {
+  // Nobody is credited with another airline's flight, or with a landing for a takeoff.
+  claim if result {
+    flight.airline == series.airline and flight.movement == series.movement
+  }
+
+  late = flight.minutes_late(series, week)
+  is_renumbered = flight.route == series.route and late.abs() <= windows.renumbered_minutes
+  flight.airline == series.airline
+    and flight.movement == series.movement
+    and -windows.early_minutes <= late <= windows.late_minutes
+    and (flight.has_number_of(series) or is_renumbered)
+}
+
+// A flight that could have used a slot.
+data Candidate { slot: Slot, flight: Size, is_punctual: Bool, cost: u32 }
+
+// Matches flights to the slots in `held`, in two rounds.
+//
+// Flights that ran on time under their own numbers go first, and stay put. Otherwise one extra
+// flight in the evening could shift a whole day's shuttles along, to fill a gap in the morning.
+pub fn find(series: [Series], held: [Slot], flights: [Flight], windows: Windows) -> Matching {
+  candidates = find_candidates(series, held, flights, windows)
+  var matching = Matching {}
+  matching.add_best(candidates.filter(candidate => candidate.is_punctual))
+  matching.add_best(candidates.filter(candidate => matching.has_room_for(candidate)))
+  matching
+}
+
+fn Matching.has_room_for(self, candidate: Candidate) -> Bool {
+  not @flight_of.has(candidate.slot) and not @slot_of.has(candidate.flight)
+}
+
+fn Matching.add_best(edit self, candidates: [Candidate]) {
+  for group in rival_groups(candidates) {
+    for chosen in choose(group) { @pair(chosen.slot, chosen.flight) }
+  }
+}
+
+// The candidates' order settles ties, so it mustn't depend on the order of the input.
+fn find_candidates(
+  series: [Series],
+  held: [Slot],
+  flights: [Flight],
+  windows: Windows,
+) -> List<Candidate> {
+  log = FlightLog.new(flights)
+  var candidates = List<Candidate>()
+  for slot in held.sorted_by(slot => (series[slot.series].id[..], slot.week)) {
+    holder = series[slot.series]
+    for index in log.near(holder, slot.week, windows) {
+      flight = flights[index]
+      if not can_use(flight, holder, slot.week, windows) { continue }
+
+      minutes_off = flight.minutes_late(holder, slot.week).abs()
+      candidates.push(Candidate {
+        slot,
+        flight: index,
+        is_punctual: flight.has_number_of(holder) and minutes_off <= windows.on_time_minutes,
+        cost: cost_of(flight, holder, minutes_off),
+      })
+    }
+  }
+
+  candidates
+}
+
+// The slot's own number matters most, then its route, and then how close the time is.
+fn cost_of(flight: Flight, series: Series, minutes_off: Minutes) -> u32 {
+  number_cost = if flight.has_number_of(series) { 0 } else { 1 << 30 }
+  route_cost = if flight.route == series.route { 0 } else { 1 << 22 }
+  u32(number_cost + route_cost + minutes_off)
+}
+
+// What a flight has to share with a series to be worth comparing with it.
+data Likeness { airline: Text, movement: Movement, by: Trait }
+type Trait = number(Text) | route(Text)
+
+fn likenesses(airline: Str, movement: Movement, number: Str, route: Str) -> [Likeness; 2] {
+  [
+    Likeness { airline, movement, by: :number(plain_number(number)) },
+    Likeness { airline, movement, by: :route(route) },
+  ]
+}
+
+data Logged { minute: Int, flight: Size }
+
+// Finds flights without looking through the whole season. Each list is in order of time.
+type FlightLog { alike: Map<Likeness, List<Logged>> }
+
+fn FlightLog.new(flights: [Flight]) -> FlightLog {
+  var order = List.filled_by(flights.size, index => index)
+  order.sort_by(index => (minute_of(flights[index].time), flights[index].number[..]))
+
+  var alike = Map<Likeness, List<Logged>>()
+  for index in order {
+    flight = flights[index]
+    for likeness in likenesses(flight.airline, flight.movement, flight.number, flight.route) {
+      alike.get_or_insert(likeness, [])
+        .push(Logged { minute: minute_of(flight.time), flight: index })
+    }
+  }
+
+  FlightLog { alike }
+}
+
+// The flights with this series' number or route that ran within the slot's window, each once.
+fn FlightLog.near(self, series: Series, week: Size, windows: Windows) -> Set<Size> {
+  due = series.due(week)
+  var found = Set<Size>()
+  for likeness in likenesses(series.airline, series.movement, series.number, series.route) {
+    entries = @alike.get(likeness) else continue
+    start = entries.partition_point(entry => entry.minute < due - windows.early_minutes)
+    for entry in entries[start..] {
+      if entry.minute > due + windows.late_minutes { break }
+      found.add(entry.flight)
+    }
+  }
+
+  found
+}
+
+// The candidates as a graph, with an edge from each one's slot to its flight.
+data Links { node_count: Size, edges: List<(Int, Int)> }
+type Node = slot(Slot) | flight(Size)
+
+fn Links.new(candidates: [Candidate]) -> Links {
+  var numbers = Map<Node, Int>(), edges = List<(Int, Int)>()
+  for candidate in candidates {
+    from = numbers.get_or_insert(:slot(candidate.slot), numbers.size)
+    to = numbers.get_or_insert(:flight(candidate.flight), numbers.size)
+    edges.push((from, to))
+  }
+
+  Links { node_count: numbers.size, edges }
+}
+
+// Splits candidates into groups that share no slot or flight, so that each is a small problem.
+fn rival_groups(candidates: [Candidate]) -> List<List<Candidate>> {
+  links = Links.new(candidates)
+  linked = graph.Graph.from_edges(links.node_count, links.edges) else panic("the graph fits")
+  components = linked.connected_components()
+  var groups = List.filled(components.count, List<Candidate>())
+  for index, (from, _) in links.edges { groups[components.labels[from]].push(candidates[index]) }
+  groups
+}
+
+// Chooses as many candidates as possible that share no slot or flight, at the least cost.
+fn choose(candidates: [Candidate]) -> List<Candidate> {
+  if candidates.size == 1 { return copy candidates }
+
+  // One unit can flow from the source into each slot, and from each flight into the sink.
+  links = Links.new(candidates)
+  source = links.node_count
+  sink = source + 1
+  var edges = copy links.edges
+  for slot in Set.of(links.edges.map(edge => edge.0)) { edges.push((source, slot)) }
+  for flight in Set.of(links.edges.map(edge => edge.1)) { edges.push((flight, sink)) }
+
+  var costs = candidates.map(candidate => candidate.cost)
+  costs.grow_to(edges.size, 0)
+  network = graph.Network.from_edges(sink + 1, edges) else panic("the graph fits")
+  flow =
+    network.min_cost_flow(source, sink, List.filled(edges.size, u32(1)), costs, candidates.size)
+
+  var chosen = List<Candidate>()
+  for index, candidate in candidates {
+    if flow.edge_flows[index] > 0 { chosen.push(candidate) }
+  }
+
+  chosen
+}

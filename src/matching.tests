@@ -1,0 +1,139 @@
+import ./samples { delayed, flown, weekly }
+
+// The flight that each series is given in its first week.
+fn matches(series: [Series], flights: [Flight]) -> List<Size?> {
+  held = List.filled_by(series.size, index => Slot { series: index, week: 0 })
+  matching = find(series, held, flights, Windows {})
+  held.map(slot => matching.flight_of.get(slot))
+}
+
+fn fits(flight: Flight) -> Bool { matches([weekly("1", "12:00")], [flight]) == [0] }
+
+test "a flight with its own number may be 3 hours early, or 18 late on the next day" {
+  expect fits(flown("1", "09:00")) and not fits(flown("1", "08:59"))
+  expect fits(delayed(flown("1", "12:00"), 18h)) and not fits(delayed(flown("1", "12:01"), 18h))
+}
+
+test "a flight with another number has to be on the route, and within 2 hours" {
+  expect fits(flown("9", each("10:00", "12:00", "14:00")))
+  expect not fits(flown("9", each("09:59", "14:01")))
+  expect not fits(flown("9", "12:00", route: "BOS"))
+}
+
+test "a flight that keeps its number may change its route" {
+  expect fits(flown("1", "12:00", route: "BOS"))
+}
+
+test "another airline's flight doesn't count, and nor does a landing for a takeoff" {
+  expect not fits(Flight { ..flown("1", "12:00"), airline: "AA" })
+  expect not fits(Flight { ..flown("1", "12:00"), movement: :landing })
+}
+
+test "one flight between two slots counts for the nearer" {
+  expect matches([weekly("1", "08:00"), weekly("2", "09:00")], [flown("9", "08:40")]) == [none, 0]
+}
+
+test "a delayed flight counts for its own slot, though it left at another's time" {
+  expect matches([weekly("1", "08:00"), weekly("2", "09:00")], [flown("1", "09:00")]) == [0, none]
+}
+
+test "a flight doesn't take the nearer slot if another flight has no other" {
+  series = [weekly("1", "08:00"), weekly("2", "10:00")]
+  expect matches(series, [flown("8", "09:50"), flown("9", "11:30")]) == [0, 1]
+}
+
+test "two flights that swapped numbers both count" {
+  series = [weekly("1", "08:00"), weekly("2", "12:00")]
+  expect matches(series, [flown("2", "08:00"), flown("1", "12:00")]) == [0, 1]
+}
+
+test "an extra flight doesn't shift punctual ones along to cover a cancellation" {
+  series = [weekly("1", "08:00"), weekly("2", "09:30"), weekly("3", "11:00")]
+  flights = [flown("2", "09:30"), flown("3", "11:00"), flown("9", "12:30")]
+  expect matches(series, flights) == [none, 0, 1]
+}
+
+test "a tie ends the same way whatever order the series and flights are in" {
+  (one, two) = (weekly("1", "08:00"), weekly("2", "08:00"))
+  (eight, nine) = (flown("8", "08:00"), flown("9", "08:00"))
+  expect matches([one, two], [nine]) == matches([two, one], [nine]).reversed()
+  expect matches([one], [eight, nine]) != matches([one], [nine, eight])
+}
+
+// A small world in which most flights could use several slots.
+type Few = Int where 0 <= it <= 3
+type HalfHours = Int where 0 <= it <= 12
+data Leg { number: Few, is_to_boston: Bool, half_hours: HalfHours }
+type Legs = List<Leg> where it.size <= 5
+
+fn Leg.clock(self) -> Text {
+  "{(8 + @half_hours / 2).zero_pad(2)}:{(@half_hours % 2 * 30).zero_pad(2)}"
+}
+
+fn Leg.route(self) -> schedule.Code {
+  if @is_to_boston { "BOS" } else { "JFK" }
+}
+
+// Scores a flight in a slot, from the README's words: whether it's punctual, that it's a match, and
+// then its number, route and closeness. It's none if the flight can't use the slot.
+fn score(slot: Leg, flight: Leg) -> Score? {
+  late = (flight.half_hours - slot.half_hours) * 30
+  (same_number, same_route) = (slot.number == flight.number, slot.route() == flight.route())
+  if late < -180 or not (same_number or (same_route and late.abs() <= 120)) { return none }
+  Score {
+    is_punctual: same_number and late.abs() <= 30,
+    points: 1_000_000_000
+      + (if same_number { 1_000_000 } else { 0 })
+      + (if same_route { 10_000 } else { 0 })
+      - late.abs(),
+  }
+}
+
+data Score { is_punctual: Bool, points: Int }
+
+// Tries every way of giving these flights to these slots.
+fn best_points(slots: [Leg], flights: [Leg], only_punctual: Bool) -> Int {
+  slot = slots.first() else return 0
+  var best = best_points(slots[1..], flights, only_punctual)
+  for index, flight in flights {
+    scored = score(slot, flight) else continue
+    if only_punctual and not scored.is_punctual { continue }
+    var rest = copy flights
+    _ = rest.remove(index)
+    best = max(best, scored.points + best_points(slots[1..], rest, only_punctual))
+  }
+
+  best
+}
+
+test "each round does as well as trying every assignment" (slots: Legs, flights: Legs) {
+  found = matches(
+    slots.map(leg => weekly("{leg.number + 1}", leg.clock(), route: leg.route())),
+    flights.map(leg => flown("{leg.number + 1}", leg.clock(), route: leg.route())),
+  )
+
+  var punctual_points = 0, other_points = 0, slots_left = List<Leg>(), taken = Set<Int>()
+  for index, slot in slots {
+    if found[index] is some(flight) {
+      expect found.count(other => other == flight) == 1
+      scored = score(slot, flights[flight]) else panic("the flight can't use that slot")
+      if scored.is_punctual {
+        punctual_points += scored.points
+        taken.add(flight)
+        continue
+      }
+
+      other_points += scored.points
+    }
+
+    slots_left.push(slot)
+  }
+
+  var flights_left = List<Leg>()
+  for index, flight in flights {
+    if not taken.has(index) { flights_left.push(flight) }
+  }
+
+  expect punctual_points == best_points(slots, flights, true)
+  expect other_points == best_points(slots_left, flights_left, false)
+}
