@@ -1,6 +1,7 @@
 // Values for tests to start from. The season begins on Monday 5 April 2027.
 import time { Date, TimeOfDay }
 import ./schedule { Code, Flight, Series }
+import ./season { Rules, Season }
 
 // The date that's this many days into the season.
 pub fn day(days: Int) -> Date {
@@ -32,4 +33,9 @@ pub fn flown(number: Code, at: Str, week: Int = 0, route: Code = "JFK") -> Fligh
 
 pub fn delayed(flight: Flight, delay: Duration) -> Flight {
   Flight { ..flight, time: flight.time + delay }
+}
+
+// The season as it stands a year after it began, under the usual rules.
+pub fn season_of(series: [Series], flights: [Flight]) -> Season {
+  Season { as_of: monday(52).start_of_day(), rules: Rules {}, series, flights }
 }
