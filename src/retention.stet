@@ -1,0 +1,90 @@
+// The library's entry point: `assess` says where each of a season's series stands.
+import time { Date }
+import ./matching { Matching }
+import ./schedule { Id, Series, Slot, minute_of }
+import ./season { Problem, Season }
+import ./verdict { Decision, Tally, decide, is_right }
+
+pub type Outcome = used | excused | returned | missed | future
+
+// The flight that was matched to a slot, by its position in the season's flights.
+pub data Operation { flight: Size, minutes_late: Int }
+
+// What became of one date of a series.
+pub data SlotDate { date: Date, outcome: Outcome, operation: Operation? }
+
+pub data Standing { id: Id, decision: Decision, tally: Tally, dates: List<SlotDate> }
+
+pub data Report {
+  standings: List<Standing>,  // in the order of the season's series
+  unmatched: List<Size>,      // the flights that used no slot
+}
+
+pub fn assess(season: Season) -> Report fails Problem {
+  season.check()
+  matches = matching.find(season.series, held_slots(season), season.flights, season.rules.windows)
+
+  var standings = List<Standing>()
+  for index in 0..season.series.size { standings.push(standing_of(season, index, matches)) }
+
+  var unmatched = List<Size>()
+  for flight in 0..season.flights.size {
+    if not matches.slot_of.has(flight) { unmatched.push(flight) }
+  }
+
+  Report { standings, unmatched }
+}
+
+fn held_slots(season: Season) -> List<Slot> {
+  var held = List<Slot>()
+  for index, series in season.series {
+    for week in 0..series.weeks() { held.push(Slot { series: index, week }) }
+  }
+
+  held
+}
+
+fn standing_of(season: Season, index: Size, matches: Matching) -> Standing {
+  claim total(result.tally) == season.series[index].weeks()
+  claim is_right(result.decision, result.tally, season.rules.threshold)
+
+  series = season.series[index]
+  var dates = List<SlotDate>()
+  for week in 0..series.weeks() {
+    operation = matches.flight_of.get(Slot { series: index, week }).map(flight => Operation {
+      flight,
+      minutes_late: season.flights[flight].minutes_late(series, week),
+    })
+
+    outcome = outcome_of(operation, is_open(season, series, week))
+    dates.push(SlotDate { date: series.date(week), outcome, operation })
+  }
+
+  tally = tally_of(dates)
+  Standing { id: series.id, decision: decide(tally, season.rules.threshold), tally, dates }
+}
+
+// A date isn't missed while a delayed flight could still use it.
+fn is_open(season: Season, series: Series, week: Size) -> Bool {
+  minute_of(season.as_of) <= series.due(week) + season.rules.windows.late_minutes
+}
+
+fn outcome_of(operation: Operation?, is_open: Bool) -> Outcome {
+  if operation is not none { :used } else if is_open { :future } else { :missed }
+}
+
+spec fn total(tally: Tally) -> Int {
+  tally.used + tally.excused + tally.returned + tally.missed + tally.future
+}
+
+fn tally_of(dates: [SlotDate]) -> Tally {
+  claim total(result) == dates.size
+
+  Tally {
+    used: dates.count(date => date.outcome == :used),
+    excused: dates.count(date => date.outcome == :excused),
+    returned: dates.count(date => date.outcome == :returned),
+    missed: dates.count(date => date.outcome == :missed),
+    future: dates.count(date => date.outcome == :future),
+  }
+}

@@ -1,0 +1,54 @@
+import ./samples { delayed, flown, monday, season_of, weekly }
+import ./schedule { Flight }
+
+// BA1 at 08:00 for ten weeks, flown on time in these weeks.
+fn flown_in(weeks: [Int]) -> Season {
+  season_of([weekly("1", "08:00")], weeks.map(week => flown("1", "08:00", week)))
+}
+
+// The first series, with a letter for each date's outcome, as in "uumf: at risk, needs 1".
+fn summary(season: Season) -> Text {
+  standing = assess(season).standings[0]
+  letters = standing.dates.map(date => copy date.outcome.name[..1]).join("")
+  needs = if standing.decision.flights_needed is some(needed) {
+    "needs {needed}"
+  } else {
+    "too short"
+  }
+
+  "{letters}: {standing.decision.verdict.label}, {needs}"
+}
+
+test "at the end of the season, a series is kept or lost" {
+  expect summary(flown_in([0, 1, 2, 4, 5, 6, 8, 9])) == "uuumuuumuu: keep, needs 0"
+  expect summary(flown_in([0, 1, 2, 4, 5, 6, 8])) == "uuumuuumum: lose, needs 1"
+  expect summary(flown_in([])) == "mmmmmmmmmm: lose, needs 8"
+}
+
+test "partway through, a series is told how many more flights it needs" {
+  as_of = monday(4).start_of_day()
+  expect summary(Season { ..flown_in([0, 3]), as_of }) == "ummuffffff: at risk, needs 6"
+  expect summary(Season { ..flown_in([0]), as_of }) == "ummmffffff: lose, needs 7"
+}
+
+test "a date is future until its flight could no longer come" {
+  due = flown("1", "08:00").time
+  expect summary(Season { ..flown_in([]), as_of: due + 18h }).starts_with("ff")
+  expect summary(Season { ..flown_in([]), as_of: due + 18h + 1m }).starts_with("mf")
+}
+
+test "one flight counts for only one of two series, and a spare one is reported" {
+  flights = [flown("9", "08:10"), flown("9", "20:00")]
+  report = assess(season_of([weekly("1", "08:00"), weekly("2", "08:30")], flights))
+  expect report.standings[0].dates[0].operation == Operation { flight: 0, minutes_late: 10 }
+  expect report.standings.map(standing => standing.tally.used) == [1, 0]
+  expect report.unmatched == [1]
+}
+
+test "a season that contradicts itself isn't assessed" {
+  expect assess(flown_in([0, 0])) fails :repeated_flight(0, 1)
+}
+
+test "an empty season has an empty report" {
+  expect assess(season_of([], [])) == Report { standings: [], unmatched: [] }
+}
