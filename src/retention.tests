@@ -1,5 +1,4 @@
 import ./samples { delayed, flown, monday, season_of, weekly }
-import ./schedule { Flight }
 
 // BA1 at 08:00 for ten weeks, flown on time in these weeks.
 fn flown_in(weeks: [Int]) -> Season {
