@@ -47,5 +47,9 @@ fn row_of(standing: Standing) -> List<Text> {
 fn remarks_on(standing: Standing) -> List<Text> {
   var remarks = List<Text>()
   if standing.decision.flights_needed is none { remarks.push("too few dates") }
+
+  late = standing.dates.count(date => date.holding == :returned_late)
+  if late > 0 { remarks.push("{late} returned late") }
+
   remarks
 }

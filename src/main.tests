@@ -5,10 +5,10 @@ import server/scenarios { CommandResult, run_command, start_command }
 const season_json = """
   \{
     "as_of": "2027-04-14T00:00:00Z",
-    "rules": \{"threshold": \{"percent": 80}},
+    "rules": \{"hand_back_deadline": "2027-01-31", "threshold": \{"percent": 80}},
     "series": [
       \{"id": "morning", "airline": "BA", "number": "117", "movement": "takeoff", "route": "JFK",
-       "time": "08:25", "first": "2027-04-05", "last": "2027-05-10"},
+       "time": "08:25", "first": "2027-04-05", "last": "2027-05-31"},
       \{"id": "charter", "airline": "BY", "number": "4", "movement": "landing", "route": "PMI",
        "time": "21:00", "first": "2027-04-06", "last": "2027-04-06"}
     ],
@@ -17,13 +17,17 @@ const season_json = """
        "time": "2027-04-05T09:35:00+01:00", "aircraft": "GXWBA"},
       \{"airline": "AF", "number": "1", "movement": "landing", "route": "CDG",
        "time": "2027-04-05T10:00:00Z"}
+    ],
+    "hand_backs": [
+      \{"series": "morning", "from": "2027-05-03", "to": "2027-05-03", "made_on": "2027-01-31"},
+      \{"series": "morning", "from": "2027-05-10", "to": "2027-05-10", "made_on": "2027-03-01"}
     ]
   }
   """
 
 const overview = """
   SERIES   VERDICT  NEEDS  USED  EXCUSED  RETURNED  MISSED  FUTURE  REMARKS
-  morning  at risk      4     1        0         0       1       4
+  morning  lose         6     1        0         1       2       5  1 returned late
   charter  lose         -     0        0         0       1       0  too few dates
 
   1 flight matched no slot.
@@ -44,7 +48,7 @@ test "a season comes from a file or from standard input" with scenarios {
 table Mistake     | right: Str      | wrong: Str      | message: Str {
   misspelled_rule | "percent"       | "per_cent"      | `"rules.threshold": line 3: per_cent isn't allowed here. Did you mean percent?`
   out_of_range    | "80"            | "101"           | `"rules.threshold.percent": must be 1 to 100`
-  no_such_date    | "2027-05-10"    | "2027-02-30"    | `"series[0].last": must be a date, such as 2026-01-02`
+  no_such_date    | "2027-05-31"    | "2027-02-30"    | `"series[0].last": must be a date, such as 2026-01-02`
   repeated_id     | "charter"       | "morning"       | "series[1] repeats the id \"morning\""
   future_flight   | "2027-04-05T10" | "2027-04-15T10" | "flights[1] is dated after as_of"
 }

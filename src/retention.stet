@@ -1,5 +1,6 @@
 // The library's entry point: `assess` says where each of a season's series stands.
 import time { Date }
+import ./hand_backs { Holding, holding_of }
 import ./matching { Matching }
 import ./schedule { Id, Series, Slot, minute_of }
 import ./season { Problem, Season }
@@ -11,7 +12,7 @@ pub type Outcome = used | excused | returned | missed | future
 pub data Operation { flight: Size, minutes_late: Int }
 
 // What became of one date of a series.
-pub data SlotDate { date: Date, outcome: Outcome, operation: Operation? }
+pub data SlotDate { date: Date, outcome: Outcome, holding: Holding, operation: Operation? }
 
 pub data Standing { id: Id, decision: Decision, tally: Tally, dates: List<SlotDate> }
 
@@ -22,10 +23,13 @@ pub data Report {
 
 pub fn assess(season: Season) -> Report fails Problem {
   season.check()
-  matches = matching.find(season.series, held_slots(season), season.flights, season.rules.windows)
+  holdings = holdings_of(season)
+  matches = matching.find(season.series, held_slots(holdings), season.flights, season.rules.windows)
 
   var standings = List<Standing>()
-  for index in 0..season.series.size { standings.push(standing_of(season, index, matches)) }
+  for index in 0..season.series.size {
+    standings.push(standing_of(season, index, holdings[index], matches))
+  }
 
   var unmatched = List<Size>()
   for flight in 0..season.flights.size {
@@ -35,16 +39,30 @@ pub fn assess(season: Season) -> Report fails Problem {
   Report { standings, unmatched }
 }
 
-fn held_slots(season: Season) -> List<Slot> {
+// Whether each week of each series is still held.
+fn holdings_of(season: Season) -> List<List<Holding>> {
+  by_series = season.hand_backs.group_by(given => given.series)
+  season.series.map(series => {
+    given = by_series.get(series.id) else []
+    List.filled_by(
+      series.weeks(),
+      week => holding_of(series.date(week), given, season.rules.hand_back_deadline),
+    )
+  })
+}
+
+fn held_slots(holdings: [List<Holding>]) -> List<Slot> {
   var held = List<Slot>()
-  for index, series in season.series {
-    for week in 0..series.weeks() { held.push(Slot { series: index, week }) }
+  for series, weeks in holdings {
+    for week, holding in weeks {
+      if holding == :held { held.push(Slot { series, week }) }
+    }
   }
 
   held
 }
 
-fn standing_of(season: Season, index: Size, matches: Matching) -> Standing {
+fn standing_of(season: Season, index: Size, holdings: [Holding], matches: Matching) -> Standing {
   claim total(result.tally) == season.series[index].weeks()
   claim is_right(result.decision, result.tally, season.rules.threshold)
 
@@ -56,8 +74,9 @@ fn standing_of(season: Season, index: Size, matches: Matching) -> Standing {
       minutes_late: season.flights[flight].minutes_late(series, week),
     })
 
-    outcome = outcome_of(operation, is_open(season, series, week))
-    dates.push(SlotDate { date: series.date(week), outcome, operation })
+    holding = holdings[week]
+    outcome = outcome_of(holding, operation is not none, is_open(season, series, week))
+    dates.push(SlotDate { date: series.date(week), outcome, holding, operation })
   }
 
   tally = tally_of(dates)
@@ -69,8 +88,12 @@ fn is_open(season: Season, series: Series, week: Size) -> Bool {
   minute_of(season.as_of) <= series.due(week) + season.rules.windows.late_minutes
 }
 
-fn outcome_of(operation: Operation?, is_open: Bool) -> Outcome {
-  if operation is not none { :used } else if is_open { :future } else { :missed }
+// A date that was given back late can't be flown any more, so it's missed even before it comes.
+table outcome_of(holding: Holding, is_flown: Bool, is_open: Bool) -> Outcome {
+  :returned_early | _    | _    => :returned
+  :held           | true | _    => :used
+  :held           | _    | true => :future
+  _               | _    | _    => :missed
 }
 
 spec fn total(tally: Tally) -> Int {

@@ -1,4 +1,4 @@
-import ./samples { delayed, flown, monday, season_of, weekly }
+import ./samples { day, hand_back, delayed, flown, monday, season_of, weekly }
 
 // BA1 at 08:00 for ten weeks, flown on time in these weeks.
 fn flown_in(weeks: [Int]) -> Season {
@@ -50,4 +50,30 @@ test "a season that contradicts itself isn't assessed" {
 
 test "an empty season has an empty report" {
   expect assess(season_of([], [])) == Report { standings: [], unmatched: [] }
+}
+
+test "dates that were given back early drop out, and late ones are missed" {
+  given = flown_in([0, 1, 2, 3, 4, 5])
+  expect summary(Season { ..given, hand_backs: [hand_back(7, 9, made_on: day(-30))] })
+    == "uuuuuumrrr: keep, needs 0"
+  expect summary(Season { ..given, hand_backs: [hand_back(7, 9, made_on: day(-29))] })
+    == "uuuuuummmm: lose, needs 2"
+}
+
+test "a date that was given back late is missed before it comes" {
+  hand_backs = [hand_back(8, 9, made_on: day(-1))]
+  expect summary(Season { ..flown_in([]), as_of: day(0).start_of_day(), hand_backs })
+    == "ffffffffmm: at risk, needs 8"
+}
+
+test "a flight can't use a date that was given back" {
+  hand_backs = [hand_back(0, 0, made_on: each(day(-30), day(-1)))]
+  expect assess(Season { ..flown_in([0, 1]), hand_backs }).unmatched == [0]
+}
+
+test "a hand-back leaves other series alone" {
+  given = season_of([weekly("2", "09:00"), weekly("1", "08:00")], [])
+  report = assess(Season { ..given, hand_backs: [hand_back(0, 9, made_on: day(-30))] })
+  expect report.standings.map(standing => standing.tally.returned) == [0, 10]
+  expect report.standings[1].decision == Decision { verdict: :lose, flights_needed: none }
 }

@@ -1,5 +1,6 @@
 // Values for tests to start from. The season begins on Monday 5 April 2027.
 import time { Date, TimeOfDay }
+import ./hand_backs { HandBack }
 import ./schedule { Code, Flight, Series }
 import ./season { Rules, Season }
 
@@ -35,7 +36,17 @@ pub fn delayed(flight: Flight, delay: Duration) -> Flight {
   Flight { ..flight, time: flight.time + delay }
 }
 
+// Gives back these weeks of BA1.
+pub fn hand_back(first_week: Int, last_week: Int, made_on: Date) -> HandBack {
+  HandBack { series: "BA1", from: monday(first_week), to: monday(last_week), made_on }
+}
+
 // The season as it stands a year after it began, under the usual rules.
 pub fn season_of(series: [Series], flights: [Flight]) -> Season {
-  Season { as_of: monday(52).start_of_day(), rules: Rules {}, series, flights }
+  Season {
+    as_of: monday(52).start_of_day(),
+    rules: Rules { hand_back_deadline: day(-30) },
+    series,
+    flights,
+  }
 }

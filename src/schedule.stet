@@ -60,6 +60,16 @@ pub fn Series.date(self, week: Size) -> Date {
   Date.from_day_number(@first.day_number() + 7 * week)
 }
 
+// The weeks whose dates are from `from` to `to`, including both.
+pub fn Series.weeks_within(self, from: Date, to: Date) -> List<Size> {
+  var weeks = List<Size>()
+  for week in 0..@weeks() {
+    if from <= @date(week) <= to { weeks.push(week) }
+  }
+
+  weeks
+}
+
 // The minute at which this week's flight is due, as `minute_of` counts them.
 pub fn Series.due(self, week: Size) -> Int {
   (@first.day_number() + 7 * week) * 24 * 60 + @time.hour * 60 + @time.minute

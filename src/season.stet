@@ -1,16 +1,23 @@
 // All that the coordinator supplies, and the checks that it makes sense.
 import json { Json }
+import time { Date }
+import ./hand_backs { HandBack }
 import ./matching { Windows }
 import ./schedule { Flight, Id, Movement, Series, minute_of, plain_number }
 import ./verdict { Threshold }
 
-pub data Rules { threshold: Threshold = Threshold {}, windows: Windows = Windows {} }
+pub data Rules {
+  hand_back_deadline: Date,  // the last day on which dates can be given back at no cost
+  threshold: Threshold = Threshold {},
+  windows: Windows = Windows {},
+}
 
 pub data Season {
   as_of: Moment,  // The records are complete up to this time.
   rules: Rules,
   series: List<Series>,
   flights: List<Flight>,
+  hand_backs: List<HandBack> = [],
 }
 
 Rules is Json
@@ -23,6 +30,8 @@ pub type Problem =
   | repeated_id(Record, Id)
   | repeated_flight(first: Size, second: Size)
   | after_as_of(Record)
+  | unknown_series(Record, Id)
+  | no_dates(Record)
 
 Record is Shown {
   fn text(self) -> Text { "{@list}[{@index}]" }
@@ -35,22 +44,33 @@ Problem is Shown {
       :repeated_flight(first, second) =>
         "flights[{first}] and flights[{second}] are the same flight"
       :after_as_of(record) => "{record} is dated after as_of"
+      :unknown_series(record, id) => "{record} names the series \"{id}\", which isn't listed"
+      :no_dates(record) => "{record} includes no date of its series"
     }
   }
 }
 
 // Fails with the first record that contradicts another.
 pub fn Season.check(self) fails Problem {
-  check_ids("series", @series.map(series => series.id))
   check_flights(@flights, @as_of)
+
+  series_at = positions_of("series", @series.map(series => series.id))
+  for index, given in @hand_backs {
+    record = Record { list: "hand_backs", index }
+    at = series_at.get(given.series) else fail :unknown_series(record, given.series)
+    if @series[at].weeks_within(given.from, given.to).is_empty() { fail :no_dates(record) }
+    if given.made_on > time.date(@as_of) { fail :after_as_of(record) }
+  }
 }
 
-fn check_ids(list: Str, ids: [Id]) fails Problem {
-  var seen = Set<Text>()
+fn positions_of(list: Str, ids: [Id]) -> Map<Text, Size> fails Problem {
+  var positions = Map<Text, Size>()
   for index, id in ids {
-    if seen.has(id) { fail :repeated_id(Record { list, index }, id) }
-    seen.add(id)
+    if positions.has(id) { fail :repeated_id(Record { list, index }, id) }
+    positions[id] = index
   }
+
+  positions
 }
 
 // Two records in the same minute that share one of these describe a single takeoff or landing.

@@ -1,4 +1,4 @@
-import ./samples { delayed, flown, season_of, weekly }
+import ./samples { day, delayed, flown, hand_back, monday, season_of, weekly }
 
 test "two series can't share an id" {
   expect season_of([weekly("1", "08:00"), weekly("2", "08:00"), weekly("1", "09:00")], [])
@@ -25,4 +25,25 @@ test "a flight can't be later than as_of" {
     ..season_of([], [delayed(flight, 1s)]),
     as_of: flight.time,
   }.check() fails :after_as_of(Record { list: "flights", index: 0 })
+}
+
+test "a hand-back has to name dates of a listed series, and have been made already" {
+  valid = hand_back(0, 1, made_on: monday(52))
+  given = season_of([weekly("1", "08:00")], [])
+  record = Record { list: "hand_backs", index: 0 }
+  Season { ..given, hand_backs: [valid] }.check()
+  expect Season {
+    ..given,
+    hand_backs: [HandBack { ..valid, series: "BA2" }],
+  }.check() fails :unknown_series(record, "BA2")
+
+  expect Season {
+    ..given,
+    hand_backs: [HandBack { ..valid, from: day(1), to: day(6) }],
+  }.check() fails :no_dates(record)
+
+  expect Season {
+    ..given,
+    hand_backs: [HandBack { ..valid, made_on: monday(53) }],
+  }.check() fails :after_as_of(record)
 }

@@ -19,7 +19,8 @@ expect_text() {
 }
 
 cat > season.json <<'END'
-{"as_of": "2027-04-01T00:00:00Z", "rules": {}, "flights": [], "series": [
+{"as_of": "2027-04-01T00:00:00Z", "rules": {"hand_back_deadline": "2027-01-31"},
+ "flights": [], "series": [
   {"id": "morning", "airline": "BA", "number": "117", "movement": "takeoff", "route": "JFK",
    "time": "08:25", "first": "2027-04-05", "last": "2027-10-25"}]}
 END
