@@ -51,5 +51,10 @@ fn remarks_on(standing: Standing) -> List<Text> {
   late = standing.dates.count(date => date.holding == :returned_late)
   if late > 0 { remarks.push("{late} returned late") }
 
+  refused = standing.dates.count(date => date.outcome == :missed and not date.rulings.is_empty())
+  if refused > 0 {
+    remarks.push("{refused.with_noun("excuse", "excuses")} refused")
+  }
+
   remarks
 }

@@ -21,14 +21,24 @@ const season_json = """
     "hand_backs": [
       \{"series": "morning", "from": "2027-05-03", "to": "2027-05-03", "made_on": "2027-01-31"},
       \{"series": "morning", "from": "2027-05-10", "to": "2027-05-10", "made_on": "2027-03-01"}
+    ],
+    "disruptions": [
+      \{"id": "storm", "cause": "weather", "from": "2027-04-06", "to": "2027-04-12",
+       "routes": \{"only": ["JFK"]}, "airlines": "all"}
+    ],
+    "excuses": [
+      \{"series": "morning", "disruption": "storm", "from": "2027-04-12", "to": "2027-04-12",
+       "made_on": "2027-04-13"},
+      \{"series": "charter", "disruption": "storm", "from": "2027-04-06", "to": "2027-04-06",
+       "made_on": "2027-04-13"}
     ]
   }
   """
 
 const overview = """
   SERIES   VERDICT  NEEDS  USED  EXCUSED  RETURNED  MISSED  FUTURE  REMARKS
-  morning  lose         6     1        0         1       2       5  1 returned late
-  charter  lose         -     0        0         0       1       0  too few dates
+  morning  at risk      5     1        1         1       1       5  1 returned late
+  charter  lose         -     0        0         0       1       0  too few dates, 1 excuse refused
 
   1 flight matched no slot.
 

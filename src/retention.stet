@@ -1,5 +1,6 @@
 // The library's entry point: `assess` says where each of a season's series stands.
 import time { Date }
+import ./excuses { Excuse, Ruling, is_excused, rulings_on }
 import ./hand_backs { Holding, holding_of }
 import ./matching { Matching }
 import ./schedule { Id, Series, Slot, minute_of }
@@ -12,7 +13,13 @@ pub type Outcome = used | excused | returned | missed | future
 pub data Operation { flight: Size, minutes_late: Int }
 
 // What became of one date of a series.
-pub data SlotDate { date: Date, outcome: Outcome, holding: Holding, operation: Operation? }
+pub data SlotDate {
+  date: Date,
+  outcome: Outcome,
+  holding: Holding,
+  operation: Operation?,
+  rulings: List<Ruling>,
+}
 
 pub data Standing { id: Id, decision: Decision, tally: Tally, dates: List<SlotDate> }
 
@@ -26,9 +33,11 @@ pub fn assess(season: Season) -> Report fails Problem {
   holdings = holdings_of(season)
   matches = matching.find(season.series, held_slots(holdings), season.flights, season.rules.windows)
 
+  claimed_for = season.excuses.group_by(excuse => excuse.series)
   var standings = List<Standing>()
-  for index in 0..season.series.size {
-    standings.push(standing_of(season, index, holdings[index], matches))
+  for index, series in season.series {
+    claimed = claimed_for.get(series.id) else []
+    standings.push(standing_of(season, index, holdings[index], claimed, matches))
   }
 
   var unmatched = List<Size>()
@@ -62,7 +71,13 @@ fn held_slots(holdings: [List<Holding>]) -> List<Slot> {
   held
 }
 
-fn standing_of(season: Season, index: Size, holdings: [Holding], matches: Matching) -> Standing {
+fn standing_of(
+  season: Season,
+  index: Size,
+  holdings: [Holding],
+  claimed: [Excuse],
+  matches: Matching,
+) -> Standing {
   claim total(result.tally) == season.series[index].weeks()
   claim is_right(result.decision, result.tally, season.rules.threshold)
 
@@ -75,8 +90,11 @@ fn standing_of(season: Season, index: Size, holdings: [Holding], matches: Matchi
     })
 
     holding = holdings[week]
-    outcome = outcome_of(holding, operation is not none, is_open(season, series, week))
-    dates.push(SlotDate { date: series.date(week), outcome, holding, operation })
+    date = series.date(week)
+    rulings = rulings_on(series, date, claimed, season.disruptions, season.rules.excuses)
+    outcome =
+      outcome_of(holding, operation is not none, is_excused(rulings), is_open(season, series, week))
+    dates.push(SlotDate { date, outcome, holding, operation, rulings })
   }
 
   tally = tally_of(dates)
@@ -89,11 +107,12 @@ fn is_open(season: Season, series: Series, week: Size) -> Bool {
 }
 
 // A date that was given back late can't be flown any more, so it's missed even before it comes.
-table outcome_of(holding: Holding, is_flown: Bool, is_open: Bool) -> Outcome {
-  :returned_early | _    | _    => :returned
-  :held           | true | _    => :used
-  :held           | _    | true => :future
-  _               | _    | _    => :missed
+table outcome_of(holding: Holding, is_flown: Bool, has_excuse: Bool, is_open: Bool) -> Outcome {
+  :returned_early | _    | _    | _    => :returned
+  :held           | true | _    | _    => :used
+  _               | _    | true | _    => :excused
+  :held           | _    | _    | true => :future
+  _               | _    | _    | _    => :missed
 }
 
 spec fn total(tally: Tally) -> Int {

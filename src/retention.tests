@@ -1,4 +1,4 @@
-import ./samples { day, hand_back, delayed, flown, monday, season_of, weekly }
+import ./samples { excuse, storm, day, hand_back, delayed, flown, monday, season_of, weekly }
 
 // BA1 at 08:00 for ten weeks, flown on time in these weeks.
 fn flown_in(weeks: [Int]) -> Season {
@@ -76,4 +76,34 @@ test "a hand-back leaves other series alone" {
   report = assess(Season { ..given, hand_backs: [hand_back(0, 9, made_on: day(-30))] })
   expect report.standings.map(standing => standing.tally.returned) == [0, 10]
   expect report.standings[1].decision == Decision { verdict: :lose, flights_needed: none }
+}
+
+test "a date is excused only if it was both claimed and disrupted" {
+  given = Season { ..flown_in([0, 1, 6, 7, 8, 9]), disruptions: [storm(3, 5)] }
+  expect summary(given) == "uummmmuuuu: lose, needs 2"
+  expect summary(Season { ..given, excuses: [excuse(2, 4)] }) == "uumeemuuuu: keep, needs 0"
+}
+
+test "a date counts once, however it was flown, returned and excused" {
+  expect summary(Season {
+    ..flown_in([0]),
+    disruptions: [storm(0, 3)],
+    excuses: [excuse(0, 3), excuse(0, 3)],
+    hand_backs: [hand_back(1, 1, made_on: day(-30)), hand_back(2, 2, made_on: day(13))],
+  }) == "ureemmmmmm: lose, needs 5"
+}
+
+test "a closure that's still going on lowers the flights needed" {
+  expect summary(Season {
+    ..flown_in([0]),
+    as_of: day(3).start_of_day(),
+    disruptions: [storm(1, 3)],
+    excuses: [Excuse { ..excuse(1, 9), made_on: day(3) }],
+  }) == "ueeeffffff: at risk, needs 4"
+}
+
+test "an excuse leaves other series alone" {
+  given = season_of([weekly("2", "09:00"), weekly("1", "08:00")], [])
+  report = assess(Season { ..given, disruptions: [storm(0, 9)], excuses: [excuse(0, 1)] })
+  expect report.standings.map(standing => standing.tally.excused) == [0, 2]
 }

@@ -1,5 +1,6 @@
 // Values for tests to start from. The season begins on Monday 5 April 2027.
 import time { Date, TimeOfDay }
+import ./excuses { Disruption, Excuse }
 import ./hand_backs { HandBack }
 import ./schedule { Code, Flight, Series }
 import ./season { Rules, Season }
@@ -39,6 +40,24 @@ pub fn delayed(flight: Flight, delay: Duration) -> Flight {
 // Gives back these weeks of BA1.
 pub fn hand_back(first_week: Int, last_week: Int, made_on: Date) -> HandBack {
   HandBack { series: "BA1", from: monday(first_week), to: monday(last_week), made_on }
+}
+
+// Weather that affects the whole airport, from one Monday to another.
+pub fn storm(first_week: Int, last_week: Int) -> Disruption {
+  Disruption {
+    id: "storm",
+    cause: :weather,
+    from: monday(first_week),
+    to: monday(last_week),
+    routes: :all,
+    airlines: :all,
+  }
+}
+
+// Blames these weeks of BA1 on the storm, on the last of them.
+pub fn excuse(first_week: Int, last_week: Int) -> Excuse {
+  to = monday(last_week)
+  Excuse { series: "BA1", disruption: "storm", from: monday(first_week), to, made_on: to }
 }
 
 // The season as it stands a year after it began, under the usual rules.

@@ -60,14 +60,12 @@ pub fn Series.date(self, week: Size) -> Date {
   Date.from_day_number(@first.day_number() + 7 * week)
 }
 
-// The weeks whose dates are from `from` to `to`, including both.
-pub fn Series.weeks_within(self, from: Date, to: Date) -> List<Size> {
-  var weeks = List<Size>()
+pub fn Series.has_date_within(self, from: Date, to: Date) -> Bool {
   for week in 0..@weeks() {
-    if from <= @date(week) <= to { weeks.push(week) }
+    if from <= @date(week) <= to { return true }
   }
 
-  weeks
+  false
 }
 
 // The minute at which this week's flight is due, as `minute_of` counts them.

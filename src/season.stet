@@ -1,6 +1,7 @@
 // All that the coordinator supplies, and the checks that it makes sense.
 import json { Json }
 import time { Date }
+import ./excuses { Disruption, Excuse, Policy }
 import ./hand_backs { HandBack }
 import ./matching { Windows }
 import ./schedule { Flight, Id, Movement, Series, minute_of, plain_number }
@@ -10,6 +11,7 @@ pub data Rules {
   hand_back_deadline: Date,  // the last day on which dates can be given back at no cost
   threshold: Threshold = Threshold {},
   windows: Windows = Windows {},
+  excuses: Policy = Policy {},
 }
 
 pub data Season {
@@ -18,6 +20,8 @@ pub data Season {
   series: List<Series>,
   flights: List<Flight>,
   hand_backs: List<HandBack> = [],
+  disruptions: List<Disruption> = [],
+  excuses: List<Excuse> = [],
 }
 
 Rules is Json
@@ -31,6 +35,7 @@ pub type Problem =
   | repeated_flight(first: Size, second: Size)
   | after_as_of(Record)
   | unknown_series(Record, Id)
+  | unknown_disruption(Record, Id)
   | no_dates(Record)
 
 Record is Shown {
@@ -45,6 +50,8 @@ Problem is Shown {
         "flights[{first}] and flights[{second}] are the same flight"
       :after_as_of(record) => "{record} is dated after as_of"
       :unknown_series(record, id) => "{record} names the series \"{id}\", which isn't listed"
+      :unknown_disruption(record, id) =>
+        "{record} names the disruption \"{id}\", which isn't listed"
       :no_dates(record) => "{record} includes no date of its series"
     }
   }
@@ -58,9 +65,25 @@ pub fn Season.check(self) fails Problem {
   for index, given in @hand_backs {
     record = Record { list: "hand_backs", index }
     at = series_at.get(given.series) else fail :unknown_series(record, given.series)
-    if @series[at].weeks_within(given.from, given.to).is_empty() { fail :no_dates(record) }
-    if given.made_on > time.date(@as_of) { fail :after_as_of(record) }
+    @check_dates(record, @series[at], given.from, given.to, given.made_on)
   }
+
+  disruption_at = positions_of("disruptions", @disruptions.map(disruption => disruption.id))
+  for index, excuse in @excuses {
+    record = Record { list: "excuses", index }
+    at = series_at.get(excuse.series) else fail :unknown_series(record, excuse.series)
+    @check_dates(record, @series[at], excuse.from, excuse.to, excuse.made_on)
+    if not disruption_at.has(excuse.disruption) {
+      fail :unknown_disruption(record, excuse.disruption)
+    }
+  }
+}
+
+// A record that includes no date of its series has a typo, which would otherwise go unnoticed.
+fn Season.check_dates(self, record: Record, series: Series, from: Date, to: Date, made_on: Date)
+    fails Problem {
+  if not series.has_date_within(from, to) { fail :no_dates(record) }
+  if made_on > time.date(@as_of) { fail :after_as_of(record) }
 }
 
 fn positions_of(list: Str, ids: [Id]) -> Map<Text, Size> fails Problem {

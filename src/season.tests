@@ -1,4 +1,4 @@
-import ./samples { day, delayed, flown, hand_back, monday, season_of, weekly }
+import ./samples { day, delayed, excuse, storm, flown, hand_back, monday, season_of, weekly }
 
 test "two series can't share an id" {
   expect season_of([weekly("1", "08:00"), weekly("2", "08:00"), weekly("1", "09:00")], [])
@@ -46,4 +46,27 @@ test "a hand-back has to name dates of a listed series, and have been made alrea
     ..given,
     hand_backs: [HandBack { ..valid, made_on: monday(53) }],
   }.check() fails :after_as_of(record)
+}
+
+test "an excuse has to as well, and to name just one listed disruption" {
+  valid = excuse(0, 1)
+  given = Season { ..season_of([weekly("1", "08:00")], []), disruptions: [storm(0, 0)] }
+  record = Record { list: "excuses", index: 0 }
+  Season { ..given, excuses: [valid] }.check()
+  expect Season {
+    ..given,
+    excuses: [Excuse { ..valid, series: "BA2" }],
+  }.check() fails :unknown_series(record, "BA2")
+
+  expect Season { ..given, excuses: [excuse(10, 11)] }.check() fails :no_dates(record)
+  expect Season { ..given, excuses: [excuse(0, 53)] }.check() fails :after_as_of(record)
+  expect Season {
+    ..given,
+    excuses: [Excuse { ..valid, disruption: "fog" }],
+  }.check() fails :unknown_disruption(record, "fog")
+
+  expect Season { ..given, disruptions: [storm(0, 0), storm(1, 1)] }.check() fails :repeated_id(
+    Record { list: "disruptions", index: 1 },
+    "storm",
+  )
 }

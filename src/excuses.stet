@@ -1,0 +1,113 @@
+// Tests an airline's excuse against the disruption that it blames.
+import json { Json }
+import time { Date }
+import ./schedule { Code, Id, Series }
+
+pub type Cause =
+  | weather
+  | airport_closure
+  | airspace_closure
+  | air_traffic_control
+  | government_order
+  | fleet_grounding
+  | strike
+  | technical
+  | crew_shortage
+  | commercial
+
+pub type Scope = all | only(List<Code>)
+
+// The scopes have no defaults, so that leaving one out can't excuse the whole airport.
+pub data Disruption { id: Id, cause: Cause, from: Date, to: Date, routes: Scope, airlines: Scope }
+  where from <= to, "`to` can't be before `from`"
+
+// An airline's claim that a disruption kept it from a series' dates, from `from` to `to`.
+pub data Excuse { series: Id, disruption: Id, from: Date, to: Date, made_on: Date }
+  where from <= to, "`to` can't be before `from`"
+
+pub data Policy {
+  // By default, these are the causes that are outside an airline's control.
+  causes: List<Cause> = [
+    :weather,
+    :airport_closure,
+    :airspace_closure,
+    :air_traffic_control,
+    :government_order,
+    :fleet_grounding,
+    :strike,
+  ],
+  filing_days: Size = 30,  // how long after a date its excuse may be made
+}
+
+pub table Finding    | label: Str {
+  accepted           | "accepted"
+  other_dates        | "refused, as it didn't affect this date"
+  other_routes       | "refused, as it didn't affect this route"
+  other_airlines     | "refused, as it didn't affect this airline"
+  cause_not_accepted | "refused, as the rules don't accept its cause"
+  filed_late         | "refused, as it was claimed too late"
+}
+
+// What was found when one date was blamed on one disruption.
+pub data Ruling { disruption: Id, finding: Finding }
+
+Disruption is Json
+Excuse is Json
+Policy is Json
+
+fn Scope.includes(self, code: Code) -> Bool {
+  match self {
+    :all => true
+    :only(codes) => codes.has(code)
+  }
+}
+
+// Whether the disruption affected this date, and this series' route and airline.
+pub spec fn affects(disruption: Disruption, series: Series, date: Date) -> Bool {
+  disruption.from <= date <= disruption.to
+    and (if disruption.routes is :only(routes) { routes.has(series.route) } else { true })
+    and (if disruption.airlines is :only(airlines) { airlines.has(series.airline) } else { true })
+}
+
+pub fn judge(
+  disruption: Disruption,
+  series: Series,
+  date: Date,
+  made_on: Date,
+  policy: Policy,
+) -> Finding {
+  // An excuse covers only what its disruption affected, and a sound one is never refused.
+  claim (result == :accepted)
+    == (affects(disruption, series, date)
+      and policy.causes.has(disruption.cause)
+      and made_on.day_number() <= date.day_number() + policy.filing_days)
+
+  if date < disruption.from or date > disruption.to { return :other_dates }
+  if not disruption.routes.includes(series.route) { return :other_routes }
+  if not disruption.airlines.includes(series.airline) { return :other_airlines }
+  if not policy.causes.has(disruption.cause) { return :cause_not_accepted }
+  if time.days_between(date, made_on) > policy.filing_days { return :filed_late }
+  :accepted
+}
+
+// Judges each of a series' excuses that claims this date. Their disruptions have to be listed.
+pub fn rulings_on(
+  series: Series,
+  date: Date,
+  claimed: [Excuse],
+  disruptions: [Disruption],
+  policy: Policy,
+) -> List<Ruling> {
+  var rulings = List<Ruling>()
+  for excuse in claimed {
+    if date < excuse.from or date > excuse.to { continue }
+    disruption = disruptions.first_where(listed => listed.id == excuse.disruption)
+      else panic("an excuse's disruption is listed")
+    finding = judge(disruption, series, date, excuse.made_on, policy)
+    rulings.push(Ruling { disruption: disruption.id, finding })
+  }
+
+  rulings
+}
+
+pub fn is_excused(rulings: [Ruling]) -> Bool { rulings.any(ruling => ruling.finding == :accepted) }
