@@ -47,6 +47,7 @@ fn row_of(standing: Standing) -> List<Text> {
 fn remarks_on(standing: Standing) -> List<Text> {
   var remarks = List<Text>()
   if standing.decision.flights_needed is none { remarks.push("too few dates") }
+  if standing.is_persistently_mistimed { remarks.push("persistently at the wrong time") }
 
   late = standing.dates.count(date => date.holding == :returned_late)
   if late > 0 { remarks.push("{late} returned late") }

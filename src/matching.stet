@@ -20,6 +20,10 @@ pub data Windows {
 
 Windows is Json
 
+pub fn Windows.is_on_time(self, minutes_late: Int) -> Bool {
+  -@on_time_minutes <= minutes_late <= @on_time_minutes
+}
+
 // A flight is known by its position in the list of flights.
 pub type Matching {
   pub readonly flight_of: Map<Slot, Size> = Map(),
@@ -90,12 +94,12 @@ fn find_candidates(
       flight = flights[index]
       if not can_use(flight, holder, slot.week, windows) { continue }
 
-      minutes_off = flight.minutes_late(holder, slot.week).abs()
+      late = flight.minutes_late(holder, slot.week)
       candidates.push(Candidate {
         slot,
         flight: index,
-        is_punctual: flight.has_number_of(holder) and minutes_off <= windows.on_time_minutes,
-        cost: cost_of(flight, holder, minutes_off),
+        is_punctual: flight.has_number_of(holder) and windows.is_on_time(late),
+        cost: cost_of(flight, holder, late.abs()),
       })
     }
   }

@@ -3,6 +3,7 @@ import time { Date }
 import ./excuses { Excuse, Ruling, is_excused, rulings_on }
 import ./hand_backs { Holding, holding_of }
 import ./matching { Matching }
+import ./punctuality { History, Timing }
 import ./schedule { Id, Series, Slot, minute_of }
 import ./season { Problem, Season }
 import ./verdict { Decision, Tally, decide, is_right }
@@ -10,7 +11,7 @@ import ./verdict { Decision, Tally, decide, is_right }
 pub type Outcome = used | excused | returned | missed | future
 
 // The flight that was matched to a slot, by its position in the season's flights.
-pub data Operation { flight: Size, minutes_late: Int }
+pub data Operation { flight: Size, minutes_late: Int, timing: Timing }
 
 // What became of one date of a series.
 pub data SlotDate {
@@ -21,7 +22,13 @@ pub data SlotDate {
   rulings: List<Ruling>,
 }
 
-pub data Standing { id: Id, decision: Decision, tally: Tally, dates: List<SlotDate> }
+pub data Standing {
+  id: Id,
+  decision: Decision,
+  tally: Tally,
+  is_persistently_mistimed: Bool,
+  dates: List<SlotDate>,
+}
 
 pub data Report {
   standings: List<Standing>,  // in the order of the season's series
@@ -82,37 +89,53 @@ fn standing_of(
   claim is_right(result.decision, result.tally, season.rules.threshold)
 
   series = season.series[index]
-  var dates = List<SlotDate>()
+  rules = season.rules
+  var dates = List<SlotDate>(), history = History.new()
   for week in 0..series.weeks() {
-    operation = matches.flight_of.get(Slot { series: index, week }).map(flight => Operation {
-      flight,
-      minutes_late: season.flights[flight].minutes_late(series, week),
-    })
-
-    holding = holdings[week]
     date = series.date(week)
-    rulings = rulings_on(series, date, claimed, season.disruptions, season.rules.excuses)
-    outcome =
-      outcome_of(holding, operation is not none, is_excused(rulings), is_open(season, series, week))
-    dates.push(SlotDate { date, outcome, holding, operation, rulings })
+    rulings = rulings_on(series, date, claimed, season.disruptions, rules.excuses)
+    has_excuse = is_excused(rulings)
+
+    var operation: Operation? = none
+    if matches.flight_of.get(Slot { series: index, week }) is some(flight) {
+      minutes_late = season.flights[flight].minutes_late(series, week)
+      timing = history.record(rules.windows.is_on_time(minutes_late), has_excuse, rules.wrong_time)
+      operation = Operation { flight, minutes_late, timing }
+    }
+
+    outcome = outcome_of(holdings[week], usage_of(season, series, week, operation), has_excuse)
+    dates.push(SlotDate { date, outcome, holding: holdings[week], operation, rulings })
   }
 
   tally = tally_of(dates)
-  Standing { id: series.id, decision: decide(tally, season.rules.threshold), tally, dates }
+  Standing {
+    id: series.id,
+    decision: decide(tally, rules.threshold),
+    tally,
+    is_persistently_mistimed: dates.any(date => date.operation?.timing == :persistent),
+    dates,
+  }
 }
 
-// A date isn't missed while a delayed flight could still use it.
-fn is_open(season: Season, series: Series, week: Size) -> Bool {
-  minute_of(season.as_of) <= series.due(week) + season.rules.windows.late_minutes
+type Usage = flown | awaited | not_flown
+
+fn usage_of(season: Season, series: Series, week: Size, operation: Operation?) -> Usage {
+  if operation is some(matched) {
+    return if matched.timing.counts(season.rules.wrong_time) { :flown } else { :not_flown }
+  }
+
+  // A date isn't missed while a delayed flight could still use it.
+  last_minute = series.due(week) + season.rules.windows.late_minutes
+  if minute_of(season.as_of) <= last_minute { :awaited } else { :not_flown }
 }
 
 // A date that was given back late can't be flown any more, so it's missed even before it comes.
-table outcome_of(holding: Holding, is_flown: Bool, has_excuse: Bool, is_open: Bool) -> Outcome {
-  :returned_early | _    | _    | _    => :returned
-  :held           | true | _    | _    => :used
-  _               | _    | true | _    => :excused
-  :held           | _    | _    | true => :future
-  _               | _    | _    | _    => :missed
+table outcome_of(holding: Holding, usage: Usage, has_excuse: Bool) -> Outcome {
+  :returned_early | _        | _    => :returned
+  :held           | :flown   | _    => :used
+  _               | _        | true => :excused
+  :held           | :awaited | _    => :future
+  _               | _        | _    => :missed
 }
 
 spec fn total(tally: Tally) -> Int {

@@ -1,3 +1,4 @@
+import ./punctuality
 import ./samples { excuse, storm, day, hand_back, delayed, flown, monday, season_of, weekly }
 
 // BA1 at 08:00 for ten weeks, flown on time in these weeks.
@@ -39,7 +40,8 @@ test "a date is future until its flight could no longer come" {
 test "one flight counts for only one of two series, and a spare one is reported" {
   flights = [flown("9", "08:10"), flown("9", "20:00")]
   report = assess(season_of([weekly("1", "08:00"), weekly("2", "08:30")], flights))
-  expect report.standings[0].dates[0].operation == Operation { flight: 0, minutes_late: 10 }
+  expect report.standings[0].dates[0].operation
+    == Operation { flight: 0, minutes_late: 10, timing: :on_time }
   expect report.standings.map(standing => standing.tally.used) == [1, 0]
   expect report.unmatched == [1]
 }
@@ -106,4 +108,32 @@ test "an excuse leaves other series alone" {
   given = season_of([weekly("2", "09:00"), weekly("1", "08:00")], [])
   report = assess(Season { ..given, disruptions: [storm(0, 9)], excuses: [excuse(0, 1)] })
   expect report.standings.map(standing => standing.tally.excused) == [0, 2]
+}
+
+// BA1 is due at 08:00, and is flown at this time in all ten weeks.
+fn always_at(clock: Str) -> Season {
+  season_of([weekly("1", "08:00")], List.filled_by(10, week => flown("1", clock, week)))
+}
+
+test "a series that's always more than 30 minutes early or late is lost" {
+  expect summary(always_at(each("07:30", "08:30"))) == "uuuuuuuuuu: keep, needs 0"
+  expect summary(always_at(each("07:29", "08:31"))) == "uuummmmmmm: lose, needs 5"
+}
+
+test "the rules may report the wrong time at no cost" {
+  var given = always_at("10:00")
+  given.rules.wrong_time = punctuality.Pattern { forfeits: false }
+  expect summary(given) == "uuuuuuuuuu: keep, needs 0"
+  expect assess(given).standings[0].is_persistently_mistimed
+}
+
+test "delays during an excused disruption aren't held against a series" {
+  given = Season {
+    ..always_at("10:00"),
+    disruptions: [storm(1, 7)],
+    excuses: [excuse(1, 4), excuse(5, 7)],
+  }
+
+  expect summary(given) == "uuuuuuuuuu: keep, needs 0"
+  expect not assess(given).standings[0].is_persistently_mistimed
 }

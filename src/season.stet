@@ -4,6 +4,7 @@ import time { Date }
 import ./excuses { Disruption, Excuse, Policy }
 import ./hand_backs { HandBack }
 import ./matching { Windows }
+import ./punctuality { Pattern }
 import ./schedule { Flight, Id, Movement, Series, minute_of, plain_number }
 import ./verdict { Threshold }
 
@@ -11,6 +12,7 @@ pub data Rules {
   hand_back_deadline: Date,  // the last day on which dates can be given back at no cost
   threshold: Threshold = Threshold {},
   windows: Windows = Windows {},
+  wrong_time: Pattern = Pattern {},
   excuses: Policy = Policy {},
 }
 

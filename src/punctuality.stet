@@ -1,0 +1,39 @@
+// Spots a series that keeps operating at the wrong time.
+import json { Json }
+import ./verdict { AtLeastOne }
+
+// A series is persistently mistimed once `flights` of its last `out_of` flights were.
+pub data Pattern {
+  flights: AtLeastOne = 4,
+  out_of: AtLeastOne = 6,
+  forfeits: Bool = true,  // whether the flights that continue a pattern stop counting
+} where flights <= out_of, "`flights` can't be more than `out_of`"
+
+Pattern is Json
+
+pub type Timing = on_time | disrupted | mistimed | persistent
+
+// Follows one series' flights in order. It only looks back, so a flight that has counted isn't
+// forfeited by what comes after it.
+pub type History { was_mistimed: List<Bool> = [] }
+
+pub fn History.new() -> History { History {} }
+
+// Records the next flight. One on an excused date neither adds to a pattern nor breaks it.
+pub fn History.record(edit self, is_on_time: Bool, has_excuse: Bool, pattern: Pattern) -> Timing {
+  claim (result == :on_time) == is_on_time
+
+  // It takes the full number of mistimed flights to be called persistent, and never an excused one.
+  claim if result == :persistent {
+    not has_excuse and @was_mistimed.count(was => was) >= pattern.flights
+  }
+
+  if not has_excuse { @was_mistimed.push(not is_on_time) }
+  if is_on_time { return :on_time }
+  if has_excuse { return :disrupted }
+
+  recent = @was_mistimed.last_items(pattern.out_of)
+  if recent.count(was => was) >= pattern.flights { :persistent } else { :mistimed }
+}
+
+pub fn Timing.counts(self, pattern: Pattern) -> Bool { self != :persistent or not pattern.forfeits }

@@ -1,0 +1,31 @@
+// Each flight is on time (.) or not (x), or one of those on an excused date (, and X). The result
+// has the first letter of each one's timing.
+fn timings(flights: Str, pattern: Pattern = Pattern {}) -> Text {
+  var history = History {}, letters = ""
+  for flight in flights.bytes {
+    timing = history.record(flight is '.' | ',', flight is ',' | 'X', pattern)
+    letters.add(timing.name[..1])
+  }
+
+  letters
+}
+
+test "the fourth mistimed flight in six is persistent" {
+  expect timings("xxxxx") == "mmmpp"
+  expect timings("xx..xx") == "mmoomp"
+  expect timings("xx...xx") == "mmooomm"
+}
+
+test "one punctual flight doesn't end a pattern, but three do" {
+  expect timings("xxxx.x") == "mmmpop"
+  expect timings("xxxx...x") == "mmmpooom"
+}
+
+test "excused dates neither add to a pattern nor break it" {
+  expect timings("xxXXXx") == "mmdddm"
+  expect timings("xxx,,,X,x") == "mmmooodop"
+}
+
+test "the rules may allow no mistimed flight at all" {
+  expect timings(".x.", Pattern { flights: 1, out_of: 1 }) == "opo"
+}
