@@ -1,6 +1,7 @@
 // Writes a report as text for people.
 import unicode
-import ./retention { Report, Standing }
+import ./retention { Operation, Report, SlotDate, Standing }
+import ./schedule { Flight }
 
 const headings: List<Text> = [
   "SERIES", "VERDICT", "NEEDS", "USED", "EXCUSED", "RETURNED", "MISSED", "FUTURE", "REMARKS",
@@ -14,6 +15,17 @@ pub fn overview(report: Report) -> Text {
   }
 
   text
+}
+
+// One series' row, and then what became of each of its dates.
+pub fn details(standing: Standing, flights: [Flight]) -> Text {
+  var rows: List<List<Text>> = [["DATE", "OUTCOME", "FLIGHT", "REMARKS"]]
+  for date in standing.dates {
+    flight = date.operation.map(operation => name_of(flights[operation.flight])) else "-"
+    rows.push(["{date.date}", date.outcome.name, flight, remarks_on_date(date).join("; ")])
+  }
+
+  "{table_of([standing])}\n{unicode.format_table(rows, [])}"
 }
 
 fn table_of(standings: [Standing]) -> Text {
@@ -58,4 +70,24 @@ fn remarks_on(standing: Standing) -> List<Text> {
   }
 
   remarks
+}
+
+fn name_of(flight: Flight) -> Text { "{flight.airline}{flight.number} {flight.route}" }
+
+fn remarks_on_date(date: SlotDate) -> List<Text> {
+  var remarks = List<Text>()
+  if date.holding == :returned_late { remarks.push("returned late") }
+  if date.operation is some(operation) { remarks.push(timing_of(operation)) }
+  for ruling in date.rulings { remarks.push("{ruling.disruption} {ruling.finding.label}") }
+  remarks
+}
+
+fn timing_of(operation: Operation) -> Text {
+  late = operation.minutes_late
+  offset = "{late.abs()} min {if late < 0 { "early" } else { "late" }}"
+  match operation.timing {
+    :on_time => "on time"
+    :disrupted | :mistimed => offset
+    :persistent => "{offset}, persistently at the wrong time"
+  }
 }

@@ -10,9 +10,11 @@ import ./season { Season }
 // Says which series of airport slots are kept, at risk or lost.
 data Options {
   file: cli.File?,  // the season, as JSON (default: standard input)
+  series: Text?,    // report on just this series, date by date
+  json: Bool,       // print JSON, with every date
 }
 
-Options is cli.Cli { file as "FILE" }
+Options is cli.Cli { file as "FILE", series as "--series ID" }
 
 data Failure { exit_code: u8, message: Text }
 
@@ -25,13 +27,13 @@ fn run(options: Options) {
     fail Failure { exit_code: invalid_request, message: "{e}" }
   }
 
-  output = respond(input)
+  output = respond(input, options)
   io.with_stdout(add => add(output)) catch e {
     fail Failure { exit_code: output_lost, message: "the output is incomplete: {e}" }
   }
 }
 
-fn respond(input: [u8]) -> Text {
+fn respond(input: [u8], options: Options) -> Text {
   // A misspelled rule mustn't be skipped, since its default would then decide who keeps a slot.
   given = json.decode_strict<Season>(input) catch e {
     fail Failure { exit_code: invalid_season, message: "{e}" }
@@ -41,7 +43,13 @@ fn respond(input: [u8]) -> Text {
     fail Failure { exit_code: invalid_season, message: "{e}" }
   }
 
-  display.overview(report)
+  id = options.series else {
+    return if options.json { json.encode(report) + "\n" } else { display.overview(report) }
+  }
+
+  standing = report.standings.first_where(standing => standing.id == id)
+    else fail Failure { exit_code: invalid_request, message: "there's no series \"{id}\"" }
+  if options.json { json.encode(standing) + "\n" } else { display.details(standing, given.flights) }
 }
 
 fn main() -> u8 {

@@ -55,6 +55,56 @@ test "a season comes from a file or from standard input" with scenarios {
   })
 }
 
+test "--series explains each date" with scenarios {
+  details = """
+    SERIES   VERDICT  NEEDS  USED  EXCUSED  RETURNED  MISSED  FUTURE  REMARKS
+    morning  at risk      5     1        1         1       1       5  1 returned late
+
+    DATE        OUTCOME   FLIGHT      REMARKS
+    2027-04-05  used      BA9117 JFK  on time
+    2027-04-12  excused   -           storm accepted
+    2027-04-19  future    -
+    2027-04-26  future    -
+    2027-05-03  returned  -
+    2027-05-10  missed    -           returned late
+    2027-05-17  future    -
+    2027-05-24  future    -
+    2027-05-31  future    -
+
+    """
+  with_tool(() => {
+    expect run_command("season.json --series morning") == CommandResult { stdout: details }
+    expect run_command("season.json --series charter").stdout
+      .ends_with("2027-04-06  missed   -       storm refused, as it didn't affect this route\n")
+    expect run_command("season.json --series noon")
+      == CommandResult { exit_code: 2, stderr: "slots: there's no series \"noon\"\n" }
+  })
+}
+
+test "the wrong time is remarked on, for the series and for the date" with scenarios {
+  strict = season_json
+    .replace(`"threshold"`, `"wrong_time": {"flights": 1}, "threshold"`)
+    .replace("09:35:00+01:00", "07:40:00Z")
+  with_tool(() => {
+    output = run_command("--series morning", input: strict).stdout
+    expect output.contains("5  persistently at the wrong time, 1 returned late\n")
+    expect output.contains("missed    BA9117 JFK  45 min early, persistently at the wrong time\n")
+  })
+}
+
+test "--json prints the library's report" with scenarios {
+  charter = `{"id":"charter","decision":{"verdict":"lose"},`
+    + `"tally":{"used":0,"excused":0,"returned":0,"missed":1,"future":0},`
+    + `"is_persistently_mistimed":false,"dates":[{"date":"2027-04-06","outcome":"missed",`
+    + `"holding":"held","rulings":[{"disruption":"storm","finding":"other_routes"}]}]}`
+  with_tool(() => {
+    expect run_command("season.json --json --series charter")
+      == CommandResult { stdout: "{charter}\n" }
+    expect json.decode<retention.Report>(run_command("season.json --json").stdout)
+      == retention.assess(json.decode<Season>(season_json))
+  })
+}
+
 table Mistake     | right: Str      | wrong: Str      | message: Str {
   misspelled_rule | "percent"       | "per_cent"      | `"rules.threshold": line 3: per_cent isn't allowed here. Did you mean percent?`
   out_of_range    | "80"            | "101"           | `"rules.threshold.percent": must be 1 to 100`
@@ -84,7 +134,13 @@ test "damaged input is assessed or refused, with no panic or hang" (position: u1
   if new_byte is some(byte) { input[index] = byte } else { input.truncate(index) }
   _ = tasks.isolated(
     limits: tasks.Limits { cpu: :total(20s), memory: 1 << 30 },
-    () => respond(input).size catch Failure { exit_code: 1, .. } { 0 },
+    () => respond(input, Options {
+      file: none,
+      series: none,
+      json: false,
+    }).size catch Failure { exit_code: 1, .. } {
+      0
+    },
   )
 }
 

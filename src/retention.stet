@@ -1,4 +1,5 @@
 // The library's entry point: `assess` says where each of a season's series stands.
+import json { Json }
 import time { Date }
 import ./excuses { Excuse, Ruling, is_excused, rulings_on }
 import ./hand_backs { Holding, holding_of }
@@ -34,6 +35,9 @@ pub data Report {
   standings: List<Standing>,  // in the order of the season's series
   unmatched: List<Size>,      // the flights that used no slot
 }
+
+Standing is Json
+Report is Json
 
 pub fn assess(season: Season) -> Report fails Problem {
   season.check()
