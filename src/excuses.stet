@@ -69,6 +69,10 @@ pub spec fn affects(disruption: Disruption, series: Series, date: Date) -> Bool 
     and (if disruption.airlines is :only(airlines) { airlines.has(series.airline) } else { true })
 }
 
+pub spec fn is_disrupted(series: Series, date: Date, disruptions: [Disruption]) -> Bool {
+  any disruption in disruptions { affects(disruption, series, date) }
+}
+
 pub fn judge(
   disruption: Disruption,
   series: Series,
@@ -98,6 +102,10 @@ pub fn rulings_on(
   disruptions: [Disruption],
   policy: Policy,
 ) -> List<Ruling> {
+  claim every ruling in result {
+    if ruling.finding == :accepted { is_disrupted(series, date, disruptions) }
+  }
+
   var rulings = List<Ruling>()
   for excuse in claimed {
     if date < excuse.from or date > excuse.to { continue }

@@ -1,7 +1,7 @@
 // The library's entry point: `assess` says where each of a season's series stands.
 import json { Json }
 import time { Date }
-import ./excuses { Excuse, Ruling, is_excused, rulings_on }
+import ./excuses { Excuse, Ruling, is_disrupted, is_excused, rulings_on }
 import ./hand_backs { Holding, holding_of }
 import ./matching { Matching }
 import ./punctuality { History, Timing }
@@ -40,6 +40,30 @@ Standing is Json
 Report is Json
 
 pub fn assess(season: Season) -> Report fails Problem {
+  // Every series gets a standing that follows the rules below.
+  claim if succeeds {
+    result.standings.size == season.series.size and every index, standing in result.standings {
+      is_sound(standing, season.series[index], season)
+    }
+  }
+
+  // One takeoff or landing counts toward at most one slot.
+  claim if succeeds {
+    every series, standing in result.standings {
+      every other_series, other in result.standings {
+        every week, date in standing.dates {
+          every other_week, other_date in other.dates {
+            if date.operation is some(one)
+                and other_date.operation is some(another)
+                and one.flight == another.flight {
+              series == other_series and week == other_week
+            }
+          }
+        }
+      }
+    }
+  }
+
   season.check()
   holdings = holdings_of(season)
   matches = matching.find(season.series, held_slots(holdings), season.flights, season.rules.windows)
@@ -57,6 +81,51 @@ pub fn assess(season: Season) -> Report fails Problem {
   }
 
   Report { standings, unmatched }
+}
+
+spec fn is_sound(standing: Standing, series: Series, season: Season) -> Bool {
+  standing.id == series.id
+    and accounts_for_every_date(standing, series)
+    and is_right(standing.decision, standing.tally, season.rules.threshold)
+    and every date in standing.dates { is_justified(date, series, season) }
+}
+
+// Each of the series' dates is listed once, and the five counts add up exactly to them.
+spec fn accounts_for_every_date(standing: Standing, series: Series) -> Bool {
+  first = series.first.day_number()
+  first + 7 * (standing.dates.size - 1) == series.last.day_number()
+    and (every week, date in standing.dates { date.date.day_number() == first + 7 * week })
+    and is_tally_of(standing.tally, standing.dates)
+}
+
+spec fn is_tally_of(tally: Tally, dates: [SlotDate]) -> Bool {
+  tally.used + tally.excused + tally.returned + tally.missed + tally.future == dates.size
+    and tally.used == dates.count(date => date.outcome == :used)
+    and tally.excused == dates.count(date => date.outcome == :excused)
+    and tally.returned == dates.count(date => date.outcome == :returned)
+    and tally.missed == dates.count(date => date.outcome == :missed)
+    and tally.future == dates.count(date => date.outcome == :future)
+}
+
+// A used date has a flight, and an excused one has a disruption that affected its date and route.
+spec fn is_justified(date: SlotDate, series: Series, season: Season) -> Bool {
+  (if date.outcome == :used { date.operation is not none } else { true })
+    and (if date.outcome == :excused {
+      is_disrupted(series, date.date, season.disruptions)
+    } else {
+      true
+    })
+}
+
+// Each date's flight is the one that was matched to it.
+spec fn follows(dates: [SlotDate], series: Size, matches: Matching) -> Bool {
+  every week, date in dates {
+    if date.operation is some(operation) {
+      matches.slot_of.get(operation.flight) is some(slot)
+        and slot.series == series
+        and slot.week == week
+    }
+  }
 }
 
 // Whether each week of each series is still held.
@@ -89,8 +158,8 @@ fn standing_of(
   claimed: [Excuse],
   matches: Matching,
 ) -> Standing {
-  claim total(result.tally) == season.series[index].weeks()
-  claim is_right(result.decision, result.tally, season.rules.threshold)
+  claim is_sound(result, season.series[index], season)
+  claim follows(result.dates, index, matches)
 
   series = season.series[index]
   rules = season.rules
@@ -142,12 +211,8 @@ table outcome_of(holding: Holding, usage: Usage, has_excuse: Bool) -> Outcome {
   _               | _        | _    => :missed
 }
 
-spec fn total(tally: Tally) -> Int {
-  tally.used + tally.excused + tally.returned + tally.missed + tally.future
-}
-
 fn tally_of(dates: [SlotDate]) -> Tally {
-  claim total(result) == dates.size
+  claim is_tally_of(result, dates)
 
   Tally {
     used: dates.count(date => date.outcome == :used),
