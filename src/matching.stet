@@ -39,12 +39,31 @@ fn Matching.pair(edit self, slot: Slot, flight: Size) {
   @slot_of[flight] = slot
 }
 
+// The flight is the series' airline's, in its direction, with its number or route, and in time.
+pub spec fn is_plausible(flight: Flight, series: Series, week: Size, windows: Windows) -> Bool {
+  flight.airline == series.airline
+    and flight.movement == series.movement
+    and (flight.has_number_of(series) or flight.route == series.route)
+    and series.due(week) - windows.early_minutes
+      <= minute_of(flight.time)
+      <= series.due(week) + windows.late_minutes
+}
+
+pub spec fn is_fair(
+  slot: Slot,
+  flight: Size,
+  series: [Series],
+  flights: [Flight],
+  windows: Windows,
+) -> Bool {
+  slot.series < series.size
+    and flight < flights.size
+    and is_plausible(flights[flight], series[slot.series], slot.week, windows)
+}
+
 // Whether a flight could be the one that used this week's slot.
-pub fn can_use(flight: Flight, series: Series, week: Size, windows: Windows) -> Bool {
-  // Nobody is credited with another airline's flight, or with a landing for a takeoff.
-  claim if result {
-    flight.airline == series.airline and flight.movement == series.movement
-  }
+fn can_use(flight: Flight, series: Series, week: Size, windows: Windows) -> Bool {
+  claim if result { is_plausible(flight, series, week, windows) }
 
   late = flight.minutes_late(series, week)
   is_renumbered = flight.route == series.route and late.abs() <= windows.renumbered_minutes
@@ -62,6 +81,9 @@ data Candidate { slot: Slot, flight: Size, is_punctual: Bool, cost: u32 }
 // Flights that ran on time under their own numbers go first, and stay put. Otherwise one extra
 // flight in the evening could shift a whole day's shuttles along, to fill a gap in the morning.
 pub fn find(series: [Series], held: [Slot], flights: [Flight], windows: Windows) -> Matching {
+  // Nobody is credited with another airline's flight, or with an unrelated one of their own.
+  claim every slot, flight in result.flight_of { is_fair(slot, flight, series, flights, windows) }
+
   candidates = find_candidates(series, held, flights, windows)
   var matching = Matching {}
   matching.add_best(candidates.filter(candidate => candidate.is_punctual))
@@ -74,6 +96,11 @@ fn Matching.has_room_for(self, candidate: Candidate) -> Bool {
 }
 
 fn Matching.add_best(edit self, candidates: [Candidate]) {
+  claim every slot, flight in @flight_of {
+    (old @flight_of).get(slot) == flight
+      or any candidate in candidates { candidate.slot == slot and candidate.flight == flight }
+  }
+
   for group in rival_groups(candidates) {
     for chosen in choose(group) { @pair(chosen.slot, chosen.flight) }
   }
@@ -86,6 +113,10 @@ fn find_candidates(
   flights: [Flight],
   windows: Windows,
 ) -> List<Candidate> {
+  claim every candidate in result {
+    is_fair(candidate.slot, candidate.flight, series, flights, windows)
+  }
+
   log = FlightLog.new(flights)
   var candidates = List<Candidate>()
   for slot in held.sorted_by(slot => (series[slot.series].id[..], slot.week)) {
@@ -179,6 +210,10 @@ fn Links.new(candidates: [Candidate]) -> Links {
 
 // Splits candidates into groups that share no slot or flight, so that each is a small problem.
 fn rival_groups(candidates: [Candidate]) -> List<List<Candidate>> {
+  claim every group in result {
+    every candidate in group { candidates.has(candidate) }
+  }
+
   links = Links.new(candidates)
   linked = graph.Graph.from_edges(links.node_count, links.edges) else panic("the graph fits")
   components = linked.connected_components()
@@ -189,6 +224,8 @@ fn rival_groups(candidates: [Candidate]) -> List<List<Candidate>> {
 
 // Chooses as many candidates as possible that share no slot or flight, at the least cost.
 fn choose(candidates: [Candidate]) -> List<Candidate> {
+  claim every chosen in result { candidates.has(chosen) }
+
   if candidates.size == 1 { return copy candidates }
 
   // One unit can flow from the source into each slot, and from each flight into the sink.

@@ -3,7 +3,7 @@ import json { Json }
 import time { Date }
 import ./excuses { Excuse, Ruling, is_disrupted, is_excused, rulings_on }
 import ./hand_backs { Holding, holding_of }
-import ./matching { Matching }
+import ./matching { Matching, is_fair, is_plausible }
 import ./punctuality { History, Timing }
 import ./schedule { Id, Series, Slot, minute_of }
 import ./season { Problem, Season }
@@ -87,7 +87,7 @@ spec fn is_sound(standing: Standing, series: Series, season: Season) -> Bool {
   standing.id == series.id
     and accounts_for_every_date(standing, series)
     and is_right(standing.decision, standing.tally, season.rules.threshold)
-    and every date in standing.dates { is_justified(date, series, season) }
+    and every week, date in standing.dates { is_justified(date, series, week, season) }
 }
 
 // Each of the series' dates is listed once, and the five counts add up exactly to them.
@@ -107,9 +107,16 @@ spec fn is_tally_of(tally: Tally, dates: [SlotDate]) -> Bool {
     and tally.future == dates.count(date => date.outcome == :future)
 }
 
-// A used date has a flight, and an excused one has a disruption that affected its date and route.
-spec fn is_justified(date: SlotDate, series: Series, season: Season) -> Bool {
-  (if date.outcome == :used { date.operation is not none } else { true })
+// A used date has a plausible flight, and an excused one has a disruption that affected its date
+// and route.
+spec fn is_justified(date: SlotDate, series: Series, week: Int, season: Season) -> Bool {
+  (if date.outcome == :used {
+    date.operation is some(operation)
+      and season.flights.get(operation.flight) is some(flight)
+      and is_plausible(flight, series, week, season.rules.windows)
+  } else {
+    true
+  })
     and (if date.outcome == :excused {
       is_disrupted(series, date.date, season.disruptions)
     } else {
@@ -158,6 +165,10 @@ fn standing_of(
   claimed: [Excuse],
   matches: Matching,
 ) -> Standing {
+  proved require every slot, flight in matches.flight_of {
+    is_fair(slot, flight, season.series, season.flights, season.rules.windows)
+  }
+
   claim is_sound(result, season.series[index], season)
   claim follows(result.dates, index, matches)
 
