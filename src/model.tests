@@ -1,0 +1,139 @@
+// Tries whole seasons against a plain reading of the README's rules.
+import ./excuses { Disruption, Excuse }
+import ./hand_backs { HandBack }
+import ./retention { Outcome, Standing, assess }
+import ./samples { day, delayed, flown, monday, season_of, storm, weekly }
+import ./schedule { Code, Series }
+import ./season { Season }
+
+table Flying      | number: Code | minutes_late: Int | is_matched: Bool {
+  punctual        | "1"          | 30                | true
+  late            | "1"          | 31                | true
+  overnight       | "1"          | 1080              | true
+  early           | "1"          | -180              | true
+  renumbered      | "9"          | -5                | true
+  renumbered_late | "9"          | 120               | true
+  unrelated       | "9"          | 121               | false
+}
+
+type GivenBack = early | late
+type Blamed = storm | other_route | day_before | own_fault
+
+// What happened in one week of BA1.
+data Week { flying: Flying?, given_back: GivenBack?, blamed: Blamed? }
+type Weeks = List<Week> where 1 <= it.size <= 20
+
+// The season as it stands just before the week `now`.
+fn season_from(weeks: [Week], now: Int) -> Season {
+  var given = season_of([weekly("1", "08:00", weeks: weeks.size)], [])
+  given.as_of = monday(now).start_of_day()
+  for index, week in weeks {
+    (series, from, to) = ("BA1", monday(index), monday(index))
+    if index < now and week.flying is some(flying) {
+      given.flights.push(delayed(flown(flying.number, "08:00", index), flying.minutes_late * 1m))
+    }
+
+    if week.given_back is some(given_back) {
+      made_on = if given_back == :early { day(-30) } else { day(-29) }
+      given.hand_backs.push(HandBack { series, from, to, made_on })
+    }
+
+    if week.blamed is some(blamed) {
+      sound = Disruption { ..storm(index, index), id: "week {index}" }
+      given.excuses.push(Excuse { series, disruption: sound.id, from, to, made_on: day(0) })
+      given.disruptions.push(match blamed {
+        :storm => sound
+        :other_route => Disruption { ..sound, routes: :only(["BOS"]) }
+        :day_before => Disruption { ..sound, from: day(7 * index - 1), to: day(7 * index - 1) }
+        :own_fault => Disruption { ..sound, cause: :crew_shortage }
+      })
+    }
+  }
+
+  given
+}
+
+fn expected_outcomes(weeks: [Week], now: Int) -> List<Outcome> {
+  var outcomes = List<Outcome>(), mistimed = List<Bool>()
+  for index, week in weeks {
+    is_excused = week.blamed == :storm
+    var outcome: Outcome = if is_excused { :excused } else { :missed }
+    if week.given_back == :early {
+      outcome = :returned
+    } else if week.given_back is none and index >= now {
+      if not is_excused { outcome = :future }
+    } else if week.given_back is none and week.flying is some(flying) and flying.is_matched {
+      is_off = flying.minutes_late.abs() > 30
+      is_persistent = is_off and mistimed.last_items(5).count(was => was) >= 3
+      if is_excused or not is_persistent { outcome = :used }
+      if not is_excused { mistimed.push(is_off) }
+    }
+
+    outcomes.push(outcome)
+  }
+
+  outcomes
+}
+
+test "every date ends as the rules say" (weeks: Weeks, weeks_gone: u8) {
+  now = Int(weeks_gone) % (weeks.size + 1)
+  standing = assess(season_from(weeks, now)).standings[0]
+  expect standing.dates.map(date => date.outcome) == expected_outcomes(weeks, now)
+}
+
+// The first series' standing a year on, if it flies this many of its future dates on time.
+fn after_flying(given: Season, more: Int) -> Standing {
+  var later = Season { ..given, as_of: monday(52).start_of_day() }
+  for week, date in assess(given).standings[0].dates {
+    if date.outcome == :future and later.flights.size < given.flights.size + more {
+      later.flights.push(flown("1", "08:00", week))
+    }
+  }
+
+  assess(later).standings[0]
+}
+
+test "the flights needed save a series, and one fewer doesn't" (past: Weeks, weeks_left: u8) {
+  untouched = Week { flying: none, given_back: none, blamed: none }
+  given = season_from(past + List.filled(Int(weeks_left) % 30, untouched), past.size)
+  standing = assess(given).standings[0]
+  if standing.decision.verdict == :lose {
+    expect after_flying(given, standing.tally.future).decision.verdict == :lose
+    return
+  }
+
+  needed = standing.decision.flights_needed else panic("a series that isn't lost has a number")
+  expect after_flying(given, needed).decision.verdict == :keep
+  if needed > 0 {
+    expect after_flying(given, needed - 1).decision.verdict == :lose
+  }
+}
+
+// A shuttle's timetable or log, on which flights compete for slots and ties are common.
+type Few = Int where 0 <= it <= 3
+data Shuttle { number: Few, hour: Few }
+
+fn Shuttle.clock(self) -> Text { "1{@hour}:00" }
+
+// Each series' id, with the time and number of the flight that it was given.
+fn pairings(given: Season) -> List<Text> {
+  assess(given).standings
+    .map(standing => {
+      flight = standing.dates[0].operation.map(operation => given.flights[operation.flight])
+      if flight is some(used) { "{standing.id} {used.time} {used.number}" } else { standing.id }
+    })
+    .sorted()
+}
+
+test "the order of the records doesn't matter" (timetable: List<Shuttle>, log: Set<Shuttle>) {
+  var given = season_of([], log.keys().map(shuttle => flown("{shuttle.number}", shuttle.clock())))
+  for index, shuttle in timetable {
+    given.series.push(Series {
+      ..weekly("{shuttle.number}", shuttle.clock(), weeks: 1),
+      id: "{index}",
+    })
+  }
+
+  reordered = Season { ..given, series: given.series.reversed(), flights: given.flights.reversed() }
+  expect pairings(given) == pairings(reordered)
+}
