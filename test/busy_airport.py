@@ -1,0 +1,85 @@
+#!/usr/bin/env python3
+# Runs a summer at the busiest of airports through the built program: about 10,000 series and
+# 280,000 flights. Then it runs a shuttle that's always late, where all the slots compete.
+import datetime
+import json
+import os
+import random
+import subprocess
+import time
+
+START = datetime.datetime(2027, 3, 28)
+WEEKS = 31
+
+
+def add_daily_service(season, airline, number, movement, route, minute, operate):
+    """Adds a series for each weekday. `operate` gives a flight's number and delay, or None."""
+    for weekday in range(7):
+        first = START + datetime.timedelta(days=weekday, minutes=minute)
+        service = {"airline": airline, "movement": movement, "route": route}
+        season["series"].append({
+            **service,
+            "id": f"{airline}{number}/{weekday}",
+            "number": str(number),
+            "time": f"{first:%H:%M}",
+            "first": f"{first:%F}",
+            "last": f"{first + datetime.timedelta(weeks=WEEKS - 1):%F}",
+        })
+        for week in range(WEEKS):
+            if flown := operate(number):
+                at = first + datetime.timedelta(weeks=week, minutes=flown[1])
+                season["flights"].append({**service, "number": str(flown[0]), "time": f"{at:%FT%T}Z"})
+
+
+def new_season():
+    rules = {"hand_back_deadline": "2027-01-31"}
+    return {"as_of": "2027-11-15T00:00:00Z", "rules": rules, "series": [], "flights": []}
+
+
+def assess(name, season):
+    with open(f"{name}.json", "w") as file:
+        json.dump(season, file)
+    began = time.time()
+    output = subprocess.check_output([os.environ["PROGRAM"], f"{name}.json", "--json"], timeout=120)
+    print(f"{name}: {len(season['flights'])} flights in {time.time() - began:.1f} s")
+
+    report = json.loads(output)
+    assert len(report["standings"]) == len(season["series"])
+    matched = []
+    for standing in report["standings"]:
+        assert sum(standing["tally"].values()) == WEEKS, standing
+        expected = "keep" if standing["tally"]["used"] >= 25 else "lose"
+        assert standing["decision"]["verdict"] == expected, standing
+        matched += [date["operation"]["flight"] for date in standing["dates"] if "operation" in date]
+
+    # Every flight was made for a slot, so each has to be matched, and just once.
+    assert sorted(matched) == list(range(len(season["flights"])))
+    assert report["unmatched"] == []
+    return report["standings"]
+
+
+def ordinary_day(number):
+    luck = random.random()
+    if luck < 0.10:
+        return None
+    if luck < 0.15:
+        return number + 5000, random.randint(-10, 120)
+    return number, random.randint(31, 600) if luck < 0.30 else random.randint(-20, 30)
+
+
+random.seed(1)
+airport = new_season()
+for number in range(1, 1431):
+    airline = "BA" if number % 2 else f"X{number % 80}"
+    movement = random.choice(["takeoff", "landing"])
+    route = f"R{random.randrange(60)}"
+    add_daily_service(airport, airline, number, movement, route, random.randrange(300, 1400), ordinary_day)
+random.shuffle(airport["flights"])
+assess("airport", airport)
+
+shuttle = new_season()
+for number in range(1, 49):
+    add_daily_service(shuttle, "BA", number, "takeoff", "EDI", (number - 1) * 30, lambda own: (own, 45))
+for standing in assess("shuttle", shuttle):
+    assert standing["is_persistently_mistimed"], standing
+    assert all(date["operation"]["minutes_late"] == 45 for date in standing["dates"]), standing
