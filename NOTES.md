@@ -12,6 +12,21 @@ SPEC.md is a brief, so these were decided here.
 1. One takeoff or landing counts toward at most one slot.
 2. Used, excused, returned, missed and future dates add up exactly to the series.
 3. An excuse covers only the dates and routes that its disruption affected.
-4. If I fly as many more flights as I'm told, I keep my series, and one fewer wouldn't do. I'm never told that I've lost a series that I could still save.
+4. If I fly as many more flights as I'm told, I keep my series, and one fewer wouldn't do. I'm never told that I've lost a series that I could still save by flying.
 5. Nobody keeps a series without using it: not by handing it all back, nor on another airline's flights.
 6. A flight that ran on time under its own number is never moved to cover another slot, or called mistimed.
+
+## Other rules
+- A verdict is for the records up to `as_of`. An excuse that's made later can save a lost series, and a late flight can change which slot a renumbered one is given.
+- A date is counted once. Returned comes first, then used, excused, future and missed.
+- An excuse can cover dates that are still to come, if its disruption is listed as lasting that long. It can also cover a date that was given back late.
+- A series' own route decides whether a disruption affected it.
+- A flight on an excused date neither adds to a pattern of wrong times nor breaks it. Early and late flights add to the same pattern.
+- A flight outside a slot's window isn't mistimed. It matches no slot, and the date is missed.
+- No flight can use a date that was given back, early or late. A hand-back only affects the dates after the day that it was made.
+- A flight that keeps its number counts even on another route.
+- Times are compared in whole minutes, with the seconds dropped. A window can be at most a week.
+- Leading zeros don't change a flight number.
+- If two series have equal claim to a flight, their ids settle it.
+- The whole season is refused, and the first mistake named, for an unknown field, a repeated id, a record dated after `as_of`, or a hand-back or excuse that names nothing listed or includes no date of its series.
+- It's also refused if two flights in one minute have the same aircraft, or the same airline, number and movement. Records that are a minute or more apart are taken to be different flights.

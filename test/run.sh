@@ -27,6 +27,12 @@ END
 expect_exit 0 "$PROGRAM" season.json
 expect_text out 'morning  at risk     24'
 
+example=$(dirname "$0")/../example/season.json
+expect_exit 0 "$PROGRAM" "$example"
+expect_text out 'BA117-Mon   keep         0'
+expect_text out 'AF1080-Mon  at risk      2'
+expect_text out 'EI151-Mon   lose         4'
+
 echo '{}' > empty.json
 expect_exit 1 "$PROGRAM" empty.json
 expect_text err as_of
