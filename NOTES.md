@@ -25,8 +25,8 @@ SPEC.md is a brief, so these were decided here.
 - A flight outside a slot's window isn't mistimed. It matches no slot, and the date is missed.
 - No flight can use a date that was given back, early or late. A hand-back only affects the dates after the day that it was made.
 - A flight that keeps its number counts even on another route.
-- Times are compared in whole minutes, with the seconds dropped. A window can be at most a week.
+- A flight's time is compared with its slot's in whole minutes, with the seconds dropped. A window can be at most a week.
 - Leading zeros don't change a flight number.
 - If two series have equal claim to a flight, their ids settle it.
 - The whole season is refused, and the first mistake named, for an unknown field, a repeated id, a record dated after `as_of`, or a hand-back or excuse that names nothing listed or includes no date of its series.
-- It's also refused if two flights in one minute have the same aircraft, or the same airline, number and movement. Records that are a minute or more apart are taken to be different flights.
+- It's also refused if two flights less than 60 seconds apart have the same aircraft, or the same airline, number and movement. Records that are a minute or more apart are taken to be different flights.

@@ -50,6 +50,16 @@ test "a season that contradicts itself isn't assessed" {
   expect assess(flown_in([0, 0])) fails :repeated_flight(0, 1)
 }
 
+test "a takeoff that's logged on both sides of a minute's edge can't keep two series" {
+  var given = season_of([weekly("1", "08:00"), weekly("2", "09:00")], [])
+  for week in 0..10 {
+    flight = schedule.Flight { ..flown("1", "08:29:59", week), aircraft: "GXWBA" }
+    given.flights.extend([flight, delayed(flight, 2s)])
+  }
+
+  expect assess(given) fails :repeated_flight(0, 1)
+}
+
 test "an empty season has an empty report" {
   expect assess(season_of([], [])) == Report { standings: [], unmatched: [] }
 }

@@ -98,22 +98,39 @@ fn positions_of(list: Str, ids: [Id]) -> Map<Text, Size> fails Problem {
   positions
 }
 
-// Two records in the same minute that share one of these describe a single takeoff or landing.
+// Two records under a minute apart that share one of these describe a single takeoff or landing.
 type Identity = service(airline: Text, number: Text, movement: Movement) | aircraft(Text)
+
+// The position of the flight that had each identity in each minute.
+type Sightings = Map<(Identity, Int), Size>
 
 // A flight that was logged twice, or under two codeshare numbers, could otherwise use two slots.
 fn check_flights(flights: [Flight], as_of: Moment) fails Problem {
-  var seen = Map<(Identity, Int), Size>()
+  var seen = Sightings()
   for index, flight in flights {
     if flight.time > as_of { fail :after_as_of(Record { list: "flights", index }) }
 
-    var identities: List<Identity> = [
-      :service(flight.airline, plain_number(flight.number), flight.movement),
-    ]
-    if flight.aircraft is some(aircraft) { identities.push(:aircraft(aircraft)) }
-    for identity in identities {
-      first = seen.get_or_insert((identity, minute_of(flight.time)), index)
-      if first != index { fail :repeated_flight(first, index) }
+    service: Identity = :service(flight.airline, plain_number(flight.number), flight.movement)
+    note_sighting(edit seen, service, flights, index)
+    if flight.aircraft is some(aircraft) {
+      note_sighting(edit seen, :aircraft(aircraft), flights, index)
     }
   }
+}
+
+// Fails if this identity was seen under a minute away, which may be in the minute before or after.
+fn note_sighting(edit seen: Sightings, take identity: Identity, flights: [Flight], index: Size)
+    fails Problem {
+  logged = flights[index].time
+  minute = minute_of(logged)
+  var key = (identity, minute)
+  for nearby in minute - 1..=minute + 1 {
+    key.1 = nearby
+    if seen.get(key) is some(first) and (flights[first].time - logged).abs() < 1m {
+      fail :repeated_flight(first, index)
+    }
+  }
+
+  key.1 = minute
+  seen[key] = index
 }

@@ -18,6 +18,21 @@ test "one aircraft can't take off as two codeshare flights" {
   season_of([], [flight, Flight { ..codeshare, aircraft: "N717AN" }]).check()
 }
 
+test "records under a minute apart are one flight, whichever minutes they fall in" {
+  first = Flight { ..flown("1", "08:29:59"), aircraft: "GXWBA" }
+  again = each(Flight { ..first, aircraft: none }, Flight { ..first, airline: "AA", number: "6" })
+  direction = each(-1, 1)
+  expect season_of([], [first, delayed(again, each(2s, 1m - 1us) * direction)])
+    .check() fails :repeated_flight(0, 1)
+  season_of([], [first, delayed(again, 1m * direction)]).check()
+}
+
+test "a record is compared with those in the minutes on both sides of it" {
+  apart = [flown("1", "08:00:00"), flown("1", "08:02:10")]
+  expect season_of([], apart + [flown("1", "08:01:30")]).check() fails :repeated_flight(1, 2)
+  season_of([], apart + [flown("1", "08:01:05")]).check()
+}
+
 test "a flight can't be later than as_of" {
   flight = flown("1", "08:00")
   Season { ..season_of([], [flight]), as_of: flight.time }.check()
