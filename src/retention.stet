@@ -6,7 +6,7 @@ import ./hand_backs { Holding, holding_of }
 import ./matching { Matching, is_fair, is_plausible }
 import ./punctuality { History, Timing }
 import ./schedule { Id, Series, Slot, minute_of }
-import ./season { Problem, Season }
+import ./season { Problem, Season, has_no_repeats, is_consistent }
 import ./verdict { Decision, Tally, decide, is_right }
 
 pub type Outcome = used | excused | returned | missed | future
@@ -40,6 +40,9 @@ Standing is Json
 Report is Json
 
 pub fn assess(season: Season) -> Report fails Problem {
+  // No season is refused unless its records contradict each other.
+  claim succeeds == is_consistent(season)
+
   // Every series gets a standing that follows the rules below.
   claim if succeeds {
     result.standings.size == season.series.size and every index, standing in result.standings {
@@ -47,7 +50,9 @@ pub fn assess(season: Season) -> Report fails Problem {
     }
   }
 
-  // One takeoff or landing counts toward at most one slot.
+  // One takeoff or landing counts toward at most one slot. It has only one record, and only one
+  // date has that record.
+  claim if succeeds { has_no_repeats(season.flights) }
   claim if succeeds {
     every series, standing in result.standings {
       every other_series, other in result.standings {

@@ -61,6 +61,10 @@ pub fn Series.date(self, week: Size) -> Date {
 }
 
 pub fn Series.has_date_within(self, from: Date, to: Date) -> Bool {
+  claim result == any week in 0..@weeks() {
+    from.day_number() <= @first.day_number() + 7 * week <= to.day_number()
+  }
+
   for week in 0..@weeks() {
     if from <= @date(week) <= to { return true }
   }

@@ -59,12 +59,56 @@ Problem is Shown {
   }
 }
 
+// Whether two records describe a single takeoff or landing.
+pub spec fn is_same_flight(one: Flight, other: Flight) -> Bool {
+  is_same_service = one.airline == other.airline
+    and one.movement == other.movement
+    and plain_number(one.number) == plain_number(other.number)
+  is_same_aircraft = one.aircraft is not none and one.aircraft == other.aircraft
+  (one.time - other.time).abs() < 60s and (is_same_service or is_same_aircraft)
+}
+
+pub spec fn has_no_repeats(flights: [Flight]) -> Bool {
+  every at, flight in flights {
+    every other_at, other in flights { at == other_at or not is_same_flight(flight, other) }
+  }
+}
+
+// Whether the records agree with each other, and with `as_of`.
+pub spec fn is_consistent(season: Season) -> Bool {
+  has_no_repeats(season.flights)
+    and (every flight in season.flights { flight.time <= season.as_of })
+    and season.series.all_distinct(series => series.id)
+    and season.disruptions.all_distinct(disruption => disruption.id)
+    and (every given in season.hand_backs { is_valid_hand_back(season, given) })
+    and every excuse in season.excuses { is_valid_excuse(season, excuse) }
+}
+
+spec fn is_valid_hand_back(season: Season, given: HandBack) -> Bool {
+  names_a_date(season, given.series, given.from, given.to)
+    and given.made_on <= time.date(season.as_of)
+}
+
+spec fn is_valid_excuse(season: Season, excuse: Excuse) -> Bool {
+  names_a_date(season, excuse.series, excuse.from, excuse.to)
+    and excuse.made_on <= time.date(season.as_of)
+    and any disruption in season.disruptions { disruption.id == excuse.disruption }
+}
+
+spec fn names_a_date(season: Season, id: Id, from: Date, to: Date) -> Bool {
+  any series in season.series { series.id == id and series.has_date_within(from, to) }
+}
+
 // Fails with the first record that contradicts another.
 pub fn Season.check(self) fails Problem {
+  claim succeeds == is_consistent(self)
+
   check_flights(@flights, @as_of)
 
   series_at = positions_of("series", @series.map(series => series.id))
   for index, given in @hand_backs {
+    invariant every done in 0..index { is_valid_hand_back(self, @hand_backs[done]) }
+
     record = Record { list: "hand_backs", index }
     at = series_at.get(given.series) else fail :unknown_series(record, given.series)
     @check_dates(record, @series[at], given.from, given.to, given.made_on)
@@ -72,6 +116,8 @@ pub fn Season.check(self) fails Problem {
 
   disruption_at = positions_of("disruptions", @disruptions.map(disruption => disruption.id))
   for index, excuse in @excuses {
+    invariant every done in 0..index { is_valid_excuse(self, @excuses[done]) }
+
     record = Record { list: "excuses", index }
     at = series_at.get(excuse.series) else fail :unknown_series(record, excuse.series)
     @check_dates(record, @series[at], excuse.from, excuse.to, excuse.made_on)
@@ -89,8 +135,18 @@ fn Season.check_dates(self, record: Record, series: Series, from: Date, to: Date
 }
 
 fn positions_of(list: Str, ids: [Id]) -> Map<Text, Size> fails Problem {
+  claim succeeds == ids.all_distinct(id => id)
+  claim if succeeds {
+    every index, id in ids { result.get(id) == index }
+  }
+
+  claim if succeeds {
+    every id, index in result { ids.get(index) == id }
+  }
+
   var positions = Map<Text, Size>()
   for index, id in ids {
+    prove if positions.get(id) is some(first) { first < index and ids[first] == ids[index] }
     if positions.has(id) { fail :repeated_id(Record { list, index }, id) }
     positions[id] = index
   }
@@ -104,10 +160,32 @@ type Identity = service(airline: Text, number: Text, movement: Movement) | aircr
 // The position of the flight that had each identity in each minute.
 type Sightings = Map<(Identity, Int), Size>
 
+spec fn is_sighting(key: (Identity, Int), flight: Flight) -> Bool {
+  key.1 == minute_of(flight.time) and match key.0 {
+    :service(airline, number, movement) => airline == flight.airline
+      and number == plain_number(flight.number)
+      and movement == flight.movement
+    :aircraft(aircraft) => flight.aircraft == aircraft
+  }
+}
+
 // A flight that was logged twice, or under two codeshare numbers, could otherwise use two slots.
 fn check_flights(flights: [Flight], as_of: Moment) fails Problem {
+  // Flights are refused just when one is logged twice, or hasn't happened yet.
+  claim succeeds == (has_no_repeats(flights) and every flight in flights { flight.time <= as_of })
+
   var seen = Sightings()
   for index, flight in flights {
+    invariant every key, at in seen { at < index and is_sighting(key, flights[at]) }
+    invariant every at in 0..index {
+      every key: (Identity, Int) {
+        if is_sighting(key, flights[at]) { seen.get(key) == at }
+      }
+    }
+
+    invariant has_no_repeats(flights[..index])
+    invariant every at in 0..index { flights[at].time <= as_of }
+
     if flight.time > as_of { fail :after_as_of(Record { list: "flights", index }) }
 
     service: Identity = :service(flight.airline, plain_number(flight.number), flight.movement)

@@ -1,5 +1,15 @@
 import ./samples { day, delayed, excuse, storm, flown, hand_back, monday, season_of, weekly }
 
+test "each problem names its records" {
+  record = Record { list: "excuses", index: 2 }
+  expect "{Problem.repeated_flight(0, 3)}" == "flights[0] and flights[3] are the same flight"
+  expect "{Problem.no_dates(record)}" == "excuses[2] includes no date of its series"
+  expect "{Problem.unknown_series(record, "BA2")}"
+    == `excuses[2] names the series "BA2", which isn't listed`
+  expect "{Problem.unknown_disruption(record, "fog")}"
+    == `excuses[2] names the disruption "fog", which isn't listed`
+}
+
 test "two series can't share an id" {
   expect season_of([weekly("1", "08:00"), weekly("2", "08:00"), weekly("1", "09:00")], [])
     .check() fails :repeated_id(Record { list: "series", index: 2 }, "BA1")
