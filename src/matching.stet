@@ -84,11 +84,22 @@ pub fn find(series: [Series], held: [Slot], flights: [Flight], windows: Windows)
   // Nobody is credited with another airline's flight, or with an unrelated one of their own.
   claim every slot, flight in result.flight_of { is_fair(slot, flight, series, flights, windows) }
 
-  candidates = find_candidates(series, held, flights, windows)
+  candidates = without_moves(find_candidates(series, held, flights, windows), flights.size)
   var matching = Matching {}
   matching.add_best(candidates.filter(candidate => candidate.is_punctual))
   matching.add_best(candidates.filter(candidate => matching.has_room_for(candidate)))
   matching
+}
+
+// Drops the candidates that would move a punctual flight to a slot that it wasn't punctual for.
+fn without_moves(take candidates: List<Candidate>, flight_count: Size) -> List<Candidate> {
+  var is_punctual = List.filled(flight_count, false)
+  for candidate in candidates {
+    if candidate.is_punctual { is_punctual[candidate.flight] = true }
+  }
+
+  candidates.retain(candidate => candidate.is_punctual or not is_punctual[candidate.flight])
+  candidates
 }
 
 fn Matching.has_room_for(self, candidate: Candidate) -> Bool {

@@ -53,6 +53,12 @@ test "an extra flight doesn't shift punctual ones along to cover a cancellation"
   expect matches(series, flights) == [none, 0, 1]
 }
 
+test "of two punctual flights for one slot, the spare doesn't cover another" {
+  series = [weekly("1", "08:00"), weekly("2", "09:00")]
+  expect matches(series, [flown("1", "08:05"), flown("1", "08:30")]) == [0, none]
+  expect matches(series, [flown("1", "08:05"), flown("1", "08:31")]) == [0, 1]
+}
+
 test "a tie ends the same way whatever order the series and flights are in" {
   (one, two) = (weekly("1", "08:00"), weekly("2", "08:00"))
   (eight, nine) = (flown("8", "08:00"), flown("9", "08:00"))
@@ -91,6 +97,10 @@ fn score(slot: Leg, flight: Leg) -> Score? {
 
 data Score { is_punctual: Bool, points: Int }
 
+fn is_punctual_for_any(slots: [Leg], flight: Leg) -> Bool {
+  slots.any(slot => score(slot, flight)?.is_punctual == true)
+}
+
 // Tries every way of giving these flights to these slots.
 fn best_points(slots: [Leg], flights: [Leg], only_punctual: Bool) -> Int {
   slot = slots.first() else return 0
@@ -112,28 +122,24 @@ test "each round does as well as trying every assignment" (slots: Legs, flights:
     flights.map(leg => flown("{leg.number + 1}", leg.clock(), route: leg.route())),
   )
 
-  var punctual_points = 0, other_points = 0, slots_left = List<Leg>(), taken = Set<Int>()
+  var punctual_points = 0, other_points = 0, slots_left = List<Leg>()
   for index, slot in slots {
     if found[index] is some(flight) {
       expect found.count(other => other == flight) == 1
       scored = score(slot, flights[flight]) else panic("the flight can't use that slot")
       if scored.is_punctual {
         punctual_points += scored.points
-        taken.add(flight)
         continue
       }
 
+      expect not is_punctual_for_any(slots, flights[flight])
       other_points += scored.points
     }
 
     slots_left.push(slot)
   }
 
-  var flights_left = List<Leg>()
-  for index, flight in flights {
-    if not taken.has(index) { flights_left.push(flight) }
-  }
-
+  flights_left = flights.filter(flight => not is_punctual_for_any(slots, flight))
   expect punctual_points == best_points(slots, flights, true)
   expect other_points == best_points(slots_left, flights_left, false)
 }
