@@ -19,6 +19,7 @@ SPEC.md is a brief, so these were decided here.
 ## Other rules
 - A verdict is for the records up to `as_of`. An excuse that's made later can save a lost series, and a late flight can change which slot a renumbered one is given.
 - A date is counted once. Returned comes first, then used, excused, future and missed.
+- A date whose early flight was forfeited is still future while it can be flown on time.
 - An excuse can cover dates that are still to come, if its disruption is listed as lasting that long. It can also cover a date that was given back late.
 - A series' own route decides whether a disruption affected it.
 - A flight on an excused date neither adds to a pattern of wrong times nor breaks it. Early and late flights add to the same pattern.

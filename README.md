@@ -61,7 +61,7 @@ example/season.json has one of everything. Dates and slot times are in UTC, and 
 | `hand_back_deadline` | required | Dates given back by this day are *returned*, and drop out of the count. Those given back later are *missed* |
 | `threshold.percent` | 80 | The share of the other dates that must be *used* or *excused*, rounded up |
 | `threshold.min_dates` | 5 | A series with fewer dates left after its returns is lost, and has no number of flights needed |
-| `windows.early_minutes`, `.late_minutes` | 180, 1080 | How far from its slot a flight may be. A date is *future* until that time has passed |
+| `windows.early_minutes`, `.late_minutes` | 180, 1080 | How far from its slot a flight may be. A date is *future* until that time has passed, or only until it's too late to be on time, if a late flight would be forfeited |
 | `windows.renumbered_minutes` | 120 | How far, either way, if it's on the same route under another number |
 | `windows.on_time_minutes` | 30 | Any further than this, either way, and a flight is mistimed |
 | `wrong_time.flights`, `.out_of` | 4, 6 | A mistimed flight is persistent if it makes this many, out of the series' latest |

@@ -37,3 +37,9 @@ pub fn History.record(edit self, is_on_time: Bool, has_excuse: Bool, pattern: Pa
 }
 
 pub fn Timing.counts(self, pattern: Pattern) -> Bool { self != :persistent or not pattern.forfeits }
+
+// Whether the next flight would be forfeited if it were mistimed, and had no excuse.
+pub fn History.is_on_notice(self, pattern: Pattern) -> Bool {
+  recent = @was_mistimed.last_items(pattern.out_of - 1)
+  pattern.forfeits and recent.count(was => was) + 1 >= pattern.flights
+}

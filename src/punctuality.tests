@@ -29,3 +29,14 @@ test "excused dates neither add to a pattern nor break it" {
 test "the rules may allow no mistimed flight at all" {
   expect timings(".x.", Pattern { flights: 1, out_of: 1 }) == "opo"
 }
+
+test "a series is on notice just when a mistimed flight would be forfeited" (
+  on_time: List<Bool>,
+  forfeits: Bool,
+) {
+  pattern = Pattern { flights: each(1, 2, 3), out_of: each(3, 4), forfeits }
+  var history = History {}
+  for is_on_time in on_time { _ = history.record(is_on_time, false, pattern) }
+  is_on_notice = history.is_on_notice(pattern)
+  expect is_on_notice == not history.record(false, false, pattern).counts(pattern)
+}

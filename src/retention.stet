@@ -184,6 +184,7 @@ fn standing_of(
     date = series.date(week)
     rulings = rulings_on(series, date, claimed, season.disruptions, rules.excuses)
     has_excuse = is_excused(rulings)
+    is_on_notice = history.is_on_notice(rules.wrong_time)
 
     var operation: Operation? = none
     if matches.flight_of.get(Slot { series: index, week }) is some(flight) {
@@ -192,7 +193,8 @@ fn standing_of(
       operation = Operation { flight, minutes_late, timing }
     }
 
-    outcome = outcome_of(holdings[week], usage_of(season, series, week, operation), has_excuse)
+    usage = usage_of(season, series, week, operation, is_on_notice)
+    outcome = outcome_of(holdings[week], usage, has_excuse)
     dates.push(SlotDate { date, outcome, holding: holdings[week], operation, rulings })
   }
 
@@ -208,13 +210,20 @@ fn standing_of(
 
 type Usage = flown | awaited | not_flown
 
-fn usage_of(season: Season, series: Series, week: Size, operation: Operation?) -> Usage {
-  if operation is some(matched) {
-    return if matched.timing.counts(season.rules.wrong_time) { :flown } else { :not_flown }
-  }
+fn usage_of(
+  season: Season,
+  series: Series,
+  week: Size,
+  operation: Operation?,
+  is_on_notice: Bool,
+) -> Usage {
+  if operation is some(matched) and matched.timing.counts(season.rules.wrong_time) { return :flown }
 
-  // A date isn't missed while a delayed flight could still use it.
-  last_minute = series.due(week) + season.rules.windows.late_minutes
+  // A date isn't missed while a flight that would count could still use it. That goes for one with
+  // a forfeited flight too, since a punctual one would take its place.
+  windows = season.rules.windows
+  last_minute = series.due(week)
+    + if is_on_notice { windows.on_time_minutes } else { windows.late_minutes }
   if minute_of(season.as_of) <= last_minute { :awaited } else { :not_flown }
 }
 

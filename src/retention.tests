@@ -1,22 +1,11 @@
 import ./punctuality
-import ./samples { excuse, storm, day, hand_back, delayed, flown, monday, season_of, weekly }
+import ./samples {
+  excuse, storm, day, hand_back, delayed, flown, monday, season_of, summary, weekly,
+}
 
 // BA1 at 08:00 for ten weeks, flown on time in these weeks.
 fn flown_in(weeks: [Int]) -> Season {
   season_of([weekly("1", "08:00")], weeks.map(week => flown("1", "08:00", week)))
-}
-
-// The first series, with a letter for each date's outcome, as in "uumf: at risk, needs 1".
-fn summary(season: Season) -> Text {
-  standing = assess(season).standings[0]
-  letters = standing.dates.map(date => copy date.outcome.name[..1]).join("")
-  needs = if standing.decision.flights_needed is some(needed) {
-    "needs {needed}"
-  } else {
-    "too short"
-  }
-
-  "{letters}: {standing.decision.verdict.label}, {needs}"
 }
 
 test "at the end of the season, a series is kept or lost" {

@@ -2,6 +2,7 @@
 import time { Date, TimeOfDay }
 import ./excuses { Disruption, Excuse }
 import ./hand_backs { HandBack }
+import ./retention { assess }
 import ./schedule { Code, Flight, Series }
 import ./season { Rules, Season }
 
@@ -68,4 +69,17 @@ pub fn season_of(series: [Series], flights: [Flight]) -> Season {
     series,
     flights,
   }
+}
+
+// The first series, with a letter for each date's outcome, as in "uumf: at risk, needs 1".
+pub fn summary(season: Season) -> Text {
+  standing = assess(season).standings[0]
+  letters = standing.dates.map(date => copy date.outcome.name[..1]).join("")
+  needs = if standing.decision.flights_needed is some(needed) {
+    "needs {needed}"
+  } else {
+    "too short"
+  }
+
+  "{letters}: {standing.decision.verdict.label}, {needs}"
 }
