@@ -27,7 +27,7 @@ SPEC.md is a brief, so these were decided here.
 - No flight can use a date that was given back, early or late. A hand-back only affects the dates after the day that it was made.
 - A flight that keeps its number counts even on another route.
 - A flight's time is compared with its slot's in whole minutes, with the seconds dropped. A window can be at most a week.
-- If two flights are both on time under one slot's number, the spare one matches no slot.
+- If two flights are both on time under one slot's number, the spare one can only be the early or delayed flight of another slot with that number.
 - Leading zeros don't change a flight number.
 - If two series have equal claim to a flight, their ids settle it.
 - The whole season is refused, and the first mistake named, for an unknown field, a repeated id, a record dated after `as_of`, or a hand-back or excuse that names nothing listed or includes no date of its series.

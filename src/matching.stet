@@ -74,7 +74,7 @@ fn can_use(flight: Flight, series: Series, week: Size, windows: Windows) -> Bool
 }
 
 // A flight that could have used a slot.
-data Candidate { slot: Slot, flight: Size, is_punctual: Bool, cost: u32 }
+data Candidate { slot: Slot, flight: Size, has_own_number: Bool, is_punctual: Bool, cost: u32 }
 
 // Matches flights to the slots in `held`, in two rounds.
 //
@@ -91,14 +91,15 @@ pub fn find(series: [Series], held: [Slot], flights: [Flight], windows: Windows)
   matching
 }
 
-// Drops the candidates that would move a punctual flight to a slot that it wasn't punctual for.
+// Drops the candidates that would move a punctual flight to a slot with another number. A spare one
+// may still use a slot with the same number, since it could be yesterday's flight, a day late.
 fn without_moves(take candidates: List<Candidate>, flight_count: Size) -> List<Candidate> {
   var is_punctual = List.filled(flight_count, false)
   for candidate in candidates {
     if candidate.is_punctual { is_punctual[candidate.flight] = true }
   }
 
-  candidates.retain(candidate => candidate.is_punctual or not is_punctual[candidate.flight])
+  candidates.retain(candidate => candidate.has_own_number or not is_punctual[candidate.flight])
   candidates
 }
 
@@ -140,6 +141,7 @@ fn find_candidates(
       candidates.push(Candidate {
         slot,
         flight: index,
+        has_own_number: flight.has_number_of(holder),
         is_punctual: flight.has_number_of(holder) and windows.is_on_time(late),
         cost: cost_of(flight, holder, late.abs()),
       })

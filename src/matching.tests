@@ -59,6 +59,12 @@ test "of two punctual flights for one slot, the spare doesn't cover another" {
   expect matches(series, [flown("1", "08:05"), flown("1", "08:31")]) == [0, 1]
 }
 
+test "but it may be the delayed flight of an earlier slot with its number" {
+  series = [weekly("1", "08:00"), weekly("1", "20:00")]
+  expect matches(series, [flown("1", "20:00"), flown("1", "20:10")]) == [1, 0]
+  expect matches(series, [flown("1", "20:10")]) == [none, 0]
+}
+
 test "a tie ends the same way whatever order the series and flights are in" {
   (one, two) = (weekly("1", "08:00"), weekly("2", "08:00"))
   (eight, nine) = (flown("8", "08:00"), flown("9", "08:00"))
@@ -97,20 +103,21 @@ fn score(slot: Leg, flight: Leg) -> Score? {
 
 data Score { is_punctual: Bool, points: Int }
 
-fn is_punctual_for_any(slots: [Leg], flight: Leg) -> Bool {
-  slots.any(slot => score(slot, flight)?.is_punctual == true)
+// Whether a flight that was punctual for a slot in the timetable would cover another number's.
+fn is_moved(slot: Leg, flight: Leg, timetable: [Leg]) -> Bool {
+  slot.number != flight.number and timetable.any(own => score(own, flight)?.is_punctual == true)
 }
 
 // Tries every way of giving these flights to these slots.
-fn best_points(slots: [Leg], flights: [Leg], only_punctual: Bool) -> Int {
+fn best_points(slots: [Leg], flights: [Leg], timetable: [Leg], only_punctual: Bool) -> Int {
   slot = slots.first() else return 0
-  var best = best_points(slots[1..], flights, only_punctual)
+  var best = best_points(slots[1..], flights, timetable, only_punctual)
   for index, flight in flights {
     scored = score(slot, flight) else continue
-    if only_punctual and not scored.is_punctual { continue }
+    if (only_punctual and not scored.is_punctual) or is_moved(slot, flight, timetable) { continue }
     var rest = copy flights
     _ = rest.remove(index)
-    best = max(best, scored.points + best_points(slots[1..], rest, only_punctual))
+    best = max(best, scored.points + best_points(slots[1..], rest, timetable, only_punctual))
   }
 
   best
@@ -122,24 +129,29 @@ test "each round does as well as trying every assignment" (slots: Legs, flights:
     flights.map(leg => flown("{leg.number + 1}", leg.clock(), route: leg.route())),
   )
 
-  var punctual_points = 0, other_points = 0, slots_left = List<Leg>()
+  var punctual_points = 0, other_points = 0, slots_left = List<Leg>(), taken = Set<Int>()
   for index, slot in slots {
     if found[index] is some(flight) {
       expect found.count(other => other == flight) == 1
       scored = score(slot, flights[flight]) else panic("the flight can't use that slot")
       if scored.is_punctual {
         punctual_points += scored.points
+        taken.add(flight)
         continue
       }
 
-      expect not is_punctual_for_any(slots, flights[flight])
+      expect not is_moved(slot, flights[flight], slots)
       other_points += scored.points
     }
 
     slots_left.push(slot)
   }
 
-  flights_left = flights.filter(flight => not is_punctual_for_any(slots, flight))
-  expect punctual_points == best_points(slots, flights, true)
-  expect other_points == best_points(slots_left, flights_left, false)
+  var flights_left = List<Leg>()
+  for index, flight in flights {
+    if not taken.has(index) { flights_left.push(flight) }
+  }
+
+  expect punctual_points == best_points(slots, flights, slots, true)
+  expect other_points == best_points(slots_left, flights_left, slots, false)
 }
