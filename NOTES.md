@@ -3,6 +3,10 @@
 ## Open questions for the owner
 SPEC.md is a brief, so these were decided here.
 
+- **Should the last day's matches be final sooner?** A flight that's still to come can change which slot an earlier one is given. Until that's settled, rule 4 can't be exact both ways, so the program never says "lose" too soon. That leaves three cases where flying as told may not be enough:
+  - The count can include a past date that's only waiting to be rematched. The report marks it, and it may still end up missed.
+  - A used date can be forfeited after all, if a later flight rematches it with a mistimed one. A series' own punctual flights can only do that if its dates compete with each other, as under a week-long window.
+  - A delayed flight can go to a nearer slot with the same number, if that one isn't flown.
 - **Does "keep" mean safe already, or on course?** Safe already. A series that still needs flights is "at risk" however well it has flown, so early in a season nearly all are.
 - **Does an excused date count as flown, or drop out of the count?** It counts as flown. A date that was handed back early drops out.
 - **What does persistent operation at the wrong time cost?** The flights that continue the pattern don't count. The ones before it was established still do.
@@ -20,6 +24,7 @@ SPEC.md is a brief, so these were decided here.
 - A verdict is for the records up to `as_of`. An excuse that's made later can save a lost series, and a late flight can change which slot a renumbered one is given.
 - A date is counted once. Returned comes first, then used, excused, future and missed.
 - A date whose early flight was forfeited is still future while it can be flown on time.
+- A date that can't be flown any more is also future while a slot that it competes with can be, if any flight near it would count. So is a date that's lost to a pattern of wrong times, while an earlier date in that pattern may yet be rematched with a flight that was on time.
 - An excuse can cover dates that are still to come, if its disruption is listed as lasting that long. It can also cover a date that was given back late.
 - A series' own route decides whether a disruption affected it.
 - A flight on an excused date neither adds to a pattern of wrong times nor breaks it. Early and late flights add to the same pattern.

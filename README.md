@@ -71,6 +71,8 @@ example/season.json has one of everything. Dates and slot times are in UTC, and 
 
 Flights that ran on time under their own numbers are matched first. Then as many of the rest are matched as possible, preferring the slot's own number, then its route, and then the nearest time.
 
+A flight that's still to come can free an earlier one for another slot. A date that could gain from that stays *future*, and names the series that it's waiting on (`waits_on` in JSON).
+
 A series is **keep** once it has enough, **at risk** while its future dates could still make up the difference, and **lose** when they couldn't.
 
 ## What's proved, and what's only tested

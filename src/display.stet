@@ -64,6 +64,9 @@ fn remarks_on(standing: Standing) -> List<Text> {
   late = standing.dates.count(date => date.holding == :returned_late)
   if late > 0 { remarks.push("{late} returned late") }
 
+  waiting = standing.dates.count(date => date.waits_on is not none)
+  if waiting > 0 { remarks.push("{waiting} waiting to be rematched") }
+
   refused = standing.dates.count(date => date.outcome == :missed and not date.rulings.is_empty())
   if refused > 0 {
     remarks.push("{refused.with_noun("excuse", "excuses")} refused")
@@ -78,6 +81,7 @@ fn remarks_on_date(date: SlotDate) -> List<Text> {
   var remarks = List<Text>()
   if date.holding == :returned_late { remarks.push("returned late") }
   if date.operation is some(operation) { remarks.push(timing_of(operation)) }
+  if date.waits_on is some(id) { remarks.push("may be rematched if {id} flies") }
   for ruling in date.rulings { remarks.push("{ruling.disruption} {ruling.finding.label}") }
   remarks
 }

@@ -1,6 +1,7 @@
 // These tests run the real main on a simulated machine.
 import tasks
 import server/scenarios { CommandResult, run_command, start_command }
+import ./samples { flown, season_of, weekly }
 
 const season_json = """
   \{
@@ -89,6 +90,18 @@ test "the wrong time is remarked on, for the series and for the date" with scena
     output = run_command("--series morning", input: strict).stdout
     expect output.contains("5  persistently at the wrong time, 1 returned late\n")
     expect output.contains("missed    BA9117 JFK  45 min early, persistently at the wrong time\n")
+  })
+}
+
+test "a date that may be rematched says which series it's waiting on" with scenarios {
+  series = [weekly("1", "08:00", weeks: 1), weekly("2", "09:00", weeks: 1)]
+  as_of = flown("1", "08:30").time + 18h
+  input = json.encode(Season { ..season_of(series, [flown("9", "09:40")]), as_of })
+  with_tool(() => {
+    waiting = run_command("--series BA1", input: input).stdout
+    expect waiting.contains("1  too few dates, 1 waiting to be rematched\n")
+    expect waiting.ends_with("2027-04-05  future   -       may be rematched if BA2 flies\n")
+    expect run_command("--series BA2", input: input).stdout.ends_with("BA9 JFK  40 min late\n")
   })
 }
 

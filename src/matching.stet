@@ -24,10 +24,17 @@ pub fn Windows.is_on_time(self, minutes_late: Int) -> Bool {
   -@on_time_minutes <= minutes_late <= @on_time_minutes
 }
 
+// A slot may yet be given another flight, while one that it competes with can still be flown.
+pub data Contest {
+  open_slot: Slot,           // of those, the one whose window closes last
+  has_on_time_flight: Bool,  // whether any flight that it could be given was on time for it
+}
+
 // A flight is known by its position in the list of flights.
 pub type Matching {
   pub readonly flight_of: Map<Slot, Size> = Map(),
   pub readonly slot_of: Map<Size, Slot> = Map(),
+  pub readonly contests: Map<Slot, Contest> = Map(),
 }
   // One takeoff or landing counts toward at most one slot.
   claim every slot, flight in @flight_of { @slot_of.get(flight) == slot }
@@ -74,20 +81,36 @@ fn can_use(flight: Flight, series: Series, week: Size, windows: Windows) -> Bool
 }
 
 // A flight that could have used a slot.
-data Candidate { slot: Slot, flight: Size, has_own_number: Bool, is_punctual: Bool, cost: u32 }
+data Candidate { slot: Slot, flight: Size, has_own_number: Bool, is_on_time: Bool, cost: u32 }
+
+fn Candidate.is_punctual(self) -> Bool { @has_own_number and @is_on_time }
 
 // Matches flights to the slots in `held`, in two rounds.
 //
 // Flights that ran on time under their own numbers go first, and stay put. Otherwise one extra
 // flight in the evening could shift a whole day's shuttles along, to fill a gap in the morning.
-pub fn find(series: [Series], held: [Slot], flights: [Flight], windows: Windows) -> Matching {
+pub fn find(
+  series: [Series],
+  held: [Slot],
+  flights: [Flight],
+  windows: Windows,
+  as_of: Moment,
+) -> Matching {
   // Nobody is credited with another airline's flight, or with an unrelated one of their own.
   claim every slot, flight in result.flight_of { is_fair(slot, flight, series, flights, windows) }
 
   candidates = without_moves(find_candidates(series, held, flights, windows), flights.size)
+  punctual = candidates.filter(candidate => candidate.is_punctual())
   var matching = Matching {}
-  matching.add_best(candidates.filter(candidate => candidate.is_punctual))
-  matching.add_best(candidates.filter(candidate => matching.has_room_for(candidate)))
+  matching.add_best(punctual)
+
+  // Only another punctual flight can disturb the first round, so most of it is final already.
+  now = minute_of(as_of)
+  unsettled = contests_among(punctual, series, open_from: now - windows.on_time_minutes)
+  in_play = candidates.filter(candidate => not matching.rules_out(candidate, unsettled))
+  matching.contests = contests_among(in_play, series, open_from: now - windows.late_minutes)
+
+  matching.add_best(in_play.filter(candidate => matching.has_room_for(candidate)))
   matching
 }
 
@@ -96,11 +119,38 @@ pub fn find(series: [Series], held: [Slot], flights: [Flight], windows: Windows)
 fn without_moves(take candidates: List<Candidate>, flight_count: Size) -> List<Candidate> {
   var is_punctual = List.filled(flight_count, false)
   for candidate in candidates {
-    if candidate.is_punctual { is_punctual[candidate.flight] = true }
+    if candidate.is_punctual() { is_punctual[candidate.flight] = true }
   }
 
   candidates.retain(candidate => candidate.has_own_number or not is_punctual[candidate.flight])
   candidates
+}
+
+// A new flight can only use a slot that's open, which is one that's due at `open_from` or later.
+// But it may free that slot's flight for another, and so on, so it can change any match among
+// rivals.
+fn contests_among(candidates: [Candidate], series: [Series], open_from: Int) -> Map<Slot, Contest> {
+  var contests = Map<Slot, Contest>()
+  for group in rival_groups(candidates) {
+    latest = group.max_by(rival => series[rival.slot.series].due(rival.slot.week))
+      else panic("a group has a candidate")
+    open_slot = latest.slot
+    if series[open_slot.series].due(open_slot.week) < open_from { continue }
+
+    for candidate in group {
+      edit contest =
+        contests.get_or_insert(candidate.slot, Contest { open_slot, has_on_time_flight: false })
+      if candidate.is_on_time { contest.has_on_time_flight = true }
+    }
+  }
+
+  contests
+}
+
+// Whether the candidate's slot or flight is taken for good.
+fn Matching.rules_out(self, candidate: Candidate, unsettled: Map<Slot, Contest>) -> Bool {
+  (@flight_of.has(candidate.slot) and not unsettled.has(candidate.slot))
+    or (@slot_of.get(candidate.flight) is some(slot) and not unsettled.has(slot))
 }
 
 fn Matching.has_room_for(self, candidate: Candidate) -> Bool {
@@ -142,7 +192,7 @@ fn find_candidates(
         slot,
         flight: index,
         has_own_number: flight.has_number_of(holder),
-        is_punctual: flight.has_number_of(holder) and windows.is_on_time(late),
+        is_on_time: windows.is_on_time(late),
         cost: cost_of(flight, holder, late.abs()),
       })
     }

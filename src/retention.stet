@@ -3,7 +3,7 @@ import json { Json }
 import time { Date }
 import ./excuses { Excuse, Ruling, is_disrupted, is_excused, rulings_on }
 import ./hand_backs { Holding, holding_of }
-import ./matching { Matching, is_fair, is_plausible }
+import ./matching { Contest, Matching, is_fair, is_plausible }
 import ./punctuality { History, Timing }
 import ./schedule { Id, Series, Slot, minute_of }
 import ./season { Problem, Season, has_no_repeats, is_consistent }
@@ -21,6 +21,8 @@ pub data SlotDate {
   holding: Holding,
   operation: Operation?,
   rulings: List<Ruling>,
+  // If a future date is too late to fly, but may yet be rematched, the series that it's waiting on.
+  waits_on: Id?,
 }
 
 pub data Standing {
@@ -71,7 +73,13 @@ pub fn assess(season: Season) -> Report fails Problem {
 
   season.check()
   holdings = holdings_of(season)
-  matches = matching.find(season.series, held_slots(holdings), season.flights, season.rules.windows)
+  matches = matching.find(
+    season.series,
+    held_slots(holdings),
+    season.flights,
+    season.rules.windows,
+    season.as_of,
+  )
 
   claimed_for = season.excuses.group_by(excuse => excuse.series)
   var standings = List<Standing>()
@@ -180,22 +188,34 @@ fn standing_of(
   series = season.series[index]
   rules = season.rules
   var dates = List<SlotDate>(), history = History.new()
+  var pattern_waits_on: Slot? = none  // It's set once an earlier date may yet turn out on time.
   for week in 0..series.weeks() {
+    slot = Slot { series: index, week }
     date = series.date(week)
     rulings = rulings_on(series, date, claimed, season.disruptions, rules.excuses)
     has_excuse = is_excused(rulings)
     is_on_notice = history.is_on_notice(rules.wrong_time)
 
     var operation: Operation? = none
-    if matches.flight_of.get(Slot { series: index, week }) is some(flight) {
+    if matches.flight_of.get(slot) is some(flight) {
       minutes_late = season.flights[flight].minutes_late(series, week)
       timing = history.record(rules.windows.is_on_time(minutes_late), has_excuse, rules.wrong_time)
       operation = Operation { flight, minutes_late, timing }
     }
 
-    usage = usage_of(season, series, week, operation, is_on_notice)
+    contest = matches.contests.get(slot)
+    usage = usage_of(season, slot, operation, contest, is_on_notice, pattern_waits_on)
     outcome = outcome_of(holdings[week], usage, has_excuse)
-    dates.push(SlotDate { date, outcome, holding: holdings[week], operation, rulings })
+    waits_on: Id? = if outcome == :future and usage is :contested(open_slot) {
+      season.series[open_slot.series].id
+    } else {
+      none
+    }
+
+    dates.push(SlotDate { date, outcome, holding: holdings[week], operation, rulings, waits_on })
+    if contest is some(open) and open.has_on_time_flight and operation?.timing != :on_time {
+      pattern_waits_on = open.open_slot
+    }
   }
 
   tally = tally_of(dates)
@@ -208,32 +228,42 @@ fn standing_of(
   }
 }
 
-type Usage = flown | awaited | not_flown
+type Usage = flown | awaited | contested(open_slot: Slot) | not_flown
 
+// A date isn't missed while it could still get a flight that counts. That goes for one with a
+// forfeited flight too, since a better one would take its place.
 fn usage_of(
   season: Season,
-  series: Series,
-  week: Size,
+  slot: Slot,
   operation: Operation?,
+  contest: Contest?,
   is_on_notice: Bool,
+  pattern_waits_on: Slot?,
 ) -> Usage {
   if operation is some(matched) and matched.timing.counts(season.rules.wrong_time) { return :flown }
 
-  // A date isn't missed while a flight that would count could still use it. That goes for one with
-  // a forfeited flight too, since a punctual one would take its place.
   windows = season.rules.windows
-  last_minute = series.due(week)
-    + if is_on_notice { windows.on_time_minutes } else { windows.late_minutes }
-  if minute_of(season.as_of) <= last_minute { :awaited } else { :not_flown }
+  minutes_gone = minute_of(season.as_of) - season.series[slot.series].due(slot.week)
+  is_open = minutes_gone <= windows.late_minutes
+  if minutes_gone <= windows.on_time_minutes or (is_open and not is_on_notice) { return :awaited }
+
+  if contest is some(open) and (open.has_on_time_flight or not is_on_notice) {
+    return :contested(open.open_slot)
+  }
+
+  // Only a mistimed flight is left, which would count if the pattern were undone.
+  could_have_flight = is_open or operation is not none or contest is not none
+  if could_have_flight and pattern_waits_on is some(open_slot) { return :contested(open_slot) }
+  :not_flown
 }
 
 // A date that was given back late can't be flown any more, so it's missed even before it comes.
 table outcome_of(holding: Holding, usage: Usage, has_excuse: Bool) -> Outcome {
-  :returned_early | _        | _    => :returned
-  :held           | :flown   | _    => :used
-  _               | _        | true => :excused
-  :held           | :awaited | _    => :future
-  _               | _        | _    => :missed
+  :returned_early | _                         | _    => :returned
+  :held           | :flown                    | _    => :used
+  _               | _                         | true => :excused
+  :held           | :awaited or :contested(_) | _    => :future
+  _               | _                         | _    => :missed
 }
 
 fn tally_of(dates: [SlotDate]) -> Tally {

@@ -1,8 +1,15 @@
 // Tries rule 4: the flights that I'm told to fly keep my series, and a lost one can't be saved.
+import random
+import ./excuses { Excuse }
+import ./matching { Windows }
 import ./punctuality { Pattern }
-import ./samples { flown, monday, season_of, summary, weekly }
-import ./schedule { Flight }
+import ./retention { Report, assess }
+import ./samples {
+  day, delayed, excuse, flown, hand_back, monday, season_of, storm, summary, weekly,
+}
+import ./schedule { Code, Flight, Series }
 import ./season { Season }
+import ./verdict { Threshold }
 
 // BA1 at 10:00 on five Mondays, which all have to be flown. It left early on the first three, so
 // another flight at the wrong time would be forfeited.
@@ -44,4 +51,181 @@ test "a date waits for a late flight that would still count" {
   expect summary(given) == "uuuff: at risk, needs 2"
   expect summary(given.after([flown("1", "12:00", week: 3), flown("1", "10:00", week: 4)]))
     == "uuuuu: keep, needs 0"
+}
+
+// BA1 at 08:00 and BA2 at 09:00, on one Monday. The only flight so far is nearer to BA2.
+fn rivals() -> Season {
+  series = [weekly("1", "08:00", weeks: 1), weekly("2", "09:00", weeks: 1)]
+  var given = season_of(series, [flown("9", "08:40")])
+  given.rules.threshold.min_dates = 1
+  given
+}
+
+test "a date isn't missed while another slot's flight could come, and free one for it" {
+  last_chance = delayed(flown("2", "09:00"), 18h)
+  given = Season { ..rivals(), as_of: last_chance.time - each(59m, 1s) }
+  expect summary(given) == "f: at risk, needs 1"
+  expect summary(given.after([last_chance])) == "u: keep, needs 0"
+  expect summary(Season { ..given, as_of: last_chance.time + 1m }) == "m: lose, needs 1"
+}
+
+test "a date with no flight near it doesn't wait for other slots" {
+  as_of = flown("1", "08:01").time + 18h
+  expect summary(Season { ..rivals(), flights: [flown("9", "10:01")], as_of }) == "m: lose, needs 1"
+}
+
+test "nor for one whose flight was punctual, once no other could be" {
+  var given = Season { ..rivals(), flights: [flown("2", "09:00")] }
+  given.as_of = flown("1", "08:01").time + 18h
+  expect summary(given) == "m: lose, needs 1"
+
+  given.series[1].number = "1"
+  given.flights[0].number = "1"
+  expect summary(given) == "m: lose, needs 1"
+}
+
+// BA1's flight in this week is an hour late. BA9 was on time for it, but BA2 needs that one.
+// If BA2 flies, BA1 gets BA9, and its own flight goes to BA3.
+fn with_rivals(take given: Season, week: Int) -> Season {
+  for series in [weekly("2", "11:30"), weekly("3", "12:30")] {
+    given.series.push(Series { ..series, first: monday(week), last: monday(week) })
+  }
+
+  given.flights.extend([flown("1", "11:00", week), flown("9", "10:00", week)])
+  given
+}
+
+test "a forfeited date waits too, if a flight that was on time for it could be freed" {
+  given = with_rivals(on_notice(), 3).at("15:00")
+  expect summary(given) == "uuuff: at risk, needs 2"
+  expect summary(given.after([flown("2", "15:01", week: 3), flown("1", "10:00", week: 4)]))
+    == "uuuuu: keep, needs 0"
+}
+
+test "and so does one whose pattern could yet be undone" {
+  var given = on_notice()
+  given.flights[2] = flown("1", "08:40", week: 3)
+  given.rules.windows.late_minutes = 7 * day_minutes
+  given = with_rivals(given, 2).at("10:45")
+  expect summary(given) == "uuuff: at risk, needs 2"
+  expect summary(given.after([flown("2", "10:46", week: 3), flown("1", "10:00", week: 4)]))
+    == "uuuuu: keep, needs 0"
+  expect summary(given.after([flown("1", "10:00", week: 4)])) == "uuumu: lose, needs 1"
+}
+
+// This is the limit of rule 4 that NOTES.md asks the owner about.
+test "under a week-long window, it can matter which of the future dates is flown" {
+  var given =
+    season_of([weekly("1", "10:00", weeks: 3)], [flown("9", "10:00"), flown("1", "08:00", 1)])
+  given.as_of = flown("1", "09:00", 1).time
+  given.rules.windows = longest_windows
+  given.rules.threshold = Threshold { percent: 60, min_dates: 1 }
+  given.rules.wrong_time = Pattern { flights: 1 }
+  expect summary(given) == "uff: at risk, needs 1"
+  expect summary(given.after([flown("1", "10:00", 2)])) == "umu: keep, needs 0"
+  expect summary(given.after([flown("1", "10:00", 1)])) == "mum: lose, needs 1"
+}
+
+const day_minutes = 24 * 60
+
+// Under these, a series' dates are too far apart to compete with each other for flights.
+const usual_windows: List<Windows> = [
+  Windows {},
+  Windows { late_minutes: 45 },
+  Windows { on_time_minutes: 0, early_minutes: 30, late_minutes: 120 },
+  Windows { late_minutes: 6 * day_minutes, renumbered_minutes: 6 * day_minutes },
+]
+
+const longest_windows = Windows {
+  late_minutes: 7 * day_minutes,
+  renumbered_minutes: 7 * day_minutes,
+}
+
+// Three Mondays on which up to four series compete for flights, which are often mistimed,
+// renumbered or tied. The flights are in order of time.
+fn busy_season(edit rng: random.Rng, windows: [Windows]) -> Season {
+  var given = season_of([], [])
+  given.rules.windows = windows[rng.below(windows.size)]
+  given.rules.threshold = Threshold { percent: rng.between(30, 100), min_dates: 1 }
+  given.rules.wrong_time = Pattern { flights: rng.between(1, 3), out_of: 3 }
+  for number in 1..=rng.between(1, 4) {
+    series = weekly("{number}", "08:00", weeks: 3)
+    given.series.push(Series { ..series, time: series.time.plus(rng.below(8) * 30m) })
+  }
+
+  given.disruptions.push(storm(0, 2))
+  for week in 0..3 {
+    if rng.chance(0.1) {
+      given.excuses.push(Excuse { ..excuse(week, week), made_on: day(-1) })
+    }
+
+    if week > 0 and rng.chance(0.1) {
+      given.hand_backs.push(hand_back(week, week, made_on: day(rng.between(-30, -29))))
+    }
+
+    for number in 1..=6 {
+      for half_hour in rng.sample(List.filled_by(14, index => index), rng.below(5) / 2) {
+        route: Code = if rng.chance(0.1) { "BOS" } else { "JFK" }
+        given.flights.push(delayed(flown("{number}", "07:00", week, route), half_hour * 30m))
+      }
+    }
+  }
+
+  given.flights.sort_by(flight => flight.time)
+  given
+}
+
+// The season as it stood at an earlier time.
+fn Season.until(self, as_of: Moment) -> Season {
+  Season { ..self, as_of, flights: @flights.filter(flight => flight.time <= as_of) }
+}
+
+test "no flight saves a missed date or a lost series, whenever they're assessed" (seed: u64) {
+  var rng = random.new(seed)
+  var given = busy_season(edit rng, usual_windows + [longest_windows])
+  if rng.chance(0.3) { given.series[0].number = "2" }
+  reports = given.flights.map(flight => assess(given.until(flight.time - 1s))) + [assess(given)]
+  for at, report in reports {
+    for later in reports[at + 1..] {
+      for index, standing in report.standings {
+        later_standing = later.standings[index]
+        expect standing.decision.verdict != :lose or later_standing.decision.verdict != :keep
+        for week, date in standing.dates {
+          expect date.outcome != :missed or later_standing.dates[week].outcome != :used
+        }
+      }
+    }
+  }
+}
+
+// Flies this many of a series' future dates under its own number, each as soon as it's due.
+fn flights_as_told(given: Season, index: Size, count: Size) -> List<Flight> {
+  series = given.series[index]
+  var flights = List<Flight>()
+  for week, date in assess(given).standings[index].dates {
+    if date.outcome != :future or date.waits_on is not none { continue }
+    time = max(monday(week).at(series.time), given.as_of + 1s)
+    flights.push(Flight { ..flown(series.number, "00:00"), time })
+  }
+
+  copy flights.first_items(count)
+}
+
+test "at any time, the flights needed save a series, and one fewer doesn't" (seed: u64) {
+  var rng = random.new(seed)
+  whole = busy_season(edit rng, usual_windows)
+  for _ in 0..10 {
+    clock = rng.below(32) * 15m + if rng.chance(0.2) { 18h } else { 0s }
+    given = whole.until(flown("1", "07:00:30", week: rng.below(3)).time + clock)
+    for index, standing in assess(given).standings {
+      needed = standing.decision.flights_needed else panic("no series is too short")
+      flights = flights_as_told(given, index, needed)
+      verdict = assess(given.after(flights)).standings[index].decision.verdict
+      expect (verdict == :keep) == (flights.size == needed)
+      if needed > 0 {
+        fewer = flights.first_items(needed - 1)
+        expect assess(given.after(fewer)).standings[index].decision.verdict == :lose
+      }
+    }
+  }
 }
