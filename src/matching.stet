@@ -46,14 +46,15 @@ fn Matching.pair(edit self, slot: Slot, flight: Size) {
   @slot_of[flight] = slot
 }
 
-// The flight is the series' airline's, in its direction, with its number or route, and in time.
+// The flight is the series' airline's, in its direction and in its window. It has the series'
+// number, or else is on its route and within the narrower limit for another number.
 pub spec fn is_plausible(flight: Flight, series: Series, week: Size, windows: Windows) -> Bool {
+  (minute, due) = (minute_of(flight.time), series.due(week))
+  is_near = due - windows.renumbered_minutes <= minute <= due + windows.renumbered_minutes
   flight.airline == series.airline
     and flight.movement == series.movement
-    and (flight.has_number_of(series) or flight.route == series.route)
-    and series.due(week) - windows.early_minutes
-      <= minute_of(flight.time)
-      <= series.due(week) + windows.late_minutes
+    and (flight.has_number_of(series) or (flight.route == series.route and is_near))
+    and due - windows.early_minutes <= minute <= due + windows.late_minutes
 }
 
 pub spec fn is_fair(
@@ -68,9 +69,13 @@ pub spec fn is_fair(
     and is_plausible(flights[flight], series[slot.series], slot.week, windows)
 }
 
+pub spec fn is_due_from(slot: Slot, series: [Series], minute: Int) -> Bool {
+  slot.series < series.size and series[slot.series].due(slot.week) >= minute
+}
+
 // Whether a flight could be the one that used this week's slot.
 fn can_use(flight: Flight, series: Series, week: Size, windows: Windows) -> Bool {
-  claim if result { is_plausible(flight, series, week, windows) }
+  claim result == is_plausible(flight, series, week, windows)
 
   late = flight.minutes_late(series, week)
   is_renumbered = flight.route == series.route and late.abs() <= windows.renumbered_minutes
@@ -97,12 +102,27 @@ pub fn find(
   as_of: Moment,
 ) -> Matching {
   // Nobody is credited with another airline's flight, or with an unrelated one of their own.
-  claim every slot, flight in result.flight_of { is_fair(slot, flight, series, flights, windows) }
+  claim every slot, flight in result.flight_of {
+    held.has(slot) and is_fair(slot, flight, series, flights, windows)
+  }
+
+  // Nothing waits on a slot that can't be flown any more.
+  claim every _, contest in result.contests {
+    held.has(contest.open_slot)
+      and is_due_from(contest.open_slot, series, minute_of(as_of) - windows.late_minutes)
+  }
 
   candidates = without_moves(find_candidates(series, held, flights, windows), flights.size)
+  prove every candidate in candidates {
+    held.has(candidate.slot) and is_fair(candidate.slot, candidate.flight, series, flights, windows)
+  }
+
   punctual = candidates.filter(candidate => candidate.is_punctual())
   var matching = Matching {}
   matching.add_best(punctual)
+  prove every slot, flight in matching.flight_of {
+    held.has(slot) and is_fair(slot, flight, series, flights, windows)
+  }
 
   // Only another punctual flight can disturb the first round, so most of it is final already.
   now = minute_of(as_of)
@@ -110,13 +130,17 @@ pub fn find(
   in_play = candidates.filter(candidate => not matching.rules_out(candidate, unsettled))
   matching.contests = contests_among(in_play, series, open_from: now - windows.late_minutes)
 
-  matching.add_best(in_play.filter(candidate => matching.has_room_for(candidate)))
+  rest = in_play.filter(candidate => matching.has_room_for(candidate))
+  prove every candidate in rest { candidates.has(candidate) }
+  matching.add_best(rest)
   matching
 }
 
 // Drops the candidates that would move a punctual flight to a slot with another number. A spare one
 // may still use a slot with the same number, since it could be yesterday's flight, a day late.
 fn without_moves(take candidates: List<Candidate>, flight_count: Size) -> List<Candidate> {
+  claim every candidate in result { (old candidates).has(candidate) }
+
   var is_punctual = List.filled(flight_count, false)
   for candidate in candidates {
     if candidate.is_punctual() { is_punctual[candidate.flight] = true }
@@ -130,6 +154,11 @@ fn without_moves(take candidates: List<Candidate>, flight_count: Size) -> List<C
 // But it may free that slot's flight for another, and so on, so it can change any match among
 // rivals.
 fn contests_among(candidates: [Candidate], series: [Series], open_from: Int) -> Map<Slot, Contest> {
+  claim every _, contest in result {
+    is_due_from(contest.open_slot, series, open_from)
+      and any candidate in candidates { candidate.slot == contest.open_slot }
+  }
+
   var contests = Map<Slot, Contest>()
   for group in rival_groups(candidates) {
     latest = group.max_by(rival => series[rival.slot.series].due(rival.slot.week))
@@ -163,6 +192,8 @@ fn Matching.add_best(edit self, candidates: [Candidate]) {
       or any candidate in candidates { candidate.slot == slot and candidate.flight == flight }
   }
 
+  claim identical(@contests, old @contests)
+
   for group in rival_groups(candidates) {
     for chosen in choose(group) { @pair(chosen.slot, chosen.flight) }
   }
@@ -176,7 +207,7 @@ fn find_candidates(
   windows: Windows,
 ) -> List<Candidate> {
   claim every candidate in result {
-    is_fair(candidate.slot, candidate.flight, series, flights, windows)
+    held.has(candidate.slot) and is_fair(candidate.slot, candidate.flight, series, flights, windows)
   }
 
   log = FlightLog.new(flights)
