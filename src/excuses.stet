@@ -73,6 +73,24 @@ pub spec fn is_disrupted(series: Series, date: Date, disruptions: [Disruption]) 
   any disruption in disruptions { affects(disruption, series, date) }
 }
 
+// Whether this excuse claims the date, in time, for a disruption that affected it and whose cause
+// the rules accept.
+pub spec fn covers(
+  excuse: Excuse,
+  series: Series,
+  date: Date,
+  disruptions: [Disruption],
+  policy: Policy,
+) -> Bool {
+  excuse.from <= date <= excuse.to
+    and excuse.made_on.day_number() <= date.day_number() + policy.filing_days
+    and any disruption in disruptions {
+      disruption.id == excuse.disruption
+        and affects(disruption, series, date)
+        and policy.causes.has(disruption.cause)
+    }
+}
+
 pub fn judge(
   disruption: Disruption,
   series: Series,
@@ -102,16 +120,25 @@ pub fn rulings_on(
   disruptions: [Disruption],
   policy: Policy,
 ) -> List<Ruling> {
+  proved require disruptions.all_distinct(disruption => disruption.id)
+
+  claim is_excused(result)
+    == any excuse in claimed { covers(excuse, series, date, disruptions, policy) }
+
   claim every ruling in result {
     if ruling.finding == :accepted { is_disrupted(series, date, disruptions) }
   }
 
   var rulings = List<Ruling>()
-  for excuse in claimed {
+  for index, excuse in claimed {
+    invariant is_excused(rulings)
+      == any done in 0..index { covers(claimed[done], series, date, disruptions, policy) }
+
     if date < excuse.from or date > excuse.to { continue }
     disruption = disruptions.first_where(listed => listed.id == excuse.disruption)
       else panic("an excuse's disruption is listed")
     finding = judge(disruption, series, date, excuse.made_on, policy)
+    prove (finding == :accepted) == covers(excuse, series, date, disruptions, policy)
     rulings.push(Ruling { disruption: disruption.id, finding })
   }
 

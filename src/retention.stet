@@ -1,8 +1,10 @@
 // The library's entry point: `assess` says where each of a season's series stands.
+part promises
+
 import json { Json }
 import time { Date }
-import ./excuses { Excuse, Ruling, is_disrupted, is_excused, rulings_on }
-import ./hand_backs { Holding, holding_of }
+import ./excuses { Excuse, Ruling, covers, is_disrupted, is_excused, rulings_on }
+import ./hand_backs { HandBack, Holding, holding_of, is_holding_of }
 import ./matching { Contest, Matching, is_fair, is_plausible }
 import ./punctuality { History, Timing }
 import ./schedule { Id, Series, Slot, minute_of }
@@ -96,47 +98,6 @@ pub fn assess(season: Season) -> Report fails Problem {
   Report { standings, unmatched }
 }
 
-spec fn is_sound(standing: Standing, series: Series, season: Season) -> Bool {
-  standing.id == series.id
-    and accounts_for_every_date(standing, series)
-    and is_right(standing.decision, standing.tally, season.rules.threshold)
-    and every week, date in standing.dates { is_justified(date, series, week, season) }
-}
-
-// Each of the series' dates is listed once, and the five counts add up exactly to them.
-spec fn accounts_for_every_date(standing: Standing, series: Series) -> Bool {
-  first = series.first.day_number()
-  first + 7 * (standing.dates.size - 1) == series.last.day_number()
-    and (every week, date in standing.dates { date.date.day_number() == first + 7 * week })
-    and is_tally_of(standing.tally, standing.dates)
-}
-
-spec fn is_tally_of(tally: Tally, dates: [SlotDate]) -> Bool {
-  tally.used + tally.excused + tally.returned + tally.missed + tally.future == dates.size
-    and tally.used == dates.count(date => date.outcome == :used)
-    and tally.excused == dates.count(date => date.outcome == :excused)
-    and tally.returned == dates.count(date => date.outcome == :returned)
-    and tally.missed == dates.count(date => date.outcome == :missed)
-    and tally.future == dates.count(date => date.outcome == :future)
-}
-
-// A used date has a plausible flight, and an excused one has a disruption that affected its date
-// and route.
-spec fn is_justified(date: SlotDate, series: Series, week: Int, season: Season) -> Bool {
-  (if date.outcome == :used {
-    date.operation is some(operation)
-      and season.flights.get(operation.flight) is some(flight)
-      and is_plausible(flight, series, week, season.rules.windows)
-  } else {
-    true
-  })
-    and (if date.outcome == :excused {
-      is_disrupted(series, date.date, season.disruptions)
-    } else {
-      true
-    })
-}
-
 // Each date's flight is the one that was matched to it.
 spec fn follows(dates: [SlotDate], series: Size, matches: Matching) -> Bool {
   every week, date in dates {
@@ -148,19 +109,36 @@ spec fn follows(dates: [SlotDate], series: Size, matches: Matching) -> Bool {
   }
 }
 
+spec fn are_holdings_of(holdings: [Holding], series: Series, season: Season) -> Bool {
+  deadline = season.rules.hand_back_deadline
+  holdings.size == series.weeks() and every week, holding in holdings {
+    is_holding_of(holding, series.id, series.date(week), season.hand_backs, deadline)
+  }
+}
+
 // Whether each week of each series is still held.
 fn holdings_of(season: Season) -> List<List<Holding>> {
+  claim result.size == season.series.size
+  claim every index, holdings in result { are_holdings_of(holdings, season.series[index], season) }
+
   by_series = season.hand_backs.group_by(given => given.series)
-  season.series.map(series => {
-    given = by_series.get(series.id) else []
-    List.filled_by(
-      series.weeks(),
-      week => holding_of(series.date(week), given, season.rules.hand_back_deadline),
-    )
-  })
+  season.series.map(series => weeks_held(season, series, by_series.get(series.id) else []))
+}
+
+fn weeks_held(season: Season, series: Series, given: [HandBack]) -> List<Holding> {
+  proved require given == season.hand_backs.filter(listed => listed.series == series.id)
+
+  claim are_holdings_of(result, series, season)
+
+  prove every listed in given { listed.series == series.id and season.hand_backs.has(listed) }
+  prove every listed in season.hand_backs { listed.series != series.id or given.has(listed) }
+  deadline = season.rules.hand_back_deadline
+  List.filled_by(series.weeks(), week => holding_of(series.date(week), given, deadline))
 }
 
 fn held_slots(holdings: [List<Holding>]) -> List<Slot> {
+  claim every slot in result { holdings.get(slot.series)?.get(slot.week) == :held }
+
   var held = List<Slot>()
   for series, weeks in holdings {
     for week, holding in weeks {
@@ -180,7 +158,14 @@ fn standing_of(
 ) -> Standing {
   proved require every slot, flight in matches.flight_of {
     is_fair(slot, flight, season.series, season.flights, season.rules.windows)
+      and (slot.series != index or holdings.get(slot.week) == :held)
   }
+
+  proved require index < season.series.size
+  proved require are_holdings_of(holdings, season.series[index], season)
+  proved require season.disruptions.all_distinct(disruption => disruption.id)
+  proved require claimed
+    == season.excuses.filter(excuse => excuse.series == season.series[index].id)
 
   claim is_sound(result, season.series[index], season)
   claim follows(result.dates, index, matches)
@@ -194,6 +179,7 @@ fn standing_of(
     date = series.date(week)
     rulings = rulings_on(series, date, claimed, season.disruptions, rules.excuses)
     has_excuse = is_excused(rulings)
+    prove has_excuse == has_sound_excuse(series, date, season)
     is_on_notice = history.is_on_notice(rules.wrong_time)
 
     var operation: Operation? = none
