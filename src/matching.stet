@@ -69,8 +69,41 @@ pub spec fn is_fair(
     and is_plausible(flights[flight], series[slot.series], slot.week, windows)
 }
 
-pub spec fn is_due_from(slot: Slot, series: [Series], minute: Int) -> Bool {
-  slot.series < series.size and series[slot.series].due(slot.week) >= minute
+pub spec fn has_plausible_flight(
+  series: Series,
+  week: Size,
+  flights: [Flight],
+  windows: Windows,
+) -> Bool {
+  any flight in flights { is_plausible(flight, series, week, windows) }
+}
+
+// The slot's window has had a flight in it, and hasn't closed.
+pub spec fn is_open(
+  series: Series,
+  week: Size,
+  flights: [Flight],
+  windows: Windows,
+  as_of: Moment,
+) -> Bool {
+  has_plausible_flight(series, week, flights, windows)
+    and minute_of(as_of) <= series.due(week) + windows.late_minutes
+}
+
+// A slot only waits if there's a flight that it could be given, and only on an open slot.
+pub spec fn has_real_contests(
+  matching: Matching,
+  series: [Series],
+  flights: [Flight],
+  windows: Windows,
+  as_of: Moment,
+) -> Bool {
+  every slot, contest in matching.contests {
+    series.get(slot.series) is some(holder)
+      and has_plausible_flight(holder, slot.week, flights, windows)
+      and series.get(contest.open_slot.series) is some(rival)
+      and is_open(rival, contest.open_slot.week, flights, windows, as_of)
+  }
 }
 
 // Whether a flight could be the one that used this week's slot.
@@ -106,11 +139,8 @@ pub fn find(
     held.has(slot) and is_fair(slot, flight, series, flights, windows)
   }
 
-  // Nothing waits on a slot that can't be flown any more.
-  claim every _, contest in result.contests {
-    held.has(contest.open_slot)
-      and is_due_from(contest.open_slot, series, minute_of(as_of) - windows.late_minutes)
-  }
+  claim has_real_contests(result, series, flights, windows, as_of)
+  claim every _, contest in result.contests { held.has(contest.open_slot) }
 
   candidates = without_moves(find_candidates(series, held, flights, windows), flights.size)
   prove every candidate in candidates {
@@ -154,9 +184,11 @@ fn without_moves(take candidates: List<Candidate>, flight_count: Size) -> List<C
 // But it may free that slot's flight for another, and so on, so it can change any match among
 // rivals.
 fn contests_among(candidates: [Candidate], series: [Series], open_from: Int) -> Map<Slot, Contest> {
-  claim every _, contest in result {
-    is_due_from(contest.open_slot, series, open_from)
-      and any candidate in candidates { candidate.slot == contest.open_slot }
+  claim every slot, contest in result {
+    (any candidate in candidates { candidate.slot == slot })
+      and (any candidate in candidates { candidate.slot == contest.open_slot })
+      and series.get(contest.open_slot.series) is some(rival)
+      and rival.due(contest.open_slot.week) >= open_from
   }
 
   var contests = Map<Slot, Contest>()

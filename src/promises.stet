@@ -5,9 +5,14 @@ part of retention
 spec fn is_sound(standing: Standing, series: Series, season: Season) -> Bool {
   standing.id == series.id
     and accounts_for_every_date(standing, series)
+    and standing.is_persistently_mistimed
+      == (any date in standing.dates { date.operation?.timing == :persistent })
     and is_right(standing.decision, standing.tally, season.rules.threshold)
     and every week, date in standing.dates {
-      is_justified(date, series, week, season) and has_right_outcome(date, series, season)
+      is_justified(date, series, week, season)
+        and has_right_outcome(date, series, season)
+        and has_right_timing(date, series, week, mistimings(standing.dates[..week]), season)
+        and has_right_future(date, series, week, mistimings(standing.dates[..week]), season)
     }
 }
 
@@ -54,6 +59,7 @@ spec fn has_right_outcome(date: SlotDate, series: Series, season: Season) -> Boo
     and not (operation.timing == :persistent and season.rules.wrong_time.forfeits)
   is_holding_of(date.holding, series.id, date.date, season.hand_backs, deadline)
     and (date.holding == :held or date.operation is none)
+    and is_excused(date.rulings) == has_sound_excuse(series, date.date, season)
     and (date.outcome == :returned) == is_returned
     and (date.outcome == :used) == is_used
     and (date.outcome == :excused)
@@ -64,5 +70,70 @@ spec fn has_sound_excuse(series: Series, date: Date, season: Season) -> Bool {
   any excuse in season.excuses {
     excuse.series == series.id
       and covers(excuse, series, date, season.disruptions, season.rules.excuses)
+  }
+}
+
+// Whether each of these dates' flights was mistimed, leaving out those that had an excuse.
+spec fn mistimings(dates: [SlotDate]) -> [Bool] {
+  last = dates.last() else return []
+  earlier = mistimings(dates[..dates.size - 1])
+  operation = last.operation else return earlier
+  if is_excused(last.rulings) { earlier } else { earlier + [operation.timing != :on_time] }
+}
+
+// A flight is on time, disrupted or persistent just when the rules say so, given the earlier ones.
+spec fn has_right_timing(
+  date: SlotDate,
+  series: Series,
+  week: Size,
+  earlier: [Bool],
+  season: Season,
+) -> Bool {
+  operation = date.operation else return true
+  flight = season.flights.get(operation.flight) else return false
+  late = minute_of(flight.time) - series.due(week)
+  is_off = late.abs() > season.rules.windows.on_time_minutes
+  is_plausible(flight, series, week, season.rules.windows)
+    and operation.minutes_late == late
+    and (operation.timing == :on_time) == not is_off
+    and (operation.timing == :disrupted) == (is_off and is_excused(date.rulings))
+    and (operation.timing == :persistent)
+      == (is_off
+        and not is_excused(date.rulings)
+        and is_one_short(earlier, season.rules.wrong_time))
+}
+
+// Of the dates that aren't returned, used or excused, a held one is future while a flight could
+// still count for it, or it's waiting to be rematched. All the others are missed.
+spec fn has_right_future(
+  date: SlotDate,
+  series: Series,
+  week: Size,
+  earlier: [Bool],
+  season: Season,
+) -> Bool {
+  (windows, pattern) = (season.rules.windows, season.rules.wrong_time)
+  gone = minute_of(season.as_of) - series.due(week)
+  can_be_flown = gone <= windows.on_time_minutes
+    or (gone <= windows.late_minutes and not (pattern.forfeits and is_one_short(earlier, pattern)))
+  if date.waits_on is some(id) {
+    date.outcome == :future
+      and date.holding == :held
+      and not can_be_flown
+      and (gone <= windows.late_minutes
+        or has_plausible_flight(series, week, season.flights, windows))
+      and is_being_flown(id, season)
+  } else {
+    (date.outcome == :future)
+      == (date.outcome is :future | :missed and date.holding == :held and can_be_flown)
+  }
+}
+
+// Whether the series has a date whose window has had a flight in it, and is still open.
+spec fn is_being_flown(id: Id, season: Season) -> Bool {
+  any series in season.series {
+    series.id == id and any week in 0..series.weeks() {
+      is_open(series, week, season.flights, season.rules.windows, season.as_of)
+    }
   }
 }

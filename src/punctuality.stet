@@ -15,13 +15,24 @@ pub type Timing = on_time | disrupted | mistimed | persistent
 
 // Follows one series' flights in order. It only looks back, so a flight that has counted isn't
 // forfeited by what comes after it.
-pub type History { was_mistimed: List<Bool> = [] }
+pub type History { pub readonly was_mistimed: List<Bool> = [] }
 
 pub fn History.new() -> History { History {} }
+
+// Whether one more mistimed flight, after these, would be persistent.
+pub spec fn is_one_short(was_mistimed: [Bool], pattern: Pattern) -> Bool {
+  recent = was_mistimed[max(was_mistimed.size - (pattern.out_of - 1), 0)..]
+  recent.count(was => was) + 1 >= pattern.flights
+}
 
 // Records the next flight. One on an excused date neither adds to a pattern nor breaks it.
 pub fn History.record(edit self, is_on_time: Bool, has_excuse: Bool, pattern: Pattern) -> Timing {
   claim (result == :on_time) == is_on_time
+  claim (result == :disrupted) == (has_excuse and not is_on_time)
+  claim (result == :persistent)
+    == (not is_on_time and not has_excuse and is_one_short(old @was_mistimed, pattern))
+  claim @was_mistimed
+    == if has_excuse { old @was_mistimed } else { old @was_mistimed + [not is_on_time] }
 
   // It takes the full number of mistimed flights to be called persistent, and never an excused one.
   claim if result == :persistent {
@@ -33,6 +44,8 @@ pub fn History.record(edit self, is_on_time: Bool, has_excuse: Bool, pattern: Pa
   if has_excuse { return :disrupted }
 
   recent = @was_mistimed.last_items(pattern.out_of)
+  spec before = old @was_mistimed
+  prove recent == before[max(before.size - (pattern.out_of - 1), 0)..] + [true]
   if recent.count(was => was) >= pattern.flights { :persistent } else { :mistimed }
 }
 
@@ -40,6 +53,8 @@ pub fn Timing.counts(self, pattern: Pattern) -> Bool { self != :persistent or no
 
 // Whether the next flight would be forfeited if it were mistimed, and had no excuse.
 pub fn History.is_on_notice(self, pattern: Pattern) -> Bool {
+  claim result == (pattern.forfeits and is_one_short(@was_mistimed, pattern))
+
   recent = @was_mistimed.last_items(pattern.out_of - 1)
   pattern.forfeits and recent.count(was => was) + 1 >= pattern.flights
 }

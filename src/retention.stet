@@ -5,8 +5,10 @@ import json { Json }
 import time { Date }
 import ./excuses { Excuse, Ruling, covers, is_disrupted, is_excused, rulings_on }
 import ./hand_backs { HandBack, Holding, holding_of, is_holding_of }
-import ./matching { Contest, Matching, is_fair, is_plausible }
-import ./punctuality { History, Timing }
+import ./matching {
+  Contest, Matching, has_plausible_flight, has_real_contests, is_fair, is_open, is_plausible,
+}
+import ./punctuality { History, Timing, is_one_short }
 import ./schedule { Id, Series, Slot, minute_of }
 import ./season { Problem, Season, has_no_repeats, is_consistent }
 import ./verdict { Decision, Tally, decide, is_right }
@@ -161,6 +163,13 @@ fn standing_of(
       and (slot.series != index or holdings.get(slot.week) == :held)
   }
 
+  proved require has_real_contests(
+    matches, season.series, season.flights, season.rules.windows, season.as_of,
+  )
+  proved require every _, contest in matches.contests {
+    contest.open_slot.week < season.series[contest.open_slot.series].weeks()
+  }
+
   proved require index < season.series.size
   proved require are_holdings_of(holdings, season.series[index], season)
   proved require season.disruptions.all_distinct(disruption => disruption.id)
@@ -175,6 +184,19 @@ fn standing_of(
   var dates = List<SlotDate>(), history = History.new()
   var pattern_waits_on: Slot? = none  // It's set once an earlier date may yet turn out on time.
   for week in 0..series.weeks() {
+    invariant dates.size == week and history.was_mistimed == mistimings(dates)
+    invariant every at, done in dates {
+      has_right_timing(done, series, at, mistimings(dates[..at]), season)
+    }
+
+    invariant every at, done in dates {
+      has_right_future(done, series, at, mistimings(dates[..at]), season)
+    }
+
+    invariant if pattern_waits_on is some(open_slot) {
+      season.series.get(open_slot.series) is some(rival) and is_being_flown(rival.id, season)
+    }
+
     slot = Slot { series: index, week }
     date = series.date(week)
     rulings = rulings_on(series, date, claimed, season.disruptions, rules.excuses)
@@ -230,15 +252,17 @@ fn usage_of(
 
   windows = season.rules.windows
   minutes_gone = minute_of(season.as_of) - season.series[slot.series].due(slot.week)
-  is_open = minutes_gone <= windows.late_minutes
-  if minutes_gone <= windows.on_time_minutes or (is_open and not is_on_notice) { return :awaited }
+  is_in_window = minutes_gone <= windows.late_minutes
+  if minutes_gone <= windows.on_time_minutes or (is_in_window and not is_on_notice) {
+    return :awaited
+  }
 
   if contest is some(open) and (open.has_on_time_flight or not is_on_notice) {
     return :contested(open.open_slot)
   }
 
   // Only a mistimed flight is left, which would count if the pattern were undone.
-  could_have_flight = is_open or operation is not none or contest is not none
+  could_have_flight = is_in_window or operation is not none or contest is not none
   if could_have_flight and pattern_waits_on is some(open_slot) { return :contested(open_slot) }
   :not_flown
 }
