@@ -1,4 +1,6 @@
 // Decides which flight used which slot.
+part flight_log
+
 import graph
 import json { Json }
 import ./schedule { Flight, Movement, Series, Slot, minute_of, plain_number }
@@ -220,8 +222,7 @@ fn Matching.has_room_for(self, candidate: Candidate) -> Bool {
 
 fn Matching.add_best(edit self, candidates: [Candidate]) {
   claim every slot, flight in @flight_of {
-    (old @flight_of).get(slot) == flight
-      or any candidate in candidates { candidate.slot == slot and candidate.flight == flight }
+    (old @flight_of).get(slot) == flight or offers(candidates, slot, flight)
   }
 
   claim identical(@contests, old @contests)
@@ -229,6 +230,37 @@ fn Matching.add_best(edit self, candidates: [Candidate]) {
   for group in rival_groups(candidates) {
     for chosen in choose(group) { @pair(chosen.slot, chosen.flight) }
   }
+}
+
+spec fn offers(candidates: [Candidate], slot: Slot, flight: Int) -> Bool {
+  any candidate in candidates { candidate.slot == slot and candidate.flight == flight }
+}
+
+// Every flight that could use the slot is a candidate for it.
+spec fn has_all_for(
+  candidates: [Candidate],
+  slot: Slot,
+  series: [Series],
+  flights: [Flight],
+  windows: Windows,
+) -> Bool {
+  every flight in 0..flights.size {
+    if is_fair(slot, flight, series, flights, windows) { offers(candidates, slot, flight) }
+  }
+}
+
+spec fn is_described(
+  candidate: Candidate,
+  series: [Series],
+  flights: [Flight],
+  windows: Windows,
+) -> Bool {
+  series.get(candidate.slot.series) is some(holder)
+    and flights.get(candidate.flight) is some(flight)
+    and candidate.has_own_number == flight.has_number_of(holder)
+    and candidate.is_on_time
+      == ((minute_of(flight.time) - holder.due(candidate.slot.week)).abs()
+        <= windows.on_time_minutes)
 }
 
 // The candidates' order settles ties, so it mustn't depend on the order of the input.
@@ -242,11 +274,34 @@ fn find_candidates(
     held.has(candidate.slot) and is_fair(candidate.slot, candidate.flight, series, flights, windows)
   }
 
+  claim every candidate in result { is_described(candidate, series, flights, windows) }
+  claim every slot in held { has_all_for(result, slot, series, flights, windows) }
+
   log = FlightLog.new(flights)
   var candidates = List<Candidate>()
-  for slot in held.sorted_by(slot => (series[slot.series].id[..], slot.week)) {
+  slots = held.sorted_by(slot => (series[slot.series].id[..], slot.week))
+  for at, slot in slots {
+    invariant every done in 0..at {
+      has_all_for(candidates, slots[done], series, flights, windows)
+    }
+
     holder = series[slot.series]
-    for index in log.near(holder, slot.week, windows) {
+    near = log.near(holder, slot.week, windows)
+    prove every index in 0..flights.size {
+      if is_fair(slot, index, series, flights, windows) { near.has(index) }
+    }
+
+    for index in near {
+      invariant every done in 0..at {
+        has_all_for(candidates, slots[done], series, flights, windows)
+      }
+
+      invariant every other in 0..flights.size {
+        if is_fair(slot, other, series, flights, windows) {
+          _rest.has(other) or offers(candidates, slot, other)
+        }
+      }
+
       flight = flights[index]
       if not can_use(flight, holder, slot.week, windows) { continue }
 
@@ -269,54 +324,6 @@ fn cost_of(flight: Flight, series: Series, minutes_off: Minutes) -> u32 {
   number_cost = if flight.has_number_of(series) { 0 } else { 1 << 30 }
   route_cost = if flight.route == series.route { 0 } else { 1 << 22 }
   u32(number_cost + route_cost + minutes_off)
-}
-
-// What a flight has to share with a series to be worth comparing with it.
-data Likeness { airline: Text, movement: Movement, by: Trait }
-type Trait = number(Text) | route(Text)
-
-fn likenesses(airline: Str, movement: Movement, number: Str, route: Str) -> [Likeness; 2] {
-  [
-    Likeness { airline, movement, by: :number(plain_number(number)) },
-    Likeness { airline, movement, by: :route(route) },
-  ]
-}
-
-data Logged { minute: Int, flight: Size }
-
-// Finds flights without looking through the whole season. Each list is in order of time.
-type FlightLog { alike: Map<Likeness, List<Logged>> }
-
-fn FlightLog.new(flights: [Flight]) -> FlightLog {
-  var order = List.filled_by(flights.size, index => index)
-  order.sort_by(index => (minute_of(flights[index].time), flights[index].number[..]))
-
-  var alike = Map<Likeness, List<Logged>>()
-  for index in order {
-    flight = flights[index]
-    for likeness in likenesses(flight.airline, flight.movement, flight.number, flight.route) {
-      alike.get_or_insert(likeness, [])
-        .push(Logged { minute: minute_of(flight.time), flight: index })
-    }
-  }
-
-  FlightLog { alike }
-}
-
-// The flights with this series' number or route that ran within the slot's window, each once.
-fn FlightLog.near(self, series: Series, week: Size, windows: Windows) -> Set<Size> {
-  due = series.due(week)
-  var found = Set<Size>()
-  for likeness in likenesses(series.airline, series.movement, series.number, series.route) {
-    entries = @alike.get(likeness) else continue
-    start = entries.partition_point(entry => entry.minute < due - windows.early_minutes)
-    for entry in entries[start..] {
-      if entry.minute > due + windows.late_minutes { break }
-      found.add(entry.flight)
-    }
-  }
-
-  found
 }
 
 // The candidates as a graph, with an edge from each one's slot to its flight.
