@@ -1,9 +1,9 @@
 // Decides which flight used which slot.
-part flight_log
+part fairness, flight_log
 
 import graph
 import json { Json }
-import ./schedule { Flight, Movement, Series, Slot, minute_of, plain_number }
+import ./schedule { Flight, Movement, Series, Slot, due_minute, minute_of, plain_number }
 
 // A week later, the series' next slot is due.
 const week_minutes = 7 * 24 * 60
@@ -40,72 +40,13 @@ pub type Matching {
 }
   // One takeoff or landing counts toward at most one slot.
   claim every slot, flight in @flight_of { @slot_of.get(flight) == slot }
+  claim every flight, slot in @slot_of { @flight_of.get(slot) == flight }
 
 fn Matching.pair(edit self, slot: Slot, flight: Size) {
   require not @flight_of.has(slot), not @slot_of.has(flight)
 
   @flight_of[slot] = flight
   @slot_of[flight] = slot
-}
-
-// The flight is the series' airline's, in its direction and in its window. It has the series'
-// number, or else is on its route and within the narrower limit for another number.
-pub spec fn is_plausible(flight: Flight, series: Series, week: Size, windows: Windows) -> Bool {
-  (minute, due) = (minute_of(flight.time), series.due(week))
-  is_near = due - windows.renumbered_minutes <= minute <= due + windows.renumbered_minutes
-  flight.airline == series.airline
-    and flight.movement == series.movement
-    and (flight.has_number_of(series) or (flight.route == series.route and is_near))
-    and due - windows.early_minutes <= minute <= due + windows.late_minutes
-}
-
-pub spec fn is_fair(
-  slot: Slot,
-  flight: Size,
-  series: [Series],
-  flights: [Flight],
-  windows: Windows,
-) -> Bool {
-  slot.series < series.size
-    and flight < flights.size
-    and is_plausible(flights[flight], series[slot.series], slot.week, windows)
-}
-
-pub spec fn has_plausible_flight(
-  series: Series,
-  week: Size,
-  flights: [Flight],
-  windows: Windows,
-) -> Bool {
-  any flight in flights { is_plausible(flight, series, week, windows) }
-}
-
-// The slot's window has had a flight in it, and hasn't closed.
-pub spec fn is_open(
-  series: Series,
-  week: Size,
-  flights: [Flight],
-  windows: Windows,
-  as_of: Moment,
-) -> Bool {
-  has_plausible_flight(series, week, flights, windows)
-    and minute_of(as_of) <= series.due(week) + windows.late_minutes
-}
-
-// A slot only waits if there's a flight that it could be given, and only on an open slot.
-pub spec fn has_real_contests(
-  matching: Matching,
-  series: [Series],
-  flights: [Flight],
-  windows: Windows,
-  as_of: Moment,
-) -> Bool {
-  every slot, contest in matching.contests {
-    series.get(slot.series) is some(holder)
-      and has_plausible_flight(holder, slot.week, flights, windows)
-      and series.get(contest.open_slot.series) is some(rival)
-      and is_open(rival, contest.open_slot.week, flights, windows, as_of)
-  }
 }
 
 // Whether a flight could be the one that used this week's slot.
@@ -141,19 +82,58 @@ pub fn find(
     held.has(slot) and is_fair(slot, flight, series, flights, windows)
   }
 
+  // A punctual flight never covers a slot with another number. It has a slot that it was punctual
+  // for, unless each of those has a punctual flight already.
+  claim every slot, flight in result.flight_of {
+    not would_move(slot, flight, series, held, flights, windows)
+  }
+
+  claim every slot in held {
+    every flight in 0..flights.size {
+      if is_punctual_for(slot, flight, series, flights, windows) {
+        is_punctually_matched(result, slot, flight, series, flights, windows)
+      }
+    }
+  }
+
+  // No slot goes without a flight while one that could use it is left over.
+  claim every slot in held {
+    every flight in 0..flights.size {
+      if is_fair(slot, flight, series, flights, windows) {
+        result.flight_of.has(slot)
+          or result.slot_of.has(flight)
+          or would_move(slot, flight, series, held, flights, windows)
+      }
+    }
+  }
+
   claim has_real_contests(result, series, flights, windows, as_of)
   claim every _, contest in result.contests { held.has(contest.open_slot) }
 
-  candidates = without_moves(find_candidates(series, held, flights, windows), flights.size)
-  prove every candidate in candidates {
-    held.has(candidate.slot) and is_fair(candidate.slot, candidate.flight, series, flights, windows)
-  }
-
+  candidates = eligible_candidates(series, held, flights, windows)
   punctual = candidates.filter(candidate => candidate.is_punctual())
   var matching = Matching {}
   matching.add_best(punctual)
+  spec first_round = matching
   prove every slot, flight in matching.flight_of {
-    held.has(slot) and is_fair(slot, flight, series, flights, windows)
+    held.has(slot)
+      and is_fair(slot, flight, series, flights, windows)
+      and is_punctual_for(slot, flight, series, flights, windows)
+      and not would_move(slot, flight, series, held, flights, windows)
+  }
+
+  prove every slot in held {
+    every flight in 0..flights.size {
+      if is_punctual_for(slot, flight, series, flights, windows) {
+        is_punctually_matched(matching, slot, flight, series, flights, windows)
+      }
+    }
+  } by {
+    prove is_fair(slot, flight, series, flights, windows)
+    prove not would_move(slot, flight, series, held, flights, windows)
+    prove offers(candidates, slot, flight)
+    prove offers(punctual, slot, flight)
+    prove matching.flight_of.has(slot) or matching.slot_of.has(flight)
   }
 
   // Only another punctual flight can disturb the first round, so most of it is final already.
@@ -164,21 +144,103 @@ pub fn find(
 
   rest = in_play.filter(candidate => matching.has_room_for(candidate))
   prove every candidate in rest { candidates.has(candidate) }
+  prove every candidate in candidates {
+    rest.has(candidate) or not matching.has_room_for(candidate)
+  }
+
   matching.add_best(rest)
+  prove every slot, flight in first_round.flight_of { matching.flight_of.get(slot) == flight }
+  prove every flight, slot in first_round.slot_of { matching.slot_of.get(flight) == slot }
+  prove every candidate in candidates { not matching.has_room_for(candidate) }
+  prove every slot in held {
+    every flight in 0..flights.size {
+      if is_punctually_matched(first_round, slot, flight, series, flights, windows) {
+        is_punctually_matched(matching, slot, flight, series, flights, windows)
+      }
+    }
+  }
+
   matching
+}
+
+// Every pair of a held slot and a flight that the rules allow, and no others.
+fn eligible_candidates(
+  series: [Series],
+  held: [Slot],
+  flights: [Flight],
+  windows: Windows,
+) -> List<Candidate> {
+  claim every candidate in result {
+    held.has(candidate.slot)
+      and is_fair(candidate.slot, candidate.flight, series, flights, windows)
+      and not would_move(candidate.slot, candidate.flight, series, held, flights, windows)
+      and candidate.is_punctual()
+        == is_punctual_for(candidate.slot, candidate.flight, series, flights, windows)
+  }
+
+  claim every slot in held {
+    every flight in 0..flights.size {
+      if is_fair(slot, flight, series, flights, windows) {
+        offers(result, slot, flight) or would_move(slot, flight, series, held, flights, windows)
+      }
+    }
+  }
+
+  plausible = find_candidates(series, held, flights, windows)
+  spec found = plausible
+  prove every candidate in found {
+    candidate.is_punctual()
+      == is_punctual_for(candidate.slot, candidate.flight, series, flights, windows)
+  }
+
+  prove every slot in held {
+    every flight in 0..flights.size {
+      if is_punctual_for(slot, flight, series, flights, windows) {
+        is_fair(slot, flight, series, flights, windows) and offers(found, slot, flight)
+      }
+    }
+  }
+
+  prove every flight in 0..flights.size {
+    has_punctual(found, flight)
+      == any own in held { is_punctual_for(own, flight, series, flights, windows) }
+  }
+
+  candidates = without_moves(plausible, flights.size)
+  prove every candidate in found {
+    candidates.has(candidate)
+      or would_move(candidate.slot, candidate.flight, series, held, flights, windows)
+  }
+
+  candidates
+}
+
+spec fn has_punctual(candidates: [Candidate], flight: Int) -> Bool {
+  any candidate in candidates { candidate.flight == flight and candidate.is_punctual() }
 }
 
 // Drops the candidates that would move a punctual flight to a slot with another number. A spare one
 // may still use a slot with the same number, since it could be yesterday's flight, a day late.
 fn without_moves(take candidates: List<Candidate>, flight_count: Size) -> List<Candidate> {
-  claim every candidate in result { (old candidates).has(candidate) }
-
-  var is_punctual = List.filled(flight_count, false)
-  for candidate in candidates {
-    if candidate.is_punctual() { is_punctual[candidate.flight] = true }
+  claim every candidate in result {
+    (old candidates).has(candidate)
+      and (candidate.has_own_number or not has_punctual(old candidates, candidate.flight))
   }
 
-  candidates.retain(candidate => candidate.has_own_number or not is_punctual[candidate.flight])
+  claim every candidate in old candidates {
+    result.has(candidate)
+      or (not candidate.has_own_number and has_punctual(old candidates, candidate.flight))
+  }
+
+  var was_punctual = List.filled(flight_count, false)
+  for at, candidate in candidates {
+    invariant was_punctual.size == flight_count
+    invariant every flight, was in was_punctual { was == has_punctual(candidates[..at], flight) }
+
+    if candidate.is_punctual() { was_punctual[candidate.flight] = true }
+  }
+
+  candidates.retain(candidate => candidate.has_own_number or not was_punctual[candidate.flight])
   candidates
 }
 
@@ -190,7 +252,7 @@ fn contests_among(candidates: [Candidate], series: [Series], open_from: Int) -> 
     (any candidate in candidates { candidate.slot == slot })
       and (any candidate in candidates { candidate.slot == contest.open_slot })
       and series.get(contest.open_slot.series) is some(rival)
-      and rival.due(contest.open_slot.week) >= open_from
+      and due_minute(rival, contest.open_slot.week) >= open_from
   }
 
   var contests = Map<Slot, Contest>()
@@ -225,10 +287,16 @@ fn Matching.add_best(edit self, candidates: [Candidate]) {
     (old @flight_of).get(slot) == flight or offers(candidates, slot, flight)
   }
 
+  claim every slot, flight in old @flight_of { @flight_of.get(slot) == flight }
+  claim every candidate in candidates { not @has_room_for(candidate) }
   claim identical(@contests, old @contests)
 
   for group in rival_groups(candidates) {
     for chosen in choose(group) { @pair(chosen.slot, chosen.flight) }
+  }
+
+  if candidates.any(candidate => @has_room_for(candidate)) {
+    panic("the largest matching leaves no slot and flight that could be paired")
   }
 }
 
@@ -259,7 +327,7 @@ spec fn is_described(
     and flights.get(candidate.flight) is some(flight)
     and candidate.has_own_number == flight.has_number_of(holder)
     and candidate.is_on_time
-      == ((minute_of(flight.time) - holder.due(candidate.slot.week)).abs()
+      == ((minute_of(flight.time) - due_minute(holder, candidate.slot.week)).abs()
         <= windows.on_time_minutes)
 }
 

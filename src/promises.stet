@@ -91,7 +91,7 @@ spec fn has_right_timing(
 ) -> Bool {
   operation = date.operation else return true
   flight = season.flights.get(operation.flight) else return false
-  late = minute_of(flight.time) - series.due(week)
+  late = minute_of(flight.time) - due_minute(series, week)
   is_off = late.abs() > season.rules.windows.on_time_minutes
   is_plausible(flight, series, week, season.rules.windows)
     and operation.minutes_late == late
@@ -113,7 +113,7 @@ spec fn has_right_future(
   season: Season,
 ) -> Bool {
   (windows, pattern) = (season.rules.windows, season.rules.wrong_time)
-  gone = minute_of(season.as_of) - series.due(week)
+  gone = minute_of(season.as_of) - due_minute(series, week)
   can_be_flown = gone <= windows.on_time_minutes
     or (gone <= windows.late_minutes and not (pattern.forfeits and is_one_short(earlier, pattern)))
   if date.waits_on is some(id) {

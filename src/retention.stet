@@ -9,7 +9,7 @@ import ./matching {
   Contest, Matching, has_plausible_flight, has_real_contests, is_fair, is_open, is_plausible,
 }
 import ./punctuality { History, Timing, is_one_short }
-import ./schedule { Id, Series, Slot, minute_of }
+import ./schedule { Id, Series, Slot, due_minute, minute_of }
 import ./season { Problem, Season, has_no_repeats, is_consistent }
 import ./verdict { Decision, Tally, decide, is_right }
 

@@ -72,13 +72,24 @@ pub fn Series.has_date_within(self, from: Date, to: Date) -> Bool {
   false
 }
 
+pub spec fn due_minute(series: Series, week: Int) -> Int {
+  hours = series.first.day_number() * 24 + week * 168 + series.time.hour
+  hours * 60 + series.time.minute
+}
+
 // The minute at which this week's flight is due, as `minute_of` counts them.
 pub fn Series.due(self, week: Size) -> Int {
+  claim result == due_minute(self, week)
+
   (@first.day_number() + 7 * week) * 24 * 60 + @time.hour * 60 + @time.minute
 }
 
 // Slots are timed to the minute, so times are compared as whole minutes since 1970.
-pub fn minute_of(moment: Moment) -> Int { moment.seconds().floor_div(60) }
+pub fn minute_of(moment: Moment) -> Int {
+  claim result * 60_000_000 <= moment.micros() < (result + 1) * 60_000_000
+
+  moment.seconds().floor_div(60)
+}
 
 // This is negative for a flight that was early.
 pub fn Flight.minutes_late(self, series: Series, week: Size) -> Int {
@@ -86,7 +97,13 @@ pub fn Flight.minutes_late(self, series: Series, week: Size) -> Int {
 }
 
 // Drops leading zeros, since schedules write 0117 where flight logs write 117.
-pub fn plain_number(number: Str) -> Str { number[number.skip(0, "0")..] }
+pub fn plain_number(number: Str) -> Str {
+  claim result.size <= number.size and result.bytes == number.bytes[number.size - result.size..]
+  claim every at in 0..number.size - result.size { number[at] == '0' }
+  claim result.is_empty() or result[0] != '0'
+
+  number[number.skip(0, "0")..]
+}
 
 pub fn Flight.has_number_of(self, series: Series) -> Bool {
   plain_number(@number) == plain_number(series.number)

@@ -1,0 +1,112 @@
+// The terms of what the matcher promises. Only claims use them.
+part of matching
+
+// The flight is the series' airline's, in its direction and in its window. It has the series'
+// number, or else is on its route and within the narrower limit for another number.
+pub spec fn is_plausible(flight: Flight, series: Series, week: Size, windows: Windows) -> Bool {
+  (minute, due) = (minute_of(flight.time), due_minute(series, week))
+  is_near = due - windows.renumbered_minutes <= minute <= due + windows.renumbered_minutes
+  flight.airline == series.airline
+    and flight.movement == series.movement
+    and (flight.has_number_of(series) or (flight.route == series.route and is_near))
+    and due - windows.early_minutes <= minute <= due + windows.late_minutes
+}
+
+pub spec fn is_fair(
+  slot: Slot,
+  flight: Size,
+  series: [Series],
+  flights: [Flight],
+  windows: Windows,
+) -> Bool {
+  slot.series < series.size
+    and flight < flights.size
+    and is_plausible(flights[flight], series[slot.series], slot.week, windows)
+}
+
+// The flight ran on time for this week's slot, under the series' own number.
+pub spec fn is_punctual(flight: Flight, series: Series, week: Size, windows: Windows) -> Bool {
+  flight.airline == series.airline
+    and flight.movement == series.movement
+    and flight.has_number_of(series)
+    and (minute_of(flight.time) - due_minute(series, week)).abs() <= windows.on_time_minutes
+}
+
+pub spec fn is_punctual_for(
+  slot: Slot,
+  flight: Int,
+  series: [Series],
+  flights: [Flight],
+  windows: Windows,
+) -> Bool {
+  series.get(slot.series) is some(holder)
+    and flights.get(flight) is some(flown)
+    and is_punctual(flown, holder, slot.week, windows)
+}
+
+// The flight was punctual for a held slot, and this slot has another number.
+pub spec fn would_move(
+  slot: Slot,
+  flight: Int,
+  series: [Series],
+  held: [Slot],
+  flights: [Flight],
+  windows: Windows,
+) -> Bool {
+  series.get(slot.series) is some(holder)
+    and flights.get(flight) is some(flown)
+    and not flown.has_number_of(holder)
+    and any own in held { is_punctual_for(own, flight, series, flights, windows) }
+}
+
+// The flight has a slot that it was punctual for, or else the slot has a punctual flight.
+pub spec fn is_punctually_matched(
+  matching: Matching,
+  slot: Slot,
+  flight: Size,
+  series: [Series],
+  flights: [Flight],
+  windows: Windows,
+) -> Bool {
+  (matching.slot_of.get(flight) is some(given)
+      and is_punctual_for(given, flight, series, flights, windows))
+    or (matching.flight_of.get(slot) is some(other)
+      and is_punctual_for(slot, other, series, flights, windows))
+}
+
+pub spec fn has_plausible_flight(
+  series: Series,
+  week: Size,
+  flights: [Flight],
+  windows: Windows,
+) -> Bool {
+  any flight in flights { is_plausible(flight, series, week, windows) }
+}
+
+// The slot's window has had a flight in it, and hasn't closed.
+pub spec fn is_open(
+  series: Series,
+  week: Size,
+  flights: [Flight],
+  windows: Windows,
+  as_of: Moment,
+) -> Bool {
+  has_plausible_flight(series, week, flights, windows)
+    and minute_of(as_of) <= due_minute(series, week) + windows.late_minutes
+}
+
+// A slot only waits if there's a flight that it could be given, and only on an open slot.
+pub spec fn has_real_contests(
+  matching: Matching,
+  series: [Series],
+  flights: [Flight],
+  windows: Windows,
+  as_of: Moment,
+) -> Bool {
+  every slot, contest in matching.contests {
+    series.get(slot.series) is some(holder)
+      and has_plausible_flight(holder, slot.week, flights, windows)
+      and series.get(contest.open_slot.series) is some(rival)
+      and is_open(rival, contest.open_slot.week, flights, windows, as_of)
+  }
+}
