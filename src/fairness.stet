@@ -74,6 +74,40 @@ pub spec fn is_punctually_matched(
       and is_punctual_for(slot, other, series, flights, windows))
 }
 
+pub spec fn puts_punctual_first(
+  matching: Matching,
+  series: [Series],
+  held: [Slot],
+  flights: [Flight],
+  windows: Windows,
+) -> Bool {
+  every slot in held {
+    every flight in 0..flights.size {
+      if is_punctual_for(slot, flight, series, flights, windows) {
+        is_punctually_matched(matching, slot, flight, series, flights, windows)
+      }
+    }
+  }
+}
+
+pub spec fn leaves_no_pair(
+  matching: Matching,
+  series: [Series],
+  held: [Slot],
+  flights: [Flight],
+  windows: Windows,
+) -> Bool {
+  every slot in held {
+    every flight in 0..flights.size {
+      if is_fair(slot, flight, series, flights, windows) {
+        matching.flight_of.has(slot)
+          or matching.slot_of.has(flight)
+          or would_move(slot, flight, series, held, flights, windows)
+      }
+    }
+  }
+}
+
 pub spec fn has_plausible_flight(
   series: Series,
   week: Size,

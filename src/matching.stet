@@ -88,24 +88,10 @@ pub fn find(
     not would_move(slot, flight, series, held, flights, windows)
   }
 
-  claim every slot in held {
-    every flight in 0..flights.size {
-      if is_punctual_for(slot, flight, series, flights, windows) {
-        is_punctually_matched(result, slot, flight, series, flights, windows)
-      }
-    }
-  }
+  claim puts_punctual_first(result, series, held, flights, windows)
 
   // No slot goes without a flight while one that could use it is left over.
-  claim every slot in held {
-    every flight in 0..flights.size {
-      if is_fair(slot, flight, series, flights, windows) {
-        result.flight_of.has(slot)
-          or result.slot_of.has(flight)
-          or would_move(slot, flight, series, held, flights, windows)
-      }
-    }
-  }
+  claim leaves_no_pair(result, series, held, flights, windows)
 
   claim has_real_contests(result, series, flights, windows, as_of)
   claim every _, contest in result.contests { held.has(contest.open_slot) }

@@ -137,3 +137,70 @@ spec fn is_being_flown(id: Id, season: Season) -> Bool {
     }
   }
 }
+
+spec fn is_held(report: Report, slot: Slot) -> Bool {
+  report.standings.get(slot.series)?.dates.get(slot.week)?.holding == :held
+}
+
+spec fn flight_in(report: Report, slot: Slot) -> Size? {
+  standing = try report.standings.get(slot.series)
+  date = try standing.dates.get(slot.week)
+  date.operation?.flight
+}
+
+spec fn is_own_slot(slot: Slot, flight: Int, season: Season) -> Bool {
+  is_punctual_for(slot, flight, season.series, season.flights, season.rules.windows)
+}
+
+// The flight ran on time under its own number, for a date that's still held.
+spec fn was_punctual(flight: Int, report: Report, season: Season) -> Bool {
+  any slot: Slot { is_held(report, slot) and is_own_slot(slot, flight, season) }
+}
+
+spec fn is_renumbered(slot: Slot, flight: Int, season: Season) -> Bool {
+  season.series.get(slot.series) is some(series)
+    and season.flights.get(flight) is some(flown)
+    and not flown.has_number_of(series)
+}
+
+spec fn lists_unmatched(report: Report, season: Season) -> Bool {
+  (every flight in report.unmatched { flight < season.flights.size })
+    and every flight in 0..season.flights.size {
+      report.unmatched.has(flight) == not any slot: Slot { flight_in(report, slot) == flight }
+    }
+}
+
+// A held date has no flight only if none that fits it is left over, but for the spare punctual
+// flights of other numbers.
+spec fn wastes_no_flight(report: Report, season: Season) -> Bool {
+  every slot: Slot {
+    every flight in report.unmatched {
+      if is_held(report, slot)
+          and flight_in(report, slot) is none
+          and is_fair(slot, flight, season.series, season.flights, season.rules.windows) {
+        is_renumbered(slot, flight, season) and was_punctual(flight, report, season)
+      }
+    }
+  }
+}
+
+spec fn moves_no_punctual_flight(report: Report, season: Season) -> Bool {
+  every slot: Slot {
+    if flight_in(report, slot) is some(flight) and is_renumbered(slot, flight, season) {
+      not was_punctual(flight, report, season)
+    }
+  }
+}
+
+// A punctual flight has a slot that it was punctual for, unless each of those has such a flight.
+spec fn credits_punctual_flights(report: Report, season: Season) -> Bool {
+  every slot: Slot {
+    every flight in 0..season.flights.size {
+      if is_held(report, slot) and is_own_slot(slot, flight, season) {
+        (any given: Slot {
+          flight_in(report, given) == flight and is_own_slot(given, flight, season)
+        }) or (flight_in(report, slot) is some(other) and is_own_slot(slot, other, season))
+      }
+    }
+  }
+}

@@ -1,5 +1,5 @@
 // The library's entry point: `assess` says where each of a season's series stands.
-part promises
+part promises, proofs/retention
 
 import json { Json }
 import time { Date }
@@ -7,6 +7,7 @@ import ./excuses { Excuse, Ruling, covers, is_disrupted, is_excused, rulings_on 
 import ./hand_backs { HandBack, Holding, holding_of, is_holding_of }
 import ./matching {
   Contest, Matching, has_plausible_flight, has_real_contests, is_fair, is_open, is_plausible,
+  is_punctual_for, leaves_no_pair, puts_punctual_first, would_move,
 }
 import ./punctuality { History, Timing, is_one_short }
 import ./schedule { Id, Series, Slot, due_minute, minute_of }
@@ -75,15 +76,20 @@ pub fn assess(season: Season) -> Report fails Problem {
     }
   }
 
+  // The unmatched flights are just those that no date has, and none could have saved a held date.
+  claim if succeeds {
+    lists_unmatched(result, season) and wastes_no_flight(result, season)
+  }
+
+  // A flight that ran on time under its own number is never moved to cover another slot.
+  claim if succeeds {
+    moves_no_punctual_flight(result, season) and credits_punctual_flights(result, season)
+  }
+
   season.check()
   holdings = holdings_of(season)
-  matches = matching.find(
-    season.series,
-    held_slots(holdings),
-    season.flights,
-    season.rules.windows,
-    season.as_of,
-  )
+  held = held_slots(holdings)
+  matches = matching.find(season.series, held, season.flights, season.rules.windows, season.as_of)
 
   claimed_for = season.excuses.group_by(excuse => excuse.series)
   var standings = List<Standing>()
@@ -97,25 +103,10 @@ pub fn assess(season: Season) -> Report fails Problem {
     if not matches.slot_of.has(flight) { unmatched.push(flight) }
   }
 
-  Report { standings, unmatched }
-}
-
-// Each date's flight is the one that was matched to it.
-spec fn follows(dates: [SlotDate], series: Size, matches: Matching) -> Bool {
-  every week, date in dates {
-    if date.operation is some(operation) {
-      matches.slot_of.get(operation.flight) is some(slot)
-        and slot.series == series
-        and slot.week == week
-    }
-  }
-}
-
-spec fn are_holdings_of(holdings: [Holding], series: Series, season: Season) -> Bool {
-  deadline = season.rules.hand_back_deadline
-  holdings.size == series.weeks() and every week, holding in holdings {
-    is_holding_of(holding, series.id, series.date(week), season.hand_backs, deadline)
-  }
+  report = Report { standings, unmatched }
+  proof report_shows_matching(report, holdings, held, matches)
+  proof report_keeps_promises(report, season, held, matches)
+  report
 }
 
 // Whether each week of each series is still held.
@@ -139,7 +130,9 @@ fn weeks_held(season: Season, series: Series, given: [HandBack]) -> List<Holding
 }
 
 fn held_slots(holdings: [List<Holding>]) -> List<Slot> {
-  claim every slot in result { holdings.get(slot.series)?.get(slot.week) == :held }
+  claim every slot: Slot {
+    result.has(slot) == (holdings.get(slot.series)?.get(slot.week) == :held)
+  }
 
   var held = List<Slot>()
   for series, weeks in holdings {
@@ -177,7 +170,7 @@ fn standing_of(
     == season.excuses.filter(excuse => excuse.series == season.series[index].id)
 
   claim is_sound(result, season.series[index], season)
-  claim follows(result.dates, index, matches)
+  claim follows(result.dates, index, holdings, matches)
 
   series = season.series[index]
   rules = season.rules

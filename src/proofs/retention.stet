@@ -1,0 +1,79 @@
+// Carries what's proved of the matching over to the report.
+part of retention
+
+// Each date has its own holding, and the flight that was matched to it.
+spec fn follows(dates: [SlotDate], series: Size, holdings: [Holding], matches: Matching) -> Bool {
+  dates.size == holdings.size and every week, date in dates {
+    date.holding == holdings[week]
+      and week < 1 << 48
+      and date.operation?.flight == matches.flight_of.get(Slot { series, week })
+  }
+}
+
+spec fn are_holdings_of(holdings: [Holding], series: Series, season: Season) -> Bool {
+  deadline = season.rules.hand_back_deadline
+  holdings.size == series.weeks() and every week, holding in holdings {
+    is_holding_of(holding, series.id, series.date(week), season.hand_backs, deadline)
+  }
+}
+
+spec fn shows(report: Report, held: [Slot], matches: Matching) -> Bool {
+  (every slot: Slot { held.has(slot) == is_held(report, slot) })
+    and every slot: Slot { flight_in(report, slot) == matches.flight_of.get(slot) }
+}
+
+proof fn report_shows_matching(
+  report: Report,
+  holdings: [List<Holding>],
+  held: [Slot],
+  matches: Matching,
+) {
+  require report.standings.size == holdings.size, holdings.size <= 1 << 48
+  require every index, standing in report.standings {
+    follows(standing.dates, index, holdings[index], matches)
+  }
+
+  require every slot: Slot {
+    held.has(slot) == (holdings.get(slot.series)?.get(slot.week) == :held)
+  }
+
+  require every slot, _ in matches.flight_of { held.has(slot) }
+
+  claim shows(report, held, matches)
+  claim every series, standing in report.standings {
+    every week, date in standing.dates {
+      if date.operation is some(operation) {
+        matches.slot_of.get(operation.flight) is some(slot)
+          and slot.series == series
+          and slot.week == week
+      }
+    }
+  }
+}
+
+proof fn report_keeps_promises(report: Report, season: Season, held: [Slot], matches: Matching) {
+  require shows(report, held, matches)
+  require every flight in report.unmatched { flight < season.flights.size }
+  require every flight in 0..season.flights.size {
+    report.unmatched.has(flight) == not matches.slot_of.has(flight)
+  }
+
+  require every slot, flight in matches.flight_of {
+    not would_move(slot, flight, season.series, held, season.flights, season.rules.windows)
+  }
+
+  require puts_punctual_first(matches, season.series, held, season.flights, season.rules.windows)
+  require leaves_no_pair(matches, season.series, held, season.flights, season.rules.windows)
+
+  claim lists_unmatched(report, season)
+  claim wastes_no_flight(report, season)
+  claim moves_no_punctual_flight(report, season)
+  claim credits_punctual_flights(report, season)
+
+  prove every flight, slot in matches.slot_of { flight_in(report, slot) == flight }
+  prove every flight in 0..season.flights.size {
+    was_punctual(flight, report, season) == any own in held {
+      is_punctual_for(own, flight, season.series, season.flights, season.rules.windows)
+    }
+  }
+}
