@@ -20,6 +20,11 @@ test "a disruption covers only its routes and airlines, and an empty list covers
   expect finding(Disruption { ..storm(2, 2), airlines: :only(["AA"]) }) == :other_airlines
 }
 
+test "the first seven causes are accepted by default" {
+  cause = each(Cause.all[..7])
+  expect finding(Disruption { ..storm(2, 2), cause }) == :accepted
+}
+
 test "an airline's own troubles are no excuse, unless the rules say so" {
   cause = each(Cause.technical, Cause.crew_shortage, Cause.commercial)
   trouble = Disruption { ..storm(2, 2), cause }

@@ -1,6 +1,7 @@
 #!/usr/bin/env python3
 # Runs a summer at the busiest of airports through the built program: about 10,000 series and
-# 280,000 flights. Then it runs a shuttle that's always late, where all the slots compete.
+# 280,000 flights, at its end and partway through. Then it runs a shuttle that's always late, where
+# all the slots compete.
 import datetime
 import json
 import os
@@ -36,14 +37,18 @@ def new_season():
     return {"as_of": "2027-11-15T00:00:00Z", "rules": rules, "series": [], "flights": []}
 
 
-def assess(name, season):
+def run(name, season):
     with open(f"{name}.json", "w") as file:
         json.dump(season, file)
     began = time.time()
     output = subprocess.check_output([os.environ["PROGRAM"], f"{name}.json", "--json"], timeout=120)
     print(f"{name}: {len(season['flights'])} flights in {time.time() - began:.1f} s")
 
-    report = json.loads(output)
+    return json.loads(output)
+
+
+def assess(name, season):
+    report = run(name, season)
     assert len(report["standings"]) == len(season["series"])
     matched = []
     for standing in report["standings"]:
@@ -56,6 +61,19 @@ def assess(name, season):
     assert sorted(matched) == list(range(len(season["flights"])))
     assert report["unmatched"] == []
     return report["standings"]
+
+
+def assess_partway(season, now, final_standings):
+    """Nothing that's missed or lost is saved later, and only the last day's dates are in doubt."""
+    as_of = f"{now:%FT%T}Z"
+    flights = [flight for flight in season["flights"] if flight["time"] <= as_of]
+    report = run("partway", {**season, "as_of": as_of, "flights": flights})
+    in_doubt_from = f"{now - datetime.timedelta(days=1):%F}"
+    for standing, final in zip(report["standings"], final_standings, strict=True):
+        assert standing["decision"]["verdict"] != "lose" or final["decision"]["verdict"] == "lose", standing
+        for date, final_date in zip(standing["dates"], final["dates"], strict=True):
+            assert date["outcome"] != "missed" or final_date["outcome"] == "missed", standing
+            assert date["outcome"] != "future" or date["date"] >= in_doubt_from, standing
 
 
 def ordinary_day(number):
@@ -75,7 +93,8 @@ for number in range(1, 1431):
     route = f"R{random.randrange(60)}"
     add_daily_service(airport, airline, number, movement, route, random.randrange(300, 1400), ordinary_day)
 random.shuffle(airport["flights"])
-assess("airport", airport)
+standings = assess("airport", airport)
+assess_partway(airport, START + datetime.timedelta(weeks=25, hours=9), standings)
 
 shuttle = new_season()
 for number in range(1, 49):

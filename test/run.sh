@@ -40,5 +40,13 @@ expect_text err as_of
 expect_exit 2 "$PROGRAM" missing
 expect_text err 'no such file or folder'
 
+expect_exit 2 "$PROGRAM" --no-such-option
+expect_text err no-such-option
+
+if [ -w /dev/full ]; then
+  expect_exit 3 sh -c '"$PROGRAM" season.json > /dev/full'
+  expect_text err 'the output is incomplete'
+fi
+
 expect_exit 0 "$PROGRAM" --help
 expect_text out usage
