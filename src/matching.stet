@@ -242,11 +242,12 @@ fn contests_among(candidates: [Candidate], series: [Series], open_from: Int) -> 
   }
 
   var contests = Map<Slot, Contest>()
+  if candidates.all(candidate => candidate.slot.due(series) < open_from) { return contests }
+
   for group in rival_groups(candidates) {
-    latest = group.max_by(rival => series[rival.slot.series].due(rival.slot.week))
-      else panic("a group has a candidate")
+    latest = group.max_by(rival => rival.slot.due(series)) else panic("a group has a candidate")
     open_slot = latest.slot
-    if series[open_slot.series].due(open_slot.week) < open_from { continue }
+    if open_slot.due(series) < open_from { continue }
 
     for candidate in group {
       edit contest =
