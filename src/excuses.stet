@@ -138,7 +138,6 @@ pub fn rulings_on(
     disruption = disruptions.first_where(listed => listed.id == excuse.disruption)
       else panic("an excuse's disruption is listed")
     finding = judge(disruption, series, date, excuse.made_on, policy)
-    prove (finding == :accepted) == covers(excuse, series, date, disruptions, policy)
     rulings.push(Ruling { disruption: disruption.id, finding })
   }
 

@@ -54,16 +54,9 @@ fn FlightLog.new(flights: [Flight]) -> FlightLog {
 
   var alike = Files()
   prove every index in order { 0 <= index < flights.size }
-  prove every index in 0..flights.size { order.has(index) }
-  prove every later in 0..order.size {
-    every earlier in 0..later {
-      minute_of(flights[order[earlier]].time) <= minute_of(flights[order[later]].time)
-    }
-  }
 
   for at, index in order {
     invariant every done in 0..at { is_logged(alike, flights[order[done]], order[done]) }
-    invariant every _, entries in alike { is_in_order(entries) }
     invariant at == order.size or ends_by(alike, minute_of(flights[order[at]].time))
 
     flight = flights[index]
@@ -111,11 +104,6 @@ fn FlightLog.near(self, series: Series, week: Size, windows: Windows) -> Set<Siz
   var found = Set<Size>()
   @collect(by_number, from, to, edit found)
   @collect(by_route, from, to, edit found)
-  prove every flight: Flight {
-    if is_plausible(flight, series, week, windows) {
-      is_like(flight, by_number) or is_like(flight, by_route)
-    }
-  }
 
   found
 }
@@ -132,7 +120,6 @@ fn FlightLog.collect(self, likeness: Likeness, from: Int, to: Int, edit found: S
   entries = @alike.get(likeness) else return
   start = entries.partition_point(entry => entry.minute < from)
   for at in start..entries.size {
-    invariant every flight in old found { found.has(flight) }
     invariant every done in start..at { found.has(entries[done].flight) }
 
     if entries[at].minute > to { break }

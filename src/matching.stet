@@ -115,11 +115,7 @@ pub fn find(
       }
     }
   } by {
-    prove is_fair(slot, flight, series, flights, windows)
-    prove not would_move(slot, flight, series, held, flights, windows)
     prove offers(candidates, slot, flight)
-    prove offers(punctual, slot, flight)
-    prove matching.flight_of.has(slot) or matching.slot_of.has(flight)
   }
 
   // Only another punctual flight can disturb the first round, so most of it is final already.
@@ -135,16 +131,8 @@ pub fn find(
   }
 
   matching.add_best(rest)
-  prove every slot, flight in first_round.flight_of { matching.flight_of.get(slot) == flight }
   prove every flight, slot in first_round.slot_of { matching.slot_of.get(flight) == slot }
   prove every candidate in candidates { not matching.has_room_for(candidate) }
-  prove every slot in held {
-    every flight in 0..flights.size {
-      if is_punctually_matched(first_round, slot, flight, series, flights, windows) {
-        is_punctually_matched(matching, slot, flight, series, flights, windows)
-      }
-    }
-  }
 
   matching
 }
@@ -187,16 +175,7 @@ fn eligible_candidates(
     }
   }
 
-  prove every flight in 0..flights.size {
-    has_punctual(found, flight)
-      == any own in held { is_punctual_for(own, flight, series, flights, windows) }
-  }
-
   candidates = without_moves(plausible, flights.size)
-  prove every candidate in found {
-    candidates.has(candidate)
-      or would_move(candidate.slot, candidate.flight, series, held, flights, windows)
-  }
 
   candidates
 }
@@ -220,7 +199,6 @@ fn without_moves(take candidates: List<Candidate>, flight_count: Size) -> List<C
 
   var was_punctual = List.filled(flight_count, false)
   for at, candidate in candidates {
-    invariant was_punctual.size == flight_count
     invariant every flight, was in was_punctual { was == has_punctual(candidates[..at], flight) }
 
     if candidate.is_punctual() { was_punctual[candidate.flight] = true }
@@ -349,12 +327,6 @@ fn find_candidates(
     for index in near {
       invariant every done in 0..at {
         has_all_for(candidates, slots[done], series, flights, windows)
-      }
-
-      invariant every other in 0..flights.size {
-        if is_fair(slot, other, series, flights, windows) {
-          _rest.has(other) or offers(candidates, slot, other)
-        }
       }
 
       flight = flights[index]

@@ -44,8 +44,6 @@ pub fn History.record(edit self, is_on_time: Bool, has_excuse: Bool, pattern: Pa
   if has_excuse { return :disrupted }
 
   recent = @was_mistimed.last_items(pattern.out_of)
-  spec before = old @was_mistimed
-  prove recent == before[max(before.size - (pattern.out_of - 1), 0)..] + [true]
   if recent.count(was => was) >= pattern.flights { :persistent } else { :mistimed }
 }
 

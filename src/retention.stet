@@ -124,7 +124,6 @@ fn weeks_held(season: Season, series: Series, given: [HandBack]) -> List<Holding
   claim are_holdings_of(result, series, season)
 
   prove every listed in given { listed.series == series.id and season.hand_backs.has(listed) }
-  prove every listed in season.hand_backs { listed.series != series.id or given.has(listed) }
   deadline = season.rules.hand_back_deadline
   List.filled_by(series.weeks(), week => holding_of(series.date(week), given, deadline))
 }

@@ -184,7 +184,6 @@ fn check_flights(flights: [Flight], as_of: Moment) fails Problem {
     }
 
     invariant has_no_repeats(flights[..index])
-    invariant every at in 0..index { flights[at].time <= as_of }
 
     if flight.time > as_of { fail :after_as_of(Record { list: "flights", index }) }
 

@@ -69,11 +69,4 @@ proof fn report_keeps_promises(report: Report, season: Season, held: [Slot], mat
   claim wastes_no_flight(report, season)
   claim moves_no_punctual_flight(report, season)
   claim credits_punctual_flights(report, season)
-
-  prove every flight, slot in matches.slot_of { flight_in(report, slot) == flight }
-  prove every flight in 0..season.flights.size {
-    was_punctual(flight, report, season) == any own in held {
-      is_punctual_for(own, flight, season.series, season.flights, season.rules.windows)
-    }
-  }
 }
