@@ -93,6 +93,7 @@ pub fn find(
   // No slot goes without a flight while one that could use it is left over.
   claim leaves_no_pair(result, series, held, flights, windows)
 
+  // Nothing waits on a slot that can't be flown any more.
   claim has_real_contests(result, series, flights, windows, as_of)
   claim every _, contest in result.contests { held.has(contest.open_slot) }
 
@@ -175,9 +176,13 @@ fn eligible_candidates(
     }
   }
 
-  candidates = without_moves(plausible, flights.size)
+  // So the candidates alone show which flights were punctual.
+  prove every flight in 0..flights.size {
+    has_punctual(found, flight)
+      == any own in held { is_punctual_for(own, flight, series, flights, windows) }
+  }
 
-  candidates
+  without_moves(plausible, flights.size)
 }
 
 spec fn has_punctual(candidates: [Candidate], flight: Int) -> Bool {
