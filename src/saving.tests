@@ -66,6 +66,7 @@ test "a date isn't missed while another slot's flight could come, and free one f
   given = Season { ..rivals(), as_of: last_chance.time - each(59m, 1s) }
   expect summary(given) == "f: at risk, needs 1"
   expect summary(given.after([last_chance])) == "u: keep, needs 0"
+  expect summary(Season { ..given, as_of: last_chance.time + 59s }) == "f: at risk, needs 1"
   expect summary(Season { ..given, as_of: last_chance.time + 1m }) == "m: lose, needs 1"
 }
 
@@ -111,6 +112,25 @@ test "and so does one whose pattern could yet be undone" {
   expect summary(given.after([flown("2", "10:46", week: 3), flown("1", "10:00", week: 4)]))
     == "uuuuu: keep, needs 0"
   expect summary(given.after([flown("1", "10:00", week: 4)])) == "uuumu: lose, needs 1"
+}
+
+test "a late flight may yet count, if the pattern before it could be undone" {
+  var given = on_notice()
+  given.flights.truncate(2)
+  given.rules.windows.late_minutes = 7 * day_minutes
+  given = with_rivals(given, 2).at("10:45")
+  expect summary(given) == "uuuff: at risk, needs 2"
+
+  more = [flown("2", "10:46", week: 3), flown("1", "13:00", week: 3), flown("1", "10:00", week: 4)]
+  expect summary(given.after(more)) == "uuuuu: keep, needs 0"
+}
+
+test "a pattern that no rematch could undo costs its date at once, however long the window" {
+  flights = [flown("9", "10:00")] + [1, 2, 3, 4].map(week => flown("1", "08:40", week))
+  var given = season_of([weekly("1", "10:00", weeks: 6)], flights)
+  given.rules.windows.late_minutes = 7 * day_minutes
+  given.as_of = flown("1", "10:31", week: 4).time
+  expect summary(given) == "uuuumf: at risk, needs 1"
 }
 
 // This is the limit of rule 4 that NOTES.md asks the owner about.
