@@ -3,10 +3,11 @@
 ## Open questions for the owner
 SPEC.md is a brief, so these were decided here.
 
-- **Should the last day's matches be final sooner?** A flight that's still to come can change which slot an earlier one is given. Until that's settled, rule 4 can't be exact both ways, so the program never says "lose" too soon. That leaves three cases where flying as told may not be enough:
-  - The count can include a past date that's only waiting to be rematched. The report marks it, and it may still end up missed.
+- **Should the last day's matches be final sooner?** A flight that's still to come can change which slot an earlier one is given. Until that's settled, rule 4 can't be exact both ways, so the program says "at risk" where "lose" might be too soon. That leaves three cases where flying as told may not be enough:
+  - The count can include a past date that's only waiting to be rematched. The report marks it, and it may still end up missed. The wait is usually hours, but on a route whose slots compete round the clock it can last the season.
   - A used date can be forfeited after all, if a later flight rematches it with a mistimed one. A series' own punctual flights can only do that if its dates compete with each other, as under a week-long window.
   - A delayed flight can go to a nearer slot with the same number, if that one isn't flown.
+- **How far apart can two records of one flight be?** Under 60 seconds. Logs that disagree by more can still count one takeoff twice, though records that are on time under their own number never cover another number's slot.
 - **Does "keep" mean safe already, or on course?** Safe already. A series that still needs flights is "at risk" however well it has flown, so early in a season nearly all are.
 - **Does an excused date count as flown, or drop out of the count?** It counts as flown. A date that was handed back early drops out.
 - **What does persistent operation at the wrong time cost?** The flights that continue the pattern don't count. The ones before it was established still do.

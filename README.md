@@ -61,7 +61,7 @@ example/season.json has one of everything. Dates and slot times are in UTC, and 
 | `hand_back_deadline` | required | Dates given back by this day are *returned*, and drop out of the count. Those given back later are *missed* |
 | `threshold.percent` | 80 | The share of the other dates that must be *used* or *excused*, rounded up |
 | `threshold.min_dates` | 5 | A series with fewer dates left after its returns is lost, and has no number of flights needed |
-| `windows.early_minutes`, `.late_minutes` | 180, 1080 | How far from its slot a flight may be. A date is *future* until that time has passed, or only until it's too late to be on time, if a late flight would be forfeited |
+| `windows.early_minutes`, `.late_minutes` | 180, 1080 | How far from its slot a flight may be. A date is *future* until that time has passed, or, if a mistimed flight would be forfeited, until it's too late to be on time |
 | `windows.renumbered_minutes` | 120 | How far, either way, if it's on the same route under another number |
 | `windows.on_time_minutes` | 30 | Any further than this, either way, and a flight is mistimed |
 | `wrong_time.flights`, `.out_of` | 4, 6 | A mistimed flight is persistent if it makes this many, out of the series' latest |
@@ -76,16 +76,28 @@ A flight that's still to come can free an earlier one for another slot. A date t
 A series is **keep** once it has enough, **at risk** while its future dates could still make up the difference, and **lose** when they couldn't.
 
 ## What's proved, and what's only tested
-Proved, of every report that `assess` returns:
+The claims are on `assess`, in src/retention.stet, and src/promises.stet defines their terms. They're about one call that returns. They don't compare two reports, and don't rule out a crash.
+
+Proved, of every season:
+- It's refused just when its records contradict each other. So none is assessed that has two flights under 60 seconds apart with the same aircraft, or the same airline, number and movement. Two records of one takeoff that are further apart, or share neither, aren't caught.
 - Each date of each series is listed once, and the used, excused, returned, missed and future counts add up exactly to them.
-- A date is excused only if a listed disruption affected that date, and the series' route and airline.
-- A used date has a flight by the same airline, in the same direction, with the series' number or route, and within the early and late limits. Turning times into minutes and comparing flight numbers are only tested.
+- A date is **returned** just when its own series gave it back, in advance and by the deadline. No date that was given back has a flight.
+- It's **used** just when it was matched with a flight that isn't forfeited. That flight is the same airline's, in the same direction, and within the early and late limits. It has the series' number, or else its route and a time within `renumbered_minutes`.
+- Otherwise it's **excused** just when its own series claimed it in time, for a disruption that affected that date, route and airline, and whose cause the rules accept.
+- Otherwise it's **future** just when it's still held, and either it isn't too late to fly it, by the windows above, or it's marked as waiting to be rematched. All other dates are **missed**.
+- A date only waits on a series that has a window open, and only if its own is open or has had a flight that fits. That every date that needs to wait does so, and few others, is only tested.
+- A matched flight is on time, mistimed or persistent just as the rules above say.
+- A flight that was on time under its own number, for a date that's still held, never covers a slot with another number.
+- The unmatched flights are just those that no date has.
 - The verdict follows from the counts, and the flights needed are the fewest that would reach the threshold. No series is kept with nothing used or excused.
 
-Checked on every call: one flight record counts toward at most one slot. The program would stop if the matcher offered one twice, and it's proved that no report can then show one twice.
+Checked on every call, which would stop the program if the matcher broke them, and proved from there to the report:
+- One flight record counts toward at most one slot.
+- A flight that was on time under its own number gets a slot that it was on time for, unless each of those has another such flight.
+- No held date goes without a flight while one that may use it is left unmatched.
 
 Only tested:
-- That the matching is the best one (against trying every assignment), leaves punctual flights in their own slots, and doesn't depend on the order of the records.
-- That a sound excuse is accepted, that hand-backs take effect, which dates are future, and which flights are persistently mistimed (against a plain model of whole seasons).
-- Catching a flight that's logged twice, the other checks on input, and all of the command's reading and printing.
+- That no later flight saves a missed date or a lost series, and that flying as told keeps a series and one flight fewer doesn't. Both are tried on competing series at any time of day. The second is tried on dates that can still be flown, by series with different numbers, under windows of up to six days. NOTES.md has the cases in which it doesn't hold.
+- That the matching is the best one (against trying every assignment), and doesn't depend on the order of the records.
+- The rules' defaults, which reason is given for refusing an excuse or a season, the checks on a single record, and all of the command's reading and printing.
 - Size: a summer of 10,000 series and 280,000 flights takes about a second and 170 MB.
