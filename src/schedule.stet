@@ -108,5 +108,8 @@ pub fn plain_number(number: Str) -> Str {
 }
 
 pub fn Flight.has_number_of(self, series: Series) -> Bool {
+  // The matcher and its claims both ask this, so a slip here would change them together.
+  claim result == (plain_number(@number) == plain_number(series.number))
+
   plain_number(@number) == plain_number(series.number)
 }
