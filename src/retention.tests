@@ -136,3 +136,26 @@ test "delays during an excused disruption aren't held against a series" {
   expect summary(given) == "uuuuuuuuuu: keep, needs 0"
   expect not assess(given).standings[0].is_persistently_mistimed
 }
+
+// Each of these numbers takes off at its time in all ten weeks.
+fn every_week(timetable: [(schedule.Code, Str)]) -> List<schedule.Flight> {
+  weeks = List.filled_by(10, week => week)
+  weeks.flat_map(week => timetable.map(((number, clock)) => flown(number, clock, week)))
+}
+
+test "two series that swapped numbers, and always left on time, are both kept" {
+  series = [weekly("1", "08:00"), weekly("2", "10:30")]
+  report = assess(season_of(series, every_week([("2", "08:00"), ("1", "10:30")])))
+  expect report.standings.map(standing => standing.decision.verdict) == [:keep, :keep]
+}
+
+test "so is a shuttle whose numbers all moved along by one" {
+  series = [weekly("1", "08:00"), weekly("2", "09:00"), weekly("3", "10:00")]
+  report = assess(season_of(series, every_week([("2", "08:00"), ("3", "09:00"), ("4", "10:00")])))
+  expect report.standings.map(standing => standing.decision.verdict) == [:keep, :keep, :keep]
+}
+
+test "and a series whose old number went to a later flight" {
+  given = season_of([weekly("1", "08:00")], every_week([("9", "08:00"), ("1", "15:00")]))
+  expect summary(given) == "uuuuuuuuuu: keep, needs 0"
+}
