@@ -1,4 +1,5 @@
 // Tries whole seasons against a plain reading of the README's rules.
+import random
 import ./excuses { Disruption, Excuse }
 import ./hand_backs { HandBack }
 import ./retention { Outcome, Standing, assess }
@@ -136,4 +137,29 @@ test "the order of the records doesn't matter" (timetable: List<Shuttle>, log: S
 
   reordered = Season { ..given, series: given.series.reversed(), flights: given.flights.reversed() }
   expect pairings(given) == pairings(reordered)
+}
+
+// The slots are over an hour apart, so that it's plain which one each flight was on time for.
+test "a timetable that's flown on time is all used on time, whatever its numbers" (seed: u64) {
+  var rng = random.new(seed)
+  var given = season_of([], []), due = 0m
+  for number in 1..=rng.between(1, 6) {
+    route: Code = if rng.chance(0.2) { "BOS" } else { "JFK" }
+    series = weekly("{number}", "06:00", weeks: 1, route: route)
+    given.series.push(Series { ..series, time: series.time.plus(due) })
+
+    flight = flown("{rng.between(1, 8)}", "06:00", route: route)
+    given.flights.push(delayed(flight, due + rng.between(-30, 30) * 1m))
+    due += rng.between(61, 150) * 1m
+  }
+
+  // The airline also runs other flights, which may have the slots' numbers.
+  for _ in 0..rng.below(3) {
+    extra = delayed(flown("{rng.between(1, 8)}", "04:00"), rng.below(1000) * 1m)
+    if given.flights.all(flight => (flight.time - extra.time).abs() > 5m) {
+      given.flights.push(extra)
+    }
+  }
+
+  for standing in assess(given).standings { expect standing.dates[0].operation?.timing == :on_time }
 }
