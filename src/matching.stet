@@ -62,7 +62,14 @@ fn can_use(flight: Flight, series: Series, week: Size, windows: Windows) -> Bool
 }
 
 // A flight that could have used a slot.
-data Candidate { slot: Slot, flight: Size, has_own_number: Bool, is_on_time: Bool, cost: u32 }
+data Candidate {
+  slot: Slot,
+  flight: Size,
+  has_own_number: Bool,
+  has_own_route: Bool,
+  is_on_time: Bool,
+  minutes_off: Minutes,
+}
 
 fn Candidate.is_punctual(self) -> Bool { @has_own_number and @is_on_time }
 
@@ -342,20 +349,14 @@ fn find_candidates(
         slot,
         flight: index,
         has_own_number: flight.has_number_of(holder),
+        has_own_route: flight.route == holder.route,
         is_on_time: windows.is_on_time(late),
-        cost: cost_of(flight, holder, late.abs()),
+        minutes_off: late.abs(),
       })
     }
   }
 
   candidates
-}
-
-// The slot's own number matters most, then its route, and then how close the time is.
-fn cost_of(flight: Flight, series: Series, minutes_off: Minutes) -> u32 {
-  number_cost = if flight.has_number_of(series) { 0 } else { 1 << 30 }
-  route_cost = if flight.route == series.route { 0 } else { 1 << 22 }
-  u32(number_cost + route_cost + minutes_off)
 }
 
 // The candidates as a graph, with an edge from each one's slot to its flight.
@@ -387,11 +388,44 @@ fn rival_groups(candidates: [Candidate]) -> List<List<Candidate>> {
   groups
 }
 
-// Chooses as many candidates as possible that share no slot or flight, at the least cost.
+// Gives flights to as many slots as possible, going by their numbers first. But numbers get swapped
+// and reused, so those slots then trade flights, or take spare ones, if that puts more on time.
 fn choose(candidates: [Candidate]) -> List<Candidate> {
   claim every chosen in result { candidates.has(chosen) }
 
   if candidates.size == 1 { return copy candidates }
+
+  draft = cheapest(candidates, candidate => candidate.cost())
+  if draft.all(candidate => candidate.is_on_time) { return draft }
+
+  // No slot takes a worse time, or a shuttle that's always late could pass most of its flights off
+  // as the next slot's.
+  drafted = Map.of(draft, candidate => (candidate.slot, candidate))
+  no_worse = candidates.filter(candidate => {
+    drafted.get(candidate.slot) is some(first)
+      and (candidate.is_on_time or candidate.minutes_off <= first.minutes_off)
+  })
+
+  cheapest(no_worse, candidate => candidate.cost_in_place_of(drafted[candidate.slot]))
+}
+
+// The slot's own number matters most, then its route, and then how close the time is.
+fn Candidate.cost(self) -> u32 {
+  number_cost = if @has_own_number { 0 } else { 1 << 30 }
+  route_cost = if @has_own_route { 0 } else { 1 << 22 }
+  u32(number_cost + route_cost + @minutes_off)
+}
+
+// In a trade, being on time matters most, then leaving a slot alone, and then the time.
+fn Candidate.cost_in_place_of(self, first: Candidate) -> u32 {
+  mistimed_cost = if @is_on_time { 0 } else { 1 << 30 }
+  change_cost = if @flight == first.flight { 0 } else { (1 << 20) + @minutes_off }
+  u32(mistimed_cost + change_cost)
+}
+
+// Picks as many candidates as possible that share no slot or flight, at the least cost.
+fn cheapest(candidates: [Candidate], cost_of: fn(Candidate) -> u32) -> List<Candidate> {
+  claim every chosen in result { candidates.has(chosen) }
 
   // One unit can flow from the source into each slot, and from each flight into the sink.
   links = Links.new(candidates)
@@ -401,7 +435,7 @@ fn choose(candidates: [Candidate]) -> List<Candidate> {
   for slot in Set.of(links.edges.map(edge => edge.0)) { edges.push((source, slot)) }
   for flight in Set.of(links.edges.map(edge => edge.1)) { edges.push((flight, sink)) }
 
-  var costs = candidates.map(candidate => candidate.cost)
+  var costs = candidates.map(cost_of)
   costs.grow_to(edges.size, 0)
   network = graph.Network.from_edges(sink + 1, edges) else panic("the graph fits")
   flow =

@@ -47,6 +47,21 @@ test "two flights that swapped numbers both count" {
   expect matches(series, [flown("2", "08:00"), flown("1", "12:00")]) == [0, 1]
 }
 
+test "so they do if one was delayed, since neither slot is the worse for it" {
+  series = [weekly("1", "08:00"), weekly("2", "10:30")]
+  expect matches(series, [flown("2", "08:00"), flown("1", "11:20")]) == [0, 1]
+}
+
+test "two delayed flights keep their own slots, though a trade would put one on time" {
+  series = [weekly("1", "08:00"), weekly("2", "09:00")]
+  expect matches(series, [flown("1", "09:00"), flown("2", "10:00")]) == [0, 1]
+}
+
+test "a slot only gives up its own flight for a spare one that was on time" {
+  expect matches([weekly("1", "08:00")], [flown("1", "15:00"), flown("9", "08:30")]) == [1]
+  expect matches([weekly("1", "08:00")], [flown("1", "15:00"), flown("9", "08:31")]) == [0]
+}
+
 test "an extra flight doesn't shift punctual ones along to cover a cancellation" {
   series = [weekly("1", "08:00"), weekly("2", "09:30"), weekly("3", "11:00")]
   flights = [flown("2", "09:30"), flown("3", "11:00"), flown("9", "12:30")]
@@ -94,6 +109,7 @@ fn score(slot: Leg, flight: Leg) -> Score? {
   if late < -180 or not (same_number or (same_route and late.abs() <= 120)) { return none }
   Score {
     is_punctual: same_number and late.abs() <= 30,
+    minutes_off: late.abs(),
     points: 1_000_000_000
       + (if same_number { 1_000_000 } else { 0 })
       + (if same_route { 10_000 } else { 0 })
@@ -101,26 +117,45 @@ fn score(slot: Leg, flight: Leg) -> Score? {
   }
 }
 
-data Score { is_punctual: Bool, points: Int }
+data Score { is_punctual: Bool, minutes_off: Int, points: Int }
+
+// The score of each slot's flight, if it has one.
+type Assignment = List<Score?>
+
+fn points_of(way: Assignment) -> Int { way.sum(scored => scored?.points else 0) }
+
+fn on_time_in(way: Assignment) -> Int {
+  way.count(scored => scored is some(matched) and matched.minutes_off <= 30)
+}
+
+// Whether the same slots have flights, and each is on time or no further off than in the draft.
+fn is_no_worse(way: Assignment, draft: Assignment) -> Bool {
+  for index, scored in way {
+    if (scored is none) != (draft[index] is none) { return false }
+    if (scored?.minutes_off else 0) > max(draft[index]?.minutes_off else 0, 30) { return false }
+  }
+
+  true
+}
 
 // Whether a flight that was punctual for a slot in the timetable would cover another number's.
 fn is_moved(slot: Leg, flight: Leg, timetable: [Leg]) -> Bool {
   slot.number != flight.number and timetable.any(own => score(own, flight)?.is_punctual == true)
 }
 
-// Tries every way of giving these flights to these slots.
-fn best_points(slots: [Leg], flights: [Leg], timetable: [Leg], only_punctual: Bool) -> Int {
-  slot = slots.first() else return 0
-  var best = best_points(slots[1..], flights, timetable, only_punctual)
+// Every way of giving these flights to these slots.
+fn assignments(slots: [Leg], flights: [Leg], timetable: [Leg]) -> List<Assignment> {
+  slot = slots.first() else return [[]]
+  var ways = assignments(slots[1..], flights, timetable).map(way => [none] + way)
   for index, flight in flights {
     scored = score(slot, flight) else continue
-    if (only_punctual and not scored.is_punctual) or is_moved(slot, flight, timetable) { continue }
+    if is_moved(slot, flight, timetable) { continue }
     var rest = copy flights
     _ = rest.remove(index)
-    best = max(best, scored.points + best_points(slots[1..], rest, timetable, only_punctual))
+    for way in assignments(slots[1..], rest, timetable) { ways.push([scored] + way) }
   }
 
-  best
+  ways
 }
 
 test "each round does as well as trying every assignment" (slots: Legs, flights: Legs) {
@@ -129,7 +164,7 @@ test "each round does as well as trying every assignment" (slots: Legs, flights:
     flights.map(leg => flown("{leg.number + 1}", leg.clock(), route: leg.route())),
   )
 
-  var punctual_points = 0, other_points = 0, slots_left = List<Leg>(), taken = Set<Int>()
+  var punctual_points = 0, others = Assignment(), slots_left = List<Leg>(), taken = Set<Int>()
   for index, slot in slots {
     if found[index] is some(flight) {
       expect found.count(other => other == flight) == 1
@@ -141,10 +176,10 @@ test "each round does as well as trying every assignment" (slots: Legs, flights:
       }
 
       expect not is_moved(slot, flights[flight], slots)
-      other_points += scored.points
     }
 
     slots_left.push(slot)
+    others.push(found[index].map(flight => score(slot, flights[flight])) else none)
   }
 
   var flights_left = List<Leg>()
@@ -152,6 +187,17 @@ test "each round does as well as trying every assignment" (slots: Legs, flights:
     if not taken.has(index) { flights_left.push(flight) }
   }
 
-  expect punctual_points == best_points(slots, flights, slots, true)
-  expect other_points == best_points(slots_left, flights_left, slots, false)
+  punctual_ways = assignments(slots, flights, slots)
+    .filter(way => way.all(scored => scored?.is_punctual != false))
+  expect punctual_points == punctual_ways.map(points_of).max()
+
+  // The rest score the most points, unless they were traded from there to put the most on time.
+  ways = assignments(slots_left, flights_left, slots)
+  most_points = ways.map(points_of).max()
+  expect ways.any(draft => {
+    points_of(draft) == most_points
+      and is_no_worse(others, draft)
+      and (others == draft or on_time_in(others) > on_time_in(draft))
+      and ways.all(way => not is_no_worse(way, draft) or on_time_in(way) <= on_time_in(others))
+  })
 }

@@ -85,14 +85,14 @@ test "nor for one whose flight was punctual, once no other could be" {
   expect summary(given) == "m: lose, needs 1"
 }
 
-// BA1's flight in this week is an hour late. BA9 was on time for it, but BA2 needs that one.
+// BA1's flight in this week is hours late. BA9 was on time for it, but BA2 needs that one.
 // If BA2 flies, BA1 gets BA9, and its own flight goes to BA3.
 fn with_rivals(take given: Season, week: Int) -> Season {
-  for series in [weekly("2", "11:30"), weekly("3", "12:30")] {
+  for series in [weekly("2", "11:30"), weekly("3", "14:30")] {
     given.series.push(Series { ..series, first: monday(week), last: monday(week) })
   }
 
-  given.flights.extend([flown("1", "11:00", week), flown("9", "10:00", week)])
+  given.flights.extend([flown("1", "13:45", week), flown("9", "10:00", week)])
   given
 }
 
@@ -133,17 +133,30 @@ test "a pattern that no rematch could undo costs its date at once, however long 
   expect summary(given) == "uuuumf: at risk, needs 1"
 }
 
-// This is the limit of rule 4 that NOTES.md asks the owner about.
-test "under a week-long window, it can matter which of the future dates is flown" {
-  var given =
-    season_of([weekly("1", "10:00", weeks: 3)], [flown("9", "10:00"), flown("1", "08:00", 1)])
-  given.as_of = flown("1", "09:00", 1).time
+// BA1 at 10:00 under a week-long window, which forfeits every mistimed flight and needs two dates.
+fn strict_and_long(weeks: Int, flights: [Flight], as_of: Moment) -> Season {
+  var given = Season { ..season_of([weekly("1", "10:00", weeks)], flights), as_of }
   given.rules.windows = longest_windows
-  given.rules.threshold = Threshold { percent: 60, min_dates: 1 }
+  given.rules.threshold = Threshold { percent: 50, min_dates: 1 }
   given.rules.wrong_time = Pattern { flights: 1 }
+  given
+}
+
+test "a used date keeps its flight when a mistimed one with its number comes free" {
+  flights = [flown("9", "10:00"), flown("1", "08:00", 1)]
+  given = strict_and_long(3, flights, as_of: flown("1", "09:00", 1).time)
   expect summary(given) == "uff: at risk, needs 1"
   expect summary(given.after([flown("1", "10:00", 2)])) == "umu: keep, needs 0"
-  expect summary(given.after([flown("1", "10:00", 1)])) == "mum: lose, needs 1"
+  expect summary(given.after([flown("1", "10:00", 1)])) == "uum: keep, needs 0"
+}
+
+// This is the limit of rule 4 that NOTES.md asks the owner about.
+test "under a week-long window, it can matter which of the future dates is flown" {
+  flights = [flown("9", "10:00", 1), flown("9", "08:00", 2)]
+  given = strict_and_long(4, flights, as_of: flown("1", "09:00", 2).time)
+  expect summary(given) == "muff: at risk, needs 1"
+  expect summary(given.after([flown("1", "10:00", 3)])) == "mumu: keep, needs 0"
+  expect summary(given.after([flown("1", "10:00", 2)])) == "mmum: lose, needs 1"
 }
 
 const day_minutes = 24 * 60
