@@ -159,3 +159,11 @@ test "and a series whose old number went to a later flight" {
   given = season_of([weekly("1", "08:00")], every_week([("9", "08:00"), ("1", "15:00")]))
   expect summary(given) == "uuuuuuuuuu: keep, needs 0"
 }
+
+test "an excuse for dates that were flown on time anyway doesn't lose the series" {
+  var given = always_at("09:00")
+  for week in [3, 4, 5, 9] { given.flights[week] = flown("1", "08:00", week) }
+  expect summary(given) == "uuuuuuuuuu: keep, needs 0"
+  expect summary(Season { ..given, disruptions: [storm(3, 5)], excuses: [excuse(3, 5)] })
+    == "uuuuuuuuuu: keep, needs 0"
+}
