@@ -2,8 +2,9 @@
 import random
 import ./excuses { Disruption, Excuse }
 import ./hand_backs { HandBack }
+import ./punctuality { Pattern }
 import ./retention { Outcome, Standing, assess }
-import ./samples { day, delayed, flown, monday, season_of, storm, weekly }
+import ./samples { day, delayed, excuse, flown, monday, season_of, storm, weekly }
 import ./schedule { Code, Series }
 import ./season { Season }
 
@@ -80,6 +81,32 @@ test "every date ends as the rules say" (weeks: Weeks, weeks_gone: u8) {
   now = Int(weeks_gone) % (weeks.size + 1)
   standing = assess(season_from(weeks, now)).standings[0]
   expect standing.dates.map(date => date.outcome) == expected_outcomes(weeks, now)
+}
+
+test "making one more excuse never costs a date, or makes a flight persistent" (seed: u64) {
+  var rng = random.new(seed)
+  var given = Season {
+    ..season_of([weekly("1", "08:00", weeks: 12)], []),
+    disruptions: [storm(0, 9)],
+  }
+
+  out_of = rng.between(1, 6)
+  given.rules.wrong_time = Pattern { flights: rng.between(1, out_of), out_of }
+  for week in 0..12 {
+    if rng.chance(0.9) {
+      given.flights.push(delayed(flown("1", "08:00", week), rng.below(2) * 1h))
+    }
+  }
+
+  for week in rng.sample(List.filled_by(12, index => index), 6) {
+    before = assess(given).standings[0]
+    given.excuses.push(excuse(week, week))
+    after = assess(given).standings[0]
+    expect before.is_persistently_mistimed or not after.is_persistently_mistimed
+    for index, date in before.dates {
+      expect date.outcome == :missed or after.dates[index].outcome == date.outcome
+    }
+  }
 }
 
 // The first series' standing a year on, if it flies this many of its future dates on time.
