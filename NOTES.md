@@ -20,6 +20,7 @@ SPEC.md is a brief, so these were decided here.
 4. If I fly as many more flights as I'm told, I keep my series, and one fewer wouldn't do. I'm never told that I've lost a series that I could still save by flying.
 5. Nobody keeps a series without using it: not by handing it all back, nor on another airline's flights.
 6. A flight that ran on time under its own number is never moved to cover another slot, or called mistimed.
+7. Making an excuse never costs me a date.
 
 ## Other rules
 - A verdict is for the records up to `as_of`. An excuse that's made later can save a lost series, and a late flight can change which slot a renumbered one is given.
@@ -28,7 +29,7 @@ SPEC.md is a brief, so these were decided here.
 - A date that can't be flown any more is also future while a slot that it competes with can be, if any flight near it would count. So is a date that's lost to a pattern of wrong times, while an earlier date in that pattern may yet be rematched with a flight that was on time.
 - An excuse can cover dates that are still to come, if its disruption is listed as lasting that long. It can also cover a date that was given back late.
 - A series' own route decides whether a disruption affected it.
-- A flight on an excused date neither adds to a pattern of wrong times nor breaks it. Early and late flights add to the same pattern.
+- Early and late flights add to the same pattern of wrong times.
 - A flight outside a slot's window isn't mistimed. It matches no slot, and the date is missed.
 - No flight can use a date that was given back, early or late. A hand-back only affects the dates after the day that it was made.
 - A flight that keeps its number counts even on another route.

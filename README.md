@@ -64,7 +64,7 @@ example/season.json has one of everything. Dates and slot times are in UTC, and 
 | `windows.early_minutes`, `.late_minutes` | 180, 1080 | How far from its slot a flight may be. A date is *future* until that time has passed, or, if a mistimed flight would be forfeited, until it's too late to be on time |
 | `windows.renumbered_minutes` | 120 | How far, either way, if it's on the same route under another number |
 | `windows.on_time_minutes` | 30 | Any further than this, either way, and a flight is mistimed |
-| `wrong_time.flights`, `.out_of` | 4, 6 | A mistimed flight is persistent if it makes this many, out of the series' latest |
+| `wrong_time.flights`, `.out_of` | 4, 6 | A mistimed flight is persistent if it makes this many, out of the series' latest. Mistimed flights on excused dates are left out |
 | `wrong_time.forfeits` | true | Whether a persistent flight's date is missed, or only remarked on |
 | `excuses.causes` | the first seven | Which are accepted, of `weather`, `airport_closure`, `airspace_closure`, `air_traffic_control`, `government_order`, `fleet_grounding`, `strike`, `technical`, `crew_shortage` and `commercial` |
 | `excuses.filing_days` | 30 | How long after a date its excuse may be made |
@@ -98,6 +98,7 @@ Checked on every call, which would stop the program if the matcher broke them, a
 
 Only tested:
 - That no later flight saves a missed date or a lost series, and that flying as told keeps a series and one flight fewer doesn't. Both are tried on competing series at any time of day. The second is tried on dates that can still be flown, by series with different numbers, under windows of up to six days. NOTES.md has the cases in which it doesn't hold.
+- That making an excuse never costs a date.
 - That the matching is the best one (against trying every assignment), and doesn't depend on the order of the records.
 - That a timetable that's flown on time is all used on time, whatever its numbers, if its slots are over an hour apart. The proofs alone would let a date have any flight that fits it.
 - The rules' defaults, which reason is given for refusing an excuse or a season, the checks on a single record, and all of the command's reading and printing.

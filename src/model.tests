@@ -68,7 +68,7 @@ fn expected_outcomes(weeks: [Week], now: Int) -> List<Outcome> {
       is_off = flying.minutes_late.abs() > 30
       is_persistent = is_off and mistimed.last_items(5).count(was => was) >= 3
       if is_excused or not is_persistent { outcome = :used }
-      if not is_excused { mistimed.push(is_off) }
+      if not (is_excused and is_off) { mistimed.push(is_off) }
     }
 
     outcomes.push(outcome)

@@ -73,12 +73,12 @@ spec fn has_sound_excuse(series: Series, date: Date, season: Season) -> Bool {
   }
 }
 
-// Whether each of these dates' flights was mistimed, leaving out those that had an excuse.
+// Whether each of these dates' flights was mistimed, leaving out those that an excuse covered.
 spec fn mistimings(dates: [SlotDate]) -> [Bool] {
   last = dates.last() else return []
   earlier = mistimings(dates[..dates.size - 1])
   operation = last.operation else return earlier
-  if is_excused(last.rulings) { earlier } else { earlier + [operation.timing != :on_time] }
+  if operation.timing == :disrupted { earlier } else { earlier + [operation.timing != :on_time] }
 }
 
 // A flight is on time, disrupted or persistent just when the rules say so, given the earlier ones.

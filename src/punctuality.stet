@@ -25,23 +25,25 @@ pub spec fn is_one_short(was_mistimed: [Bool], pattern: Pattern) -> Bool {
   recent.count(was => was) + 1 >= pattern.flights
 }
 
-// Records the next flight. One on an excused date neither adds to a pattern nor breaks it.
+// Records the next flight. A mistimed one with an excuse neither adds to a pattern nor breaks it.
+// One that was on time always counts, or making an excuse could bring a pattern about.
 pub fn History.record(edit self, is_on_time: Bool, has_excuse: Bool, pattern: Pattern) -> Timing {
   claim (result == :on_time) == is_on_time
   claim (result == :disrupted) == (has_excuse and not is_on_time)
   claim (result == :persistent)
     == (not is_on_time and not has_excuse and is_one_short(old @was_mistimed, pattern))
   claim @was_mistimed
-    == if has_excuse { old @was_mistimed } else { old @was_mistimed + [not is_on_time] }
+    == if result == :disrupted { old @was_mistimed } else { old @was_mistimed + [not is_on_time] }
 
   // It takes the full number of mistimed flights to be called persistent, and never an excused one.
   claim if result == :persistent {
     not has_excuse and @was_mistimed.count(was => was) >= pattern.flights
   }
 
-  if not has_excuse { @was_mistimed.push(not is_on_time) }
+  if has_excuse and not is_on_time { return :disrupted }
+
+  @was_mistimed.push(not is_on_time)
   if is_on_time { return :on_time }
-  if has_excuse { return :disrupted }
 
   recent = @was_mistimed.last_items(pattern.out_of)
   if recent.count(was => was) >= pattern.flights { :persistent } else { :mistimed }

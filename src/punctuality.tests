@@ -21,9 +21,13 @@ test "one punctual flight doesn't end a pattern, but three do" {
   expect timings("xxxx...x") == "mmmpooom"
 }
 
-test "excused dates neither add to a pattern nor break it" {
+test "excused delays neither add to a pattern nor break it" {
   expect timings("xxXXXx") == "mmdddm"
-  expect timings("xxx,,,X,x") == "mmmooodop"
+  expect timings("xxxXXXx") == "mmmdddp"
+}
+
+test "a punctual flight breaks a pattern even on an excused date" {
+  expect timings("xxx,,,X,x") == "mmmooodom"
 }
 
 test "the rules may allow no mistimed flight at all" {
