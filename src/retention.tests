@@ -49,6 +49,21 @@ test "a takeoff that's logged on both sides of a minute's edge can't keep two se
   expect assess(given) fails :repeated_flight(0, 1)
 }
 
+test "nor can one at 08:29:40, that one log cuts to 08:29 and another rounds to 08:30" {
+  var given =
+    season_of([weekly("1", "08:00"), schedule.Series { ..weekly("6", "08:00"), airline: "AA" }], [])
+  for week in 0..10 {
+    given.flights.push(schedule.Flight { ..flown("1", "08:29", week), aircraft: "GXWBA" })
+    given.flights.push(schedule.Flight {
+      ..flown("6", "08:30", week),
+      airline: "AA",
+      aircraft: "GXWBA",
+    })
+  }
+
+  expect assess(given) fails :repeated_flight(0, 1)
+}
+
 test "an empty season has an empty report" {
   expect assess(season_of([], [])) == Report { standings: [], unmatched: [] }
 }
