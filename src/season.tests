@@ -37,6 +37,22 @@ test "records under a minute apart are one flight, whichever minutes they fall i
   season_of([], [first, delayed(again, 1m * direction)]).check()
 }
 
+// The ways that a log may write a time: as it was, or cut, rounded or raised to a whole minute.
+fn as_logged(moment: Moment) -> List<Moment> {
+  [moment] + [0s, 30s, 1m - 1us].map(bias => Moment.from_seconds(minute_of(moment + bias) * 60))
+}
+
+test "one takeoff is caught, however each of two logs writes its time" (millis: u32) {
+  flight = Flight { ..delayed(flown("1", "08:00"), Int(millis) * 1ms), aircraft: "GXWBA" }
+  again = each(Flight { ..flight, aircraft: none }, Flight { ..flight, airline: "AA", number: "6" })
+  for one in as_logged(flight.time) {
+    for other in as_logged(flight.time) {
+      expect season_of([], [Flight { ..flight, time: one }, Flight { ..again, time: other }])
+        .check() fails :repeated_flight(0, 1)
+    }
+  }
+}
+
 test "a record is compared with those in the minutes on both sides of it" {
   apart = [flown("1", "08:00:00"), flown("1", "08:02:10")]
   expect season_of([], apart + [flown("1", "08:01:30")]).check() fails :repeated_flight(1, 2)
