@@ -7,7 +7,7 @@ SPEC.md is a brief, so these were decided here.
   - The count can include a past date that's only waiting to be rematched. The report marks it, and it may still end up missed. The wait is usually hours, but on a route whose slots compete round the clock it can last the season.
   - A used date can be forfeited after all, if a later flight rematches it with a mistimed one. A series' own punctual flights can only do that if its dates compete with each other, as under a week-long window.
   - A delayed flight can go to a nearer slot with the same number, if that one isn't flown.
-- **How far apart can two records of one flight be?** Under 60 seconds. Logs that disagree by more can still count one takeoff twice, though records that are on time under their own number never cover another number's slot.
+- **How far apart can two records of one flight be?** In the same minute or the next, which allows for rounding. Logs that disagree by more, as gate and runway times do, can still count one takeoff twice, even with the same aircraft. So can a codeshare that's logged with no aircraft. A wider limit would refuse some real flights, though few. For now, records that are on time under their own number never cover another number's slot.
 - **Does "keep" mean safe already, or on course?** Safe already. A series that still needs flights is "at risk" however well it has flown, so early in a season nearly all are.
 - **Does an excused date count as flown, or drop out of the count?** It counts as flown. A date that was handed back early drops out.
 - **What does persistent operation at the wrong time cost?** The flights that continue the pattern don't count. The ones before it was established still do.
@@ -38,4 +38,4 @@ SPEC.md is a brief, so these were decided here.
 - Leading zeros don't change a flight number.
 - If two series have equal claim to a flight, their ids settle it.
 - The whole season is refused, and the first mistake named, for an unknown field, a repeated id, a record dated after `as_of`, or a hand-back or excuse that names nothing listed or includes no date of its series.
-- It's also refused if two flights less than 60 seconds apart have the same aircraft, or the same airline, number and movement. Records that are a minute or more apart are taken to be different flights.
+- It's also refused if two flights in the same or neighboring minutes have the same aircraft, or the same airline, number and movement. Records that are further apart are taken to be different flights.

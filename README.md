@@ -50,7 +50,7 @@ example/season.json has one of everything. Dates and slot times are in UTC, and 
 |-|-|
 | `as_of` | The time up to which the records are complete |
 | `series` | `id`, `airline`, `number`, `movement` (`takeoff` or `landing`), `route` (the other airport), `time`, and the `first` and `last` of its weekly dates. List a one-off slot as a series of one date, so that its flight isn't taken for another's |
-| `flights` | `airline`, `number`, `movement`, `route` and the actual `time`. Give the `aircraft` too, and a flight that's logged under two codeshare numbers is caught |
+| `flights` | `airline`, `number`, `movement`, `route` and the actual `time`. Give the `aircraft` too, and a flight that's logged under two codeshare numbers is caught, if its two times are in the same or neighboring minutes |
 | `hand_backs` | `series`, `from`, `to` and `made_on` |
 | `disruptions` | `id`, `cause`, `from`, `to`, and the `routes` and `airlines` affected, each either `"all"` or `{"only": […]}` |
 | `excuses` | `series`, `disruption`, `from`, `to` and `made_on` |
@@ -79,7 +79,7 @@ A series is **keep** once it has enough, **at risk** while its future dates coul
 The claims are on `assess`, in src/retention.stet, and src/promises.stet defines their terms. They're about one call that returns. They don't compare two reports, and don't rule out a crash.
 
 Proved, of every season:
-- It's refused just when its records contradict each other. So none is assessed that has two flights under 60 seconds apart with the same aircraft, or the same airline, number and movement. Two records of one takeoff that are further apart, or share neither, aren't caught.
+- It's refused just when its records contradict each other. So none is assessed that has two flights in the same or neighboring minutes with the same aircraft, or the same airline, number and movement. Two records of one takeoff that are further apart, or share neither, aren't caught.
 - Each date of each series is listed once, and the used, excused, returned, missed and future counts add up exactly to them.
 - A date is **returned** just when its own series gave it back, in advance and by the deadline. No date that was given back has a flight.
 - It's **used** just when it was matched with a flight that isn't forfeited. That flight is the same airline's, in the same direction, and within the early and late limits. It has the series' number, or else its route and a time within `renumbered_minutes`.

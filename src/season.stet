@@ -59,13 +59,14 @@ Problem is Shown {
   }
 }
 
-// Whether two records describe a single takeoff or landing.
+// Whether two records describe a single takeoff or landing. Their times may be in neighboring
+// minutes, since one log may round where another drops the seconds.
 pub spec fn is_same_flight(one: Flight, other: Flight) -> Bool {
   is_same_service = one.airline == other.airline
     and one.movement == other.movement
     and plain_number(one.number) == plain_number(other.number)
   is_same_aircraft = one.aircraft is not none and one.aircraft == other.aircraft
-  (one.time - other.time).abs() < 60s and (is_same_service or is_same_aircraft)
+  (minute_of(one.time) - minute_of(other.time)).abs() <= 1 and (is_same_service or is_same_aircraft)
 }
 
 pub spec fn has_no_repeats(flights: [Flight]) -> Bool {
@@ -154,7 +155,7 @@ fn positions_of(list: Str, ids: [Id]) -> Map<Text, Size> fails Problem {
   positions
 }
 
-// Two records under a minute apart that share one of these describe a single takeoff or landing.
+// Two records that share one of these, in the same minute or the next, describe a single flight.
 type Identity = service(airline: Text, number: Text, movement: Movement) | aircraft(Text)
 
 // The position of the flight that had each identity in each minute.
@@ -187,25 +188,22 @@ fn check_flights(flights: [Flight], as_of: Moment) fails Problem {
 
     if flight.time > as_of { fail :after_as_of(Record { list: "flights", index }) }
 
+    minute = minute_of(flight.time)
     service: Identity = :service(flight.airline, plain_number(flight.number), flight.movement)
-    note_sighting(edit seen, service, flights, index)
+    note_sighting(edit seen, service, minute, index)
     if flight.aircraft is some(aircraft) {
-      note_sighting(edit seen, :aircraft(aircraft), flights, index)
+      note_sighting(edit seen, :aircraft(aircraft), minute, index)
     }
   }
 }
 
-// Fails if this identity was seen under a minute away, which may be in the minute before or after.
-fn note_sighting(edit seen: Sightings, take identity: Identity, flights: [Flight], index: Size)
+// Fails if this identity was seen in this minute, or in the one before or after.
+fn note_sighting(edit seen: Sightings, take identity: Identity, minute: Int, index: Size)
     fails Problem {
-  logged = flights[index].time
-  minute = minute_of(logged)
   var key = (identity, minute)
   for nearby in minute - 1..=minute + 1 {
     key.1 = nearby
-    if seen.get(key) is some(first) and (flights[first].time - logged).abs() < 1m {
-      fail :repeated_flight(first, index)
-    }
+    if seen.get(key) is some(first) { fail :repeated_flight(first, index) }
   }
 
   key.1 = minute

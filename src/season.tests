@@ -28,13 +28,13 @@ test "one aircraft can't take off as two codeshare flights" {
   season_of([], [flight, Flight { ..codeshare, aircraft: "N717AN" }]).check()
 }
 
-test "records under a minute apart are one flight, whichever minutes they fall in" {
+test "records in neighboring minutes are one flight, and those further apart are two" {
   first = Flight { ..flown("1", "08:29:59"), aircraft: "GXWBA" }
   again = each(Flight { ..first, aircraft: none }, Flight { ..first, airline: "AA", number: "6" })
   direction = each(-1, 1)
-  expect season_of([], [first, delayed(again, each(2s, 1m - 1us) * direction)])
+  expect season_of([], [first, delayed(again, each(2s, 1m - 1us, 1m) * direction)])
     .check() fails :repeated_flight(0, 1)
-  season_of([], [first, delayed(again, 1m * direction)]).check()
+  season_of([], [first, delayed(again, each(61s, -2m))]).check()
 }
 
 // The ways that a log may write a time: as it was, or cut, rounded or raised to a whole minute.
@@ -54,9 +54,10 @@ test "one takeoff is caught, however each of two logs writes its time" (millis: 
 }
 
 test "a record is compared with those in the minutes on both sides of it" {
-  apart = [flown("1", "08:00:00"), flown("1", "08:02:10")]
-  expect season_of([], apart + [flown("1", "08:01:30")]).check() fails :repeated_flight(1, 2)
-  season_of([], apart + [flown("1", "08:01:05")]).check()
+  apart = [flown("1", "08:00:00"), flown("1", "08:04:59")]
+  expect season_of([], apart + [flown("1", "08:01:59")]).check() fails :repeated_flight(0, 2)
+  expect season_of([], apart + [flown("1", "08:03:00")]).check() fails :repeated_flight(1, 2)
+  season_of([], apart + [flown("1", each("08:02:00", "08:02:59"))]).check()
 }
 
 test "a flight can't be later than as_of" {
