@@ -8,7 +8,7 @@ Build it with `stet build`, which writes tmp/main.
     $ tmp/main example/season.json
     SERIES      VERDICT  NEEDS  USED  EXCUSED  RETURNED  MISSED  FUTURE  REMARKS
     BA117-Mon   keep         0     5        1         1       0       1
-    AF1080-Mon  at risk      2     5        0         0       1       2  1 excuse refused
+    AF1080-Mon  at risk      2     5        0         0       1       2  1 missed with an excuse refused
     EI151-Mon   lose         4     3        0         0       3       2  persistently at the wrong time
 
     $ tmp/main example/season.json --series BA117-Mon

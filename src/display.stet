@@ -68,9 +68,7 @@ fn remarks_on(standing: Standing) -> List<Text> {
   if waiting > 0 { remarks.push("{waiting} waiting to be rematched") }
 
   refused = standing.dates.count(date => date.outcome == :missed and not date.rulings.is_empty())
-  if refused > 0 {
-    remarks.push("{refused.with_noun("excuse", "excuses")} refused")
-  }
+  if refused > 0 { remarks.push("{refused} missed with an excuse refused") }
 
   remarks
 }

@@ -39,7 +39,7 @@ const season_json = """
 const overview = """
   SERIES   VERDICT  NEEDS  USED  EXCUSED  RETURNED  MISSED  FUTURE  REMARKS
   morning  at risk      5     1        1         1       1       5  1 returned late
-  charter  lose         -     0        0         0       1       0  too few dates, 1 excuse refused
+  charter  lose         -     0        0         0       1       0  too few dates, 1 missed with an excuse refused
 
   1 flight matched no slot.
 
