@@ -182,3 +182,33 @@ test "an excuse for dates that were flown on time anyway doesn't lose the series
   expect summary(Season { ..given, disruptions: [storm(3, 5)], excuses: [excuse(3, 5)] })
     == "uuuuuuuuuu: keep, needs 0"
 }
+
+// The tests below show what the program does in cases that NOTES.md asks the owner about.
+
+test "an extra flight can shift a renumbered one off its time, to cover a cancellation" {
+  series = [weekly("2", "10:00"), weekly("1", "08:00")]
+  expect summary(season_of(series, every_week([("8", "10:00")]))) == "uuuuuuuuuu: keep, needs 0"
+  expect summary(season_of(series, every_week([("8", "10:00"), ("9", "11:30")])))
+    == "uuummmmmmm: lose, needs 5"
+}
+
+test "a series that's all excused is kept, even if it was given back late" {
+  expect summary(Season {
+    ..flown_in([]),
+    disruptions: [storm(0, 9)],
+    excuses: [excuse(0, 4), excuse(5, 9)],
+    hand_backs: [hand_back(0, 9, made_on: day(-1))],
+  }) == "eeeeeeeeee: keep, needs 0"
+}
+
+test "a flight that's on time for a date that was given back may use another slot" {
+  given = season_of([weekly("2", "08:30"), weekly("1", "08:00")], every_week([("1", "08:00")]))
+  expect summary(given) == "mmmmmmmmmm: lose, needs 8"
+  expect summary(Season { ..given, hand_backs: [hand_back(0, 9, made_on: day(-1))] })
+    == "uuuuuuuuuu: keep, needs 0"
+}
+
+test "a series that's always outside its window is lost, and isn't called mistimed" {
+  expect summary(always_at("04:00")) == "mmmmmmmmmm: lose, needs 8"
+  expect not assess(always_at("04:00")).standings[0].is_persistently_mistimed
+}
