@@ -175,8 +175,13 @@ test "a timetable that's flown on time is all used on time, whatever its numbers
     series = weekly("{number}", "06:00", weeks: 1, route: route)
     given.series.push(Series { ..series, time: series.time.plus(due) })
 
-    flight = flown("{rng.between(1, 8)}", "06:00", route: route)
-    given.flights.push(delayed(flight, due + rng.between(-30, 30) * 1m))
+    var flight = flown("{rng.between(1, 8)}", "06:00", route: route)
+    flight.time += due + rng.between(-30, 30) * 1m
+    if given.flights.any(last => last.number == flight.number and flight.time - last.time <= 1m) {
+      flight.number = "9"  // It would be refused, as one flight logged twice.
+    }
+
+    given.flights.push(flight)
     due += rng.between(61, 150) * 1m
   }
 
