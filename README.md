@@ -100,6 +100,6 @@ Only tested:
 - That no later flight saves a missed date or a lost series, and that flying as told keeps a series and one flight fewer doesn't. Both are tried on competing series at any time of day. The second is tried on dates that can still be flown, by series with different numbers, under windows of up to six days. NOTES.md has the cases in which it doesn't hold.
 - That making an excuse never costs a date.
 - That the matching is the best one (against trying every assignment), and doesn't depend on the order of the records.
-- That a timetable that's flown on time is all used on time, whatever its numbers, if its slots are over an hour apart. The proofs alone would let a date have any flight that fits it.
+- That a timetable that's flown on time is all used on time, whatever its numbers, if its slots are over an hour apart and the windows are the defaults. The proofs alone would let a date have any flight that fits it.
 - The rules' defaults, which reason is given for refusing an excuse or a season, the checks on a single record, and all of the command's reading and printing.
 - Size: a summer of 10,000 series and 280,000 flights takes about a second and 170 MB.
