@@ -1,30 +1,25 @@
 # Notes
 
 ## Open questions for the owner
-SPEC.md is a brief, so these were decided here.
-
 - **Should filling a slot outweigh a renumbered flight's being on time?** It does. Say the 08:00 is cancelled, the 10:00 leaves on time under a new number, and an extra flight leaves at 11:30. They're taken for two late flights, so both dates are used. But if that happens most weeks, both series are lost to the pattern, where the 10:00 alone would be kept. Putting on-time flights first would cure that, and would cost a date whenever two such flights really were late. Also, a number that moved to another slot can still mislead on days with a delay or a cancellation. A list of number changes in the season would settle most of both.
-- **Should the last day's matches be final sooner?** A flight that's still to come can change which slot an earlier one is given. Until that's settled, rule 4 can't be exact both ways, so the program says "at risk" where "lose" might be too soon. That leaves three cases where flying as told may not be enough:
-  - The count can include a past date that's only waiting to be rematched. The report marks it, and it may still end up missed. The wait is usually hours, but on a route whose slots compete round the clock it can last the season. There, a series that hasn't flown for nine weeks of ten can be "at risk, needs 8".
-  - A used date can be forfeited after all, if a later flight rematches it with a mistimed one, as in the question above, so even "keep" can become "lose". A series' own punctual flights can only do that if its dates compete with each other, as under a week-long window.
-  - A delayed flight can go to a nearer slot with the same number, if that one isn't flown.
-- **How far apart can two records of one flight be?** In the same minute or the next, which allows for rounding. Logs that disagree by more, as gate and runway times do, can still count one takeoff twice, even with the same aircraft. So can a codeshare that's logged with no aircraft. A wider limit would refuse some real flights, though few. For now, records that are on time under their own number never cover another number's slot.
-- **Does "keep" mean safe already, or on course?** Safe already. A series that still needs flights is "at risk" however well it has flown, so early in a season nearly all are.
-- **Does an excused date count as flown, or drop out of the count?** It counts as flown. A date that was handed back early drops out. So a series whose dates are all excused is kept with no flight, even if it had been given back late.
-- **Can a flight under the number of a date that was given back use another slot?** Yes, as a renumbered flight, even if it left at the old time. The alternative is that it counts for nothing.
-- **What does persistent operation at the wrong time cost?** The flights that continue the pattern don't count. The ones before it was established still do. A flight outside a slot's window matches no slot and isn't mistimed, so a series that's always four hours early is lost with no remark on its timing, even if `forfeits` is false.
-- **Can an airline keep a series by handing nearly all of it back?** No. A series with too few dates left is lost, whatever was flown.
 
 ## Rules that must always hold
 1. One takeoff or landing counts toward at most one slot.
 2. Used, excused, returned, missed and future dates add up exactly to the series.
 3. An excuse covers only the dates and routes that its disruption affected.
-4. If I fly as many more flights as I'm told, I keep my series, and one fewer wouldn't do. I'm never told that I've lost a series that I could still save by flying.
+4. If I fly as many more flights as I'm told, I keep my series, and one fewer wouldn't do, except in the three cases below. I'm never told that I've lost a series that I could still save by flying, and that has no exception.
+   - The count can include a past date that's only waiting to be rematched. The report marks it, and it may still end up missed. The wait is usually hours, but on a route whose slots compete round the clock it can last the season.
+   - A used date can be forfeited after all, if a later flight rematches it with a mistimed one, so even "keep" can become "lose". A series' own punctual flights can only do that if its dates compete with each other, as under a week-long window.
+   - A delayed flight can go to a nearer slot with the same number, if that one isn't flown.
 5. Nobody keeps a series without using it: not by handing it all back, nor on another airline's flights. Only an accepted excuse stands in for a flight.
 6. A flight that ran on time under its own number, for a date that's still held, never covers another number's slot. It isn't called mistimed either, unless a second such flight has that date.
 7. Making an excuse never costs me a date.
 
 ## Other rules
+- "Keep" means safe already. A series that still needs flights is "at risk" however well it has flown, so early in a season nearly all are.
+- An excused date counts as flown, even if it was given back late. So a series whose dates are all excused is kept with no flight.
+- In a pattern of wrong times, the flights that continue it are forfeited. The ones before it was established still count. A flight outside a slot's window joins no pattern.
+- A series with too few dates left is lost, whatever was flown.
 - A verdict is for the records up to `as_of`. An excuse that's made later can save a lost series, and a late flight can change which slot a renumbered one is given.
 - A date is counted once. Returned comes first, then used, excused, future and missed.
 - The numbers in a series' remarks count dates.
@@ -34,10 +29,11 @@ SPEC.md is a brief, so these were decided here.
 - A series' own route decides whether a disruption affected it.
 - Early and late flights add to the same pattern of wrong times.
 - No flight can use a date that was given back, early or late. A hand-back only affects the dates after the day that it was made.
+- A flight under the number of a date that was given back may use another slot, as a renumbered flight, even if it left at the old time.
 - A flight that keeps its number counts even on another route.
 - A flight's time is compared with its slot's in whole minutes, with the seconds dropped. A window can be at most a week.
 - If two flights are both on time under one slot's number, the spare one can only be the early or delayed flight of another slot with that number.
 - Leading zeros don't change a flight number.
 - If two series have equal claim to a flight, their ids settle it.
 - The whole season is refused, and the first mistake named, for an unknown field, a repeated id, a record dated after `as_of`, or a hand-back or excuse that names nothing listed or includes no date of its series.
-- It's also refused if two flights in the same or neighboring minutes have the same aircraft, or the same airline, number and movement. Records that are further apart are taken to be different flights.
+- It's also refused if two flights in the same or neighboring minutes have the same aircraft, or the same airline, number and movement. Records that are further apart are taken to be different flights, even with the same aircraft, and so are codeshares that are logged with no aircraft.

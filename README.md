@@ -30,7 +30,7 @@ With no file it reads standard input. `--json` prints every date of every series
 It exits with 0 whatever the verdicts are, with 1 for a mistake in the season, with 2 for a wrong option or a file that can't be read, and with 3 if output was lost.
 
 ## The library
-`assess`, in src/retention.stet, takes a `Season` (src/season.stet) and returns a `Report`. It fails if the records contradict each other, and uses no files and no clock. From another module in src/:
+`assess`, in src/retention.stet, takes a `Season` (src/season.stet) and returns a `Report`. It fails if the records contradict each other, and uses no files and no clock. It's called from within this project, and isn't a package that another can add. From another module in src/:
 
 ```stet
 import json

@@ -183,8 +183,6 @@ test "an excuse for dates that were flown on time anyway doesn't lose the series
     == "uuuuuuuuuu: keep, needs 0"
 }
 
-// The tests below show what the program does in cases that NOTES.md asks the owner about.
-
 test "an extra flight can shift a renumbered one off its time, to cover a cancellation" {
   series = [weekly("2", "10:00"), weekly("1", "08:00")]
   expect summary(season_of(series, every_week([("8", "10:00")]))) == "uuuuuuuuuu: keep, needs 0"

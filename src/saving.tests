@@ -150,7 +150,7 @@ test "a used date keeps its flight when a mistimed one with its number comes fre
   expect summary(given.after([flown("1", "10:00", 1)])) == "uum: keep, needs 0"
 }
 
-// This is the limit of rule 4 that NOTES.md asks the owner about.
+// This is the second exception to rule 4, in NOTES.md.
 test "under a week-long window, it can matter which of the future dates is flown" {
   flights = [flown("9", "10:00", 1), flown("9", "08:00", 2)]
   given = strict_and_long(4, flights, as_of: flown("1", "09:00", 2).time)
