@@ -183,11 +183,13 @@ test "an excuse for dates that were flown on time anyway doesn't lose the series
     == "uuuuuuuuuu: keep, needs 0"
 }
 
-test "an extra flight can shift a renumbered one off its time, to cover a cancellation" {
+test "an extra flight doesn't shift a renumbered one off its time, to cover a cancellation" {
   series = [weekly("2", "10:00"), weekly("1", "08:00")]
   expect summary(season_of(series, every_week([("8", "10:00")]))) == "uuuuuuuuuu: keep, needs 0"
-  expect summary(season_of(series, every_week([("8", "10:00"), ("9", "11:30")])))
-    == "uuummmmmmm: lose, needs 5"
+
+  flights = every_week([("8", "10:00"), ("9", "11:30")])
+  expect summary(season_of(series, flights)) == "uuuuuuuuuu: keep, needs 0"
+  expect summary(season_of(series.reversed(), flights)) == "mmmmmmmmmm: lose, needs 8"
 }
 
 test "a series that's all excused is kept, even if it was given back late" {
