@@ -90,6 +90,35 @@ pub spec fn puts_punctual_first(
   }
 }
 
+pub spec fn fits_own_number(
+  slot: Slot,
+  flight: Size,
+  series: [Series],
+  flights: [Flight],
+  windows: Windows,
+) -> Bool {
+  is_fair(slot, flight, series, flights, windows)
+    and flights[flight].has_number_of(series[slot.series])
+}
+
+// No flight fits the slot under the series' own number.
+pub spec fn is_vacant(slot: Slot, series: [Series], flights: [Flight], windows: Windows) -> Bool {
+  not any flight in 0..flights.size { fits_own_number(slot, flight, series, flights, windows) }
+}
+
+// The flight fits the slot, and was on time for it, under whatever number.
+pub spec fn fits_on_time(
+  slot: Slot,
+  flight: Size,
+  series: [Series],
+  flights: [Flight],
+  windows: Windows,
+) -> Bool {
+  is_fair(slot, flight, series, flights, windows)
+    and (minute_of(flights[flight].time) - due_minute(series[slot.series], slot.week)).abs()
+      <= windows.on_time_minutes
+}
+
 pub spec fn leaves_no_pair(
   matching: Matching,
   series: [Series],

@@ -143,19 +143,27 @@ fn is_moved(slot: Leg, flight: Leg, timetable: [Leg]) -> Bool {
   slot.number != flight.number and timetable.any(own => score(own, flight)?.is_punctual == true)
 }
 
-// Every way of giving these flights to these slots.
-fn assignments(slots: [Leg], flights: [Leg], timetable: [Leg]) -> List<Assignment> {
+// Every way of giving these flights to these slots, in pairs that are allowed.
+fn assignments(slots: [Leg], flights: [Leg], allows: fn(Leg, Leg) -> Bool) -> List<Assignment> {
   slot = slots.first() else return [[]]
-  var ways = assignments(slots[1..], flights, timetable).map(way => [none] + way)
+  var ways = assignments(slots[1..], flights, allows).map(way => [none] + way)
   for index, flight in flights {
     scored = score(slot, flight) else continue
-    if is_moved(slot, flight, timetable) { continue }
+    if not allows(slot, flight) { continue }
     var rest = copy flights
     _ = rest.remove(index)
-    for way in assignments(slots[1..], rest, timetable) { ways.push([scored] + way) }
+    for way in assignments(slots[1..], rest, allows) { ways.push([scored] + way) }
   }
 
   ways
+}
+
+// Whether a stray flight would be on time for a vacant slot.
+fn fills_vacancy(slot: Leg, flight: Leg, timetable: [Leg], log: [Leg]) -> Bool {
+  is_stray =
+    not timetable.any(own => own.number == flight.number and score(own, flight) is not none)
+  is_vacant = not log.any(own => own.number == slot.number and score(slot, own) is not none)
+  is_stray and is_vacant and score(slot, flight) is some(scored) and scored.minutes_off <= 30
 }
 
 test "each round does as well as trying every assignment" (slots: Legs, flights: Legs) {
@@ -164,13 +172,20 @@ test "each round does as well as trying every assignment" (slots: Legs, flights:
     flights.map(leg => flown("{leg.number + 1}", leg.clock(), route: leg.route())),
   )
 
-  var punctual_points = 0, others = Assignment(), slots_left = List<Leg>(), taken = Set<Int>()
+  var punctual_points = 0, stray_points = 0
+  var others = Assignment(), slots_left = List<Leg>(), taken = Set<Int>()
   for index, slot in slots {
     if found[index] is some(flight) {
       expect found.count(other => other == flight) == 1
       scored = score(slot, flights[flight]) else panic("the flight can't use that slot")
       if scored.is_punctual {
         punctual_points += scored.points
+        taken.add(flight)
+        continue
+      }
+
+      if fills_vacancy(slot, flights[flight], slots, flights) {
+        stray_points += scored.points
         taken.add(flight)
         continue
       }
@@ -187,12 +202,16 @@ test "each round does as well as trying every assignment" (slots: Legs, flights:
     if not taken.has(index) { flights_left.push(flight) }
   }
 
-  punctual_ways = assignments(slots, flights, slots)
-    .filter(way => way.all(scored => scored?.is_punctual != false))
+  punctual_ways =
+    assignments(slots, flights, (slot, flight) => score(slot, flight)?.is_punctual == true)
   expect punctual_points == punctual_ways.map(points_of).max()
 
+  stray_ways =
+    assignments(slots, flights, (slot, flight) => fills_vacancy(slot, flight, slots, flights))
+  expect stray_points == stray_ways.map(points_of).max()
+
   // The rest score the most points, unless they were traded from there to put the most on time.
-  ways = assignments(slots_left, flights_left, slots)
+  ways = assignments(slots_left, flights_left, (slot, flight) => not is_moved(slot, flight, slots))
   most_points = ways.map(points_of).max()
   expect ways.any(draft => {
     points_of(draft) == most_points

@@ -204,3 +204,36 @@ spec fn credits_punctual_flights(report: Report, season: Season) -> Bool {
     }
   }
 }
+
+// The flight fits no held date under its own number.
+spec fn is_stray(flight: Size, report: Report, season: Season) -> Bool {
+  not any slot: Slot {
+    is_held(report, slot)
+      and fits_own_number(slot, flight, season.series, season.flights, season.rules.windows)
+  }
+}
+
+spec fn is_on_time_for(slot: Slot, flight: Size, season: Season) -> Bool {
+  fits_on_time(slot, flight, season.series, season.flights, season.rules.windows)
+}
+
+// The date is vacant, and the flight fits it and was on time for it.
+spec fn could_fill(slot: Slot, flight: Size, report: Report, season: Season) -> Bool {
+  is_held(report, slot)
+    and is_vacant(slot, season.series, season.flights, season.rules.windows)
+    and is_on_time_for(slot, flight, season)
+}
+
+// A stray flight has a vacant date that it was on time for, unless each of those has another flight
+// that was on time.
+spec fn credits_stray_flights(report: Report, season: Season) -> Bool {
+  every slot: Slot {
+    every flight in 0..season.flights.size {
+      if is_stray(flight, report, season) and could_fill(slot, flight, report, season) {
+        (any given: Slot {
+          flight_in(report, given) == flight and could_fill(given, flight, report, season)
+        }) or (flight_in(report, slot) is some(other) and is_on_time_for(slot, other, season))
+      }
+    }
+  }
+}

@@ -6,8 +6,9 @@ import time { Date }
 import ./excuses { Excuse, Ruling, covers, is_disrupted, is_excused, rulings_on }
 import ./hand_backs { HandBack, Holding, holding_of, is_holding_of }
 import ./matching {
-  Contest, Matching, has_plausible_flight, has_real_contests, is_fair, is_open, is_plausible,
-  is_punctual_for, leaves_no_pair, puts_punctual_first, would_move,
+  Contest, Matching, fits_on_time, fits_own_number, has_plausible_flight, has_real_contests,
+  is_fair, is_open, is_plausible, is_punctual_for, is_vacant, leaves_no_pair, puts_punctual_first,
+  would_move,
 }
 import ./punctuality { History, Timing, is_one_short }
 import ./schedule { Id, Series, Slot, due_minute, minute_of }
@@ -85,6 +86,9 @@ pub fn assess(season: Season) -> Report fails Problem {
   claim if succeeds {
     moves_no_punctual_flight(result, season) and credits_punctual_flights(result, season)
   }
+
+  // Nor is a stray one that was on time for a vacant date, unless that has another such flight.
+  claim if succeeds { credits_stray_flights(result, season) }
 
   season.check()
   holdings = holdings_of(season)
