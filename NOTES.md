@@ -1,7 +1,7 @@
 # Notes
 
 ## Open questions for the owner
-- **Should filling a slot outweigh a renumbered flight's being on time?** It does. Say the 08:00 is cancelled, the 10:00 leaves on time under a new number, and an extra flight leaves at 11:30. They're taken for two late flights, so both dates are used. But if that happens most weeks, both series are lost to the pattern, where the 10:00 alone would be kept. Putting on-time flights first would cure that, and would cost a date whenever two such flights really were late. Also, a number that moved to another slot can still mislead on days with a delay or a cancellation. A list of number changes in the season would settle most of both.
+None.
 
 ## Rules that must always hold
 1. One takeoff or landing counts toward at most one slot.
@@ -14,6 +14,7 @@
 5. Nobody keeps a series without using it: not by handing it all back, nor on another airline's flights. Only an accepted excuse stands in for a flight.
 6. A flight that ran on time under its own number, for a date that's still held, never covers another number's slot. It isn't called mistimed either, unless a second such flight has that date.
 7. Making an excuse never costs me a date.
+8. A stray flight that fits a vacant date, and was on time for it, gets such a date, unless each of those has another flight that was on time.
 
 ## Other rules
 - "Keep" means safe already. A series that still needs flights is "at risk" however well it has flown, so early in a season nearly all are.
@@ -30,6 +31,7 @@
 - Early and late flights add to the same pattern of wrong times.
 - No flight can use a date that was given back, early or late. A hand-back only affects the dates after the day that it was made.
 - A flight under the number of a date that was given back may use another slot, as a renumbered flight, even if it left at the old time.
+- A date isn't vacant even if the flight that fits it under its number goes to another slot. A flight isn't stray even if the date that it fits under its number has another flight.
 - A flight that keeps its number counts even on another route.
 - A flight's time is compared with its slot's in whole minutes, with the seconds dropped. A window can be at most a week.
 - If two flights are both on time under one slot's number, the spare one can only be the early or delayed flight of another slot with that number.

@@ -69,7 +69,12 @@ example/season.json has one of everything. Dates and slot times are in UTC, and 
 | `excuses.causes` | the first seven | Which are accepted, of `weather`, `airport_closure`, `airspace_closure`, `air_traffic_control`, `government_order`, `fleet_grounding`, `strike`, `technical`, `crew_shortage` and `commercial` |
 | `excuses.filing_days` | 30 | How long after a date its excuse may be made |
 
-Flights that ran on time under their own numbers are matched first. Then as many of the rest are matched as possible, preferring the slot's own number, then its route, and then the nearest time. Last, those slots trade flights, or take spare ones, if that puts more of them on time and leaves none of the others further from its time. So two series that swap numbers and fly on time are both kept.
+A flight is *stray* if it fits no held date under its own number, and a held date is *vacant* if no flight fits it under the series' own number. Flights are matched in this order:
+1. Those that ran on time under their own numbers.
+2. Stray flights, with vacant dates that they fit and were on time for: as many as possible, preferring the nearest times. They stay there, even if that leaves another date without a flight.
+3. As many of the rest as possible, preferring the slot's own number, then its route, and then the nearest time. Last, these slots trade flights, or take spare ones, if that puts more of them on time and leaves none of the others further from its time. So two series that swap numbers and fly on time are both kept.
+
+The records can't always tell which flight was which. A delayed flight under a new number can be taken for a neighboring slot's punctual one.
 
 A flight that's still to come can free an earlier one for another slot. A date that could gain from that stays *future*, and names the series that it's waiting on (`waits_on` in JSON).
 
@@ -94,12 +99,13 @@ Proved, of every season:
 Checked on every call, which would stop the program if the matcher broke them, and proved from there to the report:
 - One flight record counts toward at most one slot.
 - A flight that was on time under its own number gets a slot that it was on time for, unless each of those has another such flight.
+- A stray flight that fits a vacant date, and was on time for it, gets such a date, unless each of those has another flight that was on time.
 - No held date goes without a flight while one that may use it is left unmatched.
 
 Only tested:
 - That no later flight saves a missed date or a lost series, and that flying as told keeps a series and one flight fewer doesn't. Both are tried on competing series at any time of day. The second is tried on dates that can still be flown, by series with different numbers, under windows of up to six days. NOTES.md has the cases in which it doesn't hold.
 - That making an excuse never costs a date.
 - That the matching is the best one (against trying every assignment), and doesn't depend on the order of the records.
-- That a timetable that's flown on time is all used on time, whatever its numbers, if its slots are over an hour apart and the windows are the defaults. The proofs alone would let a date have any flight that fits it.
+- That a timetable that's flown on time is all used on time, whatever its numbers, if its slots are over an hour apart and the windows are the defaults. Beyond the two rules above on flights that were on time, the proofs would let a date have any flight that fits it.
 - The rules' defaults, which reason is given for refusing an excuse or a season, the checks on a single record, and all of the command's reading and printing.
 - Size: a summer of 10,000 series and 280,000 flights takes about a second and 170 MB.

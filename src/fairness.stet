@@ -119,6 +119,40 @@ pub spec fn fits_on_time(
       <= windows.on_time_minutes
 }
 
+// The flight is stray, the slot is held and vacant, and the flight was on time for it.
+pub spec fn is_stray_for(
+  slot: Slot,
+  flight: Size,
+  series: [Series],
+  held: [Slot],
+  flights: [Flight],
+  windows: Windows,
+) -> Bool {
+  held.has(slot)
+    and is_vacant(slot, series, flights, windows)
+    and fits_on_time(slot, flight, series, flights, windows)
+    and not any own in held { fits_own_number(own, flight, series, flights, windows) }
+}
+
+pub spec fn puts_strays_second(
+  matching: Matching,
+  series: [Series],
+  held: [Slot],
+  flights: [Flight],
+  windows: Windows,
+) -> Bool {
+  every slot in held {
+    every flight in 0..flights.size {
+      if is_stray_for(slot, flight, series, held, flights, windows) {
+        (matching.slot_of.get(flight) is some(given)
+            and is_stray_for(given, flight, series, held, flights, windows))
+          or (matching.flight_of.get(slot) is some(other)
+            and is_stray_for(slot, other, series, held, flights, windows))
+      }
+    }
+  }
+}
+
 pub spec fn leaves_no_pair(
   matching: Matching,
   series: [Series],

@@ -2,6 +2,7 @@
 import tasks
 import server/scenarios { CommandResult, run_command, start_command }
 import ./samples { flown, season_of, weekly }
+import ./schedule { Flight, Series }
 
 const season_json = """
   \{
@@ -103,6 +104,97 @@ test "a date that may be rematched says which series it's waiting on" with scena
     expect waiting.ends_with("2027-04-05  future   -       may be rematched if BA2 flies\n")
     expect run_command("--series BA2", input: input).stdout.ends_with("BA9 JFK  40 min late\n")
   })
+}
+
+// A season in which a series of any length can be kept.
+fn short_season(series: [Series], flights: [Flight]) -> Season {
+  var given = season_of(series, flights)
+  given.rules.threshold.min_dates = 1
+  given
+}
+
+fn expect_output(args: Str, given: Season, stdout: Str) {
+  with_tool(() => {
+    expect run_command(args, input: json.encode(given)) == CommandResult { stdout }
+  })
+}
+
+test "an extra flight leaves a punctual renumbered series kept" with scenarios {
+  var given = season_of([weekly("1", "08:00"), weekly("2", "10:00")], [])
+  for week in 0..10 {
+    given.flights.extend([flown("8", "10:00", week), flown("9", "11:30", week)])
+  }
+
+  expect_output("", given, """
+    SERIES  VERDICT  NEEDS  USED  EXCUSED  RETURNED  MISSED  FUTURE  REMARKS
+    BA1     lose         8     0        0         0      10       0
+    BA2     keep         0    10        0         0       0       0
+
+    10 flights matched no slot.
+
+    """)
+}
+
+test "a stray flight is only held to a slot that it was on time for" with scenarios {
+  given = short_season(
+    [weekly("1", "09:00", weeks: 3), weekly("2", "10:00", weeks: 3)],
+    [
+      flown("8", "10:30:59", 0),
+      flown("9", "11:30", 0),
+      flown("8", "10:31", 1),
+      flown("9", "11:30", 1),
+      flown("8", "09:45", 2),
+      flown("9", "10:50", 2),
+    ],
+  )
+  expect_output("--series BA1", given, """
+    SERIES  VERDICT  NEEDS  USED  EXCUSED  RETURNED  MISSED  FUTURE  REMARKS
+    BA1     lose         1     2        0         0       1       0
+
+    DATE        OUTCOME  FLIGHT   REMARKS
+    2027-04-05  missed   -
+    2027-04-12  used     BA8 JFK  91 min late
+    2027-04-19  used     BA9 JFK  110 min late
+
+    """)
+}
+
+test "a flight or a slot that's spoken for by number is matched with the rest" with scenarios {
+  given = short_season(
+    [weekly("1", "08:00", weeks: 2), weekly("2", "10:00", weeks: 2)],
+    [
+      flown("8", "10:00", 0),
+      flown("2", "11:30", 0),
+      flown("1", "10:00", 1),
+      flown("9", "11:30", 1),
+    ],
+  )
+  expect_output("--series BA1", given, """
+    SERIES  VERDICT  NEEDS  USED  EXCUSED  RETURNED  MISSED  FUTURE  REMARKS
+    BA1     keep         0     2        0         0       0       0
+
+    DATE        OUTCOME  FLIGHT   REMARKS
+    2027-04-05  used     BA8 JFK  120 min late
+    2027-04-12  used     BA1 JFK  120 min late
+
+    """)
+}
+
+test "a date waits while a late flight could end a vacancy, and free a stray for it"
+    with scenarios {
+  var given = short_season(
+    [weekly("1", "08:00", weeks: 1), weekly("2", "10:00", weeks: 1)],
+    [flown("8", "10:00"), flown("9", "11:30")],
+  )
+  given.as_of = flown("2", "10:00").time + 17h
+  expect_output("--series BA1", given, """
+    SERIES  VERDICT  NEEDS  USED  EXCUSED  RETURNED  MISSED  FUTURE  REMARKS
+    BA1     at risk      1     0        0         0       0       1  1 waiting to be rematched
+
+    DATE        OUTCOME  FLIGHT  REMARKS
+    2027-04-05  future   -       may be rematched if BA2 flies
+
+    """)
 }
 
 test "--json prints the library's report" with scenarios {

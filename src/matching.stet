@@ -1,5 +1,5 @@
 // Decides which flight used which slot.
-part fairness, flight_log
+part fairness, flight_log, proofs/matching
 
 import graph
 import json { Json }
@@ -73,10 +73,11 @@ data Candidate {
 
 fn Candidate.is_punctual(self) -> Bool { @has_own_number and @is_on_time }
 
-// Matches flights to the slots in `held`, in two rounds.
+// Matches flights to the slots in `held`, in three rounds.
 //
-// Flights that ran on time under their own numbers go first, and stay put. Otherwise one extra
-// flight in the evening could shift a whole day's shuttles along, to fill a gap in the morning.
+// Flights that ran on time under their own numbers go first, then stray ones that were on time for
+// vacant slots, and both stay put. Otherwise one extra flight in the evening could shift a whole
+// day's shuttles along, to fill a gap in the morning.
 pub fn find(
   series: [Series],
   held: [Slot],
@@ -96,6 +97,10 @@ pub fn find(
   }
 
   claim puts_punctual_first(result, series, held, flights, windows)
+
+  // A stray flight has a vacant slot that it was on time for, unless each of those has such a
+  // flight.
+  claim puts_strays_second(result, series, held, flights, windows)
 
   // No slot goes without a flight while one that could use it is left over.
   claim leaves_no_pair(result, series, held, flights, windows)
@@ -126,11 +131,17 @@ pub fn find(
     prove offers(candidates, slot, flight)
   }
 
-  // Only another punctual flight can disturb the first round, so most of it is final already.
+  // Only another punctual flight can disturb the first round, so most of it is final already. The
+  // second stays in play, since a late flight under a slot's own number would end its vacancy.
   now = minute_of(as_of)
   unsettled = contests_among(punctual, series, open_from: now - windows.on_time_minutes)
   in_play = candidates.filter(candidate => not matching.rules_out(candidate, unsettled))
   matching.contests = contests_among(in_play, series, open_from: now - windows.late_minutes)
+
+  strays = strays_on_time(candidates)
+  matching.add_best(strays)
+  spec second_round = matching
+  prove every slot, flight in matching.flight_of { offers(candidates, slot, flight) }
 
   rest = in_play.filter(candidate => matching.has_room_for(candidate))
   prove every candidate in rest { candidates.has(candidate) }
@@ -141,6 +152,10 @@ pub fn find(
   matching.add_best(rest)
   prove every flight, slot in first_round.slot_of { matching.slot_of.get(flight) == slot }
   prove every candidate in candidates { not matching.has_room_for(candidate) }
+  prove puts_strays_second(matching, series, held, flights, windows) by {
+    strays_are_as_promised(strays, candidates, series, held, flights, windows)
+    strays_stay_put(first_round, second_round, matching, strays, series, held, flights, windows)
+  }
 
   matching
 }
@@ -160,6 +175,7 @@ fn eligible_candidates(
         == is_punctual_for(candidate.slot, candidate.flight, series, flights, windows)
   }
 
+  claim every candidate in result { is_described(candidate, series, flights, windows) }
   claim every slot in held {
     every flight in 0..flights.size {
       if is_fair(slot, flight, series, flights, windows) {
@@ -220,6 +236,21 @@ fn without_moves(take candidates: List<Candidate>, flight_count: Size) -> List<C
   candidates
 }
 
+// The candidates whose flight is stray, and was on time for a slot that's vacant.
+fn strays_on_time(candidates: [Candidate]) -> List<Candidate> {
+  claim every stray in result { candidates.has(stray) }
+  claim are_strays_among(result, candidates)
+
+  own = candidates.filter(candidate => candidate.has_own_number)
+  claimed_slots = Set.of(own.map(candidate => candidate.slot))
+  claimed_flights = Set.of(own.map(candidate => candidate.flight))
+  candidates.filter(candidate => {
+    candidate.is_on_time
+      and not claimed_slots.has(candidate.slot)
+      and not claimed_flights.has(candidate.flight)
+  })
+}
+
 // A new flight can only use a slot that's open, which is one that's due at `open_from` or later.
 // But it may free that slot's flight for another, and so on, so it can change any match among
 // rivals.
@@ -265,6 +296,7 @@ fn Matching.add_best(edit self, candidates: [Candidate]) {
   }
 
   claim every slot, flight in old @flight_of { @flight_of.get(slot) == flight }
+  claim every flight, slot in old @slot_of { @slot_of.get(flight) == slot }
   claim every candidate in candidates { not @has_room_for(candidate) }
   claim identical(@contests, old @contests)
 

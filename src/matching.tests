@@ -39,7 +39,25 @@ test "a delayed flight counts for its own slot, though it left at another's time
 
 test "a flight doesn't take the nearer slot if another flight has no other" {
   series = [weekly("1", "08:00"), weekly("2", "10:00")]
-  expect matches(series, [flown("8", "09:50"), flown("9", "11:30")]) == [0, 1]
+  expect matches(series, [flown("8", "09:29"), flown("9", "11:30")]) == [0, 1]
+}
+
+test "but a stray flight stays in a vacant slot that it was on time for" {
+  series = [weekly("1", "08:00"), weekly("2", "10:00")]
+  stray = flown("8", each("09:30", "09:50", "10:00"))
+  expect matches(series, [stray, flown("9", "11:30")]) == [none, 0]
+}
+
+test "a slot isn't vacant if a flight fits it under its number, and nor is that flight stray" {
+  series = [weekly("1", "08:00"), weekly("2", "10:00")]
+  expect matches(series, [flown("8", "10:00"), flown("2", "11:30")]) == [0, 1]
+  expect matches(series, [flown("1", "10:00"), flown("9", "11:30")]) == [0, 1]
+}
+
+test "as many strays as possible are put on time, and then the nearest" {
+  series = [weekly("1", "08:00"), weekly("2", "08:30")]
+  expect matches(series, [flown("8", "08:25"), flown("9", "08:55")]) == [0, 1]
+  expect matches(series, [flown("8", "08:25"), flown("9", "09:01")]) == [1, 0]
 }
 
 test "two flights that swapped numbers both count" {

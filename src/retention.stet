@@ -8,7 +8,7 @@ import ./hand_backs { HandBack, Holding, holding_of, is_holding_of }
 import ./matching {
   Contest, Matching, fits_on_time, fits_own_number, has_plausible_flight, has_real_contests,
   is_fair, is_open, is_plausible, is_punctual_for, is_vacant, leaves_no_pair, puts_punctual_first,
-  would_move,
+  puts_strays_second, would_move,
 }
 import ./punctuality { History, Timing, is_one_short }
 import ./schedule { Id, Series, Slot, due_minute, minute_of }

@@ -11,6 +11,7 @@ import time
 
 START = datetime.datetime(2027, 3, 28)
 WEEKS = 31
+RENUMBERED = 5000  # what's added to a flight's number when it changes
 
 
 def add_daily_service(season, airline, number, movement, route, minute, operate):
@@ -57,10 +58,27 @@ def assess(name, season):
         assert standing["decision"]["verdict"] == expected, standing
         matched += [date["operation"]["flight"] for date in standing["dates"] if "operation" in date]
 
-    # Every flight was made for a slot, so each has to be matched, and just once.
-    assert sorted(matched) == list(range(len(season["flights"])))
-    assert report["unmatched"] == []
+    # Every flight was made for a slot, so each has to be matched, and just once, unless a neighbor's
+    # renumbered flight was taken for that slot's punctual one.
+    assert sorted(matched + report["unmatched"]) == list(range(len(season["flights"])))
+    for flight in report["unmatched"]:
+        rival = date_made_for(season["flights"][flight], season, report)["operation"]
+        assert rival["timing"] == "on_time", rival
+        assert int(season["flights"][rival["flight"]]["number"]) > RENUMBERED, rival
     return report["standings"]
+
+
+def date_made_for(flight, season, report):
+    """The flight ran within 12 hours of one of its service's dates."""
+    ran = datetime.datetime.fromisoformat(flight["time"][:-1])
+    [found] = [
+        date
+        for series, standing in zip(season["series"], report["standings"])
+        if int(series["number"]) == int(flight["number"]) % RENUMBERED
+        for date in standing["dates"]
+        if abs(datetime.datetime.fromisoformat(f"{date['date']}T{series['time']}") - ran) < datetime.timedelta(hours=12)
+    ]
+    return found
 
 
 def assess_partway(season, now, final_standings):
@@ -81,7 +99,7 @@ def ordinary_day(number):
     if luck < 0.10:
         return None
     if luck < 0.15:
-        return number + 5000, random.randint(-10, 120)
+        return number + RENUMBERED, random.randint(-10, 120)
     return number, random.randint(31, 600) if luck < 0.30 else random.randint(-20, 30)
 
 

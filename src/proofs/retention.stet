@@ -63,10 +63,12 @@ proof fn report_keeps_promises(report: Report, season: Season, held: [Slot], mat
   }
 
   require puts_punctual_first(matches, season.series, held, season.flights, season.rules.windows)
+  require puts_strays_second(matches, season.series, held, season.flights, season.rules.windows)
   require leaves_no_pair(matches, season.series, held, season.flights, season.rules.windows)
 
   claim lists_unmatched(report, season)
   claim wastes_no_flight(report, season)
   claim moves_no_punctual_flight(report, season)
   claim credits_punctual_flights(report, season)
+  claim credits_stray_flights(report, season)
 }

@@ -1,0 +1,85 @@
+// Shows that the second round of matching keeps its promise to stray flights.
+part of matching
+
+// The strays are the candidates that were on time, and share no slot or flight with one that has
+// its own number.
+spec fn are_strays_among(strays: [Candidate], candidates: [Candidate]) -> Bool {
+  every candidate: Candidate {
+    strays.has(candidate)
+      == (candidates.has(candidate) and candidate.is_on_time and not any own in candidates {
+        own.has_own_number and (own.slot == candidate.slot or own.flight == candidate.flight)
+      })
+  }
+}
+
+// So the candidates alone show which flights are stray, and which slots are vacant.
+proof fn strays_are_as_promised(
+  strays: [Candidate],
+  candidates: [Candidate],
+  series: [Series],
+  held: [Slot],
+  flights: [Flight],
+  windows: Windows,
+) {
+  require are_strays_among(strays, candidates)
+  require every candidate in candidates {
+    held.has(candidate.slot)
+      and is_fair(candidate.slot, candidate.flight, series, flights, windows)
+      and is_described(candidate, series, flights, windows)
+  }
+
+  require every slot in held {
+    every flight in 0..flights.size {
+      if is_fair(slot, flight, series, flights, windows) {
+        offers(candidates, slot, flight) or would_move(slot, flight, series, held, flights, windows)
+      }
+    }
+  }
+
+  claim offers_just_strays(strays, series, held, flights, windows)
+}
+
+spec fn offers_just_strays(
+  strays: [Candidate],
+  series: [Series],
+  held: [Slot],
+  flights: [Flight],
+  windows: Windows,
+) -> Bool {
+  (every stray in strays {
+    is_stray_for(stray.slot, stray.flight, series, held, flights, windows)
+  })
+    and every slot in held {
+      every flight in 0..flights.size {
+        if is_stray_for(slot, flight, series, held, flights, windows) {
+          offers(strays, slot, flight)
+        }
+      }
+    }
+}
+
+// The first round takes no stray flight or vacant slot, and the last one undoes no pair.
+proof fn strays_stay_put(
+  first: Matching,
+  second: Matching,
+  last: Matching,
+  strays: [Candidate],
+  series: [Series],
+  held: [Slot],
+  flights: [Flight],
+  windows: Windows,
+) {
+  require offers_just_strays(strays, series, held, flights, windows)
+  require every slot, flight in first.flight_of {
+    held.has(slot) and fits_own_number(slot, flight, series, flights, windows)
+  }
+
+  require every slot, flight in second.flight_of {
+    first.flight_of.get(slot) == flight or offers(strays, slot, flight)
+  }
+
+  require every stray in strays { not second.has_room_for(stray) }
+  require every slot, flight in second.flight_of { last.flight_of.get(slot) == flight }
+
+  claim puts_strays_second(last, series, held, flights, windows)
+}
