@@ -1,5 +1,6 @@
 // Tries rule 4: the flights that I'm told to fly keep my series, and a lost one can't be saved.
 import random
+import time
 import ./excuses { Excuse }
 import ./matching { Windows }
 import ./punctuality { Pattern }
@@ -7,7 +8,7 @@ import ./retention { Report, assess }
 import ./samples {
   day, delayed, excuse, flown, hand_back, monday, season_of, storm, summary, weekly,
 }
-import ./schedule { Code, Flight, Series }
+import ./schedule { Code, Flight, Id, Series }
 import ./season { Season }
 import ./verdict { Threshold }
 
@@ -131,6 +132,46 @@ test "a pattern that no rematch could undo costs its date at once, however long 
   given.rules.windows.late_minutes = 7 * day_minutes
   given.as_of = flown("1", "10:31", week: 4).time
   expect summary(given) == "uuuumf: at risk, needs 1"
+}
+
+// A series of one date, at this time.
+fn one_off(id: Id, number: Code, due: Moment) -> Series {
+  (first, last) = (time.date(due), time.date(due))
+  Series { ..weekly(number, "00:00"), id, time: time.time_of_day(due), first, last }
+}
+
+test "a date waits if a mistimed flight before it could go to a slot that stops being vacant" {
+  // BA1's third flight is four days late, as BA8. It starts the pattern that forfeits the fifth.
+  flights = [
+    flown("1", "11:00", 0),
+    flown("1", "10:00", 1),
+    delayed(flown("8", "13:00", 2), 4 * 24h),
+    flown("1", "10:00", 3),
+    flown("1", "11:00", 4),
+  ]
+
+  var given = season_of([weekly("1", "10:00", weeks: 5)], flights)
+  given.as_of = flown("1", "12:00", 4).time
+  given.rules.wrong_time = Pattern { flights: 2, out_of: 3 }
+  days = 6 * day_minutes
+  given.rules.windows = Windows {
+    early_minutes: days,
+    late_minutes: days,
+    renumbered_minutes: days,
+  }
+
+  // BA9 has a vacant slot. If BA2 flies, that slot isn't vacant, and takes BA8 to leave BA9 for
+  // BA3.
+  stray = delayed(flown("9", "14:30", 3), 24h)
+  next = flown("2", "13:00", 4)
+  given.flights.push(stray)
+  given.series.push(one_off("vacant", "2", stray.time - 30m))
+  given.series.push(one_off("BA3", "3", stray.time + 2h))
+  given.series.push(one_off("BA2", "2", next.time))
+
+  expect summary(given.after([next])) == "uumuu: keep, needs 0"
+  expect summary(given.after([])) == "uumum: lose, needs 1"
+  expect summary(given) == "uumuf: at risk, needs 1"
 }
 
 // BA1 at 10:00 under a week-long window, which forfeits every mistimed flight and needs two dates.
