@@ -254,20 +254,60 @@ fn Season.until(self, as_of: Moment) -> Season {
   Season { ..self, as_of, flights: @flights.filter(flight => flight.time <= as_of) }
 }
 
+fn expect_nothing_saved(report: Report, later: Report) {
+  for index, standing in report.standings {
+    later_standing = later.standings[index]
+    expect standing.decision.verdict != :lose or later_standing.decision.verdict != :keep
+    for week, date in standing.dates {
+      expect date.outcome != :missed or later_standing.dates[week].outcome != :used
+    }
+  }
+}
+
 test "no flight saves a missed date or a lost series, whenever they're assessed" (seed: u64) {
   var rng = random.new(seed)
   var given = busy_season(edit rng, usual_windows + [longest_windows])
   if rng.chance(0.3) { given.series[0].number = "2" }
   reports = given.flights.map(flight => assess(given.until(flight.time - 1s))) + [assess(given)]
   for at, report in reports {
-    for later in reports[at + 1..] {
-      for index, standing in report.standings {
-        later_standing = later.standings[index]
-        expect standing.decision.verdict != :lose or later_standing.decision.verdict != :keep
-        for week, date in standing.dates {
-          expect date.outcome != :missed or later_standing.dates[week].outcome != :used
-        }
-      }
+    for later in reports[at + 1..] { expect_nothing_saved(report, later) }
+  }
+}
+
+// BA1's two Mondays, just after the second was flown late. In the week between, slots that share
+// their numbers compete with the first for stray flights, under windows that are days long.
+fn crowded_week(edit rng: random.Rng) -> Season {
+  start = flown("1", "00:00").time
+  late = delayed(flown("1", "01:00", week: 1), 24h)
+  var given = Season { ..season_of([weekly("1", "00:00", weeks: 2)], [late]), as_of: late.time }
+  given.rules.threshold = Threshold { percent: rng.between(30, 100), min_dates: 1 }
+  given.rules.wrong_time = Pattern { flights: 2, out_of: 2 }
+  given.rules.windows = Windows {
+    on_time_minutes: day_minutes,
+    early_minutes: 4 * day_minutes,
+    late_minutes: 7 * day_minutes,
+    renumbered_minutes: 4 * day_minutes,
+  }
+
+  given.series.push(one_off("next", "2", late.time + 1h))
+  for id in 0..3 {
+    given.series.push(one_off("{id}", "{rng.between(2, 3)}", start + rng.between(96, 192) * 1h))
+  }
+
+  for number in 7..=rng.between(8, 9) {
+    given.flights.push(delayed(flown("{number}", "00:00"), rng.between(48, 168) * 1h))
+  }
+
+  given
+}
+
+test "nor does one that rematches a whole week of other slots" (seed: u64) {
+  var rng = random.new(seed)
+  for _ in 0..20 {
+    given = crowded_week(edit rng)
+    for number in ["2", "3", "9"] {
+      next = Flight { ..flown(number, "00:00"), time: given.as_of + 1h }
+      expect_nothing_saved(assess(given), assess(given.after([next])))
     }
   }
 }
