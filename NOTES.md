@@ -1,7 +1,7 @@
 # Notes
 
 ## Open questions for the owner
-None.
+- **Does rule 4's second exception cover a used date that loses its flight altogether?** It's taken to. That follows from the round for strays: a later flight can end a slot's vacancy, and that slot then competes for the other flights. Say BA8 at 08:55 has BA1's 07:00, and BA9 at 10:30 has BA2's vacant 10:00. When BA2's other slot flies at 20:00, the 10:00 takes BA8, BA9 goes to an unflown 11:05, and BA1's date is missed. It can only happen while the vacant slot's window is open.
 
 ## Rules that must always hold
 1. One takeoff or landing counts toward at most one slot.
@@ -9,7 +9,7 @@ None.
 3. An excuse covers only the dates and routes that its disruption affected.
 4. If I fly as many more flights as I'm told, I keep my series, and one fewer wouldn't do, except in the three cases below. I'm never told that I've lost a series that I could still save by flying, and that has no exception.
    - The count can include a past date that's only waiting to be rematched. The report marks it, and it may still end up missed. The wait is usually hours, but on a route whose slots compete round the clock it can last the season.
-   - A used date can be forfeited after all, if a later flight rematches it with a mistimed one, so even "keep" can become "lose". A series' own punctual flights can only do that if its dates compete with each other, as under a week-long window.
+   - A used date can be forfeited after all, if a later flight rematches it with a mistimed one (or with none, as asked above), so even "keep" can become "lose". A series' own punctual flights can only do that if its dates compete with each other, as under a week-long window.
    - A delayed flight can go to a nearer slot with the same number, if that one isn't flown.
 5. Nobody keeps a series without using it: not by handing it all back, nor on another airline's flights. Only an accepted excuse stands in for a flight.
 6. A flight that ran on time under its own number, for a date that's still held, never covers another number's slot. It isn't called mistimed either, unless a second such flight has that date.
@@ -25,7 +25,7 @@ None.
 - A date is counted once. Returned comes first, then used, excused, future and missed.
 - The numbers in a series' remarks count dates.
 - A date whose early flight was forfeited is still future while it can be flown on time.
-- A date that can't be flown any more is also future while a slot that it competes with can be, if any flight near it would count. So is a date that's lost to a pattern of wrong times, while an earlier date in that pattern may yet be rematched with a flight that was on time.
+- A date that can't be flown any more is also future while a slot that it competes with can be, if any flight near it would count. So is a date that's lost to a pattern of wrong times, while an earlier date in that pattern may yet be rematched with a flight that was on time, or lose its flight to a slot that stops being vacant.
 - An excuse can cover dates that are still to come, if its disruption is listed as lasting that long. It can also cover a date that was given back late.
 - A series' own route decides whether a disruption affected it.
 - Early and late flights add to the same pattern of wrong times.

@@ -30,6 +30,7 @@ pub fn Windows.is_on_time(self, minutes_late: Int) -> Bool {
 pub data Contest {
   open_slot: Slot,           // of those, the one whose window closes last
   has_on_time_flight: Bool,  // whether any flight that it could be given was on time for it
+  may_lose_flight: Bool,     // whether a rival could stop being vacant, and take its flight
 }
 
 // A flight is known by its position in the list of flights.
@@ -134,11 +135,12 @@ pub fn find(
   // Only another punctual flight can disturb the first round, so most of it is final already. The
   // second stays in play, since a late flight under a slot's own number would end its vacancy.
   now = minute_of(as_of)
-  unsettled = contests_among(punctual, series, open_from: now - windows.on_time_minutes)
-  in_play = candidates.filter(candidate => not matching.rules_out(candidate, unsettled))
-  matching.contests = contests_among(in_play, series, open_from: now - windows.late_minutes)
-
   strays = strays_on_time(candidates)
+  vacant = Set.of(strays.map(stray => stray.slot))
+  unsettled = contests_among(punctual, vacant, series, open_from: now - windows.on_time_minutes)
+  in_play = candidates.filter(candidate => not matching.rules_out(candidate, unsettled))
+  matching.contests = contests_among(in_play, vacant, series, open_from: now - windows.late_minutes)
+
   matching.add_best(strays)
   spec second_round = matching
   prove every slot, flight in matching.flight_of { offers(candidates, slot, flight) }
@@ -253,8 +255,14 @@ fn strays_on_time(candidates: [Candidate]) -> List<Candidate> {
 
 // A new flight can only use a slot that's open, which is one that's due at `open_from` or later.
 // But it may free that slot's flight for another, and so on, so it can change any match among
-// rivals.
-fn contests_among(candidates: [Candidate], series: [Series], open_from: Int) -> Map<Slot, Contest> {
+// rivals. If it ends the vacancy of one of the second round's slots, which are in `vacant`, that
+// slot joins the last round, and may even leave another with no flight.
+fn contests_among(
+  candidates: [Candidate],
+  vacant: Set<Slot>,
+  series: [Series],
+  open_from: Int,
+) -> Map<Slot, Contest> {
   claim every slot, contest in result {
     (any candidate in candidates { candidate.slot == slot })
       and (any candidate in candidates { candidate.slot == contest.open_slot })
@@ -270,9 +278,11 @@ fn contests_among(candidates: [Candidate], series: [Series], open_from: Int) -> 
     open_slot = latest.slot
     if open_slot.due(series) < open_from { continue }
 
+    may_lose_flight =
+      group.any(rival => vacant.has(rival.slot) and rival.slot.due(series) >= open_from)
+    initial = Contest { open_slot, has_on_time_flight: false, may_lose_flight }
     for candidate in group {
-      edit contest =
-        contests.get_or_insert(candidate.slot, Contest { open_slot, has_on_time_flight: false })
+      edit contest = contests.get_or_insert(candidate.slot, initial)
       if candidate.is_on_time { contest.has_on_time_flight = true }
     }
   }

@@ -178,7 +178,7 @@ fn standing_of(
   series = season.series[index]
   rules = season.rules
   var dates = List<SlotDate>(), history = History.new()
-  var pattern_waits_on: Slot? = none  // It's set once an earlier date may yet turn out on time.
+  var pattern_waits_on: Slot? = none  // It's set once a rematch could undo a pattern.
   for week in 0..series.weeks() {
     invariant dates.size == week and history.was_mistimed == mistimings(dates)
     invariant every at, done in dates {
@@ -217,7 +217,7 @@ fn standing_of(
     }
 
     dates.push(SlotDate { date, outcome, holding: holdings[week], operation, rulings, waits_on })
-    if contest is some(open) and open.has_on_time_flight and operation?.timing != :on_time {
+    if contest is some(open) and may_undo_pattern(open, operation) {
       pattern_waits_on = open.open_slot
     }
   }
@@ -230,6 +230,12 @@ fn standing_of(
     is_persistently_mistimed: dates.any(date => date.operation?.timing == :persistent),
     dates,
   }
+}
+
+// Whether the date may yet turn out on time, or else lose a flight that wasn't.
+fn may_undo_pattern(contest: Contest, operation: Operation?) -> Bool {
+  operation?.timing != :on_time
+    and (contest.has_on_time_flight or (contest.may_lose_flight and operation is not none))
 }
 
 type Usage = flown | awaited | contested(open_slot: Slot) | not_flown

@@ -172,6 +172,27 @@ test "a date waits if a mistimed flight before it could go to a slot that stops 
   expect summary(given.after([next])) == "uumuu: keep, needs 0"
   expect summary(given.after([])) == "uumum: lose, needs 1"
   expect summary(given) == "uumuf: at risk, needs 1"
+
+  // Once the vacant slot's window has closed, BA1 doesn't wait for the others.
+  expect summary(Season { ..given, as_of: flown("2", "14:00", 4).time })
+    == "uumuf: at risk, needs 1"
+  expect summary(Season { ..given, as_of: flown("2", "14:01", 4).time }) == "uumum: lose, needs 1"
+}
+
+// This is the open question in NOTES.md.
+test "a used date can lose its flight to a slot that stops being vacant" {
+  series = [
+    weekly("1", "07:00", weeks: 1),
+    weekly("2", "10:00", weeks: 1),
+    weekly("3", "11:05", weeks: 1),
+  ]
+  evening = flown("2", "20:00")
+  var given = season_of(series, [flown("8", "08:55"), flown("9", "10:30")])
+  given.series.push(one_off("evening", "2", evening.time))
+  given.rules.threshold.min_dates = 1
+  given.as_of = evening.time - 1h
+  expect summary(given) == "u: keep, needs 0"
+  expect summary(given.after([evening])) == "m: lose, needs 1"
 }
 
 // BA1 at 10:00 under a week-long window, which forfeits every mistimed flight and needs two dates.
