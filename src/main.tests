@@ -197,6 +197,17 @@ test "a date waits while a late flight could end a vacancy, and free a stray for
     """)
 }
 
+test "a series that's always four hours early doesn't look unflown" with scenarios {
+  given = season_of([weekly("1", "12:00")], List.filled_by(10, week => flown("1", "08:00", week)))
+  expect_output("", given, """
+    SERIES  VERDICT  NEEDS  USED  EXCUSED  RETURNED  MISSED  FUTURE  REMARKS
+    BA1     lose         8     0        0         0      10       0  10 flown outside the window
+
+    10 flights matched no slot.
+
+    """)
+}
+
 test "--json prints the library's report" with scenarios {
   charter = `{"id":"charter","decision":{"verdict":"lose"},`
     + `"tally":{"used":0,"excused":0,"returned":0,"missed":1,"future":0},`
