@@ -207,3 +207,37 @@ pub spec fn has_real_contests(
       and is_open(rival, contest.open_slot.week, flights, windows, as_of)
   }
 }
+
+// The flight has the series' airline, number and movement, and ran within 720 minutes of the slot.
+pub spec fn is_namesake(flight: Flight, series: Series, week: Size) -> Bool {
+  flight.airline == series.airline
+    and flight.movement == series.movement
+    and flight.has_number_of(series)
+    and (minute_of(flight.time) - due_minute(series, week)).abs() <= 720
+}
+
+// Whether it's the nearest of the slot's unmatched namesakes, and the earlier on a tie. It's none
+// just when there aren't any.
+pub spec fn is_nearest_namesake(
+  named: OutsideWindow?,
+  series: Series,
+  week: Size,
+  flights: [Flight],
+  unmatched: [Size],
+) -> Bool {
+  nearest = named else return every index in unmatched {
+    not (flights.get(index) is some(other) and is_namesake(other, series, week))
+  }
+
+  unmatched.has(nearest.flight)
+    and flights.get(nearest.flight) is some(flight)
+    and is_namesake(flight, series, week)
+    and nearest.minutes_late == minute_of(flight.time) - due_minute(series, week)
+    and every index in unmatched {
+      if flights.get(index) is some(other) and is_namesake(other, series, week) {
+        late = minute_of(other.time) - due_minute(series, week)
+        nearest.minutes_late.abs() < late.abs()
+          or (nearest.minutes_late.abs() == late.abs() and nearest.minutes_late <= late)
+      }
+    }
+}

@@ -1,5 +1,5 @@
 // Decides which flight used which slot.
-part fairness, flight_log, proofs/matching
+part fairness, flight_log, outside_window, proofs/matching
 
 import graph
 import json { Json }

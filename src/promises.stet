@@ -237,3 +237,32 @@ spec fn credits_stray_flights(report: Report, season: Season) -> Bool {
     }
   }
 }
+
+spec fn named_in(report: Report, slot: Slot) -> OutsideWindow? {
+  standing = try report.standings.get(slot.series)
+  date = try standing.dates.get(slot.week)
+  date.outside_window
+}
+
+// A held date with no flight names the nearest unmatched one with its number. No other date does.
+spec fn names_nearest_flights(report: Report, season: Season) -> Bool {
+  every slot: Slot {
+    named = named_in(report, slot)
+    if is_held(report, slot) and flight_in(report, slot) is none {
+      season.series.get(slot.series) is some(series)
+        and is_nearest_namesake(named, series, slot.week, season.flights, report.unmatched)
+    } else {
+      named is none
+    }
+  }
+}
+
+// A flight that's named really is outside that date's window, and counts toward no slot.
+spec fn names_only_unused_flights(report: Report, season: Season) -> Bool {
+  every slot: Slot {
+    if named_in(report, slot) is some(named) {
+      not is_fair(slot, named.flight, season.series, season.flights, season.rules.windows)
+        and not any other: Slot { flight_in(report, other) == named.flight }
+    }
+  }
+}

@@ -6,9 +6,9 @@ import time { Date }
 import ./excuses { Excuse, Ruling, covers, is_disrupted, is_excused, rulings_on }
 import ./hand_backs { HandBack, Holding, holding_of, is_holding_of }
 import ./matching {
-  Contest, Matching, fits_on_time, fits_own_number, has_plausible_flight, has_real_contests,
-  is_fair, is_open, is_plausible, is_punctual_for, is_vacant, leaves_no_pair, puts_punctual_first,
-  puts_strays_second, would_move,
+  Contest, Matching, OutsideWindow, fits_on_time, fits_own_number, has_plausible_flight,
+  has_real_contests, is_fair, is_nearest_namesake, is_open, is_plausible, is_punctual_for,
+  is_vacant, leaves_no_pair, puts_punctual_first, puts_strays_second, would_move,
 }
 import ./punctuality { History, Timing, is_one_short }
 import ./schedule { Id, Series, Slot, due_minute, minute_of }
@@ -29,6 +29,8 @@ pub data SlotDate {
   rulings: List<Ruling>,
   // If a future date is too late to fly, but may yet be rematched, the series that it's waiting on.
   waits_on: Id?,
+  // If a held date has no flight, the nearest unmatched one with its number.
+  outside_window: OutsideWindow?,
 }
 
 pub data Standing {
@@ -89,6 +91,11 @@ pub fn assess(season: Season) -> Report fails Problem {
 
   // Nor is a stray one that was on time for a vacant date, unless that has another such flight.
   claim if succeeds { credits_stray_flights(result, season) }
+
+  // A date that was flown too early or too late doesn't look unflown, and gains nothing by that.
+  claim if succeeds {
+    names_nearest_flights(result, season) and names_only_unused_flights(result, season)
+  }
 
   season.check()
   holdings = holdings_of(season)
@@ -216,7 +223,16 @@ fn standing_of(
       none
     }
 
-    dates.push(SlotDate { date, outcome, holding: holdings[week], operation, rulings, waits_on })
+    dates.push(SlotDate {
+      date,
+      outcome,
+      holding: holdings[week],
+      operation,
+      rulings,
+      waits_on,
+      outside_window: none,
+    })
+
     if contest is some(open) and may_undo_pattern(open, operation) {
       pattern_waits_on = open.open_slot
     }
