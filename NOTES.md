@@ -15,6 +15,7 @@
 6. A flight that ran on time under its own number, for a date that's still held, never covers another number's slot. It isn't called mistimed either, unless a second such flight has that date.
 7. Making an excuse never costs me a date.
 8. A stray flight that fits a vacant date, and was on time for it, gets such a date, unless each of those has another flight that was on time.
+9. A flight that's named as outside the window counts toward no slot, and naming it changes no outcome, count or verdict.
 
 ## Other rules
 - "Keep" means safe already. A series that still needs flights is "at risk" however well it has flown, so early in a season nearly all are.
@@ -26,6 +27,7 @@
 - The numbers in a series' remarks count dates.
 - A date whose early flight was forfeited is still future while it can be flown on time.
 - A date that can't be flown any more is also future while a slot that it competes with can be, if any flight near it would count. So is a date that's lost to a pattern of wrong times, while an earlier date in that pattern may yet be rematched with a flight that was on time, or lose its flight to a slot that stops being vacant.
+- A date whose flight was forfeited has a flight, so it names none as outside the window.
 - An excuse can cover dates that are still to come, if its disruption is listed as lasting that long. It can also cover a date that was given back late.
 - A series' own route decides whether a disruption affected it.
 - Early and late flights add to the same pattern of wrong times.

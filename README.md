@@ -78,6 +78,8 @@ The records can't always tell which flight was which. A delayed flight under a n
 
 A flight that's still to come can free an earlier one for another slot. A date that could gain from that stays *future*, and names the series that it's waiting on (`waits_on` in JSON).
 
+A held date that has no flight, whatever its outcome, names the nearest unmatched flight with its airline, number and movement, if that ran within 720 minutes of the slot, either way. On a tie it names the earlier, and several dates may name one flight. The date's row shows it, with a remark such as "240 min early, outside the window", and the series' remarks count those dates. In the library's report it's `outside_window`, and in JSON such a date ends with `"outside_window":{"flight":0,"minutes_late":-240}`. The flight stays unmatched, and joins no pattern of wrong times.
+
 A series is **keep** once it has enough, **at risk** while its future dates could still make up the difference, and **lose** when they couldn't.
 
 ## What's proved, and what's only tested
@@ -94,6 +96,7 @@ Proved, of every season:
 - A matched flight is on time, mistimed or persistent just as the rules above say.
 - A flight that was on time under its own number, for a date that's still held, never covers a slot with another number.
 - The unmatched flights are just those that no date has.
+- A held date with no flight names an unmatched one just as described above, and no other date names any. That flight is outside the date's window, and counts toward no slot. The other rules here take no account of it.
 - The verdict follows from the counts, and the flights needed are the fewest that would reach the threshold. No series is kept with nothing used or excused.
 
 Checked on every call, which would stop the program if the matcher broke them, and proved from there to the report:
@@ -103,7 +106,7 @@ Checked on every call, which would stop the program if the matcher broke them, a
 - No held date goes without a flight while one that may use it is left unmatched.
 
 Only tested:
-- That no later flight saves a missed date or a lost series, and that flying as told keeps a series and one flight fewer doesn't. Both are tried on competing series at any time of day. The second is tried on dates that can still be flown, by series with different numbers, under windows of up to six days. NOTES.md has the cases in which it doesn't hold.
+- That no later flight saves a missed date or a lost series, and that flying as told keeps a series and one flight fewer doesn't. Both are tried on competing series at any time of day, and the first also on slots that compete across a week. The second is tried on dates that can still be flown, by series with different numbers, under windows of up to six days. NOTES.md has the cases in which it doesn't hold.
 - That making an excuse never costs a date.
 - That the matching is the best one (against trying every assignment), and doesn't depend on the order of the records.
 - That a timetable that's flown on time is all used on time, whatever its numbers, if its slots are over an hour apart and the windows are the defaults. Beyond the two rules above on flights that were on time, the proofs would let a date have any flight that fits it.

@@ -21,7 +21,8 @@ pub fn overview(report: Report) -> Text {
 pub fn details(standing: Standing, flights: [Flight]) -> Text {
   var rows: List<List<Text>> = [["DATE", "OUTCOME", "FLIGHT", "REMARKS"]]
   for date in standing.dates {
-    flight = date.operation.map(operation => name_of(flights[operation.flight])) else "-"
+    shown = date.operation?.flight else date.outside_window?.flight
+    flight = shown.map(index => name_of(flights[index])) else "-"
     rows.push(["{date.date}", date.outcome.name, flight, remarks_on_date(date).join("; ")])
   }
 
@@ -61,6 +62,9 @@ fn remarks_on(standing: Standing) -> List<Text> {
   if standing.decision.flights_needed is none { remarks.push("too few dates") }
   if standing.is_persistently_mistimed { remarks.push("persistently at the wrong time") }
 
+  outside = standing.dates.count(date => date.outside_window is not none)
+  if outside > 0 { remarks.push("{outside} flown outside the window") }
+
   late = standing.dates.count(date => date.holding == :returned_late)
   if late > 0 { remarks.push("{late} returned late") }
 
@@ -77,6 +81,10 @@ fn name_of(flight: Flight) -> Text { "{flight.airline}{flight.number} {flight.ro
 
 fn remarks_on_date(date: SlotDate) -> List<Text> {
   var remarks = List<Text>()
+  if date.outside_window is some(outside) {
+    remarks.push("{offset_of(outside.minutes_late)}, outside the window")
+  }
+
   if date.holding == :returned_late { remarks.push("returned late") }
   if date.operation is some(operation) { remarks.push(timing_of(operation)) }
   if date.waits_on is some(id) { remarks.push("may be rematched if {id} flies") }
@@ -85,11 +93,14 @@ fn remarks_on_date(date: SlotDate) -> List<Text> {
 }
 
 fn timing_of(operation: Operation) -> Text {
-  late = operation.minutes_late
-  offset = "{late.abs()} min {if late < 0 { "early" } else { "late" }}"
+  offset = offset_of(operation.minutes_late)
   match operation.timing {
     :on_time => "on time"
     :disrupted | :mistimed => offset
     :persistent => "{offset}, persistently at the wrong time"
   }
+}
+
+fn offset_of(minutes_late: Int) -> Text {
+  "{minutes_late.abs()} min {if minutes_late < 0 { "early" } else { "late" }}"
 }

@@ -15,6 +15,19 @@ test "one refused excuse for ten dates isn't called ten excuses" {
   expect remarks_on(assess(given).standings[0]) == ["10 missed with an excuse refused"]
 }
 
+test "a late flight outside the window is remarked on after a pattern, and doesn't join it" {
+  flights = List.filled_by(5, week => flown("1", if week == 2 { "12:00" } else { "09:00" }, week))
+  var given = season_of([weekly("1", "08:00")], flights)
+  given.rules.windows.late_minutes = 180
+  standing = assess(given).standings[0]
+  expect remarks_on(standing) == ["persistently at the wrong time", "1 flown outside the window"]
+  expect standing.dates[2..5].flat_map(remarks_on_date) == [
+    "240 min late, outside the window",
+    "60 min late",
+    "60 min late, persistently at the wrong time",
+  ]
+}
+
 type Week = Int where 0 <= it <= 9
 
 test "the remark counts the missed dates, however their excuses are split up or repeated" (

@@ -46,18 +46,37 @@ spec fn is_logged(alike: Files, flight: Flight, index: Int) -> Bool {
   }
 }
 
-fn FlightLog.new(flights: [Flight]) -> FlightLog {
-  claim every index, flight in flights { is_logged(result.alike, flight, index) }
+spec fn logs_all(alike: Files, flights: [Flight], positions: [Size]) -> Bool {
+  every index in positions {
+    flights.get(index) is some(flight) and is_logged(alike, flight, index)
+  }
+}
 
-  var order = List.filled_by(flights.size, index => index)
-  order.sort_by(index => (minute_of(flights[index].time), flights[index].number[..]))
+// Nothing is filed but the flights at these positions, each under its own time and likenesses.
+spec fn logs_only(alike: Files, flights: [Flight], positions: [Size]) -> Bool {
+  every likeness, entries in alike {
+    every entry in entries {
+      positions.has(entry.flight)
+        and flights.get(entry.flight) is some(flight)
+        and is_like(flight, likeness)
+        and entry.minute == minute_of(flight.time)
+    }
+  }
+}
 
+// Logs the flights at these positions.
+fn FlightLog.new(flights: [Flight], positions: [Size]) -> FlightLog {
+  proved require every index in positions { index < flights.size }
+
+  claim logs_all(result.alike, flights, positions)
+  claim logs_only(result.alike, flights, positions)
+
+  order = positions.sorted_by(index => (minute_of(flights[index].time), flights[index].number[..]))
   var alike = Files()
-  prove every index in order { 0 <= index < flights.size }
-
   for at, index in order {
     invariant every done in 0..at { is_logged(alike, flights[order[done]], order[done]) }
     invariant at == order.size or ends_by(alike, minute_of(flights[order[at]].time))
+    invariant logs_only(alike, flights, positions)
 
     flight = flights[index]
     entry = Logged { minute: minute_of(flight.time), flight: index }
@@ -82,6 +101,13 @@ fn file(edit alike: Files, take likeness: Likeness, entry: Logged) {
   claim is_filed(alike, old likeness, entry.minute, entry.flight)
   claim every other, entries in old alike {
     every earlier in entries { is_filed(alike, other, earlier.minute, earlier.flight) }
+  }
+
+  claim every other, entries in alike {
+    every filed in entries {
+      (other == old likeness and filed == entry)
+        or is_filed(old alike, other, filed.minute, filed.flight)
+    }
   }
 
   alike.get_or_insert(likeness, []).push(entry)

@@ -364,7 +364,7 @@ fn find_candidates(
   claim every candidate in result { is_described(candidate, series, flights, windows) }
   claim every slot in held { has_all_for(result, slot, series, flights, windows) }
 
-  log = FlightLog.new(flights)
+  log = FlightLog.new(flights, List.filled_by(flights.size, index => index))
   var candidates = List<Candidate>()
   slots = held.sorted_by(slot => (series[slot.series].id[..], slot.week))
   for at, slot in slots {

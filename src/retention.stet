@@ -102,21 +102,25 @@ pub fn assess(season: Season) -> Report fails Problem {
   held = held_slots(holdings)
   matches = matching.find(season.series, held, season.flights, season.rules.windows, season.as_of)
 
-  claimed_for = season.excuses.group_by(excuse => excuse.series)
-  var standings = List<Standing>()
-  for index, series in season.series {
-    claimed = claimed_for.get(series.id) else []
-    standings.push(standing_of(season, index, holdings[index], claimed, matches))
-  }
-
   var unmatched = List<Size>()
   for flight in 0..season.flights.size {
     if not matches.slot_of.has(flight) { unmatched.push(flight) }
   }
 
+  unflown = held.filter(slot => not matches.flight_of.has(slot))
+  named = matching.name_unmatched(season.series, unflown, season.flights, unmatched)
+
+  claimed_for = season.excuses.group_by(excuse => excuse.series)
+  var standings = List<Standing>()
+  for index, series in season.series {
+    claimed = claimed_for.get(series.id) else []
+    standings.push(standing_of(season, index, holdings[index], claimed, matches, named))
+  }
+
   report = Report { standings, unmatched }
-  proof report_shows_matching(report, holdings, held, matches)
+  proof report_shows_matching(report, holdings, held, matches, named)
   proof report_keeps_promises(report, season, held, matches)
+  proof report_names_flights(report, season, held, matches, named)
   report
 }
 
@@ -160,6 +164,7 @@ fn standing_of(
   holdings: [Holding],
   claimed: [Excuse],
   matches: Matching,
+  named: Map<Slot, OutsideWindow>,
 ) -> Standing {
   proved require every slot, flight in matches.flight_of {
     is_fair(slot, flight, season.series, season.flights, season.rules.windows)
@@ -180,7 +185,7 @@ fn standing_of(
     == season.excuses.filter(excuse => excuse.series == season.series[index].id)
 
   claim is_sound(result, season.series[index], season)
-  claim follows(result.dates, index, holdings, matches)
+  claim follows(result.dates, index, holdings, matches, named)
 
   series = season.series[index]
   rules = season.rules
@@ -194,6 +199,10 @@ fn standing_of(
 
     invariant every at, done in dates {
       has_right_future(done, series, at, mistimings(dates[..at]), season)
+    }
+
+    invariant every at, done in dates {
+      is_justified(done, series, at, season) and has_right_outcome(done, series, season)
     }
 
     invariant if pattern_waits_on is some(open_slot) {
@@ -230,7 +239,7 @@ fn standing_of(
       operation,
       rulings,
       waits_on,
-      outside_window: none,
+      outside_window: named.get(slot),
     })
 
     if contest is some(open) and may_undo_pattern(open, operation) {

@@ -212,3 +212,19 @@ test "a series that's always outside its window is lost, and isn't called mistim
   expect summary(always_at("04:00")) == "mmmmmmmmmm: lose, needs 8"
   expect not assess(always_at("04:00")).standings[0].is_persistently_mistimed
 }
+
+test "several dates may name one flight, on any route, but not a landing or another airline's" {
+  series = [weekly("1", "12:00"), schedule.Series { ..weekly("1", "20:00"), id: "evening" }]
+  flights = [
+    flown("1", "08:00", route: "BOS"),
+    schedule.Flight { ..flown("1", "08:30"), movement: :landing },
+    schedule.Flight { ..flown("1", "08:30"), airline: "AA" },
+  ]
+
+  report = assess(season_of(series, flights))
+  expect report.standings.map(standing => standing.dates[0].outside_window) == [
+    OutsideWindow { flight: 0, minutes_late: -240 },
+    OutsideWindow { flight: 0, minutes_late: -720 },
+  ]
+  expect report.unmatched == [0, 1, 2]
+}

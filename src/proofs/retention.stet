@@ -1,12 +1,19 @@
 // Carries what's proved of the matching over to the report.
 part of retention
 
-// Each date has its own holding, and the flight that was matched to it.
-spec fn follows(dates: [SlotDate], series: Size, holdings: [Holding], matches: Matching) -> Bool {
+// Each date has its own holding, and the flight that was matched to it or that it names.
+spec fn follows(
+  dates: [SlotDate],
+  series: Size,
+  holdings: [Holding],
+  matches: Matching,
+  named: Map<Slot, OutsideWindow>,
+) -> Bool {
   dates.size == holdings.size and every week, date in dates {
     date.holding == holdings[week]
       and week < 1 << 48
       and date.operation?.flight == matches.flight_of.get(Slot { series, week })
+      and date.outside_window == named.get(Slot { series, week })
   }
 }
 
@@ -27,10 +34,11 @@ proof fn report_shows_matching(
   holdings: [List<Holding>],
   held: [Slot],
   matches: Matching,
+  named: Map<Slot, OutsideWindow>,
 ) {
   require report.standings.size == holdings.size, holdings.size <= 1 << 48
   require every index, standing in report.standings {
-    follows(standing.dates, index, holdings[index], matches)
+    follows(standing.dates, index, holdings[index], matches, named)
   }
 
   require every slot: Slot {
@@ -38,8 +46,10 @@ proof fn report_shows_matching(
   }
 
   require every slot, _ in matches.flight_of { held.has(slot) }
+  require every slot, _ in named { held.has(slot) }
 
   claim shows(report, held, matches)
+  claim every slot: Slot { named_in(report, slot) == named.get(slot) }
   claim every series, standing in report.standings {
     every week, date in standing.dates {
       if date.operation is some(operation) {
@@ -71,4 +81,31 @@ proof fn report_keeps_promises(report: Report, season: Season, held: [Slot], mat
   claim moves_no_punctual_flight(report, season)
   claim credits_punctual_flights(report, season)
   claim credits_stray_flights(report, season)
+}
+
+proof fn report_names_flights(
+  report: Report,
+  season: Season,
+  held: [Slot],
+  matches: Matching,
+  named: Map<Slot, OutsideWindow>,
+) {
+  require shows(report, held, matches)
+  require every slot: Slot { named_in(report, slot) == named.get(slot) }
+  require lists_unmatched(report, season), wastes_no_flight(report, season)
+  require every slot, _ in named { held.has(slot) and not matches.flight_of.has(slot) }
+  require every slot in held {
+    matches.flight_of.has(slot)
+      or (season.series.get(slot.series) is some(series)
+        and is_nearest_namesake(
+          named.get(slot),
+          series,
+          slot.week,
+          season.flights,
+          report.unmatched,
+        ))
+  }
+
+  claim names_nearest_flights(report, season)
+  claim names_only_unused_flights(report, season)
 }
