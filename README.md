@@ -111,4 +111,4 @@ Only tested:
 - That the matching is the best one (against trying every assignment), and doesn't depend on the order of the records.
 - That a timetable that's flown on time is all used on time, whatever its numbers, if its slots are over an hour apart and the windows are the defaults. Beyond the two rules above on flights that were on time, the proofs would let a date have any flight that fits it.
 - The rules' defaults, which reason is given for refusing an excuse or a season, the checks on a single record, and all of the command's reading and printing.
-- Size: a summer of 10,000 series and 280,000 flights takes about a second and 170 MB.
+- Size: a summer of 10,000 series and 280,000 flights takes about a second and 180 MB.

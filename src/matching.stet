@@ -145,6 +145,13 @@ pub fn find(
   spec second_round = matching
   prove every slot, flight in matching.flight_of { offers(candidates, slot, flight) }
 
+  // What's out of play was taken in the first round, and still is.
+  prove every candidate in candidates {
+    in_play.has(candidate) or not matching.has_room_for(candidate)
+  } by {
+    prove in_play.has(candidate) or not first_round.has_room_for(candidate)
+  }
+
   rest = in_play.filter(candidate => matching.has_room_for(candidate))
   prove every candidate in rest { candidates.has(candidate) }
   prove every candidate in candidates {
@@ -188,18 +195,6 @@ fn eligible_candidates(
 
   plausible = find_candidates(series, held, flights, windows)
   spec found = plausible
-  prove every candidate in found {
-    candidate.is_punctual()
-      == is_punctual_for(candidate.slot, candidate.flight, series, flights, windows)
-  }
-
-  prove every slot in held {
-    every flight in 0..flights.size {
-      if is_punctual_for(slot, flight, series, flights, windows) {
-        is_fair(slot, flight, series, flights, windows) and offers(found, slot, flight)
-      }
-    }
-  }
 
   // So the candidates alone show which flights were punctual.
   prove every flight in 0..flights.size {

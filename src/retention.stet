@@ -89,7 +89,8 @@ pub fn assess(season: Season) -> Report fails Problem {
     moves_no_punctual_flight(result, season) and credits_punctual_flights(result, season)
   }
 
-  // Nor is a stray one that was on time for a vacant date, unless that has another such flight.
+  // A stray flight that was on time for a vacant date isn't taken for another date's late one,
+  // while that date goes without a flight on time.
   claim if succeeds { credits_stray_flights(result, season) }
 
   // A date that was flown too early or too late doesn't look unflown, and gains nothing by that.
