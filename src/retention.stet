@@ -89,8 +89,8 @@ pub fn assess(season: Season) -> Report fails Problem {
     moves_no_punctual_flight(result, season) and credits_punctual_flights(result, season)
   }
 
-  // A stray flight that was on time for a vacant date isn't taken for another date's late one,
-  // while that date goes without a flight on time.
+  // A stray flight that was on time for a vacant date gets such a date, unless each of those has
+  // another flight that was on time.
   claim if succeeds { credits_stray_flights(result, season) }
 
   // A date that was flown too early or too late doesn't look unflown, and gains nothing by that.
