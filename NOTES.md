@@ -1,7 +1,7 @@
 # Notes
 
 ## Open questions for the owner
-- **Does rule 4's second exception cover a used date that loses its flight altogether?** It's taken to. That follows from the round for strays: a later flight can end a slot's vacancy, and that slot then competes for the other flights. Say BA8 at 08:55 has BA1's 07:00, and BA9 at 10:30 has BA2's vacant 10:00. When BA2's other slot flies at 20:00, the 10:00 takes BA8, BA9 goes to an unflown 11:05, and BA1's date is missed. It can only happen while the vacant slot's window is open.
+None.
 
 ## Rules that must always hold
 1. One takeoff or landing counts toward at most one slot.
@@ -9,13 +9,16 @@
 3. An excuse covers only the dates and routes that its disruption affected.
 4. If I fly as many more flights as I'm told, I keep my series, and one fewer wouldn't do, except in the three cases below. I'm never told that I've lost a series that I could still save by flying, and that has no exception.
    - The count can include a past date that's only waiting to be rematched. The report marks it, and it may still end up missed. The wait is usually hours, but on a route whose slots compete round the clock it can last the season.
-   - A used date can be forfeited after all, if a later flight rematches it with a mistimed one (or with none, as asked above), so even "keep" can become "lose". A series' own punctual flights can only do that if its dates compete with each other, as under a week-long window.
+   - A used date can be forfeited after all, if a later flight rematches it with a mistimed one, or with none while a vacant slot's window is open, so even "keep" can become "lose". A series' own punctual flights can only do that if its dates compete with each other, as under a week-long window.
    - A delayed flight can go to a nearer slot with the same number, if that one isn't flown.
-5. Nobody keeps a series without using it: not by handing it all back, nor on another airline's flights. Only an accepted excuse stands in for a flight.
+5. Nobody keeps a series without using it: not by handing it all back, nor on another airline's flights. Every holder's flights count toward it, each on its own dates. Only an accepted excuse stands in for a flight.
 6. A flight that ran on time under its own number, for a date that's still held, never covers another number's slot. It isn't called mistimed either, unless a second such flight has that date.
 7. Making an excuse never costs me a date.
 8. A stray flight that fits a vacant date, and was on time for it, gets such a date, unless each of those has another flight that was on time.
 9. A flight that's named as outside the window counts toward no slot, and naming it changes no outcome, count or verdict.
+10. No change rewrites the past. A date's terms come only from its series and the changes that were made before its day.
+11. A date is only used by a flight of the airline that holds that date, and only excused by a disruption that affected that date's route and airline.
+12. A change never adds or removes a date, or undoes a hand-back.
 
 ## Other rules
 - "Keep" means safe already. A series that still needs flights is "at risk" however well it has flown, so early in a season nearly all are.
@@ -29,8 +32,9 @@
 - A date that can't be flown any more is also future while a slot that it competes with can be, if any flight near it would count. So is a date that's lost to a pattern of wrong times, while an earlier date in that pattern may yet be rematched with a flight that was on time, or lose its flight to a slot that stops being vacant.
 - A date whose flight was forfeited has a flight, so it names none as outside the window.
 - An excuse can cover dates that are still to come, if its disruption is listed as lasting that long. It can also cover a date that was given back late.
-- A series' own route decides whether a disruption affected it.
+- A date's own route and airline decide whether a disruption affected it, whatever was flown.
 - Early and late flights add to the same pattern of wrong times.
+- A pattern of wrong times is an airline's own, within a series. A new holder starts clean, one that gets the slot back resumes its own record, and no other change clears it.
 - No flight can use a date that was given back, early or late. A hand-back only affects the dates after the day that it was made.
 - A flight under the number of a date that was given back may use another slot, as a renumbered flight, even if it left at the old time.
 - A date isn't vacant even if the flight that fits it under its number goes to another slot. A flight isn't stray even if the date that it fits under its number has another flight.
@@ -38,6 +42,9 @@
 - A flight's time is compared with its slot's in whole minutes, with the seconds dropped. A window can be at most a week.
 - If two flights are both on time under one slot's number, the spare one can only be the early or delayed flight of another slot with that number.
 - Leading zeros don't change a flight number.
+- Each of a date's terms (airline, number, route and time) comes from the latest-made change that applies and gives it, or else from the series. Between changes made on one day, the later listed wins. Every rule uses the date's own terms.
+- A change that was made too late for all of its dates is accepted, and changes nothing.
+- The seconds of a slot's time are dropped, so they don't make a date's terms differ, and aren't printed.
 - If two series have equal claim to a flight, their ids settle it.
-- The whole season is refused, and the first mistake named, for an unknown field, a repeated id, a record dated after `as_of`, or a hand-back or excuse that names nothing listed or includes no date of its series.
+- The whole season is refused, and the first mistake named, for an unknown field, a repeated id, a record dated after `as_of`, a hand-back, excuse or change that names nothing listed or includes no date of its series, or a change that gives no term.
 - It's also refused if two flights in the same or neighboring minutes have the same aircraft, or the same airline, number and movement. Records that are further apart are taken to be different flights, even with the same aircraft, and so are codeshares that are logged with no aircraft.

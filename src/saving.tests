@@ -179,7 +179,7 @@ test "a date waits if a mistimed flight before it could go to a slot that stops 
   expect summary(Season { ..given, as_of: flown("2", "14:01", 4).time }) == "uumum: lose, needs 1"
 }
 
-// This is the open question in NOTES.md.
+// This is the second exception to rule 4, in NOTES.md.
 test "a used date can lose its flight to a slot that stops being vacant" {
   series = [
     weekly("1", "07:00", weeks: 1),
