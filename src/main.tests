@@ -309,6 +309,23 @@ test "a mistake in the season is named, and nothing is decided" with scenarios {
   })
 }
 
+table BadChange | fields: Str                                | message: Str {
+  no_term       | `"from": "2027-05-03", "to": "2027-05-10"` | "\"changes[1]\": must give an `airline`, a `number`, a `route` or a `time`"
+  backward      | `"from": "2027-05-03", "to": "2027-05-02", "route": "BOS"` | "\"changes[1]\": `to` can't be before `from`"
+  after_the_end | `"from": "2027-06-07", "time": "09:00"`    | "changes[1] includes no date of its series"
+}
+
+test "so is a mistake in a change" with scenarios {
+  mistake = each(BadChange.all)
+  start = `{"series": "morning", "made_on": "2027-04-10", `
+  listed = start + `"from": "2027-04-26", "time": "09:00"}, ` + start + mistake.fields + "}"
+  input = season_json.replace(`"excuses"`, "\"changes\": [{listed}], \"excuses\"")
+  with_tool(() => {
+    expect run_command("", input: input)
+      == CommandResult { exit_code: 1, stderr: "slots: {mistake.message}\n" }
+  })
+}
+
 test "a missing file exits with 2" with scenarios {
   with_tool(() => {
     expect run_command("x")

@@ -1,5 +1,6 @@
 // Values for tests to start from. The season begins on Monday 5 April 2027.
 import time { Date, TimeOfDay }
+import ./changes { Change }
 import ./excuses { Disruption, Excuse }
 import ./hand_backs { HandBack }
 import ./retention { assess }
@@ -13,7 +14,7 @@ pub fn day(days: Int) -> Date {
 
 pub fn monday(week: Int) -> Date { day(7 * week) }
 
-fn clock(text: Str) -> TimeOfDay { TimeOfDay.parse(text) else panic("tests give real times") }
+pub fn clock(text: Str) -> TimeOfDay { TimeOfDay.parse(text) else panic("tests give real times") }
 
 // BA's takeoffs on Mondays. The series' id is its flight number, such as BA1.
 pub fn weekly(number: Code, at: Str, weeks: Int = 10, route: Code = "JFK") -> Series {
@@ -41,6 +42,18 @@ pub fn delayed(flight: Flight, delay: Duration) -> Flight {
 // Gives back these weeks of BA1.
 pub fn hand_back(first_week: Int, last_week: Int, made_on: Date) -> HandBack {
   HandBack { series: "BA1", from: monday(first_week), to: monday(last_week), made_on }
+}
+
+// Changes BA1 for good from this week. It was made the day before the season began.
+pub fn change(
+  week: Int,
+  airline: Code? = none,
+  number: Code? = none,
+  route: Code? = none,
+  at: Str? = none,
+) -> Change {
+  time = at.map(clock)
+  Change { series: "BA1", from: monday(week), made_on: day(-1), airline, number, route, time }
 }
 
 // Weather that affects the whole airport, from one Monday to another.

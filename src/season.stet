@@ -1,6 +1,7 @@
 // All that the coordinator supplies, and the checks that it makes sense.
 import json { Json }
 import time { Date }
+import ./changes { Change }
 import ./excuses { Disruption, Excuse, Policy }
 import ./hand_backs { HandBack }
 import ./matching { Windows }
@@ -24,6 +25,7 @@ pub data Season {
   hand_backs: List<HandBack> = [],
   disruptions: List<Disruption> = [],
   excuses: List<Excuse> = [],
+  changes: List<Change> = [],
 }
 
 Rules is Json
@@ -82,7 +84,8 @@ pub spec fn is_consistent(season: Season) -> Bool {
     and season.series.all_distinct(series => series.id)
     and season.disruptions.all_distinct(disruption => disruption.id)
     and (every given in season.hand_backs { is_valid_hand_back(season, given) })
-    and every excuse in season.excuses { is_valid_excuse(season, excuse) }
+    and (every excuse in season.excuses { is_valid_excuse(season, excuse) })
+    and every change in season.changes { is_valid_change(season, change) }
 }
 
 spec fn is_valid_hand_back(season: Season, given: HandBack) -> Bool {
@@ -94,6 +97,12 @@ spec fn is_valid_excuse(season: Season, excuse: Excuse) -> Bool {
   names_a_date(season, excuse.series, excuse.from, excuse.to)
     and excuse.made_on <= time.date(season.as_of)
     and any disruption in season.disruptions { disruption.id == excuse.disruption }
+}
+
+spec fn is_valid_change(season: Season, change: Change) -> Bool {
+  change.made_on <= time.date(season.as_of) and any series in season.series {
+    series.id == change.series and series.has_date_within(change.from, change.to else series.last)
+  }
 }
 
 spec fn names_a_date(season: Season, id: Id, from: Date, to: Date) -> Bool {
@@ -125,6 +134,14 @@ pub fn Season.check(self) fails Problem {
     if not disruption_at.has(excuse.disruption) {
       fail :unknown_disruption(record, excuse.disruption)
     }
+  }
+
+  for index, change in @changes {
+    invariant every done in 0..index { is_valid_change(self, @changes[done]) }
+
+    record = Record { list: "changes", index }
+    at = series_at.get(change.series) else fail :unknown_series(record, change.series)
+    @check_dates(record, @series[at], change.from, change.to else @series[at].last, change.made_on)
   }
 }
 

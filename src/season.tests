@@ -1,4 +1,6 @@
-import ./samples { day, delayed, excuse, storm, flown, hand_back, monday, season_of, weekly }
+import ./samples {
+  change, day, delayed, excuse, storm, flown, hand_back, monday, season_of, weekly,
+}
 
 test "each problem names its records" {
   record = Record { list: "excuses", index: 2 }
@@ -111,4 +113,22 @@ test "an excuse has to as well, and to name just one listed disruption" {
     Record { list: "disruptions", index: 1 },
     "storm",
   )
+}
+
+test "a change has to name dates of a listed series, and have been made already" {
+  valid = change(9, at: "09:00")
+  given = season_of([weekly("1", "08:00")], [])
+  record = Record { list: "changes", index: 1 }
+  Season { ..given, changes: [valid, Change { ..valid, made_on: monday(52) }] }.check()
+  expect Season {
+    ..given,
+    changes: [valid, Change { ..valid, series: "BA2" }],
+  }.check() fails :unknown_series(record, "BA2")
+
+  dateless = each(Change { ..valid, from: day(64) }, Change { ..valid, from: day(1), to: day(6) })
+  expect Season { ..given, changes: [valid, dateless] }.check() fails :no_dates(record)
+  expect Season {
+    ..given,
+    changes: [valid, Change { ..valid, made_on: day(365) }],
+  }.check() fails :after_as_of(record)
 }
