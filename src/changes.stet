@@ -1,7 +1,7 @@
 // Changes to a series in mid-season. A date's airline, number, route and time are its terms.
 import json { Json }
 import time { Date, TimeOfDay }
-import ./schedule { Code, Id }
+import ./schedule { Code, Id, Series }
 
 // Gives new terms to a series' dates from `from` to `to`, including both.
 pub data Change {
@@ -19,3 +19,72 @@ pub data Change {
     "must give an `airline`, a `number`, a `route` or a `time`"
 
 Change is Json
+
+// Whether `on_date` is the series with the terms that these changes give this date.
+pub spec fn is_as_changed(on_date: Series, series: Series, date: Date, changes: [Change]) -> Bool {
+  on_date.id == series.id
+    and on_date.movement == series.movement
+    and on_date.first == series.first
+    and on_date.last == series.last
+    and is_latest(on_date.airline, series.airline, date, changes, change => change.airline)
+    and is_latest(on_date.number, series.number, date, changes, change => change.number)
+    and is_latest(on_date.route, series.route, date, changes, change => change.route)
+    and is_latest(on_date.time, series.time, date, changes, change => change.time)
+}
+
+// The value comes from the latest-made change that applies and gives this term, and from the later
+// listed on a tie. If there's no such change, it's the series' own.
+spec fn is_latest<T: Exact>(
+  value: T,
+  own: T,
+  date: Date,
+  changes: [Change],
+  term: fn(Change) -> T?,
+) -> Bool {
+  (value == own
+      and not any change in changes { is_in_force(change, date) and term(change) is not none })
+    or any at, change in changes {
+      is_in_force(change, date) and term(change) == value and every other_at, other in changes {
+        if is_in_force(other, date) and term(other) is not none {
+          other.made_on < change.made_on or (other.made_on == change.made_on and other_at <= at)
+        }
+      }
+    }
+}
+
+pub spec fn is_in_force(change: Change, date: Date) -> Bool {
+  change.from <= date
+    and (if change.to is some(to) { date <= to } else { true })
+    and change.made_on < date
+}
+
+// A date can only be changed before it comes, so a mistimed flight can't be put right afterward.
+fn Change.applies_to(self, date: Date) -> Bool {
+  @from <= date <= (@to else date) and @made_on < date
+}
+
+// The series as it stands on this date, given its changes.
+pub fn as_changed(series: Series, date: Date, changes: [Change]) -> Series {
+  claim is_as_changed(result, series, date, changes)
+
+  Series {
+    ..series,
+    airline: latest(changes, date, change => change.airline) else series.airline,
+    number: latest(changes, date, change => change.number) else series.number,
+    route: latest(changes, date, change => change.route) else series.route,
+    time: latest(changes, date, change => change.time) else series.time,
+  }
+}
+
+// This term, from the latest-made change that gives it to the date. On a tie, the later listed
+// wins.
+fn latest<T>(changes: [Change], date: Date, term: fn(Change) -> T?) -> T? {
+  var winner: Size? = none
+  for at, change in changes {
+    if not change.applies_to(date) or term(change) is none { continue }
+    if winner is some(earlier) and changes[earlier].made_on > change.made_on { continue }
+    winner = at
+  }
+
+  term(changes[try winner])
+}

@@ -1,0 +1,45 @@
+// Each series as it stands on each of its dates, once the changes are applied.
+import ./changes { Change, as_changed, is_as_changed }
+import ./schedule { Series, Slot }
+
+// Most dates have their series' own terms, so it only keeps the others.
+pub type Timetable { listed: [Series], changed: Map<Slot, Series> }
+
+// Whether every date has the terms that these changes, which may be of any series, give it.
+pub spec fn is_timetable_of(timetable: Timetable, listed: [Series], changes: [Change]) -> Bool {
+  every index, series in listed {
+    own = changes.filter(change => change.series == series.id)
+    every week in 0..series.weeks() {
+      timetable.get(Slot { series: index, week }) is some(on_date)
+        and is_as_changed(on_date, series, series.date(week), own)
+    }
+  }
+}
+
+pub fn Timetable.new(listed: [Series], changes: [Change]) -> Timetable {
+  from listed
+  claim is_timetable_of(result, listed, changes)
+
+  by_series = changes.group_by(change => change.series)
+  var changed = Map<Slot, Series>()
+  for index, series in listed {
+    own = by_series.get(series.id) else continue
+    for week in 0..series.weeks() {
+      on_date = as_changed(series, series.date(week), own)
+      if on_date != series { changed[Slot { series: index, week }] = on_date }
+    }
+  }
+
+  Timetable { listed, changed }
+}
+
+// The slot's series, with the slot's own terms.
+pub fn Timetable.get(self, slot: Slot) -> read Series? {
+  @changed.get(slot) else @listed.get(slot.series)
+}
+
+pub fn Timetable.on(self, slot: Slot) -> read Series {
+  @get(slot) else panic("a slot's series is listed")
+}
+
+pub fn Timetable.due(self, slot: Slot) -> Int { @on(slot).due(slot.week) }
