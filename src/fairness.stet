@@ -1,4 +1,5 @@
-// The terms of what the matcher promises. Only claims use them.
+// The terms of what the matcher promises. Only claims use them. Where one takes a series and a
+// week, it's the series as it stands on that date.
 part of matching
 
 // The flight is the series' airline's, in its direction and in its window. It has the series'
@@ -15,13 +16,13 @@ pub spec fn is_plausible(flight: Flight, series: Series, week: Size, windows: Wi
 pub spec fn is_fair(
   slot: Slot,
   flight: Size,
-  series: [Series],
+  timetable: Timetable,
   flights: [Flight],
   windows: Windows,
 ) -> Bool {
-  slot.series < series.size
+  timetable.get(slot) is some(holder)
     and flight < flights.size
-    and is_plausible(flights[flight], series[slot.series], slot.week, windows)
+    and is_plausible(flights[flight], holder, slot.week, windows)
 }
 
 // The flight ran on time for this week's slot, under the series' own number.
@@ -35,11 +36,11 @@ pub spec fn is_punctual(flight: Flight, series: Series, week: Size, windows: Win
 pub spec fn is_punctual_for(
   slot: Slot,
   flight: Int,
-  series: [Series],
+  timetable: Timetable,
   flights: [Flight],
   windows: Windows,
 ) -> Bool {
-  series.get(slot.series) is some(holder)
+  timetable.get(slot) is some(holder)
     and flights.get(flight) is some(flown)
     and is_punctual(flown, holder, slot.week, windows)
 }
@@ -48,15 +49,15 @@ pub spec fn is_punctual_for(
 pub spec fn would_move(
   slot: Slot,
   flight: Int,
-  series: [Series],
+  timetable: Timetable,
   held: [Slot],
   flights: [Flight],
   windows: Windows,
 ) -> Bool {
-  series.get(slot.series) is some(holder)
+  timetable.get(slot) is some(holder)
     and flights.get(flight) is some(flown)
     and not flown.has_number_of(holder)
-    and any own in held { is_punctual_for(own, flight, series, flights, windows) }
+    and any own in held { is_punctual_for(own, flight, timetable, flights, windows) }
 }
 
 // The flight has a slot that it was punctual for, or else the slot has a punctual flight.
@@ -64,27 +65,27 @@ pub spec fn is_punctually_matched(
   matching: Matching,
   slot: Slot,
   flight: Size,
-  series: [Series],
+  timetable: Timetable,
   flights: [Flight],
   windows: Windows,
 ) -> Bool {
   (matching.slot_of.get(flight) is some(given)
-      and is_punctual_for(given, flight, series, flights, windows))
+      and is_punctual_for(given, flight, timetable, flights, windows))
     or (matching.flight_of.get(slot) is some(other)
-      and is_punctual_for(slot, other, series, flights, windows))
+      and is_punctual_for(slot, other, timetable, flights, windows))
 }
 
 pub spec fn puts_punctual_first(
   matching: Matching,
-  series: [Series],
+  timetable: Timetable,
   held: [Slot],
   flights: [Flight],
   windows: Windows,
 ) -> Bool {
   every slot in held {
     every flight in 0..flights.size {
-      if is_punctual_for(slot, flight, series, flights, windows) {
-        is_punctually_matched(matching, slot, flight, series, flights, windows)
+      if is_punctual_for(slot, flight, timetable, flights, windows) {
+        is_punctually_matched(matching, slot, flight, timetable, flights, windows)
       }
     }
   }
@@ -93,29 +94,36 @@ pub spec fn puts_punctual_first(
 pub spec fn fits_own_number(
   slot: Slot,
   flight: Size,
-  series: [Series],
+  timetable: Timetable,
   flights: [Flight],
   windows: Windows,
 ) -> Bool {
-  is_fair(slot, flight, series, flights, windows)
-    and flights[flight].has_number_of(series[slot.series])
+  is_fair(slot, flight, timetable, flights, windows)
+    and timetable.get(slot) is some(holder)
+    and flights[flight].has_number_of(holder)
 }
 
 // No flight fits the slot under the series' own number.
-pub spec fn is_vacant(slot: Slot, series: [Series], flights: [Flight], windows: Windows) -> Bool {
-  not any flight in 0..flights.size { fits_own_number(slot, flight, series, flights, windows) }
+pub spec fn is_vacant(
+  slot: Slot,
+  timetable: Timetable,
+  flights: [Flight],
+  windows: Windows,
+) -> Bool {
+  not any flight in 0..flights.size { fits_own_number(slot, flight, timetable, flights, windows) }
 }
 
 // The flight fits the slot, and was on time for it, under whatever number.
 pub spec fn fits_on_time(
   slot: Slot,
   flight: Size,
-  series: [Series],
+  timetable: Timetable,
   flights: [Flight],
   windows: Windows,
 ) -> Bool {
-  is_fair(slot, flight, series, flights, windows)
-    and (minute_of(flights[flight].time) - due_minute(series[slot.series], slot.week)).abs()
+  is_fair(slot, flight, timetable, flights, windows)
+    and timetable.get(slot) is some(holder)
+    and (minute_of(flights[flight].time) - due_minute(holder, slot.week)).abs()
       <= windows.on_time_minutes
 }
 
@@ -123,31 +131,31 @@ pub spec fn fits_on_time(
 pub spec fn is_stray_for(
   slot: Slot,
   flight: Size,
-  series: [Series],
+  timetable: Timetable,
   held: [Slot],
   flights: [Flight],
   windows: Windows,
 ) -> Bool {
   held.has(slot)
-    and is_vacant(slot, series, flights, windows)
-    and fits_on_time(slot, flight, series, flights, windows)
-    and not any own in held { fits_own_number(own, flight, series, flights, windows) }
+    and is_vacant(slot, timetable, flights, windows)
+    and fits_on_time(slot, flight, timetable, flights, windows)
+    and not any own in held { fits_own_number(own, flight, timetable, flights, windows) }
 }
 
 pub spec fn puts_strays_second(
   matching: Matching,
-  series: [Series],
+  timetable: Timetable,
   held: [Slot],
   flights: [Flight],
   windows: Windows,
 ) -> Bool {
   every slot in held {
     every flight in 0..flights.size {
-      if is_stray_for(slot, flight, series, held, flights, windows) {
+      if is_stray_for(slot, flight, timetable, held, flights, windows) {
         (matching.slot_of.get(flight) is some(given)
-            and is_stray_for(given, flight, series, held, flights, windows))
+            and is_stray_for(given, flight, timetable, held, flights, windows))
           or (matching.flight_of.get(slot) is some(other)
-            and is_stray_for(slot, other, series, held, flights, windows))
+            and is_stray_for(slot, other, timetable, held, flights, windows))
       }
     }
   }
@@ -155,17 +163,17 @@ pub spec fn puts_strays_second(
 
 pub spec fn leaves_no_pair(
   matching: Matching,
-  series: [Series],
+  timetable: Timetable,
   held: [Slot],
   flights: [Flight],
   windows: Windows,
 ) -> Bool {
   every slot in held {
     every flight in 0..flights.size {
-      if is_fair(slot, flight, series, flights, windows) {
+      if is_fair(slot, flight, timetable, flights, windows) {
         matching.flight_of.has(slot)
           or matching.slot_of.has(flight)
-          or would_move(slot, flight, series, held, flights, windows)
+          or would_move(slot, flight, timetable, held, flights, windows)
       }
     }
   }
@@ -195,15 +203,15 @@ pub spec fn is_open(
 // A slot only waits if there's a flight that it could be given, and only on an open slot.
 pub spec fn has_real_contests(
   matching: Matching,
-  series: [Series],
+  timetable: Timetable,
   flights: [Flight],
   windows: Windows,
   as_of: Moment,
 ) -> Bool {
   every slot, contest in matching.contests {
-    series.get(slot.series) is some(holder)
+    timetable.get(slot) is some(holder)
       and has_plausible_flight(holder, slot.week, flights, windows)
-      and series.get(contest.open_slot.series) is some(rival)
+      and timetable.get(contest.open_slot) is some(rival)
       and is_open(rival, contest.open_slot.week, flights, windows, as_of)
   }
 }

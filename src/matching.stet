@@ -4,6 +4,7 @@ part fairness, flight_log, outside_window, proofs/matching
 import graph
 import json { Json }
 import ./schedule { Flight, Movement, Series, Slot, due_minute, minute_of, plain_number }
+import ./timetable { Timetable }
 
 // A week later, the series' next slot is due.
 const week_minutes = 7 * 24 * 60
@@ -80,7 +81,7 @@ fn Candidate.is_punctual(self) -> Bool { @has_own_number and @is_on_time }
 // vacant slots, and both stay put. Otherwise one extra flight in the evening could shift a whole
 // day's shuttles along, to fill a gap in the morning.
 pub fn find(
-  series: [Series],
+  timetable: Timetable,
   held: [Slot],
   flights: [Flight],
   windows: Windows,
@@ -88,44 +89,44 @@ pub fn find(
 ) -> Matching {
   // Nobody is credited with another airline's flight, or with an unrelated one of their own.
   claim every slot, flight in result.flight_of {
-    held.has(slot) and is_fair(slot, flight, series, flights, windows)
+    held.has(slot) and is_fair(slot, flight, timetable, flights, windows)
   }
 
   // A punctual flight never covers a slot with another number. It has a slot that it was punctual
   // for, unless each of those has a punctual flight already.
   claim every slot, flight in result.flight_of {
-    not would_move(slot, flight, series, held, flights, windows)
+    not would_move(slot, flight, timetable, held, flights, windows)
   }
 
-  claim puts_punctual_first(result, series, held, flights, windows)
+  claim puts_punctual_first(result, timetable, held, flights, windows)
 
   // A stray flight has a vacant slot that it was on time for, unless each of those has such a
   // flight.
-  claim puts_strays_second(result, series, held, flights, windows)
+  claim puts_strays_second(result, timetable, held, flights, windows)
 
   // No slot goes without a flight while one that could use it is left over.
-  claim leaves_no_pair(result, series, held, flights, windows)
+  claim leaves_no_pair(result, timetable, held, flights, windows)
 
   // Nothing waits on a slot that can't be flown any more.
-  claim has_real_contests(result, series, flights, windows, as_of)
+  claim has_real_contests(result, timetable, flights, windows, as_of)
   claim every _, contest in result.contests { held.has(contest.open_slot) }
 
-  candidates = eligible_candidates(series, held, flights, windows)
+  candidates = eligible_candidates(timetable, held, flights, windows)
   punctual = candidates.filter(candidate => candidate.is_punctual())
   var matching = Matching {}
   matching.add_best(punctual)
   spec first_round = matching
   prove every slot, flight in matching.flight_of {
     held.has(slot)
-      and is_fair(slot, flight, series, flights, windows)
-      and is_punctual_for(slot, flight, series, flights, windows)
-      and not would_move(slot, flight, series, held, flights, windows)
+      and is_fair(slot, flight, timetable, flights, windows)
+      and is_punctual_for(slot, flight, timetable, flights, windows)
+      and not would_move(slot, flight, timetable, held, flights, windows)
   }
 
   prove every slot in held {
     every flight in 0..flights.size {
-      if is_punctual_for(slot, flight, series, flights, windows) {
-        is_punctually_matched(matching, slot, flight, series, flights, windows)
+      if is_punctual_for(slot, flight, timetable, flights, windows) {
+        is_punctually_matched(matching, slot, flight, timetable, flights, windows)
       }
     }
   } by {
@@ -137,9 +138,10 @@ pub fn find(
   now = minute_of(as_of)
   strays = strays_on_time(candidates)
   vacant = Set.of(strays.map(stray => stray.slot))
-  unsettled = contests_among(punctual, vacant, series, open_from: now - windows.on_time_minutes)
+  unsettled = contests_among(punctual, vacant, timetable, open_from: now - windows.on_time_minutes)
   in_play = candidates.filter(candidate => not matching.rules_out(candidate, unsettled))
-  matching.contests = contests_among(in_play, vacant, series, open_from: now - windows.late_minutes)
+  matching.contests =
+    contests_among(in_play, vacant, timetable, open_from: now - windows.late_minutes)
 
   matching.add_best(strays)
   spec second_round = matching
@@ -161,9 +163,9 @@ pub fn find(
   matching.add_best(rest)
   prove every flight, slot in first_round.slot_of { matching.slot_of.get(flight) == slot }
   prove every candidate in candidates { not matching.has_room_for(candidate) }
-  prove puts_strays_second(matching, series, held, flights, windows) by {
-    strays_are_as_promised(strays, candidates, series, held, flights, windows)
-    strays_stay_put(first_round, second_round, matching, strays, series, held, flights, windows)
+  prove puts_strays_second(matching, timetable, held, flights, windows) by {
+    strays_are_as_promised(strays, candidates, timetable, held, flights, windows)
+    strays_stay_put(first_round, second_round, matching, strays, timetable, held, flights, windows)
   }
 
   matching
@@ -171,35 +173,35 @@ pub fn find(
 
 // Every pair of a held slot and a flight that the rules allow, and no others.
 fn eligible_candidates(
-  series: [Series],
+  timetable: Timetable,
   held: [Slot],
   flights: [Flight],
   windows: Windows,
 ) -> List<Candidate> {
   claim every candidate in result {
     held.has(candidate.slot)
-      and is_fair(candidate.slot, candidate.flight, series, flights, windows)
-      and not would_move(candidate.slot, candidate.flight, series, held, flights, windows)
+      and is_fair(candidate.slot, candidate.flight, timetable, flights, windows)
+      and not would_move(candidate.slot, candidate.flight, timetable, held, flights, windows)
       and candidate.is_punctual()
-        == is_punctual_for(candidate.slot, candidate.flight, series, flights, windows)
+        == is_punctual_for(candidate.slot, candidate.flight, timetable, flights, windows)
   }
 
-  claim every candidate in result { is_described(candidate, series, flights, windows) }
+  claim every candidate in result { is_described(candidate, timetable, flights, windows) }
   claim every slot in held {
     every flight in 0..flights.size {
-      if is_fair(slot, flight, series, flights, windows) {
-        offers(result, slot, flight) or would_move(slot, flight, series, held, flights, windows)
+      if is_fair(slot, flight, timetable, flights, windows) {
+        offers(result, slot, flight) or would_move(slot, flight, timetable, held, flights, windows)
       }
     }
   }
 
-  plausible = find_candidates(series, held, flights, windows)
+  plausible = find_candidates(timetable, held, flights, windows)
   spec found = plausible
 
   // So the candidates alone show which flights were punctual.
   prove every flight in 0..flights.size {
     has_punctual(found, flight)
-      == any own in held { is_punctual_for(own, flight, series, flights, windows) }
+      == any own in held { is_punctual_for(own, flight, timetable, flights, windows) }
   }
 
   without_moves(plausible, flights.size)
@@ -255,26 +257,26 @@ fn strays_on_time(candidates: [Candidate]) -> List<Candidate> {
 fn contests_among(
   candidates: [Candidate],
   vacant: Set<Slot>,
-  series: [Series],
+  timetable: Timetable,
   open_from: Int,
 ) -> Map<Slot, Contest> {
   claim every slot, contest in result {
     (any candidate in candidates { candidate.slot == slot })
       and (any candidate in candidates { candidate.slot == contest.open_slot })
-      and series.get(contest.open_slot.series) is some(rival)
+      and timetable.get(contest.open_slot) is some(rival)
       and due_minute(rival, contest.open_slot.week) >= open_from
   }
 
   var contests = Map<Slot, Contest>()
-  if candidates.all(candidate => candidate.slot.due(series) < open_from) { return contests }
+  if candidates.all(candidate => timetable.due(candidate.slot) < open_from) { return contests }
 
   for group in rival_groups(candidates) {
-    latest = group.max_by(rival => rival.slot.due(series)) else panic("a group has a candidate")
+    latest = group.max_by(rival => timetable.due(rival.slot)) else panic("a group has a candidate")
     open_slot = latest.slot
-    if open_slot.due(series) < open_from { continue }
+    if timetable.due(open_slot) < open_from { continue }
 
     may_lose_flight =
-      group.any(rival => vacant.has(rival.slot) and rival.slot.due(series) >= open_from)
+      group.any(rival => vacant.has(rival.slot) and timetable.due(rival.slot) >= open_from)
     initial = Contest { open_slot, has_on_time_flight: false, may_lose_flight }
     for candidate in group {
       edit contest = contests.get_or_insert(candidate.slot, initial)
@@ -322,22 +324,22 @@ spec fn offers(candidates: [Candidate], slot: Slot, flight: Int) -> Bool {
 spec fn has_all_for(
   candidates: [Candidate],
   slot: Slot,
-  series: [Series],
+  timetable: Timetable,
   flights: [Flight],
   windows: Windows,
 ) -> Bool {
   every flight in 0..flights.size {
-    if is_fair(slot, flight, series, flights, windows) { offers(candidates, slot, flight) }
+    if is_fair(slot, flight, timetable, flights, windows) { offers(candidates, slot, flight) }
   }
 }
 
 spec fn is_described(
   candidate: Candidate,
-  series: [Series],
+  timetable: Timetable,
   flights: [Flight],
   windows: Windows,
 ) -> Bool {
-  series.get(candidate.slot.series) is some(holder)
+  timetable.get(candidate.slot) is some(holder)
     and flights.get(candidate.flight) is some(flight)
     and candidate.has_own_number == flight.has_number_of(holder)
     and candidate.is_on_time
@@ -347,35 +349,36 @@ spec fn is_described(
 
 // The candidates' order settles ties, so it mustn't depend on the order of the input.
 fn find_candidates(
-  series: [Series],
+  timetable: Timetable,
   held: [Slot],
   flights: [Flight],
   windows: Windows,
 ) -> List<Candidate> {
   claim every candidate in result {
-    held.has(candidate.slot) and is_fair(candidate.slot, candidate.flight, series, flights, windows)
+    held.has(candidate.slot)
+      and is_fair(candidate.slot, candidate.flight, timetable, flights, windows)
   }
 
-  claim every candidate in result { is_described(candidate, series, flights, windows) }
-  claim every slot in held { has_all_for(result, slot, series, flights, windows) }
+  claim every candidate in result { is_described(candidate, timetable, flights, windows) }
+  claim every slot in held { has_all_for(result, slot, timetable, flights, windows) }
 
   log = FlightLog.new(flights, List.filled_by(flights.size, index => index))
   var candidates = List<Candidate>()
-  slots = held.sorted_by(slot => (series[slot.series].id[..], slot.week))
+  slots = held.sorted_by(slot => (timetable.on(slot).id[..], slot.week))
   for at, slot in slots {
     invariant every done in 0..at {
-      has_all_for(candidates, slots[done], series, flights, windows)
+      has_all_for(candidates, slots[done], timetable, flights, windows)
     }
 
-    holder = series[slot.series]
+    holder = timetable.on(slot)
     near = log.near(holder, slot.week, windows)
     prove every index in 0..flights.size {
-      if is_fair(slot, index, series, flights, windows) { near.has(index) }
+      if is_fair(slot, index, timetable, flights, windows) { near.has(index) }
     }
 
     for index in near {
       invariant every done in 0..at {
-        has_all_for(candidates, slots[done], series, flights, windows)
+        has_all_for(candidates, slots[done], timetable, flights, windows)
       }
 
       flight = flights[index]

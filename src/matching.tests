@@ -3,7 +3,7 @@ import ./samples { delayed, flown, monday, weekly }
 // The flight that each series is given in its first week.
 fn matches(series: [Series], flights: [Flight]) -> List<Size?> {
   held = List.filled_by(series.size, index => Slot { series: index, week: 0 })
-  matching = find(series, held, flights, Windows {}, monday(52).start_of_day())
+  matching = find(Timetable.new(series, []), held, flights, Windows {}, monday(52).start_of_day())
   held.map(slot => matching.flight_of.get(slot))
 }
 

@@ -9,7 +9,7 @@ const max_minutes_off = 720
 
 // The flight that each of these slots names, if it has one. Several may name the same flight.
 pub fn name_unmatched(
-  series: [Series],
+  timetable: Timetable,
   slots: [Slot],
   flights: [Flight],
   unmatched: [Size],
@@ -18,14 +18,14 @@ pub fn name_unmatched(
 
   claim every slot, _ in result { slots.has(slot) }
   claim every slot in slots {
-    series.get(slot.series) is some(holder)
+    timetable.get(slot) is some(holder)
       and is_nearest_namesake(result.get(slot), holder, slot.week, flights, unmatched)
   }
 
   log = FlightLog.new(flights, unmatched)
   var named = Map<Slot, OutsideWindow>()
   for slot in slots {
-    if log.nearest(series[slot.series], slot.week) is some(nearest) { named[slot] = nearest }
+    if log.nearest(timetable.on(slot), slot.week) is some(nearest) { named[slot] = nearest }
   }
 
   named

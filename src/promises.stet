@@ -1,18 +1,28 @@
 // The terms of what `assess` promises. They restate the README's rules from the season's records,
-// and no code uses them.
+// and no code uses them. Where one takes a series and a date, it's the series with that date's
+// terms.
 part of retention
 
-spec fn is_sound(standing: Standing, series: Series, season: Season) -> Bool {
+spec fn is_sound(standing: Standing, index: Size, timetable: Timetable, season: Season) -> Bool {
+  series = season.series.get(index) else return false
   standing.id == series.id
     and accounts_for_every_date(standing, series)
     and standing.is_persistently_mistimed
       == (any date in standing.dates { date.operation?.timing == :persistent })
     and is_right(standing.decision, standing.tally, season.rules.threshold)
     and every week, date in standing.dates {
-      is_justified(date, series, week, season)
-        and has_right_outcome(date, series, season)
-        and has_right_timing(date, series, week, mistimings(standing.dates[..week]), season)
-        and has_right_future(date, series, week, mistimings(standing.dates[..week]), season)
+      timetable.get(Slot { series: index, week }) is some(on_date)
+        and is_justified(date, on_date, week, season)
+        and has_right_outcome(date, on_date, season)
+        and has_right_timing(date, on_date, week, mistimings(standing.dates[..week]), season)
+        and has_right_future(
+          date,
+          on_date,
+          week,
+          mistimings(standing.dates[..week]),
+          timetable,
+          season,
+        )
     }
 }
 
@@ -110,6 +120,7 @@ spec fn has_right_future(
   series: Series,
   week: Size,
   earlier: [Bool],
+  timetable: Timetable,
   season: Season,
 ) -> Bool {
   (windows, pattern) = (season.rules.windows, season.rules.wrong_time)
@@ -122,7 +133,7 @@ spec fn has_right_future(
       and not can_be_flown
       and (gone <= windows.late_minutes
         or has_plausible_flight(series, week, season.flights, windows))
-      and is_being_flown(id, season)
+      and is_being_flown(id, timetable, season)
   } else {
     (date.outcome == :future)
       == (date.outcome is :future | :missed and date.holding == :held and can_be_flown)
@@ -130,10 +141,11 @@ spec fn has_right_future(
 }
 
 // Whether the series has a date whose window has had a flight in it, and is still open.
-spec fn is_being_flown(id: Id, season: Season) -> Bool {
-  any series in season.series {
+spec fn is_being_flown(id: Id, timetable: Timetable, season: Season) -> Bool {
+  any index, series in season.series {
     series.id == id and any week in 0..series.weeks() {
-      is_open(series, week, season.flights, season.rules.windows, season.as_of)
+      timetable.get(Slot { series: index, week }) is some(on_date)
+        and is_open(on_date, week, season.flights, season.rules.windows, season.as_of)
     }
   }
 }
@@ -148,17 +160,19 @@ spec fn flight_in(report: Report, slot: Slot) -> Size? {
   date.operation?.flight
 }
 
-spec fn is_own_slot(slot: Slot, flight: Int, season: Season) -> Bool {
-  is_punctual_for(slot, flight, season.series, season.flights, season.rules.windows)
+spec fn is_own_slot(slot: Slot, flight: Int, timetable: Timetable, season: Season) -> Bool {
+  is_punctual_for(slot, flight, timetable, season.flights, season.rules.windows)
 }
 
 // The flight ran on time under its own number, for a date that's still held.
-spec fn was_punctual(flight: Int, report: Report, season: Season) -> Bool {
-  any slot: Slot { is_held(report, slot) and is_own_slot(slot, flight, season) }
+spec fn was_punctual(flight: Int, report: Report, timetable: Timetable, season: Season) -> Bool {
+  any slot: Slot {
+    is_held(report, slot) and is_own_slot(slot, flight, timetable, season)
+  }
 }
 
-spec fn is_renumbered(slot: Slot, flight: Int, season: Season) -> Bool {
-  season.series.get(slot.series) is some(series)
+spec fn is_renumbered(slot: Slot, flight: Int, timetable: Timetable, season: Season) -> Bool {
+  timetable.get(slot) is some(series)
     and season.flights.get(flight) is some(flown)
     and not flown.has_number_of(series)
 }
@@ -172,67 +186,80 @@ spec fn lists_unmatched(report: Report, season: Season) -> Bool {
 
 // A held date has no flight only if none that fits it is left over, but for the spare punctual
 // flights of other numbers.
-spec fn wastes_no_flight(report: Report, season: Season) -> Bool {
+spec fn wastes_no_flight(report: Report, timetable: Timetable, season: Season) -> Bool {
   every slot: Slot {
     every flight in report.unmatched {
       if is_held(report, slot)
           and flight_in(report, slot) is none
-          and is_fair(slot, flight, season.series, season.flights, season.rules.windows) {
-        is_renumbered(slot, flight, season) and was_punctual(flight, report, season)
+          and is_fair(slot, flight, timetable, season.flights, season.rules.windows) {
+        is_renumbered(slot, flight, timetable, season)
+          and was_punctual(flight, report, timetable, season)
       }
     }
   }
 }
 
-spec fn moves_no_punctual_flight(report: Report, season: Season) -> Bool {
+spec fn moves_no_punctual_flight(report: Report, timetable: Timetable, season: Season) -> Bool {
   every slot: Slot {
-    if flight_in(report, slot) is some(flight) and is_renumbered(slot, flight, season) {
-      not was_punctual(flight, report, season)
+    if flight_in(report, slot) is some(flight) and is_renumbered(slot, flight, timetable, season) {
+      not was_punctual(flight, report, timetable, season)
     }
   }
 }
 
 // A punctual flight has a slot that it was punctual for, unless each of those has such a flight.
-spec fn credits_punctual_flights(report: Report, season: Season) -> Bool {
+spec fn credits_punctual_flights(report: Report, timetable: Timetable, season: Season) -> Bool {
   every slot: Slot {
     every flight in 0..season.flights.size {
-      if is_held(report, slot) and is_own_slot(slot, flight, season) {
+      if is_held(report, slot) and is_own_slot(slot, flight, timetable, season) {
         (any given: Slot {
-          flight_in(report, given) == flight and is_own_slot(given, flight, season)
-        }) or (flight_in(report, slot) is some(other) and is_own_slot(slot, other, season))
+          flight_in(report, given) == flight and is_own_slot(given, flight, timetable, season)
+        })
+          or (flight_in(report, slot) is some(other)
+            and is_own_slot(slot, other, timetable, season))
       }
     }
   }
 }
 
 // The flight fits no held date under its own number.
-spec fn is_stray(flight: Size, report: Report, season: Season) -> Bool {
+spec fn is_stray(flight: Size, report: Report, timetable: Timetable, season: Season) -> Bool {
   not any slot: Slot {
     is_held(report, slot)
-      and fits_own_number(slot, flight, season.series, season.flights, season.rules.windows)
+      and fits_own_number(slot, flight, timetable, season.flights, season.rules.windows)
   }
 }
 
-spec fn is_on_time_for(slot: Slot, flight: Size, season: Season) -> Bool {
-  fits_on_time(slot, flight, season.series, season.flights, season.rules.windows)
+spec fn is_on_time_for(slot: Slot, flight: Size, timetable: Timetable, season: Season) -> Bool {
+  fits_on_time(slot, flight, timetable, season.flights, season.rules.windows)
 }
 
 // The date is vacant, and the flight fits it and was on time for it.
-spec fn could_fill(slot: Slot, flight: Size, report: Report, season: Season) -> Bool {
+spec fn could_fill(
+  slot: Slot,
+  flight: Size,
+  report: Report,
+  timetable: Timetable,
+  season: Season,
+) -> Bool {
   is_held(report, slot)
-    and is_vacant(slot, season.series, season.flights, season.rules.windows)
-    and is_on_time_for(slot, flight, season)
+    and is_vacant(slot, timetable, season.flights, season.rules.windows)
+    and is_on_time_for(slot, flight, timetable, season)
 }
 
 // A stray flight has a vacant date that it was on time for, unless each of those has another flight
 // that was on time.
-spec fn credits_stray_flights(report: Report, season: Season) -> Bool {
+spec fn credits_stray_flights(report: Report, timetable: Timetable, season: Season) -> Bool {
   every slot: Slot {
     every flight in 0..season.flights.size {
-      if is_stray(flight, report, season) and could_fill(slot, flight, report, season) {
+      if is_stray(flight, report, timetable, season)
+          and could_fill(slot, flight, report, timetable, season) {
         (any given: Slot {
-          flight_in(report, given) == flight and could_fill(given, flight, report, season)
-        }) or (flight_in(report, slot) is some(other) and is_on_time_for(slot, other, season))
+          flight_in(report, given) == flight
+            and could_fill(given, flight, report, timetable, season)
+        })
+          or (flight_in(report, slot) is some(other)
+            and is_on_time_for(slot, other, timetable, season))
       }
     }
   }
@@ -245,11 +272,11 @@ spec fn named_in(report: Report, slot: Slot) -> OutsideWindow? {
 }
 
 // A held date with no flight names the nearest unmatched one with its number. No other date does.
-spec fn names_nearest_flights(report: Report, season: Season) -> Bool {
+spec fn names_nearest_flights(report: Report, timetable: Timetable, season: Season) -> Bool {
   every slot: Slot {
     named = named_in(report, slot)
     if is_held(report, slot) and flight_in(report, slot) is none {
-      season.series.get(slot.series) is some(series)
+      timetable.get(slot) is some(series)
         and is_nearest_namesake(named, series, slot.week, season.flights, report.unmatched)
     } else {
       named is none
@@ -258,10 +285,10 @@ spec fn names_nearest_flights(report: Report, season: Season) -> Bool {
 }
 
 // A flight that's named really is outside that date's window, and counts toward no slot.
-spec fn names_only_unused_flights(report: Report, season: Season) -> Bool {
+spec fn names_only_unused_flights(report: Report, timetable: Timetable, season: Season) -> Bool {
   every slot: Slot {
     if named_in(report, slot) is some(named) {
-      not is_fair(slot, named.flight, season.series, season.flights, season.rules.windows)
+      not is_fair(slot, named.flight, timetable, season.flights, season.rules.windows)
         and not any other: Slot { flight_in(report, other) == named.flight }
     }
   }

@@ -13,6 +13,7 @@ import ./matching {
 import ./punctuality { History, Timing, is_one_short }
 import ./schedule { Id, Series, Slot, due_minute, minute_of }
 import ./season { Problem, Season, has_no_repeats, is_consistent }
+import ./timetable { Timetable, is_timetable_of }
 import ./verdict { Decision, Tally, decide, is_right }
 
 pub type Outcome = used | excused | returned | missed | future
@@ -53,11 +54,14 @@ pub fn assess(season: Season) -> Report fails Problem {
   // No season is refused unless its records contradict each other.
   claim succeeds == is_consistent(season)
 
+  // Each date has the terms that its series and the changes give it. The rules below go by those.
+  spec terms = Timetable.new(season.series, season.changes)
+  claim is_timetable_of(terms, season.series, season.changes)
+
   // Every series gets a standing that follows the rules below.
   claim if succeeds {
-    result.standings.size == season.series.size and every index, standing in result.standings {
-      is_sound(standing, season.series[index], season)
-    }
+    result.standings.size == season.series.size
+      and every index, standing in result.standings { is_sound(standing, index, terms, season) }
   }
 
   // One takeoff or landing counts toward at most one slot. It has only one record, and only one
@@ -81,27 +85,30 @@ pub fn assess(season: Season) -> Report fails Problem {
 
   // The unmatched flights are just those that no date has, and none could have saved a held date.
   claim if succeeds {
-    lists_unmatched(result, season) and wastes_no_flight(result, season)
+    lists_unmatched(result, season) and wastes_no_flight(result, terms, season)
   }
 
   // A flight that ran on time under its own number is never moved to cover another slot.
   claim if succeeds {
-    moves_no_punctual_flight(result, season) and credits_punctual_flights(result, season)
+    moves_no_punctual_flight(result, terms, season)
+      and credits_punctual_flights(result, terms, season)
   }
 
   // A stray flight that was on time for a vacant date gets such a date, unless each of those has
   // another flight that was on time.
-  claim if succeeds { credits_stray_flights(result, season) }
+  claim if succeeds { credits_stray_flights(result, terms, season) }
 
   // A date that was flown too early or too late doesn't look unflown, and gains nothing by that.
   claim if succeeds {
-    names_nearest_flights(result, season) and names_only_unused_flights(result, season)
+    names_nearest_flights(result, terms, season)
+      and names_only_unused_flights(result, terms, season)
   }
 
   season.check()
+  timetable = Timetable.new(season.series, season.changes)
   holdings = holdings_of(season)
   held = held_slots(holdings)
-  matches = matching.find(season.series, held, season.flights, season.rules.windows, season.as_of)
+  matches = matching.find(timetable, held, season.flights, season.rules.windows, season.as_of)
 
   var unmatched = List<Size>()
   for flight in 0..season.flights.size {
@@ -109,19 +116,19 @@ pub fn assess(season: Season) -> Report fails Problem {
   }
 
   unflown = held.filter(slot => not matches.flight_of.has(slot))
-  named = matching.name_unmatched(season.series, unflown, season.flights, unmatched)
+  named = matching.name_unmatched(timetable, unflown, season.flights, unmatched)
 
   claimed_for = season.excuses.group_by(excuse => excuse.series)
   var standings = List<Standing>()
   for index, series in season.series {
     claimed = claimed_for.get(series.id) else []
-    standings.push(standing_of(season, index, holdings[index], claimed, matches, named))
+    standings.push(standing_of(season, timetable, index, holdings[index], claimed, matches, named))
   }
 
   report = Report { standings, unmatched }
   proof report_shows_matching(report, holdings, held, matches, named)
-  proof report_keeps_promises(report, season, held, matches)
-  proof report_names_flights(report, season, held, matches, named)
+  proof report_keeps_promises(report, timetable, season, held, matches)
+  proof report_names_flights(report, timetable, season, held, matches, named)
   report
 }
 
@@ -161,6 +168,7 @@ fn held_slots(holdings: [List<Holding>]) -> List<Slot> {
 
 fn standing_of(
   season: Season,
+  timetable: Timetable,
   index: Size,
   holdings: [Holding],
   claimed: [Excuse],
@@ -168,24 +176,26 @@ fn standing_of(
   named: Map<Slot, OutsideWindow>,
 ) -> Standing {
   proved require every slot, flight in matches.flight_of {
-    is_fair(slot, flight, season.series, season.flights, season.rules.windows)
+    is_fair(slot, flight, timetable, season.flights, season.rules.windows)
       and (slot.series != index or holdings.get(slot.week) == :held)
   }
 
   proved require has_real_contests(
-    matches, season.series, season.flights, season.rules.windows, season.as_of,
+    matches, timetable, season.flights, season.rules.windows, season.as_of,
   )
   proved require every _, contest in matches.contests {
-    contest.open_slot.week < season.series[contest.open_slot.series].weeks()
+    season.series.get(contest.open_slot.series) is some(rival)
+      and contest.open_slot.week < rival.weeks()
   }
 
   proved require index < season.series.size
+  proved require is_timetable_of(timetable, season.series, season.changes)
   proved require are_holdings_of(holdings, season.series[index], season)
   proved require season.disruptions.all_distinct(disruption => disruption.id)
   proved require claimed
     == season.excuses.filter(excuse => excuse.series == season.series[index].id)
 
-  claim is_sound(result, season.series[index], season)
+  claim is_sound(result, index, timetable, season)
   claim follows(result.dates, index, holdings, matches, named)
 
   series = season.series[index]
@@ -195,37 +205,43 @@ fn standing_of(
   for week in 0..series.weeks() {
     invariant dates.size == week and history.was_mistimed == mistimings(dates)
     invariant every at, done in dates {
-      has_right_timing(done, series, at, mistimings(dates[..at]), season)
+      timetable.get(Slot { series: index, week: at }) is some(on_date)
+        and has_right_timing(done, on_date, at, mistimings(dates[..at]), season)
     }
 
     invariant every at, done in dates {
-      has_right_future(done, series, at, mistimings(dates[..at]), season)
+      timetable.get(Slot { series: index, week: at }) is some(on_date)
+        and has_right_future(done, on_date, at, mistimings(dates[..at]), timetable, season)
     }
 
     invariant every at, done in dates {
-      is_justified(done, series, at, season) and has_right_outcome(done, series, season)
+      timetable.get(Slot { series: index, week: at }) is some(on_date)
+        and is_justified(done, on_date, at, season)
+        and has_right_outcome(done, on_date, season)
     }
 
     invariant if pattern_waits_on is some(open_slot) {
-      season.series.get(open_slot.series) is some(rival) and is_being_flown(rival.id, season)
+      season.series.get(open_slot.series) is some(rival)
+        and is_being_flown(rival.id, timetable, season)
     }
 
     slot = Slot { series: index, week }
     date = series.date(week)
-    rulings = rulings_on(series, date, claimed, season.disruptions, rules.excuses)
+    on_date = timetable.on(slot)
+    rulings = rulings_on(on_date, date, claimed, season.disruptions, rules.excuses)
     has_excuse = is_excused(rulings)
-    prove has_excuse == has_sound_excuse(series, date, season)
+    prove has_excuse == has_sound_excuse(on_date, date, season)
     is_on_notice = history.is_on_notice(rules.wrong_time)
 
     var operation: Operation? = none
     if matches.flight_of.get(slot) is some(flight) {
-      minutes_late = season.flights[flight].minutes_late(series, week)
+      minutes_late = season.flights[flight].minutes_late(on_date, week)
       timing = history.record(rules.windows.is_on_time(minutes_late), has_excuse, rules.wrong_time)
       operation = Operation { flight, minutes_late, timing }
     }
 
     contest = matches.contests.get(slot)
-    usage = usage_of(season, slot, operation, contest, is_on_notice, pattern_waits_on)
+    usage = usage_of(season, on_date.due(week), operation, contest, is_on_notice, pattern_waits_on)
     outcome = outcome_of(holdings[week], usage, has_excuse)
     waits_on: Id? = if outcome == :future and usage is :contested(open_slot) {
       season.series[open_slot.series].id
@@ -270,7 +286,7 @@ type Usage = flown | awaited | contested(open_slot: Slot) | not_flown
 // forfeited flight too, since a better one would take its place.
 fn usage_of(
   season: Season,
-  slot: Slot,
+  due: Int,
   operation: Operation?,
   contest: Contest?,
   is_on_notice: Bool,
@@ -279,7 +295,7 @@ fn usage_of(
   if operation is some(matched) and matched.timing.counts(season.rules.wrong_time) { return :flown }
 
   windows = season.rules.windows
-  minutes_gone = minute_of(season.as_of) - season.series[slot.series].due(slot.week)
+  minutes_gone = minute_of(season.as_of) - due
   is_in_window = minutes_gone <= windows.late_minutes
   if minutes_gone <= windows.on_time_minutes or (is_in_window and not is_on_notice) {
     return :awaited

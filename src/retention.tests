@@ -1,6 +1,8 @@
+import ./changes { Change }
+import ./excuses { Disruption }
 import ./punctuality
 import ./samples {
-  excuse, storm, day, hand_back, delayed, flown, monday, season_of, summary, weekly,
+  change, excuse, storm, day, hand_back, delayed, flown, monday, season_of, summary, weekly,
 }
 
 // BA1 at 08:00 for ten weeks, flown on time in these weeks.
@@ -227,4 +229,64 @@ test "several dates may name one flight, on any route, but not a landing or anot
     OutsideWindow { flight: 0, minutes_late: -720 },
   ]
   expect report.unmatched == [0, 1, 2]
+}
+
+test "a series that's retimed halfway through, and flies punctually, is kept" {
+  var given = always_at("09:00")
+  for week in 0..3 { given.flights[week] = flown("1", "08:00", week) }
+  expect summary(given) == "uuuuuummmm: lose, needs 2"
+  expect summary(Season { ..given, changes: [change(3, at: "09:00")] })
+    == "uuuuuuuuuu: keep, needs 0"
+}
+
+test "a date is matched by its own number or route, and no longer by the series'" {
+  changes = [change(5, number: "3", route: "MAD")]
+  series = [weekly("1", "08:00")]
+  flights = every_week([("1", "08:00")])
+  expect summary(Season { ..season_of(series, flights), changes }) == "uuuuummmmm: lose, needs 3"
+
+  (number, route) = each(("03", "BOS"), ("9", "MAD"))
+  moved = List.filled_by(10, week => flown(number, "08:00", week, route))
+  expect summary(Season { ..season_of(series, moved), changes }) == "mmmmmuuuuu: lose, needs 3"
+}
+
+test "each holder's flights count on its own dates, and on no others" {
+  var given = Season {
+    ..always_at("08:00"),
+    changes: [Change { ..change(3, "IB"), to: monday(5) }],
+  }
+
+  expect summary(given) == "uuummmuuuu: lose, needs 1"
+  for week in 4..7 { given.flights[week].airline = "IB" }
+  expect summary(given) == "uuumuumuuu: keep, needs 0"
+}
+
+test "a retimed date is future until its own window closes" {
+  given = Season { ..flown_in([]), changes: [change(0, at: "20:00")] }
+  due = flown("1", "20:00").time
+  expect summary(Season { ..given, as_of: due + 18h }).starts_with("ff")
+  expect summary(Season { ..given, as_of: due + 18h + 1m }).starts_with("mf")
+}
+
+test "a flight at a date's old time is outside its window" {
+  given = Season { ..flown_in([0]), changes: [change(0, at: "14:00")] }
+  expect assess(given).standings[0].dates[0].outside_window
+    == OutsideWindow { flight: 0, minutes_late: -360 }
+}
+
+test "a disruption has to affect the date's own route and airline" {
+  expect summary(Season {
+    ..flown_in([]),
+    changes: [change(1, route: "MAD"), change(2, "IB"), change(3, route: "JFK")],
+    disruptions: [Disruption { ..storm(0, 3), routes: :only(["MAD"]), airlines: :only(["IB"]) }],
+    excuses: [excuse(0, 3)],
+  }).starts_with("mmem")
+}
+
+test "a change doesn't bring back a date that was given back" {
+  expect summary(Season {
+    ..always_at("09:00"),
+    changes: [change(0, at: "09:00")],
+    hand_backs: [hand_back(8, 8, made_on: day(-30)), hand_back(9, 9, made_on: day(-29))],
+  }) == "uuuuuuuurm: keep, needs 0"
 }

@@ -84,8 +84,6 @@ pub fn Series.due(self, week: Size) -> Int {
   (@first.day_number() + 7 * week) * 24 * 60 + @time.hour * 60 + @time.minute
 }
 
-pub fn Slot.due(self, series: [Series]) -> Int { series[@series].due(@week) }
-
 // Slots are timed to the minute, so times are compared as whole minutes since 1970.
 pub fn minute_of(moment: Moment) -> Int {
   claim result * 60_000_000 <= moment.micros() < (result + 1) * 60_000_000

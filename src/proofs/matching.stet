@@ -16,7 +16,7 @@ spec fn are_strays_among(strays: [Candidate], candidates: [Candidate]) -> Bool {
 proof fn strays_are_as_promised(
   strays: [Candidate],
   candidates: [Candidate],
-  series: [Series],
+  timetable: Timetable,
   held: [Slot],
   flights: [Flight],
   windows: Windows,
@@ -24,34 +24,35 @@ proof fn strays_are_as_promised(
   require are_strays_among(strays, candidates)
   require every candidate in candidates {
     held.has(candidate.slot)
-      and is_fair(candidate.slot, candidate.flight, series, flights, windows)
-      and is_described(candidate, series, flights, windows)
+      and is_fair(candidate.slot, candidate.flight, timetable, flights, windows)
+      and is_described(candidate, timetable, flights, windows)
   }
 
   require every slot in held {
     every flight in 0..flights.size {
-      if is_fair(slot, flight, series, flights, windows) {
-        offers(candidates, slot, flight) or would_move(slot, flight, series, held, flights, windows)
+      if is_fair(slot, flight, timetable, flights, windows) {
+        offers(candidates, slot, flight)
+          or would_move(slot, flight, timetable, held, flights, windows)
       }
     }
   }
 
-  claim offers_just_strays(strays, series, held, flights, windows)
+  claim offers_just_strays(strays, timetable, held, flights, windows)
 }
 
 spec fn offers_just_strays(
   strays: [Candidate],
-  series: [Series],
+  timetable: Timetable,
   held: [Slot],
   flights: [Flight],
   windows: Windows,
 ) -> Bool {
   (every stray in strays {
-    is_stray_for(stray.slot, stray.flight, series, held, flights, windows)
+    is_stray_for(stray.slot, stray.flight, timetable, held, flights, windows)
   })
     and every slot in held {
       every flight in 0..flights.size {
-        if is_stray_for(slot, flight, series, held, flights, windows) {
+        if is_stray_for(slot, flight, timetable, held, flights, windows) {
           offers(strays, slot, flight)
         }
       }
@@ -64,14 +65,14 @@ proof fn strays_stay_put(
   second: Matching,
   last: Matching,
   strays: [Candidate],
-  series: [Series],
+  timetable: Timetable,
   held: [Slot],
   flights: [Flight],
   windows: Windows,
 ) {
-  require offers_just_strays(strays, series, held, flights, windows)
+  require offers_just_strays(strays, timetable, held, flights, windows)
   require every slot, flight in first.flight_of {
-    held.has(slot) and fits_own_number(slot, flight, series, flights, windows)
+    held.has(slot) and fits_own_number(slot, flight, timetable, flights, windows)
   }
 
   require every slot, flight in second.flight_of {
@@ -81,5 +82,5 @@ proof fn strays_stay_put(
   require every stray in strays { not second.has_room_for(stray) }
   require every slot, flight in second.flight_of { last.flight_of.get(slot) == flight }
 
-  claim puts_strays_second(last, series, held, flights, windows)
+  claim puts_strays_second(last, timetable, held, flights, windows)
 }

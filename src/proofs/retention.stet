@@ -61,7 +61,13 @@ proof fn report_shows_matching(
   }
 }
 
-proof fn report_keeps_promises(report: Report, season: Season, held: [Slot], matches: Matching) {
+proof fn report_keeps_promises(
+  report: Report,
+  timetable: Timetable,
+  season: Season,
+  held: [Slot],
+  matches: Matching,
+) {
   require shows(report, held, matches)
   require every flight in report.unmatched { flight < season.flights.size }
   require every flight in 0..season.flights.size {
@@ -69,22 +75,23 @@ proof fn report_keeps_promises(report: Report, season: Season, held: [Slot], mat
   }
 
   require every slot, flight in matches.flight_of {
-    not would_move(slot, flight, season.series, held, season.flights, season.rules.windows)
+    not would_move(slot, flight, timetable, held, season.flights, season.rules.windows)
   }
 
-  require puts_punctual_first(matches, season.series, held, season.flights, season.rules.windows)
-  require puts_strays_second(matches, season.series, held, season.flights, season.rules.windows)
-  require leaves_no_pair(matches, season.series, held, season.flights, season.rules.windows)
+  require puts_punctual_first(matches, timetable, held, season.flights, season.rules.windows)
+  require puts_strays_second(matches, timetable, held, season.flights, season.rules.windows)
+  require leaves_no_pair(matches, timetable, held, season.flights, season.rules.windows)
 
   claim lists_unmatched(report, season)
-  claim wastes_no_flight(report, season)
-  claim moves_no_punctual_flight(report, season)
-  claim credits_punctual_flights(report, season)
-  claim credits_stray_flights(report, season)
+  claim wastes_no_flight(report, timetable, season)
+  claim moves_no_punctual_flight(report, timetable, season)
+  claim credits_punctual_flights(report, timetable, season)
+  claim credits_stray_flights(report, timetable, season)
 }
 
 proof fn report_names_flights(
   report: Report,
+  timetable: Timetable,
   season: Season,
   held: [Slot],
   matches: Matching,
@@ -92,11 +99,11 @@ proof fn report_names_flights(
 ) {
   require shows(report, held, matches)
   require every slot: Slot { named_in(report, slot) == named.get(slot) }
-  require lists_unmatched(report, season), wastes_no_flight(report, season)
+  require lists_unmatched(report, season), wastes_no_flight(report, timetable, season)
   require every slot, _ in named { held.has(slot) and not matches.flight_of.has(slot) }
   require every slot in held {
     matches.flight_of.has(slot)
-      or (season.series.get(slot.series) is some(series)
+      or (timetable.get(slot) is some(series)
         and is_nearest_namesake(
           named.get(slot),
           series,
@@ -106,6 +113,6 @@ proof fn report_names_flights(
         ))
   }
 
-  claim names_nearest_flights(report, season)
-  claim names_only_unused_flights(report, season)
+  claim names_nearest_flights(report, timetable, season)
+  claim names_only_unused_flights(report, timetable, season)
 }
