@@ -11,19 +11,23 @@ spec fn is_sound(standing: Standing, index: Size, timetable: Timetable, season: 
       == (any date in standing.dates { date.operation?.timing == :persistent })
     and is_right(standing.decision, standing.tally, season.rules.threshold)
     and every week, date in standing.dates {
-      timetable.get(Slot { series: index, week }) is some(on_date)
-        and is_justified(date, on_date, week, season)
-        and has_right_outcome(date, on_date, season)
-        and has_right_timing(date, on_date, week, mistimings(standing.dates[..week]), season)
-        and has_right_future(
-          date,
-          on_date,
-          week,
-          mistimings(standing.dates[..week]),
-          timetable,
-          season,
-        )
+      is_sound_date(date, Slot { series: index, week }, standing.dates[..week], timetable, season)
     }
+}
+
+spec fn is_sound_date(
+  date: SlotDate,
+  slot: Slot,
+  earlier_dates: [SlotDate],
+  timetable: Timetable,
+  season: Season,
+) -> Bool {
+  on_date = timetable.get(slot) else return false
+  earlier = mistimings(earlier_dates, on_date.airline, slot.series, timetable)
+  is_justified(date, on_date, slot.week, season)
+    and has_right_outcome(date, on_date, season)
+    and has_right_timing(date, on_date, slot.week, earlier, season)
+    and has_right_future(date, on_date, slot.week, earlier, timetable, season)
 }
 
 // Each of the series' dates is listed once, and the five counts add up exactly to them.
@@ -83,10 +87,13 @@ spec fn has_sound_excuse(series: Series, date: Date, season: Season) -> Bool {
   }
 }
 
-// Whether each of these dates' flights was mistimed, leaving out those that an excuse covered.
-spec fn mistimings(dates: [SlotDate]) -> [Bool] {
+// Whether each of an airline's flights on a series' first dates was mistimed, leaving out those
+// that an excuse covered.
+spec fn mistimings(dates: [SlotDate], airline: Str, series: Size, timetable: Timetable) -> [Bool] {
   last = dates.last() else return []
-  earlier = mistimings(dates[..dates.size - 1])
+  week = dates.size - 1
+  earlier = mistimings(dates[..week], airline, series, timetable)
+  if timetable.get(Slot { series, week })?.airline != airline { return earlier }
   operation = last.operation else return earlier
   if operation.timing == :disrupted { earlier } else { earlier + [operation.timing != :on_time] }
 }

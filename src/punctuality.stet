@@ -13,8 +13,8 @@ Pattern is Json
 
 pub type Timing = on_time | disrupted | mistimed | persistent
 
-// Follows one series' flights in order. It only looks back, so a flight that has counted isn't
-// forfeited by what comes after it.
+// Follows one airline's flights in a series, in order. It only looks back, so a flight that has
+// counted isn't forfeited by what comes after it.
 pub type History { pub readonly was_mistimed: List<Bool> = [] }
 
 pub fn History.new() -> History { History {} }

@@ -166,6 +166,12 @@ fn held_slots(holdings: [List<Holding>]) -> List<Slot> {
   held
 }
 
+// How one airline has flown its dates of a series so far. A pattern of wrong times is its own.
+data TrackRecord {
+  history: History,
+  pattern_waits_on: Slot? = none,  // It's set once a rematch could undo a pattern.
+}
+
 fn standing_of(
   season: Season,
   timetable: Timetable,
@@ -200,29 +206,22 @@ fn standing_of(
 
   series = season.series[index]
   rules = season.rules
-  var dates = List<SlotDate>(), history = History.new()
-  var pattern_waits_on: Slot? = none  // It's set once a rematch could undo a pattern.
+  var dates = List<SlotDate>(), records = Map<Text, TrackRecord>()
   for week in 0..series.weeks() {
-    invariant dates.size == week and history.was_mistimed == mistimings(dates)
-    invariant every at, done in dates {
-      timetable.get(Slot { series: index, week: at }) is some(on_date)
-        and has_right_timing(done, on_date, at, mistimings(dates[..at]), season)
+    invariant dates.size == week and every airline: Text {
+      (records.get(airline)?.history.was_mistimed else [])
+        == mistimings(dates, airline, index, timetable)
     }
 
     invariant every at, done in dates {
-      timetable.get(Slot { series: index, week: at }) is some(on_date)
-        and has_right_future(done, on_date, at, mistimings(dates[..at]), timetable, season)
+      is_sound_date(done, Slot { series: index, week: at }, dates[..at], timetable, season)
     }
 
-    invariant every at, done in dates {
-      timetable.get(Slot { series: index, week: at }) is some(on_date)
-        and is_justified(done, on_date, at, season)
-        and has_right_outcome(done, on_date, season)
-    }
-
-    invariant if pattern_waits_on is some(open_slot) {
-      season.series.get(open_slot.series) is some(rival)
-        and is_being_flown(rival.id, timetable, season)
+    invariant every _, record in records {
+      if record.pattern_waits_on is some(open_slot) {
+        season.series.get(open_slot.series) is some(rival)
+          and is_being_flown(rival.id, timetable, season)
+      }
     }
 
     slot = Slot { series: index, week }
@@ -231,17 +230,20 @@ fn standing_of(
     rulings = rulings_on(on_date, date, claimed, season.disruptions, rules.excuses)
     has_excuse = is_excused(rulings)
     prove has_excuse == has_sound_excuse(on_date, date, season)
-    is_on_notice = history.is_on_notice(rules.wrong_time)
+    edit record = records.get_or_insert(on_date.airline, TrackRecord { history: History.new() })
+    is_on_notice = record.history.is_on_notice(rules.wrong_time)
 
     var operation: Operation? = none
     if matches.flight_of.get(slot) is some(flight) {
       minutes_late = season.flights[flight].minutes_late(on_date, week)
-      timing = history.record(rules.windows.is_on_time(minutes_late), has_excuse, rules.wrong_time)
+      is_on_time = rules.windows.is_on_time(minutes_late)
+      timing = record.history.record(is_on_time, has_excuse, rules.wrong_time)
       operation = Operation { flight, minutes_late, timing }
     }
 
     contest = matches.contests.get(slot)
-    usage = usage_of(season, on_date.due(week), operation, contest, is_on_notice, pattern_waits_on)
+    usage =
+      usage_of(season, on_date.due(week), operation, contest, is_on_notice, record.pattern_waits_on)
     outcome = outcome_of(holdings[week], usage, has_excuse)
     waits_on: Id? = if outcome == :future and usage is :contested(open_slot) {
       season.series[open_slot.series].id
@@ -260,7 +262,7 @@ fn standing_of(
     })
 
     if contest is some(open) and may_undo_pattern(open, operation) {
-      pattern_waits_on = open.open_slot
+      record.pattern_waits_on = open.open_slot
     }
   }
 

@@ -290,3 +290,29 @@ test "a change doesn't bring back a date that was given back" {
     hand_backs: [hand_back(8, 8, made_on: day(-30)), hand_back(9, 9, made_on: day(-29))],
   }) == "uuuuuuuurm: keep, needs 0"
 }
+
+// BA1 is always an hour late, and IB holds and flies it in these weeks.
+fn lent_to_iberia(first_week: Int, last_week: Int) -> Season {
+  var given = always_at("09:00")
+  given.changes.push(Change { ..change(first_week, "IB"), to: monday(last_week) })
+  for week in first_week..=last_week { given.flights[week].airline = "IB" }
+  given
+}
+
+test "a new holder starts clean, and one that gets the slot back resumes its own record" {
+  expect summary(lent_to_iberia(4, 9)).starts_with("uuumuuummm")
+  expect summary(lent_to_iberia(2, 4)).starts_with("uuuuuummmm")
+}
+
+test "another holder's punctual flights don't clear a pattern" {
+  var given = lent_to_iberia(3, 8)
+  for week in 3..=8 { given.flights[week].time -= 1h }
+  expect summary(given).starts_with("uuuuuuuuum")
+}
+
+test "nor does a new number, route or time, or a transfer to the same airline" {
+  changes = [
+    each(change(3, number: "3"), change(3, route: "MAD"), change(3, at: "10:00"), change(3, "BA")),
+  ]
+  expect summary(Season { ..always_at("09:00"), changes }) == "uuummmmmmm: lose, needs 5"
+}

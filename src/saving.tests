@@ -6,7 +6,7 @@ import ./matching { Windows }
 import ./punctuality { Pattern }
 import ./retention { Report, assess }
 import ./samples {
-  day, delayed, excuse, flown, hand_back, monday, season_of, storm, summary, weekly,
+  change, day, delayed, excuse, flown, hand_back, monday, season_of, storm, summary, weekly,
 }
 import ./schedule { Code, Flight, Id, Series }
 import ./season { Season }
@@ -51,6 +51,14 @@ test "a date waits for a late flight that would still count" {
   given.rules.wrong_time = each(Pattern { flights: 5 }, Pattern { forfeits: false })
   expect summary(given) == "uuuff: at risk, needs 2"
   expect summary(given.after([flown("1", "12:00", week: 3), flown("1", "10:00", week: 4)]))
+    == "uuuuu: keep, needs 0"
+}
+
+test "so does a new holder's, since the old one's pattern isn't held against it" {
+  given = Season { ..on_notice().at("10:31"), changes: [change(3, "IB")] }
+  expect summary(given) == "uuuff: at risk, needs 2"
+  more = [flown("1", "12:00", week: 3), flown("1", "10:00", week: 4)]
+  expect summary(given.after(more.map(flight => Flight { ..flight, airline: "IB" })))
     == "uuuuu: keep, needs 0"
 }
 
@@ -124,6 +132,19 @@ test "a late flight may yet count, if the pattern before it could be undone" {
 
   more = [flown("2", "10:46", week: 3), flown("1", "13:00", week: 3), flown("1", "10:00", week: 4)]
   expect summary(given.after(more)) == "uuuuu: keep, needs 0"
+}
+
+test "a forfeited date doesn't wait on another holder's rematch" {
+  var given = on_notice()
+  given.flights = [flown("1", "08:40", week: 3)]
+  given.rules.wrong_time = Pattern { flights: 1 }
+  given.rules.windows.late_minutes = 7 * day_minutes
+  given = with_rivals(given, 2).at("10:45")
+  expect summary(given).starts_with("mmfff")
+
+  given.changes.push(change(3, "IB"))
+  given.flights[0].airline = "IB"
+  expect summary(given).starts_with("mmfmf")
 }
 
 test "a pattern that no rematch could undo costs its date at once, however long the window" {
