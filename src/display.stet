@@ -74,6 +74,10 @@ fn remarks_on(standing: Standing) -> List<Text> {
   refused = standing.dates.count(date => date.outcome == :missed and not date.rulings.is_empty())
   if refused > 0 { remarks.push("{refused} missed with an excuse refused") }
 
+  changed = standing.dates.count(date => date.changed_to is not none)
+  if changed > 0 { remarks.push("{changed} changed") }
+  if standing.changed_for_good is some(terms) { remarks.push("changed for good to {terms}") }
+
   remarks
 }
 
@@ -89,6 +93,7 @@ fn remarks_on_date(date: SlotDate) -> List<Text> {
   if date.operation is some(operation) { remarks.push(timing_of(operation)) }
   if date.waits_on is some(id) { remarks.push("may be rematched if {id} flies") }
   for ruling in date.rulings { remarks.push("{ruling.disruption} {ruling.finding.label}") }
+  if date.changed_to is some(terms) { remarks.push("changed to {terms}") }
   remarks
 }
 

@@ -10,6 +10,8 @@ spec fn is_sound(standing: Standing, index: Size, timetable: Timetable, season: 
     and standing.is_persistently_mistimed
       == (any date in standing.dates { date.operation?.timing == :persistent })
     and is_right(standing.decision, standing.tally, season.rules.threshold)
+    and timetable.for_good(index) is some(kept)
+    and shows_change(standing.changed_for_good, kept, series)
     and every week, date in standing.dates {
       is_sound_date(date, Slot { series: index, week }, standing.dates[..week], timetable, season)
     }
@@ -22,9 +24,11 @@ spec fn is_sound_date(
   timetable: Timetable,
   season: Season,
 ) -> Bool {
+  series = season.series.get(slot.series) else return false
   on_date = timetable.get(slot) else return false
   earlier = mistimings(earlier_dates, on_date.airline, slot.series, timetable)
-  is_justified(date, on_date, slot.week, season)
+  shows_change(date.changed_to, on_date, series)
+    and is_justified(date, on_date, slot.week, season)
     and has_right_outcome(date, on_date, season)
     and has_right_timing(date, on_date, slot.week, earlier, season)
     and has_right_future(date, on_date, slot.week, earlier, timetable, season)

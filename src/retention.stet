@@ -13,6 +13,7 @@ import ./matching {
 import ./punctuality { History, Timing, is_one_short }
 import ./schedule { Id, Series, Slot, due_minute, minute_of }
 import ./season { Problem, Season, has_no_repeats, is_consistent }
+import ./terms { Terms, changed_terms, shows_change }
 import ./timetable { Timetable, is_timetable_of }
 import ./verdict { Decision, Tally, decide, is_right }
 
@@ -32,6 +33,7 @@ pub data SlotDate {
   waits_on: Id?,
   // If a held date has no flight, the nearest unmatched one with its number.
   outside_window: OutsideWindow?,
+  changed_to: Terms?,  // the date's terms, if they differ from the series' own
 }
 
 pub data Standing {
@@ -40,6 +42,7 @@ pub data Standing {
   tally: Tally,
   is_persistently_mistimed: Bool,
   dates: List<SlotDate>,
+  changed_for_good: Terms?,  // what's kept or lost, if that differs from the series' own terms
 }
 
 pub data Report {
@@ -55,13 +58,13 @@ pub fn assess(season: Season) -> Report fails Problem {
   claim succeeds == is_consistent(season)
 
   // Each date has the terms that its series and the changes give it. The rules below go by those.
-  spec terms = Timetable.new(season.series, season.changes)
-  claim is_timetable_of(terms, season.series, season.changes)
+  spec dated = Timetable.new(season.series, season.changes)
+  claim is_timetable_of(dated, season.series, season.changes)
 
   // Every series gets a standing that follows the rules below.
   claim if succeeds {
     result.standings.size == season.series.size
-      and every index, standing in result.standings { is_sound(standing, index, terms, season) }
+      and every index, standing in result.standings { is_sound(standing, index, dated, season) }
   }
 
   // One takeoff or landing counts toward at most one slot. It has only one record, and only one
@@ -85,23 +88,23 @@ pub fn assess(season: Season) -> Report fails Problem {
 
   // The unmatched flights are just those that no date has, and none could have saved a held date.
   claim if succeeds {
-    lists_unmatched(result, season) and wastes_no_flight(result, terms, season)
+    lists_unmatched(result, season) and wastes_no_flight(result, dated, season)
   }
 
   // A flight that ran on time under its own number is never moved to cover another slot.
   claim if succeeds {
-    moves_no_punctual_flight(result, terms, season)
-      and credits_punctual_flights(result, terms, season)
+    moves_no_punctual_flight(result, dated, season)
+      and credits_punctual_flights(result, dated, season)
   }
 
   // A stray flight that was on time for a vacant date gets such a date, unless each of those has
   // another flight that was on time.
-  claim if succeeds { credits_stray_flights(result, terms, season) }
+  claim if succeeds { credits_stray_flights(result, dated, season) }
 
   // A date that was flown too early or too late doesn't look unflown, and gains nothing by that.
   claim if succeeds {
-    names_nearest_flights(result, terms, season)
-      and names_only_unused_flights(result, terms, season)
+    names_nearest_flights(result, dated, season)
+      and names_only_unused_flights(result, dated, season)
   }
 
   season.check()
@@ -259,6 +262,7 @@ fn standing_of(
       rulings,
       waits_on,
       outside_window: named.get(slot),
+      changed_to: changed_terms(on_date, series),
     })
 
     if contest is some(open) and may_undo_pattern(open, operation) {
@@ -267,12 +271,14 @@ fn standing_of(
   }
 
   tally = tally_of(dates)
+  kept = timetable.for_good(index) else panic("the series is listed")
   Standing {
     id: series.id,
     decision: decide(tally, rules.threshold),
     tally,
     is_persistently_mistimed: dates.any(date => date.operation?.timing == :persistent),
     dates,
+    changed_for_good: changed_terms(kept, series),
   }
 }
 

@@ -3,16 +3,22 @@ import ./changes { Change, as_changed, is_as_changed }
 import ./schedule { Series, Slot }
 
 // Most dates have their series' own terms, so it only keeps the others.
-pub type Timetable { listed: [Series], changed: Map<Slot, Series> }
+pub type Timetable {
+  listed: [Series],
+  changed: Map<Slot, Series>,
+  changed_for_good: Map<Size, Series>,
+}
 
 // Whether every date has the terms that these changes, which may be of any series, give it.
 pub spec fn is_timetable_of(timetable: Timetable, listed: [Series], changes: [Change]) -> Bool {
   every index, series in listed {
     own = changes.filter(change => change.series == series.id)
-    every week in 0..series.weeks() {
-      timetable.get(Slot { series: index, week }) is some(on_date)
-        and is_as_changed(on_date, series, series.date(week), own)
-    }
+    timetable.for_good(index) is some(kept)
+      and is_as_changed(kept, series, series.last, own.filter(change => change.to is none))
+      and every week in 0..series.weeks() {
+        timetable.get(Slot { series: index, week }) is some(on_date)
+          and is_as_changed(on_date, series, series.date(week), own)
+      }
   }
 }
 
@@ -21,16 +27,18 @@ pub fn Timetable.new(listed: [Series], changes: [Change]) -> Timetable {
   claim is_timetable_of(result, listed, changes)
 
   by_series = changes.group_by(change => change.series)
-  var changed = Map<Slot, Series>()
+  var changed = Map<Slot, Series>(), changed_for_good = Map<Size, Series>()
   for index, series in listed {
     own = by_series.get(series.id) else continue
+    changed_for_good[index] =
+      as_changed(series, series.last, own.filter(change => change.to is none))
     for week in 0..series.weeks() {
       on_date = as_changed(series, series.date(week), own)
       if on_date != series { changed[Slot { series: index, week }] = on_date }
     }
   }
 
-  Timetable { listed, changed }
+  Timetable { listed, changed, changed_for_good }
 }
 
 // The slot's series, with the slot's own terms.
@@ -43,3 +51,8 @@ pub fn Timetable.on(self, slot: Slot) -> read Series {
 }
 
 pub fn Timetable.due(self, slot: Slot) -> Int { @on(slot).due(slot.week) }
+
+// What's kept or lost: the series as its last date would be from the changes for good alone.
+pub fn Timetable.for_good(self, series: Size) -> read Series? {
+  @changed_for_good.get(series) else @listed.get(series)
+}
