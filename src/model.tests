@@ -1,11 +1,15 @@
 // Tries whole seasons against a plain reading of the README's rules.
 import random
+import time
+import ./changes { Change }
 import ./excuses { Disruption, Excuse }
 import ./hand_backs { HandBack }
 import ./punctuality { Pattern }
 import ./retention { Outcome, Standing, assess }
-import ./samples { day, delayed, excuse, flown, monday, season_of, storm, weekly }
-import ./schedule { Code, Series }
+import ./samples {
+  change, day, delayed, excuse, flown, hand_back, monday, season_of, storm, weekly,
+}
+import ./schedule { Code, Flight, Series }
 import ./season { Season }
 
 table Flying      | number: Code | minutes_late: Int | is_matched: Bool {
@@ -21,8 +25,16 @@ table Flying      | number: Code | minutes_late: Int | is_matched: Bool {
 type GivenBack = early | late
 type Blamed = storm | other_route | day_before | own_fault
 
+// A week's terms. Its flight follows them, even if the change was made too late to apply.
+table Changed          | airline: Code | route: Code | at: Str | is_in_time: Bool {
+  retimed              | "BA"          | "JFK"       | "15:00" | true
+  rerouted             | "BA"          | "BOS"       | "08:00" | true
+  transferred          | "IB"          | "JFK"       | "08:00" | true
+  transferred_too_late | "IB"          | "JFK"       | "08:00" | false
+}
+
 // What happened in one week of BA1.
-data Week { flying: Flying?, given_back: GivenBack?, blamed: Blamed? }
+data Week { flying: Flying?, given_back: GivenBack?, blamed: Blamed?, changed: Changed? = none }
 type Weeks = List<Week> where 1 <= it.size <= 20
 
 // The season as it stands just before the week `now`.
@@ -31,8 +43,16 @@ fn season_from(weeks: [Week], now: Int) -> Season {
   given.as_of = monday(now).start_of_day()
   for index, week in weeks {
     (series, from, to) = ("BA1", monday(index), monday(index))
+    var due = flown("1", "08:00", index)
+    if week.changed is some(changed) and index <= now {
+      made_on = if changed.is_in_time { day(7 * index - 1) } else { from }
+      listed = change(index, changed.airline, route: changed.route, at: changed.at)
+      given.changes.push(Change { ..listed, to, made_on })
+      due = Flight { ..flown("1", changed.at, index, changed.route), airline: changed.airline }
+    }
+
     if index < now and week.flying is some(flying) {
-      given.flights.push(delayed(flown(flying.number, "08:00", index), flying.minutes_late * 1m))
+      given.flights.push(delayed(Flight { ..due, number: flying.number }, flying.minutes_late * 1m))
     }
 
     if week.given_back is some(given_back) {
@@ -56,15 +76,20 @@ fn season_from(weeks: [Week], now: Int) -> Season {
 }
 
 fn expected_outcomes(weeks: [Week], now: Int) -> List<Outcome> {
-  var outcomes = List<Outcome>(), mistimed = List<Bool>()
+  var outcomes = List<Outcome>(), british = List<Bool>(), iberian = List<Bool>()
   for index, week in weeks {
-    is_excused = week.blamed == :storm
+    edit mistimed = if week.changed == :transferred { iberian } else { british }
+    is_to_boston = week.changed == :rerouted and index <= now
+    is_excused = week.blamed == :storm or (week.blamed == :other_route and is_to_boston)
     var outcome: Outcome = if is_excused { :excused } else { :missed }
     if week.given_back == :early {
       outcome = :returned
     } else if week.given_back is none and index >= now {
       if not is_excused { outcome = :future }
-    } else if week.given_back is none and week.flying is some(flying) and flying.is_matched {
+    } else if week.given_back is none
+        and week.flying is some(flying)
+        and flying.is_matched
+        and week.changed != :transferred_too_late {
       is_off = flying.minutes_late.abs() > 30
       is_persistent = is_off and mistimed.last_items(5).count(was => was) >= 3
       if is_excused or not is_persistent { outcome = :used }
@@ -92,9 +117,14 @@ test "making one more excuse never costs a date, or makes a flight persistent" (
 
   out_of = rng.between(1, 6)
   given.rules.wrong_time = Pattern { flights: rng.between(1, out_of), out_of }
+  is_shared = rng.chance(0.3)
   for week in 0..12 {
+    airline: Code = if is_shared and rng.chance(0.5) { "IB" } else { "BA" }
+    if is_shared { given.changes.push(change(week, airline)) }
     if rng.chance(0.9) {
-      given.flights.push(delayed(flown("1", "08:00", week), rng.below(2) * 1h))
+      given.flights.push(
+        delayed(Flight { ..flown("1", "08:00", week), airline }, rng.below(2) * 1h)
+      )
     }
   }
 
@@ -134,6 +164,59 @@ test "the flights needed save a series, and one fewer doesn't" (past: Weeks, wee
   expect after_flying(given, needed).decision.verdict == :keep
   if needed > 0 {
     expect after_flying(given, needed - 1).decision.verdict == :lose
+  }
+}
+
+// Gives some terms to some of BA1's six weeks. It's made on one of the Mondays or the day before.
+fn any_change(edit rng: random.Rng) -> Change {
+  week = rng.below(6)
+  var drawn = match rng.below(4) {
+    0 => change(week, airline: ["BA", "IB", "AF"][rng.below(3)])
+    1 => change(week, number: ["1", "01", "2"][rng.below(3)])
+    2 => change(week, route: ["JFK", "BOS"][rng.below(2)], at: "09:00")
+    else => change(week, at: ["08:00", "10:00"][rng.below(2)])
+  }
+
+  drawn.made_on = day(7 * rng.below(6) - rng.below(2))
+  if rng.chance(0.5) { drawn.to = monday(week + rng.below(4)) }
+  drawn
+}
+
+// Applies the changes one after another, in the order in which they were made.
+fn expected_terms(changes: [Change], date: time.Date) -> Text? {
+  var series = weekly("1", "08:00")
+  for next in changes.sorted_by(listed => listed.made_on) {
+    if date <= next.made_on or date < next.from or next.to is some(to) and to < date { continue }
+    if next.airline is some(airline) { series.airline = airline }
+    if next.number is some(number) { series.number = number }
+    if next.route is some(route) { series.route = route }
+    if next.time is some(at) { series.time = at }
+  }
+
+  terms = "{series.airline}{series.number} {series.route} {series.time.hour.zero_pad(2)}:00"
+  if terms == "BA1 JFK 08:00" or terms == "BA01 JFK 08:00" { none } else { terms }
+}
+
+test "changes give the terms that the rules say, and leave the past and the hand-backs alone" (
+  seed: u64,
+) {
+  var rng = random.new(seed)
+  var given = season_of([weekly("1", "08:00", weeks: 6)], [])
+  given.hand_backs.push(hand_back(rng.below(6), 5, made_on: day(rng.between(-40, 20))))
+  for _ in 0..8 {
+    before = assess(given).standings[0]
+    next = any_change(edit rng)
+    given.changes.push(next)
+    after = assess(given).standings[0]
+    expect after.dates.map(date => (date.date, date.holding))
+      == before.dates.map(date => (date.date, date.holding))
+    for week, date in after.dates {
+      expect date.changed_to.map(terms => "{terms}") == expected_terms(given.changes, date.date)
+      expect date.date > next.made_on or date.changed_to == before.dates[week].changed_to
+    }
+
+    for_good = given.changes.filter(listed => listed.to is none)
+    expect after.changed_for_good.map(terms => "{terms}") == expected_terms(for_good, monday(5))
   }
 }
 

@@ -1,15 +1,17 @@
 // Tries rule 4: the flights that I'm told to fly keep my series, and a lost one can't be saved.
 import random
 import time
+import ./changes { Change }
 import ./excuses { Excuse }
 import ./matching { Windows }
 import ./punctuality { Pattern }
 import ./retention { Report, assess }
 import ./samples {
-  change, day, delayed, excuse, flown, hand_back, monday, season_of, storm, summary, weekly,
+  change, clock, day, delayed, excuse, flown, hand_back, monday, season_of, storm, summary, weekly,
 }
-import ./schedule { Code, Flight, Id, Series }
+import ./schedule { Code, Flight, Id, Series, Slot }
 import ./season { Season }
+import ./timetable { Timetable }
 import ./verdict { Threshold }
 
 // BA1 at 10:00 on five Mondays, which all have to be flown. It left early on the first three, so
@@ -291,6 +293,32 @@ fn busy_season(edit rng: random.Rng, windows: [Windows]) -> Season {
   given
 }
 
+// The same, with some dates retimed, renumbered, rerouted or held by IB, which has some flights.
+fn changing_season(edit rng: random.Rng, windows: [Windows]) -> Season {
+  var given = busy_season(edit rng, windows)
+  for index, series in given.series {
+    for week in 0..3 {
+      if rng.chance(0.4) { continue }
+      var drawn = Change {
+        ..change(week, if rng.chance(0.3) { "IB" } else { "BA" }),
+        series: series.id,
+      }
+
+      if rng.chance(0.5) { drawn.to = monday(week) }
+      if rng.chance(0.5) { drawn.time = clock("08:00").plus(rng.below(8) * 30m) }
+      if rng.chance(0.3) { drawn.number = "{index + 5}" }
+      if rng.chance(0.1) { drawn.route = "BOS" }
+      given.changes.push(drawn)
+    }
+  }
+
+  for edit flight in given.flights {
+    if rng.chance(0.3) { flight.airline = "IB" }
+  }
+
+  given
+}
+
 // The season as it stood at an earlier time.
 fn Season.until(self, as_of: Moment) -> Season {
   Season { ..self, as_of, flights: @flights.filter(flight => flight.time <= as_of) }
@@ -306,14 +334,25 @@ fn expect_nothing_saved(report: Report, later: Report) {
   }
 }
 
-test "no flight saves a missed date or a lost series, whenever they're assessed" (seed: u64) {
-  var rng = random.new(seed)
-  var given = busy_season(edit rng, usual_windows + [longest_windows])
-  if rng.chance(0.3) { given.series[0].number = "2" }
+fn expect_nothing_ever_saved(given: Season) {
   reports = given.flights.map(flight => assess(given.until(flight.time - 1s))) + [assess(given)]
   for at, report in reports {
     for later in reports[at + 1..] { expect_nothing_saved(report, later) }
   }
+}
+
+test "no flight saves a missed date or a lost series, whenever they're assessed" (seed: u64) {
+  var rng = random.new(seed)
+  var given = busy_season(edit rng, usual_windows + [longest_windows])
+  if rng.chance(0.3) { given.series[0].number = "2" }
+  expect_nothing_ever_saved(given)
+}
+
+test "nor when the series change their terms" (seed: u64) {
+  var rng = random.new(seed)
+  var given = changing_season(edit rng, usual_windows + [longest_windows])
+  if rng.chance(0.3) { given.series[0].number = "2" }
+  expect_nothing_ever_saved(given)
 }
 
 // BA1's two Mondays, just after the second was flown late. In the week between, slots that share
@@ -354,25 +393,28 @@ test "nor does one that rematches a whole week of other slots" (seed: u64) {
   }
 }
 
-// Flies this many of a series' future dates under its own number, each as soon as it's due.
+// Flies this many of a series' future dates on their own terms, each as soon as it's due.
 fn flights_as_told(given: Season, index: Size, count: Size) -> List<Flight> {
-  series = given.series[index]
+  timetable = Timetable.new(given.series, given.changes)
   var flights = List<Flight>()
   for week, date in assess(given).standings[index].dates {
     if date.outcome != :future or date.waits_on is not none { continue }
+    series = timetable.on(Slot { series: index, week })
     time = max(monday(week).at(series.time), given.as_of + 1s)
-    flights.push(Flight { ..flown(series.number, "00:00"), time })
+    flights.push(Flight {
+      ..flown(series.number, "00:00", route: series.route),
+      airline: series.airline,
+      time,
+    })
   }
 
   copy flights.first_items(count)
 }
 
-test "at any time, the flights needed save a series, and one fewer doesn't" (seed: u64) {
-  var rng = random.new(seed)
-  whole = busy_season(edit rng, usual_windows)
+fn expect_needs_are_exact(whole: Season, edit rng: random.Rng) {
   for _ in 0..10 {
-    clock = rng.below(32) * 15m + if rng.chance(0.2) { 18h } else { 0s }
-    given = whole.until(flown("1", "07:00:30", week: rng.below(3)).time + clock)
+    wait = rng.below(32) * 15m + if rng.chance(0.2) { 18h } else { 0s }
+    given = whole.until(flown("1", "07:00:30", week: rng.below(3)).time + wait)
     for index, standing in assess(given).standings {
       needed = standing.decision.flights_needed else panic("no series is too short")
       flights = flights_as_told(given, index, needed)
@@ -384,4 +426,16 @@ test "at any time, the flights needed save a series, and one fewer doesn't" (see
       }
     }
   }
+}
+
+test "at any time, the flights needed save a series, and one fewer doesn't" (seed: u64) {
+  var rng = random.new(seed)
+  whole = busy_season(edit rng, usual_windows)
+  expect_needs_are_exact(whole, edit rng)
+}
+
+test "so they do when the series change their terms" (seed: u64) {
+  var rng = random.new(seed)
+  whole = changing_season(edit rng, usual_windows)
+  expect_needs_are_exact(whole, edit rng)
 }
