@@ -52,7 +52,7 @@ spec fn is_latest<T: Exact>(
     }
 }
 
-pub spec fn is_in_force(change: Change, date: Date) -> Bool {
+spec fn is_in_force(change: Change, date: Date) -> Bool {
   change.from <= date
     and (if change.to is some(to) { date <= to } else { true })
     and change.made_on < date
@@ -69,22 +69,37 @@ pub fn as_changed(series: Series, date: Date, changes: [Change]) -> Series {
 
   Series {
     ..series,
-    airline: latest(changes, date, change => change.airline) else series.airline,
-    number: latest(changes, date, change => change.number) else series.number,
-    route: latest(changes, date, change => change.route) else series.route,
-    time: latest(changes, date, change => change.time) else series.time,
+    airline: latest(series.airline, date, changes, change => change.airline),
+    number: latest(series.number, date, changes, change => change.number),
+    route: latest(series.route, date, changes, change => change.route),
+    time: latest(series.time, date, changes, change => change.time),
   }
 }
 
 // This term, from the latest-made change that gives it to the date. On a tie, the later listed
 // wins.
-fn latest<T>(changes: [Change], date: Date, term: fn(Change) -> T?) -> T? {
+fn latest<T: Equal + Copy>(own: T, date: Date, changes: [Change], term: fn(Change) -> T?) -> T {
+  claim is_latest(result, own, date, changes, term)
+
   var winner: Size? = none
   for at, change in changes {
+    invariant if winner is some(best) {
+      best < at and is_in_force(changes[best], date) and term(changes[best]) is not none
+    }
+
+    invariant every done in 0..at {
+      if is_in_force(changes[done], date) and term(changes[done]) is not none {
+        winner is some(best)
+          and (changes[done].made_on < changes[best].made_on
+            or (changes[done].made_on == changes[best].made_on and done <= best))
+      }
+    }
+
     if not change.applies_to(date) or term(change) is none { continue }
     if winner is some(earlier) and changes[earlier].made_on > change.made_on { continue }
     winner = at
   }
 
-  term(changes[try winner])
+  best = winner else return own
+  term(changes[best]) else panic("the winner gives this term")
 }

@@ -151,6 +151,46 @@ spec fn has_right_future(
   }
 }
 
+// Each of the date's terms is its series' own, or from a change that was made before its day.
+spec fn was_changed_in_advance(date: SlotDate, series: Series, season: Season) -> Bool {
+  terms = date.changed_to else return true
+  (terms.airline == series.airline or any change in season.changes {
+    is_before(change, series, date) and change.airline == terms.airline
+  })
+    and (terms.number == series.number or any change in season.changes {
+      is_before(change, series, date) and change.number == terms.number
+    })
+    and (terms.route == series.route or any change in season.changes {
+      is_before(change, series, date) and change.route == terms.route
+    })
+    and (is_at(series.time, terms) or any change in season.changes {
+      is_before(change, series, date) and change.time is some(clock) and is_at(clock, terms)
+    })
+}
+
+spec fn is_before(change: Change, series: Series, date: SlotDate) -> Bool {
+  change.series == series.id and change.made_on < date.date
+}
+
+spec fn is_at(clock: TimeOfDay, terms: Terms) -> Bool {
+  clock.hour == terms.time.hour and clock.minute == terms.time.minute
+}
+
+// Going by the terms that the report shows, the date's flight is its holder's, and it's only
+// excused if a disruption affected its own route and airline.
+spec fn credits_its_holder(date: SlotDate, series: Series, season: Season) -> Bool {
+  airline = date.changed_to?.airline else series.airline
+  route = date.changed_to?.route else series.route
+  (date.outcome != :used or date.operation is not none)
+    and (if date.operation is some(operation) {
+      season.flights.get(operation.flight)?.airline == airline
+    } else {
+      true
+    })
+    and (date.outcome != :excused
+      or is_disrupted(Series { ..series, airline, route }, date.date, season.disruptions))
+}
+
 // Whether the series has a date whose window has had a flight in it, and is still open.
 spec fn is_being_flown(id: Id, timetable: Timetable, season: Season) -> Bool {
   any index, series in season.series {

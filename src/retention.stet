@@ -2,7 +2,8 @@
 part promises, proofs/retention
 
 import json { Json }
-import time { Date }
+import time { Date, TimeOfDay }
+import ./changes { Change, is_as_changed }
 import ./excuses { Excuse, Ruling, covers, is_disrupted, is_excused, rulings_on }
 import ./hand_backs { HandBack, Holding, holding_of, is_holding_of }
 import ./matching {
@@ -59,7 +60,17 @@ pub fn assess(season: Season) -> Report fails Problem {
 
   // Each date has the terms that its series and the changes give it. The rules below go by those.
   spec dated = Timetable.new(season.series, season.changes)
-  claim is_timetable_of(dated, season.series, season.changes)
+  claim if succeeds { is_timetable_of(dated, season.series, season.changes) }
+
+  // No change rewrites the past, and no date is credited with what's another airline's.
+  claim if succeeds {
+    every index, standing in result.standings {
+      every date in standing.dates {
+        was_changed_in_advance(date, season.series[index], season)
+          and credits_its_holder(date, season.series[index], season)
+      }
+    }
+  }
 
   // Every series gets a standing that follows the rules below.
   claim if succeeds {
@@ -129,6 +140,7 @@ pub fn assess(season: Season) -> Report fails Problem {
   }
 
   report = Report { standings, unmatched }
+  proof report_respects_changes(report, timetable, season)
   proof report_shows_matching(report, holdings, held, matches, named)
   proof report_keeps_promises(report, timetable, season, held, matches)
   proof report_names_flights(report, timetable, season, held, matches, named)

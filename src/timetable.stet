@@ -29,16 +29,62 @@ pub fn Timetable.new(listed: [Series], changes: [Change]) -> Timetable {
   by_series = changes.group_by(change => change.series)
   var changed = Map<Slot, Series>(), changed_for_good = Map<Size, Series>()
   for index, series in listed {
+    invariant every slot, _ in changed { slot.series < index }
+    invariant every at, _ in changed_for_good { at < index }
+    invariant every done in 0..index {
+      is_as_changed(
+        changed_for_good.get(done) else listed[done],
+        listed[done],
+        listed[done].last,
+        changes
+          .filter(change => change.series == listed[done].id)
+          .filter(change => change.to is none),
+      )
+    }
+
+    invariant every done in 0..index {
+      has_dates(changed, done, listed[done], listed[done].weeks(), changes)
+    }
+
     own = by_series.get(series.id) else continue
     changed_for_good[index] =
       as_changed(series, series.last, own.filter(change => change.to is none))
     for week in 0..series.weeks() {
+      invariant every slot, _ in changed {
+        slot.series < index or (slot.series == index and slot.week < week)
+      }
+
+      invariant every done in 0..index {
+        has_dates(changed, done, listed[done], listed[done].weeks(), changes)
+      }
+
+      invariant has_dates(changed, index, series, week, changes)
+
       on_date = as_changed(series, series.date(week), own)
       if on_date != series { changed[Slot { series: index, week }] = on_date }
     }
   }
 
   Timetable { listed, changed, changed_for_good }
+}
+
+// The series' first dates have the right terms.
+spec fn has_dates(
+  changed: Map<Slot, Series>,
+  index: Size,
+  series: Series,
+  weeks: Int,
+  changes: [Change],
+) -> Bool {
+  own = changes.filter(change => change.series == series.id)
+  every week in 0..min(weeks, series.weeks()) {
+    is_as_changed(
+      changed.get(Slot { series: index, week }) else series,
+      series,
+      series.date(week),
+      own,
+    )
+  }
 }
 
 // The slot's series, with the slot's own terms.

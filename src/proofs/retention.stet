@@ -116,3 +116,61 @@ proof fn report_names_flights(
   claim names_nearest_flights(report, timetable, season)
   claim names_only_unused_flights(report, timetable, season)
 }
+
+proof fn report_respects_changes(report: Report, timetable: Timetable, season: Season) {
+  require is_timetable_of(timetable, season.series, season.changes)
+  require report.standings.size == season.series.size
+  require every index, standing in report.standings { is_sound(standing, index, timetable, season) }
+
+  claim every index, standing in report.standings {
+    every date in standing.dates {
+      was_changed_in_advance(date, season.series[index], season)
+        and credits_its_holder(date, season.series[index], season)
+    }
+  }
+
+  prove every index, standing in report.standings {
+    every week, date in standing.dates {
+      was_changed_in_advance(date, season.series[index], season)
+        and credits_its_holder(date, season.series[index], season)
+    }
+  } by {
+    series = season.series[index]
+    prove week < series.weeks() and date.date == series.date(week)
+    if timetable.get(Slot { series: index, week }) is some(on_date) {
+      date_respects_changes(
+        date,
+        week,
+        on_date,
+        series,
+        mistimings(standing.dates[..week], on_date.airline, index, timetable),
+        season,
+      )
+    }
+  }
+}
+
+proof fn date_respects_changes(
+  date: SlotDate,
+  week: Size,
+  on_date: Series,
+  series: Series,
+  earlier: [Bool],
+  season: Season,
+) {
+  require is_as_changed(
+    on_date,
+    series,
+    date.date,
+    season.changes.filter(change => change.series == series.id),
+  )
+  require shows_change(date.changed_to, on_date, series)
+  require is_justified(date, on_date, week, season)
+  require has_right_timing(date, on_date, week, earlier, season)
+
+  claim was_changed_in_advance(date, series, season)
+  claim credits_its_holder(date, series, season)
+
+  own = season.changes.filter(change => change.series == series.id)
+  prove every change in own { change.series == series.id and season.changes.has(change) }
+}
