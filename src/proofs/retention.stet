@@ -136,7 +136,6 @@ proof fn report_respects_changes(report: Report, timetable: Timetable, season: S
     }
   } by {
     series = season.series[index]
-    prove week < series.weeks() and date.date == series.date(week)
     if timetable.get(Slot { series: index, week }) is some(on_date) {
       date_respects_changes(
         date,
