@@ -1,7 +1,7 @@
 #!/usr/bin/env python3
 # Runs a summer at the busiest of airports through the built program: about 10,000 series and
-# 280,000 flights, at its end and partway through. Then it runs a shuttle that's always late, where
-# all the slots compete.
+# 280,000 flights, at its end, partway through, and with every date changed. Then it runs a shuttle
+# that's always late, where all the slots compete.
 import datetime
 import json
 import os
@@ -94,6 +94,21 @@ def assess_partway(season, now, final_standings):
             assert date["outcome"] != "future" or date["date"] >= in_doubt_from, standing
 
 
+def assess_changed(season, plain_standings):
+    """Every series is listed with other terms, and changed to the real ones. It's judged the same."""
+    listed, changes, terms_of = [], [], {}
+    for series in season["series"]:
+        terms = terms_of[series["id"]] = {term: series[term] for term in ["airline", "number", "route", "time"]}
+        listed.append({**series, "airline": "ZZ", "number": "1", "route": "ZZZ", "time": "00:00"})
+        changes.append({"series": series["id"], "from": series["first"], "made_on": "2027-03-01", **terms})
+    report = run("changed", {**season, "series": listed, "changes": changes})
+    for standing in report["standings"]:
+        assert standing.pop("changed_for_good") == terms_of[standing["id"]], standing
+        for date in standing["dates"]:
+            assert date.pop("changed_to") == terms_of[standing["id"]], standing
+    assert report["standings"] == plain_standings
+
+
 def ordinary_day(number):
     luck = random.random()
     if luck < 0.10:
@@ -113,6 +128,7 @@ for number in range(1, 1431):
 random.shuffle(airport["flights"])
 standings = assess("airport", airport)
 assess_partway(airport, START + datetime.timedelta(weeks=25, hours=9), standings)
+assess_changed(airport, standings)
 
 shuttle = new_season()
 for number in range(1, 49):
