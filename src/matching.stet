@@ -364,7 +364,7 @@ fn find_candidates(
 
   log = FlightLog.new(flights, List.filled_by(flights.size, index => index))
   var candidates = List<Candidate>()
-  slots = held.sorted_by(slot => (timetable.on(slot).id[..], slot.week))
+  slots = held.sorted_by(slot => (timetable.listed[slot.series].id[..], slot.week))
   for at, slot in slots {
     invariant every done in 0..at {
       has_all_for(candidates, slots[done], timetable, flights, windows)

@@ -274,7 +274,7 @@ fn standing_of(
       rulings,
       waits_on,
       outside_window: named.get(slot),
-      changed_to: changed_terms(on_date, series),
+      changed_to: if timetable.is_changed(slot) { changed_terms(on_date, series) } else { none },
     })
 
     if contest is some(open) and may_undo_pattern(open, operation) {

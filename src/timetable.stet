@@ -4,7 +4,7 @@ import ./schedule { Series, Slot }
 
 // Most dates have their series' own terms, so it only keeps the others.
 pub type Timetable {
-  listed: [Series],
+  pub readonly listed: [Series],
   changed: Map<Slot, Series>,
   changed_for_good: Map<Size, Series>,
 }
@@ -95,6 +95,9 @@ pub fn Timetable.get(self, slot: Slot) -> read Series? {
 pub fn Timetable.on(self, slot: Slot) -> read Series {
   @get(slot) else panic("a slot's series is listed")
 }
+
+// If this is false, the slot has just its series' own terms.
+pub fn Timetable.is_changed(self, slot: Slot) -> Bool { @changed.has(slot) }
 
 pub fn Timetable.due(self, slot: Slot) -> Int { @on(slot).due(slot.week) }
 
