@@ -1,7 +1,7 @@
 # Notes
 
 ## Open questions for the owner
-None.
+- **Should a date be excused by a disruption that had begun before a change moved it there?** It is, since a date's own route and airline decide. So an airline can reroute a series to an airport that's closed for the season, or lend it to one that's on strike, and keep it without flying.
 
 ## Rules that must always hold
 1. One takeoff or landing counts toward at most one slot.
@@ -25,7 +25,7 @@ None.
 - An excused date counts as flown, even if it was given back late. So a series whose dates are all excused is kept with no flight.
 - In a pattern of wrong times, the flights that continue it are forfeited. The ones before it was established still count. A flight outside a slot's window joins no pattern.
 - A series with too few dates left is lost, whatever was flown.
-- A verdict is for the records up to `as_of`. An excuse that's made later can save a lost series, and a late flight can change which slot a renumbered one is given.
+- A verdict is for the records up to `as_of`. An excuse that's made later can save a lost series, and a late flight, or a change to a neighboring slot that's still to come, can change which slot a flight is given.
 - A date is counted once. Returned comes first, then used, excused, future and missed.
 - The numbers in a series' remarks count dates.
 - A date whose early flight was forfeited is still future while it can be flown on time.
@@ -34,7 +34,6 @@ None.
 - An excuse can cover dates that are still to come, if its disruption is listed as lasting that long. It can also cover a date that was given back late.
 - A date's own route and airline decide whether a disruption affected it, whatever was flown.
 - Early and late flights add to the same pattern of wrong times.
-- A pattern of wrong times is an airline's own, within a series. A new holder starts clean, one that gets the slot back resumes its own record, and no other change clears it.
 - No flight can use a date that was given back, early or late. A hand-back only affects the dates after the day that it was made.
 - A flight under the number of a date that was given back may use another slot, as a renumbered flight, even if it left at the old time.
 - A date isn't vacant even if the flight that fits it under its number goes to another slot. A flight isn't stray even if the date that it fits under its number has another flight.
@@ -42,7 +41,6 @@ None.
 - A flight's time is compared with its slot's in whole minutes, with the seconds dropped. A window can be at most a week.
 - If two flights are both on time under one slot's number, the spare one can only be the early or delayed flight of another slot with that number.
 - Leading zeros don't change a flight number.
-- Each of a date's terms (airline, number, route and time) comes from the latest-made change that applies and gives it, or else from the series. Between changes made on one day, the later listed wins. Every rule uses the date's own terms.
 - A change that was made too late for all of its dates is accepted, and changes nothing.
 - The seconds of a slot's time are dropped, so they don't make a date's terms differ, and aren't printed.
 - If two series have equal claim to a flight, their ids settle it.

@@ -8,7 +8,7 @@ Build it with `stet build`, which writes tmp/main.
     $ tmp/main example/season.json
     SERIES      VERDICT  NEEDS  USED  EXCUSED  RETURNED  MISSED  FUTURE  REMARKS
     BA117-Mon   keep         0     5        1         1       0       1
-    AF1080-Mon  at risk      2     5        0         0       1       2  1 missed with an excuse refused
+    AF1080-Mon  at risk      2     5        0         0       1       2  1 missed with an excuse refused, 2 changed, changed for good to AF1080 CDG 12:00
     EI151-Mon   lose         4     3        0         0       3       2  persistently at the wrong time
 
     $ tmp/main example/season.json --series BA117-Mon
@@ -54,6 +54,7 @@ example/season.json has one of everything. Dates and slot times are in UTC, and 
 | `hand_backs` | `series`, `from`, `to` and `made_on` |
 | `disruptions` | `id`, `cause`, `from`, `to`, and the `routes` and `airlines` affected, each either `"all"` or `{"only": […]}` |
 | `excuses` | `series`, `disruption`, `from`, `to` and `made_on` |
+| `changes` | `series`, `from`, `made_on`, perhaps `to`, and one or more of `airline`, `number`, `route` and `time`. See "Changes in mid-season" |
 | `rules` | Those below. A dot means a nested object, as in `"threshold": {"percent": 70}` |
 
 | Rule | Default | What it means |
@@ -64,12 +65,12 @@ example/season.json has one of everything. Dates and slot times are in UTC, and 
 | `windows.early_minutes`, `.late_minutes` | 180, 1080 | How far from its slot a flight may be. A date is *future* until that time has passed, or, if a mistimed flight would be forfeited, until it's too late to be on time |
 | `windows.renumbered_minutes` | 120 | How far, either way, if it's on the same route under another number |
 | `windows.on_time_minutes` | 30 | Any further than this, either way, and a flight is mistimed |
-| `wrong_time.flights`, `.out_of` | 4, 6 | A mistimed flight is persistent if it makes this many, out of the series' latest. Mistimed flights on excused dates are left out |
+| `wrong_time.flights`, `.out_of` | 4, 6 | A mistimed flight is persistent if it makes this many, out of its airline's latest in the series. Mistimed flights on excused dates are left out |
 | `wrong_time.forfeits` | true | Whether a persistent flight's date is missed, or only remarked on |
 | `excuses.causes` | the first seven | Which are accepted, of `weather`, `airport_closure`, `airspace_closure`, `air_traffic_control`, `government_order`, `fleet_grounding`, `strike`, `technical`, `crew_shortage` and `commercial` |
 | `excuses.filing_days` | 30 | How long after a date its excuse may be made |
 
-A flight is *stray* if it fits no held date under its own number, and a held date is *vacant* if no flight fits it under the series' own number. Flights are matched in this order:
+A flight is *stray* if it fits no held date under its own number, and a held date is *vacant* if no flight fits it under the date's own number. Flights are matched in this order:
 1. Those that ran on time under their own numbers.
 2. Stray flights, with vacant dates that they fit and were on time for: as many as possible, preferring the nearest times. They stay there, even if that leaves another date without a flight.
 3. As many of the rest as possible, preferring the slot's own number, then its route, and then the nearest time. Last, these slots trade flights, or take spare ones, if that puts more of them on time and leaves none of the others further from its time. So two series that swap numbers and fly on time are both kept.
@@ -82,18 +83,30 @@ A held date that has no flight, whatever its outcome, names the nearest unmatche
 
 A series is **keep** once it has enough, **at risk** while its future dates could still make up the difference, and **lose** when they couldn't.
 
+## Changes in mid-season
+A date's *terms* are its airline, number, route and time. A change gives some of them to its series' dates from `from` to `to`, but only to those after the day that it was made. Without `to` it's *for good*, and runs to the series' last date. A swap is two changes.
+
+    {"series": "BA1-Mon", "from": "2027-05-03", "to": "2027-05-31", "made_on": "2027-04-20", "time": "09:30"}
+
+Each term comes from the latest-made change that applies and gives it, or else from the series. Between changes made on one day, the later listed wins. A date keeps its movement and its UTC day, so a retime can't cross midnight: a Monday's 23:30 that's changed to 00:30 is 23 hours earlier.
+
+Every rule goes by the date's own terms. It stays one series, with one count and one verdict, and its hand-backs and excuses name it whoever holds the date. Every holder's flights count toward it, each on its own dates. A pattern of wrong times is an airline's own, so a new holder starts clean, and one that gets the slot back resumes its own record. No other change clears it.
+
+A date whose terms differ from the series' own has a last remark such as "changed to IB3 MAD 09:30", and the series' remarks count those dates. What's kept or lost is the terms that the last date would have from the changes for good alone. If they differ too, the series' last remark is "changed for good to IB3 MAD 09:30". In the library's report and in JSON these are a date's `changed_to` and a series' `changed_for_good`, as in `{"airline":"IB","number":"3","route":"MAD","time":"09:30"}`.
+
 ## What's proved, and what's only tested
 The claims are on `assess`, in src/retention.stet, and src/promises.stet defines their terms. They're about one call that returns. They don't compare two reports, and don't rule out a crash.
 
 Proved, of every season:
 - It's refused just when its records contradict each other. So none is assessed that has two flights in the same or neighboring minutes with the same aircraft, or the same airline, number and movement. Two records of one takeoff that are further apart, or share neither, aren't caught.
 - Each date of each series is listed once, and the used, excused, returned, missed and future counts add up exactly to them.
+- Each date's terms, and those that are changed for good, are just as described above, and the report has them just when they differ from the series' own. So a date's terms come only from its series and the changes that were made before its day. The rules below go by those terms, and no change adds or removes a date, or undoes a hand-back.
 - A date is **returned** just when its own series gave it back, in advance and by the deadline. No date that was given back has a flight.
-- It's **used** just when it was matched with a flight that isn't forfeited. That flight is the same airline's, in the same direction, and within the early and late limits. It has the series' number, or else its route and a time within `renumbered_minutes`.
-- Otherwise it's **excused** just when its own series claimed it in time, for a disruption that affected that date, route and airline, and whose cause the rules accept.
+- It's **used** just when it was matched with a flight that isn't forfeited. That flight is by the airline that holds the date, in the same direction, and within the early and late limits. It has the date's number, or else its route and a time within `renumbered_minutes`.
+- Otherwise it's **excused** just when its own series claimed it in time, for a disruption that affected that date and its own route and airline, and whose cause the rules accept.
 - Otherwise it's **future** just when it's still held, and either it isn't too late to fly it, by the windows above, or it's marked as waiting to be rematched. All other dates are **missed**.
 - A date only waits on a series that has a window open, and only if its own is open or has had a flight that fits. That every date that needs to wait does so, and few others, is only tested.
-- A matched flight is on time, mistimed or persistent just as the rules above say.
+- A matched flight is on time, mistimed or persistent just as the rules above say, going by its own airline's earlier flights in the series.
 - A flight that was on time under its own number, for a date that's still held, never covers a slot with another number.
 - The unmatched flights are just those that no date has.
 - A held date with no flight names an unmatched one just as described above, and no other date names any. That flight is outside the date's window, and counts toward no slot. The other rules here take no account of it.
@@ -106,9 +119,9 @@ Checked on every call, which would stop the program if the matcher broke them, a
 - No held date goes without a flight while one that may use it is left unmatched.
 
 Only tested:
-- That no later flight saves a missed date or a lost series, and that flying as told keeps a series and one flight fewer doesn't. Both are tried on competing series at any time of day, and the first also on slots that compete across a week. The second is tried on dates that can still be flown, by series with different numbers, under windows of up to six days. NOTES.md has the cases in which it doesn't hold.
+- That no later flight saves a missed date or a lost series, and that flying as told keeps a series and one flight fewer doesn't. Both are tried on competing series at any time of day, with and without changes, and the first also on slots that compete across a week. The second is tried on dates that can still be flown, by series with different numbers, under windows of up to six days and retimes of a few hours. NOTES.md has the cases in which it doesn't hold.
 - That making an excuse never costs a date.
-- That the matching is the best one (against trying every assignment), and doesn't depend on the order of the records.
+- That the matching is the best one (against trying every assignment), and doesn't depend on the order of the series or the flights.
 - That a timetable that's flown on time is all used on time, whatever its numbers, if its slots are over an hour apart and the windows are the defaults. Beyond the two rules above on flights that were on time, the proofs would let a date have any flight that fits it.
 - The rules' defaults, which reason is given for refusing an excuse or a season, the checks on a single record, and all of the command's reading and printing.
-- Size: a summer of 10,000 series and 280,000 flights takes about a second and 180 MB.
+- Size: a summer of 10,000 series and 280,000 flights takes about a second and 190 MB. With every date changed, it takes under two seconds and 300 MB.

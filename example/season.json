@@ -33,5 +33,8 @@
   "excuses": [
     {"series": "BA117-Mon", "disruption": "New York storm", "from": "2027-04-19", "to": "2027-04-19", "made_on": "2027-04-21"},
     {"series": "AF1080-Mon", "disruption": "New York storm", "from": "2027-04-19", "to": "2027-04-19", "made_on": "2027-04-21"}
+  ],
+  "changes": [
+    {"series": "AF1080-Mon", "from": "2027-05-17", "made_on": "2027-05-05", "time": "12:00"}
   ]
 }
