@@ -11,7 +11,7 @@ pub type Timetable {
 
 // Whether every date has the terms that these changes, which may be of any series, give it.
 pub spec fn is_timetable_of(timetable: Timetable, listed: [Series], changes: [Change]) -> Bool {
-  every index, series in listed {
+  timetable.listed == listed and every index, series in listed {
     own = changes.filter(change => change.series == series.id)
     timetable.for_good(index) is some(kept)
       and is_as_changed(kept, series, series.last, own.filter(change => change.to is none))
