@@ -1,7 +1,7 @@
 # Notes
 
 ## Open questions for the owner
-- **Should a date be excused by a disruption that had begun before a change moved it there?** It is, since a date's own route and airline decide. So an airline can reroute a series to an airport that's closed for the season, or lend it to one that's on strike, and keep it without flying.
+- **Should an excuse pass to a partner's date that its disruption didn't affect?** It doesn't, although the ticket for turnarounds says that each accepted excuse passes on. That would break rules 3 and 11, and SPEC.md's "An excuse covers only the dates and routes that its disruption affected", and the ticket names none of them. So a storm that's listed for JFK on Monday excuses the landing from JFK, but not its partner's takeoff to BOS, or on Tuesday. To cover those today, the coordinator has to list them in the disruption.
 
 ## Rules that must always hold
 1. One takeoff or landing counts toward at most one slot.
@@ -19,6 +19,9 @@
 10. No change rewrites the past. A date's terms come only from its series and the changes that were made before its day.
 11. A date is only used by a flight of the airline that holds that date, and only excused by a disruption that affected that date's route and airline.
 12. A change never adds or removes a date, or undoes a hand-back.
+13. It makes no difference which of two series names the other as its partner.
+14. Pairing two series never costs either of them a date.
+15. Nobody gets a date excused by changing it into a disruption that has already begun, whichever partner claims it.
 
 ## Other rules
 - "Keep" means safe already. A series that still needs flights is "at risk" however well it has flown, so early in a season nearly all are.
@@ -33,6 +36,10 @@
 - A date whose flight was forfeited has a flight, so it names none as outside the window.
 - An excuse can cover dates that are still to come, if its disruption is listed as lasting that long. It can also cover a date that was given back late.
 - A date's own route and airline decide whether a disruption affected it, whatever was flown.
+- An accepted excuse that can't pass to the partner's date, under rule 3, 11 or 15, isn't listed there at all.
+- A partner's excuse only has to be in time for the date that it claims, so it can pass to the day before when it's a day too late for that one.
+- An excuse passes on even if the date that claimed it was flown or given back. Partners may be different airlines'.
+- Each listed disruption has its own first day. So if one closure is listed as two, a date that's changed into it during the first is excused by the second.
 - Early and late flights add to the same pattern of wrong times.
 - No flight can use a date that was given back, early or late. A hand-back only affects the dates after the day that it was made.
 - A flight under the number of a date that was given back may use another slot, as a renumbered flight, even if it left at the old time.
