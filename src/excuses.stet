@@ -1,7 +1,9 @@
 // Tests an airline's excuse against the disruption that it blames.
 import json { Json }
 import time { Date }
+import ./changes { is_as_changed }
 import ./schedule { Code, Id, Series }
+import ./timetable { Entry }
 
 pub type Cause =
   | weather
@@ -44,6 +46,7 @@ pub table Finding    | label: Str {
   other_dates        | "refused, as it didn't affect this date"
   other_routes       | "refused, as it didn't affect this route"
   other_airlines     | "refused, as it didn't affect this airline"
+  changed_into_it    | "refused, as the date was changed into it"
   cause_not_accepted | "refused, as the rules don't accept its cause"
   filed_late         | "refused, as it was claimed too late"
 }
@@ -73,71 +76,85 @@ pub spec fn is_disrupted(series: Series, date: Date, disruptions: [Disruption]) 
   any disruption in disruptions { affects(disruption, series, date) }
 }
 
-// Whether this excuse claims the date, in time, for a disruption that affected it and whose cause
+// Whether the disruption affected both the date's terms, and those that it would have from just the
+// changes that were made before the disruption's first day.
+pub spec fn befell(disruption: Disruption, entry: Entry) -> Bool {
+  in_time = entry.changes.filter(change => change.made_on < disruption.from)
+  affects(disruption, entry.on_date, entry.date) and any before: Series {
+    is_as_changed(before, entry.listed, entry.date, in_time)
+      and affects(disruption, before, entry.date)
+  }
+}
+
+// Whether this excuse claims the date, in time, for a disruption that befell it and whose cause
 // the rules accept.
 pub spec fn covers(
   excuse: Excuse,
-  series: Series,
-  date: Date,
+  entry: Entry,
   disruptions: [Disruption],
   policy: Policy,
 ) -> Bool {
-  excuse.from <= date <= excuse.to
-    and excuse.made_on.day_number() <= date.day_number() + policy.filing_days
+  excuse.from <= entry.date <= excuse.to
+    and excuse.made_on.day_number() <= entry.date.day_number() + policy.filing_days
     and any disruption in disruptions {
       disruption.id == excuse.disruption
-        and affects(disruption, series, date)
+        and befell(disruption, entry)
         and policy.causes.has(disruption.cause)
     }
 }
 
-pub fn judge(
-  disruption: Disruption,
-  series: Series,
-  date: Date,
-  made_on: Date,
-  policy: Policy,
-) -> Finding {
+// Why no excuse can blame this disruption for this date, if there's such a reason.
+fn objection_to(disruption: Disruption, entry: Entry) -> Finding? {
+  claim (result is none) == befell(disruption, entry)
+  claim result != :accepted
+
+  if entry.date < disruption.from or entry.date > disruption.to { return :other_dates }
+  if not disruption.routes.includes(entry.on_date.route) { return :other_routes }
+  if not disruption.airlines.includes(entry.on_date.airline) { return :other_airlines }
+
+  before = entry.before(disruption.from)
+  if not disruption.routes.includes(before.route) { return :changed_into_it }
+  if not disruption.airlines.includes(before.airline) { return :changed_into_it }
+  none
+}
+
+pub fn judge(disruption: Disruption, entry: Entry, made_on: Date, policy: Policy) -> Finding {
   // An excuse covers only what its disruption affected, and a sound one is never refused.
   claim (result == :accepted)
-    == (affects(disruption, series, date)
+    == (befell(disruption, entry)
       and policy.causes.has(disruption.cause)
-      and made_on.day_number() <= date.day_number() + policy.filing_days)
+      and made_on.day_number() <= entry.date.day_number() + policy.filing_days)
 
-  if date < disruption.from or date > disruption.to { return :other_dates }
-  if not disruption.routes.includes(series.route) { return :other_routes }
-  if not disruption.airlines.includes(series.airline) { return :other_airlines }
+  if objection_to(disruption, entry) is some(objection) { return objection }
   if not policy.causes.has(disruption.cause) { return :cause_not_accepted }
-  if time.days_between(date, made_on) > policy.filing_days { return :filed_late }
+  if time.days_between(entry.date, made_on) > policy.filing_days { return :filed_late }
   :accepted
 }
 
 // Judges each of a series' excuses that claims this date. Their disruptions have to be listed.
 pub fn rulings_on(
-  series: Series,
-  date: Date,
+  entry: Entry,
   claimed: [Excuse],
   disruptions: [Disruption],
   policy: Policy,
 ) -> List<Ruling> {
   proved require disruptions.all_distinct(disruption => disruption.id)
 
-  claim is_excused(result)
-    == any excuse in claimed { covers(excuse, series, date, disruptions, policy) }
+  claim is_excused(result) == any excuse in claimed { covers(excuse, entry, disruptions, policy) }
 
   claim every ruling in result {
-    if ruling.finding == :accepted { is_disrupted(series, date, disruptions) }
+    if ruling.finding == :accepted { is_disrupted(entry.on_date, entry.date, disruptions) }
   }
 
   var rulings = List<Ruling>()
   for index, excuse in claimed {
     invariant is_excused(rulings)
-      == any done in 0..index { covers(claimed[done], series, date, disruptions, policy) }
+      == any done in 0..index { covers(claimed[done], entry, disruptions, policy) }
 
-    if date < excuse.from or date > excuse.to { continue }
+    if entry.date < excuse.from or entry.date > excuse.to { continue }
     disruption = disruptions.first_where(listed => listed.id == excuse.disruption)
       else panic("an excuse's disruption is listed")
-    finding = judge(disruption, series, date, excuse.made_on, policy)
+    finding = judge(disruption, entry, excuse.made_on, policy)
     rulings.push(Ruling { disruption: disruption.id, finding })
   }
 

@@ -1,8 +1,19 @@
-import ./samples { day, excuse, monday, storm, weekly }
+import ./changes { Change }
+import ./schedule { Slot }
+import ./timetable { Timetable }
+import ./samples { change, day, excuse, monday, storm, weekly }
 
 // Judges an excuse for BA1 to JFK on the third Monday, which is day 14.
-fn finding(disruption: Disruption, made_on: Date = day(15), policy: Policy = Policy {}) -> Finding {
-  judge(disruption, weekly("1", "08:00"), monday(2), made_on, policy)
+fn finding(
+  disruption: Disruption,
+  made_on: Date = day(15),
+  policy: Policy = Policy {},
+  changes: [Change] = [],
+) -> Finding {
+  listed = [weekly("1", "08:00")]
+  timetable = Timetable.new(listed, changes)
+  entry = timetable.entry(Slot { series: 0, week: 2 }) else panic("BA1 has ten dates")
+  judge(disruption, entry, made_on, policy)
 }
 
 test "a disruption covers its first and last days, and no others" {
@@ -40,10 +51,47 @@ test "an excuse may be made beforehand, or up to 30 days after the date" {
 test "a date gets a ruling for each excuse that claims it, and one sound excuse is enough" {
   disruptions = [Disruption { ..storm(5, 5), id: "fog" }, storm(2, 2)]
   claimed = [Excuse { ..excuse(0, 2), disruption: "fog" }, excuse(2, 3), excuse(3, 4)]
-  rulings = rulings_on(weekly("1", "08:00"), monday(2), claimed, disruptions, Policy {})
+  series = weekly("1", "08:00")
+  entry = Entry { date: monday(2), on_date: series, listed: series, changes: [] }
+  rulings = rulings_on(entry, claimed, disruptions, Policy {})
   expect rulings == [
     Ruling { disruption: "fog", finding: :other_dates },
     Ruling { disruption: "storm", finding: :accepted },
   ]
   expect is_excused(rulings) and not is_excused(rulings[..1]) and not is_excused([])
+}
+
+// It begins on day 7, and only affects IB's flights to MAD.
+const in_madrid = Disruption { ..storm(1, 2), routes: :only(["MAD"]), airlines: :only(["IB"]) }
+
+fn changed_on(made_on: Int, airline: Code? = none, route: Code? = none) -> Change {
+  Change { ..change(0, airline, route: route), made_on: day(made_on) }
+}
+
+test "a date can be changed into a disruption until the day before it begins" {
+  expect finding(in_madrid, changes: [changed_on(6, "IB", "MAD")]) == :accepted
+  (airline_day, route_day) = each((7, 7), (6, 7), (7, 6), (13, 13))
+  changes = [changed_on(airline_day, "IB"), changed_on(route_day, route: "MAD")]
+  expect finding(in_madrid, changes: changes) == :changed_into_it
+}
+
+test "changing a date back to its series' own terms is changing it into a disruption too" {
+  at_jfk = Disruption { ..storm(1, 2), routes: :only(["JFK"]) }
+  back = changed_on(8, route: "JFK")
+  expect finding(at_jfk, changes: [changed_on(6, route: "MAD"), back]) == :changed_into_it
+  expect finding(at_jfk, changes: [changed_on(7, route: "MAD"), back]) == :accepted
+}
+
+test "a change within a disruption that has begun costs nothing" {
+  disruption = each(storm(1, 2), Disruption { ..storm(1, 2), routes: :only(["JFK", "MAD"]) })
+  expect finding(disruption, changes: [changed_on(8, "IB", "MAD")]) == :accepted
+}
+
+test "that reason comes after the date, route and airline, and before the cause and the filing" {
+  changes = [changed_on(8, "IB", "MAD")]
+  expect finding(Disruption { ..in_madrid, to: day(13) }, changes: changes) == :other_dates
+  expect finding(in_madrid, changes: [changed_on(8, "IB")]) == :other_routes
+  expect finding(in_madrid, changes: [changed_on(8, route: "MAD")]) == :other_airlines
+  expect finding(Disruption { ..in_madrid, cause: :technical }, made_on: day(45), changes: changes)
+    == :changed_into_it
 }

@@ -422,6 +422,58 @@ test "excuses go by each date's terms, and hand-backs outlast a transfer" with s
     """)
 }
 
+test "a date that was changed into a disruption that had begun isn't excused" with scenarios {
+  given = Season {
+    ..season_of([weekly("1", "08:00", weeks: 6)], []),
+    changes: [
+      Change { ..change(0, route: "KBP"), made_on: day(-5) },
+      Change { ..change(1, route: "KBP"), made_on: day(-4) },
+      Change { ..change(2, route: "KBP"), made_on: day(-5) },
+      Change { ..change(2, "IB", route: "LWO"), made_on: day(5) },
+      Change { ..change(3, route: "MAD"), made_on: day(5) },
+      Change { ..change(4, "IB"), made_on: day(5) },
+      Change { ..change(5, route: "KBP"), made_on: day(5) },
+    ].map(listed => Change { ..listed, to: listed.from }),
+    disruptions: [
+      Disruption {
+        ..storm(0, 5),
+        id: "closure",
+        cause: :airport_closure,
+        from: day(-4),
+        routes: :only(["KBP", "LWO"]),
+      },
+      Disruption {
+        ..storm(0, 5),
+        id: "strike",
+        cause: :strike,
+        from: day(3),
+        airlines: :only(["IB"]),
+      },
+    ],
+    excuses: [
+      Excuse { ..excuse(0, 3), disruption: "closure" },
+      Excuse { ..excuse(4, 4), disruption: "strike" },
+      Excuse { ..excuse(5, 5), disruption: "closure", made_on: day(66) },
+    ],
+  }
+
+  expect_output("--series BA1", given, """
+    SERIES  VERDICT  NEEDS  USED  EXCUSED  RETURNED  MISSED  FUTURE  REMARKS
+    BA1     lose         3     0        2         0       4       0  4 missed with an excuse refused, 6 changed
+
+    DATE        OUTCOME  FLIGHT  REMARKS
+    2027-04-05  excused  -       closure accepted; changed to BA1 KBP 08:00
+    2027-04-12  missed   -       closure refused, as the date was changed into it; changed to BA1 KBP 08:00
+    2027-04-19  excused  -       closure accepted; changed to IB1 LWO 08:00
+    2027-04-26  missed   -       closure refused, as it didn't affect this route; changed to BA1 MAD 08:00
+    2027-05-03  missed   -       strike refused, as the date was changed into it; changed to IB1 JFK 08:00
+    2027-05-10  missed   -       closure refused, as the date was changed into it; changed to BA1 KBP 08:00
+
+    """)
+  expect json.encode(retention.assess(given))
+    .contains(`"rulings":[{"disruption":"strike","finding":"changed_into_it"}]`)
+}
+
 test "changes that overlap are settled term by term" with scenarios {
   var given = season_of([weekly("1", "08:00", weeks: 6)], [])
   given.as_of = day(-1).start_of_day()

@@ -23,7 +23,7 @@ table Flying      | number: Code | minutes_late: Int | is_matched: Bool {
 }
 
 type GivenBack = early | late
-type Blamed = storm | other_route | day_before | own_fault
+type Blamed = storm | other_route | other_route_earlier | day_before | own_fault
 
 // A week's terms. Its flight follows them, even if the change was made too late to apply.
 table Changed          | airline: Code | route: Code | at: Str | is_in_time: Bool {
@@ -66,6 +66,12 @@ fn season_from(weeks: [Week], now: Int) -> Season {
       given.disruptions.push(match blamed {
         :storm => sound
         :other_route => Disruption { ..sound, routes: :only(["BOS"]) }
+        // It begins on the day that this week's change is made.
+        :other_route_earlier => Disruption {
+          ..sound,
+          from: day(7 * index - 1),
+          routes: :only(["BOS"]),
+        }
         :day_before => Disruption { ..sound, from: day(7 * index - 1), to: day(7 * index - 1) }
         :own_fault => Disruption { ..sound, cause: :crew_shortage }
       })

@@ -29,7 +29,7 @@ spec fn is_sound_date(
   earlier = mistimings(earlier_dates, on_date.airline, slot.series, timetable)
   shows_change(date.changed_to, on_date, series)
     and is_justified(date, on_date, slot.week, season)
-    and has_right_outcome(date, on_date, season)
+    and has_right_outcome(date, on_date, has_sound_excuse(slot, timetable, season), season)
     and has_right_timing(date, on_date, slot.week, earlier, season)
     and has_right_future(date, on_date, slot.week, earlier, timetable, season)
 }
@@ -70,24 +70,29 @@ spec fn is_justified(date: SlotDate, series: Series, week: Int, season: Season) 
 
 // A date is returned, or else used, or else excused, just when the records say so. What's left is
 // future or missed.
-spec fn has_right_outcome(date: SlotDate, series: Series, season: Season) -> Bool {
+spec fn has_right_outcome(
+  date: SlotDate,
+  series: Series,
+  has_excuse: Bool,
+  season: Season,
+) -> Bool {
   deadline = season.rules.hand_back_deadline
   is_returned = date.holding == :returned_early
   is_used = date.operation is some(operation)
     and not (operation.timing == :persistent and season.rules.wrong_time.forfeits)
   is_holding_of(date.holding, series.id, date.date, season.hand_backs, deadline)
     and (date.holding == :held or date.operation is none)
-    and is_excused(date.rulings) == has_sound_excuse(series, date.date, season)
+    and is_excused(date.rulings) == has_excuse
     and (date.outcome == :returned) == is_returned
     and (date.outcome == :used) == is_used
-    and (date.outcome == :excused)
-      == (not is_returned and not is_used and has_sound_excuse(series, date.date, season))
+    and (date.outcome == :excused) == (not is_returned and not is_used and has_excuse)
 }
 
-spec fn has_sound_excuse(series: Series, date: Date, season: Season) -> Bool {
+spec fn has_sound_excuse(slot: Slot, timetable: Timetable, season: Season) -> Bool {
+  entry = timetable.entry(slot) else return false
   any excuse in season.excuses {
-    excuse.series == series.id
-      and covers(excuse, series, date, season.disruptions, season.rules.excuses)
+    excuse.series == entry.listed.id
+      and covers(excuse, entry, season.disruptions, season.rules.excuses)
   }
 }
 

@@ -15,7 +15,7 @@ import ./punctuality { History, Timing, is_one_short }
 import ./schedule { Id, Series, Slot, due_minute, minute_of }
 import ./season { Problem, Season, has_no_repeats, is_consistent }
 import ./terms { Terms, changed_terms, shows_change }
-import ./timetable { Timetable, is_timetable_of }
+import ./timetable { Entry, Timetable, is_timetable_of }
 import ./verdict { Decision, Tally, decide, is_right }
 
 pub type Outcome = used | excused | returned | missed | future
@@ -240,11 +240,11 @@ fn standing_of(
     }
 
     slot = Slot { series: index, week }
-    date = series.date(week)
-    on_date = timetable.on(slot)
-    rulings = rulings_on(on_date, date, claimed, season.disruptions, rules.excuses)
+    entry = timetable.entry(slot) else panic("the series has this date")
+    on_date = entry.on_date
+    rulings = rulings_on(entry, claimed, season.disruptions, rules.excuses)
     has_excuse = is_excused(rulings)
-    prove has_excuse == has_sound_excuse(on_date, date, season)
+    prove has_excuse == has_sound_excuse(slot, timetable, season)
     edit record = records.get_or_insert(on_date.airline, TrackRecord { history: History.new() })
     is_on_notice = record.history.is_on_notice(rules.wrong_time)
 
@@ -267,7 +267,7 @@ fn standing_of(
     }
 
     dates.push(SlotDate {
-      date,
+      date: entry.date,
       outcome,
       holding: holdings[week],
       operation,

@@ -283,14 +283,13 @@ test "a disruption has to affect the date's own route and airline" {
   }).starts_with("mmem")
 }
 
-// This is the open question in NOTES.md.
-test "a series that's rerouted into a closure that has already begun is excused" {
+test "a series that's rerouted into a closure that has already begun isn't excused" {
   expect summary(Season {
     ..flown_in([0]),
     changes: [Change { ..change(1, route: "MAD"), made_on: day(1) }],
     disruptions: [Disruption { ..storm(0, 9), cause: :airport_closure, routes: :only(["MAD"]) }],
     excuses: [Excuse { ..excuse(1, 9), made_on: day(1) }],
-  }) == "ueeeeeeeee: keep, needs 0"
+  }) == "ummmmmmmmm: lose, needs 7"
 }
 
 test "a change doesn't bring back a date that was given back" {

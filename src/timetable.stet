@@ -1,19 +1,30 @@
 // Each series as it stands on each of its dates, once the changes are applied.
+import time { Date }
 import ./changes { Change, as_changed, is_as_changed }
-import ./schedule { Series, Slot }
+import ./schedule { Id, Series, Slot }
 
 // Most dates have their series' own terms, so it only keeps the others.
 pub type Timetable {
   pub readonly listed: [Series],
+  by_series: Map<Id, List<Change>>,
   changed: Map<Slot, Series>,
   changed_for_good: Map<Size, Series>,
+}
+
+// One date of a series, with its terms and what they came from.
+pub data Entry {
+  date: Date,
+  on_date: read Series,  // with this date's terms
+  listed: read Series,   // with the series' own
+  changes: [Change],     // all of the series' changes
 }
 
 // Whether every date has the terms that these changes, which may be of any series, give it.
 pub spec fn is_timetable_of(timetable: Timetable, listed: [Series], changes: [Change]) -> Bool {
   timetable.listed == listed and every index, series in listed {
     own = changes.filter(change => change.series == series.id)
-    timetable.for_good(index) is some(kept)
+    timetable.changes_to(series) == own
+      and timetable.for_good(index) is some(kept)
       and is_as_changed(kept, series, series.last, own.filter(change => change.to is none))
       and every week in 0..series.weeks() {
         timetable.get(Slot { series: index, week }) is some(on_date)
@@ -65,7 +76,7 @@ pub fn Timetable.new(listed: [Series], changes: [Change]) -> Timetable {
     }
   }
 
-  Timetable { listed, changed, changed_for_good }
+  Timetable { listed, by_series, changed, changed_for_good }
 }
 
 // The series' first dates have the right terms.
@@ -94,6 +105,25 @@ pub fn Timetable.get(self, slot: Slot) -> read Series? {
 
 pub fn Timetable.on(self, slot: Slot) -> read Series {
   @get(slot) else panic("a slot's series is listed")
+}
+
+// This is none if the slot isn't a date of a listed series.
+pub fn Timetable.entry(self, slot: Slot) -> Entry? {
+  listed = try @listed.get(slot.series)
+  if slot.week >= listed.weeks() { return none }
+  on_date = try @get(slot)
+  Entry { date: listed.date(slot.week), on_date, listed, changes: @changes_to(listed) }
+}
+
+fn Timetable.changes_to(self, series: Series) -> [Change] {
+  from self
+
+  @by_series.get(series.id) else []
+}
+
+// The series with the terms that this date would have from just the changes made before `day`.
+pub fn Entry.before(self, day: Date) -> Series {
+  as_changed(@listed, @date, @changes.filter(change => change.made_on < day))
 }
 
 // If this is false, the slot has just its series' own terms.
