@@ -32,6 +32,23 @@ pub spec fn is_as_changed(on_date: Series, series: Series, date: Date, changes: 
     and is_latest(on_date.time, series.time, date, changes, change => change.time)
 }
 
+// Whether the date would have this airline and route from just the changes made before `day`.
+pub spec fn had_before(
+  airline: Code,
+  route: Code,
+  day: Date,
+  series: Series,
+  date: Date,
+  changes: [Change],
+) -> Bool {
+  is_latest(airline, series.airline, date, changes, made => if_before(day, made, made.airline))
+    and is_latest(route, series.route, date, changes, made => if_before(day, made, made.route))
+}
+
+spec fn if_before(day: Date, change: Change, term: Code?) -> Code? {
+  if change.made_on.day_number() < day.day_number() { term } else { none }
+}
+
 // The value comes from the latest-made change that applies and gives this term, and from the later
 // listed on a tie. If there's no such change, it's the series' own.
 spec fn is_latest<T: Exact>(
@@ -74,6 +91,28 @@ pub fn as_changed(series: Series, date: Date, changes: [Change]) -> Series {
     route: latest(series.route, date, changes, change => change.route),
     time: latest(series.time, date, changes, change => change.time),
   }
+}
+
+fn Change.airline_before(self, day: Date) -> Code? {
+  if @made_on < day { @airline } else { none }
+}
+
+fn Change.route_before(self, day: Date) -> Code? {
+  if @made_on < day { @route } else { none }
+}
+
+// The airline and route that this date would have from just the changes made before `day`.
+pub fn airline_and_route_before(
+  day: Date,
+  series: Series,
+  date: Date,
+  changes: [Change],
+) -> (Code, Code) {
+  claim had_before(result.0, result.1, day, series, date, changes)
+
+  airline = latest(series.airline, date, changes, change => change.airline_before(day))
+  route = latest(series.route, date, changes, change => change.route_before(day))
+  (airline, route)
 }
 
 // This term, from the latest-made change that gives it to the date. On a tie, the later listed

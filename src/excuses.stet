@@ -1,7 +1,7 @@
 // Tests an airline's excuse against the disruption that it blames.
 import json { Json }
 import time { Date }
-import ./changes { is_as_changed }
+import ./changes { airline_and_route_before, had_before }
 import ./schedule { Code, Id, Series }
 import ./timetable { Entry }
 
@@ -79,10 +79,11 @@ pub spec fn is_disrupted(series: Series, date: Date, disruptions: [Disruption]) 
 // Whether the disruption affected both the date's terms, and those that it would have from just the
 // changes that were made before the disruption's first day.
 pub spec fn befell(disruption: Disruption, entry: Entry) -> Bool {
-  in_time = entry.changes.filter(change => change.made_on < disruption.from)
-  affects(disruption, entry.on_date, entry.date) and any before: Series {
-    is_as_changed(before, entry.listed, entry.date, in_time)
-      and affects(disruption, before, entry.date)
+  affects(disruption, entry.on_date, entry.date) and any airline: Code {
+    any route: Code {
+      had_before(airline, route, disruption.from, entry.listed, entry.date, entry.changes)
+        and affects(disruption, Series { ..entry.listed, airline, route }, entry.date)
+    }
   }
 }
 
@@ -112,9 +113,10 @@ fn objection_to(disruption: Disruption, entry: Entry) -> Finding? {
   if not disruption.routes.includes(entry.on_date.route) { return :other_routes }
   if not disruption.airlines.includes(entry.on_date.airline) { return :other_airlines }
 
-  before = entry.before(disruption.from)
-  if not disruption.routes.includes(before.route) { return :changed_into_it }
-  if not disruption.airlines.includes(before.airline) { return :changed_into_it }
+  (airline, route) =
+    airline_and_route_before(disruption.from, entry.listed, entry.date, entry.changes)
+  if not disruption.routes.includes(route) { return :changed_into_it }
+  if not disruption.airlines.includes(airline) { return :changed_into_it }
   none
 }
 

@@ -121,11 +121,6 @@ fn Timetable.changes_to(self, series: Series) -> [Change] {
   @by_series.get(series.id) else []
 }
 
-// The series with the terms that this date would have from just the changes made before `day`.
-pub fn Entry.before(self, day: Date) -> Series {
-  as_changed(@listed, @date, @changes.filter(change => change.made_on < day))
-}
-
 // If this is false, the slot has just its series' own terms.
 pub fn Timetable.is_changed(self, slot: Slot) -> Bool { @changed.has(slot) }
 
