@@ -3,7 +3,9 @@ import tasks
 import server/scenarios { CommandResult, run_command, start_command }
 import ./changes { Change }
 import ./excuses { Disruption, Excuse }
-import ./samples { change, day, excuse, flown, hand_back, monday, season_of, storm, weekly }
+import ./samples {
+  change, day, excuse, flown, hand_back, landing, monday, season_of, storm, weekly,
+}
 import ./schedule { Flight, Series }
 
 const season_json = """
@@ -569,6 +571,36 @@ test "so is a mistake in a change" with scenarios {
     expect run_command("", input: input)
       == CommandResult { exit_code: 1, stderr: "slots: {mistake.message}\n" }
   })
+}
+
+fn expect_refusal(series: [Series], message: Str) {
+  with_tool(() => {
+    expect run_command("", input: json.encode(season_of(series, [])))
+      == CommandResult { exit_code: 1, stderr: "slots: {message}\n" }
+  })
+}
+
+test "so is a second series that names the same partner" with scenarios {
+  takeoffs = [weekly("1", "08:00", weeks: 5), weekly("3", "15:00", weeks: 5)]
+  expect_refusal(
+    [landing("2", "06:00", weeks: 5)] + takeoffs.map(series => Series { ..series, partner: "BA2" }),
+    `series[2] names a partner, but "BA2" is already paired with "BA1"`,
+  )
+}
+
+test "so is a partner that's two days away" with scenarios {
+  wednesdays = Series { ..weekly("1", "08:00"), first: day(2), last: day(30), partner: "BA2" }
+  expect_refusal(
+    [landing("2", "06:00", weeks: 5), wednesdays],
+    `series[1] and its partner "BA2" have no dates within a day of each other`,
+  )
+}
+
+test "so is a partner with the same movement" with scenarios {
+  expect_refusal(
+    [Series { ..weekly("1", "08:00", weeks: 5), partner: "BA3" }, weekly("3", "15:00", weeks: 5)],
+    `series[0] has the same movement as its partner "BA3"`,
+  )
 }
 
 test "a missing file exits with 2" with scenarios {

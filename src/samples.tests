@@ -4,7 +4,7 @@ import ./changes { Change }
 import ./excuses { Disruption, Excuse }
 import ./hand_backs { HandBack }
 import ./retention { assess }
-import ./schedule { Code, Flight, Series }
+import ./schedule { Code, Flight, Id, Series }
 import ./season { Rules, Season }
 
 // The date that's this many days into the season.
@@ -28,6 +28,18 @@ pub fn weekly(number: Code, at: Str, weeks: Int = 10, route: Code = "JFK") -> Se
     first: monday(0),
     last: monday(weeks - 1),
   }
+}
+
+// BA's landings, which begin this many days into the season.
+pub fn landing(
+  number: Code,
+  at: Str,
+  weeks: Int = 10,
+  first_day: Int = 0,
+  partner: Id? = none,
+) -> Series {
+  (first, last) = (day(first_day), day(first_day + 7 * (weeks - 1)))
+  Series { ..weekly(number, at), movement: :landing, first, last, partner }
 }
 
 // A takeoff by BA, on the Monday of this week.

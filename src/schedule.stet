@@ -19,6 +19,7 @@ pub data Series {
   time: TimeOfDay,
   first: Date,
   last: Date,
+  partner: Id? = none,  // the other half of its turnaround
 } where is_whole_weeks(first, last), "`last` must be `first`, or a whole number of weeks after it"
 
 // One date of a series. It's the series' position in its list, and the weeks since its first date.
@@ -67,6 +68,34 @@ pub fn Series.has_date_within(self, from: Date, to: Date) -> Bool {
 
   for week in 0..@weeks() {
     if from <= @date(week) <= to { return true }
+  }
+
+  false
+}
+
+// Whether this week's date goes with a partner's `date`: it's that day, or the day before or after.
+pub spec fn goes_with(series: Series, week: Int, date: Date) -> Bool {
+  (series.first.day_number() + 7 * week - date.day_number()).abs() <= 1
+}
+
+// The week whose date goes with this one, if there is one.
+pub fn Series.week_with(self, date: Date) -> Size? {
+  claim if result is some(week) { week < @weeks() }
+  claim every week in 0..@weeks() { (result == week) == goes_with(self, week, date) }
+
+  days = date.day_number() - @first.day_number() + 1
+  if days < 0 or days % 7 > 2 or days / 7 >= @weeks() { return none }
+  days / 7
+}
+
+// Whether any of the series' dates goes with one of the other's.
+pub fn Series.meets(self, other: Series) -> Bool {
+  claim result == any week in 0..@weeks() {
+    any other_week in 0..other.weeks() { goes_with(other, other_week, @date(week)) }
+  }
+
+  for week in 0..@weeks() {
+    if other.week_with(@date(week)) is not none { return true }
   }
 
   false

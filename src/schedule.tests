@@ -1,5 +1,5 @@
 import sim
-import ./samples { delayed, flown, weekly }
+import ./samples { day, delayed, flown, weekly }
 
 const series_json = """
   \{"id": "BA117 Mon", "airline": "BA", "number": "117", "movement": "takeoff", "route": "JFK",
@@ -41,4 +41,10 @@ test "a slot is due at its own date and time" (series: Series) {
 test "leading zeros don't change a flight number, but other digits and letters do" {
   expect flown("117", "08:00").has_number_of(weekly("0117", "08:00"))
   expect not flown(each("1170", "117D", "17"), "08:00").has_number_of(weekly("0117", "08:00"))
+}
+
+test "a date goes with the series' date on that day, or the day before or after" {
+  series = weekly("1", "08:00", weeks: 2)
+  weeks = List.filled_by(24, days => series.week_with(day(days - 8)).map(week => "{week}") else "-")
+  expect weeks.join("") == "-------000----111-------"
 }

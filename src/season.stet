@@ -6,7 +6,7 @@ import ./excuses { Disruption, Excuse, Policy }
 import ./hand_backs { HandBack }
 import ./matching { Windows }
 import ./punctuality { Pattern }
-import ./schedule { Flight, Id, Movement, Series, minute_of, plain_number }
+import ./schedule { Flight, Id, Movement, Series, goes_with, minute_of, plain_number }
 import ./verdict { Threshold }
 
 pub data Rules {
@@ -41,6 +41,9 @@ pub type Problem =
   | unknown_series(Record, Id)
   | unknown_disruption(Record, Id)
   | no_dates(Record)
+  | same_movement(Record, partner: Id)
+  | no_dates_together(Record, partner: Id)
+  | already_paired(Record, paired: Id, partner: Id)
 
 Record is Shown {
   fn text(self) -> Text { "{@list}[{@index}]" }
@@ -57,6 +60,11 @@ Problem is Shown {
       :unknown_disruption(record, id) =>
         "{record} names the disruption \"{id}\", which isn't listed"
       :no_dates(record) => "{record} includes no date of its series"
+      :same_movement(record, id) => "{record} has the same movement as its partner \"{id}\""
+      :no_dates_together(record, id) =>
+        "{record} and its partner \"{id}\" have no dates within a day of each other"
+      :already_paired(record, paired, partner) =>
+        "{record} names a partner, but \"{paired}\" is already paired with \"{partner}\""
     }
   }
 }
@@ -82,10 +90,38 @@ pub spec fn is_consistent(season: Season) -> Bool {
   has_no_repeats(season.flights)
     and (every flight in season.flights { flight.time <= season.as_of })
     and season.series.all_distinct(series => series.id)
+    and (every series in season.series { has_valid_partner(season, series) })
+    and has_only_pairs(season.series)
     and season.disruptions.all_distinct(disruption => disruption.id)
     and (every given in season.hand_backs { is_valid_hand_back(season, given) })
     and (every excuse in season.excuses { is_valid_excuse(season, excuse) })
     and every change in season.changes { is_valid_change(season, change) }
+}
+
+// It's enough for either to name the other.
+pub spec fn are_partners(one: Series, other: Series) -> Bool {
+  one.partner == other.id or other.partner == one.id
+}
+
+spec fn has_valid_partner(season: Season, series: Series) -> Bool {
+  series.partner is none or any other in season.series {
+    series.partner == other.id
+      and other.movement != series.movement
+      and any week in 0..series.weeks() {
+        any other_week in 0..other.weeks() { goes_with(other, other_week, series.date(week)) }
+      }
+  }
+}
+
+// No series has two partners.
+spec fn has_only_pairs(listed: [Series]) -> Bool {
+  every series in listed {
+    every at, one in listed {
+      every other_at, other in listed {
+        if are_partners(series, one) and are_partners(series, other) { at == other_at }
+      }
+    }
+  }
 }
 
 spec fn is_valid_hand_back(season: Season, given: HandBack) -> Bool {
@@ -116,6 +152,7 @@ pub fn Season.check(self) fails Problem {
   check_flights(@flights, @as_of)
 
   series_at = positions_of("series", @series.map(series => series.id))
+  _ = @partners()
   for index, given in @hand_backs {
     invariant every done in 0..index { is_valid_hand_back(self, @hand_backs[done]) }
 
@@ -143,6 +180,30 @@ pub fn Season.check(self) fails Problem {
     at = series_at.get(change.series) else fail :unknown_series(record, change.series)
     @check_dates(record, @series[at], change.from, change.to else @series[at].last, change.made_on)
   }
+}
+
+// Each paired series' position, with its partner's, whichever of them named the other.
+pub fn Season.partners(self) -> Map<Size, Size> fails Problem {
+  series_at = positions_of("series", @series.map(series => series.id))
+  var partners = Map<Size, Size>()
+  for index, series in @series {
+    id = series.partner else continue
+    record = Record { list: "series", index }
+    at = series_at.get(id) else fail :unknown_series(record, id)
+    if @series[at].movement == series.movement { fail :same_movement(record, id) }
+    if not series.meets(@series[at]) { fail :no_dates_together(record, id) }
+
+    for (one, other) in [(index, at), (at, index)] {
+      if partners.get(one) is some(earlier) and earlier != other {
+        fail :already_paired(record, @series[one].id, @series[earlier].id)
+      }
+    }
+
+    partners[index] = at
+    partners[at] = index
+  }
+
+  partners
 }
 
 // A record that includes no date of its series has a typo, which would otherwise go unnoticed.
