@@ -1,5 +1,6 @@
 // Writes a report as text for people.
 import unicode
+import ./excuses { Ruling }
 import ./retention { Operation, Report, SlotDate, Standing }
 import ./schedule { Flight }
 
@@ -92,9 +93,14 @@ fn remarks_on_date(date: SlotDate) -> List<Text> {
   if date.holding == :returned_late { remarks.push("returned late") }
   if date.operation is some(operation) { remarks.push(timing_of(operation)) }
   if date.waits_on is some(id) { remarks.push("may be rematched if {id} flies") }
-  for ruling in date.rulings { remarks.push("{ruling.disruption} {ruling.finding.label}") }
+  for ruling in date.rulings { remarks.push(remark_on(ruling)) }
   if date.changed_to is some(terms) { remarks.push("changed to {terms}") }
   remarks
+}
+
+fn remark_on(ruling: Ruling) -> Text {
+  remark = "{ruling.disruption} {ruling.finding.label}"
+  if ruling.claimed_for is some(id) { "{remark} for {id}" } else { remark }
 }
 
 fn timing_of(operation: Operation) -> Text {

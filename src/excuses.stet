@@ -52,7 +52,11 @@ pub table Finding    | label: Str {
 }
 
 // What was found when one date was blamed on one disruption.
-pub data Ruling { disruption: Id, finding: Finding }
+pub data Ruling {
+  disruption: Id,
+  finding: Finding,
+  claimed_for: Id? = none,  // the partner that claimed it, if it was passed on
+}
 
 Disruption is Json
 Excuse is Json
@@ -104,6 +108,19 @@ pub spec fn covers(
     }
 }
 
+// Whether the excuse covers the claimant's date, and its disruption befell this one too.
+pub spec fn passes_to(
+  entry: Entry,
+  excuse: Excuse,
+  claimant: Entry,
+  disruptions: [Disruption],
+  policy: Policy,
+) -> Bool {
+  covers(excuse, claimant, disruptions, policy) and any disruption in disruptions {
+    disruption.id == excuse.disruption and befell(disruption, entry)
+  }
+}
+
 // Why no excuse can blame this disruption for this date, if there's such a reason.
 fn objection_to(disruption: Disruption, entry: Entry) -> Finding? {
   claim (result is none) == befell(disruption, entry)
@@ -133,6 +150,13 @@ pub fn judge(disruption: Disruption, entry: Entry, made_on: Date, policy: Policy
   :accepted
 }
 
+fn Excuse.blames(self, disruptions: [Disruption]) -> read Disruption {
+  from disruptions
+
+  disruptions.first_where(listed => listed.id == @disruption)
+    else panic("an excuse's disruption is listed")
+}
+
 // Judges each of a series' excuses that claims this date. Their disruptions have to be listed.
 pub fn rulings_on(
   entry: Entry,
@@ -154,10 +178,36 @@ pub fn rulings_on(
       == any done in 0..index { covers(claimed[done], entry, disruptions, policy) }
 
     if entry.date < excuse.from or entry.date > excuse.to { continue }
-    disruption = disruptions.first_where(listed => listed.id == excuse.disruption)
-      else panic("an excuse's disruption is listed")
+    disruption = excuse.blames(disruptions)
     finding = judge(disruption, entry, excuse.made_on, policy)
     rulings.push(Ruling { disruption: disruption.id, finding })
+  }
+
+  rulings
+}
+
+// The excuses that this date gets from the partner's date that goes with it, which is `claimant`.
+// Even then, an excuse covers only what its disruption affected.
+pub fn passed_to(
+  entry: Entry,
+  claimant: Entry,
+  claimed: [Excuse],
+  disruptions: [Disruption],
+  policy: Policy,
+) -> List<Ruling> {
+  proved require disruptions.all_distinct(disruption => disruption.id)
+
+  claim is_excused(result)
+    == any excuse in claimed { passes_to(entry, excuse, claimant, disruptions, policy) }
+
+  var rulings = List<Ruling>()
+  for excuse in claimed {
+    if claimant.date < excuse.from or claimant.date > excuse.to { continue }
+    disruption = excuse.blames(disruptions)
+    finding = judge(disruption, claimant, excuse.made_on, policy)
+    if finding == :accepted and objection_to(disruption, entry) is none {
+      rulings.push(Ruling { disruption: disruption.id, finding, claimed_for: claimant.listed.id })
+    }
   }
 
   rulings

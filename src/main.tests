@@ -4,9 +4,10 @@ import server/scenarios { CommandResult, run_command, start_command }
 import ./changes { Change }
 import ./excuses { Disruption, Excuse }
 import ./samples {
-  change, day, excuse, flown, hand_back, landing, monday, season_of, storm, weekly,
+  change, day, excuse, flown, hand_back, landed, landing, monday, season_of, storm, weekly,
 }
 import ./schedule { Flight, Series }
+import ./verdict { Threshold }
 
 const season_json = """
   \{
@@ -525,6 +526,123 @@ test "--json ends a date with its changed terms, and a series with those for goo
     `"unmatched":[1]}`,
   ].join("")
   expect_output("--json", given, "{report}\n")
+}
+
+// BA2 lands from JFK at 06:00 on Mondays, and its aircraft leaves for JFK as BA1 at 08:00.
+fn turnaround(weeks: Int) -> List<Series> {
+  [landing("2", "06:00", weeks), Series { ..weekly("1", "08:00", weeks), partner: "BA2" }]
+}
+
+fn at_jfk(first_week: Int, last_week: Int) -> Disruption {
+  Disruption { ..storm(first_week, last_week), routes: :only(["JFK"]) }
+}
+
+test "one excuse covers both halves of a turnaround, and no other series" with scenarios {
+  flights = [0, 3, 4].flat_map(week => [
+    landed("2", "06:00", week),
+    flown("1", "08:00", week),
+    flown("3", "15:00", week),
+  ])
+  given = Season {
+    ..season_of(turnaround(5) + [weekly("3", "15:00", weeks: 5)], flights),
+    disruptions: [at_jfk(1, 2)],
+    excuses: [Excuse { ..excuse(1, 2), series: "BA2" }],
+  }
+
+  expect_output("", given, """
+    SERIES  VERDICT  NEEDS  USED  EXCUSED  RETURNED  MISSED  FUTURE  REMARKS
+    BA2     keep         0     3        2         0       0       0
+    BA1     keep         0     3        2         0       0       0
+    BA3     lose         1     3        0         0       2       0
+
+    """)
+}
+
+test "a partner's accepted excuses are listed after a date's own rulings" with scenarios {
+  flights = [0, 7].flat_map(week => [landed("2", "06:00", week), flown("1", "08:00", week)])
+  var given = Season {
+    ..season_of(turnaround(8), flights + [flown("1", "10:00", 2)]),
+    hand_backs: [hand_back(3, 3, made_on: day(-75))],
+    disruptions: [
+      at_jfk(1, 4),
+      Disruption { ..at_jfk(5, 5), id: "engine", cause: :technical },
+      Disruption { ..at_jfk(6, 6), id: "strike", cause: :strike },
+    ],
+    excuses: [
+      Excuse { ..excuse(1, 4), series: "BA2", made_on: day(29) },
+      Excuse { ..excuse(1, 1), made_on: day(38) },
+      excuse(4, 4),
+      Excuse { ..excuse(5, 5), series: "BA2", disruption: "engine" },
+      Excuse { ..excuse(6, 6), disruption: "strike" },
+    ],
+  }
+
+  given.series[0].partner = "BA1"
+  expect_output("--series BA1", given, """
+    SERIES  VERDICT  NEEDS  USED  EXCUSED  RETURNED  MISSED  FUTURE  REMARKS
+    BA1     keep         0     3        3         1       1       0
+
+    DATE        OUTCOME   FLIGHT   REMARKS
+    2027-04-05  used      BA1 JFK  on time
+    2027-04-12  excused   -        storm refused, as it was claimed too late; storm accepted for BA2
+    2027-04-19  used      BA1 JFK  120 min late; storm accepted for BA2
+    2027-04-26  returned  -        storm accepted for BA2
+    2027-05-03  excused   -        storm accepted; storm accepted for BA2
+    2027-05-10  missed    -
+    2027-05-17  excused   -        strike accepted
+    2027-05-24  used      BA1 JFK  on time
+
+    """)
+}
+
+test "--json ends such a ruling with the series that claimed it, even overnight" with scenarios {
+  tuesdays = Series { ..weekly("1", "06:00"), first: day(8), last: day(15) }
+  var given = Season {
+    ..season_of([landing("2", "22:00", weeks: 3, partner: "BA1"), tuesdays], []),
+    disruptions: [Disruption { ..at_jfk(0, 2), to: day(15) }],
+    excuses: [Excuse { ..excuse(0, 1), to: day(8), made_on: day(9) }],
+  }
+
+  given.rules.threshold = Threshold { percent: 50, min_dates: 2 }
+  report = [
+    `{"standings":[{"id":"BA2","decision":{"verdict":"lose","flights_needed":1},`,
+    `"tally":{"used":0,"excused":1,"returned":0,"missed":2,"future":0},`,
+    `"is_persistently_mistimed":false,"dates":[`,
+    `{"date":"2027-04-05","outcome":"missed","holding":"held","rulings":[]},`,
+    `{"date":"2027-04-12","outcome":"excused","holding":"held",`,
+    `"rulings":[{"disruption":"storm","finding":"accepted","claimed_for":"BA1"}]},`,
+    `{"date":"2027-04-19","outcome":"missed","holding":"held","rulings":[]}]},`,
+    `{"id":"BA1","decision":{"verdict":"keep","flights_needed":0},`,
+    `"tally":{"used":0,"excused":1,"returned":0,"missed":1,"future":0},`,
+    `"is_persistently_mistimed":false,"dates":[`,
+    `{"date":"2027-04-13","outcome":"excused","holding":"held",`,
+    `"rulings":[{"disruption":"storm","finding":"accepted"}]},`,
+    `{"date":"2027-04-20","outcome":"missed","holding":"held","rulings":[]}]}],"unmatched":[]}`,
+  ].join("")
+  expect_output("--json", given, "{report}\n")
+}
+
+test "a partner's excuse keeps a delay out of a pattern of wrong times" with scenarios {
+  flights =
+    [0, 1, 2, 3, 4].flat_map(week => [landed("2", "07:00", week), flown("1", "09:00", week)])
+  given = Season {
+    ..season_of(turnaround(5), flights),
+    disruptions: [Disruption { ..storm(0, 1), id: "radar", cause: :air_traffic_control }],
+    excuses: [Excuse { ..excuse(0, 1), series: "BA2", disruption: "radar" }],
+  }
+
+  expect_output("--series BA1", given, """
+    SERIES  VERDICT  NEEDS  USED  EXCUSED  RETURNED  MISSED  FUTURE  REMARKS
+    BA1     keep         0     5        0         0       0       0
+
+    DATE        OUTCOME  FLIGHT   REMARKS
+    2027-04-05  used     BA1 JFK  60 min late; radar accepted for BA2
+    2027-04-12  used     BA1 JFK  60 min late; radar accepted for BA2
+    2027-04-19  used     BA1 JFK  60 min late
+    2027-04-26  used     BA1 JFK  60 min late
+    2027-05-03  used     BA1 JFK  60 min late
+
+    """)
 }
 
 test "--json prints the library's report" with scenarios {

@@ -26,10 +26,11 @@ spec fn is_sound_date(
 ) -> Bool {
   series = season.series.get(slot.series) else return false
   on_date = timetable.get(slot) else return false
+  entry = timetable.entry(slot) else return false
   earlier = mistimings(earlier_dates, on_date.airline, slot.series, timetable)
   shows_change(date.changed_to, on_date, series)
     and is_justified(date, on_date, slot.week, season)
-    and has_right_outcome(date, on_date, has_sound_excuse(slot, timetable, season), season)
+    and has_right_outcome(date, on_date, has_sound_excuse(entry, timetable, season), season)
     and has_right_timing(date, on_date, slot.week, earlier, season)
     and has_right_future(date, on_date, slot.week, earlier, timetable, season)
 }
@@ -88,8 +89,24 @@ spec fn has_right_outcome(
     and (date.outcome == :excused) == (not is_returned and not is_used and has_excuse)
 }
 
-spec fn has_sound_excuse(slot: Slot, timetable: Timetable, season: Season) -> Bool {
-  entry = timetable.entry(slot) else return false
+// The date's own series made such an excuse, or its partner did for the date that goes with it.
+spec fn has_sound_excuse(entry: Entry, timetable: Timetable, season: Season) -> Bool {
+  has_own_excuse(entry, season) or any slot: Slot {
+    timetable.entry(slot) is some(claimant)
+      and are_partners(entry.listed, claimant.listed)
+      and goes_with(claimant.listed, slot.week, entry.date)
+      and has_excuse_from(claimant, entry, season)
+  }
+}
+
+spec fn has_excuse_from(claimant: Entry, entry: Entry, season: Season) -> Bool {
+  any excuse in season.excuses {
+    excuse.series == claimant.listed.id
+      and passes_to(entry, excuse, claimant, season.disruptions, season.rules.excuses)
+  }
+}
+
+spec fn has_own_excuse(entry: Entry, season: Season) -> Bool {
   any excuse in season.excuses {
     excuse.series == entry.listed.id
       and covers(excuse, entry, season.disruptions, season.rules.excuses)

@@ -4,7 +4,9 @@ part promises, proofs/retention
 import json { Json }
 import time { Date, TimeOfDay }
 import ./changes { Change, is_as_changed }
-import ./excuses { Excuse, Ruling, covers, is_disrupted, is_excused, rulings_on }
+import ./excuses {
+  Excuse, Ruling, covers, is_disrupted, is_excused, passed_to, passes_to, rulings_on,
+}
 import ./hand_backs { HandBack, Holding, holding_of, is_holding_of }
 import ./matching {
   Contest, Matching, OutsideWindow, fits_on_time, fits_own_number, has_plausible_flight,
@@ -12,8 +14,8 @@ import ./matching {
   is_vacant, leaves_no_pair, puts_punctual_first, puts_strays_second, would_move,
 }
 import ./punctuality { History, Timing, is_one_short }
-import ./schedule { Id, Series, Slot, due_minute, minute_of }
-import ./season { Problem, Season, has_no_repeats, is_consistent }
+import ./schedule { Id, Series, Slot, due_minute, goes_with, minute_of }
+import ./season { Problem, Season, are_partners, has_no_repeats, is_consistent }
 import ./terms { Terms, changed_terms, shows_change }
 import ./timetable { Entry, Timetable, is_timetable_of }
 import ./verdict { Decision, Tally, decide, is_right }
@@ -133,10 +135,11 @@ pub fn assess(season: Season) -> Report fails Problem {
   named = matching.name_unmatched(timetable, unflown, season.flights, unmatched)
 
   claimed_for = season.excuses.group_by(excuse => excuse.series)
+  partners = season.partners()
   var standings = List<Standing>()
-  for index, series in season.series {
-    claimed = claimed_for.get(series.id) else []
-    standings.push(standing_of(season, timetable, index, holdings[index], claimed, matches, named))
+  for index in 0..season.series.size {
+    claims = claims_for(season, index, partners.get(index), claimed_for)
+    standings.push(standing_of(season, timetable, index, holdings[index], claims, matches, named))
   }
 
   report = Report { standings, unmatched }
@@ -181,6 +184,32 @@ fn held_slots(holdings: [List<Holding>]) -> List<Slot> {
   held
 }
 
+// The excuses that may cover a series' dates.
+data Claims { own: [Excuse], partner: Size?, partners: [Excuse] }
+
+fn claims_for(
+  season: Season,
+  index: Size,
+  partner: Size?,
+  by_series: Map<Id, List<Excuse>>,
+) -> Claims {
+  from by_series
+
+  own = by_series.get(season.series[index].id) else []
+  at = partner else return Claims { own, partner, partners: [] }
+  Claims { own, partner, partners: by_series.get(season.series[at].id) else [] }
+}
+
+// A date's own rulings, and then those that its partner passes on.
+fn rulings_of(season: Season, timetable: Timetable, entry: Entry, claims: Claims) -> List<Ruling> {
+  policy = season.rules.excuses
+  own = rulings_on(entry, claims.own, season.disruptions, policy)
+  partner = claims.partner else return own
+  week = season.series[partner].week_with(entry.date) else return own
+  claimant = timetable.entry(Slot { series: partner, week }) else panic("the partner has that date")
+  own + passed_to(entry, claimant, claims.partners, season.disruptions, policy)
+}
+
 // How one airline has flown its dates of a series so far. A pattern of wrong times is its own.
 data TrackRecord {
   history: History,
@@ -192,7 +221,7 @@ fn standing_of(
   timetable: Timetable,
   index: Size,
   holdings: [Holding],
-  claimed: [Excuse],
+  claims: Claims,
   matches: Matching,
   named: Map<Slot, OutsideWindow>,
 ) -> Standing {
@@ -213,8 +242,7 @@ fn standing_of(
   proved require is_timetable_of(timetable, season.series, season.changes)
   proved require are_holdings_of(holdings, season.series[index], season)
   proved require season.disruptions.all_distinct(disruption => disruption.id)
-  proved require claimed
-    == season.excuses.filter(excuse => excuse.series == season.series[index].id)
+  proved require are_claims_for(claims, season.series[index], season)
 
   claim is_sound(result, index, timetable, season)
   claim follows(result.dates, index, holdings, matches, named)
@@ -242,9 +270,9 @@ fn standing_of(
     slot = Slot { series: index, week }
     entry = timetable.entry(slot) else panic("the series has this date")
     on_date = entry.on_date
-    rulings = rulings_on(entry, claimed, season.disruptions, rules.excuses)
+    rulings = rulings_of(season, timetable, entry, claims)
     has_excuse = is_excused(rulings)
-    prove has_excuse == has_sound_excuse(slot, timetable, season)
+    prove has_excuse == has_sound_excuse(entry, timetable, season)
     edit record = records.get_or_insert(on_date.airline, TrackRecord { history: History.new() })
     is_on_notice = record.history.is_on_notice(rules.wrong_time)
 

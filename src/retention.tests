@@ -2,7 +2,8 @@ import ./changes { Change }
 import ./excuses { Disruption }
 import ./punctuality
 import ./samples {
-  change, excuse, storm, day, hand_back, delayed, flown, monday, season_of, summary, weekly,
+  change, excuse, storm, day, hand_back, delayed, flown, landing, monday, season_of, summary,
+  weekly,
 }
 
 // BA1 at 08:00 for ten weeks, flown on time in these weeks.
@@ -324,4 +325,72 @@ test "nor does a new number, route or time, or a transfer to the same airline" {
     each(change(3, number: "3"), change(3, route: "MAD"), change(3, at: "10:00"), change(3, "BA")),
   ]
   expect summary(Season { ..always_at("09:00"), changes }) == "uuummmmmmm: lose, needs 5"
+}
+
+// BA1 claims nothing. Its partner BA2 blames its second date on a storm, which lasts from the day
+// before BA1's second Monday to the day after.
+fn stormy_turnaround(first_day: Int = 0) -> Season {
+  series = [weekly("1", "08:00", weeks: 3), landing("2", "06:00", 3, first_day, partner: "BA1")]
+  date = day(first_day + 7)
+  Season {
+    ..season_of(series, []),
+    disruptions: [Disruption { ..storm(1, 1), from: day(6), to: day(8) }],
+    excuses: [Excuse { series: "BA2", disruption: "storm", from: date, to: date, made_on: date }],
+  }
+}
+
+test "an excuse passes to the partner's date on that day, or the day before or after" {
+  expect summary(stormy_turnaround(each(-1, 0, 1))).starts_with("mem")
+}
+
+// This is the open question in NOTES.md.
+test "but not to a route, an airline or a day that its disruption didn't affect" {
+  var given = stormy_turnaround(1)
+  given.series[0] = schedule.Series { ..given.series[0], airline: "IB", route: "BOS" }
+  expect summary(given).starts_with("mem")
+
+  wide = copy given.disruptions[0]
+  given.disruptions[0] = each(
+    Disruption { ..wide, routes: :only(["JFK"]) },
+    Disruption { ..wide, airlines: :only(["BA"]) },
+    Disruption { ..wide, from: day(8) },
+  )
+  expect assess(given).standings.map(standing => standing.tally.excused) == [0, 1]
+  expect assess(given).standings[0].dates[1].rulings.is_empty()
+}
+
+test "nor to a date that was changed into it once it had begun" {
+  var given = stormy_turnaround()
+  given.series[0].route = "BOS"
+  given.disruptions[0].routes = :only(["JFK"])
+  rerouted = Change { ..change(1, route: "JFK"), made_on: day(5) }
+  expect summary(Season { ..given, changes: [rerouted] }).starts_with("mem")
+  expect summary(Season { ..given, changes: [Change { ..rerouted, made_on: day(6) }] })
+    .starts_with("mmm")
+}
+
+test "nor from one" {
+  var given = stormy_turnaround()
+  given.series[1].route = "BOS"
+  given.disruptions[0].routes = :only(["JFK"])
+  given.changes.push(Change { ..change(1, route: "JFK"), series: "BA2", made_on: day(6) })
+  expect summary(given).starts_with("mmm")
+}
+
+test "it only has to be in time for the date that claims it" {
+  var given = stormy_turnaround(1)
+  given.excuses[0].made_on = day(38)
+  expect summary(given).starts_with("mem")
+
+  given = stormy_turnaround(-1)
+  given.excuses[0].made_on = day(37)
+  expect summary(given).starts_with("mmm")
+}
+
+test "it passes on from a date that was given back, and isn't passed back" {
+  var given = stormy_turnaround()
+  given.hand_backs.push(HandBack { ..hand_back(1, 1, made_on: day(-30)), series: "BA2" })
+  expect summary(given).starts_with("mem")
+  expect assess(given).standings[1].dates[1].rulings
+    == [Ruling { disruption: "storm", finding: :accepted }]
 }

@@ -47,6 +47,10 @@ pub fn flown(number: Code, at: Str, week: Int = 0, route: Code = "JFK") -> Fligh
   Flight { airline: "BA", number, movement: :takeoff, route, time: monday(week).at(clock(at)) }
 }
 
+pub fn landed(number: Code, at: Str, week: Int) -> Flight {
+  Flight { ..flown(number, at, week), movement: :landing }
+}
+
 pub fn delayed(flight: Flight, delay: Duration) -> Flight {
   Flight { ..flight, time: flight.time + delay }
 }
