@@ -121,6 +121,18 @@ pub spec fn passes_to(
   }
 }
 
+pub spec fn accepts_only_what_befell(
+  rulings: [Ruling],
+  entry: Entry,
+  disruptions: [Disruption],
+) -> Bool {
+  every ruling in rulings {
+    ruling.finding != :accepted or any disruption in disruptions {
+      disruption.id == ruling.disruption and befell(disruption, entry)
+    }
+  }
+}
+
 // Why no excuse can blame this disruption for this date, if there's such a reason.
 fn objection_to(disruption: Disruption, entry: Entry) -> Finding? {
   claim (result is none) == befell(disruption, entry)
@@ -168,9 +180,7 @@ pub fn rulings_on(
 
   claim is_excused(result) == any excuse in claimed { covers(excuse, entry, disruptions, policy) }
 
-  claim every ruling in result {
-    if ruling.finding == :accepted { is_disrupted(entry.on_date, entry.date, disruptions) }
-  }
+  claim accepts_only_what_befell(result, entry, disruptions)
 
   var rulings = List<Ruling>()
   for index, excuse in claimed {
@@ -199,6 +209,7 @@ pub fn passed_to(
 
   claim is_excused(result)
     == any excuse in claimed { passes_to(entry, excuse, claimant, disruptions, policy) }
+  claim accepts_only_what_befell(result, entry, disruptions)
 
   var rulings = List<Ruling>()
   for excuse in claimed {

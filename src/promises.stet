@@ -30,6 +30,7 @@ spec fn is_sound_date(
   earlier = mistimings(earlier_dates, on_date.airline, slot.series, timetable)
   shows_change(date.changed_to, on_date, series)
     and is_justified(date, on_date, slot.week, season)
+    and accepts_only_what_befell(date.rulings, entry, season.disruptions)
     and has_right_outcome(date, on_date, has_sound_excuse(entry, timetable, season), season)
     and has_right_timing(date, on_date, slot.week, earlier, season)
     and has_right_future(date, on_date, slot.week, earlier, timetable, season)
@@ -211,6 +212,39 @@ spec fn credits_its_holder(date: SlotDate, series: Series, season: Season) -> Bo
     })
     and (date.outcome != :excused
       or is_disrupted(Series { ..series, airline, route }, date.date, season.disruptions))
+}
+
+// Each excuse that's accepted for the date blames a disruption that affected the terms that the
+// report shows, and that the date was already in the way of.
+spec fn earned_its_excuses(date: SlotDate, series: Series, season: Season) -> Bool {
+  airline = date.changed_to?.airline else series.airline
+  route = date.changed_to?.route else series.route
+  every ruling in date.rulings {
+    ruling.finding != :accepted or any disruption in season.disruptions {
+      disruption.id == ruling.disruption
+        and affects(disruption, Series { ..series, airline, route }, date.date)
+        and was_in_the_way(disruption, series, season)
+    }
+  }
+}
+
+// The series had one of the disruption's routes, and one of its airlines, as its own or from a
+// change that was made before the disruption began.
+spec fn was_in_the_way(disruption: Disruption, series: Series, season: Season) -> Bool {
+  (is_among(series.route, disruption.routes) or any change in season.changes {
+    predates(change, series, disruption) and is_among(change.route, disruption.routes)
+  })
+    and (is_among(series.airline, disruption.airlines) or any change in season.changes {
+      predates(change, series, disruption) and is_among(change.airline, disruption.airlines)
+    })
+}
+
+spec fn predates(change: Change, series: Series, disruption: Disruption) -> Bool {
+  change.series == series.id and change.made_on < disruption.from
+}
+
+spec fn is_among(term: Code?, scope: Scope) -> Bool {
+  term is some(code) and if scope is :only(codes) { codes.has(code) } else { true }
 }
 
 // Whether the series has a date whose window has had a flight in it, and is still open.

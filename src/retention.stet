@@ -5,7 +5,8 @@ import json { Json }
 import time { Date, TimeOfDay }
 import ./changes { Change, is_as_changed }
 import ./excuses {
-  Excuse, Ruling, covers, is_disrupted, is_excused, passed_to, passes_to, rulings_on,
+  Disruption, Excuse, Ruling, Scope, accepts_only_what_befell, affects, covers, is_disrupted,
+  is_excused, passed_to, passes_to, rulings_on,
 }
 import ./hand_backs { HandBack, Holding, holding_of, is_holding_of }
 import ./matching {
@@ -14,7 +15,7 @@ import ./matching {
   is_vacant, leaves_no_pair, puts_punctual_first, puts_strays_second, would_move,
 }
 import ./punctuality { History, Timing, is_one_short }
-import ./schedule { Id, Series, Slot, due_minute, goes_with, minute_of }
+import ./schedule { Code, Id, Series, Slot, due_minute, goes_with, minute_of }
 import ./season { Problem, Season, are_partners, has_no_repeats, is_consistent }
 import ./terms { Terms, changed_terms, shows_change }
 import ./timetable { Entry, Timetable, is_timetable_of }
@@ -71,6 +72,14 @@ pub fn assess(season: Season) -> Report fails Problem {
         was_changed_in_advance(date, season.series[index], season)
           and credits_its_holder(date, season.series[index], season)
       }
+    }
+  }
+
+  // Whichever partner claimed it, an excuse covers only what its disruption affected, and nobody
+  // gets one by changing a date into a disruption that has begun.
+  claim if succeeds {
+    every index, standing in result.standings {
+      every date in standing.dates { earned_its_excuses(date, season.series[index], season) }
     }
   }
 
@@ -144,6 +153,7 @@ pub fn assess(season: Season) -> Report fails Problem {
 
   report = Report { standings, unmatched }
   proof report_respects_changes(report, timetable, season)
+  proof report_earned_its_excuses(report, timetable, season)
   proof report_shows_matching(report, holdings, held, matches, named)
   proof report_keeps_promises(report, timetable, season, held, matches)
   proof report_names_flights(report, timetable, season, held, matches, named)
@@ -194,6 +204,18 @@ fn claims_for(
   by_series: Map<Id, List<Excuse>>,
 ) -> Claims {
   from by_series
+  proved require index < season.series.size
+  proved require partner is none or (partner is some(at) and at < season.series.size)
+  proved require every at, other in season.series {
+    (partner == at) == are_partners(season.series[index], other)
+  }
+
+  proved require every series in season.series {
+    (by_series.get(series.id) else [])
+      == season.excuses.filter(excuse => excuse.series == series.id)
+  }
+
+  claim are_claims_for(result, season.series[index], season)
 
   own = by_series.get(season.series[index].id) else []
   at = partner else return Claims { own, partner, partners: [] }
@@ -202,6 +224,13 @@ fn claims_for(
 
 // A date's own rulings, and then those that its partner passes on.
 fn rulings_of(season: Season, timetable: Timetable, entry: Entry, claims: Claims) -> List<Ruling> {
+  proved require is_timetable_of(timetable, season.series, season.changes)
+  proved require season.disruptions.all_distinct(disruption => disruption.id)
+  proved require are_claims_for(claims, entry.listed, season)
+
+  claim is_excused(result) == has_sound_excuse(entry, timetable, season)
+  claim accepts_only_what_befell(result, entry, season.disruptions)
+
   policy = season.rules.excuses
   own = rulings_on(entry, claims.own, season.disruptions, policy)
   partner = claims.partner else return own

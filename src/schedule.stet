@@ -95,7 +95,10 @@ pub fn Series.meets(self, other: Series) -> Bool {
   }
 
   for week in 0..@weeks() {
-    if other.week_with(@date(week)) is not none { return true }
+    if other.week_with(@date(week)) is some(other_week) {
+      prove goes_with(other, other_week, @date(week))
+      return true
+    }
   }
 
   false

@@ -184,9 +184,33 @@ pub fn Season.check(self) fails Problem {
 
 // Each paired series' position, with its partner's, whichever of them named the other.
 pub fn Season.partners(self) -> Map<Size, Size> fails Problem {
+  claim succeeds
+    == (@series.all_distinct(series => series.id)
+      and (every series in @series { has_valid_partner(self, series) })
+      and has_only_pairs(@series))
+  claim if succeeds {
+    every _, at in result { at < @series.size }
+  }
+
+  claim if succeeds {
+    every at, one in @series {
+      every other_at, other in @series { (result.get(at) == other_at) == are_partners(one, other) }
+    }
+  }
+
   series_at = positions_of("series", @series.map(series => series.id))
   var partners = Map<Size, Size>()
   for index, series in @series {
+    invariant every done in 0..index { has_valid_partner(self, @series[done]) }
+    invariant every _, at in partners { at < @series.size }
+    invariant every at, one in @series {
+      every other_at, other in @series {
+        (partners.get(at) == other_at)
+          == ((at < index and one.partner == other.id)
+            or (other_at < index and other.partner == one.id))
+      }
+    }
+
     id = series.partner else continue
     record = Record { list: "series", index }
     at = series_at.get(id) else fail :unknown_series(record, id)

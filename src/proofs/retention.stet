@@ -184,3 +184,33 @@ proof fn date_respects_changes(
   own = season.changes.filter(change => change.series == series.id)
   prove every change in own { change.series == series.id and season.changes.has(change) }
 }
+
+proof fn report_earned_its_excuses(report: Report, timetable: Timetable, season: Season) {
+  require is_timetable_of(timetable, season.series, season.changes)
+  require report.standings.size == season.series.size
+  require every index, standing in report.standings { is_sound(standing, index, timetable, season) }
+
+  claim every index, standing in report.standings {
+    every date in standing.dates { earned_its_excuses(date, season.series[index], season) }
+  }
+
+  prove every index, standing in report.standings {
+    every week, date in standing.dates { earned_its_excuses(date, season.series[index], season) }
+  } by {
+    if timetable.entry(Slot { series: index, week }) is some(entry) {
+      date_earned_its_excuses(date, entry, season)
+    }
+  }
+}
+
+proof fn date_earned_its_excuses(date: SlotDate, entry: Entry, season: Season) {
+  require entry.date == date.date, shows_change(date.changed_to, entry.on_date, entry.listed)
+  require entry.changes == season.changes.filter(change => change.series == entry.listed.id)
+  require accepts_only_what_befell(date.rulings, entry, season.disruptions)
+
+  claim earned_its_excuses(date, entry.listed, season)
+
+  prove every change in entry.changes {
+    change.series == entry.listed.id and season.changes.has(change)
+  }
+}
