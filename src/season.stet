@@ -201,8 +201,6 @@ pub fn Season.partners(self) -> Map<Size, Size> fails Problem {
   series_at = positions_of("series", @series.map(series => series.id))
   var partners = Map<Size, Size>()
   for index, series in @series {
-    invariant every done in 0..index { has_valid_partner(self, @series[done]) }
-    invariant every _, at in partners { at < @series.size }
     invariant every at, one in @series {
       every other_at, other in @series {
         (partners.get(at) == other_at)

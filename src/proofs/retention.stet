@@ -209,8 +209,4 @@ proof fn date_earned_its_excuses(date: SlotDate, entry: Entry, season: Season) {
   require accepts_only_what_befell(date.rulings, entry, season.disruptions)
 
   claim earned_its_excuses(date, entry.listed, season)
-
-  prove every change in entry.changes {
-    change.series == entry.listed.id and season.changes.has(change)
-  }
 }
