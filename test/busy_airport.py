@@ -1,7 +1,7 @@
 #!/usr/bin/env python3
 # Runs a summer at the busiest of airports through the built program: about 10,000 series and
-# 280,000 flights, at its end, partway through, and with every date changed. Then it runs a shuttle
-# that's always late, where all the slots compete.
+# 280,000 flights, at its end, partway through, with every date changed, and paired into
+# turnarounds. Then it runs a shuttle that's always late, where all the slots compete.
 import datetime
 import json
 import os
@@ -109,6 +109,26 @@ def assess_changed(season, plain_standings):
     assert report["standings"] == plain_standings
 
 
+def assess_paired(season):
+    """Each landing claims every date. Its partner is judged as if it had claimed them too."""
+    landings = [series for series in season["series"] if series["movement"] == "landing"]
+    takeoffs = [series for series in season["series"] if series["movement"] == "takeoff"]
+    partner_of = {takeoff["id"]: landing["id"] for takeoff, landing in zip(takeoffs, landings)}
+    span = {"from": f"{START:%F}", "to": f"{START + datetime.timedelta(weeks=WEEKS):%F}"}
+    season = {**season, "disruptions": [{"id": "ash", "cause": "weather", **span, "routes": "all", "airlines": "all"}]}
+
+    def claims(ids):
+        return [{"series": claimant, "disruption": "ash", **span, "made_on": span["from"]} for claimant in ids]
+
+    listed = [{**series, "partner": partner_of.get(series["id"])} for series in season["series"]]
+    report = run("paired", {**season, "series": listed, "excuses": claims(partner_of.values())})
+    for standing in report["standings"]:
+        if standing["id"] in partner_of:
+            for date in standing["dates"]:
+                assert date["rulings"][0].pop("claimed_for") == partner_of[standing["id"]], standing
+    assert report == run("claimed twice", {**season, "excuses": claims([*partner_of, *partner_of.values()])})
+
+
 def ordinary_day(number):
     luck = random.random()
     if luck < 0.10:
@@ -129,6 +149,7 @@ random.shuffle(airport["flights"])
 standings = assess("airport", airport)
 assess_partway(airport, START + datetime.timedelta(weeks=25, hours=9), standings)
 assess_changed(airport, standings)
+assess_paired(airport)
 
 shuttle = new_season()
 for number in range(1, 49):
