@@ -8,6 +8,7 @@ Build it with `stet build`, which writes tmp/main.
     $ tmp/main example/season.json
     SERIES      VERDICT  NEEDS  USED  EXCUSED  RETURNED  MISSED  FUTURE  REMARKS
     BA117-Mon   keep         0     5        1         1       0       1
+    BA112-Mon   at risk      1     5        1         0       0       2
     AF1080-Mon  at risk      2     5        0         0       1       2  1 missed with an excuse refused, 2 changed, changed for good to AF1080 CDG 12:00
     EI151-Mon   lose         4     3        0         0       3       2  persistently at the wrong time
 
@@ -49,7 +50,7 @@ example/season.json has one of everything. Dates and slot times are in UTC, and 
 | Field | What it holds |
 |-|-|
 | `as_of` | The time up to which the records are complete |
-| `series` | `id`, `airline`, `number`, `movement` (`takeoff` or `landing`), `route` (the other airport), `time`, and the `first` and `last` of its weekly dates. List a one-off slot as a series of one date, so that its flight isn't taken for another's |
+| `series` | `id`, `airline`, `number`, `movement` (`takeoff` or `landing`), `route` (the other airport), `time`, the `first` and `last` of its weekly dates, and perhaps a `partner` (see "Turnarounds"). List a one-off slot as a series of one date, so that its flight isn't taken for another's |
 | `flights` | `airline`, `number`, `movement`, `route` and the actual `time`. Give the `aircraft` too, and a flight that's logged under two codeshare numbers is caught, if its two times are in the same or neighboring minutes |
 | `hand_backs` | `series`, `from`, `to` and `made_on` |
 | `disruptions` | `id`, `cause`, `from`, `to`, and the `routes` and `airlines` affected, each either `"all"` or `{"only": […]}` |
@@ -94,16 +95,28 @@ Every rule goes by the date's own terms. It stays one series, with one count and
 
 A date whose terms differ from the series' own has a last remark such as "changed to IB3 MAD 09:30", and the series' remarks count those dates. What's kept or lost is the terms that the last date would have from the changes for good alone. If they differ too, the series' last remark is "changed for good to IB3 MAD 09:30". In the library's report and in JSON these are a date's `changed_to` and a series' `changed_for_good`, as in `{"airline":"IB","number":"3","route":"MAD","time":"09:30"}`.
 
+For an excuse to be accepted, its disruption must also have affected the terms that the date would have from just the changes made before the disruption's first day. Otherwise the remark is "closure refused, as the date was changed into it", and the finding in JSON is `changed_into_it`. That reason comes after those for the date, route and airline, and before those for the cause and a late claim. This doesn't catch a change that was made after a disruption was announced but before it began.
+
+## Turnarounds
+A series may name a `partner` by its id, so that one excuse covers a landing and its aircraft's takeoff. Naming it on either series, or on both, pairs the two. A date *goes with* the partner's date on the same day, or the day before or after, if there is one.
+
+An excuse that's accepted for a date is also accepted for the date that goes with it, and does all that an excuse does there. **Its disruption still has to have affected that date, and its route and airline,** and the date mustn't have been changed into it. So a storm that's listed for JFK on Monday doesn't excuse a takeoff to BOS, or one on Tuesday. A refused excuse isn't passed on.
+
+One that's passed on is listed after the date's own rulings, with a remark such as "storm accepted for BA2-Mon", which names the series that claimed it. In the library's report that's the ruling's `claimed_for`, and in JSON the ruling ends with `"claimed_for":"BA2-Mon"`.
+
+The season is refused, naming the series as in `series[1]`, if its partner isn't listed, has the same movement, or has no date that goes with one of its own, or if an earlier `partner` paired either of them with another.
+
 ## What's proved, and what's only tested
 The claims are on `assess`, in src/retention.stet, and src/promises.stet defines their terms. They're about one call that returns. They don't compare two reports, and don't rule out a crash.
 
 Proved, of every season:
-- It's refused just when its records contradict each other. So none is assessed that has two flights in the same or neighboring minutes with the same aircraft, or the same airline, number and movement. Two records of one takeoff that are further apart, or share neither, aren't caught.
+- It's refused just when its records contradict each other, which includes pairing series wrongly. So none is assessed that has two flights in the same or neighboring minutes with the same aircraft, or the same airline, number and movement. Two records of one takeoff that are further apart, or share neither, aren't caught.
 - Each date of each series is listed once, and the used, excused, returned, missed and future counts add up exactly to them.
 - Each date's terms, and those that are changed for good, are just as described above, and the report has them just when they differ from the series' own. So a date's terms come only from its series and the changes that were made before its day. The rules below go by those terms, and no change adds or removes a date, or undoes a hand-back.
 - A date is **returned** just when its own series gave it back, in advance and by the deadline. No date that was given back has a flight.
 - It's **used** just when it was matched with a flight that isn't forfeited. That flight is by the airline that holds the date, in the same direction, and within the early and late limits. It has the date's number, or else its route and a time within `renumbered_minutes`.
-- Otherwise it's **excused** just when its own series claimed it in time, for a disruption that affected that date and its own route and airline, and whose cause the rules accept.
+- Otherwise it's **excused** just when it has a sound excuse. Its own is sound if it was claimed in time, for a disruption whose cause the rules accept, and that affected that date, its route and airline, and those that it would have from the changes made before the disruption began. Its partner's is sound if it's sound for the date that goes with it, and the disruption affected this date in just the same way. That's so whichever of the two names the other.
+- Every ruling that's accepted names a disruption that affected the date in that way. So nobody gets a date excused by changing it into a disruption that has already begun.
 - Otherwise it's **future** just when it's still held, and either it isn't too late to fly it, by the windows above, or it's marked as waiting to be rematched. All other dates are **missed**.
 - A date only waits on a series that has a window open, and only if its own is open or has had a flight that fits. That every date that needs to wait does so, and few others, is only tested.
 - A matched flight is on time, mistimed or persistent just as the rules above say, going by its own airline's earlier flights in the series.
@@ -120,8 +133,10 @@ Checked on every call, which would stop the program if the matcher broke them, a
 
 Only tested:
 - That no later flight saves a missed date or a lost series, and that flying as told keeps a series and one flight fewer doesn't. Both are tried on competing series at any time of day, with and without changes, and the first also on slots that compete across a week. The second is tried on dates that can still be flown, by series with different numbers, under windows of up to six days and retimes of a few hours. NOTES.md has the cases in which it doesn't hold.
-- That making an excuse never costs a date.
+- That making an excuse never costs a date, and nor does pairing two series.
+- That the whole report is the same whichever of two partners names the other.
+- That a date lists every ruling, in order, and with the series that claimed it.
 - That the matching is the best one (against trying every assignment), and doesn't depend on the order of the series or the flights.
 - That a timetable that's flown on time is all used on time, whatever its numbers, if its slots are over an hour apart and the windows are the defaults. Beyond the two rules above on flights that were on time, the proofs would let a date have any flight that fits it.
 - The rules' defaults, which reason is given for refusing an excuse or a season, the checks on a single record, and all of the command's reading and printing.
-- Size: a summer of 10,000 series and 280,000 flights takes about a second and 190 MB. With every date changed, it takes under two seconds and 300 MB.
+- Size: a summer of 10,000 series and 280,000 flights takes about a second and 190 MB. With every date changed, it takes under two seconds and 300 MB, and so it does with the series paired and every date excused.

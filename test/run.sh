@@ -30,6 +30,7 @@ expect_text out 'morning  at risk     24'
 example=$(dirname "$0")/../example/season.json
 expect_exit 0 "$PROGRAM" "$example"
 expect_text out 'BA117-Mon   keep         0'
+expect_text out 'BA112-Mon   at risk      1     5        1'
 expect_text out 'AF1080-Mon  at risk      2'
 expect_text out '2 changed, changed for good to AF1080 CDG 12:00'
 expect_text out 'EI151-Mon   lose         4'
