@@ -109,6 +109,15 @@ pub fn Timetable.on(self, slot: Slot) -> read Series {
 
 // This is none if the slot isn't a date of a listed series.
 pub fn Timetable.entry(self, slot: Slot) -> Entry? {
+  // The excuses and their claims both ask this, so a slip here would change them together.
+  claim (result is not none) == (@listed.get(slot.series) is some(own) and slot.week < own.weeks())
+  claim if result is some(entry) {
+    entry.date.day_number() == entry.listed.first.day_number() + 7 * slot.week
+      and @get(slot) == entry.on_date
+      and @listed.get(slot.series) == entry.listed
+      and entry.changes == @changes_to(entry.listed)
+  }
+
   listed = try @listed.get(slot.series)
   if slot.week >= listed.weeks() { return none }
   on_date = try @get(slot)
