@@ -109,34 +109,36 @@ The season is refused, naming the series as in `series[1]`, if its partner isn't
 ## What's proved, and what's only tested
 The claims are on `assess`, in src/retention.stet, and src/promises.stet defines their terms. They're about one call that returns. They don't compare two reports, and don't rule out a crash.
 
+A date is *held* if it wasn't given back. A flight *fits* a date if its airline, direction, time, and number or route are as given under **used**, below.
+
 Proved, of every season:
 - It's refused just when its records contradict each other, which includes pairing series wrongly. So none is assessed that has two flights in the same or neighboring minutes with the same aircraft, or the same airline, number and movement. Two records of one takeoff that are further apart, or share neither, aren't caught.
 - Each date of each series is listed once, and the used, excused, returned, missed and future counts add up exactly to them.
 - Each date's terms, and those that are changed for good, are just as described above, and the report has them just when they differ from the series' own. So a date's terms come only from its series and the changes that were made before its day. The rules below go by those terms, and no change adds or removes a date, or undoes a hand-back.
 - A date is **returned** just when its own series gave it back, in advance and by the deadline. No date that was given back has a flight.
-- It's **used** just when it was matched with a flight that isn't forfeited. That flight is by the airline that holds the date, in the same direction, and within the early and late limits. It has the date's number, or else its route and a time within `renumbered_minutes`.
-- Otherwise it's **excused** just when it has a sound excuse. Its own is sound if it was claimed in time, for a disruption whose cause the rules accept, and that affected that date, its route and airline, and those that it would have from the changes made before the disruption began. Its partner's is sound if it's sound for the date that goes with it, and the disruption affected this date in just the same way. That's so whichever of the two names the other.
-- Every ruling that's accepted names a disruption that affected the date in that way. So nobody gets a date excused by changing it into a disruption that has already begun.
+- It's **used** just when it was matched with a flight that isn't forfeited for a pattern of wrong times. That flight is by the airline that holds the date, in the same direction, and within the early and late limits. It has the date's number, or else its route and a time within `renumbered_minutes`.
+- Otherwise it's **excused** just when it has a sound excuse, its own or its partner's. Its own is sound if it was claimed in time, the rules accept its cause, and its disruption *hit* the date. That means that the disruption affected that day, and the date's route and airline, both with and without the changes that were made once it had begun. Its partner's is sound if it's sound for the date that goes with this one, and the disruption hit this one too. Either series may name the other.
+- Every accepted excuse names a disruption that hit the date. So nobody gets a date excused by changing it into a disruption on or after its first listed day. If one closure is listed as two disruptions, a date that's changed into it during the first is still excused by the second.
 - Otherwise it's **future** just when it's still held, and either it isn't too late to fly it, by the windows above, or it's marked as waiting to be rematched. All other dates are **missed**.
-- A date only waits on a series that has a window open, and only if its own is open or has had a flight that fits. That every date that needs to wait does so, and few others, is only tested.
+- A date only waits on a series that has a window open, and only if its own is open or has had a flight that fits. That every date that needs to wait does so is only tested. A date may also wait when nothing could save it, so a series that's "at risk" with waiting dates may be past saving, and may have been shown as lost before.
 - A matched flight is on time, mistimed or persistent just as the rules above say, going by its own airline's earlier flights in the series.
 - A flight that was on time under its own number, for a date that's still held, never covers a slot with another number.
 - The unmatched flights are just those that no date has.
 - A held date with no flight names an unmatched one just as described above, and no other date names any. That flight is outside the date's window, and counts toward no slot. The other rules here take no account of it.
-- The verdict follows from the counts, and the flights needed are the fewest that would reach the threshold. No series is kept with nothing used or excused.
+- The verdict follows from the counts, and the flights needed are the fewest that would reach the threshold if they were flown on future dates. Flying a date that's already excused adds nothing. No series is kept with nothing used or excused.
 
 Checked on every call, which would stop the program if the matcher broke them, and proved from there to the report:
 - One flight record counts toward at most one slot.
 - A flight that was on time under its own number gets a slot that it was on time for, unless each of those has another such flight.
 - A stray flight that fits a vacant date, and was on time for it, gets such a date, unless each of those has another flight that was on time.
-- No held date goes without a flight while one that may use it is left unmatched.
+- No held date goes without a flight while one that fits it is left unmatched, unless that flight was on time under its own number for a slot with another number.
 
 Only tested:
-- That no later flight saves a missed date or a lost series, and that flying as told keeps a series and one flight fewer doesn't. Both are tried on competing series at any time of day, with and without changes, and the first also on slots that compete across a week. The second is tried on dates that can still be flown, by series with different numbers, under windows of up to six days and retimes of a few hours. NOTES.md has the cases in which it doesn't hold.
+- That no later flight turns a missed date into a used one, or "lose" into "keep", and that flying as told keeps a series and one flight fewer doesn't. Both are tried on competing series at any time of day, with and without changes, and the first also on slots that compete across a week. The second is tried on dates that can still be flown, by series with different numbers, under windows of up to six days and retimes of a few hours. NOTES.md has the cases in which it doesn't hold.
 - That making an excuse never costs a date, and nor does pairing two series.
 - That the whole report is the same whichever of two partners names the other.
 - That a date lists every ruling, in order, and with the series that claimed it.
 - That the matching is the best one (against trying every assignment), and doesn't depend on the order of the series or the flights.
 - That a timetable that's flown on time is all used on time, whatever its numbers, if its slots are over an hour apart and the windows are the defaults. Beyond the two rules above on flights that were on time, the proofs would let a date have any flight that fits it.
 - The rules' defaults, which reason is given for refusing an excuse or a season, the checks on a single record, and all of the command's reading and printing.
-- Size: a summer of 10,000 series and 280,000 flights takes about a second and 190 MB. With every date changed, it takes under two seconds and 300 MB, and so it does with the series paired and every date excused.
+- Size: a summer of 10,000 series and 280,000 flights takes about a second and 190 MB. With a change to every series, or with the series paired and every date excused, it takes under two seconds and about 300 MB. With a separate change for every date, it takes about 500 MB.
