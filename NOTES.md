@@ -1,7 +1,7 @@
 # Notes
 
 ## Open questions for the owner
-- **Should an excuse pass to a partner's date that its disruption didn't affect?** It doesn't, although the ticket for turnarounds says that each accepted excuse passes on. That would break rules 3 and 11, and SPEC.md's "An excuse covers only the dates and routes that its disruption affected", and the ticket names none of them. So a storm that's listed for JFK on Monday excuses the landing from JFK, but not its partner's takeoff to BOS, or on Tuesday. To cover those today, the coordinator has to list them in the disruption.
+None.
 
 ## Rules that must always hold
 1. One takeoff or landing counts toward at most one slot.

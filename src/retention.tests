@@ -343,7 +343,6 @@ test "an excuse passes to the partner's date on that day, or the day before or a
   expect summary(stormy_turnaround(each(-1, 0, 1))).starts_with("mem")
 }
 
-// This is the open question in NOTES.md.
 test "but not to a route, an airline or a day that its disruption didn't affect" {
   var given = stormy_turnaround(1)
   given.series[0] = schedule.Series { ..given.series[0], airline: "IB", route: "BOS" }
