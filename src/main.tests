@@ -6,7 +6,7 @@ import ./excuses { Disruption, Excuse }
 import ./samples {
   change, day, excuse, flown, hand_back, landed, landing, monday, season_of, storm, weekly,
 }
-import ./schedule { Flight, Series }
+import ./schedule { Code, Flight, Id, Series }
 import ./verdict { Threshold }
 
 const season_json = """
@@ -475,6 +475,79 @@ test "a date that was changed into a disruption that had begun isn't excused" wi
     """)
   expect json.encode(retention.assess(given))
     .contains(`"rulings":[{"disruption":"strike","finding":"changed_into_it"}]`)
+}
+
+// These airports are closed from one day to another.
+fn closure(id: Id, from: Int, to: Int, routes: [Code]) -> Disruption {
+  Disruption {
+    id,
+    cause: :airport_closure,
+    from: day(from),
+    to: day(to),
+    routes: :only(routes),
+    airlines: :all,
+  }
+}
+
+test "nor is one that was changed into a closure before it was extended" with scenarios {
+  given = Season {
+    ..season_of([weekly("1", "08:00", weeks: 5, route: "BOS")], []),
+    disruptions: [closure("closure", -4, -1, ["JFK"]), closure("extension", 0, 40, ["JFK"])],
+    excuses: [Excuse { ..excuse(0, 4), disruption: "extension", made_on: day(29) }],
+    changes: [Change { ..change(0, route: "JFK"), made_on: day(-2) }],
+  }
+
+  expect_output("--series BA1", given, """
+    SERIES  VERDICT  NEEDS  USED  EXCUSED  RETURNED  MISSED  FUTURE  REMARKS
+    BA1     lose         4     0        0         0       5       0  5 missed with an excuse refused, 5 changed, changed for good to BA1 JFK 08:00
+
+    DATE        OUTCOME  FLIGHT  REMARKS
+    2027-04-05  missed   -       extension refused, as the date was changed into it; changed to BA1 JFK 08:00
+    2027-04-12  missed   -       extension refused, as the date was changed into it; changed to BA1 JFK 08:00
+    2027-04-19  missed   -       extension refused, as the date was changed into it; changed to BA1 JFK 08:00
+    2027-04-26  missed   -       extension refused, as the date was changed into it; changed to BA1 JFK 08:00
+    2027-05-03  missed   -       extension refused, as the date was changed into it; changed to BA1 JFK 08:00
+
+    """)
+}
+
+test "a day's gap, or another cause, airline or route, starts a closure afresh" with scenarios {
+  var given = season_of([], [])
+  given.disruptions = [
+    closure("april", -4, 40, ["JFK", "EWR", "IAD", "ORD", "MIA"]),
+    closure("JFK, second part", -14, -5, ["JFK"]),
+    closure("JFK, first part", -35, -11, ["JFK"]),
+    closure("EWR, a day's gap", -35, -6, ["EWR"]),
+    Disruption { ..closure("IAD, another cause", -35, -5, ["IAD"]), cause: :weather },
+    Disruption { ..closure("ORD, another airline", -35, -5, ["ORD"]), airlines: :only(["IB"]) },
+  ]
+
+  reroutes: List<(Code, Int)> = [
+    ("JFK", -16),
+    ("EWR", -16),
+    ("IAD", -16),
+    ("ORD", -16),
+    ("MIA", -16),
+    ("JFK", -36),
+  ]
+  for index, (route, made) in reroutes {
+    listed = weekly("{index + 1}", "{(6 + 3 * index).zero_pad(2)}:00", weeks: 5, route: "BOS")
+    series = listed.id
+    given.series.push(listed)
+    given.excuses.push(Excuse { ..excuse(0, 4), series, disruption: "april", made_on: day(29) })
+    given.changes.push(Change { ..change(0, route: route), series, made_on: day(made) })
+  }
+
+  expect_output("", given, """
+    SERIES  VERDICT  NEEDS  USED  EXCUSED  RETURNED  MISSED  FUTURE  REMARKS
+    BA1     lose         4     0        0         0       5       0  5 missed with an excuse refused, 5 changed, changed for good to BA1 JFK 06:00
+    BA2     keep         0     0        5         0       0       0  5 changed, changed for good to BA2 EWR 09:00
+    BA3     keep         0     0        5         0       0       0  5 changed, changed for good to BA3 IAD 12:00
+    BA4     keep         0     0        5         0       0       0  5 changed, changed for good to BA4 ORD 15:00
+    BA5     keep         0     0        5         0       0       0  5 changed, changed for good to BA5 MIA 18:00
+    BA6     keep         0     0        5         0       0       0  5 changed, changed for good to BA6 JFK 21:00
+
+    """)
 }
 
 test "changes that overlap are settled term by term" with scenarios {
