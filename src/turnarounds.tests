@@ -2,7 +2,7 @@
 import random
 import time { Date }
 import ./changes { Change }
-import ./excuses { Disruption, Excuse, Finding, Ruling, Scope }
+import ./excuses { Disruption, Excuse, Finding, Ruling, Scope, is_excused }
 import ./hand_backs { HandBack }
 import ./punctuality { Pattern }
 import ./retention { assess }
@@ -77,6 +77,51 @@ fn add_records(edit given: Season, series: Series, date: Date, edit rng: random.
   }
 }
 
+// Lists each disruption in parts, which are back to back or overlap, and in any order. Each excuse
+// is made for every part.
+fn in_parts(whole: Season, edit rng: random.Rng) -> Season {
+  var given = Season { ..whole, disruptions: [], excuses: [] }
+  for disruption in whole.disruptions {
+    var from = disruption.from.day_number()
+    last = disruption.to.day_number()
+    while from <= last {
+      to = min(from + rng.below(12), last)
+      id = "{disruption.id} part {given.disruptions.size}"
+      given.disruptions.push(Disruption {
+        ..disruption,
+        id,
+        from: Date.from_day_number(from),
+        to: Date.from_day_number(to),
+      })
+
+      for excuse in whole.excuses.filter(made => made.disruption == disruption.id) {
+        given.excuses.push(Excuse { ..excuse, disruption: id })
+      }
+
+      from = if rng.chance(0.8) { to + 1 } else { rng.between(from + 1, to + 1) }
+    }
+  }
+
+  rng.shuffle(edit given.disruptions)
+  given
+}
+
+// The same, but some parts begin a day later, or have another cause or scope.
+fn in_uneven_parts(whole: Season, edit rng: random.Rng) -> Season {
+  var given = in_parts(whole, edit rng)
+  for edit part in given.disruptions {
+    match rng.below(10) {
+      0 => part.from = part.from.through(part.to).get(1) else part.from
+      1 => part.cause = :strike
+      2 => part.routes = any_scope(edit rng, routes)
+      3 => part.airlines = any_scope(edit rng, airlines)
+      else => {}
+    }
+  }
+
+  given
+}
+
 // Applies the changes that were made before `cutoff`, in the order in which they were made.
 fn terms_on(given: Season, take series: Series, date: Date, cutoff: Date) -> Series {
   for next in given.changes.sorted_by(listed => listed.made_on) {
@@ -90,11 +135,24 @@ fn terms_on(given: Season, take series: Series, date: Date, cutoff: Date) -> Ser
 
 fn is_outside(scope: Scope, code: Code) -> Bool { scope is :only(codes) and not codes.has(code) }
 
+// The first day of the earliest disruption that this one continues, for a date with these terms.
+fn began_on(given: Season, disruption: Disruption, terms: Series) -> Date {
+  continued = given.disruptions.filter(other => {
+    other.cause == disruption.cause
+      and other.from < disruption.from
+      and time.days_between(other.to, disruption.from) <= 1
+      and not is_outside(other.routes, terms.route)
+      and not is_outside(other.airlines, terms.airline)
+  })
+
+  continued.map(other => began_on(given, other, terms)).min() else disruption.from
+}
+
 // What's found if the excuse is made for this date, leaving aside when it was made.
 fn finding_on(given: Season, series: Series, date: Date, id: Str) -> Finding {
   disruption = given.disruptions.first_where(listed => listed.id == id) else panic("it's listed")
   now = terms_on(given, series, date, date)
-  before = terms_on(given, series, date, disruption.from)
+  before = terms_on(given, series, date, began_on(given, disruption, now))
   if not disruption.from.through(disruption.to).has(date) { return :other_dates }
   if is_outside(disruption.routes, now.route) { return :other_routes }
   if is_outside(disruption.airlines, now.airline) { return :other_airlines }
@@ -132,13 +190,31 @@ fn expected_rulings(given: Season, series: Series, partner: Series, date: Date) 
   rulings
 }
 
-test "every date has the rulings that the rules say" (seed: u64) {
-  var rng = random.new(seed)
-  given = any_turnaround(edit rng)
+fn expect_rulings_as_modeled(given: Season) {
   for index, standing in assess(given).standings {
     for date in standing.dates {
       expect date.rulings
         == expected_rulings(given, given.series[index], given.series[1 - index], date.date)
+    }
+  }
+}
+
+test "every date has the rulings that the rules say" (seed: u64) {
+  var rng = random.new(seed)
+  given = any_turnaround(edit rng)
+  expect_rulings_as_modeled(given)
+  expect_rulings_as_modeled(in_uneven_parts(given, edit rng))
+}
+
+test "listing a disruption in parts never excuses a date that listing it whole wouldn't" (
+  seed: u64,
+) {
+  var rng = random.new(seed)
+  given = any_turnaround(edit rng)
+  whole = assess(given)
+  for index, standing in assess(in_parts(given, edit rng)).standings {
+    for week, date in standing.dates {
+      expect is_excused(whole.standings[index].dates[week].rulings) or not is_excused(date.rulings)
     }
   }
 }
