@@ -1,7 +1,7 @@
 # Notes
 
 ## Open questions for the owner
-None.
+- **When an extension adds a route, should a date that had left that route count as already in its way?** It does, since a disruption is judged from the first day of the earliest one that it continues. JFK closes on 04-01, and the extension from 04-05 adds EWR. An EWR series is rerouted to BOS on 04-02, and to JFK on 04-06. The extension excuses it, because it was on one of the extension's routes before 04-01. To refuse that today, list EWR's closure separately.
 
 ## Rules that must always hold
 1. One takeoff or landing counts toward at most one slot.
@@ -21,7 +21,8 @@ None.
 12. A change never adds or removes a date, or undoes a hand-back.
 13. It makes no difference which of two series names the other as its partner.
 14. Pairing two series never costs either of them a date.
-15. Nobody gets a date excused by changing it into a disruption that has already begun, whichever partner claims it.
+15. Nobody gets a date excused by changing it into a disruption that has already begun, whichever partner claims it. One that continues another began when that one did.
+16. Listing a closure in back-to-back parts never excuses a date that listing it whole wouldn't.
 
 ## Other rules
 - "Keep" means safe already. A series that still needs flights is "at risk" however well it has flown, so early in a season nearly all are.
@@ -39,7 +40,7 @@ None.
 - An accepted excuse that can't pass to the partner's date, under rule 3, 11 or 15, isn't listed there at all.
 - A partner's excuse only has to be in time for the date that it claims, so it can pass to the day before when it's a day too late for that one.
 - An excuse passes on even if the date that claimed it was flown or given back. Partners may be different airlines'.
-- Each listed disruption has its own first day. So if one closure is listed as two, a date that's changed into it during the first is excused by the second.
+- A disruption that continues another is tested by its own routes and airlines, against the terms that the date had before the earliest part began. So a date that was in its way then may be changed out and back, as if it were listed whole.
 - Early and late flights add to the same pattern of wrong times.
 - No flight can use a date that was given back, early or late. A hand-back only affects the dates after the day that it was made.
 - A flight under the number of a date that was given back may use another slot, as a renumbered flight, even if it left at the old time.

@@ -97,6 +97,8 @@ A date whose terms differ from the series' own has a last remark such as "change
 
 For an excuse to be accepted, its disruption must also have affected the terms that the date would have from just the changes made before the disruption's first day. Otherwise the remark is "closure refused, as the date was changed into it", and the finding in JSON is `changed_into_it`. That reason comes after those for the date, route and airline, and before those for the cause and a late claim. This doesn't catch a change that was made after a disruption was announced but before it began.
 
+A disruption may be listed in parts. For a given date, it *continues* another that has the same cause, began earlier, ended no sooner than the day before it began, and covers the date's route and airline. Its first day, in the rule above, is that of the earliest one that it continues, through any number of parts, claimed or not. **A day's gap, or another cause, starts afresh,** so a date that's changed into one closure can still be excused by another that begins two days after it ends.
+
 ## Turnarounds
 A series may name a `partner` by its id, so that one excuse covers a landing and its aircraft's takeoff. Naming it on either series, or on both, pairs the two. A date *goes with* the partner's date on the same day, or the day before or after, if there is one.
 
@@ -117,8 +119,8 @@ Proved, of every season:
 - Each date's terms, and those that are changed for good, are just as described above, and the report has them just when they differ from the series' own. So a date's terms come only from its series and the changes that were made before its day. The rules below go by those terms, and no change adds or removes a date, or undoes a hand-back.
 - A date is **returned** just when its own series gave it back, in advance and by the deadline. No date that was given back has a flight.
 - It's **used** just when it was matched with a flight that isn't forfeited for a pattern of wrong times. That flight is by the airline that holds the date, in the same direction, and within the early and late limits. It has the date's number, or else its route and a time within `renumbered_minutes`.
-- Otherwise it's **excused** just when it has a sound excuse, its own or its partner's. Its own is sound if it was claimed in time, the rules accept its cause, and its disruption *hit* the date. That means that the disruption affected that day, and the date's route and airline, both with and without the changes that were made once it had begun. Its partner's is sound if it's sound for the date that goes with this one, and the disruption hit this one too. Either series may name the other.
-- Every accepted excuse names a disruption that hit the date. So nobody gets a date excused by changing it into a disruption on or after its first listed day. If one closure is listed as two disruptions, a date that's changed into it during the first is still excused by the second.
+- Otherwise it's **excused** just when it has a sound excuse, its own or its partner's. Its own is sound if it was claimed in time, the rules accept its cause, and its disruption *hit* the date. That means that the disruption affected that day, and the date's route and airline, both with and without the changes that were made once it had begun, counting those that it continues. Its partner's is sound if it's sound for the date that goes with this one, and the disruption hit this one too. Either series may name the other.
+- Every accepted excuse names a disruption that hit the date. So nobody gets a date excused by changing it into a disruption once that, or the earliest one that it continues, has begun.
 - Otherwise it's **future** just when it's still held, and either it isn't too late to fly it, by the windows above, or it's marked as waiting to be rematched. All other dates are **missed**.
 - A date only waits on a series that has a window open, and only if its own is open or has had a flight that fits. That every date that needs to wait does so is only tested. A date may also wait when nothing could save it, so a series that's "at risk" with waiting dates may be past saving, and may have been shown as lost before.
 - A matched flight is on time, mistimed or persistent just as the rules above say, going by its own airline's earlier flights in the series.
@@ -136,6 +138,7 @@ Checked on every call, which would stop the program if the matcher broke them, a
 Only tested:
 - That no later flight turns a missed date into a used one, or "lose" into "keep", and that flying as told keeps a series and one flight fewer doesn't. Both are tried on competing series at any time of day, with and without changes, and the first also on slots that compete across a week. The second is tried on dates that can still be flown, by series with different numbers, under windows of up to six days and retimes of a few hours. NOTES.md has the cases in which it doesn't hold.
 - That making an excuse never costs a date, and nor does pairing two series.
+- That listing a disruption in parts never excuses a date that listing it whole wouldn't.
 - That the whole report is the same whichever of two partners names the other.
 - That a date lists every ruling, in order, and with the series that claimed it.
 - That the matching is the best one (against trying every assignment), and doesn't depend on the order of the series or the flights.

@@ -71,8 +71,11 @@ fn Scope.includes(self, code: Code) -> Bool {
 
 // Whether the disruption affected this date, and this series' route and airline.
 pub spec fn affects(disruption: Disruption, series: Series, date: Date) -> Bool {
-  disruption.from <= date <= disruption.to
-    and (if disruption.routes is :only(routes) { routes.has(series.route) } else { true })
+  disruption.from <= date <= disruption.to and is_in_scope(disruption, series)
+}
+
+spec fn is_in_scope(disruption: Disruption, series: Series) -> Bool {
+  (if disruption.routes is :only(routes) { routes.has(series.route) } else { true })
     and (if disruption.airlines is :only(airlines) { airlines.has(series.airline) } else { true })
 }
 
@@ -80,13 +83,49 @@ pub spec fn is_disrupted(series: Series, date: Date, disruptions: [Disruption]) 
   any disruption in disruptions { affects(disruption, series, date) }
 }
 
+// Whether some disruption with this cause covered the series' route and airline on this day.
+pub spec fn was_going_on(
+  day: Int,
+  cause: Cause,
+  series: Series,
+  disruptions: [Disruption],
+) -> Bool {
+  any other in disruptions {
+    other.cause == cause
+      and other.from.day_number() <= day <= other.to.day_number()
+      and is_in_scope(other, series)
+  }
+}
+
+// Whether the disruption began on `first`, counting those that it continues. Its cause had gone on
+// every day since then, and not on the day before.
+pub spec fn began_on(
+  first: Date,
+  disruption: Disruption,
+  series: Series,
+  disruptions: [Disruption],
+) -> Bool {
+  first.day_number() <= disruption.from.day_number()
+    and not was_going_on(first.day_number() - 1, disruption.cause, series, disruptions)
+    and every day in first.day_number()..disruption.from.day_number() {
+      was_going_on(day, disruption.cause, series, disruptions)
+    }
+}
+
 // Whether the disruption affected both the date's terms, and those that it would have from just the
-// changes that were made before the disruption's first day.
-pub spec fn befell(disruption: Disruption, entry: Entry) -> Bool {
-  affects(disruption, entry.on_date, entry.date) and any airline: Code {
+// changes that were made before the disruption began.
+pub spec fn befell(disruption: Disruption, entry: Entry, disruptions: [Disruption]) -> Bool {
+  affects(disruption, entry.on_date, entry.date) and any first: Date {
+    began_on(first, disruption, entry.on_date, disruptions)
+      and was_in_scope_before(first, disruption, entry)
+  }
+}
+
+spec fn was_in_scope_before(day: Date, disruption: Disruption, entry: Entry) -> Bool {
+  any airline: Code {
     any route: Code {
-      had_before(airline, route, disruption.from, entry.listed, entry.date, entry.changes)
-        and affects(disruption, Series { ..entry.listed, airline, route }, entry.date)
+      had_before(airline, route, day, entry.listed, entry.date, entry.changes)
+        and is_in_scope(disruption, Series { ..entry.listed, airline, route })
     }
   }
 }
@@ -103,7 +142,7 @@ pub spec fn covers(
     and excuse.made_on.day_number() <= entry.date.day_number() + policy.filing_days
     and any disruption in disruptions {
       disruption.id == excuse.disruption
-        and befell(disruption, entry)
+        and befell(disruption, entry, disruptions)
         and policy.causes.has(disruption.cause)
     }
 }
@@ -117,7 +156,7 @@ pub spec fn passes_to(
   policy: Policy,
 ) -> Bool {
   covers(excuse, claimant, disruptions, policy) and any disruption in disruptions {
-    disruption.id == excuse.disruption and befell(disruption, entry)
+    disruption.id == excuse.disruption and befell(disruption, entry, disruptions)
   }
 }
 
@@ -128,35 +167,79 @@ pub spec fn accepts_only_what_befell(
 ) -> Bool {
   every ruling in rulings {
     ruling.finding != :accepted or any disruption in disruptions {
-      disruption.id == ruling.disruption and befell(disruption, entry)
+      disruption.id == ruling.disruption and befell(disruption, entry, disruptions)
     }
   }
 }
 
+// The season's disruptions, kept in order too, so that one pass can follow any back to its start.
+pub type DisruptionLog { pub readonly listed: [Disruption], latest_first: List<Disruption> }
+  claim every disruption: Disruption { @latest_first.has(disruption) == @listed.has(disruption) }
+  claim every at, disruption in @latest_first {
+    every before in 0..at {
+      disruption.from.day_number() <= @latest_first[before].from.day_number()
+    }
+  }
+
+pub fn DisruptionLog.new(listed: [Disruption]) -> DisruptionLog {
+  claim result.listed == listed
+
+  latest_first = listed.sorted_by(disruption => -disruption.from.day_number())
+  DisruptionLog { listed, latest_first }
+}
+
+// The first day of the earliest disruption that this one continues, through any number of parts,
+// for a date with these terms. It's the disruption's own if it continues none.
+fn DisruptionLog.first_day(self, disruption: Disruption, terms: Series) -> Date {
+  claim began_on(result, disruption, terms, @listed)
+
+  var first = disruption.from
+  for other in @latest_first {
+    if other.cause == disruption.cause
+        and other.from < first
+        and time.days_between(other.to, first) <= 1
+        and other.routes.includes(terms.route)
+        and other.airlines.includes(terms.airline) {
+      first = other.from
+    }
+  }
+
+  first
+}
+
 // Why no excuse can blame this disruption for this date, if there's such a reason.
-fn objection_to(disruption: Disruption, entry: Entry) -> Finding? {
-  claim (result is none) == befell(disruption, entry)
+fn objection_to(disruption: Disruption, entry: Entry, log: DisruptionLog) -> Finding? {
+  claim (result is none) == befell(disruption, entry, log.listed)
   claim result != :accepted
 
   if entry.date < disruption.from or entry.date > disruption.to { return :other_dates }
   if not disruption.routes.includes(entry.on_date.route) { return :other_routes }
   if not disruption.airlines.includes(entry.on_date.airline) { return :other_airlines }
 
-  (airline, route) =
-    airline_and_route_before(disruption.from, entry.listed, entry.date, entry.changes)
+  // Most series never change their airline or route, and can skip the search for earlier parts.
+  if entry.changes.all(change => change.airline is none and change.route is none) { return none }
+
+  first = log.first_day(disruption, entry.on_date)
+  (airline, route) = airline_and_route_before(first, entry.listed, entry.date, entry.changes)
   if not disruption.routes.includes(route) { return :changed_into_it }
   if not disruption.airlines.includes(airline) { return :changed_into_it }
   none
 }
 
-pub fn judge(disruption: Disruption, entry: Entry, made_on: Date, policy: Policy) -> Finding {
+pub fn judge(
+  disruption: Disruption,
+  entry: Entry,
+  made_on: Date,
+  log: DisruptionLog,
+  policy: Policy,
+) -> Finding {
   // An excuse covers only what its disruption affected, and a sound one is never refused.
   claim (result == :accepted)
-    == (befell(disruption, entry)
+    == (befell(disruption, entry, log.listed)
       and policy.causes.has(disruption.cause)
       and made_on.day_number() <= entry.date.day_number() + policy.filing_days)
 
-  if objection_to(disruption, entry) is some(objection) { return objection }
+  if objection_to(disruption, entry, log) is some(objection) { return objection }
   if not policy.causes.has(disruption.cause) { return :cause_not_accepted }
   if time.days_between(entry.date, made_on) > policy.filing_days { return :filed_late }
   :accepted
@@ -173,23 +256,23 @@ fn Excuse.blames(self, disruptions: [Disruption]) -> read Disruption {
 pub fn rulings_on(
   entry: Entry,
   claimed: [Excuse],
-  disruptions: [Disruption],
+  log: DisruptionLog,
   policy: Policy,
 ) -> List<Ruling> {
-  proved require disruptions.all_distinct(disruption => disruption.id)
+  proved require log.listed.all_distinct(disruption => disruption.id)
 
-  claim is_excused(result) == any excuse in claimed { covers(excuse, entry, disruptions, policy) }
+  claim is_excused(result) == any excuse in claimed { covers(excuse, entry, log.listed, policy) }
 
-  claim accepts_only_what_befell(result, entry, disruptions)
+  claim accepts_only_what_befell(result, entry, log.listed)
 
   var rulings = List<Ruling>()
   for index, excuse in claimed {
     invariant is_excused(rulings)
-      == any done in 0..index { covers(claimed[done], entry, disruptions, policy) }
+      == any done in 0..index { covers(claimed[done], entry, log.listed, policy) }
 
     if entry.date < excuse.from or entry.date > excuse.to { continue }
-    disruption = excuse.blames(disruptions)
-    finding = judge(disruption, entry, excuse.made_on, policy)
+    disruption = excuse.blames(log.listed)
+    finding = judge(disruption, entry, excuse.made_on, log, policy)
     rulings.push(Ruling { disruption: disruption.id, finding })
   }
 
@@ -202,21 +285,21 @@ pub fn passed_to(
   entry: Entry,
   claimant: Entry,
   claimed: [Excuse],
-  disruptions: [Disruption],
+  log: DisruptionLog,
   policy: Policy,
 ) -> List<Ruling> {
-  proved require disruptions.all_distinct(disruption => disruption.id)
+  proved require log.listed.all_distinct(disruption => disruption.id)
 
   claim is_excused(result)
-    == any excuse in claimed { passes_to(entry, excuse, claimant, disruptions, policy) }
-  claim accepts_only_what_befell(result, entry, disruptions)
+    == any excuse in claimed { passes_to(entry, excuse, claimant, log.listed, policy) }
+  claim accepts_only_what_befell(result, entry, log.listed)
 
   var rulings = List<Ruling>()
   for excuse in claimed {
     if claimant.date < excuse.from or claimant.date > excuse.to { continue }
-    disruption = excuse.blames(disruptions)
-    finding = judge(disruption, claimant, excuse.made_on, policy)
-    if finding == :accepted and objection_to(disruption, entry) is none {
+    disruption = excuse.blames(log.listed)
+    finding = judge(disruption, claimant, excuse.made_on, log, policy)
+    if finding == :accepted and objection_to(disruption, entry, log) is none {
       rulings.push(Ruling { disruption: disruption.id, finding, claimed_for: claimant.listed.id })
     }
   }

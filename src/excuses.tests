@@ -9,11 +9,12 @@ fn finding(
   made_on: Date = day(15),
   policy: Policy = Policy {},
   changes: [Change] = [],
+  others: [Disruption] = [],
 ) -> Finding {
   listed = [weekly("1", "08:00")]
   timetable = Timetable.new(listed, changes)
   entry = timetable.entry(Slot { series: 0, week: 2 }) else panic("BA1 has ten dates")
-  judge(disruption, entry, made_on, policy)
+  judge(disruption, entry, made_on, DisruptionLog.new([disruption] + others), policy)
 }
 
 test "a disruption covers its first and last days, and no others" {
@@ -53,7 +54,7 @@ test "a date gets a ruling for each excuse that claims it, and one sound excuse 
   claimed = [Excuse { ..excuse(0, 2), disruption: "fog" }, excuse(2, 3), excuse(3, 4)]
   series = weekly("1", "08:00")
   entry = Entry { date: monday(2), on_date: series, listed: series, changes: [] }
-  rulings = rulings_on(entry, claimed, disruptions, Policy {})
+  rulings = rulings_on(entry, claimed, DisruptionLog.new(disruptions), Policy {})
   expect rulings == [
     Ruling { disruption: "fog", finding: :other_dates },
     Ruling { disruption: "storm", finding: :accepted },
@@ -85,6 +86,18 @@ test "changing a date back to its series' own terms is changing it into a disrup
 test "a change within a disruption that has begun costs nothing" {
   disruption = each(storm(1, 2), Disruption { ..storm(1, 2), routes: :only(["JFK", "MAD"]) })
   expect finding(disruption, changes: [changed_on(8, "IB", "MAD")]) == :accepted
+}
+
+test "a disruption that continues another is judged from that one's first day" {
+  earlier = Disruption { ..in_madrid, id: "earlier", from: day(2), to: day(each(6, 7, 30)) }
+  expect finding(in_madrid, changes: [changed_on(1, "IB", "MAD")], others: [earlier]) == :accepted
+  expect finding(in_madrid, changes: [changed_on(2, "IB", "MAD")], others: [earlier])
+    == :changed_into_it
+
+  // As with one that's listed whole, a date that was there at the start may leave and come back.
+  changes = [changed_on(1, "IB", "MAD"), changed_on(3, route: "JFK"), changed_on(8, route: "MAD")]
+  expect finding(in_madrid, changes: changes, others: [earlier]) == :accepted
+  expect finding(in_madrid, changes: changes) == :changed_into_it
 }
 
 test "that reason comes after the date, route and airline, and before the cause and the filing" {

@@ -215,32 +215,37 @@ spec fn credits_its_holder(date: SlotDate, series: Series, season: Season) -> Bo
 }
 
 // Each excuse that's accepted for the date blames a disruption that affected the terms that the
-// report shows, and that the date was already in the way of.
+// report shows. The date was already in its way on an earlier day when no part of it had begun.
 spec fn earned_its_excuses(date: SlotDate, series: Series, season: Season) -> Bool {
   airline = date.changed_to?.airline else series.airline
   route = date.changed_to?.route else series.route
+  shown = Series { ..series, airline, route }
   every ruling in date.rulings {
     ruling.finding != :accepted or any disruption in season.disruptions {
       disruption.id == ruling.disruption
-        and affects(disruption, Series { ..series, airline, route }, date.date)
-        and was_in_the_way(disruption, series, season)
+        and affects(disruption, shown, date.date)
+        and any day: Int {
+          day < disruption.from.day_number()
+            and not was_going_on(day, disruption.cause, shown, season.disruptions)
+            and was_in_the_way(disruption, day, series, season)
+        }
     }
   }
 }
 
 // The series had one of the disruption's routes, and one of its airlines, as its own or from a
-// change that was made before the disruption began.
-spec fn was_in_the_way(disruption: Disruption, series: Series, season: Season) -> Bool {
+// change that was made by this day.
+spec fn was_in_the_way(disruption: Disruption, day: Int, series: Series, season: Season) -> Bool {
   (is_among(series.route, disruption.routes) or any change in season.changes {
-    predates(change, series, disruption) and is_among(change.route, disruption.routes)
+    was_made_by(day, change, series) and is_among(change.route, disruption.routes)
   })
     and (is_among(series.airline, disruption.airlines) or any change in season.changes {
-      predates(change, series, disruption) and is_among(change.airline, disruption.airlines)
+      was_made_by(day, change, series) and is_among(change.airline, disruption.airlines)
     })
 }
 
-spec fn predates(change: Change, series: Series, disruption: Disruption) -> Bool {
-  change.series == series.id and change.made_on < disruption.from
+spec fn was_made_by(day: Int, change: Change, series: Series) -> Bool {
+  change.series == series.id and change.made_on.day_number() <= day
 }
 
 spec fn is_among(term: Code?, scope: Scope) -> Bool {

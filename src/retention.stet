@@ -5,8 +5,8 @@ import json { Json }
 import time { Date, TimeOfDay }
 import ./changes { Change, is_as_changed }
 import ./excuses {
-  Disruption, Excuse, Ruling, Scope, accepts_only_what_befell, affects, covers, is_disrupted,
-  is_excused, passed_to, passes_to, rulings_on,
+  Disruption, DisruptionLog, Excuse, Ruling, Scope, accepts_only_what_befell, affects, covers,
+  is_disrupted, is_excused, passed_to, passes_to, rulings_on, was_going_on,
 }
 import ./hand_backs { HandBack, Holding, holding_of, is_holding_of }
 import ./matching {
@@ -145,10 +145,13 @@ pub fn assess(season: Season) -> Report fails Problem {
 
   claimed_for = season.excuses.group_by(excuse => excuse.series)
   partners = season.partners()
+  log = DisruptionLog.new(season.disruptions)
   var standings = List<Standing>()
   for index in 0..season.series.size {
     claims = claims_for(season, index, partners.get(index), claimed_for)
-    standings.push(standing_of(season, timetable, index, holdings[index], claims, matches, named))
+    standings.push(
+      standing_of(season, timetable, index, holdings[index], claims, log, matches, named)
+    )
   }
 
   report = Report { standings, unmatched }
@@ -223,20 +226,27 @@ fn claims_for(
 }
 
 // A date's own rulings, and then those that its partner passes on.
-fn rulings_of(season: Season, timetable: Timetable, entry: Entry, claims: Claims) -> List<Ruling> {
+fn rulings_of(
+  season: Season,
+  timetable: Timetable,
+  entry: Entry,
+  claims: Claims,
+  log: DisruptionLog,
+) -> List<Ruling> {
   proved require is_timetable_of(timetable, season.series, season.changes)
   proved require season.disruptions.all_distinct(disruption => disruption.id)
+  proved require log.listed == season.disruptions
   proved require are_claims_for(claims, entry.listed, season)
 
   claim is_excused(result) == has_sound_excuse(entry, timetable, season)
   claim accepts_only_what_befell(result, entry, season.disruptions)
 
   policy = season.rules.excuses
-  own = rulings_on(entry, claims.own, season.disruptions, policy)
+  own = rulings_on(entry, claims.own, log, policy)
   partner = claims.partner else return own
   week = season.series[partner].week_with(entry.date) else return own
   claimant = timetable.entry(Slot { series: partner, week }) else panic("the partner has that date")
-  own + passed_to(entry, claimant, claims.partners, season.disruptions, policy)
+  own + passed_to(entry, claimant, claims.partners, log, policy)
 }
 
 // How one airline has flown its dates of a series so far. A pattern of wrong times is its own.
@@ -251,6 +261,7 @@ fn standing_of(
   index: Size,
   holdings: [Holding],
   claims: Claims,
+  log: DisruptionLog,
   matches: Matching,
   named: Map<Slot, OutsideWindow>,
 ) -> Standing {
@@ -271,6 +282,7 @@ fn standing_of(
   proved require is_timetable_of(timetable, season.series, season.changes)
   proved require are_holdings_of(holdings, season.series[index], season)
   proved require season.disruptions.all_distinct(disruption => disruption.id)
+  proved require log.listed == season.disruptions
   proved require are_claims_for(claims, season.series[index], season)
 
   claim is_sound(result, index, timetable, season)
@@ -299,7 +311,7 @@ fn standing_of(
     slot = Slot { series: index, week }
     entry = timetable.entry(slot) else panic("the series has this date")
     on_date = entry.on_date
-    rulings = rulings_of(season, timetable, entry, claims)
+    rulings = rulings_of(season, timetable, entry, claims, log)
     has_excuse = is_excused(rulings)
     prove has_excuse == has_sound_excuse(entry, timetable, season)
     edit record = records.get_or_insert(on_date.airline, TrackRecord { history: History.new() })

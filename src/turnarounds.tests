@@ -2,7 +2,7 @@
 import random
 import time { Date }
 import ./changes { Change }
-import ./excuses { Disruption, Excuse, Finding, Ruling, Scope, is_excused }
+import ./excuses { Cause, Disruption, Excuse, Finding, Ruling, Scope, is_excused }
 import ./hand_backs { HandBack }
 import ./punctuality { Pattern }
 import ./retention { assess }
@@ -248,7 +248,13 @@ test "pairing two series never costs either of them a date" (seed: u64) {
 
 test "no change gets a date of either series excused by a disruption that had begun" (seed: u64) {
   var rng = random.new(seed)
-  given = any_turnaround(edit rng)
+  var given = any_turnaround(edit rng)
+
+  // Each has its own cause, so it begins on its first listed day. Parts are tried above.
+  for index, edit disruption in given.disruptions {
+    if disruption.cause != :technical { disruption.cause = Cause.all[index] }
+  }
+
   report = assess(given)
   for disruption in given.disruptions {
     changes = given.changes.filter(listed => listed.made_on < disruption.from)
