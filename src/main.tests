@@ -1,5 +1,6 @@
 // These tests run the real main on a simulated machine.
 import tasks
+import time { Date }
 import server/scenarios { CommandResult, run_command, start_command }
 import ./changes { Change }
 import ./excuses { Disruption, Excuse }
@@ -714,6 +715,77 @@ test "a partner's excuse keeps a delay out of a pattern of wrong times" with sce
     2027-04-19  used     BA1 JFK  60 min late
     2027-04-26  used     BA1 JFK  60 min late
     2027-05-03  used     BA1 JFK  60 min late
+
+    """)
+}
+
+// JFK closes on 20 April, and the next day these takeoffs claim their last two dates.
+fn closed_after_three_weeks(series: [Series], flights: [Flight], claimants: [Id]) -> Season {
+  Season {
+    ..season_of(series, flights),
+    disruptions: [closure("closure", 15, 40, ["JFK"])],
+    excuses: claimants.map(id => {
+      Excuse { ..excuse(3, 4), series: id, disruption: "closure", made_on: day(16) }
+    }),
+  }
+}
+
+fn to_boston(series: Id, made_on: Date) -> Change {
+  Change { ..change(3, route: "BOS"), series, made_on }
+}
+
+test "an excuse that has passed on outlasts the partner's reroute" with scenarios {
+  flights = [0, 1, 2].flat_map(week => [landed("2", "06:00", week), flown("1", "08:00", week)])
+    + [3, 4].map(week => flown("1", "08:00", week, "BOS"))
+  given = Season {
+    ..closed_after_three_weeks(turnaround(5), flights, ["BA1"]),
+    changes: [to_boston("BA1", day(18))],
+  }
+
+  expect_output("--series BA2", given, """
+    SERIES  VERDICT  NEEDS  USED  EXCUSED  RETURNED  MISSED  FUTURE  REMARKS
+    BA2     keep         0     3        2         0       0       0
+
+    DATE        OUTCOME  FLIGHT   REMARKS
+    2027-04-05  used     BA2 JFK  on time
+    2027-04-12  used     BA2 JFK  on time
+    2027-04-19  used     BA2 JFK  on time
+    2027-04-26  excused  -        closure accepted for BA1
+    2027-05-03  excused  -        closure accepted for BA1
+
+    """)
+}
+
+test "but not a reroute on the day that it was made, or the date's own" with scenarios {
+  var series = List<Series>(), flights = List<Flight>()
+  for (inbound, outbound, lands, leaves) in [
+    (2, 1, "06:00", "08:00"),
+    (4, 3, "11:00", "13:00"),
+    (6, 5, "16:00", "18:00"),
+  ] {
+    series.push(landing("{inbound}", lands, weeks: 5, partner: "BA{outbound}"))
+    series.push(weekly("{outbound}", leaves, weeks: 5))
+    for week in 0..3 {
+      flights.extend([landed("{inbound}", lands, week), flown("{outbound}", leaves, week)])
+    }
+  }
+
+  var given = closed_after_three_weeks(series, flights, ["BA1", "BA3", "BA5"])
+  given.changes = [
+    to_boston("BA1", day(17)),
+    to_boston("BA3", day(16)),
+    to_boston("BA5", day(17)),
+    to_boston("BA6", day(17)),
+  ]
+
+  expect_output("", given, """
+    SERIES  VERDICT  NEEDS  USED  EXCUSED  RETURNED  MISSED  FUTURE  REMARKS
+    BA2     keep         0     3        2         0       0       0
+    BA1     lose         1     3        0         0       2       0  2 missed with an excuse refused, 2 changed, changed for good to BA1 BOS 08:00
+    BA4     lose         1     3        0         0       2       0
+    BA3     lose         1     3        0         0       2       0  2 missed with an excuse refused, 2 changed, changed for good to BA3 BOS 13:00
+    BA6     lose         1     3        0         0       2       0  2 changed, changed for good to BA6 BOS 16:00
+    BA5     lose         1     3        0         0       2       0  2 missed with an excuse refused, 2 changed, changed for good to BA5 BOS 18:00
 
     """)
 }
