@@ -1,4 +1,4 @@
-// Tries paired series against a plain reading of the README's rules, and rules 13 to 15.
+// Tries paired series against a plain reading of the README's rules, and rules 13 to 17.
 import random
 import time { Date }
 import ./changes { Change }
@@ -164,25 +164,36 @@ fn finding_on(given: Season, series: Series, date: Date, id: Str) -> Finding {
   if disruption.cause == :technical { :cause_not_accepted } else { :accepted }
 }
 
-fn own_rulings(given: Season, series: Series, date: Date) -> List<Ruling> {
-  given.excuses.filter(excuse => excuse.series == series.id and excuse.from == date).map(excuse => {
-    found = finding_on(given, series, date, excuse.disruption)
-    is_late = time.days_between(date, excuse.made_on) > given.rules.excuses.filing_days
-    Ruling {
-      disruption: excuse.disruption,
-      finding: if found == :accepted and is_late { :filed_late } else { found },
-    }
-  })
+fn claims_on(given: Season, series: Series, date: Date) -> List<Excuse> {
+  given.excuses.filter(excuse => excuse.series == series.id and excuse.from == date)
+}
+
+// The ruling on the date that the excuse claims.
+fn own_ruling(given: Season, series: Series, excuse: Excuse) -> Ruling {
+  found = finding_on(given, series, excuse.from, excuse.disruption)
+  is_late = time.days_between(excuse.from, excuse.made_on) > given.rules.excuses.filing_days
+  Ruling {
+    disruption: excuse.disruption,
+    finding: if found == :accepted and is_late { :filed_late } else { found },
+  }
+}
+
+// The season without the changes that were made to this series after `last_day`.
+fn Season.changed_until(self, series: Series, last_day: Date) -> Season {
+  changes = @changes.filter(listed => listed.series != series.id or listed.made_on <= last_day)
+  Season { ..self, changes }
 }
 
 fn expected_rulings(given: Season, series: Series, partner: Series, date: Date) -> List<Ruling> {
-  var rulings = own_rulings(given, series, date)
+  var rulings = claims_on(given, series, date).map(excuse => own_ruling(given, series, excuse))
   for week in 0..partner.weeks() {
     if time.days_between(date, partner.date(week)).abs() > 1 { continue }
-    for ruling in own_rulings(given, partner, partner.date(week)) {
-      if ruling.finding == :accepted
-          and finding_on(given, series, date, ruling.disruption) == :accepted {
-        rulings.push(Ruling { ..ruling, claimed_for: partner.id })
+    for excuse in claims_on(given, partner, partner.date(week)) {
+      now = own_ruling(given, partner, excuse)
+      when_made = own_ruling(given.changed_until(partner, excuse.made_on), partner, excuse)
+      if (now.finding == :accepted or when_made.finding == :accepted)
+          and finding_on(given, series, date, excuse.disruption) == :accepted {
+        rulings.push(Ruling { ..now, finding: :accepted, claimed_for: partner.id })
       }
     }
   }
@@ -215,6 +226,21 @@ test "listing a disruption in parts never excuses a date that listing it whole w
   for index, standing in assess(in_parts(given, edit rng)).standings {
     for week, date in standing.dates {
       expect is_excused(whole.standings[index].dates[week].rulings) or not is_excused(date.rulings)
+    }
+  }
+}
+
+test "an excuse that passed when it was made isn't taken back by changing the partner" (seed: u64) {
+  var rng = random.new(seed)
+  var given = any_turnaround(edit rng)
+  if rng.chance(0.3) { given = in_uneven_parts(given, edit rng) }
+  report = assess(given)
+  for made_on, excuses in given.excuses.group_by(excuse => excuse.made_on) {
+    for index, standing in report.standings {
+      then = Season { ..given.changed_until(given.series[1 - index], made_on), excuses }
+      for week, date in assess(then).standings[index].dates {
+        expect date.rulings.all(ruling => standing.dates[week].rulings.has(ruling))
+      }
     }
   }
 }
