@@ -23,6 +23,7 @@
 14. Pairing two series never costs either of them a date.
 15. Nobody gets a date excused by changing it into a disruption that has already begun, whichever partner claims it. One that continues another began when that one did.
 16. Listing a closure in back-to-back parts never excuses a date that listing it whole wouldn't.
+17. An excuse that passed to my date when it was made isn't taken back by changing my partner on a later day.
 
 ## Other rules
 - "Keep" means safe already. A series that still needs flights is "at risk" however well it has flown, so early in a season nearly all are.

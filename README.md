@@ -102,7 +102,9 @@ A disruption may be listed in parts. For a given date, it *continues* another th
 ## Turnarounds
 A series may name a `partner` by its id, so that one excuse covers a landing and its aircraft's takeoff. Naming it on either series, or on both, pairs the two. A date *goes with* the partner's date on the same day, or the day before or after, if there is one.
 
-An excuse that's accepted for a date is also accepted for the date that goes with it, and does all that an excuse does there. **Its disruption still has to have affected that date, and its route and airline,** and the date mustn't have been changed into it. So a storm that's listed for JFK on Monday doesn't excuse a takeoff to BOS, or one on Tuesday. A refused excuse isn't passed on.
+An excuse that's accepted for a date is also accepted for the date that goes with it, and does all that an excuse does there. **Its disruption still has to have affected that date, and its route and airline,** and the date mustn't have been changed into it. So a storm that's listed for JFK on Monday doesn't excuse a takeoff to BOS, or one on Tuesday.
+
+An excuse also passes on if it would be accepted for the claiming date from just the changes made on or before its `made_on`. So rerouting that date on a later day can get its own ruling refused, but takes nothing from its partner. No other refused excuse is passed on.
 
 One that's passed on is listed after the date's own rulings, with a remark such as "storm accepted for BA2-Mon", which names the series that claimed it. In the library's report that's the ruling's `claimed_for`, and in JSON the ruling ends with `"claimed_for":"BA2-Mon"`.
 
@@ -119,7 +121,7 @@ Proved, of every season:
 - Each date's terms, and those that are changed for good, are just as described above, and the report has them just when they differ from the series' own. So a date's terms come only from its series and the changes that were made before its day. The rules below go by those terms, and no change adds or removes a date, or undoes a hand-back.
 - A date is **returned** just when its own series gave it back, in advance and by the deadline. No date that was given back has a flight.
 - It's **used** just when it was matched with a flight that isn't forfeited for a pattern of wrong times. That flight is by the airline that holds the date, in the same direction, and within the early and late limits. It has the date's number, or else its route and a time within `renumbered_minutes`.
-- Otherwise it's **excused** just when it has a sound excuse, its own or its partner's. Its own is sound if it was claimed in time, the rules accept its cause, and its disruption *hit* the date. That means that the disruption affected that day, and the date's route and airline, both with and without the changes that were made once it had begun, counting those that it continues. Its partner's is sound if it's sound for the date that goes with this one, and the disruption hit this one too. Either series may name the other.
+- Otherwise it's **excused** just when it has a sound excuse, its own or its partner's. Its own is sound if it was claimed in time, the rules accept its cause, and its disruption *hit* the date. That means that the disruption affected that day, and the date's route and airline, both with and without the changes that were made once it had begun, counting those that it continues. Its partner's is sound if it's sound for the date that goes with this one, or would be from just the changes made by its `made_on`, and the disruption hit this one too. Either series may name the other.
 - Every accepted excuse names a disruption that hit the date. So nobody gets a date excused by changing it into a disruption once that, or the earliest one that it continues, has begun.
 - Otherwise it's **future** just when it's still held, and either it isn't too late to fly it, by the windows above, or it's marked as waiting to be rematched. All other dates are **missed**.
 - A date only waits on a series that has a window open, and only if its own is open or has had a flight that fits. That every date that needs to wait does so is only tested. A date may also wait when nothing could save it, so a series that's "at risk" with waiting dates may be past saving, and may have been shown as lost before.
@@ -139,6 +141,7 @@ Only tested:
 - That no later flight turns a missed date into a used one, or "lose" into "keep", and that flying as told keeps a series and one flight fewer doesn't. Both are tried on competing series at any time of day, with and without changes, and the first also on slots that compete across a week. The second is tried on dates that can still be flown, by series with different numbers, under windows of up to six days and retimes of a few hours. NOTES.md has the cases in which it doesn't hold.
 - That making an excuse never costs a date, and nor does pairing two series.
 - That listing a disruption in parts never excuses a date that listing it whole wouldn't.
+- That an excuse that passed on when it was made isn't taken back by changing the claiming series on a later day.
 - That the whole report is the same whichever of two partners names the other.
 - That a date lists every ruling, in order, and with the series that claimed it.
 - That the matching is the best one (against trying every assignment), and doesn't depend on the order of the series or the flights.

@@ -1,7 +1,7 @@
 // Tests an airline's excuse against the disruption that it blames.
 import json { Json }
 import time { Date }
-import ./changes { airline_and_route_before, had_before }
+import ./changes { airline_and_route_before, as_changed, had_before, is_as_changed }
 import ./schedule { Code, Id, Series }
 import ./timetable { Entry }
 
@@ -147,7 +147,22 @@ pub spec fn covers(
     }
 }
 
-// Whether the excuse covers the claimant's date, and its disruption befell this one too.
+// Whether it would cover the date, from just the changes that were made by the day that it was.
+spec fn covered_when_made(
+  excuse: Excuse,
+  entry: Entry,
+  disruptions: [Disruption],
+  policy: Policy,
+) -> Bool {
+  changes = entry.changes.filter(change => change.made_on <= excuse.made_on)
+  any on_date: Series {
+    is_as_changed(on_date, entry.listed, entry.date, changes)
+      and covers(excuse, Entry { ..entry, on_date, changes }, disruptions, policy)
+  }
+}
+
+// Whether the excuse covers the claimant's date, or did when it was made, and its disruption befell
+// this one too.
 pub spec fn passes_to(
   entry: Entry,
   excuse: Excuse,
@@ -155,7 +170,9 @@ pub spec fn passes_to(
   disruptions: [Disruption],
   policy: Policy,
 ) -> Bool {
-  covers(excuse, claimant, disruptions, policy) and any disruption in disruptions {
+  is_sound = covers(excuse, claimant, disruptions, policy)
+    or covered_when_made(excuse, claimant, disruptions, policy)
+  is_sound and any disruption in disruptions {
     disruption.id == excuse.disruption and befell(disruption, entry, disruptions)
   }
 }
@@ -245,6 +262,19 @@ pub fn judge(
   :accepted
 }
 
+// What would be found from just the changes that were made on or before the excuse's day.
+fn judge_when_made(
+  disruption: Disruption,
+  entry: Entry,
+  made_on: Date,
+  log: DisruptionLog,
+  policy: Policy,
+) -> Finding {
+  changes = entry.changes.filter(change => change.made_on <= made_on)
+  on_date = as_changed(entry.listed, entry.date, changes)
+  judge(disruption, Entry { ..entry, on_date, changes }, made_on, log, policy)
+}
+
 fn Excuse.blames(self, disruptions: [Disruption]) -> read Disruption {
   from disruptions
 
@@ -280,7 +310,8 @@ pub fn rulings_on(
 }
 
 // The excuses that this date gets from the partner's date that goes with it, which is `claimant`.
-// Even then, an excuse covers only what its disruption affected.
+// Changing that date on a later day takes none back. Even so, an excuse covers only what its
+// disruption affected.
 pub fn passed_to(
   entry: Entry,
   claimant: Entry,
@@ -298,9 +329,12 @@ pub fn passed_to(
   for excuse in claimed {
     if claimant.date < excuse.from or claimant.date > excuse.to { continue }
     disruption = excuse.blames(log.listed)
-    finding = judge(disruption, claimant, excuse.made_on, log, policy)
-    if finding == :accepted and objection_to(disruption, entry, log) is none {
-      rulings.push(Ruling { disruption: disruption.id, finding, claimed_for: claimant.listed.id })
+    if objection_to(disruption, entry, log) is not none { continue }
+
+    if judge(disruption, claimant, excuse.made_on, log, policy) == :accepted
+        or judge_when_made(disruption, claimant, excuse.made_on, log, policy) == :accepted {
+      claimed_for = claimant.listed.id
+      rulings.push(Ruling { disruption: disruption.id, finding: :accepted, claimed_for })
     }
   }
 
