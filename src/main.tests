@@ -790,6 +790,71 @@ test "but not a reroute on the day that it was made, or the date's own" with sce
     """)
 }
 
+test "a lost series isn't saved by a flight that breaks a tie the other way" with scenarios {
+  series = [
+    Series { ..weekly("1", "08:00", weeks: 8, route: "BOS"), first: monday(5) },
+    Series { ..weekly("2", "10:00", weeks: 6), first: monday(5) },
+    weekly("3", "08:00", weeks: 8),
+    Series { ..weekly("4", "12:00", weeks: 6), first: monday(5) },
+  ]
+
+  flights = [1, 2, 6].map(week => flown("3", "08:00", week))
+    + [0, 3, 4, 7].map(week => flown("3", "08:45", week))
+    + [flown("1", "09:00", 5), flown("9", "09:00", 5, "BOS"), flown("8", "11:00", 5)]
+    + [6, 7].map(week => flown("1", "07:15", week, "BOS"))
+  var given = Season { ..season_of(series, flights), as_of: flown("1", "10:00", 7).time }
+  given.rules.windows.late_minutes = 10080
+  lost = """
+    SERIES  VERDICT  NEEDS  USED  EXCUSED  RETURNED  MISSED  FUTURE  REMARKS
+    BA3     lose         1     6        0         0       2       0  persistently at the wrong time
+
+    DATE        OUTCOME  FLIGHT   REMARKS
+    2027-04-05  used     BA3 JFK  45 min late
+    2027-04-12  used     BA3 JFK  on time
+    2027-04-19  used     BA3 JFK  on time
+    2027-04-26  used     BA3 JFK  45 min late
+    2027-05-03  used     BA3 JFK  45 min late
+    2027-05-10  missed   BA1 JFK  60 min late, persistently at the wrong time
+    2027-05-17  used     BA3 JFK  on time
+    2027-05-24  missed   BA3 JFK  45 min late, persistently at the wrong time
+
+    """
+  flies_to_boston = each(false, true)
+  if flies_to_boston {
+    given.flights.push(flown("1", "11:00", 7, "BOS"))
+    given.as_of += 1h
+  }
+
+  expect_output("--series BA3", given, lost)
+}
+
+test "a flight to Boston doesn't change which New York series is lost" with scenarios {
+  series = [
+    weekly("1", "12:00", weeks: 5, route: "BOS"),
+    weekly("2", "10:00", weeks: 5),
+    weekly("3", "08:00", weeks: 5),
+    weekly("4", "12:00", weeks: 5),
+  ]
+
+  flights = series.flat_map(listed => {
+    [0, 1, 2].map(week => flown(listed.number, "{listed.time}", week, listed.route))
+  })
+
+  var given = Season { ..season_of(series, flights), as_of: day(57).start_of_day() }
+  given.flights += [flown("1", "09:00", 4), flown("8", "11:00", 4), flown("9", "11:00", 4, "BOS")]
+  flies_to_boston = each(false, true)
+  if flies_to_boston { given.flights.push(flown("1", "12:00", 4, "BOS")) }
+  spare = if flies_to_boston { "\n1 flight matched no slot.\n" } else { "" }
+  expect_output("", given, """
+    SERIES  VERDICT  NEEDS  USED  EXCUSED  RETURNED  MISSED  FUTURE  REMARKS
+    BA1     keep         0     4        0         0       1       0
+    BA2     keep         0     4        0         0       1       0
+    BA3     keep         0     4        0         0       1       0
+    BA4     lose         1     3        0         0       2       0
+    {spare}
+    """)
+}
+
 test "--json prints the library's report" with scenarios {
   charter = `{"id":"charter","decision":{"verdict":"lose"},`
     + `"tally":{"used":0,"excused":0,"returned":0,"missed":1,"future":0},`
