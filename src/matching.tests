@@ -1,3 +1,4 @@
+import random
 import ./samples { delayed, flown, monday, weekly }
 
 // The flight that each series is given in its first week.
@@ -105,6 +106,24 @@ test "a tie ends the same way whatever order the series and flights are in" {
   expect matches([one], [eight, nine]) != matches([one], [nine, eight])
 }
 
+test "ids settle a tie in character order" {
+  (first, second): (schedule.Id, schedule.Id) = each(("BA10", "BA9"), ("Z", "a"), ("BA1", "BA1-2"))
+  series = [
+    Series { ..weekly("1", "08:00"), id: second },
+    Series { ..weekly("2", "10:00"), id: first },
+  ]
+  expect matches(series, [flown("9", "09:00")]) == [none, 0]
+}
+
+test "of one series' dates, the earliest has priority" {
+  listed = [weekly("1", "08:00")]
+  held = [Slot { series: 0, week: 1 }, Slot { series: 0, week: 0 }]
+  flights = [delayed(flown("1", "08:00"), 84h)]
+  windows = Windows { early_minutes: week_minutes, late_minutes: week_minutes }
+  matching = find(Timetable.new(listed, []), held, flights, windows, monday(52).start_of_day())
+  expect matching.slot_of.get(0) == held[1]
+}
+
 // A small world in which most flights could use several slots.
 type Few = Int where 0 <= it <= 3
 type HalfHours = Int where 0 <= it <= 12
@@ -184,26 +203,35 @@ fn fills_vacancy(slot: Leg, flight: Leg, timetable: [Leg], log: [Leg]) -> Bool {
   is_stray and is_vacant and score(slot, flight) is some(scored) and scored.minutes_off <= 30
 }
 
-test "each round does as well as trying every assignment" (slots: Legs, flights: Legs) {
-  found = matches(
-    slots.map(leg => weekly("{leg.number + 1}", leg.clock(), route: leg.route())),
-    flights.map(leg => flown("{leg.number + 1}", leg.clock(), route: leg.route())),
-  )
+// Higher is better: first the points, and then whether each slot in turn has a flight.
+fn merit_of(way: Assignment) -> (Int, List<Bool>) {
+  (points_of(way), way.map(scored => scored is not none))
+}
 
-  var punctual_points = 0, stray_points = 0
+// The slots' ids are in the order that they're listed.
+fn expect_best_rounds(slots: [Leg], flights: [Leg]) {
+  series = List.filled_by(slots.size, index => {
+    leg = slots[index]
+    Series { ..weekly("{leg.number + 1}", leg.clock(), route: leg.route()), id: "{index}" }
+  })
+
+  found =
+    matches(series, flights.map(leg => flown("{leg.number + 1}", leg.clock(), route: leg.route())))
+
+  var punctual: Assignment = List.filled(slots.size, none), strays = copy punctual
   var others = Assignment(), slots_left = List<Leg>(), taken = Set<Int>()
   for index, slot in slots {
     if found[index] is some(flight) {
       expect found.count(other => other == flight) == 1
       scored = score(slot, flights[flight]) else panic("the flight can't use that slot")
       if scored.is_punctual {
-        punctual_points += scored.points
+        punctual[index] = scored
         taken.add(flight)
         continue
       }
 
       if fills_vacancy(slot, flights[flight], slots, flights) {
-        stray_points += scored.points
+        strays[index] = scored
         taken.add(flight)
         continue
       }
@@ -222,19 +250,41 @@ test "each round does as well as trying every assignment" (slots: Legs, flights:
 
   punctual_ways =
     assignments(slots, flights, (slot, flight) => score(slot, flight)?.is_punctual == true)
-  expect punctual_points == punctual_ways.map(points_of).max()
+  expect merit_of(punctual) == punctual_ways.map(merit_of).max()
 
   stray_ways =
     assignments(slots, flights, (slot, flight) => fills_vacancy(slot, flight, slots, flights))
-  expect stray_points == stray_ways.map(points_of).max()
+  expect merit_of(strays) == stray_ways.map(merit_of).max()
 
-  // The rest score the most points, unless they were traded from there to put the most on time.
+  // The rest have the most merit, unless they were traded from there to put the most on time.
   ways = assignments(slots_left, flights_left, (slot, flight) => not is_moved(slot, flight, slots))
-  most_points = ways.map(points_of).max()
+  most_merit = ways.map(merit_of).max()
   expect ways.any(draft => {
-    points_of(draft) == most_points
+    merit_of(draft) == most_merit
       and is_no_worse(others, draft)
       and (others == draft or on_time_in(others) > on_time_in(draft))
       and ways.all(way => not is_no_worse(way, draft) or on_time_in(way) <= on_time_in(others))
   })
+}
+
+test "each round does as well as trying every assignment" (slots: Legs, flights: Legs) {
+  expect_best_rounds(slots, flights)
+}
+
+fn any_leg(edit rng: random.Rng, number: Few, half_hours: HalfHours) -> Leg {
+  Leg { number, is_to_boston: rng.chance(0.1), half_hours }
+}
+
+// There are more slots than flights, and each flight is halfway between two of the slots' times.
+test "so it does when most slots have an equal claim to a flight" (seed: u64) {
+  var rng = random.new(seed)
+  for _ in 0..10 {
+    gap = rng.between(1, 2)
+    slots = List.filled_by(5, _ => any_leg(edit rng, rng.below(2), 2 * gap * rng.below(4)))
+    flights = List.filled_by(rng.between(2, 4), _ => {
+      any_leg(edit rng, rng.between(1, 3), gap + 2 * gap * rng.below(3))
+    })
+
+    expect_best_rounds(slots, flights)
+  }
 }
