@@ -76,6 +76,8 @@ A flight is *stray* if it fits no held date under its own number, and a held dat
 2. Stray flights, with vacant dates that they fit and were on time for: as many as possible, preferring the nearest times. They stay there, even if that leaves another date without a flight.
 3. As many of the rest as possible, preferring the slot's own number, then its route, and then the nearest time. Last, these slots trade flights, or take spare ones, if that puts more of them on time and leaves none of the others further from its time. So two series that swap numbers and fly on time are both kept.
 
+Where a round's best matchings differ in which dates get a flight, dates have priority by their series' id, in character order, and then earliest first. So `BA10` comes before `BA9`.
+
 The records can't always tell which flight was which. A delayed flight under a new number can be taken for a neighboring slot's punctual one.
 
 A flight that's still to come can free an earlier one for another slot. A date that could gain from that stays *future*, and names the series that it's waiting on (`waits_on` in JSON).
@@ -144,7 +146,7 @@ Only tested:
 - That an excuse that passed on when it was made isn't taken back by changing the claiming series on a later day.
 - That the whole report is the same whichever of two partners names the other.
 - That a date lists every ruling, in order, and with the series that claimed it.
-- That the matching is the best one (against trying every assignment), and doesn't depend on the order of the series or the flights.
+- That the matching is the best one, with its ties settled by id (against trying every assignment), and doesn't depend on the order of the series or the flights.
 - That a timetable that's flown on time is all used on time, whatever its numbers, if its slots are over an hour apart and the windows are the defaults. Beyond the two rules above on flights that were on time, the proofs would let a date have any flight that fits it.
 - The rules' defaults, which reason is given for refusing an excuse or a season, the checks on a single record, and all of the command's reading and printing.
 - Size: a summer of 10,000 series and 280,000 flights takes about a second and 190 MB. With a change to every series, or with the series paired and every date excused, it takes under two seconds and about 300 MB. With a separate change for every date, it takes about 500 MB.

@@ -1,5 +1,5 @@
 // Decides which flight used which slot.
-part fairness, flight_log, outside_window, proofs/matching
+part fairness, flight_log, outside_window, ties, proofs/matching
 
 import graph
 import json { Json }
@@ -347,7 +347,8 @@ spec fn is_described(
         <= windows.on_time_minutes)
 }
 
-// The candidates' order settles ties, so it mustn't depend on the order of the input.
+// The candidates' order settles ties, so it mustn't depend on the order of the input. Their slots
+// are in order of priority, which is by their series' id and then earliest first.
 fn find_candidates(
   timetable: Timetable,
   held: [Slot],
@@ -435,7 +436,7 @@ fn choose(candidates: [Candidate]) -> List<Candidate> {
 
   if candidates.size == 1 { return copy candidates }
 
-  draft = cheapest(candidates, candidate => candidate.cost())
+  draft = settle_ties(candidates, cheapest(candidates, candidate => candidate.cost()))
   if draft.all(candidate => candidate.is_on_time) { return draft }
 
   // No slot takes a worse time, or a shuttle that's always late could pass most of its flights off
