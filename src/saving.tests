@@ -218,6 +218,26 @@ test "a used date can lose its flight to a slot that stops being vacant" {
   expect summary(given.after([evening])) == "m: lose, needs 1"
 }
 
+// The first three slots tie for whether they use the 07:00 or the 07:40. No slot is vacant.
+test "but not to a tie between punctual flights that a later one breaks the other way" {
+  series = [
+    Series { ..weekly("1", "10:30", weeks: 1, route: "BOS"), id: "mine" },
+    one_off("A", "1", flown("1", "08:40").time),
+    one_off("B", "1", flown("1", "07:50").time),
+    one_off("C", "1", flown("1", "06:50").time),
+  ]
+
+  flights = [
+    flown("1", "07:00", route: "BOS"),
+    flown("1", "07:20"),
+    flown("1", "07:40", route: "BOS"),
+  ]
+  var given = Season { ..season_of(series, flights), as_of: flown("1", "08:00").time }
+  given.rules.threshold.min_dates = 1
+  expect summary(given) == "u: keep, needs 0"
+  expect summary(given.after([flown("1", "08:10")])) == "u: keep, needs 0"
+}
+
 // BA1 at 10:00 under a week-long window, which forfeits every mistimed flight and needs two dates.
 fn strict_and_long(weeks: Int, flights: [Flight], as_of: Moment) -> Season {
   var given = Season { ..season_of([weekly("1", "10:00", weeks)], flights), as_of }
