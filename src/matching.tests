@@ -288,3 +288,35 @@ test "so it does when most slots have an equal claim to a flight" (seed: u64) {
     expect_best_rounds(slots, flights)
   }
 }
+
+// The flights that were on time for the slots that they're given.
+fn taken_on_time(series: [Series], flights: [Flight]) -> Set<Size> {
+  var taken = Set<Size>()
+  for index, found in matches(series, flights) {
+    flight = found else continue
+    if flights[flight].minutes_late(series[index], 0).abs() <= 30 { taken.add(flight) }
+  }
+
+  taken
+}
+
+// A spare punctual flight may be another date's early or delayed one, which would lose it. Here all
+// the slots have one number, and most flights are on time for two of them.
+test "a punctual flight that was spare stays so, whatever flies later" (seed: u64) {
+  var rng = random.new(seed)
+  for _ in 0..20 {
+    series = List.filled_by(rng.between(3, 5), index => {
+      listed = weekly("1", "08:00")
+      Series { ..listed, id: "{rng.below(100)}", time: listed.time.plus(index * 40m) }
+    })
+
+    var flights = List<Flight>()
+    for index in 0..8 {
+      var allowed = taken_on_time(series, flights)
+      allowed.add(index)
+      route: schedule.Code = if rng.chance(0.5) { "BOS" } else { "JFK" }
+      flights.push(delayed(flown("1", "08:00", route: route), index * 15m))
+      expect allowed.has_all(taken_on_time(series, flights))
+    }
+  }
+}
