@@ -52,6 +52,6 @@
 - Leading zeros don't change a flight number.
 - A change that was made too late for all of its dates is accepted, and changes nothing.
 - The seconds of a slot's time are dropped, so they don't make a date's terms differ, and aren't printed.
-- Ids only settle which dates get a flight. Where a tie is about which of two flights a date gets, the answer doesn't depend on the order of the records, but no rule says which.
+- Where flights that were on time under their own numbers tie, and one has to be left spare, it's the later. In any other tie over which flight a date gets, the answer doesn't depend on the order of the records, but no rule says what it is.
 - The whole season is refused, and the first mistake named, for an unknown field, a repeated id, a record dated after `as_of`, a hand-back, excuse or change that names nothing listed or includes no date of its series, or a change that gives no term.
 - It's also refused if two flights in the same or neighboring minutes have the same aircraft, or the same airline, number and movement. Records that are further apart are taken to be different flights, even with the same aircraft, and so are codeshares that are logged with no aircraft.

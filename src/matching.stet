@@ -67,6 +67,7 @@ fn can_use(flight: Flight, series: Series, week: Size, windows: Windows) -> Bool
 data Candidate {
   slot: Slot,
   flight: Size,
+  minute: Int,  // when the flight ran
   has_own_number: Bool,
   has_own_route: Bool,
   is_on_time: Bool,
@@ -389,6 +390,7 @@ fn find_candidates(
       candidates.push(Candidate {
         slot,
         flight: index,
+        minute: minute_of(flight.time),
         has_own_number: flight.has_number_of(holder),
         has_own_route: flight.route == holder.route,
         is_on_time: windows.is_on_time(late),
@@ -436,7 +438,13 @@ fn choose(candidates: [Candidate]) -> List<Candidate> {
 
   if candidates.size == 1 { return copy candidates }
 
-  draft = settle_ties(candidates, cheapest(candidates, candidate => candidate.cost()))
+  draft = settle_ties(:slots, candidates, cheapest(candidates, candidate => candidate.cost()))
+
+  // Another slot may count on a flight that the first round leaves spare, so that tie matters too.
+  if draft.all(chosen => chosen.is_punctual()) {
+    return settle_ties(:flights, candidates.sorted_by(candidate => candidate.minute), draft)
+  }
+
   if draft.all(candidate => candidate.is_on_time) { return draft }
 
   // No slot takes a worse time, or a shuttle that's always late could pass most of its flights off

@@ -1,77 +1,95 @@
-// Settles which slots get a flight, when several matchings are equally large and cheap.
+// Settles who's left out, when several matchings are equally large and cheap.
 //
 // The flow may find any of them, and which one depends on every candidate in the group. So an
 // unrelated flight could otherwise take a date's flight away, and undo a pattern of wrong times.
 part of matching
 
-// The candidate that has each flight.
-type Takers = Map<Size, Candidate>
+type Side = slots | flights
 
-// Of the matchings that are as good as `best`, returns the one that gives flights to the slots that
-// come first in `candidates`. No other flight is moved.
-fn settle_ties(candidates: [Candidate], take best: List<Candidate>) -> List<Candidate> {
-  claim every chosen in result { candidates.has(chosen) or (old best).has(chosen) }
+// A candidate as one side sees it: a slot bids for a flight, or a flight for a slot. Both are
+// numbered as in Links, and the bidder with the lowest number has priority.
+data Bid { bidder: Int, prize: Int, cost: i32 }
 
-  slots = Set.of(candidates.map(candidate => candidate.slot)).keys()
-  if best.size == slots.size { return best }
+// The winning bid for each prize.
+type Winners = Map<Int, Bid>
 
-  var takers = Map.of(best, chosen => (chosen.flight, chosen))
-  served = Set.of(best.map(chosen => chosen.slot))
-  left_out = slots.filter(slot => not served.has(slot))
-  ties = Ties.new(candidates, slots, left_out, takers)
+// Of the matchings that are as good as `best`, returns the one that includes the slots, or the
+// flights, that come first in `candidates`. The same ones on the other side are included.
+fn settle_ties(side: Side, candidates: [Candidate], best: [Candidate]) -> List<Candidate> {
+  claim every chosen in result { candidates.has(chosen) }
 
-  // A slot that gives way has the least priority of its tie, so it never needs a turn of its own.
-  for slot in left_out { ties.claim_flight(slot, edit takers) }
+  links = Links.new(candidates)
+  flight_of = Map.of(best, chosen => (chosen.slot, chosen.flight))
+  var bids = List<Bid>(), winners = Winners()
+  for index, candidate in candidates {
+    (slot, flight) = links.edges[index]
+    (bidder, prize) = if side == :slots { (slot, flight) } else { (flight, slot) }
+    bids.push(Bid { bidder, prize, cost: i32(candidate.cost()) })
+    if flight_of.get(candidate.slot) == candidate.flight { winners[prize] = bids[index] }
+  }
 
-  candidates.filter(candidate => takers.get(candidate.flight)?.slot == candidate.slot)
+  included = Set.of(winners.map((_, bid) => bid.bidder))
+  left_out = Set.of(bids.map(bid => bid.bidder)).difference(included).keys()
+  if not left_out.is_empty() {
+    // A bidder that gives way has the least priority in its tie, so it needs no turn of its own.
+    ties = Ties.new(links.node_count, bids, winners, left_out)
+    for bidder in left_out { ties.bring_in(bidder, edit winners) }
+  }
+
+  var chosen = List<Candidate>()
+  for index, bid in bids {
+    if winners.get(bid.prize) == bid { chosen.push(candidates[index]) }
+  }
+
+  chosen
 }
 
-// How slots can pass flights along at no cost. It stays true as they do so.
+// In a chain, a bidder that's left out takes another's prize, which takes a third's, and so on,
+// until the last goes without. No chain lowers the total cost, and a tie is one that adds nothing.
+// These stay true as prizes are passed along such chains.
 data Ties {
-  rank: Map<Slot, Size>,              // The lowest has priority.
-  moves: Map<Slot, List<Candidate>>,  // those that are on a cheapest chain
-  dispensable: Set<Slot>,             // the slots that an equally good matching leaves out
+  steps: Map<Int, List<Bid>>,  // each bidder's bids that are on a cheapest chain
+  dispensable: Set<Int>,       // the bidders that some equally good matching leaves out
 }
 
-// In a chain, a slot that's left out takes another's flight, which takes a third's, and so on,
-// until the last goes without. None lowers the total cost, so the ties are those that add nothing.
-fn Ties.new(candidates: [Candidate], slots: [Slot], left_out: [Slot], takers: Takers) -> Ties {
-  rank = Map.of_pairs(List.filled_by(slots.size, at => (slots[at], Size(at))))
-  moves = candidates.filter(candidate => takers.has(candidate.flight))
-  edges: List<(Int, Int)> = moves.map(move => (rank[move.slot], rank[takers[move.flight].slot]))
-  costs = moves.map(move => i32(move.cost()) - i32(takers[move.flight].cost()))
-  network = graph.Network.from_edges(slots.size, edges) else panic("the graph fits")
-  chains = network.bellman_ford(left_out.map(slot => Int(rank[slot])), costs) catch _ {
+fn Ties.new(node_count: Size, bids: [Bid], winners: Winners, left_out: [Int]) -> Ties {
+  rivals = bids.filter(bid => winners.has(bid.prize))
+  edges = rivals.map(bid => (bid.bidder, winners[bid.prize].bidder))
+  added_costs = rivals.map(bid => bid.cost - winners[bid.prize].cost)
+  network = graph.Network.from_edges(node_count, edges) else panic("the graph fits")
+
+  // allow(slow-guard): it looks at each start once, as the search does anyway.
+  chains = network.bellman_ford(left_out, added_costs) catch _ {
     panic("no trade makes the cheapest matching cheaper")
   }
 
-  var cheapest_moves = Map<Slot, List<Candidate>>()
+  var ties = Ties { steps: Map(), dispensable: Set() }
   for index, (from, to) in edges {
-    if chains.cost(from) is some(cost) and chains.cost(to) == cost + costs[index] {
-      cheapest_moves.get_or_insert(moves[index].slot, []).push(moves[index])
+    cost = chains.cost(from) else continue
+    if cost == 0 { ties.dispensable.add(from) }
+    if chains.cost(to) == cost + added_costs[index] {
+      ties.steps.get_or_insert(from, []).push(rivals[index])
     }
   }
 
-  dispensable = Set.of(slots.filter(slot => chains.cost(rank[slot]) == 0))
-  Ties { rank, moves: cheapest_moves, dispensable }
+  ties
 }
 
-// Gives this slot a flight, if one with less priority can go without at no cost.
-fn Ties.claim_flight(self, slot: Slot, edit takers: Takers) {
-  var reached: List<Slot> = [slot], displaced_by = Map<Slot, Candidate>()
-  var loser = slot
-  while reached.pop() is some(next) {
-    if @dispensable.has(next) and @rank[next] > @rank[loser] { loser = next }
-    for move in @moves.get(next) else [] {
-      holder = takers[move.flight].slot
+// Gives this bidder a prize, if one with less priority can go without at no cost.
+fn Ties.bring_in(self, bidder: Int, edit winners: Winners) {
+  var pending: List<Int> = [bidder], displaced_by = Map<Int, Bid>(), loser = bidder
+  while pending.pop() is some(next) {
+    if @dispensable.has(next) { loser = max(loser, next) }
+    for bid in @steps.get(next) else [] {
+      holder = winners[bid.prize].bidder
       if displaced_by.has(holder) { continue }
-      displaced_by[holder] = move
-      reached.push(holder)
+      displaced_by[holder] = bid
+      pending.push(holder)
     }
   }
 
-  while displaced_by.get(loser) is some(move) {
-    takers[move.flight] = move
-    loser = move.slot
+  while displaced_by.get(loser) is some(bid) {
+    winners[bid.prize] = bid
+    loser = bid.bidder
   }
 }
