@@ -4,6 +4,7 @@ import time { Date }
 import server/scenarios { CommandResult, run_command, start_command }
 import ./changes { Change }
 import ./excuses { Disruption, Excuse }
+import ./hand_backs { HandBack }
 import ./samples {
   change, day, excuse, flown, hand_back, landed, landing, monday, season_of, storm, weekly,
 }
@@ -929,6 +930,43 @@ test "so is a partner with the same movement" with scenarios {
     [Series { ..weekly("1", "08:00", weeks: 5), partner: "BA3" }, weekly("3", "15:00", weeks: 5)],
     `series[0] has the same movement as its partner "BA3"`,
   )
+}
+
+fn twin_message(index: Int, twin: Str, date: Str) -> Text {
+  "slots: series[{index}] has the same airline, number, movement and time as \"{twin}\" on {date}\n"
+}
+
+test "so is a slot that's listed twice" with scenarios {
+  series = weekly("1", "08:00", weeks: 5)
+  flights = List.filled_by(5, week => flown("1", "08:00", week))
+  given = season_of([series, Series { ..series, id: "BA1-again" }], flights)
+  with_tool(() => {
+    expect run_command("", input: json.encode(given))
+      == CommandResult { exit_code: 1, stderr: twin_message(1, "BA1", "2027-04-05") }
+  })
+}
+
+test "that goes by each held date's own terms, whatever its route" with scenarios {
+  series = weekly("1", "08:00", weeks: 5)
+  var given = season_of([series], [])
+  given.series += [
+    Series { ..series, id: "landing", movement: :landing },
+    Series { ..series, id: "given back" },
+    Series { ..series, id: "retimed" },
+    weekly("2", "08:00", weeks: 5, route: "BOS"),
+  ]
+
+  made_on = day(-35)
+  given.hand_backs = [HandBack { ..hand_back(0, 4, made_on), series: "given back" }]
+  given.changes = [
+    Change { ..change(0, at: "14:00"), series: "retimed", made_on },
+    Change { ..change(2, number: "01"), series: "BA2", to: monday(2), made_on },
+  ]
+
+  with_tool(() => {
+    expect run_command("", input: json.encode(given))
+      == CommandResult { exit_code: 1, stderr: twin_message(4, "BA1", "2027-04-19") }
+  })
 }
 
 test "a missing file exits with 2" with scenarios {
