@@ -3,6 +3,23 @@
 // terms.
 part of retention
 
+spec fn has_no_twins(timetable: Timetable, season: Season) -> Bool {
+  every slot: Slot {
+    every other: Slot {
+      if was_never_given_back(slot, season) and was_never_given_back(other, season) {
+        not are_twins(slot, other, timetable)
+      }
+    }
+  }
+}
+
+spec fn was_never_given_back(slot: Slot, season: Season) -> Bool {
+  deadline = season.rules.hand_back_deadline
+  season.series.get(slot.series) is some(series)
+    and slot.week < series.weeks()
+    and is_holding_of(:held, series.id, series.date(slot.week), season.hand_backs, deadline)
+}
+
 spec fn is_sound(standing: Standing, index: Size, timetable: Timetable, season: Season) -> Bool {
   series = season.series.get(index) else return false
   standing.id == series.id

@@ -19,6 +19,7 @@ import ./schedule { Code, Id, Series, Slot, due_minute, goes_with, minute_of }
 import ./season { Problem, Season, are_partners, has_no_repeats, is_consistent }
 import ./terms { Terms, changed_terms, shows_change }
 import ./timetable { Entry, Timetable, is_timetable_of }
+import ./twins { are_twins }
 import ./verdict { Decision, Tally, decide, is_right }
 
 pub type Outcome = used | excused | returned | missed | future
@@ -58,12 +59,12 @@ Standing is Json
 Report is Json
 
 pub fn assess(season: Season) -> Report fails Problem {
-  // No season is refused unless its records contradict each other.
-  claim succeeds == is_consistent(season)
-
   // Each date has the terms that its series and the changes give it. The rules below go by those.
   spec dated = Timetable.new(season.series, season.changes)
   claim if succeeds { is_timetable_of(dated, season.series, season.changes) }
+
+  // A season is refused just when its records contradict each other, or two series hold one slot.
+  claim succeeds == (is_consistent(season) and has_no_twins(dated, season))
 
   // No change rewrites the past, and no date is credited with what's another airline's.
   claim if succeeds {
