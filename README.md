@@ -58,6 +58,8 @@ example/season.json has one of everything. Dates and slot times are in UTC, and 
 | `changes` | `series`, `from`, `made_on`, perhaps `to`, and one or more of `airline`, `number`, `route` and `time`. See "Changes in mid-season" |
 | `rules` | Those below. A dot means a nested object, as in `"threshold": {"percent": 70}` |
 
+The season is refused if two series are *twins*: both hold a date with the same airline, number, movement and time, whatever the routes. That goes by each date's own terms, ignoring leading zeros and seconds, and a date that was given back has no twin. The message names the first series with a twin listed before it, as in `series[1]`, and its first such date. Any other mistake is named first.
+
 | Rule | Default | What it means |
 |-|-|-|
 | `hand_back_deadline` | required | Dates given back by this day are *returned*, and drop out of the count. Those given back later are *missed* |
@@ -118,7 +120,7 @@ The claims are on `assess`, in src/retention.stet, and src/promises.stet defines
 A date is *held* if it wasn't given back. A flight *fits* a date if its airline, direction, time, and number or route are as given under **used**, below.
 
 Proved, of every season:
-- It's refused just when its records contradict each other, which includes pairing series wrongly. So none is assessed that has two flights in the same or neighboring minutes with the same aircraft, or the same airline, number and movement. Two records of one takeoff that are further apart, or share neither, aren't caught.
+- It's refused just when its records contradict each other, which includes pairing series wrongly, and two series being twins. So none is assessed that has two flights in the same or neighboring minutes with the same aircraft, or the same airline, number and movement. Two records of one takeoff that are further apart, or share neither, aren't caught.
 - Each date of each series is listed once, and the used, excused, returned, missed and future counts add up exactly to them.
 - Each date's terms, and those that are changed for good, are just as described above, and the report has them just when they differ from the series' own. So a date's terms come only from its series and the changes that were made before its day. The rules below go by those terms, and no change adds or removes a date, or undoes a hand-back.
 - A date is **returned** just when its own series gave it back, in advance and by the deadline. No date that was given back has a flight.
@@ -148,5 +150,5 @@ Only tested:
 - That a date lists every ruling, in order, and with the series that claimed it.
 - That the matching is the best one, with its ties settled by id (against trying every assignment), and doesn't depend on the order of the series or the flights.
 - That a timetable that's flown on time is all used on time, whatever its numbers, if its slots are over an hour apart and the windows are the defaults. Beyond the two rules above on flights that were on time, the proofs would let a date have any flight that fits it.
-- The rules' defaults, which reason is given for refusing an excuse or a season, the checks on a single record, and all of the command's reading and printing.
+- The rules' defaults, which reason is given for refusing an excuse or a season, which twin and date are named, the checks on a single record, and all of the command's reading and printing.
 - Size: a summer of 10,000 series and 280,000 flights takes about a second and 190 MB. With a change to every series, or with the series paired and every date excused, it takes under two seconds and about 300 MB. With a separate change for every date, it takes about 500 MB.

@@ -242,9 +242,9 @@ fn pairings(given: Season) -> List<Text> {
     .sorted()
 }
 
-test "the order of the records doesn't matter" (timetable: List<Shuttle>, log: Set<Shuttle>) {
+test "the order of the records doesn't matter" (timetable: Set<Shuttle>, log: Set<Shuttle>) {
   var given = season_of([], log.keys().map(shuttle => flown("{shuttle.number}", shuttle.clock())))
-  for index, shuttle in timetable {
+  for index, shuttle in timetable.keys() {
     given.series.push(Series {
       ..weekly("{shuttle.number}", shuttle.clock(), weeks: 1),
       id: "{index}",

@@ -134,6 +134,7 @@ pub fn assess(season: Season) -> Report fails Problem {
   timetable = Timetable.new(season.series, season.changes)
   holdings = holdings_of(season)
   held = held_slots(holdings)
+  twins.check(timetable, held)
   matches = matching.find(timetable, held, season.flights, season.rules.windows, season.as_of)
 
   var unmatched = List<Size>()
@@ -183,6 +184,7 @@ fn weeks_held(season: Season, series: Series, given: [HandBack]) -> List<Holding
   List.filled_by(series.weeks(), week => holding_of(series.date(week), given, deadline))
 }
 
+// These are in the order of the series, and then of their dates.
 fn held_slots(holdings: [List<Holding>]) -> List<Slot> {
   claim every slot: Slot {
     result.has(slot) == (holdings.get(slot.series)?.get(slot.week) == :held)

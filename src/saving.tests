@@ -3,6 +3,7 @@ import random
 import time
 import ./changes { Change }
 import ./excuses { Excuse }
+import ./hand_backs { HandBack }
 import ./matching { Windows }
 import ./punctuality { Pattern }
 import ./retention { Report, assess }
@@ -344,6 +345,17 @@ fn Season.until(self, as_of: Moment) -> Season {
   Season { ..self, as_of, flights: @flights.filter(flight => flight.time <= as_of) }
 }
 
+// Gives back each date that has a twin, since the season would otherwise be refused.
+fn without_twins(take given: Season) -> Season {
+  _ = assess(given) catch :twin(record, _, date) {
+    series = given.series[record.index].id
+    given.hand_backs.push(HandBack { series, from: date, to: date, made_on: day(-30) })
+    return without_twins(given)
+  }
+
+  given
+}
+
 fn expect_nothing_saved(report: Report, later: Report) {
   for index, standing in report.standings {
     later_standing = later.standings[index]
@@ -365,14 +377,14 @@ test "no flight saves a missed date or a lost series, whenever they're assessed"
   var rng = random.new(seed)
   var given = busy_season(edit rng, usual_windows + [longest_windows])
   if rng.chance(0.3) { given.series[0].number = "2" }
-  expect_nothing_ever_saved(given)
+  expect_nothing_ever_saved(without_twins(given))
 }
 
 test "nor when the series change their terms" (seed: u64) {
   var rng = random.new(seed)
   var given = changing_season(edit rng, usual_windows + [longest_windows])
   if rng.chance(0.3) { given.series[0].number = "2" }
-  expect_nothing_ever_saved(given)
+  expect_nothing_ever_saved(without_twins(given))
 }
 
 // BA1's two Mondays, just after the second was flown late. In the week between, slots that share
@@ -405,7 +417,7 @@ fn crowded_week(edit rng: random.Rng) -> Season {
 test "nor does one that rematches a whole week of other slots" (seed: u64) {
   var rng = random.new(seed)
   for _ in 0..20 {
-    given = crowded_week(edit rng)
+    given = without_twins(crowded_week(edit rng))
     for number in ["2", "3", "9"] {
       next = Flight { ..flown(number, "00:00"), time: given.as_of + 1h }
       expect_nothing_saved(assess(given), assess(given.after([next])))

@@ -44,6 +44,7 @@ pub type Problem =
   | same_movement(Record, partner: Id)
   | no_dates_together(Record, partner: Id)
   | already_paired(Record, paired: Id, partner: Id)
+  | twin(Record, earlier: Id, Date)
 
 Record is Shown {
   fn text(self) -> Text { "{@list}[{@index}]" }
@@ -65,6 +66,8 @@ Problem is Shown {
         "{record} and its partner \"{id}\" have no dates within a day of each other"
       :already_paired(record, paired, partner) =>
         "{record} names a partner, but \"{paired}\" is already paired with \"{partner}\""
+      :twin(record, id, date) =>
+        "{record} has the same airline, number, movement and time as \"{id}\" on {date}"
     }
   }
 }

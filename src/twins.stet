@@ -1,5 +1,6 @@
 // Finds a slot that's listed under two series. Its one flight could only ever credit one of them.
-import ./schedule { Slot, due_minute, plain_number }
+import ./schedule { Movement, Series, Slot, due_minute, plain_number }
+import ./season { Problem, Record }
 import ./timetable { Timetable }
 
 // Whether these are two series' dates with the same airline, number, movement and time.
@@ -11,4 +12,34 @@ pub spec fn are_twins(slot: Slot, other: Slot, timetable: Timetable) -> Bool {
     and plain_number(one.number) == plain_number(another.number)
     and one.movement == another.movement
     and due_minute(one, slot.week) == due_minute(another, other.week)
+}
+
+// What no two series may both hold.
+data Listing { airline: Str, number: Str, movement: Movement, minute: Int }
+
+fn listing_of(on_date: Series, week: Size) -> Listing {
+  number = plain_number(on_date.number)
+  Listing {
+    airline: on_date.airline,
+    number,
+    movement: on_date.movement,
+    minute: on_date.due(week),
+  }
+}
+
+// Fails with the first of the held slots that has a twin before it.
+pub fn check(timetable: Timetable, held: [Slot]) fails Problem {
+  claim succeeds == every slot in held {
+    every other in held { not are_twins(slot, other, timetable) }
+  }
+
+  var holders = Map<Listing, Size>()
+  for slot in held {
+    on_date = timetable.on(slot)
+    first = holders.get_or_insert(listing_of(on_date, slot.week), slot.series)
+    if first != slot.series {
+      record = Record { list: "series", index: slot.series }
+      fail :twin(record, timetable.listed[first].id, on_date.date(slot.week))
+    }
+  }
 }
