@@ -71,29 +71,30 @@ fn Scope.includes(self, code: Code) -> Bool {
 
 // Whether the disruption affected this date, and this series' route and airline.
 pub spec fn affects(disruption: Disruption, series: Series, date: Date) -> Bool {
-  disruption.from <= date <= disruption.to and is_in_scope(disruption, series)
+  disruption.from <= date <= disruption.to and is_in_scope(disruption, series.airline, series.route)
 }
 
-spec fn is_in_scope(disruption: Disruption, series: Series) -> Bool {
-  (if disruption.routes is :only(routes) { routes.has(series.route) } else { true })
-    and (if disruption.airlines is :only(airlines) { airlines.has(series.airline) } else { true })
+spec fn is_in_scope(disruption: Disruption, airline: Code, route: Code) -> Bool {
+  (if disruption.routes is :only(routes) { routes.has(route) } else { true })
+    and (if disruption.airlines is :only(airlines) { airlines.has(airline) } else { true })
 }
 
 pub spec fn is_disrupted(series: Series, date: Date, disruptions: [Disruption]) -> Bool {
   any disruption in disruptions { affects(disruption, series, date) }
 }
 
-// Whether some disruption with this cause covered the series' route and airline on this day.
+// Whether some disruption with this cause covered this airline and route on this day.
 pub spec fn was_going_on(
   day: Int,
   cause: Cause,
-  series: Series,
+  airline: Code,
+  route: Code,
   disruptions: [Disruption],
 ) -> Bool {
   any other in disruptions {
     other.cause == cause
       and other.from.day_number() <= day <= other.to.day_number()
-      and is_in_scope(other, series)
+      and is_in_scope(other, airline, route)
   }
 }
 
@@ -106,9 +107,15 @@ pub spec fn began_on(
   disruptions: [Disruption],
 ) -> Bool {
   first.day_number() <= disruption.from.day_number()
-    and not was_going_on(first.day_number() - 1, disruption.cause, series, disruptions)
+    and not was_going_on(
+      first.day_number() - 1,
+      disruption.cause,
+      series.airline,
+      series.route,
+      disruptions,
+    )
     and every day in first.day_number()..disruption.from.day_number() {
-      was_going_on(day, disruption.cause, series, disruptions)
+      was_going_on(day, disruption.cause, series.airline, series.route, disruptions)
     }
 }
 
@@ -125,7 +132,7 @@ spec fn was_in_scope_before(day: Date, disruption: Disruption, entry: Entry) -> 
   any airline: Code {
     any route: Code {
       had_before(airline, route, day, entry.listed, entry.date, entry.changes)
-        and is_in_scope(disruption, Series { ..entry.listed, airline, route })
+        and is_in_scope(disruption, airline, route)
     }
   }
 }
@@ -189,52 +196,79 @@ pub spec fn accepts_only_what_befell(
   }
 }
 
-// The season's disruptions, kept in order too, so that one pass can follow any back to its start.
-pub type DisruptionLog { pub readonly listed: [Disruption], latest_first: List<Disruption> }
-  claim every disruption: Disruption { @latest_first.has(disruption) == @listed.has(disruption) }
-  claim every at, disruption in @latest_first {
-    every before in 0..at {
-      disruption.from.day_number() <= @latest_first[before].from.day_number()
+// One cause of disruption, as it bears on one airline and route.
+data Exposure { cause: Cause, airline: Code, route: Code }
+
+// Days on which a cause went on without a break, in however many parts it was listed.
+data Spell { from: Date, to: Date }
+
+// The season's disruptions. It remembers their spells, since thousands of dates may ask for one.
+pub type DisruptionLog { pub readonly listed: [Disruption], spells: Map<Exposure, List<Spell>> }
+  claim every exposure, spells in @spells { are_spells_of(spells, exposure, @listed) }
+
+pub fn DisruptionLog.new(listed: [Disruption]) -> DisruptionLog {
+  DisruptionLog { listed, spells: Map() }
+}
+
+// They cover just the days on which the cause went on, in order, and with a gap between each two.
+spec fn are_spells_of(spells: [Spell], exposure: Exposure, disruptions: [Disruption]) -> Bool {
+  (every day: Int {
+    was_going_on(day, exposure.cause, exposure.airline, exposure.route, disruptions)
+      == any spell in spells { spell.from.day_number() <= day <= spell.to.day_number() }
+  })
+    and every at, spell in spells {
+      spell.from.day_number() <= spell.to.day_number() and every earlier in 0..at {
+        spells[earlier].to.day_number() + 1 < spell.from.day_number()
+      }
+    }
+}
+
+fn spells_of(exposure: Exposure, disruptions: [Disruption]) -> List<Spell> {
+  claim are_spells_of(result, exposure, disruptions)
+
+  var parts = List<Spell>()
+  for other in disruptions {
+    if other.cause == exposure.cause
+        and other.routes.includes(exposure.route)
+        and other.airlines.includes(exposure.airline) {
+      parts.push(Spell { from: other.from, to: other.to })
     }
   }
 
-pub fn DisruptionLog.new(listed: [Disruption]) -> DisruptionLog {
-  claim result.listed == listed
+  var spells = List<Spell>()
+  for next in parts.sorted_by(spell => spell.from.day_number()) {
+    if edit spells.last() is some(last) and time.days_between(last.to, next.from) <= 1 {
+      if next.to > last.to { last.to = next.to }
+    } else {
+      spells.push(next)
+    }
+  }
 
-  latest_first = listed.sorted_by(disruption => -disruption.from.day_number())
-  DisruptionLog { listed, latest_first }
+  spells
 }
 
 // The first day of the earliest disruption that this one continues, through any number of parts,
 // for a date with these terms. It's the disruption's own if it continues none.
-fn DisruptionLog.first_day(self, disruption: Disruption, terms: Series) -> Date {
+fn DisruptionLog.first_day(edit self, disruption: Disruption, terms: Series) -> Date {
   claim began_on(result, disruption, terms, @listed)
 
-  var first = disruption.from
-  for other in @latest_first {
-    if other.cause == disruption.cause
-        and other.from < first
-        and time.days_between(other.to, first) <= 1
-        and other.routes.includes(terms.route)
-        and other.airlines.includes(terms.airline) {
-      first = other.from
-    }
-  }
+  exposure = Exposure { cause: disruption.cause, airline: terms.airline, route: terms.route }
+  spells = @spells.get_or_insert_by(exposure, () => spells_of(exposure, @listed))
+  continued = spells.first_where(spell => {
+    spell.from < disruption.from and time.days_between(spell.to, disruption.from) <= 1
+  })
 
-  first
+  continued?.from else disruption.from
 }
 
 // Why no excuse can blame this disruption for this date, if there's such a reason.
-fn objection_to(disruption: Disruption, entry: Entry, log: DisruptionLog) -> Finding? {
+fn objection_to(disruption: Disruption, entry: Entry, edit log: DisruptionLog) -> Finding? {
   claim (result is none) == befell(disruption, entry, log.listed)
   claim result != :accepted
 
   if entry.date < disruption.from or entry.date > disruption.to { return :other_dates }
   if not disruption.routes.includes(entry.on_date.route) { return :other_routes }
   if not disruption.airlines.includes(entry.on_date.airline) { return :other_airlines }
-
-  // Most series never change their airline or route, and can skip the search for earlier parts.
-  if entry.changes.all(change => change.airline is none and change.route is none) { return none }
 
   first = log.first_day(disruption, entry.on_date)
   (airline, route) = airline_and_route_before(first, entry.listed, entry.date, entry.changes)
@@ -247,7 +281,7 @@ pub fn judge(
   disruption: Disruption,
   entry: Entry,
   made_on: Date,
-  log: DisruptionLog,
+  edit log: DisruptionLog,
   policy: Policy,
 ) -> Finding {
   // An excuse covers only what its disruption affected, and a sound one is never refused.
@@ -256,7 +290,7 @@ pub fn judge(
       and policy.causes.has(disruption.cause)
       and made_on.day_number() <= entry.date.day_number() + policy.filing_days)
 
-  if objection_to(disruption, entry, log) is some(objection) { return objection }
+  if objection_to(disruption, entry, edit log) is some(objection) { return objection }
   if not policy.causes.has(disruption.cause) { return :cause_not_accepted }
   if time.days_between(entry.date, made_on) > policy.filing_days { return :filed_late }
   :accepted
@@ -267,12 +301,12 @@ fn judge_when_made(
   disruption: Disruption,
   entry: Entry,
   made_on: Date,
-  log: DisruptionLog,
+  edit log: DisruptionLog,
   policy: Policy,
 ) -> Finding {
   changes = entry.changes.filter(change => change.made_on <= made_on)
   on_date = as_changed(entry.listed, entry.date, changes)
-  judge(disruption, Entry { ..entry, on_date, changes }, made_on, log, policy)
+  judge(disruption, Entry { ..entry, on_date, changes }, made_on, edit log, policy)
 }
 
 fn Excuse.blames(self, disruptions: [Disruption]) -> read Disruption {
@@ -286,7 +320,7 @@ fn Excuse.blames(self, disruptions: [Disruption]) -> read Disruption {
 pub fn rulings_on(
   entry: Entry,
   claimed: [Excuse],
-  log: DisruptionLog,
+  edit log: DisruptionLog,
   policy: Policy,
 ) -> List<Ruling> {
   proved require log.listed.all_distinct(disruption => disruption.id)
@@ -302,7 +336,7 @@ pub fn rulings_on(
 
     if entry.date < excuse.from or entry.date > excuse.to { continue }
     disruption = excuse.blames(log.listed)
-    finding = judge(disruption, entry, excuse.made_on, log, policy)
+    finding = judge(disruption, entry, excuse.made_on, edit log, policy)
     rulings.push(Ruling { disruption: disruption.id, finding })
   }
 
@@ -316,7 +350,7 @@ pub fn passed_to(
   entry: Entry,
   claimant: Entry,
   claimed: [Excuse],
-  log: DisruptionLog,
+  edit log: DisruptionLog,
   policy: Policy,
 ) -> List<Ruling> {
   proved require log.listed.all_distinct(disruption => disruption.id)
@@ -329,10 +363,10 @@ pub fn passed_to(
   for excuse in claimed {
     if claimant.date < excuse.from or claimant.date > excuse.to { continue }
     disruption = excuse.blames(log.listed)
-    if objection_to(disruption, entry, log) is not none { continue }
+    if objection_to(disruption, entry, edit log) is not none { continue }
 
-    if judge(disruption, claimant, excuse.made_on, log, policy) == :accepted
-        or judge_when_made(disruption, claimant, excuse.made_on, log, policy) == :accepted {
+    if judge(disruption, claimant, excuse.made_on, edit log, policy) == :accepted
+        or judge_when_made(disruption, claimant, excuse.made_on, edit log, policy) == :accepted {
       claimed_for = claimant.listed.id
       rulings.push(Ruling { disruption: disruption.id, finding: :accepted, claimed_for })
     }

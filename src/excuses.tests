@@ -14,7 +14,9 @@ fn finding(
   listed = [weekly("1", "08:00")]
   timetable = Timetable.new(listed, changes)
   entry = timetable.entry(Slot { series: 0, week: 2 }) else panic("BA1 has ten dates")
-  judge(disruption, entry, made_on, DisruptionLog.new([disruption] + others), policy)
+  disruptions = [disruption] + others
+  var log = DisruptionLog.new(disruptions)
+  judge(disruption, entry, made_on, edit log, policy)
 }
 
 test "a disruption covers its first and last days, and no others" {
@@ -54,7 +56,8 @@ test "a date gets a ruling for each excuse that claims it, and one sound excuse 
   claimed = [Excuse { ..excuse(0, 2), disruption: "fog" }, excuse(2, 3), excuse(3, 4)]
   series = weekly("1", "08:00")
   entry = Entry { date: monday(2), on_date: series, listed: series, changes: [] }
-  rulings = rulings_on(entry, claimed, DisruptionLog.new(disruptions), Policy {})
+  var log = DisruptionLog.new(disruptions)
+  rulings = rulings_on(entry, claimed, edit log, Policy {})
   expect rulings == [
     Ruling { disruption: "fog", finding: :other_dates },
     Ruling { disruption: "storm", finding: :accepted },

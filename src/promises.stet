@@ -236,14 +236,13 @@ spec fn credits_its_holder(date: SlotDate, series: Series, season: Season) -> Bo
 spec fn earned_its_excuses(date: SlotDate, series: Series, season: Season) -> Bool {
   airline = date.changed_to?.airline else series.airline
   route = date.changed_to?.route else series.route
-  shown = Series { ..series, airline, route }
   every ruling in date.rulings {
     ruling.finding != :accepted or any disruption in season.disruptions {
       disruption.id == ruling.disruption
-        and affects(disruption, shown, date.date)
+        and affects(disruption, Series { ..series, airline, route }, date.date)
         and any day: Int {
           day < disruption.from.day_number()
-            and not was_going_on(day, disruption.cause, shown, season.disruptions)
+            and not was_going_on(day, disruption.cause, airline, route, season.disruptions)
             and was_in_the_way(disruption, day, series, season)
         }
     }

@@ -147,12 +147,12 @@ pub fn assess(season: Season) -> Report fails Problem {
 
   claimed_for = season.excuses.group_by(excuse => excuse.series)
   partners = season.partners()
-  log = DisruptionLog.new(season.disruptions)
+  var log = DisruptionLog.new(season.disruptions)
   var standings = List<Standing>()
   for index in 0..season.series.size {
     claims = claims_for(season, index, partners.get(index), claimed_for)
     standings.push(
-      standing_of(season, timetable, index, holdings[index], claims, log, matches, named)
+      standing_of(season, timetable, index, holdings[index], claims, edit log, matches, named)
     )
   }
 
@@ -234,7 +234,7 @@ fn rulings_of(
   timetable: Timetable,
   entry: Entry,
   claims: Claims,
-  log: DisruptionLog,
+  edit log: DisruptionLog,
 ) -> List<Ruling> {
   proved require is_timetable_of(timetable, season.series, season.changes)
   proved require season.disruptions.all_distinct(disruption => disruption.id)
@@ -245,11 +245,11 @@ fn rulings_of(
   claim accepts_only_what_befell(result, entry, season.disruptions)
 
   policy = season.rules.excuses
-  own = rulings_on(entry, claims.own, log, policy)
+  own = rulings_on(entry, claims.own, edit log, policy)
   partner = claims.partner else return own
   week = season.series[partner].week_with(entry.date) else return own
   claimant = timetable.entry(Slot { series: partner, week }) else panic("the partner has that date")
-  own + passed_to(entry, claimant, claims.partners, log, policy)
+  own + passed_to(entry, claimant, claims.partners, edit log, policy)
 }
 
 // How one airline has flown its dates of a series so far. A pattern of wrong times is its own.
@@ -264,7 +264,7 @@ fn standing_of(
   index: Size,
   holdings: [Holding],
   claims: Claims,
-  log: DisruptionLog,
+  edit log: DisruptionLog,
   matches: Matching,
   named: Map<Slot, OutsideWindow>,
 ) -> Standing {
@@ -314,7 +314,7 @@ fn standing_of(
     slot = Slot { series: index, week }
     entry = timetable.entry(slot) else panic("the series has this date")
     on_date = entry.on_date
-    rulings = rulings_of(season, timetable, entry, claims, log)
+    rulings = rulings_of(season, timetable, entry, claims, edit log)
     has_excuse = is_excused(rulings)
     prove has_excuse == has_sound_excuse(entry, timetable, season)
     edit record = records.get_or_insert(on_date.airline, TrackRecord { history: History.new() })
