@@ -354,6 +354,7 @@ pub fn passed_to(
   policy: Policy,
 ) -> List<Ruling> {
   proved require log.listed.all_distinct(disruption => disruption.id)
+  proved require is_as_changed(claimant.on_date, claimant.listed, claimant.date, claimant.changes)
 
   claim is_excused(result)
     == any excuse in claimed { passes_to(entry, excuse, claimant, log.listed, policy) }
@@ -365,10 +366,13 @@ pub fn passed_to(
     disruption = excuse.blames(log.listed)
     if objection_to(disruption, entry, edit log) is not none { continue }
 
-    if judge(disruption, claimant, excuse.made_on, edit log, policy) == :accepted
-        or judge_when_made(disruption, claimant, excuse.made_on, edit log, policy) == :accepted {
-      claimed_for = claimant.listed.id
-      rulings.push(Ruling { disruption: disruption.id, finding: :accepted, claimed_for })
+    var finding = judge(disruption, claimant, excuse.made_on, edit log, policy)
+    if finding != :accepted and claimant.changes.any(change => change.made_on > excuse.made_on) {
+      finding = judge_when_made(disruption, claimant, excuse.made_on, edit log, policy)
+    }
+
+    if finding == :accepted {
+      rulings.push(Ruling { disruption: disruption.id, finding, claimed_for: claimant.listed.id })
     }
   }
 
