@@ -1,6 +1,6 @@
 // Tests an airline's excuse against the disruption that it blames.
 import json { Json }
-import time { Date }
+import time { Date, DayNumber }
 import ./changes { airline_and_route_before, as_changed, had_before, is_as_changed }
 import ./schedule { Code, Id, Series }
 import ./timetable { Entry }
@@ -200,7 +200,7 @@ pub spec fn accepts_only_what_befell(
 data Exposure { cause: Cause, airline: Code, route: Code }
 
 // Days on which a cause went on without a break, in however many parts it was listed.
-data Spell { from: Date, to: Date }
+data Spell { from: DayNumber, to: DayNumber } where from <= to
 
 // The season's disruptions. It remembers their spells, since thousands of dates may ask for one.
 pub type DisruptionLog { pub readonly listed: [Disruption], spells: Map<Exposure, List<Spell>> }
@@ -210,35 +210,59 @@ pub fn DisruptionLog.new(listed: [Disruption]) -> DisruptionLog {
   DisruptionLog { listed, spells: Map() }
 }
 
-// They cover just the days on which the cause went on, in order, and with a gap between each two.
+// They cover just the days on which the cause went on.
 spec fn are_spells_of(spells: [Spell], exposure: Exposure, disruptions: [Disruption]) -> Bool {
-  (every day: Int {
-    was_going_on(day, exposure.cause, exposure.airline, exposure.route, disruptions)
-      == any spell in spells { spell.from.day_number() <= day <= spell.to.day_number() }
-  })
-    and every at, spell in spells {
-      spell.from.day_number() <= spell.to.day_number() and every earlier in 0..at {
-        spells[earlier].to.day_number() + 1 < spell.from.day_number()
-      }
-    }
+  are_apart(spells) and every day: Int {
+    is_within(day, spells)
+      == was_going_on(day, exposure.cause, exposure.airline, exposure.route, disruptions)
+  }
+}
+
+spec fn is_within(day: Int, spells: [Spell]) -> Bool {
+  any spell in spells { spell.from <= day <= spell.to }
+}
+
+// They're in order, with at least a day between each two.
+spec fn are_apart(spells: [Spell]) -> Bool {
+  every at, spell in spells {
+    every earlier in 0..at { spells[earlier].to + 1 < spell.from }
+  }
 }
 
 fn spells_of(exposure: Exposure, disruptions: [Disruption]) -> List<Spell> {
   claim are_spells_of(result, exposure, disruptions)
 
   var parts = List<Spell>()
-  for other in disruptions {
+  for at, other in disruptions {
+    invariant every day: Int {
+      is_within(day, parts)
+        == was_going_on(day, exposure.cause, exposure.airline, exposure.route, disruptions[..at])
+    }
+
     if other.cause == exposure.cause
         and other.routes.includes(exposure.route)
         and other.airlines.includes(exposure.airline) {
-      parts.push(Spell { from: other.from, to: other.to })
+      parts.push(Spell { from: other.from.day_number(), to: other.to.day_number() })
     }
   }
 
+  joined(parts)
+}
+
+// Joins the parts that overlap or are back to back.
+fn joined(parts: [Spell]) -> List<Spell> {
+  claim are_apart(result)
+  claim every day: Int { is_within(day, result) == is_within(day, parts) }
+
+  in_order = parts.sorted_by(spell => spell.from)
   var spells = List<Spell>()
-  for next in parts.sorted_by(spell => spell.from.day_number()) {
-    if edit spells.last() is some(last) and time.days_between(last.to, next.from) <= 1 {
-      if next.to > last.to { last.to = next.to }
+  for at, next in in_order {
+    invariant are_apart(spells)
+    invariant at == in_order.size or every spell in spells { spell.from <= in_order[at].from }
+    invariant every day: Int { is_within(day, spells) == is_within(day, in_order[..at]) }
+
+    if edit spells.last() is some(last) and next.from <= last.to + 1 {
+      last.to = max(last.to, next.to)
     } else {
       spells.push(next)
     }
@@ -254,11 +278,10 @@ fn DisruptionLog.first_day(edit self, disruption: Disruption, terms: Series) -> 
 
   exposure = Exposure { cause: disruption.cause, airline: terms.airline, route: terms.route }
   spells = @spells.get_or_insert_by(exposure, () => spells_of(exposure, @listed))
-  continued = spells.first_where(spell => {
-    spell.from < disruption.from and time.days_between(spell.to, disruption.from) <= 1
-  })
-
-  continued?.from else disruption.from
+  day_before = disruption.from.day_number() - 1
+  continued =
+    spells.first_where(spell => spell.from <= day_before <= spell.to) else return disruption.from
+  Date.from_day_number(continued.from)
 }
 
 // Why no excuse can blame this disruption for this date, if there's such a reason.
@@ -296,19 +319,6 @@ pub fn judge(
   :accepted
 }
 
-// What would be found from just the changes that were made on or before the excuse's day.
-fn judge_when_made(
-  disruption: Disruption,
-  entry: Entry,
-  made_on: Date,
-  edit log: DisruptionLog,
-  policy: Policy,
-) -> Finding {
-  changes = entry.changes.filter(change => change.made_on <= made_on)
-  on_date = as_changed(entry.listed, entry.date, changes)
-  judge(disruption, Entry { ..entry, on_date, changes }, made_on, edit log, policy)
-}
-
 fn Excuse.blames(self, disruptions: [Disruption]) -> read Disruption {
   from disruptions
 
@@ -343,6 +353,32 @@ pub fn rulings_on(
   rulings
 }
 
+// Whether the excuse is accepted for a date that it claims, or would be from just the changes that
+// were made on or before its day.
+fn is_or_was_accepted(
+  excuse: Excuse,
+  entry: Entry,
+  edit log: DisruptionLog,
+  policy: Policy,
+) -> Bool {
+  proved require log.listed.all_distinct(disruption => disruption.id)
+  proved require is_as_changed(entry.on_date, entry.listed, entry.date, entry.changes)
+  proved require excuse.from <= entry.date <= excuse.to
+
+  claim result
+    == (covers(excuse, entry, log.listed, policy)
+      or covered_when_made(excuse, entry, log.listed, policy))
+
+  disruption = excuse.blames(log.listed)
+  if judge(disruption, entry, excuse.made_on, edit log, policy) == :accepted { return true }
+  if entry.changes.all(change => change.made_on <= excuse.made_on) { return false }
+
+  changes = entry.changes.filter(change => change.made_on <= excuse.made_on)
+  on_date = as_changed(entry.listed, entry.date, changes)
+  judge(disruption, Entry { ..entry, on_date, changes }, excuse.made_on, edit log, policy)
+    == :accepted
+}
+
 // The excuses that this date gets from the partner's date that goes with it, which is `claimant`.
 // Changing that date on a later day takes none back. Even so, an excuse covers only what its
 // disruption affected.
@@ -364,15 +400,10 @@ pub fn passed_to(
   for excuse in claimed {
     if claimant.date < excuse.from or claimant.date > excuse.to { continue }
     disruption = excuse.blames(log.listed)
-    if objection_to(disruption, entry, edit log) is not none { continue }
-
-    var finding = judge(disruption, claimant, excuse.made_on, edit log, policy)
-    if finding != :accepted and claimant.changes.any(change => change.made_on > excuse.made_on) {
-      finding = judge_when_made(disruption, claimant, excuse.made_on, edit log, policy)
-    }
-
-    if finding == :accepted {
-      rulings.push(Ruling { disruption: disruption.id, finding, claimed_for: claimant.listed.id })
+    if objection_to(disruption, entry, edit log) is none
+        and is_or_was_accepted(excuse, claimant, edit log, policy) {
+      claimed_for = claimant.listed.id
+      rulings.push(Ruling { disruption: disruption.id, finding: :accepted, claimed_for })
     }
   }
 

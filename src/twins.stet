@@ -1,5 +1,5 @@
 // Finds a slot that's listed under two series. Its one flight could only ever credit one of them.
-import ./schedule { Movement, Series, Slot, due_minute, plain_number }
+import ./schedule { Movement, Slot, due_minute, plain_number }
 import ./season { Problem, Record }
 import ./timetable { Timetable }
 
@@ -17,14 +17,12 @@ pub spec fn are_twins(slot: Slot, other: Slot, timetable: Timetable) -> Bool {
 // What no two series may both hold.
 data Listing { airline: Str, number: Str, movement: Movement, minute: Int }
 
-fn listing_of(on_date: Series, week: Size) -> Listing {
-  number = plain_number(on_date.number)
-  Listing {
-    airline: on_date.airline,
-    number,
-    movement: on_date.movement,
-    minute: on_date.due(week),
-  }
+spec fn is_listing_of(listing: Listing, slot: Slot, timetable: Timetable) -> Bool {
+  timetable.get(slot) is some(on_date)
+    and listing.airline == on_date.airline
+    and listing.number == plain_number(on_date.number)
+    and listing.movement == on_date.movement
+    and listing.minute == due_minute(on_date, slot.week)
 }
 
 // Fails with the first of the held slots that has a twin before it.
@@ -34,9 +32,34 @@ pub fn check(timetable: Timetable, held: [Slot]) fails Problem {
   }
 
   var holders = Map<Listing, Size>()
-  for slot in held {
+  for at, slot in held {
+    invariant every listing, series in holders {
+      any done in 0..at {
+        held[done].series == series and is_listing_of(listing, held[done], timetable)
+      }
+    }
+
+    invariant every done in 0..at {
+      every listing: Listing {
+        if is_listing_of(listing, held[done], timetable) {
+          holders.get(listing) == held[done].series
+        }
+      }
+    }
+
+    invariant every done in 0..at {
+      every other in 0..at { not are_twins(held[done], held[other], timetable) }
+    }
+
     on_date = timetable.on(slot)
-    first = holders.get_or_insert(listing_of(on_date, slot.week), slot.series)
+    listing = Listing {
+      airline: on_date.airline,
+      number: plain_number(on_date.number),
+      movement: on_date.movement,
+      minute: on_date.due(slot.week),
+    }
+
+    first = holders.get_or_insert(listing, slot.series)
     if first != slot.series {
       record = Record { list: "series", index: slot.series }
       fail :twin(record, timetable.listed[first].id, on_date.date(slot.week))

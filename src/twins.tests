@@ -3,7 +3,7 @@ import ./changes { Change }
 import ./hand_backs { HandBack }
 import ./retention { assess }
 import ./samples { change, day, excuse, hand_back, monday, season_of, weekly }
-import ./schedule { Code }
+import ./schedule { Code, Series }
 import ./season { Season }
 
 // BA1 at 08:00, and this series under another id.
