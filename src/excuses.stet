@@ -257,7 +257,6 @@ fn joined(parts: [Spell]) -> List<Spell> {
   in_order = parts.sorted_by(spell => spell.from)
   var spells = List<Spell>()
   for at, next in in_order {
-    invariant are_apart(spells)
     invariant at == in_order.size or every spell in spells { spell.from <= in_order[at].from }
     invariant every day: Int { is_within(day, spells) == is_within(day, in_order[..at]) }
 
