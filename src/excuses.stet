@@ -356,19 +356,20 @@ pub fn rulings_on(
 // were made on or before its day.
 fn is_or_was_accepted(
   excuse: Excuse,
+  disruption: Disruption,
   entry: Entry,
   edit log: DisruptionLog,
   policy: Policy,
 ) -> Bool {
-  proved require log.listed.all_distinct(disruption => disruption.id)
+  proved require log.listed.all_distinct(listed => listed.id)
   proved require is_as_changed(entry.on_date, entry.listed, entry.date, entry.changes)
+  proved require log.listed.has(disruption), disruption.id == excuse.disruption
   proved require excuse.from <= entry.date <= excuse.to
 
   claim result
     == (covers(excuse, entry, log.listed, policy)
       or covered_when_made(excuse, entry, log.listed, policy))
 
-  disruption = excuse.blames(log.listed)
   if judge(disruption, entry, excuse.made_on, edit log, policy) == :accepted { return true }
   if entry.changes.all(change => change.made_on <= excuse.made_on) { return false }
 
@@ -400,7 +401,7 @@ pub fn passed_to(
     if claimant.date < excuse.from or claimant.date > excuse.to { continue }
     disruption = excuse.blames(log.listed)
     if objection_to(disruption, entry, edit log) is none
-        and is_or_was_accepted(excuse, claimant, edit log, policy) {
+        and is_or_was_accepted(excuse, disruption, claimant, edit log, policy) {
       claimed_for = claimant.listed.id
       rulings.push(Ruling { disruption: disruption.id, finding: :accepted, claimed_for })
     }
