@@ -144,6 +144,7 @@ Checked on every call, which would stop the program if the matcher broke them, a
 Only tested:
 - That no later flight turns a missed date into a used one, or "lose" into "keep", and that flying as told keeps a series and one flight fewer doesn't. Both are tried on competing series at any time of day, with and without changes, and the first also on slots that compete across a week. The second is tried on dates that can still be flown, by series with different numbers, under windows of up to six days and retimes of a few hours. NOTES.md has the cases in which it doesn't hold.
 - That making an excuse never costs a date, and nor does pairing two series.
+- That a later flight never uses up a punctual one that was spare, and so takes it from another date.
 - That listing a disruption in parts never excuses a date that listing it whole wouldn't.
 - That an excuse that passed on when it was made isn't taken back by changing the claiming series on a later day.
 - That the whole report is the same whichever of two partners names the other.
@@ -151,4 +152,4 @@ Only tested:
 - That the matching is the best one, with its ties settled by id (against trying every assignment), and doesn't depend on the order of the series or the flights.
 - That a timetable that's flown on time is all used on time, whatever its numbers, if its slots are over an hour apart and the windows are the defaults. Beyond the two rules above on flights that were on time, the proofs would let a date have any flight that fits it.
 - The rules' defaults, which reason is given for refusing an excuse or a season, which twin and date are named, the checks on a single record, and all of the command's reading and printing.
-- Size: a summer of 10,000 series and 280,000 flights takes about a second and 190 MB. With a change to every series, or with the series paired and every date excused, it takes under two seconds and about 300 MB. With a separate change for every date, it takes about 500 MB.
+- Size: a summer of 10,000 series and 280,000 flights takes about a second and 190 MB. With a change to every series, or with the series paired and every date excused, it takes under two seconds and about 300 MB. With a separate change or excuse for every date, it takes about 500 MB.

@@ -1,7 +1,8 @@
 #!/usr/bin/env python3
 # Runs a summer at the busiest of airports through the built program: about 10,000 series and
-# 280,000 flights, at its end, partway through, with every date changed, and paired into
-# turnarounds. Then it runs a shuttle that's always late, where all the slots compete.
+# 280,000 flights, at its end, partway through, with every date changed, paired into turnarounds,
+# and rerouted into a closure that's listed day by day. Then it runs a shuttle that's always late,
+# where all the slots compete, and one where they all tie.
 import datetime
 import json
 import os
@@ -129,6 +130,27 @@ def assess_paired(season):
     assert report == run("claimed twice", {**season, "excuses": claims([*partner_of, *partner_of.values()])})
 
 
+def assess_closed(season):
+    """Every series is rerouted to JFK, and half of them once it had closed. Only those are refused."""
+
+    def day(days):
+        return f"{START + datetime.timedelta(days=days):%F}"
+
+    scope = {"cause": "airport_closure", "routes": {"only": ["JFK"]}, "airlines": "all"}
+    parts = [{"id": day(days), "from": day(days), "to": day(days), **scope} for days in range(-9, 7 * WEEKS)]
+    random.shuffle(parts)
+    changes, excuses = [], []
+    for index, series in enumerate(season["series"]):
+        changes.append({"series": series["id"], "from": day(0), "made_on": day(index % 2 - 10), "route": "JFK"})
+        for week in range(WEEKS):
+            date = day(index % 7 + 7 * week)
+            excuses.append({"series": series["id"], "disruption": date, "from": date, "to": date, "made_on": date})
+    report = run("closed", {**season, "disruptions": parts, "changes": changes, "excuses": excuses})
+    for index, standing in enumerate(report["standings"]):
+        expected = ["accepted", "changed_into_it"][index % 2]
+        assert [ruling["finding"] for date in standing["dates"] for ruling in date["rulings"]] == [expected] * WEEKS
+
+
 def ordinary_day(number):
     luck = random.random()
     if luck < 0.10:
@@ -150,6 +172,7 @@ standings = assess("airport", airport)
 assess_partway(airport, START + datetime.timedelta(weeks=25, hours=9), standings)
 assess_changed(airport, standings)
 assess_paired(airport)
+assess_closed(airport)
 
 shuttle = new_season()
 for number in range(1, 49):
@@ -157,3 +180,16 @@ for number in range(1, 49):
 for standing in assess("shuttle", shuttle):
     assert standing["is_persistently_mistimed"], standing
     assert all(date["operation"]["minutes_late"] == 45 for date in standing["dates"]), standing
+
+# Each flight is halfway between two slots, and the last never left, so any one date could go without.
+tied = new_season()
+for number in range(1, 13):
+    add_daily_service(tied, "BA", number, "takeoff", "EDI", (number - 1) * 120, lambda own: (own + RENUMBERED, 60))
+tied["flights"].remove(max(tied["flights"], key=lambda flight: flight["time"]))
+unflown = [
+    (standing["id"], week)
+    for standing in run("tied", tied)["standings"]
+    for week, date in enumerate(standing["dates"])
+    if "operation" not in date
+]
+assert unflown == [("BA9/6", WEEKS - 1)], unflown
