@@ -126,7 +126,7 @@ Proved, of every season:
 - A date is **returned** just when its own series gave it back, in advance and by the deadline. No date that was given back has a flight.
 - It's **used** just when it was matched with a flight that isn't forfeited for a pattern of wrong times. That flight is by the airline that holds the date, in the same direction, and within the early and late limits. It has the date's number, or else its route and a time within `renumbered_minutes`.
 - Otherwise it's **excused** just when it has a sound excuse, its own or its partner's. Its own is sound if it was claimed in time, the rules accept its cause, and its disruption *hit* the date. That means that the disruption affected that day, and the date's route and airline, both with and without the changes that were made once it had begun, counting those that it continues. Its partner's is sound if it's sound for the date that goes with this one, or would be from just the changes made by its `made_on`, and the disruption hit this one too. Either series may name the other.
-- Every accepted excuse names a disruption that hit the date. So nobody gets a date excused by changing it into a disruption once that, or the earliest one that it continues, has begun.
+- Every accepted excuse names a disruption that hit the date. So a date is only excused if its route and airline would be among the disruption's from just the changes made before it began, or before the earliest one that it continues did.
 - Otherwise it's **future** just when it's still held, and either it isn't too late to fly it, by the windows above, or it's marked as waiting to be rematched. All other dates are **missed**.
 - A date only waits on a series that has a window open, and only if its own is open or has had a flight that fits. That every date that needs to wait does so is only tested. A date may also wait when nothing could save it, so a series that's "at risk" with waiting dates may be past saving, and may have been shown as lost before.
 - A matched flight is on time, mistimed or persistent just as the rules above say, going by its own airline's earlier flights in the series.
