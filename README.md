@@ -103,6 +103,8 @@ For an excuse to be accepted, its disruption must also have affected the terms t
 
 A disruption may be listed in parts. For a given date, it *continues* another that has the same cause, began earlier, ended no sooner than the day before it began, and covers the date's route and airline. Its first day, in the rule above, is that of the earliest one that it continues, through any number of parts, claimed or not. **A day's gap, or another cause, starts afresh,** so a date that's changed into one closure can still be excused by another that begins two days after it ends.
 
+Each part is tested by its own routes and airlines, against the terms that the date had before the earliest part began. So a date that was in its way then may be changed out and back. That holds even for a route that an extension adds. Say that JFK closes on 1 April, and the extension from 5 April adds EWR. An EWR series is rerouted to BOS on 2 April, and to JFK on 6 April. The extension excuses it, because it was on one of the extension's routes before 1 April. To refuse that, list EWR's closure separately.
+
 ## Turnarounds
 A series may name a `partner` by its id, so that one excuse covers a landing and its aircraft's takeoff. Naming it on either series, or on both, pairs the two. A date *goes with* the partner's date on the same day, or the day before or after, if there is one.
 

@@ -1,4 +1,5 @@
-// Tries rule 4: the flights that I'm told to fly keep my series, and a lost one can't be saved.
+// Tries NOTES.md's rule 4: the flights that I'm told to fly keep my series, and a lost one can't be
+// saved.
 import random
 import time
 import ./changes { Change }

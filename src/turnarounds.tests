@@ -1,4 +1,4 @@
-// Tries paired series against a plain reading of the README's rules, and rules 13 to 17.
+// Tries paired series against a plain reading of README.md, and NOTES.md's rules 7 and 10 to 12.
 import random
 import time { Date }
 import ./changes { Change }
