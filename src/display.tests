@@ -1,6 +1,6 @@
 import ./excuses { Disruption }
 import ./retention { assess }
-import ./samples { excuse, flown, season_of, storm, weekly }
+import ./samples { excuse, flown, flown_weekly, season_of, storm, weekly }
 import ./season { Season }
 
 const own_fault = Disruption { ..storm(0, 9), cause: :crew_shortage }
@@ -34,7 +34,7 @@ test "the remark counts the missed dates, however their excuses are split up or 
   spans: List<(Week, Week)>,
   weeks_flown: Set<Week>,
 ) {
-  flights = weeks_flown.map(week => flown("1", "08:00", week))
+  flights = flown_weekly("1", "08:00", weeks_flown.map(week => Int(week)))
   var given = Season { ..season_of([weekly("1", "08:00")], flights), disruptions: [own_fault] }
   var missed = Set<Int>()
   for (one, other) in spans {

@@ -6,7 +6,8 @@ import ./changes { Change }
 import ./excuses { Disruption, Excuse }
 import ./hand_backs { HandBack }
 import ./samples {
-  change, day, excuse, flown, hand_back, landed, landing, monday, season_of, storm, weekly,
+  change, day, delayed, excuse, flown, flown_weekly, hand_back, landed_weekly, landing, monday,
+  season_of, short_season, storm, weekly,
 }
 import ./schedule { Code, Flight, Id, Series }
 import ./verdict { Threshold }
@@ -113,13 +114,6 @@ test "a date that may be rematched says which series it's waiting on" with scena
   })
 }
 
-// A season in which a series of any length can be kept.
-fn short_season(series: [Series], flights: [Flight]) -> Season {
-  var given = season_of(series, flights)
-  given.rules.threshold.min_dates = 1
-  given
-}
-
 fn expect_output(args: Str, given: Season, stdout: Str) {
   with_tool(() => {
     expect run_command(args, input: json.encode(given)) == CommandResult { stdout }
@@ -127,11 +121,8 @@ fn expect_output(args: Str, given: Season, stdout: Str) {
 }
 
 test "an extra flight leaves a punctual renumbered series kept" with scenarios {
-  var given = season_of([weekly("1", "08:00"), weekly("2", "10:00")], [])
-  for week in 0..10 {
-    given.flights.extend([flown("8", "10:00", week), flown("9", "11:30", week)])
-  }
-
+  flights = flown_weekly("8", "10:00") + flown_weekly("9", "11:30")
+  given = season_of([weekly("1", "08:00"), weekly("2", "10:00")], flights)
   expect_output("", given, """
     SERIES  VERDICT  NEEDS  USED  EXCUSED  RETURNED  MISSED  FUTURE  REMARKS
     BA1     lose         8     0        0         0      10       0
@@ -205,7 +196,7 @@ test "a date waits while a late flight could end a vacancy, and free a stray for
 }
 
 test "a series that's always four hours early doesn't look unflown" with scenarios {
-  given = season_of([weekly("1", "12:00")], List.filled_by(10, week => flown("1", "08:00", week)))
+  given = season_of([weekly("1", "12:00")], flown_weekly("1", "08:00"))
   expect_output("", given, """
     SERIES  VERDICT  NEEDS  USED  EXCUSED  RETURNED  MISSED  FUTURE  REMARKS
     BA1     lose         8     0        0         0      10       0  10 flown outside the window
@@ -246,7 +237,7 @@ test "a date with no flight shows the nearest with its number, within 720 minute
 
 test "it has to be held, and the flight has to be unmatched and have its number" with scenarios {
   series = [weekly("1", "12:00", weeks: 4), weekly("2", "08:00", weeks: 1)]
-  flights = [0, 1, 2].map(week => flown("1", "08:00", week)) + [flown("7", "08:00", 3)]
+  flights = flown_weekly("1", "08:00", [0, 1, 2]) + [flown("7", "08:00", 3)]
   given = Season {
     ..short_season(series, flights),
     hand_backs: [hand_back(1, 1, made_on: day(-4))],
@@ -578,8 +569,7 @@ test "changes that overlap are settled term by term" with scenarios {
 }
 
 test "--json ends a date with its changed terms, and a series with those for good" with scenarios {
-  var given =
-    short_season([weekly("1", "08:00", weeks: 3)], [0, 1].map(week => flown("1", "08:00", week)))
+  var given = short_season([weekly("1", "08:00", weeks: 3)], flown_weekly("1", "08:00", [0, 1]))
   given.as_of = day(15).start_of_day() + 3h
   given.rules.threshold.percent = 60
   given.changes = [
@@ -608,16 +598,17 @@ fn turnaround(weeks: Int) -> List<Series> {
   [landing("2", "06:00", weeks), Series { ..weekly("1", "08:00", weeks), partner: "BA2" }]
 }
 
+// Both halves are flown on time in these weeks.
+fn turned_around(weeks: [Int]) -> List<Flight> {
+  landed_weekly("2", "06:00", weeks) + flown_weekly("1", "08:00", weeks)
+}
+
 fn at_jfk(first_week: Int, last_week: Int) -> Disruption {
   Disruption { ..storm(first_week, last_week), routes: :only(["JFK"]) }
 }
 
 test "one excuse covers both halves of a turnaround, and no other series" with scenarios {
-  flights = [0, 3, 4].flat_map(week => [
-    landed("2", "06:00", week),
-    flown("1", "08:00", week),
-    flown("3", "15:00", week),
-  ])
+  flights = turned_around([0, 3, 4]) + flown_weekly("3", "15:00", [0, 3, 4])
   given = Season {
     ..season_of(turnaround(5) + [weekly("3", "15:00", weeks: 5)], flights),
     disruptions: [at_jfk(1, 2)],
@@ -634,7 +625,7 @@ test "one excuse covers both halves of a turnaround, and no other series" with s
 }
 
 test "a partner's accepted excuses are listed after a date's own rulings" with scenarios {
-  flights = [0, 7].flat_map(week => [landed("2", "06:00", week), flown("1", "08:00", week)])
+  flights = turned_around([0, 7])
   var given = Season {
     ..season_of(turnaround(8), flights + [flown("1", "10:00", 2)]),
     hand_backs: [hand_back(3, 3, made_on: day(-75))],
@@ -698,8 +689,7 @@ test "--json ends such a ruling with the series that claimed it, even overnight"
 }
 
 test "a partner's excuse keeps a delay out of a pattern of wrong times" with scenarios {
-  flights =
-    [0, 1, 2, 3, 4].flat_map(week => [landed("2", "07:00", week), flown("1", "09:00", week)])
+  flights = turned_around([0, 1, 2, 3, 4]).map(flight => delayed(flight, 1h))
   given = Season {
     ..season_of(turnaround(5), flights),
     disruptions: [Disruption { ..storm(0, 1), id: "radar", cause: :air_traffic_control }],
@@ -736,8 +726,7 @@ fn to_boston(series: Id, made_on: Date) -> Change {
 }
 
 test "an excuse that has passed on outlasts the partner's reroute" with scenarios {
-  flights = [0, 1, 2].flat_map(week => [landed("2", "06:00", week), flown("1", "08:00", week)])
-    + [3, 4].map(week => flown("1", "08:00", week, "BOS"))
+  flights = turned_around([0, 1, 2]) + flown_weekly("1", "08:00", [3, 4], "BOS")
   given = Season {
     ..closed_after_three_weeks(turnaround(5), flights, ["BA1"]),
     changes: [to_boston("BA1", day(18))],
@@ -766,9 +755,8 @@ test "but not a reroute on the day that it was made, or the date's own" with sce
   ] {
     series.push(landing("{inbound}", lands, weeks: 5, partner: "BA{outbound}"))
     series.push(weekly("{outbound}", leaves, weeks: 5))
-    for week in 0..3 {
-      flights.extend([landed("{inbound}", lands, week), flown("{outbound}", leaves, week)])
-    }
+    flights += landed_weekly("{inbound}", lands, [0, 1, 2])
+    flights += flown_weekly("{outbound}", leaves, [0, 1, 2])
   }
 
   var given = closed_after_three_weeks(series, flights, ["BA1", "BA3", "BA5"])
@@ -799,10 +787,10 @@ test "a lost series isn't saved by a flight that breaks a tie the other way" wit
     Series { ..weekly("4", "12:00", weeks: 6), first: monday(5) },
   ]
 
-  flights = [1, 2, 6].map(week => flown("3", "08:00", week))
-    + [0, 3, 4, 7].map(week => flown("3", "08:45", week))
+  flights = flown_weekly("3", "08:00", [1, 2, 6])
+    + flown_weekly("3", "08:45", [0, 3, 4, 7])
     + [flown("1", "09:00", 5), flown("9", "09:00", 5, "BOS"), flown("8", "11:00", 5)]
-    + [6, 7].map(week => flown("1", "07:15", week, "BOS"))
+    + flown_weekly("1", "07:15", [6, 7], "BOS")
   var given = Season { ..season_of(series, flights), as_of: flown("1", "10:00", 7).time }
   given.rules.windows.late_minutes = 10080
   lost = """
@@ -837,9 +825,8 @@ test "a flight to Boston doesn't change which New York series is lost" with scen
     weekly("4", "12:00", weeks: 5),
   ]
 
-  flights = series.flat_map(listed => {
-    [0, 1, 2].map(week => flown(listed.number, "{listed.time}", week, listed.route))
-  })
+  flights =
+    series.flat_map(listed => flown_weekly(listed.number, "{listed.time}", [0, 1, 2], listed.route))
 
   var given = Season { ..season_of(series, flights), as_of: day(57).start_of_day() }
   given.flights += [flown("1", "09:00", 4), flown("8", "11:00", 4), flown("9", "11:00", 4, "BOS")]
@@ -938,7 +925,7 @@ fn twin_message(index: Int, twin: Str, date: Str) -> Text {
 
 test "so is a slot that's listed twice" with scenarios {
   series = weekly("1", "08:00", weeks: 5)
-  flights = List.filled_by(5, week => flown("1", "08:00", week))
+  flights = flown_weekly("1", "08:00", [0, 1, 2, 3, 4])
   given = season_of([series, Series { ..series, id: "BA1-again" }], flights)
   with_tool(() => {
     expect run_command("", input: json.encode(given))

@@ -2,31 +2,31 @@ import ./changes { Change }
 import ./excuses { Disruption }
 import ./punctuality
 import ./samples {
-  change, excuse, storm, day, hand_back, delayed, flown, landing, monday, season_of, summary,
-  weekly,
+  change, excuse, storm, day, hand_back, delayed, flown, flown_weekly, landing, monday, season_of,
+  summary, ten_weeks, weekly,
 }
 
-// BA1 at 08:00 for ten weeks, flown on time in these weeks.
-fn flown_in(weeks: [Int]) -> Season {
-  season_of([weekly("1", "08:00")], weeks.map(week => flown("1", "08:00", week)))
+// BA1 is due at 08:00 for ten weeks, and is flown at this time in these weeks.
+fn season_flown(at: Str = "08:00", weeks: [Int] = ten_weeks) -> Season {
+  season_of([weekly("1", "08:00")], flown_weekly("1", at, weeks))
 }
 
 test "at the end of the season, a series is kept or lost" {
-  expect summary(flown_in([0, 1, 2, 4, 5, 6, 8, 9])) == "uuumuuumuu: keep, needs 0"
-  expect summary(flown_in([0, 1, 2, 4, 5, 6, 8])) == "uuumuuumum: lose, needs 1"
-  expect summary(flown_in([])) == "mmmmmmmmmm: lose, needs 8"
+  expect summary(season_flown(weeks: [0, 1, 2, 4, 5, 6, 8, 9])) == "uuumuuumuu: keep, needs 0"
+  expect summary(season_flown(weeks: [0, 1, 2, 4, 5, 6, 8])) == "uuumuuumum: lose, needs 1"
+  expect summary(season_flown(weeks: [])) == "mmmmmmmmmm: lose, needs 8"
 }
 
 test "partway through, a series is told how many more flights it needs" {
   as_of = monday(4).start_of_day()
-  expect summary(Season { ..flown_in([0, 3]), as_of }) == "ummuffffff: at risk, needs 6"
-  expect summary(Season { ..flown_in([0]), as_of }) == "ummmffffff: lose, needs 7"
+  expect summary(Season { ..season_flown(weeks: [0, 3]), as_of }) == "ummuffffff: at risk, needs 6"
+  expect summary(Season { ..season_flown(weeks: [0]), as_of }) == "ummmffffff: lose, needs 7"
 }
 
 test "a date is future until its flight could no longer come" {
   due = flown("1", "08:00").time
-  expect summary(Season { ..flown_in([]), as_of: due + 18h }).starts_with("ff")
-  expect summary(Season { ..flown_in([]), as_of: due + 18h + 1m }).starts_with("mf")
+  expect summary(Season { ..season_flown(weeks: []), as_of: due + 18h }).starts_with("ff")
+  expect summary(Season { ..season_flown(weeks: []), as_of: due + 18h + 1m }).starts_with("mf")
 }
 
 test "one flight counts for only one of two series, and a spare one is reported" {
@@ -39,13 +39,13 @@ test "one flight counts for only one of two series, and a spare one is reported"
 }
 
 test "a season that contradicts itself isn't assessed" {
-  expect assess(flown_in([0, 0])) fails :repeated_flight(0, 1)
+  expect assess(season_flown(weeks: [0, 0])) fails :repeated_flight(0, 1)
 }
 
 test "a takeoff that's logged on both sides of a minute's edge can't keep two series" {
   var given = season_of([weekly("1", "08:00"), weekly("2", "09:00")], [])
-  for week in 0..10 {
-    flight = schedule.Flight { ..flown("1", "08:29:59", week), aircraft: "GXWBA" }
+  for takeoff in flown_weekly("1", "08:29:59") {
+    flight = schedule.Flight { ..takeoff, aircraft: "GXWBA" }
     given.flights.extend([flight, delayed(flight, 2s)])
   }
 
@@ -55,13 +55,12 @@ test "a takeoff that's logged on both sides of a minute's edge can't keep two se
 test "nor can one at 08:29:40, that one log cuts to 08:29 and another rounds to 08:30" {
   var given =
     season_of([weekly("1", "08:00"), schedule.Series { ..weekly("6", "08:00"), airline: "AA" }], [])
-  for week in 0..10 {
-    given.flights.push(schedule.Flight { ..flown("1", "08:29", week), aircraft: "GXWBA" })
-    given.flights.push(schedule.Flight {
-      ..flown("6", "08:30", week),
-      airline: "AA",
-      aircraft: "GXWBA",
-    })
+  for takeoff in flown_weekly("1", "08:29") {
+    flight = schedule.Flight { ..takeoff, aircraft: "GXWBA" }
+    given.flights.extend([
+      flight,
+      schedule.Flight { ..delayed(flight, 1m), airline: "AA", number: "6" },
+    ])
   }
 
   expect assess(given) fails :repeated_flight(0, 1)
@@ -72,7 +71,7 @@ test "an empty season has an empty report" {
 }
 
 test "dates that were given back early drop out, and late ones are missed" {
-  given = flown_in([0, 1, 2, 3, 4, 5])
+  given = season_flown(weeks: [0, 1, 2, 3, 4, 5])
   expect summary(Season { ..given, hand_backs: [hand_back(7, 9, made_on: day(-30))] })
     == "uuuuuumrrr: keep, needs 0"
   expect summary(Season { ..given, hand_backs: [hand_back(7, 9, made_on: day(-29))] })
@@ -81,13 +80,13 @@ test "dates that were given back early drop out, and late ones are missed" {
 
 test "a date that was given back late is missed before it comes" {
   hand_backs = [hand_back(8, 9, made_on: day(-1))]
-  expect summary(Season { ..flown_in([]), as_of: day(0).start_of_day(), hand_backs })
+  expect summary(Season { ..season_flown(weeks: []), as_of: day(0).start_of_day(), hand_backs })
     == "ffffffffmm: at risk, needs 8"
 }
 
 test "a flight can't use a date that was given back" {
   hand_backs = [hand_back(0, 0, made_on: each(day(-30), day(-1)))]
-  expect assess(Season { ..flown_in([0, 1]), hand_backs }).unmatched == [0]
+  expect assess(Season { ..season_flown(weeks: [0, 1]), hand_backs }).unmatched == [0]
 }
 
 test "a hand-back leaves other series alone" {
@@ -98,14 +97,14 @@ test "a hand-back leaves other series alone" {
 }
 
 test "a date is excused only if it was both claimed and disrupted" {
-  given = Season { ..flown_in([0, 1, 6, 7, 8, 9]), disruptions: [storm(3, 5)] }
+  given = Season { ..season_flown(weeks: [0, 1, 6, 7, 8, 9]), disruptions: [storm(3, 5)] }
   expect summary(given) == "uummmmuuuu: lose, needs 2"
   expect summary(Season { ..given, excuses: [excuse(2, 4)] }) == "uumeemuuuu: keep, needs 0"
 }
 
 test "a date counts once, however it was flown, returned and excused" {
   expect summary(Season {
-    ..flown_in([0]),
+    ..season_flown(weeks: [0]),
     disruptions: [storm(0, 3)],
     excuses: [excuse(0, 3), excuse(0, 3)],
     hand_backs: [hand_back(1, 1, made_on: day(-30)), hand_back(2, 2, made_on: day(13))],
@@ -114,7 +113,7 @@ test "a date counts once, however it was flown, returned and excused" {
 
 test "a closure that's still going on lowers the flights needed" {
   expect summary(Season {
-    ..flown_in([0]),
+    ..season_flown(weeks: [0]),
     as_of: day(3).start_of_day(),
     disruptions: [storm(1, 3)],
     excuses: [Excuse { ..excuse(1, 9), made_on: day(3) }],
@@ -127,18 +126,13 @@ test "an excuse leaves other series alone" {
   expect report.standings.map(standing => standing.tally.excused) == [0, 2]
 }
 
-// BA1 is due at 08:00, and is flown at this time in all ten weeks.
-fn always_at(clock: Str) -> Season {
-  season_of([weekly("1", "08:00")], List.filled_by(10, week => flown("1", clock, week)))
-}
-
 test "a series that's always more than 30 minutes early or late is lost" {
-  expect summary(always_at(each("07:30", "08:30"))) == "uuuuuuuuuu: keep, needs 0"
-  expect summary(always_at(each("07:29", "08:31"))) == "uuummmmmmm: lose, needs 5"
+  expect summary(season_flown(each("07:30", "08:30"))) == "uuuuuuuuuu: keep, needs 0"
+  expect summary(season_flown(each("07:29", "08:31"))) == "uuummmmmmm: lose, needs 5"
 }
 
 test "the rules may report the wrong time at no cost" {
-  var given = always_at("10:00")
+  var given = season_flown("10:00")
   given.rules.wrong_time = punctuality.Pattern { forfeits: false }
   expect summary(given) == "uuuuuuuuuu: keep, needs 0"
   expect assess(given).standings[0].is_persistently_mistimed
@@ -146,7 +140,7 @@ test "the rules may report the wrong time at no cost" {
 
 test "delays during an excused disruption aren't held against a series" {
   given = Season {
-    ..always_at("10:00"),
+    ..season_flown("10:00"),
     disruptions: [storm(1, 7)],
     excuses: [excuse(1, 4), excuse(5, 7)],
   }
@@ -155,31 +149,28 @@ test "delays during an excused disruption aren't held against a series" {
   expect not assess(given).standings[0].is_persistently_mistimed
 }
 
-// Each of these numbers takes off at its time in all ten weeks.
-fn every_week(timetable: [(schedule.Code, Str)]) -> List<schedule.Flight> {
-  weeks = List.filled_by(10, week => week)
-  weeks.flat_map(week => timetable.map(((number, clock)) => flown(number, clock, week)))
-}
-
 test "two series that swapped numbers, and always left on time, are both kept" {
   series = [weekly("1", "08:00"), weekly("2", "10:30")]
-  report = assess(season_of(series, every_week([("2", "08:00"), ("1", "10:30")])))
+  flights = flown_weekly("2", "08:00") + flown_weekly("1", "10:30")
+  report = assess(season_of(series, flights))
   expect report.standings.map(standing => standing.decision.verdict) == [:keep, :keep]
 }
 
 test "so is a shuttle whose numbers all moved along by one" {
   series = [weekly("1", "08:00"), weekly("2", "09:00"), weekly("3", "10:00")]
-  report = assess(season_of(series, every_week([("2", "08:00"), ("3", "09:00"), ("4", "10:00")])))
+  flights = flown_weekly("2", "08:00") + flown_weekly("3", "09:00") + flown_weekly("4", "10:00")
+  report = assess(season_of(series, flights))
   expect report.standings.map(standing => standing.decision.verdict) == [:keep, :keep, :keep]
 }
 
 test "and a series whose old number went to a later flight" {
-  given = season_of([weekly("1", "08:00")], every_week([("9", "08:00"), ("1", "15:00")]))
+  flights = flown_weekly("9", "08:00") + flown_weekly("1", "15:00")
+  given = season_of([weekly("1", "08:00")], flights)
   expect summary(given) == "uuuuuuuuuu: keep, needs 0"
 }
 
 test "an excuse for dates that were flown on time anyway doesn't lose the series" {
-  var given = always_at("09:00")
+  var given = season_flown("09:00")
   for week in [3, 4, 5, 9] { given.flights[week] = flown("1", "08:00", week) }
   expect summary(given) == "uuuuuuuuuu: keep, needs 0"
   expect summary(Season { ..given, disruptions: [storm(3, 5)], excuses: [excuse(3, 5)] })
@@ -188,16 +179,16 @@ test "an excuse for dates that were flown on time anyway doesn't lose the series
 
 test "an extra flight doesn't shift a renumbered one off its time, to cover a cancellation" {
   series = [weekly("2", "10:00"), weekly("1", "08:00")]
-  expect summary(season_of(series, every_week([("8", "10:00")]))) == "uuuuuuuuuu: keep, needs 0"
+  expect summary(season_of(series, flown_weekly("8", "10:00"))) == "uuuuuuuuuu: keep, needs 0"
 
-  flights = every_week([("8", "10:00"), ("9", "11:30")])
+  flights = flown_weekly("8", "10:00") + flown_weekly("9", "11:30")
   expect summary(season_of(series, flights)) == "uuuuuuuuuu: keep, needs 0"
   expect summary(season_of(series.reversed(), flights)) == "mmmmmmmmmm: lose, needs 8"
 }
 
 test "a series that's all excused is kept, even if it was given back late" {
   expect summary(Season {
-    ..flown_in([]),
+    ..season_flown(weeks: []),
     disruptions: [storm(0, 9)],
     excuses: [excuse(0, 4), excuse(5, 9)],
     hand_backs: [hand_back(0, 9, made_on: day(-1))],
@@ -205,15 +196,15 @@ test "a series that's all excused is kept, even if it was given back late" {
 }
 
 test "a flight that's on time for a date that was given back may use another slot" {
-  given = season_of([weekly("2", "08:30"), weekly("1", "08:00")], every_week([("1", "08:00")]))
+  given = season_of([weekly("2", "08:30"), weekly("1", "08:00")], flown_weekly("1", "08:00"))
   expect summary(given) == "mmmmmmmmmm: lose, needs 8"
   expect summary(Season { ..given, hand_backs: [hand_back(0, 9, made_on: day(-1))] })
     == "uuuuuuuuuu: keep, needs 0"
 }
 
 test "a series that's always outside its window is lost, and isn't called mistimed" {
-  expect summary(always_at("04:00")) == "mmmmmmmmmm: lose, needs 8"
-  expect not assess(always_at("04:00")).standings[0].is_persistently_mistimed
+  expect summary(season_flown("04:00")) == "mmmmmmmmmm: lose, needs 8"
+  expect not assess(season_flown("04:00")).standings[0].is_persistently_mistimed
 }
 
 test "several dates may name one flight, on any route, but not a landing or another airline's" {
@@ -233,7 +224,7 @@ test "several dates may name one flight, on any route, but not a landing or anot
 }
 
 test "a series that's retimed halfway through, and flies punctually, is kept" {
-  var given = always_at("09:00")
+  var given = season_flown("09:00")
   for week in 0..3 { given.flights[week] = flown("1", "08:00", week) }
   expect summary(given) == "uuuuuummmm: lose, needs 2"
   expect summary(Season { ..given, changes: [change(3, at: "09:00")] })
@@ -243,17 +234,17 @@ test "a series that's retimed halfway through, and flies punctually, is kept" {
 test "a date is matched by its own number or route, and no longer by the series'" {
   changes = [change(5, number: "3", route: "MAD")]
   series = [weekly("1", "08:00")]
-  flights = every_week([("1", "08:00")])
+  flights = flown_weekly("1", "08:00")
   expect summary(Season { ..season_of(series, flights), changes }) == "uuuuummmmm: lose, needs 3"
 
   (number, route) = each(("03", "BOS"), ("9", "MAD"))
-  moved = List.filled_by(10, week => flown(number, "08:00", week, route))
+  moved = flown_weekly(number, "08:00", route: route)
   expect summary(Season { ..season_of(series, moved), changes }) == "mmmmmuuuuu: lose, needs 3"
 }
 
 test "each holder's flights count on its own dates, and on no others" {
   var given = Season {
-    ..always_at("08:00"),
+    ..season_flown("08:00"),
     changes: [Change { ..change(3, "IB"), to: monday(5) }],
   }
 
@@ -263,21 +254,21 @@ test "each holder's flights count on its own dates, and on no others" {
 }
 
 test "a retimed date is future until its own window closes" {
-  given = Season { ..flown_in([]), changes: [change(0, at: "20:00")] }
+  given = Season { ..season_flown(weeks: []), changes: [change(0, at: "20:00")] }
   due = flown("1", "20:00").time
   expect summary(Season { ..given, as_of: due + 18h }).starts_with("ff")
   expect summary(Season { ..given, as_of: due + 18h + 1m }).starts_with("mf")
 }
 
 test "a flight at a date's old time is outside its window" {
-  given = Season { ..flown_in([0]), changes: [change(0, at: "14:00")] }
+  given = Season { ..season_flown(weeks: [0]), changes: [change(0, at: "14:00")] }
   expect assess(given).standings[0].dates[0].outside_window
     == OutsideWindow { flight: 0, minutes_late: -360 }
 }
 
 test "a disruption has to affect the date's own route and airline" {
   expect summary(Season {
-    ..flown_in([]),
+    ..season_flown(weeks: []),
     changes: [change(1, route: "MAD"), change(2, "IB"), change(3, route: "JFK")],
     disruptions: [Disruption { ..storm(0, 3), routes: :only(["MAD"]), airlines: :only(["IB"]) }],
     excuses: [excuse(0, 3)],
@@ -286,7 +277,7 @@ test "a disruption has to affect the date's own route and airline" {
 
 test "a series that's rerouted into a closure that has already begun isn't excused" {
   expect summary(Season {
-    ..flown_in([0]),
+    ..season_flown(weeks: [0]),
     changes: [Change { ..change(1, route: "MAD"), made_on: day(1) }],
     disruptions: [Disruption { ..storm(0, 9), cause: :airport_closure, routes: :only(["MAD"]) }],
     excuses: [Excuse { ..excuse(1, 9), made_on: day(1) }],
@@ -295,7 +286,7 @@ test "a series that's rerouted into a closure that has already begun isn't excus
 
 test "a change doesn't bring back a date that was given back" {
   expect summary(Season {
-    ..always_at("09:00"),
+    ..season_flown("09:00"),
     changes: [change(0, at: "09:00")],
     hand_backs: [hand_back(8, 8, made_on: day(-30)), hand_back(9, 9, made_on: day(-29))],
   }) == "uuuuuuuurm: keep, needs 0"
@@ -303,7 +294,7 @@ test "a change doesn't bring back a date that was given back" {
 
 // BA1 is always an hour late, and IB holds and flies it in these weeks.
 fn lent_to_iberia(first_week: Int, last_week: Int) -> Season {
-  var given = always_at("09:00")
+  var given = season_flown("09:00")
   given.changes.push(Change { ..change(first_week, "IB"), to: monday(last_week) })
   for week in first_week..=last_week { given.flights[week].airline = "IB" }
   given
@@ -324,7 +315,7 @@ test "nor does a new number, route or time, or a transfer to the same airline" {
   changes = [
     each(change(3, number: "3"), change(3, route: "MAD"), change(3, at: "10:00"), change(3, "BA")),
   ]
-  expect summary(Season { ..always_at("09:00"), changes }) == "uuummmmmmm: lose, needs 5"
+  expect summary(Season { ..season_flown("09:00"), changes }) == "uuummmmmmm: lose, needs 5"
 }
 
 // BA1 claims nothing. Its partner BA2 blames its second date on a storm, which lasts from the day

@@ -47,8 +47,20 @@ pub fn flown(number: Code, at: Str, week: Int = 0, route: Code = "JFK") -> Fligh
   Flight { airline: "BA", number, movement: :takeoff, route, time: monday(week).at(clock(at)) }
 }
 
-pub fn landed(number: Code, at: Str, week: Int) -> Flight {
-  Flight { ..flown(number, at, week), movement: :landing }
+pub const ten_weeks: List<Int> = [0, 1, 2, 3, 4, 5, 6, 7, 8, 9]
+
+// The same takeoff in each of these weeks.
+pub fn flown_weekly(
+  number: Code,
+  at: Str,
+  weeks: [Int] = ten_weeks,
+  route: Code = "JFK",
+) -> List<Flight> {
+  weeks.map(week => flown(number, at, week, route))
+}
+
+pub fn landed_weekly(number: Code, at: Str, weeks: [Int]) -> List<Flight> {
+  flown_weekly(number, at, weeks).map(flight => Flight { ..flight, movement: :landing })
 }
 
 pub fn delayed(flight: Flight, delay: Duration) -> Flight {
@@ -98,6 +110,13 @@ pub fn season_of(series: [Series], flights: [Flight]) -> Season {
     series,
     flights,
   }
+}
+
+// The same, but a series of any length can be kept.
+pub fn short_season(series: [Series], flights: [Flight]) -> Season {
+  var given = season_of(series, flights)
+  given.rules.threshold.min_dates = 1
+  given
 }
 
 // The first series, with a letter for each date's outcome, as in "uumf: at risk, needs 1".

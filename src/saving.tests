@@ -9,17 +9,17 @@ import ./matching { Windows }
 import ./punctuality { Pattern }
 import ./retention { Report, assess }
 import ./samples {
-  change, clock, day, delayed, excuse, flown, hand_back, monday, season_of, storm, summary, weekly,
+  change, clock, day, delayed, excuse, flown, flown_weekly, hand_back, monday, season_of,
+  short_season, storm, summary, weekly,
 }
 import ./schedule { Code, Flight, Id, Series, Slot }
 import ./season { Season }
 import ./timetable { Timetable }
-import ./verdict { Threshold }
 
 // BA1 at 10:00 on five Mondays, which all have to be flown. It left early on the first three, so
 // another flight at the wrong time would be forfeited.
 fn on_notice() -> Season {
-  flights = [0, 1, 2].map(week => flown("1", "08:40", week))
+  flights = flown_weekly("1", "08:40", [0, 1, 2])
   var given = season_of([weekly("1", "10:00", weeks: 5)], flights)
   given.rules.threshold.percent = 100
   given
@@ -69,9 +69,7 @@ test "so does a new holder's, since the old one's pattern isn't held against it"
 // BA1 at 08:00 and BA2 at 09:00, on one Monday. The only flight so far is nearer to BA2.
 fn rivals() -> Season {
   series = [weekly("1", "08:00", weeks: 1), weekly("2", "09:00", weeks: 1)]
-  var given = season_of(series, [flown("9", "08:40")])
-  given.rules.threshold.min_dates = 1
-  given
+  short_season(series, [flown("9", "08:40")])
 }
 
 test "a date isn't missed while another slot's flight could come, and free one for it" {
@@ -152,7 +150,7 @@ test "a forfeited date doesn't wait on another holder's rematch" {
 }
 
 test "a pattern that no rematch could undo costs its date at once, however long the window" {
-  flights = [flown("9", "10:00")] + [1, 2, 3, 4].map(week => flown("1", "08:40", week))
+  flights = [flown("9", "10:00")] + flown_weekly("1", "08:40", [1, 2, 3, 4])
   var given = season_of([weekly("1", "10:00", weeks: 6)], flights)
   given.rules.windows.late_minutes = 7 * day_minutes
   given.as_of = flown("1", "10:31", week: 4).time
@@ -212,9 +210,8 @@ test "a used date can lose its flight to a slot that stops being vacant" {
     weekly("3", "11:05", weeks: 1),
   ]
   evening = flown("2", "20:00")
-  var given = season_of(series, [flown("8", "08:55"), flown("9", "10:30")])
+  var given = short_season(series, [flown("8", "08:55"), flown("9", "10:30")])
   given.series.push(one_off("evening", "2", evening.time))
-  given.rules.threshold.min_dates = 1
   given.as_of = evening.time - 1h
   expect summary(given) == "u: keep, needs 0"
   expect summary(given.after([evening])) == "m: lose, needs 1"
@@ -234,17 +231,16 @@ test "but not to a tie between punctual flights that a later one breaks the othe
     flown("1", "07:20"),
     flown("1", "07:40", route: "BOS"),
   ]
-  var given = Season { ..season_of(series, flights), as_of: flown("1", "08:00").time }
-  given.rules.threshold.min_dates = 1
+  given = Season { ..short_season(series, flights), as_of: flown("1", "08:00").time }
   expect summary(given) == "u: keep, needs 0"
   expect summary(given.after([flown("1", "08:10")])) == "u: keep, needs 0"
 }
 
 // BA1 at 10:00 under a week-long window, which forfeits every mistimed flight and needs two dates.
 fn strict_and_long(weeks: Int, flights: [Flight], as_of: Moment) -> Season {
-  var given = Season { ..season_of([weekly("1", "10:00", weeks)], flights), as_of }
+  var given = Season { ..short_season([weekly("1", "10:00", weeks)], flights), as_of }
   given.rules.windows = longest_windows
-  given.rules.threshold = Threshold { percent: 50, min_dates: 1 }
+  given.rules.threshold.percent = 50
   given.rules.wrong_time = Pattern { flights: 1 }
   given
 }
@@ -284,9 +280,9 @@ const longest_windows = Windows {
 // Three Mondays on which up to four series compete for flights, which are often mistimed,
 // renumbered or tied. The flights are in order of time.
 fn busy_season(edit rng: random.Rng, windows: [Windows]) -> Season {
-  var given = season_of([], [])
+  var given = short_season([], [])
   given.rules.windows = windows[rng.below(windows.size)]
-  given.rules.threshold = Threshold { percent: rng.between(30, 100), min_dates: 1 }
+  given.rules.threshold.percent = rng.between(30, 100)
   given.rules.wrong_time = Pattern { flights: rng.between(1, 3), out_of: 3 }
   for number in 1..=rng.between(1, 4) {
     series = weekly("{number}", "08:00", weeks: 3)
@@ -393,8 +389,8 @@ test "nor when the series change their terms" (seed: u64) {
 fn crowded_week(edit rng: random.Rng) -> Season {
   start = flown("1", "00:00").time
   late = delayed(flown("1", "01:00", week: 1), 24h)
-  var given = Season { ..season_of([weekly("1", "00:00", weeks: 2)], [late]), as_of: late.time }
-  given.rules.threshold = Threshold { percent: rng.between(30, 100), min_dates: 1 }
+  var given = Season { ..short_season([weekly("1", "00:00", weeks: 2)], [late]), as_of: late.time }
+  given.rules.threshold.percent = rng.between(30, 100)
   given.rules.wrong_time = Pattern { flights: 2, out_of: 2 }
   given.rules.windows = Windows {
     on_time_minutes: day_minutes,

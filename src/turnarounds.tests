@@ -6,10 +6,9 @@ import ./excuses { Cause, Disruption, Excuse, Finding, Ruling, Scope, is_excused
 import ./hand_backs { HandBack }
 import ./punctuality { Pattern }
 import ./retention { assess }
-import ./samples { change, day, landing, season_of, weekly }
+import ./samples { change, day, landing, short_season, weekly }
 import ./schedule { Code, Flight, Series }
 import ./season { Season }
-import ./verdict { Threshold }
 
 const routes: List<Code> = ["JFK", "BOS"]
 const airlines: List<Code> = ["BA", "IB"]
@@ -23,10 +22,10 @@ fn any_scope(edit rng: random.Rng, codes: [Code]) -> Scope {
 fn any_turnaround(edit rng: random.Rng) -> Season {
   first_day = 7 * rng.between(-1, 2) + rng.between(-1, 1)
   var given =
-    season_of([weekly("1", "08:00", weeks: 6), landing("2", "06:00", 5, first_day, "BA1")], [])
+    short_season([weekly("1", "08:00", weeks: 6), landing("2", "06:00", 5, first_day, "BA1")], [])
   given.series[1].route = routes[rng.below(2)]
   given.as_of = day(rng.between(21, 50)).start_of_day()
-  given.rules.threshold = Threshold { percent: rng.between(30, 100), min_dates: 1 }
+  given.rules.threshold.percent = rng.between(30, 100)
   given.rules.wrong_time = Pattern { flights: rng.between(1, 3), out_of: 3 }
   given.rules.excuses.filing_days = rng.below(8)
   for id in 0..3 {
