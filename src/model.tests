@@ -5,9 +5,10 @@ import ./changes { Change }
 import ./excuses { Disruption, Excuse }
 import ./hand_backs { HandBack }
 import ./punctuality { Pattern }
-import ./retention { Outcome, Standing, assess }
+import ./retention { Outcome, assess }
 import ./samples {
-  change, day, delayed, excuse, flown, hand_back, monday, season_of, storm, weekly,
+  a_year_on, change, day, delayed, excuse, flights_as_told, flown, hand_back, monday, season_of,
+  storm, weekly,
 }
 import ./schedule { Code, Flight, Series }
 import ./season { Season }
@@ -145,31 +146,23 @@ test "making one more excuse never costs a date, or makes a flight persistent" (
   }
 }
 
-// The first series' standing a year on, if it flies this many of its future dates on time.
-fn after_flying(given: Season, more: Int) -> Standing {
-  var later = Season { ..given, as_of: monday(52).start_of_day() }
-  for week, date in assess(given).standings[0].dates {
-    if date.outcome == :future and later.flights.size < given.flights.size + more {
-      later.flights.push(flown("1", "08:00", week))
-    }
-  }
-
-  assess(later).standings[0]
-}
-
 test "the flights needed save a series, and one fewer doesn't" (past: Weeks, weeks_left: u8) {
   untouched = Week { flying: none, given_back: none, blamed: none }
   given = season_from(past + List.filled(Int(weeks_left) % 30, untouched), past.size)
   standing = assess(given).standings[0]
   if standing.decision.verdict == :lose {
-    expect after_flying(given, standing.tally.future).decision.verdict == :lose
+    flights = flights_as_told(given, 0, standing.tally.future)
+    expect flights.size == standing.tally.future
+    expect assess(a_year_on(given, flights)).standings[0].decision.verdict == :lose
     return
   }
 
   needed = standing.decision.flights_needed else panic("a series that isn't lost has a number")
-  expect after_flying(given, needed).decision.verdict == :keep
+  flights = flights_as_told(given, 0, needed)
+  expect assess(a_year_on(given, flights)).standings[0].decision.verdict == :keep
   if needed > 0 {
-    expect after_flying(given, needed - 1).decision.verdict == :lose
+    fewer = flights.first_items(needed - 1)
+    expect assess(a_year_on(given, fewer)).standings[0].decision.verdict == :lose
   }
 }
 

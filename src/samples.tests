@@ -4,8 +4,9 @@ import ./changes { Change }
 import ./excuses { Disruption, Excuse }
 import ./hand_backs { HandBack }
 import ./retention { assess }
-import ./schedule { Code, Flight, Id, Series }
+import ./schedule { Code, Flight, Id, Series, Slot }
 import ./season { Rules, Season }
+import ./timetable { Timetable }
 
 // The date that's this many days into the season.
 pub fn day(days: Int) -> Date {
@@ -117,6 +118,29 @@ pub fn short_season(series: [Series], flights: [Flight]) -> Season {
   var given = season_of(series, flights)
   given.rules.threshold.min_dates = 1
   given
+}
+
+// The season a year on, with these flights added.
+pub fn a_year_on(given: Season, more: [Flight]) -> Season {
+  Season { ..given, as_of: monday(52).start_of_day(), flights: given.flights + more }
+}
+
+// Flies this many of a series' future dates on their own terms, each as soon as it's due.
+pub fn flights_as_told(given: Season, index: Size, count: Size) -> List<Flight> {
+  timetable = Timetable.new(given.series, given.changes)
+  var flights = List<Flight>()
+  for week, date in assess(given).standings[index].dates {
+    if date.outcome != :future or date.waits_on is not none { continue }
+    series = timetable.on(Slot { series: index, week })
+    time = max(monday(week).at(series.time), given.as_of + 1s)
+    flights.push(Flight {
+      ..flown(series.number, "00:00", route: series.route),
+      airline: series.airline,
+      time,
+    })
+  }
+
+  copy flights.first_items(count)
 }
 
 // The first series, with a letter for each date's outcome, as in "uumf: at risk, needs 1".

@@ -9,12 +9,11 @@ import ./matching { Windows }
 import ./punctuality { Pattern }
 import ./retention { Report, assess }
 import ./samples {
-  change, clock, day, delayed, excuse, flown, flown_weekly, hand_back, monday, season_of,
-  short_season, storm, summary, weekly,
+  a_year_on, change, clock, day, delayed, excuse, flights_as_told, flown, flown_weekly, hand_back,
+  monday, season_of, short_season, storm, summary, weekly,
 }
-import ./schedule { Code, Flight, Id, Series, Slot }
+import ./schedule { Code, Flight, Id, Series }
 import ./season { Season }
-import ./timetable { Timetable }
 
 // BA1 at 10:00 on five Mondays, which all have to be flown. It left early on the first three, so
 // another flight at the wrong time would be forfeited.
@@ -30,31 +29,30 @@ fn Season.at(self, clock: Str, more: [Flight] = []) -> Season {
   Season { ..self, as_of: flown("1", clock, week: 3).time, flights: @flights + more }
 }
 
-// The season a year on, with these flights added.
-fn Season.after(self, more: [Flight]) -> Season {
-  Season { ..self, as_of: monday(52).start_of_day(), flights: @flights + more }
-}
-
 test "an early flight that's forfeited doesn't cost a date that can still be flown on time" {
   given = on_notice().at(each("09:00", "10:30:59"), [flown(each("7", "1"), "08:30", week: 3)])
   expect summary(given) == "uuuff: at risk, needs 2"
-  expect summary(given.after([flown("1", "10:30:59.5", week: 3), flown("1", "10:00", week: 4)]))
-    == "uuuuu: keep, needs 0"
+  expect summary(a_year_on(given, [
+    flown("1", "10:30:59.5", week: 3),
+    flown("1", "10:00", week: 4),
+  ])) == "uuuuu: keep, needs 0"
   expect summary(given.at("10:31")) == "uuumf: lose, needs 2"
 }
 
 test "a date is missed once any flight for it would be forfeited" {
   expect summary(on_notice().at("10:30")) == "uuuff: at risk, needs 2"
   expect summary(on_notice().at("10:31")) == "uuumf: lose, needs 2"
-  expect summary(on_notice().after([flown("1", "10:31", week: 3), flown("1", "10:00", week: 4)]))
-    == "uuumu: lose, needs 1"
+  expect summary(a_year_on(on_notice(), [
+    flown("1", "10:31", week: 3),
+    flown("1", "10:00", week: 4),
+  ])) == "uuumu: lose, needs 1"
 }
 
 test "a date waits for a late flight that would still count" {
   var given = on_notice().at("10:31")
   given.rules.wrong_time = each(Pattern { flights: 5 }, Pattern { forfeits: false })
   expect summary(given) == "uuuff: at risk, needs 2"
-  expect summary(given.after([flown("1", "12:00", week: 3), flown("1", "10:00", week: 4)]))
+  expect summary(a_year_on(given, [flown("1", "12:00", week: 3), flown("1", "10:00", week: 4)]))
     == "uuuuu: keep, needs 0"
 }
 
@@ -62,7 +60,7 @@ test "so does a new holder's, since the old one's pattern isn't held against it"
   given = Season { ..on_notice().at("10:31"), changes: [change(3, "IB")] }
   expect summary(given) == "uuuff: at risk, needs 2"
   more = [flown("1", "12:00", week: 3), flown("1", "10:00", week: 4)]
-  expect summary(given.after(more.map(flight => Flight { ..flight, airline: "IB" })))
+  expect summary(a_year_on(given, more.map(flight => Flight { ..flight, airline: "IB" })))
     == "uuuuu: keep, needs 0"
 }
 
@@ -76,7 +74,7 @@ test "a date isn't missed while another slot's flight could come, and free one f
   last_chance = delayed(flown("2", "09:00"), 18h)
   given = Season { ..rivals(), as_of: last_chance.time - each(59m, 1s) }
   expect summary(given) == "f: at risk, needs 1"
-  expect summary(given.after([last_chance])) == "u: keep, needs 0"
+  expect summary(a_year_on(given, [last_chance])) == "u: keep, needs 0"
   expect summary(Season { ..given, as_of: last_chance.time + 59s }) == "f: at risk, needs 1"
   expect summary(Season { ..given, as_of: last_chance.time + 1m }) == "m: lose, needs 1"
 }
@@ -110,7 +108,7 @@ fn with_rivals(take given: Season, week: Int) -> Season {
 test "a forfeited date waits too, if a flight that was on time for it could be freed" {
   given = with_rivals(on_notice(), 3).at("15:00")
   expect summary(given) == "uuuff: at risk, needs 2"
-  expect summary(given.after([flown("2", "15:01", week: 3), flown("1", "10:00", week: 4)]))
+  expect summary(a_year_on(given, [flown("2", "15:01", week: 3), flown("1", "10:00", week: 4)]))
     == "uuuuu: keep, needs 0"
 }
 
@@ -120,9 +118,9 @@ test "and so does one whose pattern could yet be undone" {
   given.rules.windows.late_minutes = 7 * day_minutes
   given = with_rivals(given, 2).at("10:45")
   expect summary(given) == "uuuff: at risk, needs 2"
-  expect summary(given.after([flown("2", "10:46", week: 3), flown("1", "10:00", week: 4)]))
+  expect summary(a_year_on(given, [flown("2", "10:46", week: 3), flown("1", "10:00", week: 4)]))
     == "uuuuu: keep, needs 0"
-  expect summary(given.after([flown("1", "10:00", week: 4)])) == "uuumu: lose, needs 1"
+  expect summary(a_year_on(given, [flown("1", "10:00", week: 4)])) == "uuumu: lose, needs 1"
 }
 
 test "a late flight may yet count, if the pattern before it could be undone" {
@@ -133,7 +131,7 @@ test "a late flight may yet count, if the pattern before it could be undone" {
   expect summary(given) == "uuuff: at risk, needs 2"
 
   more = [flown("2", "10:46", week: 3), flown("1", "13:00", week: 3), flown("1", "10:00", week: 4)]
-  expect summary(given.after(more)) == "uuuuu: keep, needs 0"
+  expect summary(a_year_on(given, more)) == "uuuuu: keep, needs 0"
 }
 
 test "a forfeited date doesn't wait on another holder's rematch" {
@@ -192,8 +190,8 @@ test "a date waits if a mistimed flight before it could go to a slot that stops 
   given.series.push(one_off("BA3", "3", stray.time + 2h))
   given.series.push(one_off("BA2", "2", next.time))
 
-  expect summary(given.after([next])) == "uumuu: keep, needs 0"
-  expect summary(given.after([])) == "uumum: lose, needs 1"
+  expect summary(a_year_on(given, [next])) == "uumuu: keep, needs 0"
+  expect summary(a_year_on(given, [])) == "uumum: lose, needs 1"
   expect summary(given) == "uumuf: at risk, needs 1"
 
   // Once the vacant slot's window has closed, BA1 doesn't wait for the others.
@@ -214,7 +212,7 @@ test "a used date can lose its flight to a slot that stops being vacant" {
   given.series.push(one_off("evening", "2", evening.time))
   given.as_of = evening.time - 1h
   expect summary(given) == "u: keep, needs 0"
-  expect summary(given.after([evening])) == "m: lose, needs 1"
+  expect summary(a_year_on(given, [evening])) == "m: lose, needs 1"
 }
 
 // The first three slots tie for whether they use the 07:00 or the 07:40. No slot is vacant.
@@ -233,7 +231,7 @@ test "but not to a tie between punctual flights that a later one breaks the othe
   ]
   given = Season { ..short_season(series, flights), as_of: flown("1", "08:00").time }
   expect summary(given) == "u: keep, needs 0"
-  expect summary(given.after([flown("1", "08:10")])) == "u: keep, needs 0"
+  expect summary(a_year_on(given, [flown("1", "08:10")])) == "u: keep, needs 0"
 }
 
 // BA1 at 10:00 under a week-long window, which forfeits every mistimed flight and needs two dates.
@@ -249,8 +247,8 @@ test "a used date keeps its flight when a mistimed one with its number comes fre
   flights = [flown("9", "10:00"), flown("1", "08:00", 1)]
   given = strict_and_long(3, flights, as_of: flown("1", "09:00", 1).time)
   expect summary(given) == "uff: at risk, needs 1"
-  expect summary(given.after([flown("1", "10:00", 2)])) == "umu: keep, needs 0"
-  expect summary(given.after([flown("1", "10:00", 1)])) == "uum: keep, needs 0"
+  expect summary(a_year_on(given, [flown("1", "10:00", 2)])) == "umu: keep, needs 0"
+  expect summary(a_year_on(given, [flown("1", "10:00", 1)])) == "uum: keep, needs 0"
 }
 
 // This is the second exception to rule 4, in NOTES.md.
@@ -258,8 +256,8 @@ test "under a week-long window, it can matter which of the future dates is flown
   flights = [flown("9", "10:00", 1), flown("9", "08:00", 2)]
   given = strict_and_long(4, flights, as_of: flown("1", "09:00", 2).time)
   expect summary(given) == "muff: at risk, needs 1"
-  expect summary(given.after([flown("1", "10:00", 3)])) == "mumu: keep, needs 0"
-  expect summary(given.after([flown("1", "10:00", 2)])) == "mmum: lose, needs 1"
+  expect summary(a_year_on(given, [flown("1", "10:00", 3)])) == "mumu: keep, needs 0"
+  expect summary(a_year_on(given, [flown("1", "10:00", 2)])) == "mmum: lose, needs 1"
 }
 
 const day_minutes = 24 * 60
@@ -417,27 +415,9 @@ test "nor does one that rematches a whole week of other slots" (seed: u64) {
     given = without_twins(crowded_week(edit rng))
     for number in ["2", "3", "9"] {
       next = Flight { ..flown(number, "00:00"), time: given.as_of + 1h }
-      expect_nothing_saved(assess(given), assess(given.after([next])))
+      expect_nothing_saved(assess(given), assess(a_year_on(given, [next])))
     }
   }
-}
-
-// Flies this many of a series' future dates on their own terms, each as soon as it's due.
-fn flights_as_told(given: Season, index: Size, count: Size) -> List<Flight> {
-  timetable = Timetable.new(given.series, given.changes)
-  var flights = List<Flight>()
-  for week, date in assess(given).standings[index].dates {
-    if date.outcome != :future or date.waits_on is not none { continue }
-    series = timetable.on(Slot { series: index, week })
-    time = max(monday(week).at(series.time), given.as_of + 1s)
-    flights.push(Flight {
-      ..flown(series.number, "00:00", route: series.route),
-      airline: series.airline,
-      time,
-    })
-  }
-
-  copy flights.first_items(count)
 }
 
 fn expect_needs_are_exact(whole: Season, edit rng: random.Rng) {
@@ -447,11 +427,11 @@ fn expect_needs_are_exact(whole: Season, edit rng: random.Rng) {
     for index, standing in assess(given).standings {
       needed = standing.decision.flights_needed else panic("no series is too short")
       flights = flights_as_told(given, index, needed)
-      verdict = assess(given.after(flights)).standings[index].decision.verdict
+      verdict = assess(a_year_on(given, flights)).standings[index].decision.verdict
       expect (verdict == :keep) == (flights.size == needed)
       if needed > 0 {
         fewer = flights.first_items(needed - 1)
-        expect assess(given.after(fewer)).standings[index].decision.verdict == :lose
+        expect assess(a_year_on(given, fewer)).standings[index].decision.verdict == :lose
       }
     }
   }
