@@ -120,6 +120,13 @@ fn expect_output(args: Str, given: Season, stdout: Str) {
   })
 }
 
+fn expect_refusal(input: Str, message: Str) {
+  with_tool(() => {
+    expect run_command("", input: input)
+      == CommandResult { exit_code: 1, stderr: "slots: {message}\n" }
+  })
+}
+
 test "an extra flight leaves a punctual renumbered series kept" with scenarios {
   flights = flown_weekly("8", "10:00") + flown_weekly("9", "11:30")
   given = season_of([weekly("1", "08:00"), weekly("2", "10:00")], flights)
@@ -866,10 +873,7 @@ table Mistake     | right: Str      | wrong: Str      | message: Str {
 
 test "a mistake in the season is named, and nothing is decided" with scenarios {
   mistake = each(Mistake.all)
-  with_tool(() => {
-    expect run_command("", input: season_json.replace(mistake.right, mistake.wrong))
-      == CommandResult { exit_code: 1, stderr: "slots: {mistake.message}\n" }
-  })
+  expect_refusal(season_json.replace(mistake.right, mistake.wrong), mistake.message)
 }
 
 table BadChange | fields: Str                                | message: Str {
@@ -883,54 +887,47 @@ test "so is a mistake in a change" with scenarios {
   start = `{"series": "morning", "made_on": "2027-04-10", `
   listed = start + `"from": "2027-04-26", "time": "09:00"}, ` + start + mistake.fields + "}"
   input = season_json.replace(`"excuses"`, "\"changes\": [{listed}], \"excuses\"")
-  with_tool(() => {
-    expect run_command("", input: input)
-      == CommandResult { exit_code: 1, stderr: "slots: {mistake.message}\n" }
-  })
-}
-
-fn expect_refusal(series: [Series], message: Str) {
-  with_tool(() => {
-    expect run_command("", input: json.encode(season_of(series, [])))
-      == CommandResult { exit_code: 1, stderr: "slots: {message}\n" }
-  })
+  expect_refusal(input, mistake.message)
 }
 
 test "so is a second series that names the same partner" with scenarios {
   takeoffs = [weekly("1", "08:00", weeks: 5), weekly("3", "15:00", weeks: 5)]
+  series =
+    [landing("2", "06:00", weeks: 5)] + takeoffs.map(series => Series { ..series, partner: "BA2" })
   expect_refusal(
-    [landing("2", "06:00", weeks: 5)] + takeoffs.map(series => Series { ..series, partner: "BA2" }),
+    json.encode(season_of(series, [])),
     `series[2] names a partner, but "BA2" is already paired with "BA1"`,
   )
 }
 
 test "so is a partner that's two days away" with scenarios {
   wednesdays = Series { ..weekly("1", "08:00"), first: day(2), last: day(30), partner: "BA2" }
+  series = [landing("2", "06:00", weeks: 5), wednesdays]
   expect_refusal(
-    [landing("2", "06:00", weeks: 5), wednesdays],
+    json.encode(season_of(series, [])),
     `series[1] and its partner "BA2" have no dates within a day of each other`,
   )
 }
 
 test "so is a partner with the same movement" with scenarios {
+  series = [
+    Series { ..weekly("1", "08:00", weeks: 5), partner: "BA3" },
+    weekly("3", "15:00", weeks: 5),
+  ]
   expect_refusal(
-    [Series { ..weekly("1", "08:00", weeks: 5), partner: "BA3" }, weekly("3", "15:00", weeks: 5)],
+    json.encode(season_of(series, [])),
     `series[0] has the same movement as its partner "BA3"`,
   )
-}
-
-fn twin_message(index: Int, twin: Str, date: Str) -> Text {
-  "slots: series[{index}] has the same airline, number, movement and time as \"{twin}\" on {date}\n"
 }
 
 test "so is a slot that's listed twice" with scenarios {
   series = weekly("1", "08:00", weeks: 5)
   flights = flown_weekly("1", "08:00", [0, 1, 2, 3, 4])
   given = season_of([series, Series { ..series, id: "BA1-again" }], flights)
-  with_tool(() => {
-    expect run_command("", input: json.encode(given))
-      == CommandResult { exit_code: 1, stderr: twin_message(1, "BA1", "2027-04-05") }
-  })
+  expect_refusal(
+    json.encode(given),
+    `series[1] has the same airline, number, movement and time as "BA1" on 2027-04-05`,
+  )
 }
 
 test "that goes by each held date's own terms, whatever its route" with scenarios {
@@ -950,10 +947,10 @@ test "that goes by each held date's own terms, whatever its route" with scenario
     Change { ..change(2, number: "01"), series: "BA2", to: monday(2), made_on },
   ]
 
-  with_tool(() => {
-    expect run_command("", input: json.encode(given))
-      == CommandResult { exit_code: 1, stderr: twin_message(4, "BA1", "2027-04-19") }
-  })
+  expect_refusal(
+    json.encode(given),
+    `series[4] has the same airline, number, movement and time as "BA1" on 2027-04-19`,
+  )
 }
 
 test "a missing file exits with 2" with scenarios {
