@@ -97,6 +97,18 @@ pub fn storm(first_week: Int, last_week: Int) -> Disruption {
   }
 }
 
+// These airports are closed from one day to another.
+pub fn closure(id: Id, from: Int, to: Int, routes: [Code]) -> Disruption {
+  Disruption {
+    id,
+    cause: :airport_closure,
+    from: day(from),
+    to: day(to),
+    routes: :only(routes),
+    airlines: :all,
+  }
+}
+
 // Blames these weeks of BA1 on the storm, on the last of them.
 pub fn excuse(first_week: Int, last_week: Int) -> Excuse {
   to = monday(last_week)

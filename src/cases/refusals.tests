@@ -1,0 +1,71 @@
+// Whole seasons, run through the command: partners and twins that get a season refused.
+import json
+import server/scenarios
+import /src/changes { Change }
+import /src/hand_backs { HandBack }
+import /src/main { expect_refusal }
+import /src/samples { change, day, flown_weekly, hand_back, landing, monday, season_of, weekly }
+import /src/schedule { Series }
+
+test "so is a second series that names the same partner" with scenarios {
+  takeoffs = [weekly("1", "08:00", weeks: 5), weekly("3", "15:00", weeks: 5)]
+  series =
+    [landing("2", "06:00", weeks: 5)] + takeoffs.map(series => Series { ..series, partner: "BA2" })
+  expect_refusal(
+    json.encode(season_of(series, [])),
+    `series[2] names a partner, but "BA2" is already paired with "BA1"`,
+  )
+}
+
+test "so is a partner that's two days away" with scenarios {
+  wednesdays = Series { ..weekly("1", "08:00"), first: day(2), last: day(30), partner: "BA2" }
+  series = [landing("2", "06:00", weeks: 5), wednesdays]
+  expect_refusal(
+    json.encode(season_of(series, [])),
+    `series[1] and its partner "BA2" have no dates within a day of each other`,
+  )
+}
+
+test "so is a partner with the same movement" with scenarios {
+  series = [
+    Series { ..weekly("1", "08:00", weeks: 5), partner: "BA3" },
+    weekly("3", "15:00", weeks: 5),
+  ]
+  expect_refusal(
+    json.encode(season_of(series, [])),
+    `series[0] has the same movement as its partner "BA3"`,
+  )
+}
+
+test "so is a slot that's listed twice" with scenarios {
+  series = weekly("1", "08:00", weeks: 5)
+  flights = flown_weekly("1", "08:00", [0, 1, 2, 3, 4])
+  given = season_of([series, Series { ..series, id: "BA1-again" }], flights)
+  expect_refusal(
+    json.encode(given),
+    `series[1] has the same airline, number, movement and time as "BA1" on 2027-04-05`,
+  )
+}
+
+test "that goes by each held date's own terms, whatever its route" with scenarios {
+  series = weekly("1", "08:00", weeks: 5)
+  var given = season_of([series], [])
+  given.series += [
+    Series { ..series, id: "landing", movement: :landing },
+    Series { ..series, id: "given back" },
+    Series { ..series, id: "retimed" },
+    weekly("2", "08:00", weeks: 5, route: "BOS"),
+  ]
+
+  made_on = day(-35)
+  given.hand_backs = [HandBack { ..hand_back(0, 4, made_on), series: "given back" }]
+  given.changes = [
+    Change { ..change(0, at: "14:00"), series: "retimed", made_on },
+    Change { ..change(2, number: "01"), series: "BA2", to: monday(2), made_on },
+  ]
+
+  expect_refusal(
+    json.encode(given),
+    `series[4] has the same airline, number, movement and time as "BA1" on 2027-04-19`,
+  )
+}
