@@ -15,7 +15,7 @@ test "a change gives just its own terms, to both its ends and the dates between"
     == ["BA1 JFK 8", "BA1 JFK 8", "IB03 MAD 8", "IB03 MAD 8"]
 }
 
-test "it only applies after the day that it was made" {
+test "a change only applies after the day that it was made" {
   expect terms_under([Change { ..change(0, at: "09:00"), made_on: day(each(7, 13)) }])
     == ["BA1 JFK 8", "BA1 JFK 8", "BA1 JFK 9", "BA1 JFK 9"]
 }

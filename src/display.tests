@@ -30,7 +30,7 @@ test "a late flight outside the window is remarked on after a pattern, and doesn
 
 type Week = Int where 0 <= it <= 9
 
-test "the remark counts the missed dates, however their excuses are split up or repeated" (
+test "the remark on refused excuses counts missed dates, however the excuses are split up" (
   spans: List<(Week, Week)>,
   weeks_flown: Set<Week>,
 ) {

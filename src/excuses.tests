@@ -103,7 +103,7 @@ test "a disruption that continues another is judged from that one's first day" {
   expect finding(in_madrid, changes: changes) == :changed_into_it
 }
 
-test "that reason comes after the date, route and airline, and before the cause and the filing" {
+test "`changed_into_it` ranks after the date, route and airline, and before cause and filing" {
   changes = [changed_on(8, "IB", "MAD")]
   expect finding(Disruption { ..in_madrid, to: day(13) }, changes: changes) == :other_dates
   expect finding(in_madrid, changes: [changed_on(8, "IB")]) == :other_routes

@@ -6,7 +6,7 @@ test "a hand-back covers its first and last dates, and no others" {
     == [:held, :returned_early, :returned_early, :held]
 }
 
-test "the day after the deadline is late" {
+test "a hand-back on the day after the deadline is late" {
   expect holding_of(monday(1), [hand_back(1, 1, made_on: day(-29))], day(-30)) == :returned_late
 }
 

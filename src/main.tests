@@ -153,7 +153,7 @@ table BadChange | fields: Str                                | message: Str {
   after_the_end | `"from": "2027-06-07", "time": "09:00"`    | "changes[1] includes no date of its series"
 }
 
-test "so is a mistake in a change" with scenarios {
+test "a mistake in a change is named, and nothing is decided" with scenarios {
   mistake = each(BadChange.all)
   start = `{"series": "morning", "made_on": "2027-04-10", `
   listed = start + `"from": "2027-04-26", "time": "09:00"}, ` + start + mistake.fields + "}"

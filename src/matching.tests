@@ -43,7 +43,7 @@ test "a flight doesn't take the nearer slot if another flight has no other" {
   expect matches(series, [flown("8", "09:29"), flown("9", "11:30")]) == [0, 1]
 }
 
-test "but a stray flight stays in a vacant slot that it was on time for" {
+test "a stray flight stays in a vacant slot that it was on time for" {
   series = [weekly("1", "08:00"), weekly("2", "10:00")]
   stray = flown("8", each("09:30", "09:50", "10:00"))
   expect matches(series, [stray, flown("9", "11:30")]) == [none, 0]
@@ -66,7 +66,7 @@ test "two flights that swapped numbers both count" {
   expect matches(series, [flown("2", "08:00"), flown("1", "12:00")]) == [0, 1]
 }
 
-test "so they do if one was delayed, since neither slot is the worse for it" {
+test "two flights that swapped numbers trade slots if one was delayed, and neither is worse off" {
   series = [weekly("1", "08:00"), weekly("2", "10:30")]
   expect matches(series, [flown("2", "08:00"), flown("1", "11:20")]) == [0, 1]
 }
@@ -93,7 +93,7 @@ test "of two punctual flights for one slot, the spare doesn't cover another" {
   expect matches(series, [flown("1", "08:05"), flown("1", "08:31")]) == [0, 1]
 }
 
-test "but it may be the delayed flight of an earlier slot with its number" {
+test "a spare punctual flight may be the delayed flight of an earlier slot with its number" {
   series = [weekly("1", "08:00"), weekly("1", "20:00")]
   expect matches(series, [flown("1", "20:00"), flown("1", "20:10")]) == [1, 0]
   expect matches(series, [flown("1", "20:10")]) == [none, 0]
@@ -276,7 +276,9 @@ fn any_leg(edit rng: random.Rng, number: Few, half_hours: HalfHours) -> Leg {
 }
 
 // There are more slots than flights, and each flight is halfway between two of the slots' times.
-test "so it does when most slots have an equal claim to a flight" (seed: u64) {
+test "each round does as well as trying every assignment when most slots tie for a flight" (
+  seed: u64,
+) {
   var rng = random.new(seed)
   for _ in 0..10 {
     gap = rng.between(1, 2)

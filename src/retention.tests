@@ -52,7 +52,7 @@ test "a takeoff that's logged on both sides of a minute's edge can't keep two se
   expect assess(given) fails :repeated_flight(0, 1)
 }
 
-test "nor can one at 08:29:40, that one log cuts to 08:29 and another rounds to 08:30" {
+test "a takeoff that one log cuts to 08:29 and another rounds to 08:30 can't keep two series" {
   var given =
     season_of([weekly("1", "08:00"), schedule.Series { ..weekly("6", "08:00"), airline: "AA" }], [])
   for takeoff in flown_weekly("1", "08:29") {
@@ -156,14 +156,14 @@ test "two series that swapped numbers, and always left on time, are both kept" {
   expect report.standings.map(standing => standing.decision.verdict) == [:keep, :keep]
 }
 
-test "so is a shuttle whose numbers all moved along by one" {
+test "a punctual shuttle whose numbers all moved along by one is kept" {
   series = [weekly("1", "08:00"), weekly("2", "09:00"), weekly("3", "10:00")]
   flights = flown_weekly("2", "08:00") + flown_weekly("3", "09:00") + flown_weekly("4", "10:00")
   report = assess(season_of(series, flights))
   expect report.standings.map(standing => standing.decision.verdict) == [:keep, :keep, :keep]
 }
 
-test "and a series whose old number went to a later flight" {
+test "a punctual series whose old number went to a later flight is kept" {
   flights = flown_weekly("9", "08:00") + flown_weekly("1", "15:00")
   given = season_of([weekly("1", "08:00")], flights)
   expect summary(given) == "uuuuuuuuuu: keep, needs 0"
@@ -311,7 +311,7 @@ test "another holder's punctual flights don't clear a pattern" {
   expect summary(given).starts_with("uuuuuuuuum")
 }
 
-test "nor does a new number, route or time, or a transfer to the same airline" {
+test "a new number, route or time, or a transfer to the same airline, clears no pattern" {
   changes = [
     each(change(3, number: "3"), change(3, route: "MAD"), change(3, at: "10:00"), change(3, "BA")),
   ]
@@ -334,7 +334,7 @@ test "an excuse passes to the partner's date on that day, or the day before or a
   expect summary(stormy_turnaround(each(-1, 0, 1))).starts_with("mem")
 }
 
-test "but not to a route, an airline or a day that its disruption didn't affect" {
+test "an excuse doesn't pass to a route, an airline or a day that its disruption didn't affect" {
   var given = stormy_turnaround(1)
   given.series[0] = schedule.Series { ..given.series[0], airline: "IB", route: "BOS" }
   expect summary(given).starts_with("mem")
@@ -349,7 +349,7 @@ test "but not to a route, an airline or a day that its disruption didn't affect"
   expect assess(given).standings[0].dates[1].rulings.is_empty()
 }
 
-test "nor to a date that was changed into it once it had begun" {
+test "an excuse doesn't pass to a date that was changed into its disruption" {
   var given = stormy_turnaround()
   given.series[0].route = "BOS"
   given.disruptions[0].routes = :only(["JFK"])
@@ -359,7 +359,7 @@ test "nor to a date that was changed into it once it had begun" {
     .starts_with("mmm")
 }
 
-test "nor from one" {
+test "an excuse doesn't pass from a date that was changed into its disruption" {
   var given = stormy_turnaround()
   given.series[1].route = "BOS"
   given.disruptions[0].routes = :only(["JFK"])
@@ -367,7 +367,7 @@ test "nor from one" {
   expect summary(given).starts_with("mmm")
 }
 
-test "it only has to be in time for the date that claims it" {
+test "a partner's excuse only has to be in time for the date that claims it" {
   var given = stormy_turnaround(1)
   given.excuses[0].made_on = day(38)
   expect summary(given).starts_with("mem")
@@ -377,7 +377,7 @@ test "it only has to be in time for the date that claims it" {
   expect summary(given).starts_with("mmm")
 }
 
-test "it passes on from a date that was given back, and isn't passed back" {
+test "an excuse passes on from a date that was given back, and isn't passed back" {
   var given = stormy_turnaround()
   given.hand_backs.push(HandBack { ..hand_back(1, 1, made_on: day(-30)), series: "BA2" })
   expect summary(given).starts_with("mem")

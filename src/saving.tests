@@ -56,7 +56,7 @@ test "a date waits for a late flight that would still count" {
     == "uuuuu: keep, needs 0"
 }
 
-test "so does a new holder's, since the old one's pattern isn't held against it" {
+test "a new holder's date waits for a late flight, despite the old holder's pattern" {
   given = Season { ..on_notice().at("10:31"), changes: [change(3, "IB")] }
   expect summary(given) == "uuuff: at risk, needs 2"
   more = [flown("1", "12:00", week: 3), flown("1", "10:00", week: 4)]
@@ -84,7 +84,7 @@ test "a date with no flight near it doesn't wait for other slots" {
   expect summary(Season { ..rivals(), flights: [flown("9", "10:01")], as_of }) == "m: lose, needs 1"
 }
 
-test "nor for one whose flight was punctual, once no other could be" {
+test "a date doesn't wait for a slot whose flight was punctual, once no other could be" {
   var given = Season { ..rivals(), flights: [flown("2", "09:00")] }
   given.as_of = flown("1", "08:01").time + 18h
   expect summary(given) == "m: lose, needs 1"
@@ -105,14 +105,14 @@ fn with_rivals(take given: Season, week: Int) -> Season {
   given
 }
 
-test "a forfeited date waits too, if a flight that was on time for it could be freed" {
+test "a forfeited date waits if a flight that was on time for it could be freed" {
   given = with_rivals(on_notice(), 3).at("15:00")
   expect summary(given) == "uuuff: at risk, needs 2"
   expect summary(a_year_on(given, [flown("2", "15:01", week: 3), flown("1", "10:00", week: 4)]))
     == "uuuuu: keep, needs 0"
 }
 
-test "and so does one whose pattern could yet be undone" {
+test "a forfeited date waits if its pattern could yet be undone" {
   var given = on_notice()
   given.flights[2] = flown("1", "08:40", week: 3)
   given.rules.windows.late_minutes = 7 * day_minutes
@@ -216,7 +216,7 @@ test "a used date can lose its flight to a slot that stops being vacant" {
 }
 
 // The first three slots tie for whether they use the 07:00 or the 07:40. No slot is vacant.
-test "but not to a tie between punctual flights that a later one breaks the other way" {
+test "a used date keeps its flight when a later one joins a tie between punctual flights" {
   series = [
     Series { ..weekly("1", "10:30", weeks: 1, route: "BOS"), id: "mine" },
     one_off("A", "1", flown("1", "08:40").time),
@@ -375,7 +375,9 @@ test "no flight saves a missed date or a lost series, whenever they're assessed"
   expect_nothing_ever_saved(without_twins(given))
 }
 
-test "nor when the series change their terms" (seed: u64) {
+test "no flight saves a missed date or a lost series when the series change their terms" (
+  seed: u64,
+) {
   var rng = random.new(seed)
   var given = changing_season(edit rng, usual_windows + [longest_windows])
   if rng.chance(0.3) { given.series[0].number = "2" }
@@ -409,7 +411,9 @@ fn crowded_week(edit rng: random.Rng) -> Season {
   given
 }
 
-test "nor does one that rematches a whole week of other slots" (seed: u64) {
+test "no flight saves a missed date or a lost series by rematching a week of other slots" (
+  seed: u64,
+) {
   var rng = random.new(seed)
   for _ in 0..20 {
     given = without_twins(crowded_week(edit rng))
@@ -443,7 +447,7 @@ test "at any time, the flights needed save a series, and one fewer doesn't" (see
   expect_needs_are_exact(whole, edit rng)
 }
 
-test "so they do when the series change their terms" (seed: u64) {
+test "the flights needed are exact when the series change their terms" (seed: u64) {
   var rng = random.new(seed)
   whole = changing_season(edit rng, usual_windows)
   expect_needs_are_exact(whole, edit rng)

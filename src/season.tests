@@ -55,7 +55,7 @@ test "one takeoff is caught, however each of two logs writes its time" (millis: 
   }
 }
 
-test "a record is compared with those in the minutes on both sides of it" {
+test "a flight is checked for repeats in the minutes on both sides of it" {
   apart = [flown("1", "08:00:00"), flown("1", "08:04:59")]
   expect season_of([], apart + [flown("1", "08:01:59")]).check() fails :repeated_flight(0, 2)
   expect season_of([], apart + [flown("1", "08:03:00")]).check() fails :repeated_flight(1, 2)
@@ -92,7 +92,7 @@ test "a hand-back has to name dates of a listed series, and have been made alrea
   }.check() fails :after_as_of(record)
 }
 
-test "an excuse has to as well, and to name just one listed disruption" {
+test "an excuse has to name a series' dates and just one disruption, and have been made already" {
   valid = excuse(0, 1)
   given = Season { ..season_of([weekly("1", "08:00")], []), disruptions: [storm(0, 0)] }
   record = Record { list: "excuses", index: 0 }

@@ -8,7 +8,7 @@ test "terms are written with the number as it was given, and the time to the min
   expect json.decode<Terms>(json.encode(terms)) == terms
 }
 
-test "any one term makes them differ, but leading zeros and seconds don't" {
+test "any one term makes a date's terms differ, but leading zeros and seconds don't" {
   series = weekly("10", "08:00")
   changed = each(
     Series { ..series, airline: "IB" },

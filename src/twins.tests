@@ -18,7 +18,7 @@ test "leading zeros, seconds and routes don't tell two slots apart" {
   expect assess(with_copy(other)) fails :twin(second, "BA1", monday(0))
 }
 
-test "an airline, a number, a movement, a minute or a day does" {
+test "slots that differ in airline, number, movement, minute or day aren't twins" {
   same = weekly("1", "08:00")
   other = each(
     Series { ..same, airline: "IB" },
@@ -43,7 +43,7 @@ test "a date that either series gave back has no twin, even if that was late" {
   expect assess(given) fails :twin(second, "BA1", monday(2))
 }
 
-test "any other mistake is named first" {
+test "any other mistake is named before a twin" {
   given = Season { ..with_copy(weekly("1", "08:00")), excuses: [excuse(0, 0)] }
   expect assess(given) fails :unknown_disruption(Record { list: "excuses", index: 0 }, "storm")
 }

@@ -14,7 +14,7 @@ test "exactly 80% keeps a series, and one flight fewer loses it" {
   expect decision(used: 23, missed: 7) == (:lose, 1)
 }
 
-test "the number of flights is rounded up" {
+test "the number of flights needed is rounded up" {
   expect decision(used: 24, missed: 7) == (:lose, 1)
   expect decision(used: 25, missed: 6) == (:keep, 0)
 }

@@ -61,7 +61,7 @@ test "a date that was changed into a disruption that had begun isn't excused" wi
     .contains(`"rulings":[{"disruption":"strike","finding":"changed_into_it"}]`)
 }
 
-test "nor is one that was changed into a closure before it was extended" with scenarios {
+test "a date that was changed into a closure isn't excused by its extension" with scenarios {
   given = Season {
     ..season_of([weekly("1", "08:00", weeks: 5, route: "BOS")], []),
     disruptions: [closure("closure", -4, -1, ["JFK"]), closure("extension", 0, 40, ["JFK"])],

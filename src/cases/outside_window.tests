@@ -46,7 +46,7 @@ test "a date with no flight shows the nearest with its number, within 720 minute
     """)
 }
 
-test "it has to be held, and the flight has to be unmatched and have its number" with scenarios {
+test "only a held date names a flight, and only an unmatched one with its number" with scenarios {
   series = [weekly("1", "12:00", weeks: 4), weekly("2", "08:00", weeks: 1)]
   flights = flown_weekly("1", "08:00", [0, 1, 2]) + [flown("7", "08:00", 3)]
   given = Season {
@@ -69,7 +69,7 @@ test "it has to be held, and the flight has to be unmatched and have its number"
     """)
 }
 
-test "--json ends such a date with its flight, which is the earlier on a tie" with scenarios {
+test "--json gives a date's flight outside the window, the earlier on a tie" with scenarios {
   flights = [flown("1", "16:00"), flown("1", "08:00"), flown("1", "15:01", 1)]
   var given = short_season([weekly("1", "12:00", weeks: 3)], flights)
   given.rules.windows.late_minutes = 180

@@ -7,7 +7,7 @@ import /src/main { expect_refusal }
 import /src/samples { change, day, flown_weekly, hand_back, landing, monday, season_of, weekly }
 import /src/schedule { Series }
 
-test "so is a second series that names the same partner" with scenarios {
+test "a second series that names the same partner is refused" with scenarios {
   takeoffs = [weekly("1", "08:00", weeks: 5), weekly("3", "15:00", weeks: 5)]
   series =
     [landing("2", "06:00", weeks: 5)] + takeoffs.map(series => Series { ..series, partner: "BA2" })
@@ -17,7 +17,7 @@ test "so is a second series that names the same partner" with scenarios {
   )
 }
 
-test "so is a partner that's two days away" with scenarios {
+test "a partner that's two days away is refused" with scenarios {
   wednesdays = Series { ..weekly("1", "08:00"), first: day(2), last: day(30), partner: "BA2" }
   series = [landing("2", "06:00", weeks: 5), wednesdays]
   expect_refusal(
@@ -26,7 +26,7 @@ test "so is a partner that's two days away" with scenarios {
   )
 }
 
-test "so is a partner with the same movement" with scenarios {
+test "a partner with the same movement is refused" with scenarios {
   series = [
     Series { ..weekly("1", "08:00", weeks: 5), partner: "BA3" },
     weekly("3", "15:00", weeks: 5),
@@ -37,7 +37,7 @@ test "so is a partner with the same movement" with scenarios {
   )
 }
 
-test "so is a slot that's listed twice" with scenarios {
+test "a slot that's listed twice is refused" with scenarios {
   series = weekly("1", "08:00", weeks: 5)
   flights = flown_weekly("1", "08:00", [0, 1, 2, 3, 4])
   given = season_of([series, Series { ..series, id: "BA1-again" }], flights)
@@ -47,7 +47,7 @@ test "so is a slot that's listed twice" with scenarios {
   )
 }
 
-test "that goes by each held date's own terms, whatever its route" with scenarios {
+test "twins are found by each held date's own terms, whatever its route" with scenarios {
   series = weekly("1", "08:00", weeks: 5)
   var given = season_of([series], [])
   given.series += [

@@ -80,7 +80,7 @@ test "a partner's accepted excuses are listed after a date's own rulings" with s
     """)
 }
 
-test "--json ends such a ruling with the series that claimed it, even overnight" with scenarios {
+test "--json says which partner claimed a ruling, even overnight" with scenarios {
   tuesdays = Series { ..weekly("1", "06:00"), first: day(8), last: day(15) }
   var given = Season {
     ..season_of([landing("2", "22:00", weeks: 3, partner: "BA1"), tuesdays], []),
@@ -165,7 +165,8 @@ test "an excuse that has passed on outlasts the partner's reroute" with scenario
     """)
 }
 
-test "but not a reroute on the day that it was made, or the date's own" with scenarios {
+test "a reroute on an excuse's own day, or of the receiving date, stops it passing on"
+    with scenarios {
   var series = List<Series>(), flights = List<Flight>()
   for (inbound, outbound, lands, leaves) in [
     (2, 1, "06:00", "08:00"),
