@@ -5,8 +5,8 @@ import /src/changes { Change }
 import /src/excuses { Disruption, Excuse }
 import /src/main { expect_output }
 import /src/retention
-import /src/samples { change, closure, day, excuse, season_of, storm, weekly }
-import /src/schedule { Code }
+import /src/samples { change, closure, day, excuse, monday, season_of, storm, weekly }
+import /src/schedule { Code, Series }
 import /src/season { Season }
 
 test "a date that was changed into a disruption that had begun isn't excused" with scenarios {
@@ -118,6 +118,35 @@ test "a day's gap, or another cause, airline or route, starts a closure afresh" 
     BA4     keep         0     0        5         0       0       0  5 changed, changed for good to BA4 ORD 15:00
     BA5     keep         0     0        5         0       0       0  5 changed, changed for good to BA5 MIA 18:00
     BA6     keep         0     0        5         0       0       0  5 changed, changed for good to BA6 JFK 21:00
+
+    """)
+}
+
+test "a date that was on a route that an extension adds was already in its way" with scenarios {
+  series = [
+    weekly("1", "08:00", weeks: 6, route: "EWR"),
+    weekly("2", "12:00", weeks: 6, route: "BOS"),
+    weekly("3", "16:00", weeks: 6, route: "BOS"),
+  ].map(listed => Series { ..listed, first: monday(1) })
+  given = Season {
+    ..season_of(series, []),
+    disruptions: [closure("closure", -4, -1, ["JFK"]), closure("extension", 0, 40, ["JFK", "EWR"])],
+    excuses: series.map(listed => {
+      Excuse { ..excuse(1, 5), series: listed.id, disruption: "extension", made_on: day(36) }
+    }),
+    changes: [
+      Change { ..change(1, route: "BOS"), made_on: day(-3) },
+      Change { ..change(1, route: "JFK"), made_on: day(1) },
+      Change { ..change(1, route: "EWR"), series: "BA2", made_on: day(-3) },
+      Change { ..change(1, route: "JFK"), series: "BA3", made_on: day(-3) },
+    ],
+  }
+
+  expect_output("", given, """
+    SERIES  VERDICT  NEEDS  USED  EXCUSED  RETURNED  MISSED  FUTURE  REMARKS
+    BA1     keep         0     0        5         0       0       0  5 changed, changed for good to BA1 JFK 08:00
+    BA2     keep         0     0        5         0       0       0  5 changed, changed for good to BA2 EWR 12:00
+    BA3     lose         4     0        0         0       5       0  5 missed with an excuse refused, 5 changed, changed for good to BA3 JFK 16:00
 
     """)
 }

@@ -143,3 +143,26 @@ test "a flight to Boston doesn't change which New York series is lost" with scen
     {spare}
     """)
 }
+
+test "BA10 wins each tie for a flight with BA9" with scenarios {
+  series = [weekly("9", "08:00", weeks: 3), weekly("10", "10:00", weeks: 3)]
+  expect_output("", short_season(series, flown_weekly("7", "09:00", [0, 1, 2])), """
+    SERIES  VERDICT  NEEDS  USED  EXCUSED  RETURNED  MISSED  FUTURE  REMARKS
+    BA9     lose         3     0        0         0       3       0
+    BA10    keep         0     3        0         0       0       0
+
+    """)
+}
+
+test "of two punctual flights that tie for a date, the later is left unmatched" with scenarios {
+  given = short_season([weekly("1", "08:00", weeks: 1)], [flown("1", "08:10"), flown("1", "07:50")])
+  report = [
+    `{"standings":[{"id":"BA1","decision":{"verdict":"keep","flights_needed":0},`,
+    `"tally":{"used":1,"excused":0,"returned":0,"missed":0,"future":0},`,
+    `"is_persistently_mistimed":false,"dates":[`,
+    `{"date":"2027-04-05","outcome":"used","holding":"held",`,
+    `"operation":{"flight":1,"minutes_late":-10,"timing":"on_time"},"rulings":[]}]}],`,
+    `"unmatched":[0]}`,
+  ].join("")
+  expect_output("--json", given, "{report}\n")
+}
