@@ -79,10 +79,6 @@ spec fn is_in_scope(disruption: Disruption, airline: Code, route: Code) -> Bool 
     and (if disruption.airlines is :only(airlines) { airlines.has(airline) } else { true })
 }
 
-pub spec fn is_disrupted(series: Series, date: Date, disruptions: [Disruption]) -> Bool {
-  any disruption in disruptions { affects(disruption, series, date) }
-}
-
 // Whether some disruption with this cause covered this airline and route on this day.
 pub spec fn was_going_on(
   day: Int,

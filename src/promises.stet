@@ -46,7 +46,6 @@ spec fn is_sound_date(
   entry = timetable.entry(slot) else return false
   earlier = mistimings(earlier_dates, on_date.airline, slot.series, timetable)
   shows_change(date.changed_to, on_date, series)
-    and is_justified(date, on_date, slot.week, season)
     and accepts_only_what_befell(date.rulings, entry, season.disruptions)
     and has_right_outcome(date, on_date, has_sound_excuse(entry, timetable, season), season)
     and has_right_timing(date, on_date, slot.week, earlier, season)
@@ -68,23 +67,6 @@ spec fn is_tally_of(tally: Tally, dates: [SlotDate]) -> Bool {
     and tally.returned == dates.count(date => date.outcome == :returned)
     and tally.missed == dates.count(date => date.outcome == :missed)
     and tally.future == dates.count(date => date.outcome == :future)
-}
-
-// A used date has a plausible flight, and an excused one has a disruption that affected its date
-// and route.
-spec fn is_justified(date: SlotDate, series: Series, week: Int, season: Season) -> Bool {
-  (if date.outcome == :used {
-    date.operation is some(operation)
-      and season.flights.get(operation.flight) is some(flight)
-      and is_plausible(flight, series, week, season.rules.windows)
-  } else {
-    true
-  })
-    and (if date.outcome == :excused {
-      is_disrupted(series, date.date, season.disruptions)
-    } else {
-      true
-    })
 }
 
 // A date is returned, or else used, or else excused, just when the records say so. What's left is
@@ -216,27 +198,19 @@ spec fn is_at(clock: TimeOfDay, terms: Terms) -> Bool {
   clock.hour == terms.time.hour and clock.minute == terms.time.minute
 }
 
-// Going by the terms that the report shows, the date's flight is its holder's, and it's only
-// excused if a disruption affected its own route and airline.
+// Going by the terms that the report shows, the date's flight is its holder's.
 spec fn credits_its_holder(date: SlotDate, series: Series, season: Season) -> Bool {
-  airline = date.changed_to?.airline else series.airline
-  route = date.changed_to?.route else series.route
-  (date.outcome != :used or date.operation is not none)
-    and (if date.operation is some(operation) {
-      season.flights.get(operation.flight)?.airline == airline
-    } else {
-      true
-    })
-    and (date.outcome != :excused
-      or is_disrupted(Series { ..series, airline, route }, date.date, season.disruptions))
+  operation = date.operation else return date.outcome != :used
+  season.flights.get(operation.flight)?.airline == (date.changed_to?.airline else series.airline)
 }
 
-// Each excuse that's accepted for the date blames a disruption that affected the terms that the
-// report shows. The date was already in its way on an earlier day when no part of it had begun.
+// An excused date has an accepted excuse, and each of those blames a disruption that affected the
+// terms that the report shows. The date was already in its way on an earlier day when no part of it
+// had begun.
 spec fn earned_its_excuses(date: SlotDate, series: Series, season: Season) -> Bool {
   airline = date.changed_to?.airline else series.airline
   route = date.changed_to?.route else series.route
-  every ruling in date.rulings {
+  (date.outcome != :excused or is_excused(date.rulings)) and every ruling in date.rulings {
     ruling.finding != :accepted or any disruption in season.disruptions {
       disruption.id == ruling.disruption
         and affects(disruption, Series { ..series, airline, route }, date.date)

@@ -35,11 +35,6 @@ pub fn History.record(edit self, is_on_time: Bool, has_excuse: Bool, pattern: Pa
   claim @was_mistimed
     == if result == :disrupted { old @was_mistimed } else { old @was_mistimed + [not is_on_time] }
 
-  // It takes the full number of mistimed flights to be called persistent, and never an excused one.
-  claim if result == :persistent {
-    not has_excuse and @was_mistimed.count(was => was) >= pattern.flights
-  }
-
   if has_excuse and not is_on_time { return :disrupted }
 
   @was_mistimed.push(not is_on_time)

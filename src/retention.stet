@@ -6,7 +6,7 @@ import time { Date, TimeOfDay }
 import ./changes { Change, is_as_changed }
 import ./excuses {
   Disruption, DisruptionLog, Excuse, Ruling, Scope, accepts_only_what_befell, affects, covers,
-  is_disrupted, is_excused, passed_to, passes_to, rulings_on, was_going_on,
+  is_excused, passed_to, passes_to, rulings_on, was_going_on,
 }
 import ./hand_backs { HandBack, Holding, holding_of, is_holding_of }
 import ./matching {
@@ -59,36 +59,7 @@ Standing is Json
 Report is Json
 
 pub fn assess(season: Season) -> Report fails Problem {
-  // Each date has the terms that its series and the changes give it. The rules below go by those.
-  spec dated = Timetable.new(season.series, season.changes)
-  claim if succeeds { is_timetable_of(dated, season.series, season.changes) }
-
-  // A season is refused just when its records contradict each other, or two series hold one slot.
-  claim succeeds == (is_consistent(season) and has_no_twins(dated, season))
-
-  // No change rewrites the past, and no date is credited with what's another airline's.
-  claim if succeeds {
-    every index, standing in result.standings {
-      every date in standing.dates {
-        was_changed_in_advance(date, season.series[index], season)
-          and credits_its_holder(date, season.series[index], season)
-      }
-    }
-  }
-
-  // Whichever partner claimed it, an excuse covers only what its disruption affected, and nobody
-  // gets one by changing a date into a disruption that has begun.
-  claim if succeeds {
-    every index, standing in result.standings {
-      every date in standing.dates { earned_its_excuses(date, season.series[index], season) }
-    }
-  }
-
-  // Every series gets a standing that follows the rules below.
-  claim if succeeds {
-    result.standings.size == season.series.size
-      and every index, standing in result.standings { is_sound(standing, index, dated, season) }
-  }
+  // SPEC.md's three rules come first.
 
   // One takeoff or landing counts toward at most one slot. It has only one record, and only one
   // date has that record.
@@ -107,6 +78,43 @@ pub fn assess(season: Season) -> Report fails Problem {
         }
       }
     }
+  }
+
+  // Used, excused, returned, missed and future dates add up exactly to the series.
+  claim if succeeds {
+    result.standings.size == season.series.size and every index, standing in result.standings {
+      accounts_for_every_date(standing, season.series[index])
+    }
+  }
+
+  // An excuse covers only the dates and routes that its disruption affected, whichever partner
+  // claimed it. Nobody gets one by changing a date into a disruption that has begun.
+  claim if succeeds {
+    every index, standing in result.standings {
+      every date in standing.dates { earned_its_excuses(date, season.series[index], season) }
+    }
+  }
+
+  // Each date has the terms that its series and the changes give it. The rules below go by those.
+  spec dated = Timetable.new(season.series, season.changes)
+  claim if succeeds { is_timetable_of(dated, season.series, season.changes) }
+
+  // A season is refused just when its records contradict each other, or two series hold one slot.
+  claim succeeds == (is_consistent(season) and has_no_twins(dated, season))
+
+  // No change rewrites the past, and no date is credited with what's another airline's.
+  claim if succeeds {
+    every index, standing in result.standings {
+      every date in standing.dates {
+        was_changed_in_advance(date, season.series[index], season)
+          and credits_its_holder(date, season.series[index], season)
+      }
+    }
+  }
+
+  // Each date's outcome and timing, and each series' verdict, are as README.md's rules say.
+  claim if succeeds {
+    every index, standing in result.standings { is_sound(standing, index, dated, season) }
   }
 
   // The unmatched flights are just those that no date has, and none could have saved a held date.

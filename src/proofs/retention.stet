@@ -11,7 +11,6 @@ spec fn follows(
 ) -> Bool {
   dates.size == holdings.size and every week, date in dates {
     date.holding == holdings[week]
-      and week < 1 << 48
       and date.operation?.flight == matches.flight_of.get(Slot { series, week })
       and date.outside_window == named.get(Slot { series, week })
   }
@@ -47,7 +46,7 @@ proof fn report_shows_matching(
   matches: Matching,
   named: Map<Slot, OutsideWindow>,
 ) {
-  require report.standings.size == holdings.size, holdings.size <= 1 << 48
+  require report.standings.size == holdings.size
   require every index, standing in report.standings {
     follows(standing.dates, index, holdings[index], matches, named)
   }
@@ -175,7 +174,7 @@ proof fn date_respects_changes(
     season.changes.filter(change => change.series == series.id),
   )
   require shows_change(date.changed_to, on_date, series)
-  require is_justified(date, on_date, week, season)
+  require date.outcome != :used or date.operation is not none
   require has_right_timing(date, on_date, week, earlier, season)
 
   claim was_changed_in_advance(date, series, season)
@@ -206,6 +205,7 @@ proof fn report_earned_its_excuses(report: Report, timetable: Timetable, season:
 proof fn date_earned_its_excuses(date: SlotDate, entry: Entry, season: Season) {
   require entry.date == date.date, shows_change(date.changed_to, entry.on_date, entry.listed)
   require entry.changes == season.changes.filter(change => change.series == entry.listed.id)
+  require date.outcome != :excused or is_excused(date.rulings)
   require accepts_only_what_befell(date.rulings, entry, season.disruptions)
 
   claim earned_its_excuses(date, entry.listed, season)
