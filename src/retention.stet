@@ -14,9 +14,12 @@ import ./matching {
   has_real_contests, is_fair, is_nearest_namesake, is_open, is_plausible, is_punctual_for,
   is_vacant, leaves_no_pair, puts_punctual_first, puts_strays_second, would_move,
 }
+import ./partners { are_partners }
+import ./problems { Problem }
 import ./punctuality { History, Timing, is_one_short }
+import ./repeats { has_no_repeats }
 import ./schedule { Code, Id, Series, Slot, due_minute, goes_with, minute_of }
-import ./season { Problem, Season, are_partners, has_no_repeats, is_consistent }
+import ./season { Season, is_consistent }
 import ./terms { Terms, changed_terms, shows_change }
 import ./timetable { Entry, Timetable, is_timetable_of }
 import ./twins { are_twins }
@@ -138,7 +141,7 @@ pub fn assess(season: Season) -> Report fails Problem {
       and names_only_unused_flights(result, dated, season)
   }
 
-  season.check()
+  partners = season.check()
   timetable = Timetable.new(season.series, season.changes)
   holdings = holdings_of(season)
   held = held_slots(holdings)
@@ -154,7 +157,6 @@ pub fn assess(season: Season) -> Report fails Problem {
   named = matching.name_unmatched(timetable, unflown, season.flights, unmatched)
 
   claimed_for = season.excuses.group_by(excuse => excuse.series)
-  partners = season.partners()
   var log = DisruptionLog.new(season.disruptions)
   var standings = List<Standing>()
   for index in 0..season.series.size {

@@ -1,6 +1,6 @@
 // Finds a slot that's listed under two series. Its one flight could only ever credit one of them.
+import ./problems { Problem, Record }
 import ./schedule { Movement, Slot, due_minute, plain_number }
-import ./season { Problem, Record }
 import ./timetable { Timetable }
 
 // Whether these are two series' dates with the same airline, number, movement and time.
