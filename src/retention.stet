@@ -4,10 +4,7 @@ part promises, proofs/retention
 import json { Json }
 import time { Date, TimeOfDay }
 import ./changes { Change, is_as_changed }
-import ./excuses {
-  Disruption, DisruptionLog, Excuse, Ruling, Scope, accepts_only_what_befell, affects, covers,
-  is_excused, passed_to, passes_to, rulings_on, was_going_on,
-}
+import ./excuses { Disruption, Excuse, Ruling, Scope, is_excused }
 import ./hand_backs { HandBack, Holding, holding_of, is_holding_of }
 import ./matching {
   Contest, Matching, OutsideWindow, fits_on_time, fits_own_number, has_plausible_flight,
@@ -18,8 +15,11 @@ import ./partners { are_partners }
 import ./problems { Problem }
 import ./punctuality { History, Timing, is_one_short }
 import ./repeats { has_no_repeats }
+import ./rulings { passed_to, rulings_on }
 import ./schedule { Code, Id, Series, Slot, due_minute, goes_with, minute_of }
 import ./season { Season, is_consistent }
+import ./soundness { accepts_only_what_befell, affects, covers, passes_to, was_going_on }
+import ./spells { DisruptionLog }
 import ./terms { Terms, changed_terms, shows_change }
 import ./timetable { Entry, Timetable, is_timetable_of }
 import ./twins { are_twins }

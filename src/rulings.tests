@@ -1,5 +1,6 @@
 import ./changes { Change }
-import ./schedule { Slot }
+import ./excuses { Cause }
+import ./schedule { Code, Slot }
 import ./timetable { Timetable }
 import ./samples { change, day, excuse, monday, storm, weekly }
 
