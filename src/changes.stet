@@ -36,7 +36,7 @@ pub spec fn is_as_changed(on_date: Series, series: Series, date: Date, changes: 
 pub spec fn had_before(
   airline: Code,
   route: Code,
-  day: Date,
+  day: Int,
   series: Series,
   date: Date,
   changes: [Change],
@@ -45,8 +45,8 @@ pub spec fn had_before(
     and is_latest(route, series.route, date, changes, made => if_before(day, made, made.route))
 }
 
-spec fn if_before(day: Date, change: Change, term: Code?) -> Code? {
-  if change.made_on.day_number() < day.day_number() { term } else { none }
+spec fn if_before(day: Int, change: Change, term: Code?) -> Code? {
+  if change.made_on.day_number() < day { term } else { none }
 }
 
 // The value comes from the latest-made change that applies and gives this term, and from the later
@@ -93,14 +93,6 @@ pub fn as_changed(series: Series, date: Date, changes: [Change]) -> Series {
   }
 }
 
-fn Change.airline_before(self, day: Date) -> Code? {
-  if @made_on < day { @airline } else { none }
-}
-
-fn Change.route_before(self, day: Date) -> Code? {
-  if @made_on < day { @route } else { none }
-}
-
 // The airline and route that this date would have from just the changes made before `day`.
 pub fn airline_and_route_before(
   day: Date,
@@ -108,10 +100,16 @@ pub fn airline_and_route_before(
   date: Date,
   changes: [Change],
 ) -> (Code, Code) {
-  claim had_before(result.0, result.1, day, series, date, changes)
+  claim had_before(result.0, result.1, day.day_number(), series, date, changes)
 
-  airline = latest(series.airline, date, changes, change => change.airline_before(day))
-  route = latest(series.route, date, changes, change => change.route_before(day))
+  airline = latest(series.airline, date, changes, made => if made.made_on < day {
+    made.airline
+  } else {
+    none
+  })
+
+  route =
+    latest(series.route, date, changes, made => if made.made_on < day { made.route } else { none })
   (airline, route)
 }
 

@@ -67,6 +67,10 @@ pub fn Scope.includes(self, code: Code) -> Bool {
   }
 }
 
+pub fn Disruption.includes(self, airline: Code, route: Code) -> Bool {
+  @routes.includes(route) and @airlines.includes(airline)
+}
+
 pub fn Excuse.blames(self, disruptions: [Disruption]) -> read Disruption {
   from disruptions
 

@@ -21,7 +21,7 @@ import ./season { Season, is_consistent }
 import ./soundness { accepts_only_what_befell, affects, covers, passes_to, was_going_on }
 import ./spells { DisruptionLog }
 import ./terms { Terms, changed_terms, shows_change }
-import ./timetable { Entry, Timetable, is_timetable_of }
+import ./timetable { Entry, Timetable, has_its_terms, is_timetable_of }
 import ./twins { are_twins }
 import ./verdict { Decision, Tally, decide, is_right }
 
@@ -249,7 +249,7 @@ fn rulings_of(
   proved require is_timetable_of(timetable, season.series, season.changes)
   proved require season.disruptions.all_distinct(disruption => disruption.id)
   proved require log.listed == season.disruptions
-  proved require are_claims_for(claims, entry.listed, season)
+  proved require are_claims_for(claims, entry.listed, season), has_its_terms(entry)
 
   claim is_excused(result) == has_sound_excuse(entry, timetable, season)
   claim accepts_only_what_befell(result, entry, season.disruptions)

@@ -17,7 +17,7 @@ fn finding(
   entry = timetable.entry(Slot { series: 0, week: 2 }) else panic("BA1 has ten dates")
   disruptions = [disruption] + others
   var log = DisruptionLog.new(disruptions)
-  judge(disruption, entry, made_on, edit log, policy)
+  judge(disruption, entry, made_on, edit log, policy, cutoff: entry.date)
 }
 
 test "a disruption covers its first and last days, and no others" {

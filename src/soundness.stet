@@ -1,6 +1,6 @@
 // The terms of what's promised about excuses. Only claims use them.
 import time { Date }
-import ./changes { had_before, is_as_changed }
+import ./changes { had_before }
 import ./excuses { Cause, Disruption, Excuse, Policy, Ruling }
 import ./schedule { Code, Series }
 import ./timetable { Entry }
@@ -35,32 +35,43 @@ pub spec fn was_going_on(
 pub spec fn began_on(
   first: Date,
   disruption: Disruption,
-  series: Series,
+  airline: Code,
+  route: Code,
   disruptions: [Disruption],
 ) -> Bool {
   first.day_number() <= disruption.from.day_number()
-    and not was_going_on(
-      first.day_number() - 1,
-      disruption.cause,
-      series.airline,
-      series.route,
-      disruptions,
-    )
+    and not was_going_on(first.day_number() - 1, disruption.cause, airline, route, disruptions)
     and every day in first.day_number()..disruption.from.day_number() {
-      was_going_on(day, disruption.cause, series.airline, series.route, disruptions)
+      was_going_on(day, disruption.cause, airline, route, disruptions)
     }
 }
 
-// Whether the disruption affected both the date's terms, and those that it would have from just the
-// changes that were made before the disruption began.
-pub spec fn befell(disruption: Disruption, entry: Entry, disruptions: [Disruption]) -> Bool {
-  affects(disruption, entry.on_date, entry.date) and any first: Date {
-    began_on(first, disruption, entry.on_date, disruptions)
-      and was_in_scope_before(first, disruption, entry)
+// Going by just the changes that were made before `cutoff`, whether the disruption affected the
+// date, and would have without those that were made once it had begun.
+pub spec fn befell_before(
+  cutoff: Int,
+  disruption: Disruption,
+  entry: Entry,
+  disruptions: [Disruption],
+) -> Bool {
+  disruption.from <= entry.date <= disruption.to and any airline: Code {
+    any route: Code {
+      had_before(airline, route, cutoff, entry.listed, entry.date, entry.changes)
+        and is_in_scope(disruption, airline, route)
+        and any first: Date {
+          began_on(first, disruption, airline, route, disruptions)
+            and was_in_scope_before(min(first.day_number(), cutoff), disruption, entry)
+        }
+    }
   }
 }
 
-spec fn was_in_scope_before(day: Date, disruption: Disruption, entry: Entry) -> Bool {
+// No change that's made on or after a date applies to it, so this goes by them all.
+pub spec fn befell(disruption: Disruption, entry: Entry, disruptions: [Disruption]) -> Bool {
+  befell_before(entry.date.day_number(), disruption, entry, disruptions)
+}
+
+pub spec fn was_in_scope_before(day: Int, disruption: Disruption, entry: Entry) -> Bool {
   any airline: Code {
     any route: Code {
       had_before(airline, route, day, entry.listed, entry.date, entry.changes)
@@ -71,7 +82,8 @@ spec fn was_in_scope_before(day: Date, disruption: Disruption, entry: Entry) -> 
 
 // Whether this excuse claims the date, in time, for a disruption that befell it and whose cause
 // the rules accept.
-pub spec fn covers(
+spec fn covers_before(
+  cutoff: Int,
   excuse: Excuse,
   entry: Entry,
   disruptions: [Disruption],
@@ -81,23 +93,29 @@ pub spec fn covers(
     and excuse.made_on.day_number() <= entry.date.day_number() + policy.filing_days
     and any disruption in disruptions {
       disruption.id == excuse.disruption
-        and befell(disruption, entry, disruptions)
+        and befell_before(cutoff, disruption, entry, disruptions)
         and policy.causes.has(disruption.cause)
     }
 }
 
-// Whether it would cover the date, from just the changes that were made by the day that it was.
-pub spec fn covered_when_made(
+pub spec fn covers(
   excuse: Excuse,
   entry: Entry,
   disruptions: [Disruption],
   policy: Policy,
 ) -> Bool {
-  changes = entry.changes.filter(change => change.made_on <= excuse.made_on)
-  any on_date: Series {
-    is_as_changed(on_date, entry.listed, entry.date, changes)
-      and covers(excuse, Entry { ..entry, on_date, changes }, disruptions, policy)
-  }
+  covers_before(entry.date.day_number(), excuse, entry, disruptions, policy)
+}
+
+// Whether it covers the date, or would from just the changes that were made by the day that it was.
+pub spec fn covers_or_covered(
+  excuse: Excuse,
+  entry: Entry,
+  disruptions: [Disruption],
+  policy: Policy,
+) -> Bool {
+  covers(excuse, entry, disruptions, policy)
+    or covers_before(excuse.made_on.day_number() + 1, excuse, entry, disruptions, policy)
 }
 
 // Whether the excuse covers the claimant's date, or did when it was made, and its disruption befell
@@ -109,9 +127,7 @@ pub spec fn passes_to(
   disruptions: [Disruption],
   policy: Policy,
 ) -> Bool {
-  is_sound = covers(excuse, claimant, disruptions, policy)
-    or covered_when_made(excuse, claimant, disruptions, policy)
-  is_sound and any disruption in disruptions {
+  covers_or_covered(excuse, claimant, disruptions, policy) and any disruption in disruptions {
     disruption.id == excuse.disruption and befell(disruption, entry, disruptions)
   }
 }

@@ -1,7 +1,7 @@
 // Works out when a disruption really began, since it may have been listed in parts.
 import time { Date, DayNumber }
 import ./excuses { Cause, Disruption }
-import ./schedule { Code, Series }
+import ./schedule { Code }
 import ./soundness { began_on, was_going_on }
 
 // One cause of disruption, as it bears on one airline and route.
@@ -47,9 +47,7 @@ fn spells_of(exposure: Exposure, disruptions: [Disruption]) -> List<Spell> {
         == was_going_on(day, exposure.cause, exposure.airline, exposure.route, disruptions[..at])
     }
 
-    if other.cause == exposure.cause
-        and other.routes.includes(exposure.route)
-        and other.airlines.includes(exposure.airline) {
+    if other.cause == exposure.cause and other.includes(exposure.airline, exposure.route) {
       parts.push(Spell { from: other.from.day_number(), to: other.to.day_number() })
     }
   }
@@ -79,11 +77,16 @@ fn joined(parts: [Spell]) -> List<Spell> {
 }
 
 // The first day of the earliest disruption that this one continues, through any number of parts,
-// for a date with these terms. It's the disruption's own if it continues none.
-pub fn DisruptionLog.first_day(edit self, disruption: Disruption, terms: Series) -> Date {
-  claim began_on(result, disruption, terms, @listed)
+// for a date with this airline and route. It's the disruption's own if it continues none.
+pub fn DisruptionLog.first_day(
+  edit self,
+  disruption: Disruption,
+  airline: Code,
+  route: Code,
+) -> Date {
+  claim began_on(result, disruption, airline, route, @listed)
 
-  exposure = Exposure { cause: disruption.cause, airline: terms.airline, route: terms.route }
+  exposure = Exposure { cause: disruption.cause, airline, route }
   spells = @spells.get_or_insert_by(exposure, () => spells_of(exposure, @listed))
   day_before = disruption.from.day_number() - 1
   continued =

@@ -1,7 +1,7 @@
 // Each series as it stands on each of its dates, once the changes are applied.
 import time { Date }
-import ./changes { Change, as_changed, is_as_changed }
-import ./schedule { Id, Series, Slot }
+import ./changes { Change, airline_and_route_before, as_changed, had_before, is_as_changed }
+import ./schedule { Code, Id, Series, Slot }
 
 // Most dates have their series' own terms, so it only keeps the others.
 pub type Timetable {
@@ -17,6 +17,21 @@ pub data Entry {
   on_date: read Series,  // with this date's terms
   listed: read Series,   // with the series' own
   changes: [Change],     // all of the series' changes
+}
+
+pub spec fn has_its_terms(entry: Entry) -> Bool {
+  is_as_changed(entry.on_date, entry.listed, entry.date, entry.changes)
+}
+
+// The airline and route that the date would have from just the changes made before `day`.
+pub fn Entry.airline_and_route_before(self, day: Date) -> (Code, Code) {
+  proved require has_its_terms(self)
+
+  claim had_before(result.0, result.1, day.day_number(), @listed, @date, @changes)
+
+  // A date's own terms come from the changes that were made before it.
+  if day >= @date { return (@on_date.airline, @on_date.route) }
+  airline_and_route_before(day, @listed, @date, @changes)
 }
 
 // Whether every date has the terms that these changes, which may be of any series, give it.

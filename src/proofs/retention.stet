@@ -203,7 +203,9 @@ proof fn report_earned_its_excuses(report: Report, timetable: Timetable, season:
 }
 
 proof fn date_earned_its_excuses(date: SlotDate, entry: Entry, season: Season) {
-  require entry.date == date.date, shows_change(date.changed_to, entry.on_date, entry.listed)
+  require entry.date == date.date,
+    has_its_terms(entry),
+    shows_change(date.changed_to, entry.on_date, entry.listed)
   require entry.changes == season.changes.filter(change => change.series == entry.listed.id)
   require date.outcome != :excused or is_excused(date.rulings)
   require accepts_only_what_befell(date.rulings, entry, season.disruptions)

@@ -1,0 +1,31 @@
+// Shows that an excuse needn't be judged twice, unless its series was changed on a later day.
+part of rulings
+
+// A cutoff that comes after every change leaves none of them out.
+proof fn late_cutoff_changes_nothing(
+  cutoff: Int,
+  disruption: Disruption,
+  entry: Entry,
+  disruptions: [Disruption],
+) {
+  require every change in entry.changes { change.made_on.day_number() < cutoff }
+
+  claim if befell_before(cutoff, disruption, entry, disruptions) {
+    befell(disruption, entry, disruptions)
+  }
+
+  date = entry.date.day_number()
+  prove every first: Date {
+    if was_in_scope_before(min(first.day_number(), cutoff), disruption, entry) {
+      was_in_scope_before(min(first.day_number(), date), disruption, entry)
+    }
+  }
+
+  prove every airline: Code {
+    every route: Code {
+      if had_before(airline, route, cutoff, entry.listed, entry.date, entry.changes) {
+        had_before(airline, route, date, entry.listed, entry.date, entry.changes)
+      }
+    }
+  }
+}
