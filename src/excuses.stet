@@ -71,11 +71,4 @@ pub fn Disruption.includes(self, airline: Code, route: Code) -> Bool {
   @routes.includes(route) and @airlines.includes(airline)
 }
 
-pub fn Excuse.blames(self, disruptions: [Disruption]) -> read Disruption {
-  from disruptions
-
-  disruptions.first_where(listed => listed.id == @disruption)
-    else panic("an excuse's disruption is listed")
-}
-
 pub fn is_excused(rulings: [Ruling]) -> Bool { rulings.any(ruling => ruling.finding == :accepted) }

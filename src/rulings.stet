@@ -58,32 +58,26 @@ fn judge(
   :accepted
 }
 
-// Judges each of a series' excuses that claims this date. Their disruptions have to be listed.
-pub fn rulings_on(
-  entry: Entry,
-  claimed: [Excuse],
-  edit log: DisruptionLog,
-  policy: Policy,
-) -> List<Ruling> {
-  proved require log.listed.all_distinct(disruption => disruption.id)
-  proved require has_its_terms(entry)
+// The disruption that the excuse blames for this date, if it claims the date.
+fn blamed_for(date: Date, excuse: Excuse, disruptions: [Disruption]) -> read Disruption? {
+  from disruptions
 
-  claim is_excused(result) == any excuse in claimed { covers(excuse, entry, log.listed, policy) }
+  if date < excuse.from or date > excuse.to { return none }
+  disruption = disruptions.first_where(listed => listed.id == excuse.disruption)
+    else panic("an excuse's disruption is listed")
+  disruption
+}
 
-  claim accepts_only_what_befell(result, entry, log.listed)
+// The ruling on one of the series' own excuses, if it claims this date.
+fn own_ruling(excuse: Excuse, entry: Entry, edit log: DisruptionLog, policy: Policy) -> Ruling? {
+  proved require log.listed.all_distinct(disruption => disruption.id), has_its_terms(entry)
 
-  var rulings = List<Ruling>()
-  for index, excuse in claimed {
-    invariant is_excused(rulings)
-      == any done in 0..index { covers(claimed[done], entry, log.listed, policy) }
+  claim (result?.finding == :accepted) == covers(excuse, entry, log.listed, policy)
+  claim if result is some(ruling) { ruling.disruption == excuse.disruption }
 
-    if entry.date < excuse.from or entry.date > excuse.to { continue }
-    disruption = excuse.blames(log.listed)
-    finding = judge(disruption, entry, excuse.made_on, edit log, policy, cutoff: entry.date)
-    rulings.push(Ruling { disruption: disruption.id, finding })
-  }
-
-  rulings
+  disruption = try blamed_for(entry.date, excuse, log.listed)
+  finding = judge(disruption, entry, excuse.made_on, edit log, policy, cutoff: entry.date)
+  Ruling { disruption: disruption.id, finding }
 }
 
 // Whether the excuse is accepted for a date that it claims, or would be from just the changes that
@@ -120,9 +114,44 @@ fn is_or_was_accepted(
   judge(disruption, entry, excuse.made_on, edit log, policy, cutoff: next_day) == :accepted
 }
 
-// The excuses that this date gets from the partner's date that goes with it, which is `claimant`.
-// Changing that date on a later day takes none back. Even so, an excuse covers only what its
-// disruption affected.
+// The ruling that this date gets from its partner's excuse, if that passes on. `claimant` is the
+// partner's date that goes with it. Changing that date on a later day takes nothing back. Even so,
+// an excuse covers only what its disruption affected.
+fn passed_ruling(
+  excuse: Excuse,
+  entry: Entry,
+  claimant: Entry,
+  edit log: DisruptionLog,
+  policy: Policy,
+) -> Ruling? {
+  proved require log.listed.all_distinct(disruption => disruption.id)
+  proved require has_its_terms(entry), has_its_terms(claimant)
+
+  claim (result?.finding == :accepted) == passes_to(entry, excuse, claimant, log.listed, policy)
+  claim if result is some(ruling) { ruling.disruption == excuse.disruption }
+
+  disruption = try blamed_for(claimant.date, excuse, log.listed)
+  if objection_to(disruption, entry, entry.date, edit log) is not none { return none }
+  if not is_or_was_accepted(excuse, disruption, claimant, edit log, policy) { return none }
+  Ruling { disruption: disruption.id, finding: :accepted, claimed_for: claimant.listed.id }
+}
+
+// Judges each of a series' excuses that claims this date. Their disruptions have to be listed.
+pub fn rulings_on(
+  entry: Entry,
+  claimed: [Excuse],
+  edit log: DisruptionLog,
+  policy: Policy,
+) -> List<Ruling> {
+  proved require log.listed.all_distinct(disruption => disruption.id), has_its_terms(entry)
+
+  claim is_excused(result) == any excuse in claimed { covers(excuse, entry, log.listed, policy) }
+  claim accepts_only_what_befell(result, entry, log.listed)
+
+  claimed.filter_map(excuse => own_ruling(excuse, entry, edit log, policy))
+}
+
+// The excuses that this date gets from the partner's date that goes with it.
 pub fn passed_to(
   entry: Entry,
   claimant: Entry,
@@ -137,16 +166,5 @@ pub fn passed_to(
     == any excuse in claimed { passes_to(entry, excuse, claimant, log.listed, policy) }
   claim accepts_only_what_befell(result, entry, log.listed)
 
-  var rulings = List<Ruling>()
-  for excuse in claimed {
-    if claimant.date < excuse.from or claimant.date > excuse.to { continue }
-    disruption = excuse.blames(log.listed)
-    if objection_to(disruption, entry, entry.date, edit log) is none
-        and is_or_was_accepted(excuse, disruption, claimant, edit log, policy) {
-      claimed_for = claimant.listed.id
-      rulings.push(Ruling { disruption: disruption.id, finding: :accepted, claimed_for })
-    }
-  }
-
-  rulings
+  claimed.filter_map(excuse => passed_ruling(excuse, entry, claimant, edit log, policy))
 }
