@@ -89,30 +89,6 @@ spec fn has_right_outcome(
     and (date.outcome == :excused) == (not is_returned and not is_used and has_excuse)
 }
 
-// The date's own series made such an excuse, or its partner did for the date that goes with it.
-spec fn has_sound_excuse(entry: Entry, timetable: Timetable, season: Season) -> Bool {
-  has_own_excuse(entry, season) or any slot: Slot {
-    timetable.entry(slot) is some(claimant)
-      and are_partners(entry.listed, claimant.listed)
-      and goes_with(claimant.listed, slot.week, entry.date)
-      and has_excuse_from(claimant, entry, season)
-  }
-}
-
-spec fn has_excuse_from(claimant: Entry, entry: Entry, season: Season) -> Bool {
-  any excuse in season.excuses {
-    excuse.series == claimant.listed.id
-      and passes_to(entry, excuse, claimant, season.disruptions, season.rules.excuses)
-  }
-}
-
-spec fn has_own_excuse(entry: Entry, season: Season) -> Bool {
-  any excuse in season.excuses {
-    excuse.series == entry.listed.id
-      and covers(excuse, entry, season.disruptions, season.rules.excuses)
-  }
-}
-
 // Whether each of an airline's flights on a series' first dates was mistimed, leaving out those
 // that an excuse covered.
 spec fn mistimings(dates: [SlotDate], airline: Str, series: Size, timetable: Timetable) -> [Bool] {

@@ -4,22 +4,22 @@ part promises, proofs/retention
 import json { Json }
 import time { Date, TimeOfDay }
 import ./changes { Change, is_as_changed }
-import ./excuses { Disruption, Excuse, Ruling, Scope, is_excused }
+import ./excuses { Disruption, Ruling, Scope, is_excused }
 import ./hand_backs { HandBack, Holding, holding_of, is_holding_of }
 import ./matching {
   Contest, Matching, OutsideWindow, fits_on_time, fits_own_number, has_plausible_flight,
   has_real_contests, is_fair, is_nearest_namesake, is_open, is_plausible, is_punctual_for,
   is_vacant, leaves_no_pair, puts_punctual_first, puts_strays_second, would_move,
 }
-import ./partners { are_partners }
 import ./problems { Problem }
 import ./punctuality { History, Timing, is_one_short }
 import ./repeats { has_no_repeats }
-import ./rulings { passed_to, rulings_on }
-import ./schedule { Code, Id, Series, Slot, due_minute, goes_with, minute_of }
+import ./rulings { WeeklyRulings, rule_on_excuses }
+import ./schedule { Code, Id, Series, Slot, due_minute, minute_of }
 import ./season { Season, is_consistent }
-import ./soundness { accepts_only_what_befell, affects, covers, passes_to, was_going_on }
-import ./spells { DisruptionLog }
+import ./soundness {
+  accepts_only_what_befell, affects, are_rulings_on, has_sound_excuse, was_going_on,
+}
 import ./terms { Terms, changed_terms, shows_change }
 import ./timetable { Entry, Timetable, has_its_terms, is_timetable_of }
 import ./twins { are_twins }
@@ -156,14 +156,10 @@ pub fn assess(season: Season) -> Report fails Problem {
   unflown = held.filter(slot => not matches.flight_of.has(slot))
   named = matching.name_unmatched(timetable, unflown, season.flights, unmatched)
 
-  claimed_for = season.excuses.group_by(excuse => excuse.series)
-  var log = DisruptionLog.new(season.disruptions)
+  rulings = rule_on_excuses(season, timetable, partners)
   var standings = List<Standing>()
-  for index in 0..season.series.size {
-    claims = claims_for(season, index, partners.get(index), claimed_for)
-    standings.push(
-      standing_of(season, timetable, index, holdings[index], claims, edit log, matches, named)
-    )
+  for index, by_week in take rulings {
+    standings.push(standing_of(season, timetable, index, holdings[index], by_week, matches, named))
   }
 
   report = Report { standings, unmatched }
@@ -210,58 +206,6 @@ fn held_slots(holdings: [List<Holding>]) -> List<Slot> {
   held
 }
 
-// The excuses that may cover a series' dates.
-data Claims { own: [Excuse], partner: Size?, partners: [Excuse] }
-
-fn claims_for(
-  season: Season,
-  index: Size,
-  partner: Size?,
-  by_series: Map<Id, List<Excuse>>,
-) -> Claims {
-  from by_series
-  proved require index < season.series.size
-  proved require partner is none or (partner is some(at) and at < season.series.size)
-  proved require every at, other in season.series {
-    (partner == at) == are_partners(season.series[index], other)
-  }
-
-  proved require every series in season.series {
-    (by_series.get(series.id) else [])
-      == season.excuses.filter(excuse => excuse.series == series.id)
-  }
-
-  claim are_claims_for(result, season.series[index], season)
-
-  own = by_series.get(season.series[index].id) else []
-  at = partner else return Claims { own, partner, partners: [] }
-  Claims { own, partner, partners: by_series.get(season.series[at].id) else [] }
-}
-
-// A date's own rulings, and then those that its partner passes on.
-fn rulings_of(
-  season: Season,
-  timetable: Timetable,
-  entry: Entry,
-  claims: Claims,
-  edit log: DisruptionLog,
-) -> List<Ruling> {
-  proved require is_timetable_of(timetable, season.series, season.changes)
-  proved require season.disruptions.all_distinct(disruption => disruption.id)
-  proved require log.listed == season.disruptions
-  proved require are_claims_for(claims, entry.listed, season), has_its_terms(entry)
-
-  claim is_excused(result) == has_sound_excuse(entry, timetable, season)
-  claim accepts_only_what_befell(result, entry, season.disruptions)
-
-  policy = season.rules.excuses
-  own = rulings_on(entry, claims.own, edit log, policy)
-  partner = claims.partner else return own
-  week = season.series[partner].week_with(entry.date) else return own
-  claimant = timetable.entry(Slot { series: partner, week }) else panic("the partner has that date")
-  own + passed_to(entry, claimant, claims.partners, edit log, policy)
-}
-
 // How one airline has flown its dates of a series so far. A pattern of wrong times is its own.
 data TrackRecord {
   history: History,
@@ -273,8 +217,7 @@ fn standing_of(
   timetable: Timetable,
   index: Size,
   holdings: [Holding],
-  claims: Claims,
-  edit log: DisruptionLog,
+  take by_week: WeeklyRulings,
   matches: Matching,
   named: Map<Slot, OutsideWindow>,
 ) -> Standing {
@@ -294,9 +237,7 @@ fn standing_of(
   proved require index < season.series.size
   proved require is_timetable_of(timetable, season.series, season.changes)
   proved require are_holdings_of(holdings, season.series[index], season)
-  proved require season.disruptions.all_distinct(disruption => disruption.id)
-  proved require log.listed == season.disruptions
-  proved require are_claims_for(claims, season.series[index], season)
+  proved require are_rulings_on(by_week, index, timetable, season)
 
   claim is_sound(result, index, timetable, season)
   claim follows(result.dates, index, holdings, matches, named)
@@ -304,7 +245,7 @@ fn standing_of(
   series = season.series[index]
   rules = season.rules
   var dates = List<SlotDate>(), records = Map<Text, TrackRecord>()
-  for week in 0..series.weeks() {
+  for week, rulings in take by_week {
     invariant dates.size == week and every airline: Text {
       (records.get(airline)?.history.was_mistimed else [])
         == mistimings(dates, airline, index, timetable)
@@ -322,11 +263,8 @@ fn standing_of(
     }
 
     slot = Slot { series: index, week }
-    entry = timetable.entry(slot) else panic("the series has this date")
-    on_date = entry.on_date
-    rulings = rulings_of(season, timetable, entry, claims, edit log)
+    on_date = timetable.on(slot)
     has_excuse = is_excused(rulings)
-    prove has_excuse == has_sound_excuse(entry, timetable, season)
     edit record = records.get_or_insert(on_date.airline, TrackRecord { history: History.new() })
     is_on_notice = record.history.is_on_notice(rules.wrong_time)
 
@@ -349,7 +287,7 @@ fn standing_of(
     }
 
     dates.push(SlotDate {
-      date: entry.date,
+      date: series.date(week),
       outcome,
       holding: holdings[week],
       operation,

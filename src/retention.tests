@@ -1,5 +1,5 @@
 import ./changes { Change }
-import ./excuses { Disruption }
+import ./excuses { Disruption, Excuse }
 import ./punctuality
 import ./samples {
   change, excuse, storm, day, hand_back, delayed, flown, flown_weekly, landing, monday, season_of,

@@ -1,8 +1,6 @@
 import ./changes { Change }
 import ./excuses { Cause }
-import ./schedule { Code, Slot }
-import ./timetable { Timetable }
-import ./samples { change, day, excuse, monday, storm, weekly }
+import ./samples { change, day, excuse, season_of, storm, weekly }
 
 // Judges an excuse for BA1 to JFK on the third Monday, which is day 14.
 fn finding(
@@ -55,10 +53,8 @@ test "an excuse may be made beforehand, or up to 30 days after the date" {
 test "a date gets a ruling for each excuse that claims it, and one sound excuse is enough" {
   disruptions = [Disruption { ..storm(5, 5), id: "fog" }, storm(2, 2)]
   claimed = [Excuse { ..excuse(0, 2), disruption: "fog" }, excuse(2, 3), excuse(3, 4)]
-  series = weekly("1", "08:00")
-  entry = Entry { date: monday(2), on_date: series, listed: series, changes: [] }
-  var log = DisruptionLog.new(disruptions)
-  rulings = rulings_on(entry, claimed, edit log, Policy {})
+  given = Season { ..season_of([weekly("1", "08:00")], []), disruptions, excuses: claimed }
+  rulings = rule_on_excuses(given, Timetable.new(given.series, []), Partners())[0][2]
   expect rulings == [
     Ruling { disruption: "fog", finding: :other_dates },
     Ruling { disruption: "storm", finding: :accepted },

@@ -1,9 +1,11 @@
 // The terms of what's promised about excuses. Only claims use them.
 import time { Date }
 import ./changes { had_before }
-import ./excuses { Cause, Disruption, Excuse, Policy, Ruling }
-import ./schedule { Code, Series }
-import ./timetable { Entry }
+import ./excuses { Cause, Disruption, Excuse, Policy, Ruling, is_excused }
+import ./partners { are_partners }
+import ./schedule { Code, Series, Slot, goes_with }
+import ./season { Season }
+import ./timetable { Entry, Timetable }
 
 // Whether the disruption affected this date, and this series' route and airline.
 pub spec fn affects(disruption: Disruption, series: Series, date: Date) -> Bool {
@@ -141,5 +143,53 @@ pub spec fn accepts_only_what_befell(
     ruling.finding != :accepted or any disruption in disruptions {
       disruption.id == ruling.disruption and befell(disruption, entry, disruptions)
     }
+  }
+}
+
+// The date's own series made a sound excuse, or its partner did for the date that goes with it.
+pub spec fn has_sound_excuse(entry: Entry, timetable: Timetable, season: Season) -> Bool {
+  has_own_excuse(entry, season) or any slot: Slot {
+    timetable.entry(slot) is some(claimant)
+      and are_partners(entry.listed, claimant.listed)
+      and goes_with(claimant.listed, slot.week, entry.date)
+      and has_excuse_from(claimant, entry, season)
+  }
+}
+
+spec fn has_excuse_from(claimant: Entry, entry: Entry, season: Season) -> Bool {
+  any excuse in season.excuses {
+    excuse.series == claimant.listed.id
+      and passes_to(entry, excuse, claimant, season.disruptions, season.rules.excuses)
+  }
+}
+
+spec fn has_own_excuse(entry: Entry, season: Season) -> Bool {
+  any excuse in season.excuses {
+    excuse.series == entry.listed.id
+      and covers(excuse, entry, season.disruptions, season.rules.excuses)
+  }
+}
+
+// They excuse the date just when it has a sound excuse, and accept none that didn't befall it.
+pub spec fn are_sound_rulings(
+  rulings: [Ruling],
+  entry: Entry,
+  timetable: Timetable,
+  season: Season,
+) -> Bool {
+  is_excused(rulings) == has_sound_excuse(entry, timetable, season)
+    and accepts_only_what_befell(rulings, entry, season.disruptions)
+}
+
+// The same, of each of this series' dates.
+pub spec fn are_rulings_on(
+  by_week: [List<Ruling>],
+  series: Size,
+  timetable: Timetable,
+  season: Season,
+) -> Bool {
+  season.series.get(series)?.weeks() == by_week.size and every week, rulings in by_week {
+    timetable.entry(Slot { series, week }) is some(entry)
+      and are_sound_rulings(rulings, entry, timetable, season)
   }
 }

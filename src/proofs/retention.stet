@@ -23,17 +23,6 @@ spec fn are_holdings_of(holdings: [Holding], series: Series, season: Season) -> 
   }
 }
 
-spec fn are_claims_for(claims: Claims, series: Series, season: Season) -> Bool {
-  claims.own == season.excuses.filter(excuse => excuse.series == series.id)
-    and (every at, other in season.series { (claims.partner == at) == are_partners(series, other) })
-    and if claims.partner is some(at) {
-      season.series.get(at) is some(other)
-        and claims.partners == season.excuses.filter(excuse => excuse.series == other.id)
-    } else {
-      true
-    }
-}
-
 spec fn shows(report: Report, held: [Slot], matches: Matching) -> Bool {
   (every slot: Slot { held.has(slot) == is_held(report, slot) })
     and every slot: Slot { flight_in(report, slot) == matches.flight_of.get(slot) }

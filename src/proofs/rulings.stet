@@ -1,5 +1,18 @@
-// Shows that an excuse needn't be judged twice, unless its series was changed on a later day.
+// What the proofs of the rulings need.
 part of rulings
+
+spec fn are_excuses_for(excuses: SeriesExcuses, series: Series, season: Season) -> Bool {
+  excuses.own == season.excuses.filter(excuse => excuse.series == series.id)
+    and (every at, other in season.series {
+      (excuses.partner == at) == are_partners(series, other)
+    })
+    and if excuses.partner is some(at) {
+      season.series.get(at) is some(other)
+        and excuses.by_partner == season.excuses.filter(excuse => excuse.series == other.id)
+    } else {
+      true
+    }
+}
 
 // A cutoff that comes after every change leaves none of them out.
 proof fn late_cutoff_changes_nothing(
