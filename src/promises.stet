@@ -29,9 +29,18 @@ spec fn is_sound(standing: Standing, index: Size, timetable: Timetable, season: 
     and is_right(standing.decision, standing.tally, season.rules.threshold)
     and timetable.for_good(index) is some(kept)
     and shows_change(standing.changed_for_good, kept, series)
-    and every week, date in standing.dates {
-      is_sound_date(date, Slot { series: index, week }, standing.dates[..week], timetable, season)
-    }
+    and are_sound_dates(standing.dates, index, timetable, season)
+}
+
+spec fn are_sound_dates(
+  dates: [SlotDate],
+  series: Size,
+  timetable: Timetable,
+  season: Season,
+) -> Bool {
+  every week, date in dates {
+    is_sound_date(date, Slot { series, week }, dates[..week], timetable, season)
+  }
 }
 
 spec fn is_sound_date(

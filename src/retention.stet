@@ -1,5 +1,5 @@
 // The library's entry point: `assess` says where each of a season's series stands.
-part promises, proofs/retention
+part standings, track_record, promises, proofs/retention
 
 import json { Json }
 import time { Date, TimeOfDay }
@@ -156,11 +156,10 @@ pub fn assess(season: Season) -> Report fails Problem {
   unflown = held.filter(slot => not matches.flight_of.has(slot))
   named = matching.name_unmatched(timetable, unflown, season.flights, unmatched)
 
+  evidence = Evidence { season, timetable, holdings, matches, named }
   rulings = rule_on_excuses(season, timetable, partners)
   var standings = List<Standing>()
-  for index, by_week in take rulings {
-    standings.push(standing_of(season, timetable, index, holdings[index], by_week, matches, named))
-  }
+  for index, by_week in take rulings { standings.push(standing_of(index, by_week, evidence)) }
 
   report = Report { standings, unmatched }
   proof report_respects_changes(report, timetable, season)
@@ -204,170 +203,4 @@ fn held_slots(holdings: [List<Holding>]) -> List<Slot> {
   }
 
   held
-}
-
-// How one airline has flown its dates of a series so far. A pattern of wrong times is its own.
-data TrackRecord {
-  history: History,
-  pattern_waits_on: Slot? = none,  // It's set once a rematch could undo a pattern.
-}
-
-fn standing_of(
-  season: Season,
-  timetable: Timetable,
-  index: Size,
-  holdings: [Holding],
-  take by_week: WeeklyRulings,
-  matches: Matching,
-  named: Map<Slot, OutsideWindow>,
-) -> Standing {
-  proved require every slot, flight in matches.flight_of {
-    is_fair(slot, flight, timetable, season.flights, season.rules.windows)
-      and (slot.series != index or holdings.get(slot.week) == :held)
-  }
-
-  proved require has_real_contests(
-    matches, timetable, season.flights, season.rules.windows, season.as_of,
-  )
-  proved require every _, contest in matches.contests {
-    season.series.get(contest.open_slot.series) is some(rival)
-      and contest.open_slot.week < rival.weeks()
-  }
-
-  proved require index < season.series.size
-  proved require is_timetable_of(timetable, season.series, season.changes)
-  proved require are_holdings_of(holdings, season.series[index], season)
-  proved require are_rulings_on(by_week, index, timetable, season)
-
-  claim is_sound(result, index, timetable, season)
-  claim follows(result.dates, index, holdings, matches, named)
-
-  series = season.series[index]
-  rules = season.rules
-  var dates = List<SlotDate>(), records = Map<Text, TrackRecord>()
-  for week, rulings in take by_week {
-    invariant dates.size == week and every airline: Text {
-      (records.get(airline)?.history.was_mistimed else [])
-        == mistimings(dates, airline, index, timetable)
-    }
-
-    invariant every at, done in dates {
-      is_sound_date(done, Slot { series: index, week: at }, dates[..at], timetable, season)
-    }
-
-    invariant every _, record in records {
-      if record.pattern_waits_on is some(open_slot) {
-        season.series.get(open_slot.series) is some(rival)
-          and is_being_flown(rival.id, timetable, season)
-      }
-    }
-
-    slot = Slot { series: index, week }
-    on_date = timetable.on(slot)
-    has_excuse = is_excused(rulings)
-    edit record = records.get_or_insert(on_date.airline, TrackRecord { history: History.new() })
-    is_on_notice = record.history.is_on_notice(rules.wrong_time)
-
-    var operation: Operation? = none
-    if matches.flight_of.get(slot) is some(flight) {
-      minutes_late = season.flights[flight].minutes_late(on_date, week)
-      is_on_time = rules.windows.is_on_time(minutes_late)
-      timing = record.history.record(is_on_time, has_excuse, rules.wrong_time)
-      operation = Operation { flight, minutes_late, timing }
-    }
-
-    contest = matches.contests.get(slot)
-    usage =
-      usage_of(season, on_date.due(week), operation, contest, is_on_notice, record.pattern_waits_on)
-    outcome = outcome_of(holdings[week], usage, has_excuse)
-    waits_on: Id? = if outcome == :future and usage is :contested(open_slot) {
-      season.series[open_slot.series].id
-    } else {
-      none
-    }
-
-    dates.push(SlotDate {
-      date: series.date(week),
-      outcome,
-      holding: holdings[week],
-      operation,
-      rulings,
-      waits_on,
-      outside_window: named.get(slot),
-      changed_to: if timetable.is_changed(slot) { changed_terms(on_date, series) } else { none },
-    })
-
-    if contest is some(open) and may_undo_pattern(open, operation) {
-      record.pattern_waits_on = open.open_slot
-    }
-  }
-
-  tally = tally_of(dates)
-  kept = timetable.for_good(index) else panic("the series is listed")
-  Standing {
-    id: series.id,
-    decision: decide(tally, rules.threshold),
-    tally,
-    is_persistently_mistimed: dates.any(date => date.operation?.timing == :persistent),
-    dates,
-    changed_for_good: changed_terms(kept, series),
-  }
-}
-
-// Whether the date may yet turn out on time, or else lose a flight that wasn't.
-fn may_undo_pattern(contest: Contest, operation: Operation?) -> Bool {
-  operation?.timing != :on_time
-    and (contest.has_on_time_flight or (contest.may_lose_flight and operation is not none))
-}
-
-type Usage = flown | awaited | contested(open_slot: Slot) | not_flown
-
-// A date isn't missed while it could still get a flight that counts. That goes for one with a
-// forfeited flight too, since a better one would take its place.
-fn usage_of(
-  season: Season,
-  due: Int,
-  operation: Operation?,
-  contest: Contest?,
-  is_on_notice: Bool,
-  pattern_waits_on: Slot?,
-) -> Usage {
-  if operation is some(matched) and matched.timing.counts(season.rules.wrong_time) { return :flown }
-
-  windows = season.rules.windows
-  minutes_gone = minute_of(season.as_of) - due
-  is_in_window = minutes_gone <= windows.late_minutes
-  if minutes_gone <= windows.on_time_minutes or (is_in_window and not is_on_notice) {
-    return :awaited
-  }
-
-  if contest is some(open) and (open.has_on_time_flight or not is_on_notice) {
-    return :contested(open.open_slot)
-  }
-
-  // Only a mistimed flight is left, which would count if the pattern were undone.
-  could_have_flight = is_in_window or operation is not none or contest is not none
-  if could_have_flight and pattern_waits_on is some(open_slot) { return :contested(open_slot) }
-  :not_flown
-}
-
-// A date that was given back late can't be flown any more, so it's missed even before it comes.
-table outcome_of(holding: Holding, usage: Usage, has_excuse: Bool) -> Outcome {
-  :returned_early | _                         | _    => :returned
-  :held           | :flown                    | _    => :used
-  _               | _                         | true => :excused
-  :held           | :awaited or :contested(_) | _    => :future
-  _               | _                         | _    => :missed
-}
-
-fn tally_of(dates: [SlotDate]) -> Tally {
-  claim is_tally_of(result, dates)
-
-  Tally {
-    used: dates.count(date => date.outcome == :used),
-    excused: dates.count(date => date.outcome == :excused),
-    returned: dates.count(date => date.outcome == :returned),
-    missed: dates.count(date => date.outcome == :missed),
-    future: dates.count(date => date.outcome == :future),
-  }
 }

@@ -2,6 +2,7 @@
 import time { Date }
 import ./changes { Change, airline_and_route_before, as_changed, had_before, is_as_changed }
 import ./schedule { Code, Id, Series, Slot }
+import ./terms { Terms, changed_terms }
 
 // Most dates have their series' own terms, so it only keeps the others.
 pub type Timetable {
@@ -145,8 +146,12 @@ fn Timetable.changes_to(self, series: Series) -> [Change] {
   @by_series.get(series.id) else []
 }
 
-// If this is false, the slot has just its series' own terms.
-pub fn Timetable.is_changed(self, slot: Slot) -> Bool { @changed.has(slot) }
+// The slot's terms, if they differ from its series' own. Most slots aren't in `changed`, and so are
+// spared the comparison. One that is may still differ only in leading zeros or seconds.
+pub fn Timetable.changed_to(self, slot: Slot) -> Terms? {
+  on_date = try @changed.get(slot)
+  changed_terms(on_date, @listed[slot.series])
+}
 
 pub fn Timetable.due(self, slot: Slot) -> Int { @on(slot).due(slot.week) }
 

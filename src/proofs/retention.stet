@@ -1,6 +1,27 @@
 // Carries what's proved of the matching over to the report.
 part of retention
 
+// What's been proved of the evidence by the time that the standings are worked out.
+spec fn is_reliable(evidence: Evidence) -> Bool {
+  season = evidence.season
+  timetable = evidence.timetable
+  matches = evidence.matches
+  is_timetable_of(timetable, season.series, season.changes)
+    and evidence.holdings.size == season.series.size
+    and (every index, holdings in evidence.holdings {
+      are_holdings_of(holdings, season.series[index], season)
+    })
+    and (every slot, flight in matches.flight_of {
+      is_fair(slot, flight, timetable, season.flights, season.rules.windows)
+        and evidence.holdings.get(slot.series)?.get(slot.week) == :held
+    })
+    and has_real_contests(matches, timetable, season.flights, season.rules.windows, season.as_of)
+    and every _, contest in matches.contests {
+      season.series.get(contest.open_slot.series) is some(rival)
+        and contest.open_slot.week < rival.weeks()
+    }
+}
+
 // Each date has its own holding, and the flight that was matched to it or that it names.
 spec fn follows(
   dates: [SlotDate],
