@@ -20,9 +20,9 @@ pub spec fn is_fair(
   flights: [Flight],
   windows: Windows,
 ) -> Bool {
-  timetable.get(slot) is some(holder)
+  timetable.get(slot) is some(on_date)
     and flight < flights.size
-    and is_plausible(flights[flight], holder, slot.week, windows)
+    and is_plausible(flights[flight], on_date, slot.week, windows)
 }
 
 // The flight ran on time for this week's slot, under the series' own number.
@@ -40,9 +40,9 @@ pub spec fn is_punctual_for(
   flights: [Flight],
   windows: Windows,
 ) -> Bool {
-  timetable.get(slot) is some(holder)
+  timetable.get(slot) is some(on_date)
     and flights.get(flight) is some(flown)
-    and is_punctual(flown, holder, slot.week, windows)
+    and is_punctual(flown, on_date, slot.week, windows)
 }
 
 // The flight was punctual for a held slot, and this slot has another number.
@@ -54,9 +54,9 @@ pub spec fn would_move(
   flights: [Flight],
   windows: Windows,
 ) -> Bool {
-  timetable.get(slot) is some(holder)
+  timetable.get(slot) is some(on_date)
     and flights.get(flight) is some(flown)
-    and not flown.has_number_of(holder)
+    and not flown.has_number_of(on_date)
     and any own in held { is_punctual_for(own, flight, timetable, flights, windows) }
 }
 
@@ -99,8 +99,8 @@ pub spec fn fits_own_number(
   windows: Windows,
 ) -> Bool {
   is_fair(slot, flight, timetable, flights, windows)
-    and timetable.get(slot) is some(holder)
-    and flights[flight].has_number_of(holder)
+    and timetable.get(slot) is some(on_date)
+    and flights[flight].has_number_of(on_date)
 }
 
 // No flight fits the slot under the series' own number.
@@ -122,8 +122,8 @@ pub spec fn fits_on_time(
   windows: Windows,
 ) -> Bool {
   is_fair(slot, flight, timetable, flights, windows)
-    and timetable.get(slot) is some(holder)
-    and (minute_of(flights[flight].time) - due_minute(holder, slot.week)).abs()
+    and timetable.get(slot) is some(on_date)
+    and (minute_of(flights[flight].time) - due_minute(on_date, slot.week)).abs()
       <= windows.on_time_minutes
 }
 
@@ -209,8 +209,8 @@ pub spec fn has_real_contests(
   as_of: Moment,
 ) -> Bool {
   every slot, contest in matching.contests {
-    timetable.get(slot) is some(holder)
-      and has_plausible_flight(holder, slot.week, flights, windows)
+    timetable.get(slot) is some(on_date)
+      and has_plausible_flight(on_date, slot.week, flights, windows)
       and timetable.get(contest.open_slot) is some(rival)
       and is_open(rival, contest.open_slot.week, flights, windows, as_of)
   }

@@ -340,11 +340,11 @@ spec fn is_described(
   flights: [Flight],
   windows: Windows,
 ) -> Bool {
-  timetable.get(candidate.slot) is some(holder)
+  timetable.get(candidate.slot) is some(on_date)
     and flights.get(candidate.flight) is some(flight)
-    and candidate.has_own_number == flight.has_number_of(holder)
+    and candidate.has_own_number == flight.has_number_of(on_date)
     and candidate.is_on_time
-      == ((minute_of(flight.time) - due_minute(holder, candidate.slot.week)).abs()
+      == ((minute_of(flight.time) - due_minute(on_date, candidate.slot.week)).abs()
         <= windows.on_time_minutes)
 }
 
@@ -372,8 +372,8 @@ fn find_candidates(
       has_all_for(candidates, slots[done], timetable, flights, windows)
     }
 
-    holder = timetable.on(slot)
-    near = log.near(holder, slot.week, windows)
+    on_date = timetable.on(slot)
+    near = log.near(on_date, slot.week, windows)
     prove every index in 0..flights.size {
       if is_fair(slot, index, timetable, flights, windows) { near.has(index) }
     }
@@ -384,15 +384,15 @@ fn find_candidates(
       }
 
       flight = flights[index]
-      if not can_use(flight, holder, slot.week, windows) { continue }
+      if not can_use(flight, on_date, slot.week, windows) { continue }
 
-      late = flight.minutes_late(holder, slot.week)
+      late = flight.minutes_late(on_date, slot.week)
       candidates.push(Candidate {
         slot,
         flight: index,
         minute: minute_of(flight.time),
-        has_own_number: flight.has_number_of(holder),
-        has_own_route: flight.route == holder.route,
+        has_own_number: flight.has_number_of(on_date),
+        has_own_route: flight.route == on_date.route,
         is_on_time: windows.is_on_time(late),
         minutes_off: late.abs(),
       })

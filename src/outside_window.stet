@@ -18,8 +18,8 @@ pub fn name_unmatched(
 
   claim every slot, _ in result { slots.has(slot) }
   claim every slot in slots {
-    timetable.get(slot) is some(holder)
-      and is_nearest_namesake(result.get(slot), holder, slot.week, flights, unmatched)
+    timetable.get(slot) is some(on_date)
+      and is_nearest_namesake(result.get(slot), on_date, slot.week, flights, unmatched)
   }
 
   log = FlightLog.new(flights, unmatched)

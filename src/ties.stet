@@ -81,10 +81,10 @@ fn Ties.bring_in(self, bidder: Int, edit winners: Winners) {
   while pending.pop() is some(next) {
     if @dispensable.has(next) { loser = max(loser, next) }
     for bid in @steps.get(next) else [] {
-      holder = winners[bid.prize].bidder
-      if displaced_by.has(holder) { continue }
-      displaced_by[holder] = bid
-      pending.push(holder)
+      winner = winners[bid.prize].bidder
+      if displaced_by.has(winner) { continue }
+      displaced_by[winner] = bid
+      pending.push(winner)
     }
   }
 

@@ -31,9 +31,9 @@ pub fn check(timetable: Timetable, held: [Slot]) fails Problem {
     every other in held { not are_twins(slot, other, timetable) }
   }
 
-  var holders = Map<Listing, Size>()
+  var listed_by = Map<Listing, Size>()
   for at, slot in held {
-    invariant every listing, series in holders {
+    invariant every listing, series in listed_by {
       any done in 0..at {
         held[done].series == series and is_listing_of(listing, held[done], timetable)
       }
@@ -42,7 +42,7 @@ pub fn check(timetable: Timetable, held: [Slot]) fails Problem {
     invariant every done in 0..at {
       every listing: Listing {
         if is_listing_of(listing, held[done], timetable) {
-          holders.get(listing) == held[done].series
+          listed_by.get(listing) == held[done].series
         }
       }
     }
@@ -59,7 +59,7 @@ pub fn check(timetable: Timetable, held: [Slot]) fails Problem {
       minute: on_date.due(slot.week),
     }
 
-    first = holders.get_or_insert(listing, slot.series)
+    first = listed_by.get_or_insert(listing, slot.series)
     if first != slot.series {
       record = Record { list: "series", index: slot.series }
       fail :twin(record, timetable.listed[first].id, on_date.date(slot.week))
