@@ -1,5 +1,5 @@
 // Decides which flight used which slot.
-part fairness, flight_log, outside_window, ties, proofs/matching
+part candidates, choosing, contests, fairness, flight_log, outside_window, ties, proofs/matching
 
 import graph
 import json { Json }
@@ -27,13 +27,6 @@ pub fn Windows.is_on_time(self, minutes_late: Int) -> Bool {
   -@on_time_minutes <= minutes_late <= @on_time_minutes
 }
 
-// A slot may yet be given another flight, while one that it competes with can still be flown.
-pub data Contest {
-  open_slot: Slot,           // of those, the one whose window closes last
-  has_on_time_flight: Bool,  // whether any flight that it could be given was on time for it
-  may_lose_flight: Bool,     // whether a rival could stop being vacant, and take its flight
-}
-
 // A flight is known by its position in the list of flights.
 pub type Matching {
   pub readonly flight_of: Map<Slot, Size> = Map(),
@@ -50,31 +43,6 @@ fn Matching.pair(edit self, slot: Slot, flight: Size) {
   @flight_of[slot] = flight
   @slot_of[flight] = slot
 }
-
-// Whether a flight could be the one that used this week's slot.
-fn can_use(flight: Flight, series: Series, week: Size, windows: Windows) -> Bool {
-  claim result == is_plausible(flight, series, week, windows)
-
-  late = flight.minutes_late(series, week)
-  is_renumbered = flight.route == series.route and late.abs() <= windows.renumbered_minutes
-  flight.airline == series.airline
-    and flight.movement == series.movement
-    and -windows.early_minutes <= late <= windows.late_minutes
-    and (flight.has_number_of(series) or is_renumbered)
-}
-
-// A flight that could have used a slot.
-data Candidate {
-  slot: Slot,
-  flight: Size,
-  minute: Int,  // when the flight ran
-  has_own_number: Bool,
-  has_own_route: Bool,
-  is_on_time: Bool,
-  minutes_off: Minutes,
-}
-
-fn Candidate.is_punctual(self) -> Bool { @has_own_number and @is_on_time }
 
 // Matches flights to the slots in `held`, in three rounds.
 //
@@ -172,70 +140,6 @@ pub fn find(
   matching
 }
 
-// Every pair of a held slot and a flight that the rules allow, and no others.
-fn eligible_candidates(
-  timetable: Timetable,
-  held: [Slot],
-  flights: [Flight],
-  windows: Windows,
-) -> List<Candidate> {
-  claim every candidate in result {
-    held.has(candidate.slot)
-      and is_fair(candidate.slot, candidate.flight, timetable, flights, windows)
-      and not would_move(candidate.slot, candidate.flight, timetable, held, flights, windows)
-      and candidate.is_punctual()
-        == is_punctual_for(candidate.slot, candidate.flight, timetable, flights, windows)
-  }
-
-  claim every candidate in result { is_described(candidate, timetable, flights, windows) }
-  claim every slot in held {
-    every flight in 0..flights.size {
-      if is_fair(slot, flight, timetable, flights, windows) {
-        offers(result, slot, flight) or would_move(slot, flight, timetable, held, flights, windows)
-      }
-    }
-  }
-
-  plausible = find_candidates(timetable, held, flights, windows)
-  spec found = plausible
-
-  // So the candidates alone show which flights were punctual.
-  prove every flight in 0..flights.size {
-    has_punctual(found, flight)
-      == any own in held { is_punctual_for(own, flight, timetable, flights, windows) }
-  }
-
-  without_moves(plausible, flights.size)
-}
-
-spec fn has_punctual(candidates: [Candidate], flight: Int) -> Bool {
-  any candidate in candidates { candidate.flight == flight and candidate.is_punctual() }
-}
-
-// Drops the candidates that would move a punctual flight to a slot with another number. A spare one
-// may still use a slot with the same number, since it could be yesterday's flight, a day late.
-fn without_moves(take candidates: List<Candidate>, flight_count: Size) -> List<Candidate> {
-  claim every candidate in result {
-    (old candidates).has(candidate)
-      and (candidate.has_own_number or not has_punctual(old candidates, candidate.flight))
-  }
-
-  claim every candidate in old candidates {
-    result.has(candidate)
-      or (not candidate.has_own_number and has_punctual(old candidates, candidate.flight))
-  }
-
-  var was_punctual = List.filled(flight_count, false)
-  for at, candidate in candidates {
-    invariant every flight, was in was_punctual { was == has_punctual(candidates[..at], flight) }
-
-    if candidate.is_punctual() { was_punctual[candidate.flight] = true }
-  }
-
-  candidates.retain(candidate => candidate.has_own_number or not was_punctual[candidate.flight])
-  candidates
-}
-
 // The candidates whose flight is stray, and was on time for a slot that's vacant.
 fn strays_on_time(candidates: [Candidate]) -> List<Candidate> {
   claim every stray in result { candidates.has(stray) }
@@ -249,49 +153,6 @@ fn strays_on_time(candidates: [Candidate]) -> List<Candidate> {
       and not claimed_slots.has(candidate.slot)
       and not claimed_flights.has(candidate.flight)
   })
-}
-
-// A new flight can only use a slot that's open, which is one that's due at `open_from` or later.
-// But it may free that slot's flight for another, and so on, so it can change any match among
-// rivals. If it ends the vacancy of one of the second round's slots, which are in `vacant`, that
-// slot joins the last round, and may even leave another with no flight.
-fn contests_among(
-  candidates: [Candidate],
-  vacant: Set<Slot>,
-  timetable: Timetable,
-  open_from: Int,
-) -> Map<Slot, Contest> {
-  claim every slot, contest in result {
-    (any candidate in candidates { candidate.slot == slot })
-      and (any candidate in candidates { candidate.slot == contest.open_slot })
-      and timetable.get(contest.open_slot) is some(rival)
-      and due_minute(rival, contest.open_slot.week) >= open_from
-  }
-
-  var contests = Map<Slot, Contest>()
-  if candidates.all(candidate => timetable.due(candidate.slot) < open_from) { return contests }
-
-  for group in rival_groups(candidates) {
-    latest = group.max_by(rival => timetable.due(rival.slot)) else panic("a group has a candidate")
-    open_slot = latest.slot
-    if timetable.due(open_slot) < open_from { continue }
-
-    may_lose_flight =
-      group.any(rival => vacant.has(rival.slot) and timetable.due(rival.slot) >= open_from)
-    initial = Contest { open_slot, has_on_time_flight: false, may_lose_flight }
-    for candidate in group {
-      edit contest = contests.get_or_insert(candidate.slot, initial)
-      if candidate.is_on_time { contest.has_on_time_flight = true }
-    }
-  }
-
-  contests
-}
-
-// Whether the candidate's slot or flight is taken for good.
-fn Matching.rules_out(self, candidate: Candidate, unsettled: Map<Slot, Contest>) -> Bool {
-  (@flight_of.has(candidate.slot) and not unsettled.has(candidate.slot))
-    or (@slot_of.get(candidate.flight) is some(slot) and not unsettled.has(slot))
 }
 
 fn Matching.has_room_for(self, candidate: Candidate) -> Bool {
@@ -315,185 +176,4 @@ fn Matching.add_best(edit self, candidates: [Candidate]) {
   if candidates.any(candidate => @has_room_for(candidate)) {
     panic("the largest matching leaves no slot and flight that could be paired")
   }
-}
-
-spec fn offers(candidates: [Candidate], slot: Slot, flight: Int) -> Bool {
-  any candidate in candidates { candidate.slot == slot and candidate.flight == flight }
-}
-
-// Every flight that could use the slot is a candidate for it.
-spec fn has_all_for(
-  candidates: [Candidate],
-  slot: Slot,
-  timetable: Timetable,
-  flights: [Flight],
-  windows: Windows,
-) -> Bool {
-  every flight in 0..flights.size {
-    if is_fair(slot, flight, timetable, flights, windows) { offers(candidates, slot, flight) }
-  }
-}
-
-spec fn is_described(
-  candidate: Candidate,
-  timetable: Timetable,
-  flights: [Flight],
-  windows: Windows,
-) -> Bool {
-  timetable.get(candidate.slot) is some(on_date)
-    and flights.get(candidate.flight) is some(flight)
-    and candidate.has_own_number == flight.has_number_of(on_date)
-    and candidate.is_on_time
-      == ((minute_of(flight.time) - due_minute(on_date, candidate.slot.week)).abs()
-        <= windows.on_time_minutes)
-}
-
-// The candidates' order settles ties, so it mustn't depend on the order of the input. Their slots
-// are in order of priority, which is by their series' id and then earliest first.
-fn find_candidates(
-  timetable: Timetable,
-  held: [Slot],
-  flights: [Flight],
-  windows: Windows,
-) -> List<Candidate> {
-  claim every candidate in result {
-    held.has(candidate.slot)
-      and is_fair(candidate.slot, candidate.flight, timetable, flights, windows)
-  }
-
-  claim every candidate in result { is_described(candidate, timetable, flights, windows) }
-  claim every slot in held { has_all_for(result, slot, timetable, flights, windows) }
-
-  log = FlightLog.new(flights, List.filled_by(flights.size, index => index))
-  var candidates = List<Candidate>()
-  slots = held.sorted_by(slot => (timetable.listed[slot.series].id[..], slot.week))
-  for at, slot in slots {
-    invariant every done in 0..at {
-      has_all_for(candidates, slots[done], timetable, flights, windows)
-    }
-
-    on_date = timetable.on(slot)
-    near = log.near(on_date, slot.week, windows)
-    prove every index in 0..flights.size {
-      if is_fair(slot, index, timetable, flights, windows) { near.has(index) }
-    }
-
-    for index in near {
-      invariant every done in 0..at {
-        has_all_for(candidates, slots[done], timetable, flights, windows)
-      }
-
-      flight = flights[index]
-      if not can_use(flight, on_date, slot.week, windows) { continue }
-
-      late = flight.minutes_late(on_date, slot.week)
-      candidates.push(Candidate {
-        slot,
-        flight: index,
-        minute: minute_of(flight.time),
-        has_own_number: flight.has_number_of(on_date),
-        has_own_route: flight.route == on_date.route,
-        is_on_time: windows.is_on_time(late),
-        minutes_off: late.abs(),
-      })
-    }
-  }
-
-  candidates
-}
-
-// The candidates as a graph, with an edge from each one's slot to its flight.
-data Links { node_count: Size, edges: List<(Int, Int)> }
-type Node = slot(Slot) | flight(Size)
-
-fn Links.new(candidates: [Candidate]) -> Links {
-  var numbers = Map<Node, Int>(), edges = List<(Int, Int)>()
-  for candidate in candidates {
-    from = numbers.get_or_insert(:slot(candidate.slot), numbers.size)
-    to = numbers.get_or_insert(:flight(candidate.flight), numbers.size)
-    edges.push((from, to))
-  }
-
-  Links { node_count: numbers.size, edges }
-}
-
-// Splits candidates into groups that share no slot or flight, so that each is a small problem.
-fn rival_groups(candidates: [Candidate]) -> List<List<Candidate>> {
-  claim every group in result {
-    every candidate in group { candidates.has(candidate) }
-  }
-
-  links = Links.new(candidates)
-  linked = graph.Graph.from_edges(links.node_count, links.edges) else panic("the graph fits")
-  components = linked.connected_components()
-  var groups = List.filled(components.count, List<Candidate>())
-  for index, (from, _) in links.edges { groups[components.labels[from]].push(candidates[index]) }
-  groups
-}
-
-// Gives flights to as many slots as possible, going by their numbers first. But numbers get swapped
-// and reused, so those slots then trade flights, or take spare ones, if that puts more on time.
-fn choose(candidates: [Candidate]) -> List<Candidate> {
-  claim every chosen in result { candidates.has(chosen) }
-
-  if candidates.size == 1 { return copy candidates }
-
-  draft = settle_ties(:slots, candidates, cheapest(candidates, candidate => candidate.cost()))
-
-  // Another slot may count on a flight that the first round leaves spare, so that tie matters too.
-  if draft.all(chosen => chosen.is_punctual()) {
-    return settle_ties(:flights, candidates.sorted_by(candidate => candidate.minute), draft)
-  }
-
-  if draft.all(candidate => candidate.is_on_time) { return draft }
-
-  // No slot takes a worse time, or a shuttle that's always late could pass most of its flights off
-  // as the next slot's.
-  drafted = Map.of(draft, candidate => (candidate.slot, candidate))
-  no_worse = candidates.filter(candidate => {
-    drafted.get(candidate.slot) is some(first)
-      and (candidate.is_on_time or candidate.minutes_off <= first.minutes_off)
-  })
-
-  cheapest(no_worse, candidate => candidate.cost_in_place_of(drafted[candidate.slot]))
-}
-
-// The slot's own number matters most, then its route, and then how close the time is.
-fn Candidate.cost(self) -> u32 {
-  number_cost = if @has_own_number { 0 } else { 1 << 30 }
-  route_cost = if @has_own_route { 0 } else { 1 << 22 }
-  u32(number_cost + route_cost + @minutes_off)
-}
-
-// In a trade, being on time matters most, then leaving a slot alone, and then the time.
-fn Candidate.cost_in_place_of(self, first: Candidate) -> u32 {
-  mistimed_cost = if @is_on_time { 0 } else { 1 << 30 }
-  change_cost = if @flight == first.flight { 0 } else { (1 << 20) + @minutes_off }
-  u32(mistimed_cost + change_cost)
-}
-
-// Picks as many candidates as possible that share no slot or flight, at the least cost.
-fn cheapest(candidates: [Candidate], cost_of: fn(Candidate) -> u32) -> List<Candidate> {
-  claim every chosen in result { candidates.has(chosen) }
-
-  // One unit can flow from the source into each slot, and from each flight into the sink.
-  links = Links.new(candidates)
-  source = links.node_count
-  sink = source + 1
-  var edges = copy links.edges
-  for slot in Set.of(links.edges.map(edge => edge.0)) { edges.push((source, slot)) }
-  for flight in Set.of(links.edges.map(edge => edge.1)) { edges.push((flight, sink)) }
-
-  var costs = candidates.map(cost_of)
-  costs.grow_to(edges.size, 0)
-  network = graph.Network.from_edges(sink + 1, edges) else panic("the graph fits")
-  flow =
-    network.min_cost_flow(source, sink, List.filled(edges.size, u32(1)), costs, candidates.size)
-
-  var chosen = List<Candidate>()
-  for index, candidate in candidates {
-    if flow.edge_flows[index] > 0 { chosen.push(candidate) }
-  }
-
-  chosen
 }
