@@ -2,8 +2,8 @@
 part of matching
 
 // What a flight has to share with a series to be worth comparing with it.
-data Likeness { airline: Text, movement: Movement, by: Trait }
-type Trait = number(Text) | route(Text)
+data Likeness { airline: Str, movement: Movement, by: Trait }
+type Trait = number(Str) | route(Str)
 
 fn likenesses(airline: Str, movement: Movement, number: Str, route: Str) -> [Likeness; 2] {
   [

@@ -39,6 +39,7 @@ pub fn rule_on_excuses(
 
     excuses = excuses_for(season, index, partners.get(index), by_series)
     var by_week = WeeklyRulings()
+    by_week.reserve(series.weeks())
     for week in 0..series.weeks() {
       invariant by_week.size == week
       invariant every done, ruled in by_week {

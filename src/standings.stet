@@ -41,6 +41,7 @@ fn dates_of(index: Size, take by_week: WeeklyRulings, evidence: Evidence) -> Lis
   claim follows(result, index, evidence.holdings[index], evidence.matches, evidence.named)
 
   var dates = List<SlotDate>(), records = Map<Text, TrackRecord>()
+  dates.reserve(by_week.size)
   for week, rulings in take by_week {
     invariant dates.size == week and every airline: Text {
       (records.get(airline)?.history.was_mistimed else [])
