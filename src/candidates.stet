@@ -21,22 +21,7 @@ fn eligible_candidates(
   flights: [Flight],
   windows: Windows,
 ) -> List<Candidate> {
-  claim every candidate in result {
-    held.has(candidate.slot)
-      and is_fair(candidate.slot, candidate.flight, timetable, flights, windows)
-      and not would_move(candidate.slot, candidate.flight, timetable, held, flights, windows)
-      and candidate.is_punctual()
-        == is_punctual_for(candidate.slot, candidate.flight, timetable, flights, windows)
-  }
-
-  claim every candidate in result { is_described(candidate, timetable, flights, windows) }
-  claim every slot in held {
-    every flight in 0..flights.size {
-      if is_fair(slot, flight, timetable, flights, windows) {
-        offers(result, slot, flight) or would_move(slot, flight, timetable, held, flights, windows)
-      }
-    }
-  }
+  claim are_eligible(result, timetable, held, flights, windows)
 
   plausible = find_candidates(timetable, held, flights, windows)
   spec found = plausible
@@ -48,6 +33,31 @@ fn eligible_candidates(
   }
 
   without_moves(plausible, flights.size)
+}
+
+spec fn are_eligible(
+  candidates: [Candidate],
+  timetable: Timetable,
+  held: [Slot],
+  flights: [Flight],
+  windows: Windows,
+) -> Bool {
+  (every candidate in candidates {
+    held.has(candidate.slot)
+      and is_fair(candidate.slot, candidate.flight, timetable, flights, windows)
+      and not would_move(candidate.slot, candidate.flight, timetable, held, flights, windows)
+      and candidate.is_punctual()
+        == is_punctual_for(candidate.slot, candidate.flight, timetable, flights, windows)
+      and is_described(candidate, timetable, flights, windows)
+  })
+    and every slot in held {
+      every flight in 0..flights.size {
+        if is_fair(slot, flight, timetable, flights, windows) {
+          offers(candidates, slot, flight)
+            or would_move(slot, flight, timetable, held, flights, windows)
+        }
+      }
+    }
 }
 
 spec fn has_punctual(candidates: [Candidate], flight: Int) -> Bool {

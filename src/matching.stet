@@ -82,61 +82,27 @@ pub fn find(
 
   candidates = eligible_candidates(timetable, held, flights, windows)
   punctual = candidates.filter(candidate => candidate.is_punctual())
+  strays = strays_on_time(candidates)
+
   var matching = Matching {}
   matching.add_best(punctual)
   spec first_round = matching
-  prove every slot, flight in matching.flight_of {
-    held.has(slot)
-      and is_fair(slot, flight, timetable, flights, windows)
-      and is_punctual_for(slot, flight, timetable, flights, windows)
-      and not would_move(slot, flight, timetable, held, flights, windows)
-  }
-
-  prove every slot in held {
-    every flight in 0..flights.size {
-      if is_punctual_for(slot, flight, timetable, flights, windows) {
-        is_punctually_matched(matching, slot, flight, timetable, flights, windows)
-      }
-    }
-  } by {
-    prove offers(candidates, slot, flight)
-  }
-
-  // Only another punctual flight can disturb the first round, so most of it is final already. The
-  // second stays in play, since a late flight under a slot's own number would end its vacancy.
-  now = minute_of(as_of)
-  strays = strays_on_time(candidates)
-  vacant = Set.of(strays.map(stray => stray.slot))
-  unsettled = contests_among(punctual, vacant, timetable, open_from: now - windows.on_time_minutes)
-  in_play = candidates.filter(candidate => not matching.rules_out(candidate, unsettled))
-  matching.contests =
-    contests_among(in_play, vacant, timetable, open_from: now - windows.late_minutes)
-
+  proof punctual_go_first(first_round, punctual, candidates, timetable, held, flights, windows)
   matching.add_best(strays)
   spec second_round = matching
-  prove every slot, flight in matching.flight_of { offers(candidates, slot, flight) }
-
-  // What's out of play was taken in the first round, and still is.
-  prove every candidate in candidates {
-    in_play.has(candidate) or not matching.has_room_for(candidate)
-  } by {
-    prove in_play.has(candidate) or not first_round.has_room_for(candidate)
-  }
-
-  rest = in_play.filter(candidate => matching.has_room_for(candidate))
-  prove every candidate in rest { candidates.has(candidate) }
-  prove every candidate in candidates {
-    rest.has(candidate) or not matching.has_room_for(candidate)
-  }
-
+  rest = candidates.filter(candidate => matching.has_room_for(candidate))
   matching.add_best(rest)
+  prove every slot, flight in matching.flight_of { offers(candidates, slot, flight) }
   prove every flight, slot in first_round.slot_of { matching.slot_of.get(flight) == slot }
   prove every candidate in candidates { not matching.has_room_for(candidate) }
-  prove puts_strays_second(matching, timetable, held, flights, windows) by {
-    strays_are_as_promised(strays, candidates, timetable, held, flights, windows)
-    strays_stay_put(first_round, second_round, matching, strays, timetable, held, flights, windows)
-  }
 
+  matching.contests =
+    matching.open_contests(candidates, punctual, strays, flights.size, timetable, windows, as_of)
+
+  proof strays_are_as_promised(strays, candidates, timetable, held, flights, windows)
+  proof strays_stay_put(
+    first_round, second_round, matching, strays, timetable, held, flights, windows,
+  )
   matching
 }
 

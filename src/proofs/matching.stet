@@ -1,5 +1,36 @@
-// Shows that the second round of matching keeps its promise to stray flights.
+// Shows that the first two rounds of matching keep their promises to punctual and stray flights.
 part of matching
+
+proof fn punctual_go_first(
+  first: Matching,
+  punctual: [Candidate],
+  candidates: [Candidate],
+  timetable: Timetable,
+  held: [Slot],
+  flights: [Flight],
+  windows: Windows,
+) {
+  require are_eligible(candidates, timetable, held, flights, windows)
+  require punctual == candidates.filter(candidate => candidate.is_punctual())
+  require every slot, flight in first.flight_of { offers(punctual, slot, flight) }
+  require every candidate in punctual { not first.has_room_for(candidate) }
+
+  claim every slot, flight in first.flight_of {
+    held.has(slot) and is_punctual_for(slot, flight, timetable, flights, windows)
+  }
+
+  claim puts_punctual_first(first, timetable, held, flights, windows)
+
+  prove every slot in held {
+    every flight in 0..flights.size {
+      if is_punctual_for(slot, flight, timetable, flights, windows) {
+        is_punctually_matched(first, slot, flight, timetable, flights, windows)
+      }
+    }
+  } by {
+    prove offers(candidates, slot, flight)
+  }
+}
 
 // The strays are the candidates that were on time, and share no slot or flight with one that has
 // its own number.
@@ -22,20 +53,7 @@ proof fn strays_are_as_promised(
   windows: Windows,
 ) {
   require are_strays_among(strays, candidates)
-  require every candidate in candidates {
-    held.has(candidate.slot)
-      and is_fair(candidate.slot, candidate.flight, timetable, flights, windows)
-      and is_described(candidate, timetable, flights, windows)
-  }
-
-  require every slot in held {
-    every flight in 0..flights.size {
-      if is_fair(slot, flight, timetable, flights, windows) {
-        offers(candidates, slot, flight)
-          or would_move(slot, flight, timetable, held, flights, windows)
-      }
-    }
-  }
+  require are_eligible(candidates, timetable, held, flights, windows)
 
   claim offers_just_strays(strays, timetable, held, flights, windows)
 }
