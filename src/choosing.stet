@@ -1,45 +1,73 @@
 // Chooses among the candidates that compete in one round.
 part of matching
 
-// Gives flights to as many slots as possible, going by their numbers first. But numbers get swapped
-// and reused, so those slots then trade flights, or take spare ones, if that puts more on time.
-fn choose(candidates: [Candidate]) -> List<Candidate> {
-  claim every chosen in result { candidates.has(chosen) }
+type Round = punctual | strays | rest
 
-  if candidates.size == 1 { return copy candidates }
+fn choose(round: Round, rivals: [Candidate]) -> List<Candidate> {
+  claim every chosen in result { rivals.has(chosen) }
 
-  draft = settle_ties(:slots, candidates, cheapest(candidates, candidate => candidate.cost()))
+  if rivals.size == 1 { return copy rivals }
 
-  // Another slot may count on a flight that the first round leaves spare, so that tie matters too.
-  if draft.all(chosen => chosen.is_punctual()) {
-    return settle_ties(:flights, candidates.sorted_by(candidate => candidate.minute), draft)
+  // Every round gives flights to as many slots as it can, at the least cost, with ties going by id.
+  draft = settle_ties(:slots, rivals, cheapest(rivals, rival => rival.cost()))
+  match round {
+    :punctual => with_latest_spare(draft, rivals)
+    :strays => draft
+    :rest => after_trades(draft, rivals)
   }
+}
 
-  if draft.all(candidate => candidate.is_on_time) { return draft }
+// Where punctual flights tie, this leaves the later one spare. That tie matters because the last
+// round may give the spare to another slot, which a later flight mustn't take it from.
+fn with_latest_spare(draft: [Candidate], rivals: [Candidate]) -> List<Candidate> {
+  claim every chosen in result { rivals.has(chosen) }
+
+  settle_ties(:flights, rivals.sorted_by(rival => rival.minute), draft)
+}
+
+// The draft went by numbers first, but numbers get swapped and reused. So its slots trade flights,
+// or take spare ones, if that puts more of them on time.
+fn after_trades(take draft: List<Candidate>, rivals: [Candidate]) -> List<Candidate> {
+  claim every chosen in result { (old draft).has(chosen) or rivals.has(chosen) }
+
+  if draft.all(chosen => chosen.is_on_time) { return draft }
 
   // No slot takes a worse time, or a shuttle that's always late could pass most of its flights off
   // as the next slot's.
-  drafted = Map.of(draft, candidate => (candidate.slot, candidate))
-  no_worse = candidates.filter(candidate => {
-    drafted.get(candidate.slot) is some(first)
-      and (candidate.is_on_time or candidate.minutes_off <= first.minutes_off)
+  drafted = Map.of(draft, chosen => (chosen.slot, chosen))
+  no_worse = rivals.filter(rival => {
+    drafted.get(rival.slot) is some(first)
+      and (rival.is_on_time or rival.minutes_off <= first.minutes_off)
   })
 
-  cheapest(no_worse, candidate => candidate.cost_in_place_of(drafted[candidate.slot]))
+  cheapest(no_worse, rival => rival.cost_in_place_of(drafted[rival.slot]))
 }
+
+// The flow adds up the costs of a whole group, so a preference only comes first if it outweighs the
+// lesser ones of all the slots that would swap flights for its sake. A flight is at most 10,080
+// minutes off, so these are far enough apart for a chain of:
+// - 255 slots, for a number against their routes, and 416 for a route against their minutes.
+// - 1,014 slots, for being on time against their trades, and 104 for a trade against their minutes.
+// Only slots that compete round the clock, or under very long windows, make longer chains. There a
+// lesser preference can win, though just as many slots get flights. The costs can't be much further
+// apart, since `settle_ties` needs each candidate's to fit in an i32.
+const other_number_cost = 1 << 30
+const other_route_cost = 1 << 22
+const mistimed_cost = 1 << 30
+const trade_cost = 1 << 20
 
 // The slot's own number matters most, then its route, and then how close the time is.
 fn Candidate.cost(self) -> u32 {
-  number_cost = if @has_own_number { 0 } else { 1 << 30 }
-  route_cost = if @has_own_route { 0 } else { 1 << 22 }
-  u32(number_cost + route_cost + @minutes_off)
+  for_number = if @has_own_number { 0 } else { other_number_cost }
+  for_route = if @has_own_route { 0 } else { other_route_cost }
+  u32(for_number + for_route + @minutes_off)
 }
 
 // In a trade, being on time matters most, then leaving a slot alone, and then the time.
 fn Candidate.cost_in_place_of(self, first: Candidate) -> u32 {
-  mistimed_cost = if @is_on_time { 0 } else { 1 << 30 }
-  change_cost = if @flight == first.flight { 0 } else { (1 << 20) + @minutes_off }
-  u32(mistimed_cost + change_cost)
+  for_timing = if @is_on_time { 0 } else { mistimed_cost }
+  for_trade = if @flight == first.flight { 0 } else { trade_cost + @minutes_off }
+  u32(for_timing + for_trade)
 }
 
 // Picks as many candidates as possible that share no slot or flight, at the least cost.

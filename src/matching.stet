@@ -81,28 +81,27 @@ pub fn find(
   claim every _, contest in result.contests { held.has(contest.open_slot) }
 
   candidates = eligible_candidates(timetable, held, flights, windows)
-  punctual = candidates.filter(candidate => candidate.is_punctual())
-  strays = strays_on_time(candidates)
-
   var matching = Matching {}
-  matching.add_best(punctual)
-  spec first_round = matching
-  proof punctual_go_first(first_round, punctual, candidates, timetable, held, flights, windows)
-  matching.add_best(strays)
-  spec second_round = matching
+
+  punctual = candidates.filter(candidate => candidate.is_punctual())
+  matching.add_best(:punctual, punctual)
+  spec first = matching
+  proof punctual_go_first(first, punctual, candidates, timetable, held, flights, windows)
+
+  strays = strays_on_time(candidates)
+  matching.add_best(:strays, strays)
+  spec second = matching
+
   rest = candidates.filter(candidate => matching.has_room_for(candidate))
-  matching.add_best(rest)
+  matching.add_best(:rest, rest)
   prove every slot, flight in matching.flight_of { offers(candidates, slot, flight) }
-  prove every flight, slot in first_round.slot_of { matching.slot_of.get(flight) == slot }
+  prove every flight, slot in first.slot_of { matching.slot_of.get(flight) == slot }
   prove every candidate in candidates { not matching.has_room_for(candidate) }
+  proof strays_are_as_promised(strays, candidates, timetable, held, flights, windows)
+  proof strays_stay_put(first, second, matching, strays, timetable, held, flights, windows)
 
   matching.contests =
     matching.open_contests(candidates, punctual, strays, flights.size, timetable, windows, as_of)
-
-  proof strays_are_as_promised(strays, candidates, timetable, held, flights, windows)
-  proof strays_stay_put(
-    first_round, second_round, matching, strays, timetable, held, flights, windows,
-  )
   matching
 }
 
@@ -125,7 +124,7 @@ fn Matching.has_room_for(self, candidate: Candidate) -> Bool {
   not @flight_of.has(candidate.slot) and not @slot_of.has(candidate.flight)
 }
 
-fn Matching.add_best(edit self, candidates: [Candidate]) {
+fn Matching.add_best(edit self, round: Round, candidates: [Candidate]) {
   claim every slot, flight in @flight_of {
     (old @flight_of).get(slot) == flight or offers(candidates, slot, flight)
   }
@@ -136,7 +135,7 @@ fn Matching.add_best(edit self, candidates: [Candidate]) {
   claim identical(@contests, old @contests)
 
   for group in rival_groups(candidates) {
-    for chosen in choose(group) { @pair(chosen.slot, chosen.flight) }
+    for chosen in choose(round, group) { @pair(chosen.slot, chosen.flight) }
   }
 
   if candidates.any(candidate => @has_room_for(candidate)) {
