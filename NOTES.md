@@ -20,18 +20,17 @@ README.md defines the words that are used here.
 
 ## Other rules
 ### Verdicts and dates
-- "Keep" means safe already. A series that still needs flights is "at risk" however well it has flown, so early in a season nearly all are.
 - A verdict is for the records up to `as_of`. An excuse that's made later can save a lost series, and a late flight, or a change to a neighboring slot that's still to come, can change which slot a flight is given.
 - A date whose early flight was forfeited is still future while it can be flown on time.
 - A date that can't be flown any more waits to be rematched while a slot that it competes with can be flown, if any flight near it would count. So does a date that's lost to a pattern of wrong times, while an earlier date in that pattern may yet be rematched with a flight that was on time, or lose its flight to a slot that stops being vacant.
 - A date whose flight was forfeited has a flight, so it names none as outside the window.
+- A change that was made too late for all of its dates is accepted, and changes nothing.
 - The numbers in a series' remarks count dates.
 
 ### Flights
 - Seconds are dropped, from a flight's time and from a slot's. So they don't make a date's terms differ, and aren't printed.
 - Leading zeros don't change a flight number.
 - A window can be at most a week.
-- Early and late flights add to the same pattern of wrong times. The flights before it was established still count.
 - A flight under the number of a date that was given back may use another slot, as a renumbered flight, even if it left at the old time.
 - Where flights that were on time under their own numbers tie, and one has to be left spare, it's the later. In any other tie over which flight a date gets, the answer doesn't depend on the order of the records, but no rule says what it is.
 
@@ -41,8 +40,3 @@ README.md defines the words that are used here.
 - An excuse passes on even if the date that claimed it was flown or given back. Partners may be different airlines'.
 - A partner's excuse only has to be in time for the date that it claims, so it can pass to the day before when it's a day too late for that one.
 - An accepted excuse that can't pass to the partner's date, under rule 3 or 10, isn't listed there at all.
-
-### Records
-- A hand-back only affects the dates after the day that it was made.
-- A change that was made too late for all of its dates is accepted, and changes nothing.
-- The whole season is refused, and the first mistake named, for an unknown field, a repeated id, a record dated after `as_of`, a hand-back, excuse or change that names nothing listed or includes no date of its series, or a change that gives no term.
